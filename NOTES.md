@@ -1,0 +1,31 @@
+# Notes
+
+## Open questions
+- **Can a handover that was recorded by mistake be taken back?** The brief says "at most once a day", so it can't. The teacher confirms first, and can add a note that the office reads in the log.
+- **How is a barred adult recognized?** By name, since most have no account. A guardian could list one under a false name, so the gate always shows a child's bars, and the teacher still has to check who is there.
+- **Do a barred guardian's passes still count?** The brief doesn't say. They don't, or that guardian could send someone in their place.
+- **What if a teacher or someone in the office is a parent?** Their job would show them the other household's contacts, so they get no staff powers over their own family. A colleague has to act.
+
+## Rules that always hold
+### Who may see and do what
+- **The office** keeps the children, the households and their guardians, whose days are whose, the bars and the accounts. It reads the log, and can work at the gate. It can't give a pass.
+- **A teacher** sees who may take each child today, and who is barred. They record handovers, absences, refusals and notes, and change nothing else.
+- **A guardian** sees their own household and its children. They add helpers, such as grandparents and sitters, and give them passes.
+- **Anyone else** sees only the sign-in form. Nobody joins without an invitation from the office.
+
+### At the gate
+1. Each of a child's days belongs to exactly one household.
+2. A child only goes home with a guardian of that day's household, or with one of its helpers who has a pass for that child and that day.
+3. A child never goes home with someone whom the office has barred, whatever else allows it.
+4. A pass counts only while the guardian who gave it is in the household, and isn't barred from that child.
+5. A child is released at most once a day, even if two teachers press together. A handover is never changed or removed.
+6. Only staff record a handover, only for today, and never for a child who is marked absent.
+
+### Between households
+7. One household never sees the other's name, people, phone numbers or passes, or who collected on its days.
+8. Only the office changes children, their days, their bars, and who is a guardian.
+9. A pass is only ever given by a guardian of that household, in their own name.
+
+## Other rules that a user would notice
+- "Today" is the date in the school's time zone, which the office sets.
+- Weeks run from Monday to Sunday, and keep alternating over New Year. The office can move a day or a week to the other household.
