@@ -29,3 +29,4 @@
 ## Other rules that a user would notice
 - "Today" is the date in the school's time zone, which the office sets.
 - Weeks run from Monday to Sunday, and keep alternating over New Year. The office can move a day or a week to the other household.
+- A bar is for one child, and lasts until the office lifts it. It ignores case, accents, punctuation and the order of words, and also catches a name with words added or left out, such as a title. Each other name that the person goes by needs a bar of its own.

@@ -1,5 +1,38 @@
-// The names of people, households and classes.
+// Names, and when two of them may be the same person's.
+import text_search
+import unicode
 
 // A form shows the message that follows a `where`.
 pub type Name = Text
   where not it.is_blank() and it.char_count() <= 100, "Enter a name of up to 100 characters."
+
+// A name's words, without case, accents or punctuation.
+fn words_of(name: Str) -> List<Text> {
+  var visible = ""
+  for char in text_search.fold(unicode.nfkc(name)).chars {
+    if not unicode.is_default_ignorable(char) and char is not '\'' | '’' { visible.push_char(char) }
+  }
+
+  pieces = unicode.split_where(visible, char => char == '_' or not unicode.is_word_char(char))
+  pieces.filter(piece => not piece.is_empty()).map(piece => Text(piece))
+}
+
+// Whether they differ only in case, accents, punctuation or spacing.
+pub fn are_same(name: Str, other: Str) -> Bool {
+  claim if name == other { result }
+
+  name == other or words_of(name).join("") == words_of(other).join("")
+}
+
+// A bar goes by this, so it errs toward a match: the words may come in any order, and either name
+// may have more of them. A wrong match costs a call to the office, and a missed one far more.
+pub fn may_be_same_person(name: Str, other: Str) -> Bool {
+  claim if name == other { result }
+
+  (words, other_words) = (words_of(name), words_of(other))
+  are_same(name, other) or is_within(words, other_words) or is_within(other_words, words)
+}
+
+fn is_within(words: [Text], others: [Text]) -> Bool {
+  not words.is_empty() and words.all(word => others.has(word))
+}

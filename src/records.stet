@@ -1,0 +1,54 @@
+// The children and the households, as they're saved.
+import time { Date }
+import ./custody { Custody }
+import ./names { Name }
+
+pub type Remark = Text where it.char_count() <= 300, "Keep this to 300 characters."
+pub type Relation = Text where it.char_count() <= 40, "Keep this to 40 characters."
+pub type Phone = Text where it.char_count() <= 30, "Keep the number to 30 characters."
+
+// Monday is 1.
+pub type Weekday = Int where 1 <= it <= 5, "Choose a day from Monday to Friday."
+
+// `instruction` tells the teacher what to do if this person comes.
+pub data Bar { name: Name, instruction: Remark }
+
+pub data Child { name: Name, class_name: Name, custody: Custody, bars: List<Bar> = [] }
+
+pub type PassDays = weekly(Weekday) | once(Date)
+
+pub fn PassDays.cover(self, day: Date) -> Bool {
+  match self {
+    :weekly(weekday) => weekday == day.weekday()
+    :once(date) => date == day
+  }
+}
+
+// A guardian's permission for a helper to collect one child. `given_by` is that guardian's
+// `Adult.id`.
+pub data Pass { child_id: Text, days: PassDays, given_by: Int }
+
+// A guardian, whom the office records, or a helper, whom a guardian adds. Only guardians have
+// accounts, and only helpers have passes.
+pub data Adult {
+  id: Int,
+  name: Name,
+  relation: Relation,
+  phone: Phone,
+  is_guardian: Bool,
+  account_id: Text? = none,
+  passes: List<Pass> = [],
+}
+
+// Each household numbers its own adults, so that an id says nothing about any other household. An
+// id is never used twice, so a screen that's out of date can't act on the wrong person.
+pub data Household { name: Name, adults: List<Adult> = [], next_adult_id: Int = 1 }
+
+pub fn Household.new_adult_id(edit self) -> Int {
+  @next_adult_id += 1
+  @next_adult_id - 1
+}
+
+pub fn Household.adult(self, id: Int) -> Adult? { @adults.first_where(adult => adult.id == id) }
+
+pub fn Household.guardians(self) -> List<Adult> { @adults.filter(adult => adult.is_guardian) }
