@@ -30,3 +30,5 @@
 - "Today" is the date in the school's time zone, which the office sets.
 - Weeks run from Monday to Sunday, and keep alternating over New Year. The office can move a day or a week to the other household.
 - A bar is for one child, and lasts until the office lifts it. It ignores case, accents, punctuation and the order of words, and also catches a name with words added or left out, such as a title. Each other name that the person goes by needs a bar of its own.
+- An account is a guardian in at most one household. A guardian needs no account to collect, and disabling one doesn't stop them: that takes a bar, or removing them.
+- An adult's name can't be edited. Households' names are unique, as are the names within one, and guardians can add helpers until it lists 30 adults.

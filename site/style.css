@@ -16,7 +16,15 @@
   color: #2b2410;
 }
 
+/* An avatar, with a name and some lines beside it. */
+.person { display: flex; flex: 1; align-items: center; gap: 0.75rem; min-width: 0 }
+.person > div { display: grid; justify-items: start; min-width: 0; overflow-wrap: anywhere }
+.person small { color: var(--muted-foreground) }
+.person small a { color: inherit; white-space: nowrap }
+.person > .avatar { flex: none; width: 2.5rem; height: 2.5rem; font-size: 0.9rem }
+
 /* Forms */
+.field-pair { display: grid; grid-template-columns: 1fr 1fr; gap: 1rem }
 .hint { display: block; margin-top: 0.35rem; color: var(--muted-foreground) }
 .short-form { max-width: 30rem }
 .form-dialog { width: 30rem }

@@ -1,6 +1,53 @@
 // Who may see and do what. Queries and mutations get their rows from these functions, and don't
 // test the caller themselves.
+import calls
+import server/backend { Staff, User }
+import server/private_rows { Private }
+import ./records { Household }
 import ./roles { Role }
+import ./state { State }
 
 pub fn works_at_gate(rank: Int) -> Bool { rank >= Role.teacher.rank() }
 pub fn works_in_office(rank: Int) -> Bool { rank >= Role.office.rank() }
+
+// The person who is calling. Only this module can make one, so a query can't ask as someone else.
+pub check Viewer {
+  pub readonly id: Text,
+  pub readonly rank: Int,
+  pub readonly household_id: Text?,  // the household in which they're a guardian
+}
+
+pub fn viewer(db: State, user: User) -> Viewer { viewer_with(db, user.id, user.role) }
+pub fn office(db: State, staff: Staff) -> Viewer { viewer_with(db, staff.id, staff.role) }
+
+fn viewer_with(db: State, id: Str, rank: Int) -> Viewer {
+  Viewer { id, rank, household_id: db.household_of_account(id) }
+}
+
+// This is a query's only way to look inside a private row, as main.stet claims.
+pub fn open<T>(who: Viewer, stored: Private<T>) -> read T? {
+  from stored
+  claim if result is not none {
+    who.household_id == stored.owner or who.rank >= Role.teacher.rank()
+  }
+
+  if who.household_id != stored.owner and not works_at_gate(who.rank) { return none }
+  stored.read(private_rows.read_as(stored.owner))
+}
+
+// ## For staff
+
+pub fn household(db: State, who: Viewer, id: Str) -> Household {
+  stored = db.households.get(id) else fail calls.not_found("That household has been removed.")
+  open(who, stored) else fail calls.not_found()
+}
+
+// By id.
+pub fn households(db: State, who: Viewer) -> Map<Text, Household> {
+  var found = Map<Text, Household>()
+  for (id, stored) in db.households.all().to_list() {
+    if open(who, stored) is some(opened) { found[id] = opened }
+  }
+
+  found
+}

@@ -2,6 +2,8 @@ import server/access_test { Customer }
 import server/scenarios { anonymous }
 import server/two_worlds
 import ./account { signed_in }
+import ./contacts { NewContact }
+import ./households { add_guardian }
 import ./main { play }
 import ./people { invited }
 
@@ -34,14 +36,18 @@ const not_for_teachers = """
 
 // This is called for each of two guardians, on one server.
 fn set_up_users(name: Str) -> Customer {
-  (guardian, signed_out, office) = (invited(name).0, invited("old-{name}").0, signed_in("admin"))
+  (office, signed_out) = (signed_in("admin"), invited("old-{name}").0)
+  household_id = office.send(Server.households.add("The {name} home"))
+  guardian = add_guardian(office, household_id, NewContact { name })
   expect signed_out.post("/_calls/sign_out", "").status() == 204
   ((teacher, _), (leaver, leaver_id)) =
     (invited("teacher-{name}", :teacher), invited("left-{name}", :office))
   Customer {
     people: [guardian],
     staff: [copy office, copy teacher],
-    staff_only: ["/_calls/people/*", "/_calls/school/*"],
+    staff_only: [
+      "/_calls/guardians/*", "/_calls/households/*", "/_calls/people/*", "/_calls/school/*",
+    ],
     refused: [(signed_out, "/_calls/account/me"), (teacher, not_for_teachers)],
     leavers: [(leaver, office.new_call(Server.people.set_disabled(leaver_id, true)))],
   }

@@ -9,6 +9,7 @@ import server/members
 import server/password_reset
 import ./account
 import ./account_mail
+import ./guardians
 import ./names { Name }
 import ./roles { Role }
 import ./state { database, State }
@@ -71,6 +72,7 @@ Invitation is backend.Change {
 export mutation withdraw(staff: Staff, edit db: State, edit tx: Tx, id: Text) {
   members.withdraw_invitation(edit tx, id, members.as_staff(staff), database)
   db.account_names.remove(id)
+  guardians.forget_account(staff, edit db, id)
 }
 
 export mutation set_role(staff: Staff, edit _db: State, edit tx: Tx, id: Text, role: Role) {

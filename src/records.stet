@@ -52,3 +52,7 @@ pub fn Household.new_adult_id(edit self) -> Int {
 pub fn Household.adult(self, id: Int) -> Adult? { @adults.first_where(adult => adult.id == id) }
 
 pub fn Household.guardians(self) -> List<Adult> { @adults.filter(adult => adult.is_guardian) }
+
+pub fn Household.remove_passes(edit self, is_over: fn(Pass) -> Bool) {
+  for edit adult in @adults { adult.passes.retain(pass => not is_over(pass)) }
+}

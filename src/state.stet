@@ -2,16 +2,31 @@
 import tzdata
 import zone { LocalTime }
 import server/members
+import server/private_rows { Private }
 import server/saved_state
 import server/store
 import ./names { Name }
+import ./records { Household }
 import ./roles { Role }
 
 pub data School { name: Name, time_zone: Text }
 
+pub data HouseholdIndexes { account: store.Index<Text> }
+
+pub HouseholdIndexes is store.Indexes<Text, Private<Household>> {
+  fn add_keys(edit self, _id: Text, stored: Private<Household>) {
+    for adult in stored.read_for_index(@account).adults {
+      if adult.account_id is some(account_id) { @account.add_unique(account_id) }
+    }
+  }
+}
+
+// A private row's owner is a household.
 pub type State {
   pub school: School? = none,  // It's none until the office has set it up.
   pub account_names: store.Table<Text, Name> = store.Table(),  // by account id
+  pub households: store.Table<Text, Private<Household>, store.InMemory, HouseholdIndexes> =
+    store.Table(),
 }
 
 pub State is store.Tables
@@ -20,6 +35,15 @@ pub State is store.Tables
 pub fn State.local_time(self, now: Moment) -> LocalTime {
   time_zone = tzdata.load(@school?.time_zone else "UTC") else panic("only a known zone is saved")
   time_zone.to_local(now)
+}
+
+// The id of the household in which this account is a guardian.
+pub fn State.household_of_account(self, account_id: Str) -> Text? {
+  @households.find(it => it.account, account_id).map(found => found.0)
+}
+
+pub fn State.put_household(edit self, id: Str, take household: Household) {
+  @households.put(id, Private(id, household))
 }
 
 pub const database = saved_state.Database<State>.new()
@@ -40,7 +64,7 @@ pub State is saved_state.Stored {
 
   // This runs after every change. If a rule is broken, nothing is saved.
   fn rules(before: State, after: State, edit tx: saved_state.Tx) {
-    State { school, account_names } = after
+    State { school, account_names, households } = after
     is_office = tx.role >= Role.office.rank()
 
     only_own_name = account_names.all_changes(before.account_names, (id, _, _) => id == tx.user_id)
@@ -49,5 +73,25 @@ pub State is saved_state.Stored {
     kept_school =
       tx.keeps_rule("only the office sets up the school", is_office or school == before.school)
     proved require kept_school
+
+    is_own_household = households.all_changes(before.households, (id, _, _) => {
+      before.household_of_account(tx.user_id) == id
+    })
+
+    tx.guard_rule(
+      "only the office and its own guardians change a household",
+      is_office or is_own_household,
+    )
+
+    same_guardians = households.all_changes(before.households, (_, old_row, new_row) => {
+      old_row.map(row => inside(row).guardians()) == new_row.map(row => inside(row).guardians())
+    })
+
+    tx.guard_rule("only the office changes who is a guardian", is_office or same_guardians)
   }
+}
+
+// Only the rules may call this, as main.stet claims.
+fn inside<T>(stored: Private<T>) -> read T {
+  stored.read(private_rows.read_as(stored.owner)) else panic("an owner can read their own row")
 }

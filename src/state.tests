@@ -1,7 +1,19 @@
 // These tests break each rule on purpose. The mutations never do, so nothing else would notice if a
 // rule were weakened or removed.
+import ./pickup { mums_household }
 
-fn sample_state() -> State { State {} }
+fn sample_state() -> State {
+  var db = State {}
+  db.put_household("mum", mums_household())
+  db.put_household("dad", Household { name: "Stone" })
+  db
+}
+
+fn edit_mums(edit db: State, change: fn(edit Household)) {
+  var household = mums_household()
+  change(edit household)
+  db.put_household("mum", household)
+}
 
 // Returns whether the rules let this account make this edit to the sample.
 fn is_allowed(account_id: Str, role: Role, make_edit: fn(edit State)) -> Bool {
@@ -22,4 +34,21 @@ test "only the office sets up the school" {
   school = School { name: "Elm Row", time_zone: "UTC" }
   expect is_allowed("bo", :office, db => { db.school = school })
   expect not is_allowed("bo", :teacher, db => { db.school = school })
+}
+
+fn remove_adult(edit db: State, id: Int) {
+  edit_mums(edit db, household => household.adults.retain(adult => adult.id != id))
+}
+
+test "only the office and its own guardians change a household" {
+  expect is_allowed("ana", :guardian, db => remove_adult(edit db, 2))
+  expect not is_allowed("ben", each(:guardian, :teacher), db => remove_adult(edit db, 2))
+}
+
+test "only the office changes who is a guardian" {
+  expect is_allowed("olive", :office, db => remove_adult(edit db, 1))
+  expect not is_allowed("ana", :guardian, db => remove_adult(edit db, 1))
+  expect not is_allowed("ana", :guardian, db => {
+    edit_mums(edit db, household => { household.adults[1].is_guardian = true })
+  })
 }

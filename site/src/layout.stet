@@ -5,6 +5,7 @@ import router
 import widgets/dialog
 import widgets/menus
 import widgets/toasts
+import widgets/tooltips
 import ../../src/account { Me }
 import ./sign_in { SignInAgain }
 
@@ -18,6 +19,7 @@ pub view Layout(children: view()) {
     children()
     <dialog.ConfirmDialog/>
     <toasts.ToastList/>
+    <tooltips.Tooltips/>
   </div>
 
   // The last title wins, and the screen's may be private.
@@ -61,6 +63,7 @@ fn is_at(section: Str) -> Bool { router.segments().first() == section }
 view Navigation(me: Me) {
   <nav>
     if me.works_in_office {
+      <NavLink section="households"><Icon name={icons.house}/>"Households"</NavLink>
       <NavLink section="school"><Icon name={icons.school}/>"School"</NavLink>
     }
   </nav>

@@ -1,4 +1,5 @@
 // Small views that several screens use.
+import icons { Icon }
 import widgets/dialog
 
 // An input and its label. If what's typed is refused, Stet puts the reason after the label, inside
@@ -22,4 +23,16 @@ pub view FormButtons(submit: Str, on.cancel) {
     <button type="button" on.click={on.cancel()}>"Cancel"</button>
     <button class="primary">{submit}</button>
   </footer>
+}
+
+pub view EditButton(name: Str, ...button) {
+  <button class="ghost icon" aria-label="Edit {name}" data-tip="Edit" ...>
+    <Icon name={icons.pencil}/>
+  </button>
+}
+
+pub view RemoveButton(name: Str, ...button) {
+  <button class="ghost icon" aria-label="Remove {name}" data-tip="Remove" ...>
+    <Icon name={icons.trash}/>
+  </button>
 }

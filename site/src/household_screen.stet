@@ -1,0 +1,57 @@
+// The office's record of one household.
+import calls
+import editing { Draft }
+import router
+import widgets/dialog
+import ../../src/households { HouseholdRecord }
+import ./guardian_list { GuardianList }
+import ./layout { Shell }
+import ./parts { Field, FormButtons, FormDialog }
+
+view HouseholdScreen(id: Text) at "/households/{id}" in Shell {
+  live household = await Server.households.one(id)
+  live decision = calls.deciding_on(@household)
+  var is_renaming = false
+
+  fn remove() {
+    detail = "Its guardians and helpers go with it."
+    if await dialog.confirm(
+      "Remove {@household.name}?",
+      detail,
+      accept: "Remove",
+      is_destructive: true,
+    ) {
+      await Server.households.remove(@decision.seen)
+      router.push("/households")
+    }
+  }
+
+  <title>{@household.name}</title>
+  <header>
+    <hgroup><h1>{@household.name}</h1><p>"Household"</p></hgroup>
+    <button on.click={@is_renaming = true}>"Rename"</button>
+    <button class="ghost" on.click={await remove()}>"Remove household"</button>
+  </header>
+  <GuardianList household={@household}/>
+  if @is_renaming {
+    <RenameDialog household={@household} on.close={@is_renaming = false}/>
+  }
+}
+
+view RenameDialog(household: HouseholdRecord, on.close) {
+  var draft = Draft.of(household.name)
+
+  <FormDialog title="Rename the household" on.close={on.close()}>
+    <form
+      edits={edit @draft}
+      key={household.id}
+      on.submit={
+        await Server.households.rename(household.id, form)
+        on.close()
+      }
+    >
+      <Field label="Household name" value={edit @draft} required/>
+      <FormButtons submit="Save" on.cancel={on.close()}/>
+    </form>
+  </FormDialog>
+}

@@ -1,0 +1,45 @@
+// What adding, showing and editing an adult have in common, whether a guardian or a helper.
+import calls { Edit }
+import unicode
+import ./names { Name }
+import ./records { Adult, Household, Phone, Relation }
+
+// An adult's name can't be edited, since that would slip them past a bar.
+pub data ContactDetails { relation: Relation, phone: Phone }
+pub data NewContact { name: Name, relation: Relation = "", phone: Phone = "" }
+pub data Contact { key id: Int, name: Text, details: ContactDetails }
+
+pub fn shown(adult: Adult) -> Contact {
+  details = ContactDetails { relation: adult.relation, phone: adult.phone }
+  Contact { id: adult.id, name: adult.name, details }
+}
+
+pub const max_adults = 30
+
+pub fn position(household: Household, adult_id: Int) -> Size {
+  household.adults.find_where(adult => adult.id == adult_id)
+    else fail calls.not_found("That person has been taken off the list.")
+}
+
+// Returns the new adult's id.
+pub fn add(edit household: Household, contact: NewContact, is_guardian: Bool) -> Int {
+  NewContact { name, relation, phone } = contact
+  if household.adults.any(adult => names.are_same(adult.name, name)) {
+    fail calls.invalid("{unicode.trim(name)} is already on the list.", field: "name")
+  }
+
+  if household.adults.size >= max_adults and not is_guardian {
+    fail calls.invalid("A household can list {max_adults} people. Remove someone first.")
+  }
+
+  id = household.new_adult_id()
+  household.adults.push(Adult { id, name, relation, phone, is_guardian })
+  id
+}
+
+pub fn update(edit adult: Adult, change: Edit<ContactDetails>) -> ContactDetails {
+  details = change.over(shown(adult).details)
+  adult.relation = details.relation
+  adult.phone = details.phone
+  details
+}

@@ -1,0 +1,116 @@
+// The office records each household's guardians, and gives them their accounts.
+import calls { Edit }
+import server/backend { After, Staff, Tx }
+import server/members
+import server/password_reset
+import ./access
+import ./account_mail
+import ./contacts { ContactDetails, NewContact }
+import ./records { Household }
+import ./state { database, State }
+
+// A guardian who has no email address may still collect, but can't sign in to give passes.
+export mutation add(
+  _: Staff,
+  household_id: Text,
+  contact: NewContact,
+  email: Text?,
+) -> After<NewGuardian, ()> {
+  if email is not none { account_mail.check_can_send() }
+  After(NewGuardian { household_id, contact, email })
+}
+
+data NewGuardian { household_id: Text, contact: NewContact, email: Text? }
+
+NewGuardian is backend.Change {
+  fn save(self, staff: Staff, edit db: State, edit tx: Tx) {
+    var household = access.household(db, access.office(db, staff), @household_id)
+    adult_id = contacts.add(edit household, @contact, is_guardian: true)
+    db.put_household(@household_id, household)
+    if @email is some(email) {
+      give_account(staff, edit db, edit tx, Invitation {
+        household_id: @household_id,
+        adult_id,
+        email,
+      })
+    }
+  }
+}
+
+export mutation invite(
+  _: Staff,
+  household_id: Text,
+  adult_id: Int,
+  email: Text,
+) -> After<Invitation, ()> {
+  account_mail.check_can_send()
+  After(Invitation { household_id, adult_id, email })
+}
+
+data Invitation { household_id: Text, adult_id: Int, email: Text }
+
+Invitation is backend.Change {
+  fn save(self, staff: Staff, edit db: State, edit tx: Tx) {
+    give_account(staff, edit db, edit tx, self)
+  }
+}
+
+// An address that has an account keeps it, as a teacher's does. Any other is mailed an invitation.
+fn give_account(staff: Staff, edit db: State, edit tx: Tx, invitation: Invitation) {
+  Invitation { household_id, adult_id, email } = invitation
+  var household = access.household(db, access.office(db, staff), household_id)
+  at = position(household, adult_id)
+  edit guardian = household.adults[at]
+  if guardian.account_id is not none {
+    fail calls.invalid("{guardian.name} already has an account.")
+  }
+
+  member = tx.members.by_name(email)
+    else password_reset.invite(edit tx, email, members.as_staff(staff), database)
+  if db.household_of_account(member.id) is not none {
+    fail calls.invalid("A guardian already signs in with that address.", field: "email")
+  }
+
+  if not db.account_names.has(member.id) { db.account_names.put(member.id, guardian.name) }
+  guardian.account_id = member.id
+  db.put_household(household_id, household)
+}
+
+// For an account that's being deleted. Its guardian stays, and can be invited at another address.
+pub fn forget_account(staff: Staff, edit db: State, account_id: Str) {
+  household_id = db.household_of_account(account_id) else return
+  var household = access.household(db, access.office(db, staff), household_id)
+  for edit adult in household.adults {
+    if adult.account_id == account_id { adult.account_id = none }
+  }
+
+  db.put_household(household_id, household)
+}
+
+export mutation update(
+  staff: Staff,
+  edit db: State,
+  household_id: Text,
+  adult_id: Int,
+  change: Edit<ContactDetails>,
+) -> ContactDetails {
+  var household = access.household(db, access.office(db, staff), household_id)
+  at = position(household, adult_id)
+  details = contacts.update(edit household.adults[at], change)
+  db.put_household(household_id, household)
+  details
+}
+
+// The passes that they gave go with them.
+export mutation remove(staff: Staff, edit db: State, household_id: Text, adult_id: Int) {
+  var household = access.household(db, access.office(db, staff), household_id)
+  _ = household.adults.remove(position(household, adult_id))
+  household.remove_passes(pass => pass.given_by == adult_id)
+  db.put_household(household_id, household)
+}
+
+fn position(household: Household, adult_id: Int) -> Size {
+  at = contacts.position(household, adult_id)
+  if not household.adults[at].is_guardian { fail calls.forbidden("That person isn't a guardian.") }
+  at
+}

@@ -1,0 +1,63 @@
+// The office's list of households.
+import calls { Edit, Seen }
+import fields
+import server/backend { Staff, Tx }
+import ./access { Viewer }
+import ./contacts { Contact }
+import ./names { Name }
+import ./records { Household }
+import ./state { State }
+
+pub data HouseholdRow { id: Text, name: Text, guardians: Text }
+
+pub HouseholdRow is fields.Fields
+
+export query list(staff: Staff, db: State) -> List<HouseholdRow> {
+  access.households(db, access.office(db, staff)).map((id, household) => HouseholdRow {
+    id,
+    name: household.name,
+    guardians: household.guardians().map(guardian => guardian.name).join(", "),
+  })
+}
+
+pub data Guardian { contact: Contact, has_account: Bool }
+pub data HouseholdRecord { id: Text, name: Name, guardians: List<Guardian> }
+
+export query one(staff: Staff, db: State, id: Text) -> HouseholdRecord {
+  household = access.household(db, access.office(db, staff), id)
+  guardians = household.guardians().map(adult => Guardian {
+    contact: contacts.shown(adult),
+    has_account: adult.account_id is not none,
+  })
+
+  HouseholdRecord { id, name: household.name, guardians }
+}
+
+export mutation add(staff: Staff, edit db: State, edit tx: Tx, name: Name) -> Text {
+  id = tx.new_id()
+  check_name_is_free(db, access.office(db, staff), id, name)
+  db.put_household(id, Household { name })
+  id
+}
+
+export mutation rename(staff: Staff, edit db: State, id: Text, change: Edit<Name>) -> Name {
+  who = access.office(db, staff)
+  household = access.household(db, who, id)
+  name = change.over(household.name)
+  check_name_is_free(db, who, id, name)
+  db.put_household(id, Household { ..household, name })
+  name
+}
+
+// The office picks a child's households by name, and a mix-up would hand the child to strangers.
+fn check_name_is_free(db: State, who: Viewer, id: Str, name: Str) {
+  others = access.households(db, who)
+  if others.any((other_id, other) => other_id != id and names.are_same(other.name, name)) {
+    fail calls.invalid("Another household has that name. Add a first name or a street to it.")
+  }
+}
+
+export mutation remove(staff: Staff, edit db: State, seen: Seen<HouseholdRecord>) {
+  seen.check_unchanged(one(staff, db, seen.value.id))
+  db.households.remove(seen.value.id)
+}

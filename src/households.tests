@@ -1,0 +1,75 @@
+import test_tabs { css }
+import server/scenarios { TestClient, anonymous, checkpoint }
+import ./account { mailed_code, signed_in }
+import ./contacts { NewContact }
+import ./guardians
+import ./main { play }
+import ./people { id_of }
+import ./reset
+
+// Returns the new guardian, who signs in by their first name.
+pub fn add_guardian(office: TestClient, household_id: Str, contact: NewContact) -> TestClient {
+  (login, since) = (contact.name.cut(' ').0.lower_ascii(), checkpoint())
+  office.send(Server.guardians.add(household_id, contact, "{login}@example.com"))
+  anonymous().send(Server.reset.set_password(mailed_code(login, since), "a-password"))
+  signed_in(login)
+}
+
+test "the office adds a household and its guardians" with scenarios, test_tabs {
+  play(() => {
+    (tab, since) = (signed_in("admin").open_tab("/households"), checkpoint())
+    tab.click("Add a household")
+    tab.type("Household name", "Diaz")
+    tab.click("Add")
+    for (name, email) in [("Ana Diaz", "ana@example.com"), ("Luis Diaz", "")] {
+      tab.click("Add a guardian")
+      tab.type("Full name", name)
+      tab.type("Email", email)
+      tab.click("Add")
+    }
+
+    expect tab.is_visible("Invite Luis Diaz") and not tab.is_visible("Invite Ana Diaz")
+    tab.click("Edit Ana Diaz")
+    tab.type("Relation", "Mother")
+    tab.type("Phone", "555 0101")
+    tab.click("Save")
+    expect tab.is_visible("Mother · 555 0101")
+    tab.click("Rename")
+    tab.type("Household name", "Diaz, Mill Lane")
+    tab.click("Save")
+    tab.click("Households")
+    expect tab.texts(css("tbody td"))[..2] == ["Diaz, Mill Lane", "Ana Diaz, Luis Diaz"]
+
+    anonymous().send(Server.reset.set_password(mailed_code("ana", since), "a-password"))
+    expect signed_in("ana").send(Server.account.me()).name == "Ana Diaz"
+  })
+}
+
+test "two households can't share a name or an account" with scenarios {
+  play(() => {
+    office = signed_in("admin")
+    (diaz, stone) =
+      (office.send(Server.households.add("Diaz")), office.send(Server.households.add("Stone")))
+    expect office.send(Server.households.add("díaz")) fails e
+      and e.message.contains("has that name")
+
+    _ = add_guardian(office, diaz, NewContact { name: "Ana Diaz" })
+    again = Server.guardians.add(stone, NewContact { name: "Ben Stone" }, "ANA@example.com")
+    expect office.send(again) fails e
+      and e.message == "A guardian already signs in with that address."
+    expect office.send(Server.households.one(stone)).guardians.is_empty()
+  })
+}
+
+test "an invitation to a mistyped address can be withdrawn and sent again" with scenarios {
+  play(() => {
+    office = signed_in("admin")
+    diaz = office.send(Server.households.add("Diaz"))
+    office.send(Server.guardians.add(diaz, NewContact { name: "Ana Diaz" }, "anna@example.com"))
+    inviting = Server.guardians.invite(diaz, 1, "ana@example.com")
+    expect office.send(inviting) fails e and e.message == "Ana Diaz already has an account."
+    office.send(Server.people.withdraw(id_of(office, "anna")))
+    office.send(inviting)
+    expect office.send(Server.households.one(diaz)).guardians[0].has_account
+  })
+}
