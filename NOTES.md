@@ -32,3 +32,4 @@
 - A bar is for one child, and lasts until the office lifts it. It ignores case, accents, punctuation and the order of words, and also catches a name with words added or left out, such as a title. Each other name that the person goes by needs a bar of its own.
 - An account is a guardian in at most one household. A guardian needs no account to collect, and disabling one doesn't stop them: that takes a bar, or removing them.
 - An adult's name can't be edited. Households' names are unique, as are the names within one, and guardians can add helpers until it lists 30 adults.
+- A child has one household or two. Changing which they are clears the child's moved days, and ends the passes of a household that the child has left. A household can't be removed while a child lives there.

@@ -3,7 +3,7 @@
 import calls
 import server/backend { Staff, User }
 import server/private_rows { Private }
-import ./records { Household }
+import ./records { Child, Household }
 import ./roles { Role }
 import ./state { State }
 
@@ -50,4 +50,19 @@ pub fn households(db: State, who: Viewer) -> Map<Text, Household> {
   }
 
   found
+}
+
+pub fn child(db: State, who: Viewer, id: Str) -> Child {
+  check_is_staff(who)
+  db.children.get(id) else fail calls.not_found("That child is no longer on the register.")
+}
+
+// By id.
+pub fn children(db: State, who: Viewer) -> Map<Text, Child> {
+  check_is_staff(who)
+  db.children.all().to_map()
+}
+
+fn check_is_staff(who: Viewer) {
+  if not works_at_gate(who.rank) { fail calls.forbidden("Only the school's staff can do that.") }
 }

@@ -3,9 +3,11 @@ import server/scenarios { anonymous }
 import server/two_worlds
 import ./account { signed_in }
 import ./contacts { NewContact }
+import ./elm_row { child_details }
 import ./households { add_guardian }
 import ./main { play }
 import ./people { invited }
+import ./children
 
 // This fails if a user can see or change what's another's, or use what's only for staff. It finds
 // each export by itself.
@@ -39,6 +41,7 @@ fn set_up_users(name: Str) -> Customer {
   (office, signed_out) = (signed_in("admin"), invited("old-{name}").0)
   household_id = office.send(Server.households.add("The {name} home"))
   guardian = add_guardian(office, household_id, NewContact { name })
+  _ = office.send(Server.children.add(child_details("Little {name}", "Robins", household_id)))
   expect signed_out.post("/_calls/sign_out", "").status() == 204
   ((teacher, _), (leaver, leaver_id)) =
     (invited("teacher-{name}", :teacher), invited("left-{name}", :office))
@@ -46,7 +49,8 @@ fn set_up_users(name: Str) -> Customer {
     people: [guardian],
     staff: [copy office, copy teacher],
     staff_only: [
-      "/_calls/guardians/*", "/_calls/households/*", "/_calls/people/*", "/_calls/school/*",
+      "/_calls/children/*", "/_calls/guardians/*", "/_calls/households/*", "/_calls/people/*",
+      "/_calls/school/*",
     ],
     refused: [(signed_out, "/_calls/account/me"), (teacher, not_for_teachers)],
     leavers: [(leaver, office.new_call(Server.people.set_disabled(leaver_id, true)))],

@@ -1,6 +1,5 @@
 // What adding, showing and editing an adult have in common, whether a guardian or a helper.
 import calls { Edit }
-import unicode
 import ./names { Name }
 import ./records { Adult, Household, Phone, Relation }
 
@@ -23,9 +22,9 @@ pub fn position(household: Household, adult_id: Int) -> Size {
 
 // Returns the new adult's id.
 pub fn add(edit household: Household, contact: NewContact, is_guardian: Bool) -> Int {
-  NewContact { name, relation, phone } = contact
+  (name, relation, phone) = (names.trimmed(contact.name), contact.relation, contact.phone)
   if household.adults.any(adult => names.are_same(adult.name, name)) {
-    fail calls.invalid("{unicode.trim(name)} is already on the list.", field: "name")
+    fail calls.invalid("{name} is already on the list.", field: "name")
   }
 
   if household.adults.size >= max_adults and not is_guardian {

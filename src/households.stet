@@ -8,7 +8,7 @@ import ./names { Name }
 import ./records { Household }
 import ./state { State }
 
-pub data HouseholdRow { id: Text, name: Text, guardians: Text }
+pub data HouseholdRow { id: Text, name: Text, guardians: Text, children: Text }
 
 pub HouseholdRow is fields.Fields
 
@@ -17,11 +17,19 @@ export query list(staff: Staff, db: State) -> List<HouseholdRow> {
     id,
     name: household.name,
     guardians: household.guardians().map(guardian => guardian.name).join(", "),
+    children: db.children_of(id).map((_, child) => child.name).join(", "),
   })
 }
 
 pub data Guardian { contact: Contact, has_account: Bool }
-pub data HouseholdRecord { id: Text, name: Name, guardians: List<Guardian> }
+pub data Resident { key id: Text, name: Text, class_name: Text }
+
+pub data HouseholdRecord {
+  id: Text,
+  name: Name,
+  guardians: List<Guardian>,
+  children: List<Resident>,
+}
 
 export query one(staff: Staff, db: State, id: Text) -> HouseholdRecord {
   household = access.household(db, access.office(db, staff), id)
@@ -30,7 +38,11 @@ export query one(staff: Staff, db: State, id: Text) -> HouseholdRecord {
     has_account: adult.account_id is not none,
   })
 
-  HouseholdRecord { id, name: household.name, guardians }
+  children = db.children_of(id).map((child_id, child) => {
+    Resident { id: child_id, name: child.name, class_name: child.class_name }
+  })
+
+  HouseholdRecord { id, name: household.name, guardians, children }
 }
 
 export mutation add(staff: Staff, edit db: State, edit tx: Tx, name: Name) -> Text {
@@ -58,6 +70,11 @@ fn check_name_is_free(db: State, who: Viewer, id: Str, name: Str) {
 }
 
 export mutation remove(staff: Staff, edit db: State, seen: Seen<HouseholdRecord>) {
-  seen.check_unchanged(one(staff, db, seen.value.id))
-  db.households.remove(seen.value.id)
+  record = one(staff, db, seen.value.id)
+  if not record.children.is_empty() {
+    fail calls.invalid("A child still lives in this household. Change their record first.")
+  }
+
+  seen.check_unchanged(record)
+  db.households.remove(record.id)
 }

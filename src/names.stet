@@ -6,6 +6,8 @@ import unicode
 pub type Name = Text
   where not it.is_blank() and it.char_count() <= 100, "Enter a name of up to 100 characters."
 
+pub fn trimmed(name: Name) -> Name { Name.of(unicode.trim(name)) else name }
+
 // A name's words, without case, accents or punctuation.
 fn words_of(name: Str) -> List<Text> {
   var visible = ""

@@ -6,7 +6,7 @@ import server/private_rows { Private }
 import server/saved_state
 import server/store
 import ./names { Name }
-import ./records { Household }
+import ./records { Child, Household }
 import ./roles { Role }
 
 pub data School { name: Name, time_zone: Text }
@@ -21,12 +21,22 @@ pub HouseholdIndexes is store.Indexes<Text, Private<Household>> {
   }
 }
 
+pub data ChildIndexes { household: store.Index<Text> }
+
+pub ChildIndexes is store.Indexes<Text, Child> {
+  fn add_keys(edit self, _id: Text, child: Child) {
+    @household.add(child.custody.first)
+    if child.custody.second is some(second) { @household.add(second) }
+  }
+}
+
 // A private row's owner is a household.
 pub type State {
   pub school: School? = none,  // It's none until the office has set it up.
   pub account_names: store.Table<Text, Name> = store.Table(),  // by account id
   pub households: store.Table<Text, Private<Household>, store.InMemory, HouseholdIndexes> =
     store.Table(),
+  pub children: store.Table<Text, Child, store.InMemory, ChildIndexes> = store.Table(),
 }
 
 pub State is store.Tables
@@ -40,6 +50,11 @@ pub fn State.local_time(self, now: Moment) -> LocalTime {
 // The id of the household in which this account is a guardian.
 pub fn State.household_of_account(self, account_id: Str) -> Text? {
   @households.find(it => it.account, account_id).map(found => found.0)
+}
+
+// By id.
+pub fn State.children_of(self, household_id: Str) -> Map<Text, Child> {
+  @children.all_with_key(it => it.household, household_id).to_map()
 }
 
 pub fn State.put_household(edit self, id: Str, take household: Household) {
@@ -64,7 +79,7 @@ pub State is saved_state.Stored {
 
   // This runs after every change. If a rule is broken, nothing is saved.
   fn rules(before: State, after: State, edit tx: saved_state.Tx) {
-    State { school, account_names, households } = after
+    State { school, account_names, households, children } = after
     is_office = tx.role >= Role.office.rank()
 
     only_own_name = account_names.all_changes(before.account_names, (id, _, _) => id == tx.user_id)
@@ -88,6 +103,29 @@ pub State is saved_state.Stored {
     })
 
     tx.guard_rule("only the office changes who is a guardian", is_office or same_guardians)
+
+    same_children = children.all_changes(before.children, (_, _, _) => false)
+    kept_children =
+      tx.keeps_rule("only the office changes a child's record", is_office or same_children)
+    proved require kept_children
+  }
+
+  // These are also tested on the rows that a new release starts with.
+  fn invariants(before: State, after: State, edit checks: saved_state.Checks) {
+    State { households, children, .. } = after
+
+    homes_exist = children.all_new_values(
+      before.children,
+      child => child.custody.households(),
+      ids => ids.all(id => households.has(id)),
+    )
+    checks.guard_rule("a child's households exist", homes_exist)
+
+    nobody_is_left = households.all_changes(before.households, (id, _, _) => {
+      households.has(id) or children.count_by(it => it.household, id) == 0
+    })
+
+    checks.guard_rule("a household that has children isn't removed", nobody_is_left)
   }
 }
 

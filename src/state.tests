@@ -1,11 +1,12 @@
 // These tests break each rule on purpose. The mutations never do, so nothing else would notice if a
 // rule were weakened or removed.
-import ./pickup { mums_household }
+import ./pickup { mia, mums_household }
 
 fn sample_state() -> State {
   var db = State {}
   db.put_household("mum", mums_household())
   db.put_household("dad", Household { name: "Stone" })
+  db.children.put("mia", mia())
   db
 }
 
@@ -51,4 +52,18 @@ test "only the office changes who is a guardian" {
   expect not is_allowed("ana", :guardian, db => {
     edit_mums(edit db, household => { household.adults[1].is_guardian = true })
   })
+}
+
+test "only the office changes a child's record" {
+  expect is_allowed("olive", :office, db => db.children.put("mia", mia(barred: ["Ben Stone"])))
+  role = each(Role.guardian, Role.teacher)
+  expect not is_allowed("ana", role, db => db.children.put("mia", mia(barred: ["Ben Stone"])))
+  expect not is_allowed("ana", role, db => db.children.remove("mia"))
+}
+
+test "a child's households exist" {
+  expect not is_allowed("olive", :office, db => db.households.remove(each("mum", "dad")))
+  var stray = mia()
+  stray.custody.second = "nowhere"
+  expect not is_allowed("olive", :office, db => db.children.put("mia", stray))
 }

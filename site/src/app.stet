@@ -2,6 +2,8 @@
 import calls { CallError }
 import ../../src/account
 import ./account_screen
+import ./child_screen
+import ./children_screen
 import ./household_screen
 import ./households_screen
 import ./layout { Plain, Shell }

@@ -32,10 +32,32 @@ view HouseholdScreen(id: Text) at "/households/{id}" in Shell {
     <button on.click={@is_renaming = true}>"Rename"</button>
     <button class="ghost" on.click={await remove()}>"Remove household"</button>
   </header>
-  <GuardianList household={@household}/>
+  <div class="columns">
+    <div class="wide stack"><GuardianList household={@household}/></div>
+    <Residents household={@household}/>
+  </div>
   if @is_renaming {
     <RenameDialog household={@household} on.close={@is_renaming = false}/>
   }
+}
+
+view Residents(household: HouseholdRecord) {
+  <section class="card stack">
+    <h2>"Lives here"</h2>
+    if household.children.is_empty() {
+      <p class="empty"><a href="/children">"Add a child to the register"</a></p>
+    } else {
+      <ul class="list">
+        for child in household.children {
+          <li>
+            <div>
+              <a href="/children/{child.id}">{child.name}</a><small>{child.class_name}</small>
+            </div>
+          </li>
+        }
+      </ul>
+    }
+  </section>
 }
 
 view RenameDialog(household: HouseholdRecord, on.close) {

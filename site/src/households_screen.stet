@@ -10,6 +10,7 @@ view HouseholdsScreen() at "/households" in Shell {
   live columns = [
     data_table.column("name", "Household"),
     data_table.column("guardians", "Guardians"),
+    data_table.column("children", "Children"),
   ]
   live table = data_table.table(@rows, row => row.id, @columns, default_sort: "name")
   var is_adding = false

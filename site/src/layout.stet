@@ -63,6 +63,7 @@ fn is_at(section: Str) -> Bool { router.segments().first() == section }
 view Navigation(me: Me) {
   <nav>
     if me.works_in_office {
+      <NavLink section="children"><Icon name={icons.users}/>"Children"</NavLink>
       <NavLink section="households"><Icon name={icons.house}/>"Households"</NavLink>
       <NavLink section="school"><Icon name={icons.school}/>"School"</NavLink>
     }

@@ -1,0 +1,41 @@
+// The office's record of one child.
+import calls
+import router
+import widgets/dialog
+import ../../src/children
+import ./child_forms { EditChildDialog }
+import ./layout { Shell }
+
+view ChildScreen(id: Text) at "/children/{id}" in Shell {
+  live child = await Server.children.one(id)
+  live choices = await Server.children.choices()
+  live name = @child.details.name
+  live decision = calls.deciding_on(@child)
+  var is_editing = false
+
+  fn remove() {
+    detail = "Their bars and passes go with them. The log keeps their past handovers."
+    if await dialog.confirm("Remove {@name}?", detail, accept: "Remove", is_destructive: true) {
+      await Server.children.remove(@decision.seen)
+      router.push("/children")
+    }
+  }
+
+  <title>{@name}</title>
+  <header>
+    <hgroup>
+      <h1>{@name}</h1>
+      <p>
+        {@child.details.class_name}
+        for household in @child.households {
+          " · " <a href="/households/{household.id}">{household.name}</a>
+        }
+      </p>
+    </hgroup>
+    <button on.click={@is_editing = true}>"Edit"</button>
+    <button class="ghost" on.click={await remove()}>"Remove child"</button>
+  </header>
+  if @is_editing {
+    <EditChildDialog child={@child} choices={@choices} on.close={@is_editing = false}/>
+  }
+}

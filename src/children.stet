@@ -1,0 +1,130 @@
+// The office's register of children, and the households that they live in.
+import calls { Edit, Seen }
+import fields
+import time { Date }
+import server/backend { Now, Staff, Tx }
+import ./access { Viewer }
+import ./custody { Custody, Weeks }
+import ./names { Name }
+import ./records { Child }
+import ./state { State }
+
+pub data ChildRow { id: Text, name: Text, class_name: Text, today_with: Text, also_with: Text }
+
+pub ChildRow is fields.Fields
+
+export query list(staff: Staff, db: State, now: Now) -> List<ChildRow> {
+  (who, today) = (access.office(db, staff), db.local_time(now).date)
+  access.children(db, who).map((id, child) => {
+    todays_id = child.custody.household_on(today)
+    other_id = child.custody.households().first_where(it => it != todays_id)
+    ChildRow {
+      id,
+      name: child.name,
+      class_name: child.class_name,
+      today_with: access.household(db, who, todays_id).name,
+      also_with: other_id.map(it => access.household(db, who, it).name) else "",
+    }
+  })
+}
+
+// `first` and `second` are households' ids.
+pub data Details { name: Name, class_name: Name, first: Text?, second: Text?, weeks: Weeks? }
+
+fn Details.new(child: Child) -> Details {
+  Custody { first, second, weeks, .. } = child.custody
+  Details {
+    name: child.name,
+    class_name: child.class_name,
+    first,
+    second,
+    weeks: if second is none { none } else { weeks },
+  }
+}
+
+pub data HouseholdName { key id: Text, name: Text }
+pub data ChildRecord { id: Text, details: Details, households: List<HouseholdName> }
+
+export query one(staff: Staff, db: State, id: Text) -> ChildRecord {
+  who = access.office(db, staff)
+  child = access.child(db, who, id)
+  households = child.custody.households()
+    .map(it => HouseholdName { id: it, name: access.household(db, who, it).name })
+
+  ChildRecord { id, details: Details(child), households }
+}
+
+// A way to alternate, with the next week that it gives to the first household.
+pub data Alternation { key weeks: Weeks, monday: Date }
+pub data Choices { households: List<HouseholdName>, alternations: List<Alternation> }
+
+// What the form for a child's details offers.
+export query choices(staff: Staff, db: State, now: Now) -> Choices {
+  households = access.households(db, access.office(db, staff))
+  this_monday = db.local_time(now).date.monday()
+  Choices {
+    households: households.map((id, household) => HouseholdName { id, name: household.name }),
+    alternations: [0, 7]
+      .filter_map(days => this_monday.plus_days(days))
+      .map(monday => Alternation { weeks: custody.alternating(:first, monday), monday }),
+  }
+}
+
+export mutation add(staff: Staff, edit db: State, edit tx: Tx, details: Details) -> Text {
+  child = checked_child(db, access.office(db, staff), details)
+  id = tx.new_id()
+  db.children.put(id, child)
+  id
+}
+
+export mutation update(staff: Staff, edit db: State, id: Text, change: Edit<Details>) -> Details {
+  who = access.office(db, staff)
+  saved = access.child(db, who, id)
+  var child = Child { ..checked_child(db, who, change.over(Details(saved))), bars: saved.bars }
+  if child.custody.households() == saved.custody.households() {
+    child.custody.moved_days = saved.custody.moved_days
+  }
+
+  end_passes(
+    edit db,
+    who,
+    id,
+    saved.custody.households().filter(it => not child.custody.includes(it)),
+  )
+  db.children.put(id, child)
+  Details(child)
+}
+
+// For a child who has left the school. The log keeps their handovers.
+export mutation remove(staff: Staff, edit db: State, seen: Seen<ChildRecord>) {
+  record = one(staff, db, seen.value.id)
+  seen.check_unchanged(record)
+  who = access.office(db, staff)
+  end_passes(edit db, who, record.id, record.households.map(household => household.id))
+  db.children.remove(record.id)
+}
+
+fn checked_child(db: State, who: Viewer, details: Details) -> Child {
+  first = details.first else fail calls.invalid("Choose a household.", field: "first")
+  var days = Custody { first }
+  if details.second is some(second) {
+    if second == first {
+      fail calls.invalid("Choose two different households.", field: "second")
+    }
+
+    days.second = second
+    days.weeks =
+      details.weeks else fail calls.invalid("Choose whose weeks are whose.", field: "weeks")
+  }
+
+  for id in days.households() { _ = access.household(db, who, id) }
+  Child { name: details.name, class_name: names.trimmed(details.class_name), custody: days }
+}
+
+fn end_passes(edit db: State, who: Viewer, child_id: Str, household_ids: [Text]) {
+  for id in household_ids {
+    var household = access.household(db, who, id)
+    household.remove_passes(pass => pass.child_id == child_id)
+    db.put_household(id, household)
+  }
+}

@@ -1,0 +1,85 @@
+import test_tabs { css }
+import server/scenarios { wait }
+import ./elm_row { at_school, child_details }
+
+test "the office enrolls a child whose weeks alternate" with scenarios, test_tabs {
+  at_school(school => {
+    tab = school.office.open_tab("/children")
+    tab.click("Add a child")
+    tab.type("Child's name", "Zoe")
+    tab.type("Class name", "Owls")
+    tab.type("First household", "Diaz home")
+    tab.type("Second household", "Stone home")
+    tab.type("The first household has", "Every other week, including that of Mar 8")
+    tab.click("Add")
+    expect tab.texts(css("h1")) == ["Zoe"]
+
+    tab.click("Children")
+    expect tab.texts(css("tbody td:nth-child(1)")) == ["Leo", "Mia", "Zoe"]
+    expect tab.texts(css("tbody td:nth-child(2)")) == ["Wrens", "Robins", "Owls"]
+    expect tab.texts(css("tbody td:nth-child(3)")) == ["Diaz home", "Diaz home", "Stone home"]
+    expect tab.texts(css("tbody td:nth-child(4)")) == ["", "Stone home", "Diaz home"]
+    tab.click("Households")
+    expect tab.texts(css("tbody td:nth-child(3)")) == ["Mia, Leo, Zoe", "Mia, Zoe"]
+
+    tab.close()
+    wait(168h)
+    expect school.office.send(Server.children.list()).map(row => row.today_with)
+      == ["Stone home", "Diaz home", "Diaz home"]
+  })
+}
+
+test "a child needs a household, and with two, different ones and their weeks" with scenarios {
+  at_school(school => {
+    zoe = child_details("Zoe", "Owls", school.diaz, school.stone)
+    for (details, refusal) in [
+      (Details { ..zoe, first: none }, "Choose a household."),
+      (Details { ..zoe, second: school.diaz }, "Choose two different households."),
+      (Details { ..zoe, second: "gone" }, "That household has been removed."),
+      (Details { ..zoe, weeks: none }, "Choose whose weeks are whose."),
+    ] {
+      expect school.office.send(Server.children.add(details)) fails e and e.message == refusal
+    }
+  })
+}
+
+test "a household can only be removed once no child lives there" with scenarios, test_tabs {
+  at_school(school => {
+    tab = school.office.open_tab("/households/{school.stone}")
+    tab.click("Remove household")
+    tab.click("Remove")
+    expect tab.has_text(css("body"), "A child still lives in this household.")
+
+    tab.click("Mia")
+    tab.click("Edit")
+    tab.type("Second household", "")
+    tab.click("Save")
+    tab.visit("/households/{school.stone}")
+    tab.click("Remove household")
+    tab.click("Remove")
+    expect tab.texts(css("tbody td:nth-child(1)")) == ["Diaz home"]
+  })
+}
+
+test "a child who has left is taken off the register" with scenarios, test_tabs {
+  at_school(school => {
+    tab = school.office.open_tab("/children/{school.leo}")
+    tab.click("Remove child")
+    tab.click("Remove")
+    expect tab.texts(css("tbody td:nth-child(1)")) == ["Mia"]
+  })
+}
+
+test "a form that's out of date can't undo a colleague's change of household" with scenarios {
+  at_school(school => {
+    seen = school.office.send(Server.children.one(school.leo)).details
+    _ = school.office.send(Server.children.update(school.leo, Edit.of(seen, Details {
+      ..seen,
+      first: school.stone,
+    })))
+
+    late = Edit.of(seen, Details { ..seen, class_name: "Owls" })
+    expect school.office.send(Server.children.update(school.leo, late)) fails e
+      and e.code == "changed_elsewhere"
+  })
+}
