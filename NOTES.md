@@ -33,3 +33,4 @@
 - An account is a guardian in at most one household. A guardian needs no account to collect, and disabling one doesn't stop them: that takes a bar, or removing them.
 - An adult's name can't be edited. Households' names are unique, as are the names within one, and guardians can add helpers until it lists 30 adults.
 - A child has one household or two. Changing which they are clears the child's moved days, and ends the passes of a household that the child has left. A household can't be removed while a child lives there.
+- Days can be moved, and one-day passes given, from today up to 366 days ahead.

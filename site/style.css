@@ -23,6 +23,35 @@
 .person small a { color: inherit; white-space: nowrap }
 .person > .avatar { flex: none; width: 2.5rem; height: 2.5rem; font-size: 0.9rem }
 
+/* Calendars have a row for each week, from Monday to Friday. */
+.calendar { display: grid; grid-template-columns: repeat(5, minmax(0, 1fr)); gap: 0.4rem }
+.calendar.rota { grid-template-columns: repeat(5, minmax(0, 1fr)) auto }
+.calendar.rota > .icon { align-self: center }
+.pager { --gap: 0.4rem; margin-inline-start: auto; flex-wrap: nowrap }
+.day {
+  display: flex;
+  flex-direction: column;
+  align-items: stretch;
+  justify-content: start;
+  gap: 0;
+  min-height: 4.25rem;
+  padding: 0.5rem 0.6rem;
+  border: 2px solid transparent;
+  border-radius: 0.6rem;
+  font-size: 0.875rem;
+  line-height: 1.3;
+  text-align: start;
+  overflow-wrap: anywhere;
+}
+.day time { margin-bottom: 0.15rem; font-size: 0.75rem }
+.day strong { font-weight: 600 }
+.day.first { background: light-dark(#e2ebff, #1d2c52); color: light-dark(#1d3674, #cddbff) }
+.day.second { background: light-dark(#fff0c2, #43360f); color: light-dark(#5e4500, #ffe7a3) }
+.day.moved { border: 2px dashed currentColor }
+.day[aria-current] { border-color: currentColor }
+.day:disabled { opacity: 0.45 }
+button.day:enabled:hover { filter: brightness(0.96) }
+
 /* Forms */
 .field-pair { display: grid; grid-template-columns: 1fr 1fr; gap: 1rem }
 .hint { display: block; margin-top: 0.35rem; color: var(--muted-foreground) }

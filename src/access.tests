@@ -50,7 +50,7 @@ fn set_up_users(name: Str) -> Customer {
     staff: [copy office, copy teacher],
     staff_only: [
       "/_calls/children/*", "/_calls/guardians/*", "/_calls/households/*", "/_calls/people/*",
-      "/_calls/school/*",
+      "/_calls/rota/*", "/_calls/school/*",
     ],
     refused: [(signed_out, "/_calls/account/me"), (teacher, not_for_teachers)],
     leavers: [(leaver, office.new_call(Server.people.set_disabled(leaver_id, true)))],

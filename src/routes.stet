@@ -8,6 +8,7 @@ import ./guardians
 import ./households
 import ./people
 import ./reset
+import ./rota
 import ./school
 import ./state { database }
 
@@ -25,6 +26,7 @@ pub fn add(edit router: backend.Router) {
   households.add_routes(edit router)
   people.add_routes(edit router)
   reset.add_routes(edit router)
+  rota.add_routes(edit router)
   school.add_routes(edit router)
   backend.add_sign_out(edit router, database)
   router.background(() => account_mail.send_links(database))

@@ -1,14 +1,18 @@
 // The office's record of one child.
 import calls
 import router
+import time { Date }
 import widgets/dialog
 import ../../src/children
+import ../../src/rota
 import ./child_forms { EditChildDialog }
 import ./layout { Shell }
+import ./rota_calendar { RotaCalendar }
 
-view ChildScreen(id: Text) at "/children/{id}" in Shell {
+view ChildScreen(id: Text, edit start: Date? = none) at "/children/{id}" in Shell {
   live child = await Server.children.one(id)
   live choices = await Server.children.choices()
+  live days = await Server.rota.show(id, @start)
   live name = @child.details.name
   live decision = calls.deciding_on(@child)
   var is_editing = false
@@ -35,6 +39,7 @@ view ChildScreen(id: Text) at "/children/{id}" in Shell {
     <button on.click={@is_editing = true}>"Edit"</button>
     <button class="ghost" on.click={await remove()}>"Remove child"</button>
   </header>
+  <RotaCalendar child={@child} shown={@days} start={edit @start}/>
   if @is_editing {
     <EditChildDialog child={@child} choices={@choices} on.close={@is_editing = false}/>
   }

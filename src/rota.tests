@@ -1,0 +1,54 @@
+import calls { Edit }
+import test_tabs { BrowserTab, css }
+import server/scenarios
+import ./children { Details }
+import ./custody { date }
+import ./elm_row { at_school }
+
+// The initial of each day's household, for the first three weeks that are shown.
+fn initials(tab: BrowserTab) -> Text {
+  tab.texts(css(".day strong"))[..15].map(name => Text(name.first_bytes(1))).join("")
+}
+
+test "the office moves a day, and then a whole week" with scenarios, test_tabs {
+  at_school(school => {
+    tab = school.office.open_tab("/children/{school.mia}")
+    expect initials(tab) == "DDDDDSSSSSDDDDD"
+    tab.click("Mar 3: Diaz home")
+    tab.click("Move")
+    expect initials(tab) == "DDSDDSSSSSDDDDD" and tab.count(css(".day.moved")) == 1
+    tab.click("Move the week of Mar 8")
+    tab.click("Give the week to Diaz home")
+    tab.click("Move")
+    expect initials(tab) == "DDSDDDDDDDDDDDD" and tab.count(css(".day.moved")) == 6
+
+    tab.click("Later weeks")
+    expect tab.texts(css(".day time"))[0] == "Mon Apr 12" and initials(tab) == "DDDDDSSSSSDDDDD"
+  })
+}
+
+test "a day can't be moved once it has passed, too far ahead, or to strangers" with scenarios {
+  at_school(school => {
+    for (child_id, day, refusal) in [
+      (school.mia, "2027-02-28", "That day has already passed."),
+      (school.mia, "2028-03-02", "Choose a day within the next year."),
+      (school.leo, "2027-03-01", "Leo no longer lives in that household."),
+    ] {
+      moving = Server.rota.move_days(child_id, [date(day)], school.stone)
+      expect school.office.send(moving) fails e and e.message == refusal
+    }
+  })
+}
+
+test "a moved day survives a change of class" with scenarios {
+  at_school(school => {
+    school.office.send(Server.rota.move_days(school.mia, [date("2027-03-01")], school.stone))
+    seen = school.office.send(Server.children.one(school.mia)).details
+    _ = school.office.send(Server.children.update(school.mia, Edit.of(seen, Details {
+      ..seen,
+      class_name: "Owls",
+    })))
+
+    expect school.office.send(Server.children.list())[0].today_with == "Stone home"
+  })
+}
