@@ -9,7 +9,14 @@ import ./names { Name }
 import ./records { Child }
 import ./state { State }
 
-pub data ChildRow { id: Text, name: Text, class_name: Text, today_with: Text, also_with: Text }
+pub data ChildRow {
+  id: Text,
+  name: Text,
+  class_name: Text,
+  today_with: Text,
+  also_with: Text,
+  barred: Text,
+}
 
 pub ChildRow is fields.Fields
 
@@ -24,6 +31,7 @@ export query list(staff: Staff, db: State, now: Now) -> List<ChildRow> {
       class_name: child.class_name,
       today_with: access.household(db, who, todays_id).name,
       also_with: other_id.map(it => access.household(db, who, it).name) else "",
+      barred: child.bars.map(bar => bar.name).join(", "),
     }
   })
 }

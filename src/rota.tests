@@ -1,6 +1,7 @@
 import calls { Edit }
 import test_tabs { BrowserTab, css }
 import server/scenarios
+import ./bars { BarDetails }
 import ./children { Details }
 import ./custody { date }
 import ./elm_row { at_school }
@@ -40,15 +41,17 @@ test "a day can't be moved once it has passed, too far ahead, or to strangers" w
   })
 }
 
-test "a moved day survives a change of class" with scenarios {
+test "a moved day and a bar survive a change of class" with scenarios {
   at_school(school => {
     school.office.send(Server.rota.move_days(school.mia, [date("2027-03-01")], school.stone))
+    school.office.send(Server.bars.add(school.mia, BarDetails { name: "Rick Vane" }))
     seen = school.office.send(Server.children.one(school.mia)).details
     _ = school.office.send(Server.children.update(school.mia, Edit.of(seen, Details {
       ..seen,
       class_name: "Owls",
     })))
 
-    expect school.office.send(Server.children.list())[0].today_with == "Stone home"
+    mia = copy school.office.send(Server.children.list())[0]
+    expect (mia.class_name, mia.today_with, mia.barred) == ("Owls", "Stone home", "Rick Vane")
   })
 }

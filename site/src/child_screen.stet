@@ -3,8 +3,10 @@ import calls
 import router
 import time { Date }
 import widgets/dialog
+import ../../src/bars
 import ../../src/children
 import ../../src/rota
+import ./bar_list { Bars }
 import ./child_forms { EditChildDialog }
 import ./layout { Shell }
 import ./rota_calendar { RotaCalendar }
@@ -13,6 +15,7 @@ view ChildScreen(id: Text, edit start: Date? = none) at "/children/{id}" in Shel
   live child = await Server.children.one(id)
   live choices = await Server.children.choices()
   live days = await Server.rota.show(id, @start)
+  live barred = await Server.bars.list(id)
   live name = @child.details.name
   live decision = calls.deciding_on(@child)
   var is_editing = false
@@ -39,7 +42,10 @@ view ChildScreen(id: Text, edit start: Date? = none) at "/children/{id}" in Shel
     <button on.click={@is_editing = true}>"Edit"</button>
     <button class="ghost" on.click={await remove()}>"Remove child"</button>
   </header>
-  <RotaCalendar child={@child} shown={@days} start={edit @start}/>
+  <div class="columns">
+    <div class="wide stack"><RotaCalendar child={@child} shown={@days} start={edit @start}/></div>
+    <div class="stack"><Bars child_id={id} child_name={@name} shown={@barred}/></div>
+  </div>
   if @is_editing {
     <EditChildDialog child={@child} choices={@choices} on.close={@is_editing = false}/>
   }

@@ -12,6 +12,7 @@ view ChildrenScreen() at "/children" in Shell {
     data_table.column("class_name", "Class", filter: true),
     data_table.column("today_with", "Today with"),
     data_table.column("also_with", "Also lives with"),
+    data_table.column("barred", "Barred"),
   ]
   live table = data_table.table(@rows, row => row.id, @columns, default_sort: "name")
   var is_adding = false
@@ -33,6 +34,7 @@ view ChildrenScreen() at "/children" in Shell {
       view cell(row, field) {
         match field {
           "name" => <a class="row-link" href="/children/{row.id}">{row.name}</a>
+          "barred" => <span class="danger">{row.barred}</span>
           else => "{@table.cell_text(row, field)}"
         }
       }

@@ -1,5 +1,7 @@
 // Small views that several screens use.
 import icons { Icon }
+import text_search
+import widgets/combobox
 import widgets/dialog
 
 // An input and its label. If what's typed is refused, Stet puts the reason after the label, inside
@@ -8,6 +10,26 @@ pub view Field(label: Str, hint: Str = "", ...input) {
   <div>
     <label>{label} <input .../></label>
     if not hint.is_empty() { <small class="hint">{hint}</small> }
+  </div>
+}
+
+// A field called "name", which suggests some names and takes any.
+pub view NameField(label: Str, edit name: Text, suggestions: List<Text>) {
+  <div>
+    <label>
+      {label}
+      <combobox.Combobox
+        name="name"
+        required
+        text={@name}
+        options={suggestions.filter(suggestion => text_search.contains(suggestion, @name))}
+        no_options=""
+        on.input={@name = value}
+        on.pick={@name = value}
+      >
+        view row(suggestion) { "{suggestion}" }
+      </combobox.Combobox>
+    </label>
   </div>
 }
 
