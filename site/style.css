@@ -16,6 +16,12 @@
   color: #2b2410;
 }
 
+.cards {
+  display: grid;
+  grid-template-columns: repeat(auto-fill, minmax(min(21rem, 100%), 1fr));
+  gap: 1rem;
+}
+
 /* An avatar, with a name and some lines beside it. */
 .person { display: flex; flex: 1; align-items: center; gap: 0.75rem; min-width: 0 }
 .person > div { display: grid; justify-items: start; min-width: 0; overflow-wrap: anywhere }

@@ -3,6 +3,7 @@
 import calls
 import server/backend { Staff, User }
 import server/private_rows { Private }
+import ./pickup
 import ./records { Child, Household }
 import ./roles { Role }
 import ./state { State }
@@ -34,6 +35,40 @@ pub fn open<T>(who: Viewer, stored: Private<T>) -> read T? {
   if who.household_id != stored.owner and not works_at_gate(who.rank) { return none }
   stored.read(private_rows.read_as(stored.owner))
 }
+
+// ## For guardians
+// A guardian never names a household, so there's no id for them to tamper with.
+
+// `children` is by id. It leaves out those whom this guardian is barred from collecting, whose
+// names are in `barred_from`.
+pub data Home {
+  id: Text,
+  household: Household,
+  guardian_id: Int,
+  children: Map<Text, Child> = Map(),
+  barred_from: List<Text> = [],
+}
+
+pub fn home(db: State, user: User) -> Home {
+  who = viewer(db, user)
+  id = who.household_id else fail calls.forbidden(not_a_guardian)
+  own = household(db, who, id)
+  guardian = own.adults.first_where(adult => adult.is_guardian and adult.account_id == user.id)
+    else fail calls.forbidden(not_a_guardian)
+
+  var found = Home { id, household: own, guardian_id: guardian.id }
+  for child_id, own_child in db.children_of(id) {
+    if pickup.is_barred(own_child, guardian.name) {
+      found.barred_from.push(own_child.name)
+    } else {
+      found.children[child_id] = own_child
+    }
+  }
+
+  found
+}
+
+const not_a_guardian = "The office hasn't listed you as a guardian."
 
 // ## For staff
 

@@ -7,13 +7,21 @@ import ./state { database, State }
 pub fn name_of(db: State, account_id: Str) -> Text { db.account_names.get(account_id) else "" }
 
 // What the frame around every screen needs.
-pub data Me { name: Text, school: Text?, today: Date, works_at_gate: Bool, works_in_office: Bool }
+pub data Me {
+  name: Text,
+  school: Text?,
+  today: Date,
+  is_guardian: Bool,
+  works_at_gate: Bool,
+  works_in_office: Bool,
+}
 
 export query me(user: User, db: State, now: Now) -> Me {
   Me {
     name: name_of(db, user.id),
     school: db.school?.name,
     today: db.local_time(now).date,
+    is_guardian: access.viewer(db, user).household_id is not none,
     works_at_gate: access.works_at_gate(user.role),
     works_in_office: access.works_in_office(user.role),
   }

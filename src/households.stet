@@ -4,6 +4,7 @@ import fields
 import server/backend { Staff, Tx }
 import ./access { Viewer }
 import ./contacts { Contact }
+import ./helpers { Helper }
 import ./names { Name }
 import ./records { Household }
 import ./state { State }
@@ -43,6 +44,10 @@ export query one(staff: Staff, db: State, id: Text) -> HouseholdRecord {
   })
 
   HouseholdRecord { id, name: household.name, guardians, children }
+}
+
+export query helpers_of(staff: Staff, db: State, id: Text) -> List<Helper> {
+  helpers.shown(access.household(db, access.office(db, staff), id), db.children_of(id))
 }
 
 export mutation add(staff: Staff, edit db: State, edit tx: Tx, name: Name) -> Text {

@@ -6,6 +6,7 @@ import ./account_mail
 import ./bars
 import ./children
 import ./guardians
+import ./helpers
 import ./households
 import ./people
 import ./reset
@@ -25,6 +26,7 @@ pub fn add(edit router: backend.Router) {
   bars.add_routes(edit router)
   children.add_routes(edit router)
   guardians.add_routes(edit router)
+  helpers.add_routes(edit router)
   households.add_routes(edit router)
   people.add_routes(edit router)
   reset.add_routes(edit router)

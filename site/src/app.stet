@@ -4,6 +4,7 @@ import ../../src/account
 import ./account_screen
 import ./child_screen
 import ./children_screen
+import ./helpers_screen
 import ./household_screen
 import ./households_screen
 import ./layout { Plain, Shell }

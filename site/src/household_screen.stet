@@ -3,13 +3,17 @@ import calls
 import editing { Draft }
 import router
 import widgets/dialog
+import ../../src/helpers { Helper }
 import ../../src/households { HouseholdRecord }
+import ./contact_forms { ContactLine }
 import ./guardian_list { GuardianList }
+import ./helper_parts { BarNotice }
 import ./layout { Shell }
 import ./parts { Field, FormButtons, FormDialog }
 
 view HouseholdScreen(id: Text) at "/households/{id}" in Shell {
   live household = await Server.households.one(id)
+  live its_helpers = await Server.households.helpers_of(id)
   live decision = calls.deciding_on(@household)
   var is_renaming = false
 
@@ -33,12 +37,31 @@ view HouseholdScreen(id: Text) at "/households/{id}" in Shell {
     <button class="ghost" on.click={await remove()}>"Remove household"</button>
   </header>
   <div class="columns">
-    <div class="wide stack"><GuardianList household={@household}/></div>
-    <Residents household={@household}/>
+    <div class="wide stack">
+      <GuardianList household={@household}/><Helpers everyone={@its_helpers}/>
+    </div>
+    <div class="stack"><Residents household={@household}/></div>
   </div>
   if @is_renaming {
     <RenameDialog household={@household} on.close={@is_renaming = false}/>
   }
+}
+
+view Helpers(everyone: List<Helper>) {
+  <section class="card stack">
+    <hgroup><h2>"Helpers"</h2><p>"The guardians keep this list themselves."</p></hgroup>
+    <ul class="list">
+      for listed in everyone key listed.contact.id {
+        <li>
+          <div class="stack">
+            <ContactLine contact={listed.contact}/>
+            <BarNotice listed={listed}/>
+          </div>
+        </li>
+      }
+      if everyone.is_empty() { <li class="muted">"They haven't added anyone."</li> }
+    </ul>
+  </section>
 }
 
 view Residents(household: HouseholdRecord) {

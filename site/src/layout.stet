@@ -67,6 +67,9 @@ view Navigation(me: Me) {
       <NavLink section="households"><Icon name={icons.house}/>"Households"</NavLink>
       <NavLink section="school"><Icon name={icons.school}/>"School"</NavLink>
     }
+    if me.is_guardian {
+      <NavLink section="helpers"><Icon name={icons.heart_handshake}/>"Helpers"</NavLink>
+    }
   </nav>
 }
 

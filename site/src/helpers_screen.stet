@@ -1,0 +1,95 @@
+// A guardian's list of helpers.
+import editing { Draft }
+import icons { Icon }
+import widgets/dialog
+import ../../src/contacts { Contact }
+import ../../src/helpers { Helper }
+import ./contact_forms { ContactLine, DetailsFields, NewContactFields }
+import ./helper_parts { BarNotice }
+import ./layout { Shell }
+import ./parts { EditButton, FormButtons, FormDialog, RemoveButton }
+
+view HelpersScreen() at "/helpers" in Shell {
+  live everyone = await Server.helpers.list()
+  var is_adding = false
+
+  <title>"Helpers"</title>
+  <header>
+    <hgroup>
+      <h1>"Helpers and passes"</h1>
+      <p>"Only your household and the school can see this list."</p>
+    </hgroup>
+    <button class="primary" on.click={@is_adding = true}>"Add a helper"</button>
+  </header>
+  if @everyone.is_empty() {
+    <div class="empty">
+      <Icon name={icons.heart_handshake}/>
+      <p>
+        "Add a grandparent, a sitter or a friend, and then give them a pass for the days they collect."
+      </p>
+    </div>
+  }
+  <div class="cards">
+    for listed in @everyone key listed.contact.id { <HelperCard listed={listed}/> }
+  </div>
+  if @is_adding {
+    <FormDialog title="New helper" on.close={@is_adding = false}>
+      <form
+        on.submit={
+          _ = await Server.helpers.add(form)
+          @is_adding = false
+        }
+      >
+        <NewContactFields example_relation="Grandmother"/>
+        <FormButtons submit="Add" on.cancel={@is_adding = false}/>
+      </form>
+    </FormDialog>
+  }
+}
+
+view HelperCard(listed: Helper) {
+  live contact = listed.contact
+  var is_editing = false
+
+  fn remove() {
+    detail = "All of their passes end at once."
+    if await dialog.confirm(
+      "Remove {@contact.name}?",
+      detail,
+      accept: "Remove",
+      is_destructive: true,
+    ) {
+      await Server.helpers.remove(@contact.id)
+    }
+  }
+
+  <article class="card stack">
+    <header class="row">
+      <ContactLine contact={@contact}/>
+      <EditButton name={@contact.name} on.click={@is_editing = true}/>
+      <RemoveButton name={@contact.name} on.click={await remove()}/>
+    </header>
+    <BarNotice listed={listed}/>
+  </article>
+  if @is_editing {
+    <EditDialog contact={@contact} on.close={@is_editing = false}/>
+  }
+}
+
+view EditDialog(contact: Contact, on.close) {
+  var draft = Draft.of(contact.details)
+
+  <FormDialog title={contact.name} on.close={on.close()}>
+    <form
+      edits={edit @draft}
+      key={contact.id}
+      on.submit={
+        await Server.helpers.update(contact.id, form)
+        on.close()
+      }
+    >
+      <DetailsFields details={edit @draft}/>
+      <FormButtons submit="Save" on.cancel={on.close()}/>
+    </form>
+  </FormDialog>
+}
