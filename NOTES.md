@@ -34,3 +34,6 @@
 - An adult's name can't be edited. Households' names are unique, as are the names within one, and guardians can add helpers until it lists 30 adults.
 - A child has one household or two. Changing which they are clears the child's moved days, and ends the passes of a household that the child has left. A household can't be removed while a child lives there.
 - Days can be moved, and one-day passes given, from today up to 366 days ahead.
+- A household's guardians share its helpers, and any of them can end a pass. Removing a guardian ends the passes that they gave. Giving a pass again makes it the new giver's.
+- A weekly pass is for Monday to Friday. A pass is refused for a barred helper, and a one-day pass for a day that's the other household's. One that stops counting later stays listed, with the reason.
+- A guardian learns that a bar stops them or someone on their own list, and nothing else about bars. One who is barred from a child can't see or change that child's days, passes or handovers.

@@ -22,12 +22,29 @@
   gap: 1rem;
 }
 
+.cards > .card { display: flex; flex-direction: column }
+.card-action { margin-top: auto }
+
 /* An avatar, with a name and some lines beside it. */
 .person { display: flex; flex: 1; align-items: center; gap: 0.75rem; min-width: 0 }
 .person > div { display: grid; justify-items: start; min-width: 0; overflow-wrap: anywhere }
 .person small { color: var(--muted-foreground) }
 .person small a { color: inherit; white-space: nowrap }
 .person > .avatar { flex: none; width: 2.5rem; height: 2.5rem; font-size: 0.9rem }
+
+.passes { display: grid; gap: 0.4rem; margin: 0; padding: 0; list-style: none }
+.passes li {
+  display: flex;
+  align-items: center;
+  gap: 0.75rem;
+  padding: 0.5rem 0.75rem;
+  border-radius: 0.6rem;
+  background: var(--muted);
+}
+.passes li > div { display: grid; flex: 1; justify-items: start }
+.passes li > svg { color: var(--primary-text) }
+.passes small { color: var(--muted-foreground) }
+.passes .void strong { text-decoration: line-through }
 
 /* Calendars have a row for each week, from Monday to Friday. */
 .calendar { display: grid; grid-template-columns: repeat(5, minmax(0, 1fr)); gap: 0.4rem }
@@ -61,6 +78,10 @@ button.day:enabled:hover { filter: brightness(0.96) }
 /* Forms */
 .field-pair { display: grid; grid-template-columns: 1fr 1fr; gap: 1rem }
 .hint { display: block; margin-top: 0.35rem; color: var(--muted-foreground) }
+.choices { display: flex; flex-flow: row wrap; gap: 0.4rem }
+.choices > label { padding: 0.45rem 0.7rem; border: 1px solid var(--border); border-radius: 0.6rem }
+.choices > label:has(:checked) { border-color: var(--primary); background: var(--accent) }
+.choices > .field-error { flex-basis: 100% }
 .short-form { max-width: 30rem }
 .form-dialog { width: 30rem }
 .form-dialog > h2 { margin-bottom: 1rem }

@@ -68,6 +68,10 @@ pub fn home(db: State, user: User) -> Home {
   found
 }
 
+pub fn Home.child(self, id: Str) -> Child {
+  @children.get(id) else fail calls.not_found("You can't arrange that child's pickups.")
+}
+
 const not_a_guardian = "The office hasn't listed you as a guardian."
 
 // ## For staff

@@ -4,6 +4,7 @@ import ./account { signed_in }
 import ./children { Details }
 import ./contacts { NewContact }
 import ./custody { date }
+import ./helpers
 import ./households { add_guardian }
 import ./main { play }
 import ./people { invited }
@@ -51,4 +52,8 @@ pub fn set_up_school() -> ElmRow {
 pub fn child_details(name: Str, class_name: Str, first: Text, second: Text? = none) -> Details {
   weeks = second.map(_ => custody.alternating(:first, date("2027-03-01")))
   Details { name, class_name, first, second, weeks }
+}
+
+pub fn add_helper(guardian: TestClient, name: Str) -> Int {
+  guardian.send(Server.helpers.add(NewContact { name }))
 }

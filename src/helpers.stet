@@ -1,27 +1,101 @@
 // The grandparents, sitters and friends whom a household's guardians list.
 import calls { Edit }
-import server/backend { User }
+import time { Date }
+import server/backend { Now, User }
 import ./access
 import ./contacts { Contact, ContactDetails, NewContact }
 import ./pickup
-import ./records { Child, Household }
+import ./records { Adult, Child, Household, Pass, PassDays, Weekday }
 import ./state { State }
 
-// `barred_from` has children's names.
-pub data Helper { contact: Contact, barred_from: List<Text> }
+// The page's form of PassDays.
+pub type Occasion = weekly(Weekday) | once(Date)
 
-pub fn shown(household: Household, children: Map<Text, Child>) -> List<Helper> {
-  household.adults.filter(adult => not adult.is_guardian).map(adult => Helper {
-    contact: contacts.shown(adult),
-    barred_from: children.values()
-      .filter(child => pickup.is_barred(child, adult.name))
-      .map(child => child.name),
+pub fn Occasion.of(days: PassDays) -> Occasion {
+  match days {
+    :weekly(weekday) => :weekly(weekday)
+    :once(day) => :once(day)
+  }
+}
+
+// Weekly passes come first, and then the others by date.
+fn Occasion.order(self) -> (Int, Int) {
+  match self {
+    :weekly(weekday) => (0, weekday)
+    :once(day) => (1, day.day_number())
+  }
+}
+
+// Why a pass doesn't count any more.
+pub type Problem = helper_barred | giver_barred | day_moved
+
+pub data ListedPass {
+  child_id: Text,
+  child_name: Text,
+  occasion: Occasion,
+  giver: Text,
+  problem: Problem?,
+}
+
+// `barred_from` has children's names.
+pub data Helper { contact: Contact, barred_from: List<Text>, passes: List<ListedPass> }
+
+// This leaves out any pass that's over, or isn't for one of `children`.
+pub fn shown(
+  household_id: Str,
+  household: Household,
+  children: Map<Text, Child>,
+  today: Date,
+) -> List<Helper> {
+  household.adults.filter(adult => not adult.is_guardian).map(adult => {
+    var passes = List<ListedPass>()
+    for pass in adult.passes {
+      if pass.days.are_over(today) { continue }
+      child = children.get(pass.child_id) else continue
+      passes.push(ListedPass {
+        child_id: pass.child_id,
+        child_name: child.name,
+        occasion: Occasion.of(pass.days),
+        giver: household.adult(pass.given_by)?.name else "",
+        problem: problem_with(pass, adult, child, household_id, household),
+      })
+    }
+
+    barring = children.values().filter(child => pickup.is_barred(child, adult.name))
+    Helper {
+      contact: contacts.shown(adult),
+      barred_from: barring.map(child => child.name),
+      passes: passes.sorted_by(pass => (pass.occasion.order(), pass.child_name[..])),
+    }
   })
 }
 
-export query list(user: User, db: State) -> List<Helper> {
-  home = access.home(db, user)
-  shown(home.household, home.children)
+fn problem_with(
+  pass: Pass,
+  holder: Adult,
+  child: Child,
+  household_id: Str,
+  household: Household,
+) -> Problem? {
+  if pickup.is_barred(child, holder.name) { return :helper_barred }
+  if not pickup.can_give_passes(child, household, pass.given_by) { return :giver_barred }
+  if pass.days is :once(day) and child.custody.household_on(day) != household_id {
+    return :day_moved
+  }
+
+  none
+}
+
+pub data ChildName { key id: Text, name: Text }
+pub data HelperList { today: Date, children: List<ChildName>, helpers: List<Helper> }
+
+export query list(user: User, db: State, now: Now) -> HelperList {
+  (home, today) = (access.home(db, user), db.local_time(now).date)
+  HelperList {
+    today,
+    children: home.children.map((id, child) => ChildName { id, name: child.name }),
+    helpers: shown(home.id, home.household, home.children, today),
+  }
 }
 
 export mutation add(user: User, edit db: State, contact: NewContact) -> Int {

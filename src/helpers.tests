@@ -18,7 +18,7 @@ test "a guardian adds, edits and removes a helper" with scenarios, test_tabs {
     tab.click("Save")
     expect tab.is_visible("Grandmother · 555 0103")
     expect school.office.open_tab("/households/{school.diaz}").is_visible("Grandmother · 555 0103")
-    expect school.ben.send(Server.helpers.list()).is_empty()
+    expect school.ben.send(Server.helpers.list()).helpers.is_empty()
 
     tab.click("Remove Rosa Diaz")
     tab.click("Remove")

@@ -1,7 +1,7 @@
 // The office's list of households.
 import calls { Edit, Seen }
 import fields
-import server/backend { Staff, Tx }
+import server/backend { Now, Staff, Tx }
 import ./access { Viewer }
 import ./contacts { Contact }
 import ./helpers { Helper }
@@ -46,8 +46,9 @@ export query one(staff: Staff, db: State, id: Text) -> HouseholdRecord {
   HouseholdRecord { id, name: household.name, guardians, children }
 }
 
-export query helpers_of(staff: Staff, db: State, id: Text) -> List<Helper> {
-  helpers.shown(access.household(db, access.office(db, staff), id), db.children_of(id))
+export query helpers_of(staff: Staff, db: State, now: Now, id: Text) -> List<Helper> {
+  household = access.household(db, access.office(db, staff), id)
+  helpers.shown(id, household, db.children_of(id), db.local_time(now).date)
 }
 
 export mutation add(staff: Staff, edit db: State, edit tx: Tx, name: Name) -> Text {

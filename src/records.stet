@@ -24,6 +24,8 @@ pub fn PassDays.cover(self, day: Date) -> Bool {
   }
 }
 
+pub fn PassDays.are_over(self, today: Date) -> Bool { self is :once(date) and date < today }
+
 // A guardian's permission for a helper to collect one child. `given_by` is that guardian's
 // `Adult.id`.
 pub data Pass { child_id: Text, days: PassDays, given_by: Int }
@@ -55,4 +57,14 @@ pub fn Household.guardians(self) -> List<Adult> { @adults.filter(adult => adult.
 
 pub fn Household.remove_passes(edit self, is_over: fn(Pass) -> Bool) {
   for edit adult in @adults { adult.passes.retain(pass => not is_over(pass)) }
+}
+
+// Whether each pass that's new since `before` is in the name of the guardian who has this account.
+pub fn Household.new_passes_are_from(self, before: Household?, account_id: Str) -> Bool {
+  @adults.all(adult => {
+    old_passes = before?.adult(adult.id)?.passes else []
+    adult.passes.all(
+      pass => old_passes.has(pass) or @adult(pass.given_by)?.account_id == account_id
+    )
+  })
 }

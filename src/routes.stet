@@ -8,6 +8,7 @@ import ./children
 import ./guardians
 import ./helpers
 import ./households
+import ./passes
 import ./people
 import ./reset
 import ./rota
@@ -28,6 +29,7 @@ pub fn add(edit router: backend.Router) {
   guardians.add_routes(edit router)
   helpers.add_routes(edit router)
   households.add_routes(edit router)
+  passes.add_routes(edit router)
   people.add_routes(edit router)
   reset.add_routes(edit router)
   rota.add_routes(edit router)

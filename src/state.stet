@@ -104,6 +104,13 @@ pub State is saved_state.Stored {
 
     tx.guard_rule("only the office changes who is a guardian", is_office or same_guardians)
 
+    in_own_name = households.all_changes(before.households, (_, old_row, new_row) => {
+      row = new_row else return true
+      inside(row).new_passes_are_from(old_row.map(it => copy inside(it)), tx.user_id)
+    })
+
+    tx.guard_rule("only a guardian gives a pass, in their own name", in_own_name)
+
     same_children = children.all_changes(before.children, (_, _, _) => false)
     kept_children =
       tx.keeps_rule("only the office changes a child's record", is_office or same_children)

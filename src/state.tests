@@ -1,6 +1,7 @@
 // These tests break each rule on purpose. The mutations never do, so nothing else would notice if a
 // rule were weakened or removed.
 import ./pickup { mia, mums_household }
+import ./records { Pass }
 
 fn sample_state() -> State {
   var db = State {}
@@ -52,6 +53,16 @@ test "only the office changes who is a guardian" {
   expect not is_allowed("ana", :guardian, db => {
     edit_mums(edit db, household => { household.adults[1].is_guardian = true })
   })
+}
+
+fn give_anas_pass(edit db: State) {
+  pass = Pass { child_id: "mia", days: :weekly(5), given_by: 1 }
+  edit_mums(edit db, household => household.adults[1].passes.push(pass))
+}
+
+test "only a guardian gives a pass, in their own name" {
+  expect is_allowed("ana", :guardian, give_anas_pass)
+  expect not is_allowed("olive", :office, give_anas_pass)
 }
 
 test "only the office changes a child's record" {

@@ -1,16 +1,19 @@
 // A guardian's list of helpers.
 import editing { Draft }
 import icons { Icon }
+import time { Date }
 import widgets/dialog
 import ../../src/contacts { Contact }
-import ../../src/helpers { Helper }
+import ../../src/helpers { ChildName, Helper }
+import ../../src/passes
 import ./contact_forms { ContactLine, DetailsFields, NewContactFields }
-import ./helper_parts { BarNotice }
+import ./helper_parts { BarNotice, PassList, occasion_text }
 import ./layout { Shell }
 import ./parts { EditButton, FormButtons, FormDialog, RemoveButton }
+import ./pass_dialog { PassDialog }
 
 view HelpersScreen() at "/helpers" in Shell {
-  live everyone = await Server.helpers.list()
+  live shown = await Server.helpers.list()
   var is_adding = false
 
   <title>"Helpers"</title>
@@ -21,7 +24,7 @@ view HelpersScreen() at "/helpers" in Shell {
     </hgroup>
     <button class="primary" on.click={@is_adding = true}>"Add a helper"</button>
   </header>
-  if @everyone.is_empty() {
+  if @shown.helpers.is_empty() {
     <div class="empty">
       <Icon name={icons.heart_handshake}/>
       <p>
@@ -30,7 +33,9 @@ view HelpersScreen() at "/helpers" in Shell {
     </div>
   }
   <div class="cards">
-    for listed in @everyone key listed.contact.id { <HelperCard listed={listed}/> }
+    for listed in @shown.helpers key listed.contact.id {
+      <HelperCard listed={listed} own_children={@shown.children} today={@shown.today}/>
+    }
   </div>
   if @is_adding {
     <FormDialog title="New helper" on.close={@is_adding = false}>
@@ -47,9 +52,10 @@ view HelpersScreen() at "/helpers" in Shell {
   }
 }
 
-view HelperCard(listed: Helper) {
+view HelperCard(listed: Helper, own_children: List<ChildName>, today: Date) {
   live contact = listed.contact
   var is_editing = false
+  var is_giving = false
 
   fn remove() {
     detail = "All of their passes end at once."
@@ -70,7 +76,35 @@ view HelperCard(listed: Helper) {
       <RemoveButton name={@contact.name} on.click={await remove()}/>
     </header>
     <BarNotice listed={listed}/>
+    <PassList passes={listed.passes}>
+      view buttons(pass) {
+        <button
+          class="ghost small"
+          aria-label="End {@contact.name}'s pass for {pass.child_name} on {occasion_text(pass.occasion)}"
+          on.click={await Server.passes.end(@contact.id, pass.child_id, pass.occasion)}
+        >
+          "End"
+        </button>
+      }
+    </PassList>
+    if not own_children.is_empty() {
+      <button
+        class="card-action"
+        aria-label="Give {@contact.name} a pass"
+        on.click={@is_giving = true}
+      >
+        <Icon name={icons.plus}/>"Give a pass"
+      </button>
+    }
   </article>
+  if @is_giving {
+    <PassDialog
+      contact={@contact}
+      own_children={own_children}
+      today={today}
+      on.close={@is_giving = false}
+    />
+  }
   if @is_editing {
     <EditDialog contact={@contact} on.close={@is_editing = false}/>
   }

@@ -7,7 +7,7 @@ import ../../src/helpers { Helper }
 import ../../src/households { HouseholdRecord }
 import ./contact_forms { ContactLine }
 import ./guardian_list { GuardianList }
-import ./helper_parts { BarNotice }
+import ./helper_parts { BarNotice, PassList }
 import ./layout { Shell }
 import ./parts { Field, FormButtons, FormDialog }
 
@@ -56,6 +56,7 @@ view Helpers(everyone: List<Helper>) {
           <div class="stack">
             <ContactLine contact={listed.contact}/>
             <BarNotice listed={listed}/>
+            <PassList passes={listed.passes}/>
           </div>
         </li>
       }

@@ -1,0 +1,116 @@
+import calls { Edit }
+import test_tabs { css }
+import server/scenarios { TestClient, wait }
+import ./bars { BarDetails }
+import ./children { Details }
+import ./contacts { NewContact }
+import ./custody { date }
+import ./elm_row { add_helper, at_school }
+import ./households { add_guardian }
+import ./rota
+import ./guardians
+
+fn pass_count(guardian: TestClient) -> Int {
+  guardian.send(Server.helpers.list()).helpers.sum(listed => listed.passes.size)
+}
+
+test "a guardian gives weekly and one-day passes, and ends one" with scenarios, test_tabs {
+  at_school(school => {
+    _ = add_helper(school.ana, "Rosa Diaz")
+    tab = school.ana.open_tab("/helpers")
+    tab.click("Give Rosa Diaz a pass")
+    tab.click("Give the pass")
+    expect tab.is_visible("Choose at least one day.")
+    tab.click("Thu")
+    tab.click("Tue")
+    tab.click("Give the pass")
+
+    tab.click("Give Rosa Diaz a pass")
+    tab.click("One afternoon")
+    tab.type("Day", "2027-03-10")
+    tab.click("Give the pass")
+    expect tab.is_visible("Mia is with the other household that day.")
+    tab.click(css("dialog label", text: "Mia"))
+    tab.click("Give the pass")
+
+    tab.click("End Rosa Diaz's pass for Leo on Tuesdays")
+    expect tab.texts(css(".passes strong"))
+      == ["Tuesdays", "Thursdays", "Thursdays", "Wednesday, Mar 10"]
+    expect tab.texts(css(".passes small")) == [
+      "Mia · from Ana Diaz",
+      "Leo · from Ana Diaz",
+      "Mia · from Ana Diaz",
+      "Leo · from Ana Diaz",
+    ]
+  })
+}
+
+test "a pass is refused for the past, someone else's child or a barred helper" with scenarios {
+  at_school(school => {
+    rick = add_helper(school.ben, "Rick Vane")
+    school.office.send(Server.bars.add(school.mia, BarDetails { name: "Rick Vane" }))
+    for (helper_id, child_id, day, refusal) in [
+      (rick, school.mia, "2027-02-26", "That day has already passed."),
+      (rick, school.mia, "9999-12-31", "Choose a day within the next year."),
+      (rick, school.leo, "2027-03-08", "You can't arrange that child's pickups."),
+      (rick, school.mia, "2027-03-08", "The office doesn't allow Rick Vane to collect Mia."),
+      (99, school.mia, "2027-03-08", "That person has been taken off the list."),
+    ] {
+      giving = Server.passes.give_once(helper_id, [child_id], date(day))
+      expect school.ben.send(giving) fails e and e.message == refusal
+    }
+  })
+}
+
+test "a one-day pass is flagged if its day moves, and goes once it's over"
+    with scenarios, test_tabs {
+  at_school(school => {
+    (sam, today) = (add_helper(school.ana, "Sam Lee"), date("2027-03-01"))
+    for _ in 0..2 {
+      school.ana.send(Server.passes.give_once(sam, [school.mia], today))
+    }
+
+    school.office.send(Server.rota.move_days(school.mia, [today], school.stone))
+    tab = school.ana.open_tab("/helpers")
+    expect tab.texts(css(".passes .badge")) == ["Other household's day"]
+    tab.close()
+    wait(24h)
+    expect pass_count(school.ana) == 0
+  })
+}
+
+test "a barred guardian's passes are on hold, until another guardian gives them" with scenarios {
+  at_school(school => {
+    luis = add_guardian(school.office, school.diaz, NewContact { name: "Luis Diaz" })
+    sam = add_helper(luis, "Sam Lee")
+    giving = Server.passes.give_weekly(sam, [school.leo], [1])
+    luis.send(giving)
+    school.office.send(Server.bars.add(school.leo, BarDetails { name: "Luis Diaz" }))
+    expect school.ana.send(Server.helpers.list()).helpers[0].passes[0].problem == :giver_barred
+    expect luis.send(giving) fails e and e.kind is :not_found
+
+    school.ana.send(giving)
+    expect school.ana.send(Server.helpers.list()).helpers[0].passes[0].problem is none
+    expect pass_count(luis) == 0
+    expect luis.send(Server.passes.end(sam, school.leo, :weekly(1))) fails e
+      and e.kind is :not_found
+  })
+}
+
+test "passes end when their giver, or their child, leaves the household" with scenarios {
+  at_school(school => {
+    luis = add_guardian(school.office, school.diaz, NewContact { name: "Luis Diaz" })
+    sam = add_helper(luis, "Sam Lee")
+    luis.send(Server.passes.give_weekly(sam, [school.leo], [1, 2]))
+    school.ana.send(Server.passes.give_weekly(sam, [school.leo], [3]))
+    school.office.send(Server.guardians.remove(school.diaz, 2))
+    expect pass_count(school.ana) == 1
+    expect luis.send(Server.helpers.list()) fails e and e.kind is :forbidden
+
+    at_home = school.office.send(Server.children.one(school.leo)).details
+    away = Details { ..at_home, first: school.stone }
+    _ = school.office.send(Server.children.update(school.leo, Edit.of(at_home, away)))
+    _ = school.office.send(Server.children.update(school.leo, Edit.of(away, at_home)))
+    expect pass_count(school.ana) == 0
+  })
+}
