@@ -21,6 +21,12 @@ pub check Viewer {
 pub fn viewer(db: State, user: User) -> Viewer { viewer_with(db, user.id, user.role) }
 pub fn office(db: State, staff: Staff) -> Viewer { viewer_with(db, staff.id, staff.role) }
 
+pub fn at_gate(db: State, user: User) -> Viewer {
+  who = viewer(db, user)
+  check_is_staff(who)
+  who
+}
+
 fn viewer_with(db: State, id: Str, rank: Int) -> Viewer {
   Viewer { id, rank, household_id: db.household_of_account(id) }
 }

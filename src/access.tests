@@ -34,6 +34,7 @@ test "only the office can tell what someone's email address is" with scenarios {
 // What a teacher may use follows `except`, so that a route that's added later is refused too.
 const not_for_teachers = """
   /_calls/* except /_calls/account/* /_calls/reset/* /_calls/session /_calls/sign_out
+  /_calls/handovers/*
   """
 
 // This is called for each of two guardians, on one server.

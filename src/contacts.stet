@@ -13,11 +13,13 @@ pub fn shown(adult: Adult) -> Contact {
   Contact { id: adult.id, name: adult.name, details }
 }
 
-pub const max_adults = 30
+const max_adults = 30
+
+pub const no_longer_listed = "That person has been taken off the list."
 
 pub fn position(household: Household, adult_id: Int) -> Size {
   household.adults.find_where(adult => adult.id == adult_id)
-    else fail calls.not_found("That person has been taken off the list.")
+    else fail calls.not_found(no_longer_listed)
 }
 
 // Returns the new adult's id.

@@ -6,6 +6,7 @@ import ./account_mail
 import ./bars
 import ./children
 import ./guardians
+import ./handovers
 import ./helpers
 import ./households
 import ./passes
@@ -27,6 +28,7 @@ pub fn add(edit router: backend.Router) {
   bars.add_routes(edit router)
   children.add_routes(edit router)
   guardians.add_routes(edit router)
+  handovers.add_routes(edit router)
   helpers.add_routes(edit router)
   households.add_routes(edit router)
   passes.add_routes(edit router)

@@ -1,11 +1,14 @@
 // What the server saves, and the rules that every change has to follow.
+import time { Date }
 import tzdata
 import zone { LocalTime }
 import server/members
 import server/private_rows { Private }
 import server/saved_state
 import server/store
+import ./gate_records { Handover }
 import ./names { Name }
+import ./pickup { Pickup }
 import ./records { Child, Household }
 import ./roles { Role }
 
@@ -37,6 +40,7 @@ pub type State {
   pub households: store.Table<Text, Private<Household>, store.InMemory, HouseholdIndexes> =
     store.Table(),
   pub children: store.Table<Text, Child, store.InMemory, ChildIndexes> = store.Table(),
+  pub handovers: store.Table<(Date, Text), Handover> = store.Table(),  // by day and child
 }
 
 pub State is store.Tables
@@ -79,7 +83,7 @@ pub State is saved_state.Stored {
 
   // This runs after every change. If a rule is broken, nothing is saved.
   fn rules(before: State, after: State, edit tx: saved_state.Tx) {
-    State { school, account_names, households, children } = after
+    State { school, account_names, households, children, handovers } = after
     is_office = tx.role >= Role.office.rank()
 
     only_own_name = account_names.all_changes(before.account_names, (id, _, _) => id == tx.user_id)
@@ -115,6 +119,28 @@ pub State is saved_state.Stored {
     kept_children =
       tx.keeps_rule("only the office changes a child's record", is_office or same_children)
     proved require kept_children
+
+    // A child and a day have one key, so a second handover would have to replace the first.
+    are_final = handovers.all_old_rows(before.handovers, _ => false)
+    kept_once = tx.keeps_rule("a child is released at most once a day", are_final)
+    proved require kept_once
+
+    by_staff_today = handovers.all_changes(before.handovers, (key, _, handover) => {
+      tx.role >= Role.teacher.rank()
+        and handover?.staff_id == tx.user_id
+        and key.0 == before.local_time(tx.now).date
+    })
+
+    kept_by_staff =
+      tx.keeps_rule("only staff record a handover, and only for today", by_staff_today)
+    proved require kept_by_staff
+
+    were_allowed = handovers.all_changes(before.handovers, (key, _, new_row) => {
+      new_row is some(handover) and before.allows(key.0, key.1, handover)
+    })
+
+    kept_allowed = tx.keeps_rule("a child only leaves with someone who may take them", were_allowed)
+    proved require kept_allowed
   }
 
   // These are also tested on the rows that a new release starts with.
@@ -134,6 +160,15 @@ pub State is saved_state.Stored {
 
     checks.guard_rule("a household that has children isn't removed", nobody_is_left)
   }
+}
+
+fn State.allows(self, day: Date, child_id: Str, handover: Handover) -> Bool {
+  (household_id, collector) = (handover.collector.owner, inside(handover.collector))
+  child = @children.get(child_id) else return false
+  stored = @households.get(household_id) else return false
+  adult = inside(stored).adult(collector.adult_id) else return false
+  verdict = Pickup { child_id, child, day }.verdict(household_id, inside(stored), adult)
+  verdict.allows and adult.name == collector.name
 }
 
 // Only the rules may call this, as main.stet claims.

@@ -1,5 +1,7 @@
 // These tests break each rule on purpose. The mutations never do, so nothing else would notice if a
 // rule were weakened or removed.
+import ./custody { date }
+import ./gate_records { Collector }
 import ./pickup { mia, mums_household }
 import ./records { Pass }
 
@@ -17,10 +19,16 @@ fn edit_mums(edit db: State, change: fn(edit Household)) {
   db.put_household("mum", household)
 }
 
-// Returns whether the rules let this account make this edit to the sample.
-fn is_allowed(account_id: Str, role: Role, make_edit: fn(edit State)) -> Bool {
-  before = sample_state()
-  var after = copy before, tx = saved_state.fake_tx(account_id, Moment.epoch(), role.rank())
+// Returns whether the rules let this account make this edit to the sample, on Tuesday 2 March.
+fn is_allowed(
+  account_id: Str,
+  role: Role,
+  start: State? = none,
+  make_edit: fn(edit State),
+) -> Bool {
+  before = start else sample_state()
+  var after = copy before
+  var tx = saved_state.fake_tx(account_id, date("2027-03-02").start_of_day(), role.rank())
   make_edit(edit after)
   saved_state.run_rules(before, after, edit tx)
   tx.broken_rule is none
@@ -77,4 +85,47 @@ test "a child's households exist" {
   var stray = mia()
   stray.custody.second = "nowhere"
   expect not is_allowed("olive", :office, db => db.children.put("mia", stray))
+}
+
+// Tess hands Mia to someone from her mum's household, without any of the mutation's checks.
+fn force_handover(edit db: State, adult_id: Int, name: Str, day: Str = "2027-03-02") {
+  collector = Private("mum", Collector { adult_id, name, basis: :guardian })
+  clock = time.time_of_day(Moment.epoch())
+  db.handovers.put((date(day), "mia"), Handover {
+    child_name: "Mia",
+    time: clock,
+    staff_id: "tess",
+    collector,
+  })
+}
+
+test "a child only leaves with someone who may take them" {
+  expect is_allowed("tess", :teacher, db => force_handover(edit db, 2, "Rosa Diaz"))
+  expect not is_allowed("tess", :teacher, db => force_handover(edit db, each(2, 3, 9), "Sam Lee"))
+
+  var barred = sample_state()
+  barred.children.put("mia", mia(barred: ["Rosa Diaz"]))
+  expect not is_allowed("tess", :teacher, barred, db => force_handover(edit db, 2, "Rosa Diaz"))
+}
+
+test "only staff record a handover, in their own name, and only for today" {
+  expect not is_allowed("tess", :guardian, db => force_handover(edit db, 1, "Ana Diaz"))
+  expect not is_allowed("tom", :teacher, db => force_handover(edit db, 1, "Ana Diaz"))
+  expect not is_allowed(
+    "tess",
+    :teacher,
+    db => force_handover(edit db, 1, "Ana Diaz", "2027-03-03"),
+  )
+}
+
+test "a child is released at most once a day" {
+  var gone_home = sample_state()
+  force_handover(edit gone_home, 1, "Ana Diaz")
+  expect not is_allowed(
+    "tess",
+    :office,
+    copy gone_home,
+    db => force_handover(edit db, 2, "Rosa Diaz"),
+  )
+  expect not is_allowed("tess", :office, gone_home, db => db.handovers.clear())
 }

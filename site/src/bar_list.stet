@@ -37,6 +37,7 @@ pub view Bars(child_id: Text, child_name: Str, shown: BarList) {
 view NewBarForm(child_id: Text, listed_names: List<Text>, on.close) {
   var name = ""
 
+  // allow(unchecked-edit): it only adds, and starts out blank
   <form
     data-never-store=""
     on.submit={

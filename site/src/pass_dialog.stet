@@ -16,6 +16,7 @@ pub view PassDialog(contact: Contact, own_children: List<ChildName>, today: Date
   var kind = Kind.weekly
 
   <FormDialog title="A pass for {contact.name}" on.close={on.close()}>
+    // allow(unchecked-edit): it only adds, and suggests today and all the children
     <form
       on.submit={
         match @kind {

@@ -1,0 +1,16 @@
+// What happens at the gate, as it's saved. These rows keep copies of names, so that the log still
+// makes sense after a child or an adult has been removed. Times are the school's.
+import time { TimeOfDay }
+import server/private_rows { Private }
+import ./pickup { Verdict }
+
+pub data Collector { adult_id: Int, name: Text, basis: Verdict }
+
+// Both households may learn that the child has left. Only the one whose day it was, which owns
+// `collector`, may learn with whom.
+pub data Handover {
+  child_name: Text,
+  time: TimeOfDay,
+  staff_id: Text,
+  collector: Private<Collector>,
+}

@@ -1,0 +1,106 @@
+import calls { Edit, ExportCall, Seen }
+import tasks
+import server/scenarios { anonymous, kill, start, wait }
+import ./bars { BarDetails }
+import ./custody { date }
+import ./elm_row { add_helper, at_school }
+import ./passes
+import ./people { invited }
+import ./school { Details }
+
+// Each household's first guardian has the id 1.
+pub fn releasing(
+  child_id: Str,
+  household_id: Str,
+  adult_id: Int = 1,
+  day: Str = "2027-03-01",
+) -> ExportCall<()> {
+  Server.handovers.release(
+    ChildDay { child_id, day: date(day) },
+    AdultRef { household_id, adult_id },
+  )
+}
+
+test "of three teachers who press together, exactly one releases the child" with scenarios {
+  at_school(elm => {
+    teachers = [elm.tess, elm.office, invited("tom", :teacher).0]
+    simulate(only: [], () => {
+      replies = tasks.map_index(3, i => teachers[i].post_call(releasing(elm.mia, elm.diaz)))
+      expect replies.count(reply => reply.status() == 200) == 1
+      expect replies.count(reply => reply.contains("Mia has already been handed over today")) == 2
+    })
+  })
+}
+
+test "a handover outlasts a restart, and the next day starts afresh" with scenarios {
+  at_school(elm => {
+    elm.tess.send(releasing(elm.mia, elm.diaz))
+    kill()
+    start([])
+    expect elm.office.send(releasing(elm.mia, elm.diaz)) fails e
+      and e.message == "Mia has already been handed over today, by tess."
+
+    wait(24h)
+    for day in ["2027-03-01", "2027-03-03"] {
+      expect elm.tess.send(releasing(elm.leo, elm.diaz, day: day)) fails e
+        and e.message.contains("for another day")
+    }
+
+    elm.tess.send(releasing(elm.mia, elm.diaz, day: "2027-03-02"))
+  })
+}
+
+test "a handover that's sent again after a crash or a lost reply is saved once" with scenarios {
+  set_time_limit(2m)
+  at_school(elm => {
+    same_call = elm.tess.with_header("idempotency-key", "first-press")
+    _ = simulate(() => same_call.post_call(releasing(elm.mia, elm.diaz)))
+    same_call.send(releasing(elm.mia, elm.diaz))
+    expect elm.office.send(releasing(elm.mia, elm.diaz)) fails e and e.message.contains("by tess")
+  })
+}
+
+test "a guardian's pass is worth nothing until it's their own week" with scenarios {
+  at_school(elm => {
+    june = add_helper(elm.ben, "June Stone")
+    elm.ben.send(Server.passes.give_weekly(june, [elm.mia], [1]))
+    expect elm.tess.send(releasing(elm.mia, elm.stone, june)) fails e
+      and e.message == "June Stone may not take Mia. Today belongs to the other household."
+    expect elm.tess.send(releasing(elm.leo, elm.stone)) fails e and e.kind is :forbidden
+    wait(168h)
+    elm.tess.send(releasing(elm.mia, elm.stone, june, day: "2027-03-08"))
+  })
+}
+
+test "not even the office can release a child to someone barred, until it lifts the bar"
+    with scenarios {
+  at_school(elm => {
+    bar = BarDetails { name: "Ana Diaz" }
+    elm.office.send(Server.bars.add(elm.mia, bar))
+    expect elm.office.send(releasing(elm.mia, elm.diaz)) fails e
+      and e.message == "Ana Diaz may not take Mia. The office has barred them."
+    elm.office.send(Server.bars.lift(elm.mia, Seen.of(bar)))
+    elm.office.send(releasing(elm.mia, elm.diaz))
+  })
+}
+
+test "a guardian or a stranger can't record a handover" with scenarios {
+  at_school(elm => {
+    expect elm.ana.send(releasing(elm.mia, elm.diaz)) fails e
+      and e.message == "Only the school's staff can do that."
+    expect anonymous().send(releasing(elm.mia, elm.diaz)) fails e and e.kind is :signed_out
+  })
+}
+
+test "a new time zone can't start the afternoon over" with scenarios {
+  at_school(elm => {
+    elm.tess.send(releasing(elm.mia, elm.diaz))
+    hawaii = Details { name: "Elm Row", time_zone: "Pacific/Honolulu" }
+    expect elm.office.send(Server.school.save(Edit.of(none, some(hawaii)))) fails e
+      and e.message.contains("a different date")
+    _ = elm.office.send(Server.school.save(Edit.of(none, some(Details {
+      ..hawaii,
+      time_zone: "Europe/Paris",
+    }))))
+  })
+}
