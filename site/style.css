@@ -46,6 +46,36 @@
 .passes small { color: var(--muted-foreground) }
 .passes .void strong { text-decoration: line-through }
 
+/* The gate is used on a phone, outdoors and in a hurry, so its targets are large. */
+.gate-progress { min-width: 12rem }
+.gate-progress progress { width: 100% }
+.gate-filters { display: grid; grid-template-columns: minmax(0, 26rem) auto; justify-content: start; gap: 0.5rem }
+.tiles {
+  display: grid;
+  grid-template-columns: repeat(auto-fill, minmax(min(19rem, 100%), 1fr));
+  gap: 0.6rem;
+  margin: 0;
+  padding: 0;
+  list-style: none;
+}
+.tile { display: grid; align-content: start; gap: 0.25rem; height: 100%; padding: 0.9rem 1rem; color: inherit; text-decoration: none }
+.tile:hover { border-color: var(--primary) }
+.tile h2 { font-size: 1.1rem }
+.gate-card { width: min(30rem, 100vw); max-width: 100vw }
+.gate-card header { display: flex; align-items: start; justify-content: space-between }
+.gate-card header h2 { font-size: 1.5rem }
+.gate-card h3 { margin: 0.5rem 0 -0.4rem }
+.bar-warning { display: flex; gap: 0.75rem; padding: 0.8rem 1rem; border-radius: var(--radius); background: #b42318; color: white }
+.bar-warning svg { flex: none; width: 1.4rem; height: 1.4rem }
+.candidates { display: grid; gap: 0.5rem; margin: 0; padding: 0; list-style: none }
+.candidates li { display: flex; align-items: center; gap: 0.5rem; padding: 0.7rem 0.8rem; border-radius: var(--radius) }
+.candidates button { min-height: 2.9rem }
+.candidates .reason { font-size: 0.85rem; font-weight: 600 }
+.allowed li { background: light-dark(#e7f6ec, #12301e) }
+.allowed .reason { color: light-dark(#166534, #86efac) }
+.refused li { background: var(--muted) }
+.refused .reason { color: light-dark(#b42318, #fda29b) }
+
 /* Calendars have a row for each week, from Monday to Friday. */
 .calendar { display: grid; grid-template-columns: repeat(5, minmax(0, 1fr)); gap: 0.4rem }
 .calendar.rota { grid-template-columns: repeat(5, minmax(0, 1fr)) auto }

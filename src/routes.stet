@@ -5,6 +5,7 @@ import ./account
 import ./account_mail
 import ./bars
 import ./children
+import ./gate
 import ./guardians
 import ./handovers
 import ./helpers
@@ -27,6 +28,7 @@ pub fn add(edit router: backend.Router) {
   account.add_routes(edit router)
   bars.add_routes(edit router)
   children.add_routes(edit router)
+  gate.add_routes(edit router)
   guardians.add_routes(edit router)
   handovers.add_routes(edit router)
   helpers.add_routes(edit router)

@@ -4,6 +4,8 @@ import ../../src/account
 import ./account_screen
 import ./child_screen
 import ./children_screen
+import ./gate_card
+import ./gate_screen
 import ./helpers_screen
 import ./household_screen
 import ./households_screen

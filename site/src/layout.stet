@@ -62,6 +62,9 @@ fn is_at(section: Str) -> Bool { router.segments().first() == section }
 
 view Navigation(me: Me) {
   <nav>
+    if me.works_at_gate {
+      <NavLink section="gate"><Icon name={icons.door_open}/>"Gate"</NavLink>
+    }
     if me.works_in_office {
       <NavLink section="children"><Icon name={icons.users}/>"Children"</NavLink>
       <NavLink section="households"><Icon name={icons.house}/>"Households"</NavLink>

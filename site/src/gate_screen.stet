@@ -1,0 +1,133 @@
+// The teacher's list for today. It's a layout, so it stays as it is while a child's card is open.
+import icons { Icon }
+import locale
+import text_search
+import widgets/tabs
+import ../../src/gate { GateChild, Status }
+import ./layout { Shell }
+
+table Group | label: Str  | when_empty: Str {
+  waiting   | "Waiting"   | "Nobody is waiting."
+  collected | "Gone home" | "Nobody has gone home yet."
+}
+
+table group_of(status: Status) -> Group {
+  :waiting      => :waiting
+  :collected(_) => :collected
+}
+
+pub view GateLayout(children: view()) in Shell {
+  live list = await Server.gate.list()
+  var class_name = ""
+  var search = ""
+  live class_names = Set.of(@list.children.map(child => child.class_name)).keys().sorted()
+  live in_class =
+    by_name(@list.children.filter(child => @class_name == "" or child.class_name == @class_name))
+
+  <title>"At the gate"</title>
+  <header>
+    <hgroup><h1>"At the gate"</h1><p>{locale.date(@list.today, :full)}</p></hgroup>
+    <Progress everyone={@in_class}/>
+  </header>
+  if @list.children.is_empty() {
+    <p class="empty">"Children are listed here once the office has added them."</p>
+  } else {
+    <div class="gate-filters">
+      <input
+        type="search"
+        aria-label="Search"
+        placeholder="Child's or adult's name"
+        data-never-store=""
+        value={edit @search}
+      />
+      <select aria-label="Class" value={edit @class_name}>
+        <option value="">"All classes"</option>
+        for name in @class_names { <option value={name}>{name}</option> }
+      </select>
+    </div>
+    if @search.is_blank() {
+      <Groups everyone={@in_class}/>
+    } else {
+      // This looks in every class, since an adult may have come for a brother or a sister too.
+      <Tiles
+        shown={by_name(@list.children.filter(child => is_found(child, @search.trim())))}
+        when_empty="No child or listed adult has that name."
+      />
+    }
+  }
+  children()
+}
+
+view GateScreen() at "/gate" in GateLayout {}
+
+fn by_name(take everyone: List<GateChild>) -> List<GateChild> {
+  locale.sort_by(edit everyone, child => child.name)
+  everyone
+}
+
+fn is_found(child: GateChild, search: Str) -> Bool {
+  text_search.contains(child.name, search)
+    or (child.allowed + child.refused).any(name => text_search.contains(name, search))
+}
+
+view Progress(everyone: List<GateChild>) {
+  live gone = everyone.count(child => child.status is :collected(_))
+  live present = @gone + everyone.count(child => child.status is :waiting)
+
+  if @present > 0 {
+    <label class="gate-progress">
+      "{@gone} of {@present} gone home"
+      <progress value="{@gone}" max="{@present}"></progress>
+    </label>
+  }
+}
+
+view Groups(everyone: List<GateChild>) {
+  var chosen = Group.waiting
+
+  <div>
+    <tabs.Tabs
+      id="groups"
+      aria-label="Groups"
+      items={Group.all}
+      selected={@chosen}
+      on.select={@chosen = value}
+    >
+      view label(group) {
+        "{group.label} ({everyone.count(child => group_of(child.status) == group)})"
+      }
+    </tabs.Tabs>
+    <tabs.Panel id="groups">
+      <Tiles
+        shown={everyone.filter(child => group_of(child.status) == @chosen)}
+        when_empty={@chosen.when_empty}
+      />
+    </tabs.Panel>
+  </div>
+}
+
+view Tiles(shown: List<GateChild>, when_empty: Str) {
+  if shown.is_empty() { <p class="empty">{when_empty}</p> }
+  <ul class="tiles">
+    for child in shown { <li><Tile child={child}/></li> }
+  </ul>
+}
+
+view Tile(child: GateChild) {
+  <a class="card tile" href="/gate/{child.id}">
+    <div class="row">
+      <h2>{child.name}</h2>
+      <small class="muted">{child.class_name}</small>
+      if child.has_bars {
+        <span class="badge danger end"><Icon name={icons.shield_alert}/>"Bar"</span>
+      }
+    </div>
+    match child.status {
+      :collected(collection) => <p class="success">
+        "Left at {locale.time(collection.time)} with {collection.collector}"
+      </p>
+      :waiting if child.allowed.is_empty() => <p class="danger">"Nobody may collect today"</p>
+      :waiting => <p>{locale.list(child.allowed, :disjunction)}</p>
+    }
+  </a>
+}

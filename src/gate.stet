@@ -1,0 +1,111 @@
+// What the teacher sees: who is still waiting, and who may take each of them.
+import time { Date, TimeOfDay }
+import server/backend { Now, User }
+import ./access { Viewer }
+import ./account
+import ./bars { BarDetails }
+import ./contacts { Contact }
+import ./handovers { AdultRef, ChildDay }
+import ./names
+import ./pickup { Pickup }
+import ./state { State }
+
+pub data Collection { time: TimeOfDay, collector: Text, staff: Text }
+pub type Status = waiting | collected(Collection)
+
+fn status(db: State, who: Viewer, trip: Pickup) -> Status {
+  handover = db.handovers.get((trip.day, trip.child_id)) else return :waiting
+  :collected(Collection {
+    time: handover.time,
+    collector: access.open(who, handover.collector)?.name else "another household",
+    staff: account.name_of(db, handover.staff_id),
+  })
+}
+
+// Someone on the list of one of a child's households.
+pub data Candidate { adult: AdultRef, contact: Contact, is_allowed: Bool, reason: Text }
+
+fn candidates(db: State, who: Viewer, trip: Pickup) -> List<Candidate> {
+  var found = List<Candidate>()
+  for household_id in trip.child.custody.households() {
+    household = access.household(db, who, household_id)
+    for adult in household.adults {
+      verdict = trip.verdict(household_id, household, adult)
+      found.push(Candidate {
+        adult: AdultRef { household_id, adult_id: adult.id },
+        contact: contacts.shown(adult),
+        is_allowed: verdict.allows,
+        reason: verdict.reason,
+      })
+    }
+  }
+
+  found
+}
+
+// `allowed` has the names of those who may collect. `refused` has the other listed adults and the
+// barred ones, so that a search for any of them finds the child.
+pub data GateChild {
+  key id: Text,
+  name: Text,
+  class_name: Text,
+  status: Status,
+  allowed: List<Text>,
+  refused: List<Text>,
+  has_bars: Bool,
+}
+
+pub data GateList { today: Date, children: List<GateChild> }
+
+export query list(user: User, db: State, now: Now) -> GateList {
+  (who, today) = (access.at_gate(db, user), db.local_time(now).date)
+  children = access.children(db, who).map((id, child) => {
+    trip = Pickup { child_id: id, child, day: today }
+    listed = candidates(db, who, trip)
+    GateChild {
+      id,
+      name: child.name,
+      class_name: child.class_name,
+      status: status(db, who, trip),
+      allowed: listed.filter(it => it.is_allowed).map(it => it.contact.name),
+      refused: listed.filter(it => not it.is_allowed).map(it => it.contact.name)
+        + child.bars.map(bar => bar.name),
+      has_bars: not child.bars.is_empty(),
+    }
+  })
+
+  GateList { today, children }
+}
+
+pub data GateCard {
+  shown: ChildDay,
+  name: Text,
+  class_name: Text,
+  household: Text,
+  status: Status,
+  allowed: List<Candidate>,
+  refused: List<Candidate>,
+  bars: List<BarDetails>,
+}
+
+export query card(user: User, db: State, now: Now, child_id: Text) -> GateCard {
+  who = access.at_gate(db, user)
+  trip = Pickup { child_id, child: access.child(db, who, child_id), day: db.local_time(now).date }
+  listed = candidates(db, who, trip)
+  allowed = listed.filter(it => it.is_allowed)
+
+  // A sitter whom both households list would otherwise be both allowed and refused.
+  refused = listed.filter(
+    it => not allowed.any(other => names.are_same(other.contact.name, it.contact.name))
+  )
+  GateCard {
+    shown: ChildDay { child_id, day: trip.day },
+    name: trip.child.name,
+    class_name: trip.child.class_name,
+    household: access.household(db, who, trip.household_id()).name,
+    status: status(db, who, trip),
+    allowed,
+    refused,
+    bars: trip.child.bars.map(bars.shown),
+  }
+}
