@@ -11,9 +11,10 @@ import ./pickup { Pickup }
 import ./state { State }
 
 pub data Collection { time: TimeOfDay, collector: Text, staff: Text }
-pub type Status = waiting | collected(Collection)
+pub type Status = waiting | absent | collected(Collection)
 
 fn status(db: State, who: Viewer, trip: Pickup) -> Status {
+  if db.absences.has((trip.day, trip.child_id)) { return :absent }
   handover = db.handovers.get((trip.day, trip.child_id)) else return :waiting
   :collected(Collection {
     time: handover.time,

@@ -118,3 +118,32 @@ test "a lost reply doesn't turn a teacher's own handover into a refusal" with sc
     expect not tab.screen().contains("already")
   })
 }
+
+test "an absent child isn't waited for or handed over, for that day only"
+    with scenarios, test_tabs {
+  at_school(elm => {
+    tab = elm.tess.open_tab("/gate")
+    for name in ["Leo", "Mia"] {
+      open_card(tab, name)
+      tab.click("Mark absent today")
+    }
+
+    expect tab.is_visible("Nobody is waiting.")
+    expect elm.office.send(releasing(elm.mia, elm.diaz)) fails e
+      and e.message == "Mia is marked absent. Mark them present first."
+
+    tab.click("Absent (2)")
+    open_card(tab, "Mia")
+    tab.click("Mark present")
+    tab.click("Hand over to Ana Diaz")
+    tab.click("Yes, hand over")
+    expect tab.is_visible("1 of 1 gone home") and tab.texts(css(".tile h2")) == ["Leo"]
+    too_late = Server.handovers.mark_absent(ChildDay { child_id: elm.mia, day: date("2027-03-01") })
+    expect elm.office.send(too_late) fails e and e.message.contains("already been handed over")
+
+    tab.hide()
+    wait(24h)
+    tab.show()
+    expect tab.is_visible("Tuesday, March 2, 2027") and tab.is_visible("Waiting (2)")
+  })
+}

@@ -14,3 +14,5 @@ pub data Handover {
   staff_id: Text,
   collector: Private<Collector>,
 }
+
+pub data Absence { child_name: Text, household_id: Text, time: TimeOfDay, staff_id: Text }

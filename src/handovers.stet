@@ -1,4 +1,4 @@
-// A teacher releases a child.
+// A teacher releases a child, or marks them absent.
 import calls
 import time { Date }
 import server/backend { Tx, User }
@@ -6,7 +6,7 @@ import server/private_rows { Private }
 import ./access { Viewer }
 import ./account
 import ./contacts
-import ./gate_records { Collector, Handover }
+import ./gate_records { Absence, Collector, Handover }
 import ./pickup { Pickup }
 import ./state { State }
 
@@ -23,6 +23,9 @@ export mutation release(user: User, edit db: State, edit tx: Tx, shown: ChildDay
   who = access.at_gate(db, user)
   trip = todays_pickup(db, who, tx.now, shown)
   check_not_collected(db, trip)
+  if db.absences.has((trip.day, trip.child_id)) {
+    fail calls.invalid("{trip.child.name} is marked absent. Mark them present first.")
+  }
 
   household = access.household(db, who, to.household_id)
   adult = household.adult(to.adult_id) else fail calls.not_found(contacts.no_longer_listed)
@@ -38,6 +41,22 @@ export mutation release(user: User, edit db: State, edit tx: Tx, shown: ChildDay
     staff_id: tx.user_id,
     collector: Private(to.household_id, collector),
   })
+}
+
+export mutation mark_absent(user: User, edit db: State, edit tx: Tx, shown: ChildDay) {
+  trip = todays_pickup(db, access.at_gate(db, user), tx.now, shown)
+  check_not_collected(db, trip)
+  db.absences.put((trip.day, trip.child_id), Absence {
+    child_name: trip.child.name,
+    household_id: trip.household_id(),
+    time: db.local_time(tx.now).time,
+    staff_id: tx.user_id,
+  })
+}
+
+export mutation mark_present(user: User, edit db: State, edit tx: Tx, shown: ChildDay) {
+  trip = todays_pickup(db, access.at_gate(db, user), tx.now, shown)
+  db.absences.remove((trip.day, trip.child_id))
 }
 
 pub fn todays_pickup(db: State, who: Viewer, now: Moment, shown: ChildDay) -> Pickup {

@@ -6,7 +6,7 @@ import server/members
 import server/private_rows { Private }
 import server/saved_state
 import server/store
-import ./gate_records { Handover }
+import ./gate_records { Absence, Handover }
 import ./names { Name }
 import ./pickup { Pickup }
 import ./records { Child, Household }
@@ -41,6 +41,7 @@ pub type State {
     store.Table(),
   pub children: store.Table<Text, Child, store.InMemory, ChildIndexes> = store.Table(),
   pub handovers: store.Table<(Date, Text), Handover> = store.Table(),  // by day and child
+  pub absences: store.Table<(Date, Text), Absence> = store.Table(),    // by day and child
 }
 
 pub State is store.Tables
@@ -83,8 +84,9 @@ pub State is saved_state.Stored {
 
   // This runs after every change. If a rule is broken, nothing is saved.
   fn rules(before: State, after: State, edit tx: saved_state.Tx) {
-    State { school, account_names, households, children, handovers } = after
+    State { school, account_names, households, children, handovers, absences } = after
     is_office = tx.role >= Role.office.rank()
+    is_staff = tx.role >= Role.teacher.rank()
 
     only_own_name = account_names.all_changes(before.account_names, (id, _, _) => id == tx.user_id)
     tx.guard_rule("only the office names someone else's account", is_office or only_own_name)
@@ -126,9 +128,7 @@ pub State is saved_state.Stored {
     proved require kept_once
 
     by_staff_today = handovers.all_changes(before.handovers, (key, _, handover) => {
-      tx.role >= Role.teacher.rank()
-        and handover?.staff_id == tx.user_id
-        and key.0 == before.local_time(tx.now).date
+      is_staff and handover?.staff_id == tx.user_id and key.0 == before.local_time(tx.now).date
     })
 
     kept_by_staff =
@@ -141,11 +141,15 @@ pub State is saved_state.Stored {
 
     kept_allowed = tx.keeps_rule("a child only leaves with someone who may take them", were_allowed)
     proved require kept_allowed
+
+    same_absences = absences.all_changes(before.absences, (_, _, _) => false)
+    kept_absences = tx.keeps_rule("only staff say who is absent", is_staff or same_absences)
+    proved require kept_absences
   }
 
   // These are also tested on the rows that a new release starts with.
   fn invariants(before: State, after: State, edit checks: saved_state.Checks) {
-    State { households, children, .. } = after
+    State { households, children, handovers, absences, .. } = after
 
     homes_exist = children.all_new_values(
       before.children,
@@ -159,6 +163,14 @@ pub State is saved_state.Stored {
     })
 
     checks.guard_rule("a household that has children isn't removed", nobody_is_left)
+
+    never_both = handovers.all_changes(before.handovers, (key, _, _) => not absences.has(key))
+      and absences.all_changes(
+        before.absences,
+        (key, _, absence) => absence is none or not handovers.has(key),
+      )
+    kept_never_both = checks.keeps_rule("an absent child isn't handed over", never_both)
+    proved require kept_never_both
   }
 }
 

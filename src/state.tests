@@ -129,3 +129,20 @@ test "a child is released at most once a day" {
   )
   expect not is_allowed("tess", :office, gone_home, db => db.handovers.clear())
 }
+
+fn force_absence(edit db: State) {
+  clock = time.time_of_day(Moment.epoch())
+  absence = Absence { child_name: "Mia", household_id: "mum", time: clock, staff_id: "tess" }
+  db.absences.put((date("2027-03-02"), "mia"), absence)
+}
+
+test "only staff say who is absent, and an absent child isn't handed over" {
+  expect is_allowed("tess", :teacher, db => force_absence(edit db))
+  expect not is_allowed("ana", :guardian, db => force_absence(edit db))
+
+  var absent = sample_state(), gone_home = sample_state()
+  force_absence(edit absent)
+  force_handover(edit gone_home, 1, "Ana Diaz")
+  expect not is_allowed("tess", :teacher, absent, db => force_handover(edit db, 1, "Ana Diaz"))
+  expect not is_allowed("tess", :teacher, gone_home, db => force_absence(edit db))
+}

@@ -26,7 +26,23 @@ view GateCardScreen(id: Text) at "/gate/{id}" in GateLayout {
       </header>
       for bar in @card.bars { <BarWarning bar={bar}/> }
       match @card.status {
-        :waiting => <Candidates card={@card}/>
+        :waiting => {
+          <Candidates card={@card}/>
+          <button
+            on.click={
+              await Server.handovers.mark_absent(@card.shown)
+              close()
+            }
+          >
+            "Mark absent today"
+          </button>
+        }
+        :absent => {
+          <p class="alert">"{@card.name} is marked absent today."</p>
+          <button on.click={await Server.handovers.mark_present(@card.shown)}>
+            "Mark present"
+          </button>
+        }
         :collected(collection) => {
           <p class="alert success">
             "Left at {locale.time(collection.time)} with {collection.collector}. Handed over by {collection.staff}."

@@ -9,11 +9,13 @@ import ./layout { Shell }
 table Group | label: Str  | when_empty: Str {
   waiting   | "Waiting"   | "Nobody is waiting."
   collected | "Gone home" | "Nobody has gone home yet."
+  absent    | "Absent"    | "Nobody is marked absent."
 }
 
 table group_of(status: Status) -> Group {
   :waiting      => :waiting
   :collected(_) => :collected
+  :absent       => :absent
 }
 
 pub view GateLayout(children: view()) in Shell {
@@ -126,6 +128,7 @@ view Tile(child: GateChild) {
       :collected(collection) => <p class="success">
         "Left at {locale.time(collection.time)} with {collection.collector}"
       </p>
+      :absent => <p class="muted">"Absent today"</p>
       :waiting if child.allowed.is_empty() => <p class="danger">"Nobody may collect today"</p>
       :waiting => <p>{locale.list(child.allowed, :disjunction)}</p>
     }
