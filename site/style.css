@@ -112,6 +112,7 @@ button.day:enabled:hover { filter: brightness(0.96) }
 .choices > label { padding: 0.45rem 0.7rem; border: 1px solid var(--border); border-radius: 0.6rem }
 .choices > label:has(:checked) { border-color: var(--primary); background: var(--accent) }
 .choices > .field-error { flex-basis: 100% }
+.inline-form { display: grid; grid-template-columns: minmax(0, 1fr) auto; align-items: end; gap: 0.5rem }
 .short-form { max-width: 30rem }
 .form-dialog { width: 30rem }
 .form-dialog > h2 { margin-bottom: 1rem }

@@ -3,6 +3,7 @@
 import calls
 import server/backend { Staff, User }
 import server/private_rows { Private }
+import ./gate_records { Note }
 import ./pickup
 import ./records { Child, Household }
 import ./roles { Role }
@@ -106,6 +107,10 @@ pub fn child(db: State, who: Viewer, id: Str) -> Child {
 pub fn children(db: State, who: Viewer) -> Map<Text, Child> {
   check_is_staff(who)
   db.children.all().to_map()
+}
+
+pub fn notes(who: Viewer, stored: [Private<Note>]) -> List<Note> {
+  stored.filter_map(row => copy open(who, row))
 }
 
 fn check_is_staff(who: Viewer) {

@@ -36,7 +36,7 @@ test "only the office can tell what someone's email address is" with scenarios {
 // What a teacher may use follows `except`, so that a route that's added later is refused too.
 const not_for_teachers = """
   /_calls/* except /_calls/account/* /_calls/reset/* /_calls/session /_calls/sign_out
-  /_calls/gate/* /_calls/handovers/*
+  /_calls/gate/* /_calls/gate_notes/* /_calls/handovers/*
   """
 
 // This is called for each of two guardians, on one server.
@@ -55,9 +55,9 @@ fn set_up_users(name: Str) -> Customer {
     people: [guardian],
     staff: [copy office, copy teacher],
     staff_only: [
-      "/_calls/bars/*", "/_calls/children/*", "/_calls/gate/*", "/_calls/guardians/*",
-      "/_calls/handovers/*", "/_calls/households/*", "/_calls/people/*", "/_calls/rota/*",
-      "/_calls/school/*",
+      "/_calls/bars/*", "/_calls/children/*", "/_calls/gate/*", "/_calls/gate_notes/*",
+      "/_calls/guardians/*", "/_calls/handovers/*", "/_calls/households/*", "/_calls/people/*",
+      "/_calls/rota/*", "/_calls/school/*",
     ],
     refused: [(signed_out, "/_calls/account/me"), (teacher, not_for_teachers)],
     leavers: [(leaver, office.new_call(Server.people.set_disabled(leaver_id, true)))],

@@ -26,7 +26,7 @@ fn status(db: State, who: Viewer, trip: Pickup) -> Status {
 // Someone on the list of one of a child's households.
 pub data Candidate { adult: AdultRef, contact: Contact, is_allowed: Bool, reason: Text }
 
-fn candidates(db: State, who: Viewer, trip: Pickup) -> List<Candidate> {
+pub fn candidates(db: State, who: Viewer, trip: Pickup) -> List<Candidate> {
   var found = List<Candidate>()
   for household_id in trip.child.custody.households() {
     household = access.household(db, who, household_id)

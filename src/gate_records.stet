@@ -16,3 +16,18 @@ pub data Handover {
 }
 
 pub data Absence { child_name: Text, household_id: Text, time: TimeOfDay, staff_id: Text }
+
+pub type NoteKind = turned_away | remark
+
+// A note may mention someone from any of `household_ids`.
+pub data Note {
+  child_name: Text,
+  household_ids: List<Text>,
+  time: TimeOfDay,
+  staff_id: Text,
+  kind: NoteKind,
+  text: Text,
+}
+
+// The owner of the private rows that no household may read.
+pub const staff_owner = "staff"

@@ -6,6 +6,7 @@ import ./account_mail
 import ./bars
 import ./children
 import ./gate
+import ./gate_notes
 import ./guardians
 import ./handovers
 import ./helpers
@@ -29,6 +30,7 @@ pub fn add(edit router: backend.Router) {
   bars.add_routes(edit router)
   children.add_routes(edit router)
   gate.add_routes(edit router)
+  gate_notes.add_routes(edit router)
   guardians.add_routes(edit router)
   handovers.add_routes(edit router)
   helpers.add_routes(edit router)

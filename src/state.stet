@@ -6,7 +6,7 @@ import server/members
 import server/private_rows { Private }
 import server/saved_state
 import server/store
-import ./gate_records { Absence, Handover }
+import ./gate_records { Absence, Handover, Note }
 import ./names { Name }
 import ./pickup { Pickup }
 import ./records { Child, Household }
@@ -33,7 +33,7 @@ pub ChildIndexes is store.Indexes<Text, Child> {
   }
 }
 
-// A private row's owner is a household.
+// A private row's owner is a household, or else the staff.
 pub type State {
   pub school: School? = none,  // It's none until the office has set it up.
   pub account_names: store.Table<Text, Name> = store.Table(),  // by account id
@@ -42,6 +42,8 @@ pub type State {
   pub children: store.Table<Text, Child, store.InMemory, ChildIndexes> = store.Table(),
   pub handovers: store.Table<(Date, Text), Handover> = store.Table(),  // by day and child
   pub absences: store.Table<(Date, Text), Absence> = store.Table(),    // by day and child
+  // by day, child and id
+  pub notes: store.Table<(Date, Text, Text), Private<Note>> = store.Table(),
 }
 
 pub State is store.Tables
@@ -84,7 +86,7 @@ pub State is saved_state.Stored {
 
   // This runs after every change. If a rule is broken, nothing is saved.
   fn rules(before: State, after: State, edit tx: saved_state.Tx) {
-    State { school, account_names, households, children, handovers, absences } = after
+    State { school, account_names, households, children, handovers, absences, notes } = after
     is_office = tx.role >= Role.office.rank()
     is_staff = tx.role >= Role.teacher.rank()
 
@@ -145,6 +147,10 @@ pub State is saved_state.Stored {
     same_absences = absences.all_changes(before.absences, (_, _, _) => false)
     kept_absences = tx.keeps_rule("only staff say who is absent", is_staff or same_absences)
     proved require kept_absences
+
+    only_added = notes.all_changes(before.notes, (_, old_note, _) => is_staff and old_note is none)
+    kept_notes = tx.keeps_rule("only staff write a note, and nobody changes one", only_added)
+    proved require kept_notes
   }
 
   // These are also tested on the rows that a new release starts with.

@@ -146,3 +146,26 @@ test "only staff say who is absent, and an absent child isn't handed over" {
   expect not is_allowed("tess", :teacher, absent, db => force_handover(edit db, 1, "Ana Diaz"))
   expect not is_allowed("tess", :teacher, gone_home, db => force_absence(edit db))
 }
+
+fn force_note(edit db: State, text: Str) {
+  clock = time.time_of_day(Moment.epoch())
+  note = Note {
+    child_name: "Mia",
+    household_ids: [],
+    time: clock,
+    staff_id: "tess",
+    kind: :remark,
+    text,
+  }
+
+  db.notes.put((date("2027-03-02"), "mia", "1"), Private(gate_records.staff_owner, note))
+}
+
+test "only staff write a note, and nobody changes one" {
+  expect is_allowed("tess", :teacher, db => force_note(edit db, "Late again."))
+  expect not is_allowed("ana", :guardian, db => force_note(edit db, "Late again."))
+
+  var noted = sample_state()
+  force_note(edit noted, "Late again.")
+  expect not is_allowed("tess", :office, noted, db => force_note(edit db, "On time."))
+}

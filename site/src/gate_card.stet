@@ -6,12 +6,15 @@ import widgets/dialog
 import widgets/toasts
 import ../../src/bars { BarDetails }
 import ../../src/gate { Candidate, GateCard }
+import ../../src/gate_notes
 import ../../src/handovers
 import ./contact_forms { ContactLine }
+import ./gate_note_forms { NameCheck, Notes }
 import ./gate_screen { GateLayout }
 
 view GateCardScreen(id: Text) at "/gate/{id}" in GateLayout {
   live card = await Server.gate.card(id)
+  live notes = await Server.gate_notes.today(id)
 
   <title>{@card.name}</title>
   <dialog.Sheet side={:right} class="gate-card" aria-label={@card.name} on.close={close()}>
@@ -49,6 +52,8 @@ view GateCardScreen(id: Text) at "/gate/{id}" in GateLayout {
           </p>
         }
       }
+      <NameCheck card={@card}/>
+      <Notes card={@card} notes={@notes}/>
     </div>
   </dialog.Sheet>
 }

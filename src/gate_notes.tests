@@ -1,0 +1,44 @@
+import test_tabs { css }
+import server/scenarios
+import ./bars { BarDetails }
+import ./custody { date }
+import ./elm_row { add_helper, at_school }
+import ./passes
+
+test "a teacher turns a stranger away, and leaves a note" with scenarios, test_tabs {
+  at_school(elm => {
+    tab = elm.tess.open_tab("/gate/{elm.mia}")
+    tab.type("Their name", "Pat Doe")
+    tab.click("Check")
+    expect tab.is_visible("Pat Doe may not take Mia. They aren't on this child's list.")
+    tab.click("Record that they were turned away")
+    tab.click("Add note")
+    expect tab.is_visible("Write the note first.")
+    tab.type("Note for the office", "He said he'd be back.")
+    tab.click("Add note")
+    expect tab.texts(css(".notes p"))
+      == ["Pat Doe was turned away. They aren't on this child's list.", "He said he'd be back."]
+    expect elm.tess.send(Server.gate_notes.today(elm.leo)).is_empty()
+  })
+}
+
+test "a typed name gets the same answer as the list gives" with scenarios {
+  at_school(elm => {
+    elm.office.send(Server.bars.add(elm.mia, BarDetails { name: "Rick Vane" }))
+    elm.ana.send(Server.passes.give_weekly(add_helper(elm.ana, "Sam Lee"), [elm.mia], [1]))
+    _ = add_helper(elm.ben, "Sam Lee")
+    shown = ChildDay { child_id: elm.mia, day: date("2027-03-01") }
+    for (name, reason) in [
+      ("Mr Rick Vane", "The office has barred them."),
+      ("ben stone", "Today belongs to the other household."),
+      ("Sam", "They aren't on this child's list."),
+      ("Sam Lee", "Weekly pass"),
+    ] {
+      expect elm.tess.send(Server.gate_notes.check_name(shown, name))
+        == Answer { is_allowed: name == "Sam Lee", reason }
+    }
+
+    expect elm.tess.send(Server.gate_notes.turn_away(shown, "Sam Lee")) fails e
+      and e.message.contains("may collect today")
+  })
+}
