@@ -98,8 +98,10 @@
 }
 .day time { margin-bottom: 0.15rem; font-size: 0.75rem }
 .day strong { font-weight: 600 }
-.day.first { background: light-dark(#e2ebff, #1d2c52); color: light-dark(#1d3674, #cddbff) }
-.day.second { background: light-dark(#fff0c2, #43360f); color: light-dark(#5e4500, #ffe7a3) }
+.day.first, .day.ours { background: light-dark(#e2ebff, #1d2c52); color: light-dark(#1d3674, #cddbff) }
+.day.second, .day.helped { background: light-dark(#fff0c2, #43360f); color: light-dark(#5e4500, #ffe7a3) }
+.day.theirs { background: var(--muted); color: var(--muted-foreground) }
+.day.closed { border: 2px dotted var(--border); color: var(--muted-foreground) }
 .day.moved { border: 2px dashed currentColor }
 .day[aria-current] { border-color: currentColor }
 .day:disabled { opacity: 0.45 }

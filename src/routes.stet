@@ -5,6 +5,7 @@ import ./account
 import ./account_mail
 import ./bars
 import ./children
+import ./family
 import ./gate
 import ./gate_notes
 import ./guardians
@@ -29,6 +30,7 @@ pub fn add(edit router: backend.Router) {
   account.add_routes(edit router)
   bars.add_routes(edit router)
   children.add_routes(edit router)
+  family.add_routes(edit router)
   gate.add_routes(edit router)
   gate_notes.add_routes(edit router)
   guardians.add_routes(edit router)

@@ -1,25 +1,20 @@
 // The page. Each screen is a view with an address, in one of the files that's imported here.
 import calls { CallError }
-import ../../src/account
 import ./account_screen
 import ./child_screen
 import ./children_screen
+import ./family_screen
 import ./gate_card
 import ./gate_screen
 import ./helpers_screen
+import ./home_screen
 import ./household_screen
 import ./households_screen
-import ./layout { Plain, Shell }
+import ./layout { Plain }
 import ./people_screen
 import ./reset_screens
 import ./school_screen
 import ./sign_in { SignInForm }
-
-view Home() at "/" in Shell {
-  live me = await Server.account.me()
-
-  <h1>"Welcome, {@me.name}"</h1>
-}
 
 // This takes a screen's place if there's no such address, or if a query that the screen awaits is
 // refused.

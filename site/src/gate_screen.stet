@@ -3,7 +3,9 @@ import icons { Icon }
 import locale
 import text_search
 import widgets/tabs
+import ../../src/account
 import ../../src/gate { GateChild, Status }
+import ./home_screen { GettingStarted }
 import ./layout { Shell }
 
 table Group | label: Str  | when_empty: Str {
@@ -20,6 +22,7 @@ table group_of(status: Status) -> Group {
 
 pub view GateLayout(children: view()) in Shell {
   live list = await Server.gate.list()
+  live me = await Server.account.me()
   var class_name = ""
   var search = ""
   live class_names = Set.of(@list.children.map(child => child.class_name)).keys().sorted()
@@ -31,7 +34,9 @@ pub view GateLayout(children: view()) in Shell {
     <hgroup><h1>"At the gate"</h1><p>{locale.date(@list.today, :full)}</p></hgroup>
     <Progress everyone={@in_class}/>
   </header>
-  if @list.children.is_empty() {
+  if @list.children.is_empty() and @me.works_in_office {
+    <GettingStarted/>
+  } else if @list.children.is_empty() {
     <p class="empty">"Children are listed here once the office has added them."</p>
   } else {
     <div class="gate-filters">

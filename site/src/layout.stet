@@ -71,6 +71,7 @@ view Navigation(me: Me) {
       <NavLink section="school"><Icon name={icons.school}/>"School"</NavLink>
     }
     if me.is_guardian {
+      <NavLink section="family"><Icon name={icons.calendar_days}/>"Family"</NavLink>
       <NavLink section="helpers"><Icon name={icons.heart_handshake}/>"Helpers"</NavLink>
     }
   </nav>

@@ -1,10 +1,11 @@
-// The form in which a guardian gives a helper a pass.
+// The forms in which a guardian gives a helper a pass.
 import locale
 import time { Date }
 import widgets/tabs
 import ../../src/contacts { Contact }
 import ../../src/helpers { ChildName }
 import ../../src/passes
+import ./calendar_parts { day_and_date }
 import ./parts { Field, FormButtons, FormDialog }
 
 table Kind | label: Str {
@@ -74,4 +75,36 @@ view WeekdayChoices() {
       </label>
     }
   </fieldset>
+}
+
+// For a guardian who starts from a day in the calendar, and then picks the helper.
+pub view DayPassDialog(child_id: Text, child_name: Str, day: Date, on.close) {
+  live loaded = Server.helpers.list()
+
+  fn give(helper_id: Int) {
+    await Server.passes.give_once(helper_id, [child_id], day)
+    await on.close()
+  }
+
+  <FormDialog title="Who may collect {child_name} on {day_and_date(day)}?" on.close={on.close()}>
+    if @loaded is some(list) {
+      if list.helpers.is_empty() {
+        <p class="empty"><a href="/helpers">"Add a grandparent or a sitter first"</a></p>
+      } else {
+        <form on.submit={await give(form)}>
+          <fieldset name="helper_id" class="choices" aria-label="Helper">
+            for listed in list.helpers key listed.contact.id {
+              <label>
+                <input type="radio" name="helper_id" value="{listed.contact.id}" required/> {
+                  listed.contact.name
+                }
+              </label>
+            }
+          </fieldset>
+          <a href="/helpers">"Add a helper, or end a pass"</a>
+          <FormButtons submit="Give the pass" on.cancel={on.close()}/>
+        </form>
+      }
+    }
+  </FormDialog>
 }

@@ -1,0 +1,71 @@
+// What a guardian sees of their children: today's pickup, and the weeks ahead. Only their own
+// household's people are ever looked at.
+import time { Date, TimeOfDay }
+import server/backend { Now, User }
+import ./access { Home, Viewer }
+import ./days { WeekPage }
+import ./pickup { Pickup }
+import ./state { State }
+
+// `collector` is none on the other household's day.
+pub data Departure { time: TimeOfDay, collector: Text? }
+pub type Whereabouts = not_collected | absent | left(Departure)
+
+// `guardians` and `helpers` have the names of those who may collect.
+pub data FamilyDay {
+  key date: Date,
+  is_ours: Bool,
+  can_plan: Bool,
+  guardians: List<Text>,
+  helpers: List<Text>,
+}
+
+pub data FamilyChild {
+  key id: Text,
+  name: Text,
+  class_name: Text,
+  whereabouts: Whereabouts,
+  today: FamilyDay,
+  days: List<FamilyDay>,
+}
+
+pub data Family {
+  today: Date,
+  page: WeekPage,
+  children: List<FamilyChild>,
+  barred_from: List<Text>,
+}
+
+export query overview(user: User, db: State, now: Now, start: Date?) -> Family {
+  (who, home, today) = (access.viewer(db, user), access.home(db, user), db.local_time(now).date)
+  page = days.week_page(start, today, week_count: 3)
+  dates = page.mondays.flat_map(days.school_days)
+  children = home.children.map((id, child) => FamilyChild {
+    id,
+    name: child.name,
+    class_name: child.class_name,
+    whereabouts: whereabouts(db, who, id, today),
+    today: family_day(home, Pickup { child_id: id, child, day: today }, today),
+    days: dates.map(day => family_day(home, Pickup { child_id: id, child, day }, today)),
+  })
+
+  Family { today, page, children, barred_from: home.barred_from }
+}
+
+fn family_day(home: Home, trip: Pickup, today: Date) -> FamilyDay {
+  allowed =
+    home.household.adults.filter(adult => trip.verdict(home.id, home.household, adult).allows)
+  FamilyDay {
+    date: trip.day,
+    is_ours: trip.household_id() == home.id,
+    can_plan: days.can_be_planned(trip.day, today),
+    guardians: allowed.filter(adult => adult.is_guardian).map(adult => adult.name),
+    helpers: allowed.filter(adult => not adult.is_guardian).map(adult => adult.name),
+  }
+}
+
+fn whereabouts(db: State, who: Viewer, child_id: Str, today: Date) -> Whereabouts {
+  if db.absences.has((today, child_id)) { return :absent }
+  handover = db.handovers.get((today, child_id)) else return :not_collected
+  :left(Departure { time: handover.time, collector: access.open(who, handover.collector)?.name })
+}

@@ -1,0 +1,77 @@
+import test_tabs { BrowserTab, css }
+import server/scenarios { becomes_true, wait }
+import ./bars { BarDetails }
+import ./elm_row { add_helper, at_school }
+import ./handovers { releasing }
+import ./passes
+import ./people { invited }
+import ./gate
+
+// The initial of what each day says: Y for "Your day", O for "Other home", or a helper's.
+fn initials(tab: BrowserTab) -> Text {
+  tab.texts(css(".day .who")).map(text => Text(text.first_bytes(1))).join("")
+}
+
+test "a guardian's calendar shows a pass only on the days when it counts"
+    with scenarios, test_tabs {
+  at_school(elm => {
+    elm.ana.send(
+      Server.passes.give_weekly(add_helper(elm.ana, "Rosa Diaz"), [elm.mia, elm.leo], [2])
+    )
+    _ = add_helper(elm.ben, "June Stone")
+    (ana, ben) = (elm.ana.open_tab("/"), elm.ben.open_tab("/"))
+    expect ana.texts(css("article h2")) == ["Mia", "Leo"]
+    expect initials(ana) == "YRYYYOOOOOYRYYY" + "YRYYYYRYYYYRYYY"
+
+    ben.click(css(".day time", text: "Wed Mar 10"))
+    ben.click("June Stone")
+    ben.click("Give the pass")
+    expect initials(ben) == "OOOOOYYJYYOOOOO"
+    ben.click("Later weeks")
+    expect initials(ben) == "YYYYYOOOOOYYYYY"
+  })
+}
+
+test "days that have passed are left blank" with scenarios, test_tabs {
+  at_school(elm => {
+    wait(48h)
+    expect initials(elm.ben.open_tab("/family")) == "OOOYYYYYOOOOO"
+  })
+}
+
+test "both households see that a child has left, but only one sees with whom"
+    with scenarios, test_tabs {
+  at_school(elm => {
+    rosa = add_helper(elm.ana, "Rosa Diaz")
+    elm.ana.send(Server.passes.give_weekly(rosa, [elm.mia], [1]))
+    (ana, ben) = (elm.ana.open_tab("/family"), elm.ben.open_tab("/family"))
+    expect ana.texts(css(".alert"))
+      == ["Today, Ana Diaz or Rosa Diaz may collect.", "Today, Ana Diaz may collect."]
+    expect ben.texts(css(".alert")) == ["Today is the other household's day."]
+
+    elm.tess.send(releasing(elm.mia, elm.diaz, rosa))
+    elm.tess.send(Server.handovers.mark_absent(elm.tess.send(Server.gate.card(elm.leo)).shown))
+    wait(3s)
+    expect ana.texts(css(".alert"))
+      == ["Left school at 9:00 AM with Rosa Diaz.", "Marked absent today."]
+    expect ben.texts(css(".alert")) == ["Left school at 9:00 AM with the other household."]
+  })
+}
+
+test "a barred guardian is told so, and sees nothing of that child's days"
+    with scenarios, test_tabs {
+  at_school(elm => {
+    elm.office.send(Server.bars.add(elm.mia, BarDetails { name: "Ana Diaz" }))
+    tab = elm.ana.open_tab("/family")
+    expect tab.screen().contains("You can't collect Mia")
+      and tab.texts(css("article h2")) == ["Leo"]
+  })
+}
+
+test "everyone starts at the screen that they need most" with scenarios, test_tabs {
+  at_school(elm => {
+    expect elm.ana.open_tab("/").address() == "/family"
+    expect elm.tess.open_tab("/").address() == "/gate"
+    expect invited("new").0.open_tab("/").screen().contains("hasn't added you to a household")
+  })
+}
