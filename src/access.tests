@@ -55,9 +55,9 @@ fn set_up_users(name: Str) -> Customer {
     people: [guardian],
     staff: [copy office, copy teacher],
     staff_only: [
-      "/_calls/bars/*", "/_calls/children/*", "/_calls/gate/*", "/_calls/gate_notes/*",
-      "/_calls/guardians/*", "/_calls/handovers/*", "/_calls/households/*", "/_calls/people/*",
-      "/_calls/rota/*", "/_calls/school/*",
+      "/_calls/bars/*", "/_calls/children/*", "/_calls/day_log/*", "/_calls/gate/*",
+      "/_calls/gate_notes/*", "/_calls/guardians/*", "/_calls/handovers/*", "/_calls/households/*",
+      "/_calls/people/*", "/_calls/rota/*", "/_calls/school/*",
     ],
     refused: [(signed_out, "/_calls/account/me"), (teacher, not_for_teachers)],
     leavers: [(leaver, office.new_call(Server.people.set_disabled(leaver_id, true)))],

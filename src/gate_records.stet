@@ -15,7 +15,7 @@ pub data Handover {
   collector: Private<Collector>,
 }
 
-pub data Absence { child_name: Text, household_id: Text, time: TimeOfDay, staff_id: Text }
+pub data Absence { child_name: Text, time: TimeOfDay, staff_id: Text }
 
 pub type NoteKind = turned_away | remark
 

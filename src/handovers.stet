@@ -48,7 +48,6 @@ export mutation mark_absent(user: User, edit db: State, edit tx: Tx, shown: Chil
   check_not_collected(db, trip)
   db.absences.put((trip.day, trip.child_id), Absence {
     child_name: trip.child.name,
-    household_id: trip.household_id(),
     time: db.local_time(tx.now).time,
     staff_id: tx.user_id,
   })

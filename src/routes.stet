@@ -5,6 +5,7 @@ import ./account
 import ./account_mail
 import ./bars
 import ./children
+import ./day_log
 import ./family
 import ./gate
 import ./gate_notes
@@ -30,6 +31,7 @@ pub fn add(edit router: backend.Router) {
   account.add_routes(edit router)
   bars.add_routes(edit router)
   children.add_routes(edit router)
+  day_log.add_routes(edit router)
   family.add_routes(edit router)
   gate.add_routes(edit router)
   gate_notes.add_routes(edit router)

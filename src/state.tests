@@ -132,7 +132,7 @@ test "a child is released at most once a day" {
 
 fn force_absence(edit db: State) {
   clock = time.time_of_day(Moment.epoch())
-  absence = Absence { child_name: "Mia", household_id: "mum", time: clock, staff_id: "tess" }
+  absence = Absence { child_name: "Mia", time: clock, staff_id: "tess" }
   db.absences.put((date("2027-03-02"), "mia"), absence)
 }
 

@@ -11,6 +11,7 @@ import ./home_screen
 import ./household_screen
 import ./households_screen
 import ./layout { Plain }
+import ./log_screen
 import ./people_screen
 import ./reset_screens
 import ./school_screen

@@ -68,6 +68,7 @@ view Navigation(me: Me) {
     if me.works_in_office {
       <NavLink section="children"><Icon name={icons.users}/>"Children"</NavLink>
       <NavLink section="households"><Icon name={icons.house}/>"Households"</NavLink>
+      <NavLink section="log"><Icon name={icons.scroll_text}/>"Log"</NavLink>
       <NavLink section="school"><Icon name={icons.school}/>"School"</NavLink>
     }
     if me.is_guardian {

@@ -1,0 +1,73 @@
+// The office reads back everything that happened at the gate on one day.
+import fields
+import time { Date, TimeOfDay }
+import server/backend { Now, Staff }
+import ./access { Viewer }
+import ./account
+import ./state { State }
+
+pub table Event | label: Str {
+  collected     | "Collected"
+  absent        | "Absent"
+  turned_away   | "Turned away"
+  note          | "Note"
+}
+
+pub data Entry { id: Text, time: TimeOfDay, child: Text, event: Event, details: Text, staff: Text }
+
+pub Entry is fields.Fields
+
+pub data DayLog { day: Date, today: Date, entries: List<Entry> }
+
+// With no day, it's today's. The newest entries come first.
+export query show(staff: Staff, db: State, now: Now, chosen_day: Date?) -> DayLog {
+  (who, today) = (access.office(db, staff), db.local_time(now).date)
+  day = chosen_day else today
+  entries = handovers(db, who, day) + absences(db, day) + notes(db, who, day)
+  DayLog {
+    day,
+    today,
+    entries: entries.sorted_by(entry => entry.time.ms_since_midnight()).reversed(),
+  }
+}
+
+fn handovers(db: State, who: Viewer, day: Date) -> List<Entry> {
+  db.handovers.all().under(day).to_list().filter_map(((key, handover)) => {
+    collector = try access.open(who, handover.collector)
+    Entry {
+      id: "handover {key.1}",
+      time: handover.time,
+      child: handover.child_name,
+      event: :collected,
+      details: "{collector.name} ({collector.basis.reason.lower_ascii()})",
+      staff: account.name_of(db, handover.staff_id),
+    }
+  })
+}
+
+fn absences(db: State, day: Date) -> List<Entry> {
+  db.absences.all().under(day).to_list().map(((key, absence)) => Entry {
+    id: "absence {key.1}",
+    time: absence.time,
+    child: absence.child_name,
+    event: :absent,
+    details: "",
+    staff: account.name_of(db, absence.staff_id),
+  })
+}
+
+fn notes(db: State, who: Viewer, day: Date) -> List<Entry> {
+  var entries = List<Entry>()
+  for i, note in access.notes(who, db.notes.all().under(day).values()) {
+    entries.push(Entry {
+      id: "note {i}",
+      time: note.time,
+      child: note.child_name,
+      event: if note.kind == :turned_away { :turned_away } else { :note },
+      details: note.text,
+      staff: account.name_of(db, note.staff_id),
+    })
+  }
+
+  entries
+}

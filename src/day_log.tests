@@ -1,0 +1,38 @@
+import calls { Edit, Seen }
+import test_tabs { css }
+import server/scenarios { wait }
+import ./children
+import ./custody { date }
+import ./elm_row { at_school }
+import ./gate_notes
+import ./handovers { ChildDay, releasing }
+import ./school { Details }
+
+test "the log has a day's events in school time, even after a child has left"
+    with scenarios, test_tabs {
+  at_school(elm => {
+    paris = Details { name: "Elm Row", time_zone: "Europe/Paris" }
+    _ = elm.office.send(Server.school.save(Edit.of(none, some(paris))))
+    mia = ChildDay { child_id: elm.mia, day: date("2027-03-01") }
+    elm.office.send(Server.handovers.mark_absent(ChildDay { ..mia, child_id: elm.leo }))
+    wait(5h)
+    elm.tess.send(Server.gate_notes.turn_away(mia, "Ben Stone"))
+    wait(10m)
+    elm.tess.send(releasing(elm.mia, elm.diaz))
+    wait(10m)
+    elm.tess.send(Server.gate_notes.turn_away(mia, "Pat Doe"))
+    elm.office.send(Server.children.remove(Seen.of(elm.office.send(Server.children.one(elm.mia)))))
+    wait(24h)
+
+    tab = elm.office.open_tab("/log")
+    expect tab.is_visible("Nothing was recorded on this day.")
+    tab.type("Day", "2027-03-01")
+    expect tab.texts(css(".stats dd")) == ["1", "1", "2", "0"]
+    expect tab.texts(css("tbody td")).chunks(5).map(cells => cells.join(" | ")) == [
+      "3:20 PM | Mia | Turned away | Pat Doe was turned away. They aren't on this child's list. | tess",
+      "3:10 PM | Mia | Collected | Ana Diaz (guardian) | tess",
+      "3:00 PM | Mia | Turned away | Ben Stone was turned away. Today belongs to the other household. | tess",
+      "10:00 AM | Leo | Absent |  | School office",
+    ]
+  })
+}
