@@ -17,6 +17,7 @@ pub check Viewer {
   pub readonly id: Text,
   pub readonly rank: Int,
   pub readonly household_id: Text?,  // the household in which they're a guardian
+  pub readonly family: List<Text>,   // that household, and each one that shares a child with it
 }
 
 pub fn viewer(db: State, user: User) -> Viewer { viewer_with(db, user.id, user.role) }
@@ -29,17 +30,23 @@ pub fn at_gate(db: State, user: User) -> Viewer {
 }
 
 fn viewer_with(db: State, id: Str, rank: Int) -> Viewer {
-  Viewer { id, rank, household_id: db.household_of_account(id) }
+  own = db.household_of_account(id) else return Viewer { id, rank, household_id: none, family: [] }
+  var family = db.children_of(own).values().flat_map(it => it.custody.households())
+  family.push(own)
+  Viewer { id, rank, household_id: own, family }
 }
 
 // This is a query's only way to look inside a private row, as main.stet claims.
 pub fn open<T>(who: Viewer, stored: Private<T>) -> read T? {
   from stored
-  claim if result is not none {
-    who.household_id == stored.owner or who.rank >= Role.teacher.rank()
-  }
 
-  if who.household_id != stored.owner and not works_at_gate(who.rank) { return none }
+  // Only staff can open a row that isn't their own household's, and not within their own family.
+  claim (result is not none)
+    == (who.household_id == stored.owner
+      or (who.rank >= Role.teacher.rank() and not who.family.has(stored.owner)))
+
+  is_their_job = works_at_gate(who.rank) and not who.family.has(stored.owner)
+  if who.household_id != stored.owner and not is_their_job { return none }
   stored.read(private_rows.read_as(stored.owner))
 }
 
@@ -59,7 +66,8 @@ pub data Home {
 pub fn home(db: State, user: User) -> Home {
   who = viewer(db, user)
   id = who.household_id else fail calls.forbidden(not_a_guardian)
-  own = household(db, who, id)
+  stored = db.households.get(id) else fail calls.forbidden(not_a_guardian)
+  own = open(who, stored) else fail calls.forbidden(not_a_guardian)
   guardian = own.adults.first_where(adult => adult.is_guardian and adult.account_id == user.id)
     else fail calls.forbidden(not_a_guardian)
 
@@ -82,8 +90,25 @@ pub fn Home.child(self, id: Str) -> Child {
 const not_a_guardian = "The office hasn't listed you as a guardian."
 
 // ## For staff
+// A job at the school gives nobody a view of their own family, or power over it.
 
-pub fn household(db: State, who: Viewer, id: Str) -> Household {
+fn check_is_staff(who: Viewer) {
+  if not works_at_gate(who.rank) { fail calls.forbidden("Only the school's staff can do that.") }
+}
+
+fn Viewer.is_related_to(self, household_ids: [Text]) -> Bool {
+  household_ids.any(id => @family.has(id))
+}
+
+fn check_is_unrelated(who: Viewer, household_ids: [Text]) {
+  if who.is_related_to(household_ids) {
+    fail calls.forbidden("This concerns your own family, so a colleague has to look after it.")
+  }
+}
+
+pub fn household(db: State, who: Viewer, id: Text) -> Household {
+  check_is_staff(who)
+  check_is_unrelated(who, [id])
   stored = db.households.get(id) else fail calls.not_found("That household has been removed.")
   open(who, stored) else fail calls.not_found()
 }
@@ -92,7 +117,7 @@ pub fn household(db: State, who: Viewer, id: Str) -> Household {
 pub fn households(db: State, who: Viewer) -> Map<Text, Household> {
   var found = Map<Text, Household>()
   for (id, stored) in db.households.all().to_list() {
-    if open(who, stored) is some(opened) { found[id] = opened }
+    if not who.family.has(id) and open(who, stored) is some(opened) { found[id] = opened }
   }
 
   found
@@ -100,19 +125,32 @@ pub fn households(db: State, who: Viewer) -> Map<Text, Household> {
 
 pub fn child(db: State, who: Viewer, id: Str) -> Child {
   check_is_staff(who)
-  db.children.get(id) else fail calls.not_found("That child is no longer on the register.")
+  found = db.children.get(id) else fail calls.not_found("That child is no longer on the register.")
+  check_is_unrelated(who, found.custody.households())
+  found
 }
 
 // By id.
 pub fn children(db: State, who: Viewer) -> Map<Text, Child> {
   check_is_staff(who)
-  db.children.all().to_map()
+  var found = db.children.all().to_map()
+  found.retain((_, it) => not who.is_related_to(it.custody.households()))
+  found
 }
 
 pub fn notes(who: Viewer, stored: [Private<Note>]) -> List<Note> {
-  stored.filter_map(row => copy open(who, row))
+  stored
+    .filter_map(row => copy open(who, row))
+    .filter(note => not who.is_related_to(note.household_ids))
 }
 
-fn check_is_staff(who: Viewer) {
-  if not works_at_gate(who.rank) { fail calls.forbidden("Only the school's staff can do that.") }
+// An account has a guardian's name and email address.
+pub fn may_see_account(db: State, who: Viewer, account_id: Str) -> Bool {
+  household_id = db.household_of_account(account_id) else return true
+  account_id == who.id or not who.family.has(household_id)
+}
+
+pub fn check_may_change_account(db: State, staff: Staff, account_id: Str) {
+  household_id = db.household_of_account(account_id) else return
+  check_is_unrelated(office(db, staff), [household_id])
 }

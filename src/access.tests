@@ -1,36 +1,30 @@
 import calls { Edit }
 import server/access_test { Customer }
-import server/scenarios { anonymous }
-import server/two_worlds
+import server/scenarios
 import ./account { signed_in }
+import ./bars { BarDetails }
 import ./children
 import ./contacts { ContactDetails, NewContact }
-import ./elm_row { add_helper, child_details }
+import ./custody { date }
+import ./day_log
+import ./elm_row { add_helper, at_school, child_details }
+import ./family
+import ./gate
+import ./gate_notes
+import ./guardians
+import ./handovers { releasing }
 import ./helpers
 import ./households { add_guardian }
 import ./main { play }
-import ./people { invited }
+import ./passes
+import ./people { id_of, invited }
+import ./rota
 
 // This fails if a user can see or change what's another's, or use what's only for staff. It finds
 // each export by itself.
 test "each route keeps users apart" with scenarios {
   set_time_limit(5m)
   access_test.run(play, set_up_users, [:shared("/_calls/reset/*")])
-}
-
-// This plays a scene twice, changing only a secret, and fails if any route then sends an outsider
-// something different.
-test "only the office can tell what someone's email address is" with scenarios {
-  set_time_limit(5m)
-  two_worlds.run(play, worlds => {
-    (admin, (bo, _)) = (signed_in("admin"), invited("bo"))
-    _ = worlds.secretly_either(
-      owner: admin,
-      outsiders: [bo, anonymous()],
-      () => admin.post_call(Server.people.invite("Ann", "ann@example.com", :guardian)),
-      () => admin.post_call(Server.people.invite("Ann", "amy@example.com", :guardian)),
-    )
-  })
 }
 
 // What a teacher may use follows `except`, so that a route that's added later is refused too.
@@ -44,10 +38,15 @@ fn set_up_users(name: Str) -> Customer {
   (office, signed_out) = (signed_in("admin"), invited("old-{name}").0)
   household_id = office.send(Server.households.add("The {name} home"))
   guardian = add_guardian(office, household_id, NewContact { name })
-  _ = office.send(Server.children.add(child_details("Little {name}", "Robins", household_id)))
+  other_id = office.send(Server.households.add("The other {name} home"))
+  child_id = office.send(
+    Server.children.add(child_details("Little {name}", "Robins", household_id, other_id))
+  )
   blank = ContactDetails { relation: "", phone: "" }
   change = Edit.of(blank, ContactDetails { ..blank, relation: "Friend of {name}" })
-  _ = guardian.send(Server.helpers.update(add_helper(guardian, "Sitter {name}"), change))
+  sitter = add_helper(guardian, "Sitter {name}")
+  _ = guardian.send(Server.helpers.update(sitter, change))
+  guardian.send(Server.passes.give_weekly(sitter, [child_id], [1]))
   expect signed_out.post("/_calls/sign_out", "").status() == 204
   ((teacher, _), (leaver, leaver_id)) =
     (invited("teacher-{name}", :teacher), invited("left-{name}", :office))
@@ -62,4 +61,55 @@ fn set_up_users(name: Str) -> Customer {
     refused: [(signed_out, "/_calls/account/me"), (teacher, not_for_teachers)],
     leavers: [(leaver, office.new_call(Server.people.set_disabled(leaver_id, true)))],
   }
+}
+
+// ## Staff who are parents
+
+test "a teacher can't use the gate to see their own child's other household" with scenarios {
+  at_school(elm => {
+    zoe = elm.office.send(Server.children.add(child_details("Zoe", "Owls", elm.stone)))
+    park = elm.office.send(Server.households.add("Park home"))
+    _ = elm.office.send(Server.children.add(child_details("Jin", "Owls", park)))
+    elm.office.send(
+      Server.guardians.add(elm.diaz, NewContact { name: "Tess Diaz" }, "tess@example.com")
+    )
+
+    expect elm.tess.send(Server.gate.list()).children.map(it => it.name) == ["Jin"]
+    for id in [elm.mia, elm.leo, zoe] {
+      expect elm.tess.send(Server.gate.card(id)) fails e and e.message.contains("your own family")
+    }
+
+    expect elm.tess.send(releasing(elm.mia, elm.diaz)) fails e and e.kind is :forbidden
+    elm.office.send(Server.rota.move_days(elm.mia, [date("2027-03-01")], elm.stone))
+    elm.office.send(releasing(elm.mia, elm.stone))
+    expect elm.tess.send(Server.family.overview(none)).children[0].whereabouts is :left(departure)
+      and departure.collector is none
+  })
+}
+
+test "a parent who works in the office can't read or change their own family's records"
+    with scenarios {
+  at_school(elm => {
+    mia = elm.tess.send(Server.gate.card(elm.mia)).shown
+    elm.tess.send(Server.gate_notes.add(mia, "Ana was late."))
+    elm.tess.send(releasing(elm.mia, elm.diaz))
+    elm.office.send(Server.people.set_role(id_of(elm.office, "ben"), :office))
+
+    ben = signed_in("ben")
+    expect ben.send(Server.households.list()).is_empty()
+      and ben.send(Server.children.list()).is_empty()
+    expect ben.send(Server.day_log.show(none)).entries.is_empty()
+    expect ben.send(Server.people.list()).map(it => it.name).sorted()
+      == ["Ben Stone", "School office", "tess"]
+    for reply in [
+      ben.post_call(Server.households.one(elm.diaz)),
+      ben.post_call(Server.households.helpers_of(elm.diaz)),
+      ben.post_call(Server.bars.list(elm.mia)),
+      ben.post_call(Server.bars.add(elm.mia, BarDetails { name: "Ana Diaz" })),
+      ben.post_call(Server.rota.move_days(elm.mia, [mia.day], elm.stone)),
+      ben.post_call(Server.people.set_disabled(id_of(elm.office, "ana"), true)),
+    ] {
+      expect reply.status() == 403 and reply.contains("your own family")
+    }
+  })
 }

@@ -46,7 +46,9 @@ export query overview(user: User, db: State, now: Now, start: Date?) -> Family {
     class_name: child.class_name,
     whereabouts: whereabouts(db, who, id, today),
     today: family_day(home, Pickup { child_id: id, child, day: today }, today),
-    days: dates.map(day => family_day(home, Pickup { child_id: id, child, day }, today)),
+    days: dates.map(
+      day => family_day(home, Pickup { child_id: id, child: copy child, day }, today)
+    ),
   })
 
   Family { today, page, children, barred_from: home.barred_from }

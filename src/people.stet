@@ -7,6 +7,7 @@ import fields
 import server/backend { After, Staff, Tx }
 import server/members
 import server/password_reset
+import ./access
 import ./account
 import ./account_mail
 import ./guardians
@@ -39,9 +40,12 @@ pub data Person {
 pub Person is fields.Fields
 
 export query list(staff: Staff) -> List<Person> {
-  database.members().list().items.map(member => Person {
+  db = database.state()
+  who = access.office(db, staff)
+  everyone = database.members().list().items
+  everyone.filter(member => access.may_see_account(db, who, member.id)).map(member => Person {
     id: member.id,
-    name: account.name_of(database.state(), member.id),
+    name: account.name_of(db, member.id),
     email: member.name,
     role: roles.with_rank(member.role),
     is_invited: member.invited,
@@ -63,6 +67,7 @@ data Invitation { name: Name, email: Text, role: Role }
 Invitation is backend.Change {
   fn save(self, staff: Staff, edit db: State, edit tx: Tx) {
     member = password_reset.invite(edit tx, @email, members.as_staff(staff), database)
+    access.check_may_change_account(db, staff, member.id)
     members.set_role(edit tx, member.id, @role.rank(), members.as_staff(staff), database)
     db.account_names.put(member.id, @name)
   }
@@ -70,23 +75,26 @@ Invitation is backend.Change {
 
 // Removes someone who hasn't accepted, which ends their link and frees their address.
 export mutation withdraw(staff: Staff, edit db: State, edit tx: Tx, id: Text) {
+  access.check_may_change_account(db, staff, id)
   members.withdraw_invitation(edit tx, id, members.as_staff(staff), database)
   db.account_names.remove(id)
   guardians.forget_account(staff, edit db, id)
 }
 
-export mutation set_role(staff: Staff, edit _db: State, edit tx: Tx, id: Text, role: Role) {
+export mutation set_role(staff: Staff, edit db: State, edit tx: Tx, id: Text, role: Role) {
+  access.check_may_change_account(db, staff, id)
   members.set_role(edit tx, id, role.rank(), members.as_staff(staff), database)
 }
 
 // For someone who has left. They're signed out and can't sign in, and their rows stay.
 export mutation set_disabled(
   staff: Staff,
-  edit _db: State,
+  edit db: State,
   edit tx: Tx,
   id: Text,
   is_disabled: Bool,
 ) {
+  access.check_may_change_account(db, staff, id)
   if is_disabled {
     members.disable(edit tx, id, members.as_staff(staff), database)
   } else {

@@ -62,6 +62,11 @@ pub view GateLayout(children: view()) in Shell {
       />
     }
   }
+  if @me.is_guardian {
+    <p class="alert">
+      "Children in your own family aren't listed or counted here. A colleague hands them over."
+    </p>
+  }
   children()
 }
 
