@@ -1,11 +1,17 @@
 import test_tabs { BrowserTab, css }
-import server/scenarios { becomes_true, wait }
+import server/scenarios { Reply, anonymous, wait }
+import server/two_worlds
 import ./bars { BarDetails }
-import ./elm_row { add_helper, at_school }
-import ./handovers { releasing }
+import ./contacts { NewContact }
+import ./custody { date }
+import ./elm_row { ElmRow, add_helper, at_school, set_up_school }
+import ./gate
+import ./gate_notes
+import ./handovers { ChildDay, releasing }
+import ./helpers
+import ./main { play }
 import ./passes
 import ./people { invited }
-import ./gate
 
 // The initial of what each day says: Y for "Your day", O for "Other home", or a helper's.
 fn initials(tab: BrowserTab) -> Text {
@@ -74,4 +80,39 @@ test "everyone starts at the screen that they need most" with scenarios, test_ta
     expect elm.tess.open_tab("/").address() == "/gate"
     expect invited("new").0.open_tab("/").screen().contains("hasn't added you to a household")
   })
+}
+
+// The scene is played twice, with different people around Ana. Ben then makes every call that the
+// server has, and the test fails if any of his replies differ.
+test "nothing that one household reads or does tells it who the other's people are" with scenarios {
+  set_time_limit(10m)
+  two_worlds.run(play, worlds => {
+    elm = set_up_school()
+    june = add_helper(elm.ben, "June Stone")
+    _ = worlds.secretly_either(
+      owner: elm.ana,
+      outsiders: [elm.ben, anonymous()],
+      () => busy_afternoon(elm, "Rosa Diaz", "555 0103"),
+      () => busy_afternoon(elm, "Nina Kerr", "555 0909"),
+    )
+
+    elm.ben.send(Server.passes.give_weekly(add_helper(elm.ben, "Rosa Diaz"), [elm.mia], [1]))
+    elm.ben.send(Server.passes.give_once(june, [elm.mia], date("2027-03-08")))
+  })
+}
+
+// Ana's helper is turned away, gets a pass, collects Mia, and is then mentioned in two bars.
+fn busy_afternoon(elm: ElmRow, name: Str, phone: Str) -> Reply {
+  helper_id = elm.ana.send(Server.helpers.add(NewContact { name, phone }))
+  elm.tess.send(
+    Server.gate_notes.turn_away(ChildDay { child_id: elm.mia, day: date("2027-03-01") }, name)
+  )
+  elm.ana.send(Server.passes.give_weekly(helper_id, [elm.mia], [1]))
+  elm.tess.send(releasing(elm.mia, elm.diaz, helper_id))
+  elm.office.send(Server.bars.add(elm.mia, BarDetails {
+    name: "Caller {phone}",
+    instruction: "Tell {name}.",
+  }))
+
+  elm.office.post_call(Server.bars.add(elm.leo, BarDetails { name }))
 }
