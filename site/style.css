@@ -16,23 +16,38 @@
   color: #2b2410;
 }
 
+.alert { max-width: none }
+main > .alert:first-child { margin-bottom: 1.5rem }
+.steps { display: grid; gap: 0.6rem }
+.stats { margin-bottom: 1.5rem }
+
 .cards {
   display: grid;
   grid-template-columns: repeat(auto-fill, minmax(min(21rem, 100%), 1fr));
   gap: 1rem;
 }
 
+.cards.roomy { grid-template-columns: repeat(auto-fit, minmax(min(32rem, 100%), 1fr)) }
 .cards > .card { display: flex; flex-direction: column }
 .card-action { margin-top: auto }
 
 /* An avatar, with a name and some lines beside it. */
 .person { display: flex; flex: 1; align-items: center; gap: 0.75rem; min-width: 0 }
 .person > div { display: grid; justify-items: start; min-width: 0; overflow-wrap: anywhere }
+.card > .person { flex: none; margin: 0 }
+.person h2 { margin: 0; font-size: 1.2rem }
 .person small { color: var(--muted-foreground) }
 .person small a { color: inherit; white-space: nowrap }
 .person > .avatar { flex: none; width: 2.5rem; height: 2.5rem; font-size: 0.9rem }
 
-.passes { display: grid; gap: 0.4rem; margin: 0; padding: 0; list-style: none }
+.passes {
+  display: grid;
+  grid-template-columns: repeat(auto-fill, minmax(min(14rem, 100%), 1fr));
+  gap: 0.4rem;
+  margin: 0;
+  padding: 0;
+  list-style: none;
+}
 .passes li {
   display: flex;
   align-items: center;
@@ -49,7 +64,12 @@
 /* The gate is used on a phone, outdoors and in a hurry, so its targets are large. */
 .gate-progress { min-width: 12rem }
 .gate-progress progress { width: 100% }
-.gate-filters { display: grid; grid-template-columns: minmax(0, 26rem) auto; justify-content: start; gap: 0.5rem }
+.gate-filters {
+  display: grid;
+  grid-template-columns: minmax(0, 26rem) auto;
+  justify-content: start;
+  gap: 0.5rem;
+}
 .tiles {
   display: grid;
   grid-template-columns: repeat(auto-fill, minmax(min(19rem, 100%), 1fr));
@@ -58,17 +78,39 @@
   padding: 0;
   list-style: none;
 }
-.tile { display: grid; align-content: start; gap: 0.25rem; height: 100%; padding: 0.9rem 1rem; color: inherit; text-decoration: none }
+[role=tabpanel] > .tiles { margin-top: 0.75rem }
+.tile {
+  display: grid;
+  align-content: start;
+  gap: 0.25rem;
+  height: 100%;
+  padding: 0.9rem 1rem;
+  color: inherit;
+  text-decoration: none;
+}
 .tile:hover { border-color: var(--primary) }
 .tile h2 { font-size: 1.1rem }
 .gate-card { width: min(30rem, 100vw); max-width: 100vw }
 .gate-card header { display: flex; align-items: start; justify-content: space-between }
 .gate-card header h2 { font-size: 1.5rem }
 .gate-card h3 { margin: 0.5rem 0 -0.4rem }
-.bar-warning { display: flex; gap: 0.75rem; padding: 0.8rem 1rem; border-radius: var(--radius); background: #b42318; color: white }
+.bar-warning {
+  display: flex;
+  gap: 0.75rem;
+  padding: 0.8rem 1rem;
+  border-radius: var(--radius);
+  background: #b42318;
+  color: white;
+}
 .bar-warning svg { flex: none; width: 1.4rem; height: 1.4rem }
 .candidates { display: grid; gap: 0.5rem; margin: 0; padding: 0; list-style: none }
-.candidates li { display: flex; align-items: center; gap: 0.5rem; padding: 0.7rem 0.8rem; border-radius: var(--radius) }
+.candidates li {
+  display: flex;
+  align-items: center;
+  gap: 0.5rem;
+  padding: 0.7rem 0.8rem;
+  border-radius: var(--radius);
+}
 .candidates button { min-height: 2.9rem }
 .candidates .reason { font-size: 0.85rem; font-weight: 600 }
 .allowed li { background: light-dark(#e7f6ec, #12301e) }
@@ -98,14 +140,28 @@
 }
 .day time { margin-bottom: 0.15rem; font-size: 0.75rem }
 .day strong { font-weight: 600 }
-.day.first, .day.ours { background: light-dark(#e2ebff, #1d2c52); color: light-dark(#1d3674, #cddbff) }
-.day.second, .day.helped { background: light-dark(#fff0c2, #43360f); color: light-dark(#5e4500, #ffe7a3) }
+.day.first, .day.ours {
+  background: light-dark(#e2ebff, #1d2c52);
+  color: light-dark(#1d3674, #cddbff);
+}
+.day.second, .day.helped {
+  background: light-dark(#fff0c2, #43360f);
+  color: light-dark(#5e4500, #ffe7a3);
+}
 .day.theirs { background: var(--muted); color: var(--muted-foreground) }
 .day.closed { border: 2px dotted var(--border); color: var(--muted-foreground) }
 .day.moved { border: 2px dashed currentColor }
 .day[aria-current] { border-color: currentColor }
 .day:disabled { opacity: 0.45 }
 button.day:enabled:hover { filter: brightness(0.96) }
+
+@media (width < 40rem) {
+  .calendar { gap: 0.2rem; margin-inline: -0.6rem }
+  .day { padding: 0.35rem 0.1rem; font-size: 0.72rem; text-align: center; overflow-wrap: normal }
+  .day > * { overflow: hidden; text-overflow: ellipsis }
+  .day time, .day small { font-size: inherit }
+  .day time span { display: block; white-space: nowrap }
+}
 
 /* Forms */
 .field-pair { display: grid; grid-template-columns: 1fr 1fr; gap: 1rem }
@@ -114,14 +170,22 @@ button.day:enabled:hover { filter: brightness(0.96) }
 .choices > label { padding: 0.45rem 0.7rem; border: 1px solid var(--border); border-radius: 0.6rem }
 .choices > label:has(:checked) { border-color: var(--primary); background: var(--accent) }
 .choices > .field-error { flex-basis: 100% }
-.inline-form { display: grid; grid-template-columns: minmax(0, 1fr) auto; align-items: end; gap: 0.5rem }
+.inline-form {
+  display: grid;
+  grid-template-columns: minmax(0, 1fr) auto;
+  align-items: start;
+  gap: 0.5rem;
+}
+.inline-form > button { margin-top: 1.7rem }
+.form-dialog [role=combobox], .inline-form input { width: 100% }
 .short-form { max-width: 30rem }
 .form-dialog { width: 30rem }
 .form-dialog > h2 { margin-bottom: 1rem }
 
 /* Signing in */
 .sign-in { width: 100%; max-width: 24rem; margin-inline: auto }
-main > .sign-in { margin-top: 8vh }
+.frameless { padding-top: 10vh }
+.sign-in button.primary { width: 100% }
 .sign-in hgroup { text-align: center }
 .sign-in .logo { margin: 0 auto 0.75rem; font-size: 1.75rem }
 .signed-out { visibility: hidden }

@@ -10,7 +10,7 @@ test "the office enrolls a child whose weeks alternate" with scenarios, test_tab
     tab.type("Class name", "Owls")
     tab.type("First household", "Diaz home")
     tab.type("Second household", "Stone home")
-    tab.type("The first household has", "Every other week, including that of Mar 8")
+    tab.type("The first household has", "Every other week, from Mar 8")
     tab.click("Add")
     expect tab.texts(css("h1")) == ["Zoe"]
 

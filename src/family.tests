@@ -26,7 +26,7 @@ test "a guardian's calendar shows a pass only on the days when it counts"
     )
     _ = add_helper(elm.ben, "June Stone")
     (ana, ben) = (elm.ana.open_tab("/"), elm.ben.open_tab("/"))
-    expect ana.texts(css("article h2")) == ["Mia", "Leo"]
+    expect ana.texts(css(".cards h2")) == ["Mia", "Leo"]
     expect initials(ana) == "YRYYYOOOOOYRYYY" + "YRYYYYRYYYYRYYY"
 
     ben.click(css(".day time", text: "Wed Mar 10"))
@@ -69,8 +69,7 @@ test "a barred guardian is told so, and sees nothing of that child's days"
   at_school(elm => {
     elm.office.send(Server.bars.add(elm.mia, BarDetails { name: "Ana Diaz" }))
     tab = elm.ana.open_tab("/family")
-    expect tab.screen().contains("You can't collect Mia")
-      and tab.texts(css("article h2")) == ["Leo"]
+    expect tab.screen().contains("You can't collect Mia") and tab.texts(css(".cards h2")) == ["Leo"]
   })
 }
 

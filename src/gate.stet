@@ -44,6 +44,15 @@ pub fn candidates(db: State, who: Viewer, trip: Pickup) -> List<Candidate> {
   found
 }
 
+// This goes by name, or a sitter whom both households list would be both allowed and refused.
+fn refused_among(listed: [Candidate]) -> List<Candidate> {
+  listed.filter(
+    it => not listed.any(
+      other => other.is_allowed and names.are_same(other.contact.name, it.contact.name)
+    )
+  )
+}
+
 // `allowed` has the names of those who may collect. `refused` has the other listed adults and the
 // barred ones, so that a search for any of them finds the child.
 pub data GateChild {
@@ -63,14 +72,14 @@ export query list(user: User, db: State, now: Now) -> GateList {
   children = access.children(db, who).map((id, child) => {
     trip = Pickup { child_id: id, child, day: today }
     listed = candidates(db, who, trip)
+    barred_names = child.bars.map(bar => Text(bar.name))
     GateChild {
       id,
       name: child.name,
       class_name: child.class_name,
       status: status(db, who, trip),
       allowed: listed.filter(it => it.is_allowed).map(it => it.contact.name),
-      refused: listed.filter(it => not it.is_allowed).map(it => it.contact.name)
-        + child.bars.map(bar => bar.name),
+      refused: Set.of(refused_among(listed).map(it => it.contact.name) + barred_names).keys(),
       has_bars: not child.bars.is_empty(),
     }
   })
@@ -93,20 +102,14 @@ export query card(user: User, db: State, now: Now, child_id: Text) -> GateCard {
   who = access.at_gate(db, user)
   trip = Pickup { child_id, child: access.child(db, who, child_id), day: db.local_time(now).date }
   listed = candidates(db, who, trip)
-  allowed = listed.filter(it => it.is_allowed)
-
-  // A sitter whom both households list would otherwise be both allowed and refused.
-  refused = listed.filter(
-    it => not allowed.any(other => names.are_same(other.contact.name, it.contact.name))
-  )
   GateCard {
     shown: ChildDay { child_id, day: trip.day },
     name: trip.child.name,
     class_name: trip.child.class_name,
     household: access.household(db, who, trip.household_id()).name,
     status: status(db, who, trip),
-    allowed,
-    refused,
+    allowed: listed.filter(it => it.is_allowed),
+    refused: refused_among(listed),
     bars: trip.child.bars.map(bars.shown),
   }
 }

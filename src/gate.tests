@@ -60,6 +60,8 @@ test "the counts follow the class, and a search finds a child by any adult"
 
     tab.type("Search", "ben ")
     expect tab.texts(css(".tile h2")) == ["Mia", "Zoe"]
+    expect tab.texts(css(".tiles li:first-child strong")) == ["Ben Stone may not collect"]
+    expect tab.count(css(".tile strong")) == 1
     tab.type("Search", "leo")
     expect tab.texts(css(".tile h2")) == ["Leo"]
     tab.type("Search", "Nobody")

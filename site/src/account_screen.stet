@@ -7,7 +7,7 @@ view AccountScreen() at "/account" in Shell {
   var is_changed = false
 
   <title>"Your account"</title>
-  <h1>"Your account"</h1>
+  <header><h1>"Your account"</h1><a class="button" href="/">"Back"</a></header>
   <form
     class="card short-form"
     on.submit={

@@ -10,7 +10,7 @@ import ./helpers_screen
 import ./home_screen
 import ./household_screen
 import ./households_screen
-import ./layout { Plain }
+import ./layout { Layout }
 import ./log_screen
 import ./people_screen
 import ./reset_screens
@@ -19,12 +19,14 @@ import ./sign_in { SignInForm }
 
 // This takes a screen's place if there's no such address, or if a query that the screen awaits is
 // refused.
-view ErrorPage(error: CallError) at else in Plain {
-  // If a session has just ended, the layout is already offering a sign-in.
-  if error.kind is :signed_out and not Server.session_ended {
-    <SignInForm/>
-  } else {
-    <h1>{error.message}</h1>
-    <a href="/">"Back to the start"</a>
-  }
+view ErrorPage(error: CallError) at else in Layout {
+  <main class="flow narrow frameless">
+    // If a session has just ended, the layout is already offering a sign-in.
+    if error.kind is :signed_out and not Server.session_ended {
+      <SignInForm/>
+    } else {
+      <h1>{error.message}</h1>
+      <a href="/">"Back to the start"</a>
+    }
+  </main>
 }

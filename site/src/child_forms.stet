@@ -38,6 +38,9 @@ pub view EditChildDialog(child: ChildRecord, choices: Choices, on.close) {
       }
     >
       <ChildFields child={edit @draft} choices={choices}/>
+      <small class="muted">
+        "Changing a household ends its passes, and clears any moved days."
+      </small>
       <FormButtons submit="Save" on.cancel={on.close()}/>
     </form>
   </FormDialog>
@@ -59,10 +62,10 @@ view ChildFields(edit child: Draft<Details>, choices: Choices) {
         <option value="">"Choose…"</option>
         for choice in choices.alternations {
           <option value={choice.weeks.name}>
-            "Every other week, including that of {locale.date(choice.monday, :month_and_day)}"
+            "Every other week, from {locale.date(choice.monday, :month_and_day)}"
           </option>
         }
-        <option value="every_week">"Every week, except for the days that you move"</option>
+        <option value="every_week">"Every week, unless a day is moved"</option>
       </select>
     </label>
   }

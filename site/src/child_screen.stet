@@ -39,8 +39,10 @@ view ChildScreen(id: Text, edit start: Date? = none) at "/children/{id}" in Shel
         }
       </p>
     </hgroup>
-    <button on.click={@is_editing = true}>"Edit"</button>
-    <button class="ghost" on.click={await remove()}>"Remove child"</button>
+    <div class="row">
+      <button on.click={@is_editing = true}>"Edit"</button>
+      <button class="ghost" on.click={await remove()}>"Remove child"</button>
+    </div>
   </header>
   <div class="columns">
     <div class="wide stack"><RotaCalendar child={@child} shown={@days} start={edit @start}/></div>

@@ -22,13 +22,15 @@ view FamilyScreen(edit start: Date? = none) at "/family" in Shell {
   } else if @shown.children.is_empty() {
     <p class="empty">"The office hasn't added a child to your household yet."</p>
   }
-  for child in @shown.children { <ChildCard child={child}/> }
+  <div class="cards roomy">
+    for child in @shown.children { <ChildCard child={child}/> }
+  </div>
 }
 
 view ChildCard(child: FamilyChild) {
   var chosen_day: Date? = none
 
-  <article class="card stack">
+  <section class="card stack">
     <header class="person">
       <Avatar name={child.name}/>
       <div><h2>{child.name}</h2><small>{child.class_name}</small></div>
@@ -40,7 +42,7 @@ view ChildCard(child: FamilyChild) {
       }
     </div>
     <small class="muted">"Choose one of your days to let a helper collect that afternoon."</small>
-  </article>
+  </section>
   if @chosen_day is some(day) {
     <DayPassDialog
       child_id={child.id}

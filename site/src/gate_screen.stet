@@ -58,6 +58,7 @@ pub view GateLayout(children: view()) in Shell {
       // This looks in every class, since an adult may have come for a brother or a sister too.
       <Tiles
         shown={by_name(@list.children.filter(child => is_found(child, @search.trim())))}
+        search={@search.trim()}
         when_empty="No child or listed adult has that name."
       />
     }
@@ -118,14 +119,18 @@ view Groups(everyone: List<GateChild>) {
   </div>
 }
 
-view Tiles(shown: List<GateChild>, when_empty: Str) {
+view Tiles(shown: List<GateChild>, when_empty: Str, search: Str = "") {
   if shown.is_empty() { <p class="empty">{when_empty}</p> }
   <ul class="tiles">
-    for child in shown { <li><Tile child={child}/></li> }
+    for child in shown { <li><Tile child={child} search={search}/></li> }
   </ul>
 }
 
-view Tile(child: GateChild) {
+view Tile(child: GateChild, search: Str) {
+  // Finding a child by an adult's name mustn't look like permission.
+  live refused =
+    child.refused.filter(name => not search.is_empty() and text_search.contains(name, search))
+
   <a class="card tile" href="/gate/{child.id}">
     <div class="row">
       <h2>{child.name}</h2>
@@ -141,6 +146,9 @@ view Tile(child: GateChild) {
       :absent => <p class="muted">"Absent today"</p>
       :waiting if child.allowed.is_empty() => <p class="danger">"Nobody may collect today"</p>
       :waiting => <p>{locale.list(child.allowed, :disjunction)}</p>
+    }
+    if not @refused.is_empty() {
+      <strong class="danger">"{locale.list(@refused)} may not collect"</strong>
     }
   </a>
 }

@@ -69,7 +69,7 @@ view HelperCard(listed: Helper, own_children: List<ChildName>, today: Date) {
     }
   }
 
-  <article class="card stack">
+  <section class="card stack">
     <header class="row">
       <ContactLine contact={@contact}/>
       <EditButton name={@contact.name} on.click={@is_editing = true}/>
@@ -96,7 +96,7 @@ view HelperCard(listed: Helper, own_children: List<ChildName>, today: Date) {
         <Icon name={icons.plus}/>"Give a pass"
       </button>
     }
-  </article>
+  </section>
   if @is_giving {
     <PassDialog
       contact={@contact}

@@ -27,7 +27,7 @@ pub view Layout(children: view()) {
 }
 
 // Goes around the screens that need no account.
-pub view Plain(children: view()) in Layout { <main class="flow narrow">children()</main> }
+pub view Plain(children: view()) in Layout { <main class="flow narrow frameless">children()</main> }
 
 // Goes around the screens that need an account.
 pub view Shell(children: view()) in Layout {
@@ -41,7 +41,8 @@ pub view Shell(children: view()) in Layout {
         <span class="logo"><Icon name={icons.backpack}/></span>
         {@me.school else "Who Collects Today"}
       </a>
-      <Navigation me={@me}/>
+      // A teacher has just the one screen.
+      if @me.works_in_office or @me.is_guardian { <Navigation me={@me}/> }
       <div class="row"><AccountMenu name={@me.name}/></div>
     </header>
     <main class="flow">
