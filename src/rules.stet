@@ -1,0 +1,116 @@
+// The rules that every change has to follow. Each is tested as a change is saved, and those with a
+// `proved require` are also proved for every mutation, including any that's added later.
+part of state
+
+pub State is saved_state.Stored {
+  keeps_members = true
+  keeps_jobs = true
+  staff_role = Role.office.rank()  // The lowest rank for an export that takes `Staff`.
+
+  fn rules(before: State, after: State, edit tx: saved_state.Tx) {
+    State { school, account_names, households: _, children, handovers, absences, notes } = after
+    is_office = tx.role >= Role.office.rank()
+    is_staff = tx.role >= Role.teacher.rank()
+
+    // A child and a day have one key, so a second handover would have to replace the first.
+    are_final = handovers.all_old_rows(before.handovers, _ => false)
+    kept_once = tx.keeps_rule("a child is released at most once a day", are_final)
+    proved require kept_once
+
+    were_allowed = handovers.all_changes(before.handovers, (key, _, new_row) => {
+      new_row is some(handover) and before.allows(key.0, key.1, handover)
+    })
+
+    kept_allowed = tx.keeps_rule("a child only leaves with someone who may take them", were_allowed)
+    proved require kept_allowed
+
+    by_staff_today = handovers.all_changes(before.handovers, (key, _, handover) => {
+      is_staff and handover?.staff_id == tx.user_id and key.0 == before.local_time(tx.now).date
+    })
+
+    kept_today = tx.keeps_rule("only staff record a handover, and only for today", by_staff_today)
+    proved require kept_today
+
+    may_mark = absences.all_changes(before.absences, (_, _, _) => is_staff)
+    kept_absences = tx.keeps_rule("only staff say who is absent", may_mark)
+    proved require kept_absences
+
+    only_added = notes.all_changes(before.notes, (_, old_note, _) => is_staff and old_note is none)
+    kept_notes = tx.keeps_rule("only staff write a note, and nobody changes one", only_added)
+    proved require kept_notes
+
+    may_edit = children.all_changes(before.children, (_, _, _) => is_office)
+    kept_children = tx.keeps_rule("only the office changes a child's record", may_edit)
+    proved require kept_children
+
+    may_set_up = is_office or school == before.school
+    kept_school = tx.keeps_rule("only the office sets up the school", may_set_up)
+    proved require kept_school
+
+    only_own_name = account_names.all_changes(before.account_names, (id, _, _) => id == tx.user_id)
+    tx.guard_rule("only the office names someone else's account", is_office or only_own_name)
+
+    guard_households(before, after, is_office, edit tx)
+  }
+
+  // These are also tested on the rows that a new release starts with.
+  fn invariants(before: State, after: State, edit checks: saved_state.Checks) {
+    State { households, children, handovers, absences, .. } = after
+
+    homes_exist = children.all_new_values(
+      before.children,
+      child => child.custody.households(),
+      ids => ids.all(id => households.has(id)),
+    )
+    checks.guard_rule("a child's households exist", homes_exist)
+
+    nobody_is_left = households.all_changes(before.households, (id, _, _) => {
+      households.has(id) or children.count_by(it => it.household, id) == 0
+    })
+
+    checks.guard_rule("a household that has children isn't removed", nobody_is_left)
+
+    never_both = handovers.all_changes(before.handovers, (key, _, _) => not absences.has(key))
+      and absences.all_changes(
+        before.absences,
+        (key, _, absence) => absence is none or not handovers.has(key),
+      )
+    kept_never_both = checks.keeps_rule("an absent child isn't handed over", never_both)
+    proved require kept_never_both
+  }
+}
+
+fn State.allows(self, day: Date, child_id: Str, handover: Handover) -> Bool {
+  (household_id, collector) = (handover.collector.owner, inside(handover.collector))
+  child = @children.get(child_id) else return false
+  stored = @households.get(household_id) else return false
+  adult = inside(stored).adult(collector.adult_id) else return false
+  verdict = Pickup { child_id, child, day }.verdict(household_id, inside(stored), adult)
+  verdict.allows and adult.name == collector.name
+}
+
+fn guard_households(before: State, after: State, is_office: Bool, edit tx: saved_state.Tx) {
+  is_own = after.households.all_changes(before.households, (id, _, _) => {
+    before.household_of_account(tx.user_id) == id
+  })
+
+  tx.guard_rule("only the office and its own guardians change a household", is_office or is_own)
+
+  same_guardians = after.households.all_changes(before.households, (_, old_row, new_row) => {
+    old_row.map(row => inside(row).guardians()) == new_row.map(row => inside(row).guardians())
+  })
+
+  tx.guard_rule("only the office changes who is a guardian", is_office or same_guardians)
+
+  in_own_name = after.households.all_changes(before.households, (_, old_row, new_row) => {
+    row = new_row else return true
+    inside(row).new_passes_are_from(old_row.map(it => copy inside(it)), tx.user_id)
+  })
+
+  tx.guard_rule("only a guardian gives a pass, in their own name", in_own_name)
+}
+
+// Only the rules may call this, as main.stet claims.
+fn inside<T>(stored: Private<T>) -> read T {
+  stored.read(private_rows.read_as(stored.owner)) else panic("an owner can read their own row")
+}
