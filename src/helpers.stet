@@ -118,9 +118,14 @@ export mutation update(
   details
 }
 
+// This ends their passes, which a guardian can't do for a child whom they're barred from.
 export mutation remove(user: User, edit db: State, helper_id: Int) {
   var home = access.home(db, user)
-  _ = home.household.adults.remove(position(home.household, helper_id))
+  removed = home.household.adults.remove(position(home.household, helper_id))
+  if removed.passes.any(pass => not home.children.has(pass.child_id)) {
+    fail calls.forbidden("Another guardian has to remove {removed.name}.")
+  }
+
   db.put_household(home.id, home.household)
 }
 

@@ -92,6 +92,8 @@ test "a barred guardian's passes are on hold, until another guardian gives them"
     school.ana.send(giving)
     expect school.ana.send(Server.helpers.list()).helpers[0].passes[0].problem is none
     expect pass_count(luis) == 0
+    expect luis.send(Server.helpers.remove(sam)) fails e
+      and e.message == "Another guardian has to remove Sam Lee."
     expect luis.send(Server.passes.end(sam, school.leo, :weekly(1))) fails e
       and e.kind is :not_found
   })
