@@ -149,3 +149,22 @@ test "an absent child isn't waited for or handed over, for that day only"
     expect tab.is_visible("Tuesday, March 2, 2027") and tab.is_visible("Waiting (2)")
   })
 }
+
+test "the next week, the gate goes by the other household" with scenarios, test_tabs {
+  at_school(elm => {
+    wait(168h)
+    tab = elm.tess.open_tab("/gate/{elm.mia}")
+    expect tab.is_visible("Robins · today with Stone home")
+    expect tab.texts(css(".allowed strong")) == ["Ben Stone"]
+    expect tab.texts(css(".refused strong")) == ["Ana Diaz"]
+  })
+}
+
+test "a search finds a barred adult whom no household lists" with scenarios, test_tabs {
+  at_school(elm => {
+    elm.office.send(Server.bars.add(elm.leo, BarDetails { name: "Rick Vane" }))
+    tab = elm.tess.open_tab("/gate")
+    tab.type("Search", "vane")
+    expect tab.texts(css(".tile h2")) == ["Leo"] and tab.is_visible("Rick Vane may not collect")
+  })
+}

@@ -39,6 +39,10 @@ test "the office adds a household and its guardians" with scenarios, test_tabs {
     tab.click("Save")
     tab.click("Households")
     expect tab.texts(css("tbody td"))[..2] == ["Diaz, Mill Lane", "Ana Diaz, Luis Diaz"]
+    tab.click("Diaz, Mill Lane")
+    tab.click("Remove Luis Diaz")
+    tab.click("Remove")
+    expect tab.texts(css(".person strong")) == ["Ana Diaz"]
 
     anonymous().send(Server.reset.set_password(mailed_code("ana", since), "a-password"))
     expect signed_in("ana").send(Server.account.me()).name == "Ana Diaz"

@@ -116,3 +116,13 @@ test "passes end when their giver, or their child, leaves the household" with sc
     expect pass_count(school.ana) == 0
   })
 }
+
+test "a pass is on hold for just the child whom its helper is barred from" with scenarios {
+  at_school(school => {
+    rick = add_helper(school.ana, "Rick Vane")
+    school.ana.send(Server.passes.give_weekly(rick, [school.leo, school.mia], [1]))
+    school.office.send(Server.bars.add(school.mia, BarDetails { name: "Rick Vane" }))
+    listed = school.ana.send(Server.helpers.list())
+    expect listed.helpers[0].passes.map(pass => pass.problem) == [none, some(:helper_barred)]
+  })
+}

@@ -1,6 +1,6 @@
 import calls { Edit }
 import test_tabs { BrowserTab, css }
-import server/scenarios
+import server/scenarios { wait }
 import ./bars { BarDetails }
 import ./children { Details }
 import ./custody { date }
@@ -53,5 +53,17 @@ test "a moved day and a bar survive a change of class" with scenarios {
 
     mia = copy school.office.send(Server.children.list())[0]
     expect (mia.class_name, mia.today_with, mia.barred) == ("Owls", "Stone home", "Rick Vane")
+  })
+}
+
+test "moving the current week moves just what's left of it" with scenarios, test_tabs {
+  at_school(school => {
+    wait(48h)
+    tab = school.office.open_tab("/children/{school.mia}")
+    expect tab.is_disabled("Mar 2: Diaz home")
+    tab.click("Move the week of Mar 1")
+    tab.click("Give the week to Stone home")
+    tab.click("Move")
+    expect initials(tab) == "DDSSSSSSSSDDDDD"
   })
 }
