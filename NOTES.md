@@ -28,10 +28,10 @@
 
 ## Other rules that a user would notice
 - "Today" is the date in the school's time zone, which the office sets. Once a child has gone home, the zone can't be changed to one where it's another date.
-- Weeks run from Monday to Sunday, and keep alternating over New Year. The office can move a day or a week to the other household.
+- Weeks run from Monday to Sunday, and keep alternating over New Year. A new pattern applies at once, including to the current week. The office can move a day or a week to the other household.
 - A bar is for one child, and lasts until the office lifts it. It ignores case, accents, punctuation and the order of words, and also catches a name with words added or left out, such as a title. Each other name that the person goes by needs a bar of its own.
 - An account is a guardian in at most one household. A guardian needs no account to collect, and disabling one doesn't stop them: that takes a bar, or removing them.
-- An adult's name can't be edited. Households' names are unique, as are the names within one, and guardians can add helpers until it lists 30 adults.
+- An adult's name can't be edited. A household can't take the name of another that the person naming it can see, or list one name twice. Guardians can add helpers until it lists 30 adults.
 - A child has one household or two. Changing which they are clears the child's moved days, and ends the passes of a household that the child has left. A household can't be removed while a child lives there.
 - Days can be moved, and one-day passes given, from today up to 366 days ahead.
 - A household's guardians share its helpers, and any of them can end a pass. Removing a guardian ends the passes that they gave. Giving a pass again makes it the new giver's.
