@@ -19,6 +19,8 @@ pub table Verdict      | allows: Bool | reason: Str {
 pub data Pickup { child_id: Text, child: Child, day: Date }
 
 pub fn is_barred(child: Child, name: Str) -> Bool {
+  claim result == (any bar in child.bars { names.may_be_same_person(bar.name, name) })
+
   child.bars.any(bar => names.may_be_same_person(bar.name, name))
 }
 

@@ -51,7 +51,11 @@ pub fn Household.new_adult_id(edit self) -> Int {
   @next_adult_id - 1
 }
 
-pub fn Household.adult(self, id: Int) -> Adult? { @adults.first_where(adult => adult.id == id) }
+pub fn Household.adult(self, id: Int) -> Adult? {
+  claim if result is some(found) { @adults.has(found) and found.id == id }
+
+  @adults.first_where(adult => adult.id == id)
+}
 
 pub fn Household.guardians(self) -> List<Adult> { @adults.filter(adult => adult.is_guardian) }
 
