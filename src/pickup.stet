@@ -44,6 +44,24 @@ pub fn Pickup.verdict(self, household_id: Str, household: Household, adult: Adul
       and @child.custody.household_on(@day) == household_id
       and (adult.is_guardian or any pass in adult.passes { counts(pass, self, household) }))
 
+  // The reason is true too, since the teacher repeats it and the log keeps it.
+  claim match result {
+    :guardian => adult.is_guardian
+    :weekly_pass => not adult.is_guardian
+      and any pass in adult.passes { pass.days is :weekly(_) and counts(pass, self, household) }
+    :one_day_pass => not adult.is_guardian
+      and any pass in adult.passes { pass.days is :once(_) and counts(pass, self, household) }
+    :barred => is_barred(@child, adult.name)
+    :other_households_day => @child.custody.household_on(@day) != household_id
+    :no_pass_today => every pass in adult.passes { not is_for(pass, self) }
+    :pass_suspended => any pass in adult.passes { is_for(pass, self) }
+      and every pass in adult.passes { not counts(pass, self, household) }
+    :not_listed => false
+  }
+
+  // A teacher is never given a milder reason for someone who is barred.
+  claim if is_barred(@child, adult.name) { result == :barred }
+
   if is_barred(@child, adult.name) { return :barred }
   if @household_id() != household_id { return :other_households_day }
   if adult.is_guardian { return :guardian }
@@ -66,11 +84,14 @@ pub fn can_give_passes(child: Child, household: Household, adult_id: Int) -> Boo
   household.adults.any(it => it.id == adult_id and it.is_guardian and not is_barred(child, it.name))
 }
 
-spec fn counts(pass: Pass, pickup: Pickup, household: Household) -> Bool {
+spec fn is_for(pass: Pass, pickup: Pickup) -> Bool {
   pass.child_id == pickup.child_id
     and (pass.days == :once(pickup.day)
       or (pass.days is :weekly(weekday) and weekday == pickup.day.weekday()))
-    and any giver in household.adults {
-      giver.id == pass.given_by and giver.is_guardian and not is_barred(pickup.child, giver.name)
-    }
+}
+
+spec fn counts(pass: Pass, pickup: Pickup, household: Household) -> Bool {
+  is_for(pass, pickup) and any giver in household.adults {
+    giver.id == pass.given_by and giver.is_guardian and not is_barred(pickup.child, giver.name)
+  }
 }

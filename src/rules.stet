@@ -18,11 +18,21 @@ pub State is saved_state.Stored {
     proved require kept_once
 
     were_allowed = handovers.all_changes(before.handovers, (key, _, new_row) => {
-      new_row is some(handover) and before.allows(key.0, key.1, handover)
+      new_row is some(handover) and before.verdict_on(key.0, key.1, handover).allows
     })
 
     kept_allowed = tx.keeps_rule("a child only leaves with someone who may take them", were_allowed)
     proved require kept_allowed
+
+    are_true = handovers.all_changes(before.handovers, (key, _, new_row) => {
+      handover = new_row else return true
+      inside(handover.collector).basis == before.verdict_on(key.0, key.1, handover)
+        and before.children.get(key.1)?.name == handover.child_name
+        and handover.time == before.local_time(tx.now).time
+    })
+
+    kept_true = tx.keeps_rule("a handover has the true reason, child's name and time", are_true)
+    proved require kept_true
 
     by_staff_today = handovers.all_changes(before.handovers, (key, _, handover) => {
       is_staff and handover?.staff_id == tx.user_id and key.0 == before.local_time(tx.now).date
@@ -80,13 +90,13 @@ pub State is saved_state.Stored {
   }
 }
 
-fn State.allows(self, day: Date, child_id: Str, handover: Handover) -> Bool {
+fn State.verdict_on(self, day: Date, child_id: Str, handover: Handover) -> Verdict {
   (household_id, collector) = (handover.collector.owner, inside(handover.collector))
-  child = @children.get(child_id) else return false
-  stored = @households.get(household_id) else return false
-  adult = inside(stored).adult(collector.adult_id) else return false
-  verdict = Pickup { child_id, child, day }.verdict(household_id, inside(stored), adult)
-  verdict.allows and adult.name == collector.name
+  child = @children.get(child_id) else return :not_listed
+  stored = @households.get(household_id) else return :not_listed
+  adult = inside(stored).adult(collector.adult_id) else return :not_listed
+  if adult.name != collector.name { return :not_listed }
+  Pickup { child_id, child, day }.verdict(household_id, inside(stored), adult)
 }
 
 fn guard_households(before: State, after: State, is_office: Bool, edit tx: saved_state.Tx) {

@@ -10,7 +10,7 @@ import server/saved_state
 import server/store
 import ./gate_records { Absence, Handover, Note }
 import ./names { Name }
-import ./pickup { Pickup }
+import ./pickup { Pickup, Verdict }
 import ./records { Child, Household }
 import ./roles { Role }
 

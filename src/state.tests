@@ -19,19 +19,28 @@ fn edit_mums(edit db: State, change: fn(edit Household)) {
   db.put_household("mum", household)
 }
 
-// Returns whether the rules let this account make this edit to the sample, on Tuesday 2 March.
-fn is_allowed(
+// Returns the first rule that this account would break by this edit, as Tuesday 2 March begins.
+fn broken_rule(
   account_id: Str,
   role: Role,
   start: State? = none,
   make_edit: fn(edit State),
-) -> Bool {
+) -> Text? {
   before = start else sample_state()
   var after = copy before
   var tx = saved_state.fake_tx(account_id, date("2027-03-02").start_of_day(), role.rank())
   make_edit(edit after)
   saved_state.run_rules(before, after, edit tx)
-  tx.broken_rule is none
+  tx.broken_rule.map(broken => "{broken}")
+}
+
+fn is_allowed(
+  account_id: Str,
+  role: Role,
+  take start: State? = none,
+  make_edit: fn(edit State),
+) -> Bool {
+  broken_rule(account_id, role, start, make_edit) is none
 }
 
 test "only the office names someone else's account" {
@@ -89,7 +98,8 @@ test "a child's households exist" {
 
 // Tess hands Mia to someone from her mum's household, without any of the mutation's checks.
 fn force_handover(edit db: State, adult_id: Int, name: Str, day: Str = "2027-03-02") {
-  collector = Private("mum", Collector { adult_id, name, basis: :guardian })
+  basis: Verdict = if adult_id == 1 { :guardian } else { :weekly_pass }
+  collector = Private("mum", Collector { adult_id, name, basis })
   clock = time.time_of_day(Moment.epoch())
   db.handovers.put((date(day), "mia"), Handover {
     child_name: "Mia",
@@ -101,11 +111,34 @@ fn force_handover(edit db: State, adult_id: Int, name: Str, day: Str = "2027-03-
 
 test "a child only leaves with someone who may take them" {
   expect is_allowed("tess", :teacher, db => force_handover(edit db, 2, "Rosa Diaz"))
-  expect not is_allowed("tess", :teacher, db => force_handover(edit db, each(2, 3, 9), "Sam Lee"))
+  rule = "a child only leaves with someone who may take them"
+  expect broken_rule("tess", :teacher, db => force_handover(edit db, each(2, 3, 9), "Sam Lee"))
+    == rule
 
   var barred = sample_state()
   barred.children.put("mia", mia(barred: ["Rosa Diaz"]))
-  expect not is_allowed("tess", :teacher, barred, db => force_handover(edit db, 2, "Rosa Diaz"))
+  expect broken_rule("tess", :teacher, barred, db => force_handover(edit db, 2, "Rosa Diaz"))
+    == rule
+}
+
+// Rosa collects on her weekly pass, and the row is then doctored.
+fn broken_by_doctoring(doctor: fn(edit Handover)) -> Text? {
+  broken_rule("tess", :teacher, db => {
+    force_handover(edit db, 2, "Rosa Diaz")
+    _ = db.handovers.update((date("2027-03-02"), "mia"), doctor)
+  })
+}
+
+test "a handover has the true reason, child's name and time" {
+  rule = "a handover has the true reason, child's name and time"
+  for basis in Verdict.all {
+    collector = Private("mum", Collector { adult_id: 2, name: "Rosa Diaz", basis })
+    expect broken_by_doctoring(row => { row.collector = collector })
+      == if basis == :weekly_pass { none } else { some(rule) }
+  }
+
+  expect broken_by_doctoring(row => { row.child_name = "Leo" }) == rule
+  expect broken_by_doctoring(row => { row.time = time.time_of_day(Moment.epoch() + 1m) }) == rule
 }
 
 test "only staff record a handover, in their own name, and only for today" {
