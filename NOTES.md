@@ -27,7 +27,7 @@
 9. A pass is only ever given by a guardian of that household, in their own name.
 
 ## Other rules that a user would notice
-- "Today" is the date in the school's time zone, which the office sets. Once a child has gone home, the zone can't be changed to one where it's another date.
+- "Today" is the date in the school's time zone, which the office sets. Once a child has gone home, the zone can't be changed to one where it's another date, or that would put the clock forward to 6 pm or later, since midnight would then start the afternoon over.
 - Weeks run from Monday to Sunday, and keep alternating over New Year. A new pattern applies at once, including to the current week. The office can move a day or a week to the other household.
 - A bar is for one child, and lasts until the office lifts it. It ignores case, accents, punctuation and the order of words, and also catches a name with words added or left out, such as a title. Each other name that the person goes by needs a bar of its own.
 - An account is a guardian in at most one household. A guardian needs no account to collect, and disabling one doesn't stop them: that takes a bar, or removing them.

@@ -92,6 +92,22 @@ test "a guardian or a stranger can't record a handover" with scenarios {
   })
 }
 
+// At 09:00 in UTC it's 23:00 in Kiritimati, where the next day is only an hour away.
+test "a new time zone can't bring midnight into the afternoon" with scenarios {
+  at_school(elm => {
+    elm.tess.send(releasing(elm.mia, elm.diaz))
+    kiritimati = Details { name: "Elm Row", time_zone: "Pacific/Kiritimati" }
+    moving = Server.school.save(Edit.of(none, some(kiritimati)))
+    expect elm.office.send(moving) fails e and e.message.contains("already evening")
+    wait(90m)
+    expect elm.tess.send(releasing(elm.mia, elm.diaz, day: "2027-03-02")) fails e
+      and e.message.contains("for another day")
+
+    wait(24h)
+    _ = elm.office.send(moving)
+  })
+}
+
 test "a new time zone can't start the afternoon over" with scenarios {
   at_school(elm => {
     elm.tess.send(releasing(elm.mia, elm.diaz))

@@ -57,6 +57,11 @@ pub State is saved_state.Stored {
     kept_school = tx.keeps_rule("only the office sets up the school", may_set_up)
     proved require kept_school
 
+    // "Once a day" is about a date, so nothing may bring on another while it's still the afternoon.
+    is_same_day = school == before.school or keeps_the_afternoon(before, after, tx.now)
+    kept_day = tx.keeps_rule("a new time zone doesn't start the afternoon over", is_same_day)
+    proved require kept_day
+
     only_own_name = account_names.all_changes(before.account_names, (id, _, _) => id == tx.user_id)
     tx.guard_rule("only the office names someone else's account", is_office or only_own_name)
 
@@ -97,6 +102,15 @@ fn State.verdict_on(self, day: Date, child_id: Str, handover: Handover) -> Verdi
   adult = inside(stored).adult(collector.adult_id) else return :not_listed
   if adult.name != collector.name { return :not_listed }
   Pickup { child_id, child, day }.verdict(household_id, inside(stored), adult)
+}
+
+// Once a child has gone home, the clock isn't put forward to this hour or later.
+pub const evening_hour = 18
+
+fn keeps_the_afternoon(before: State, after: State, now: Moment) -> Bool {
+  (was, becomes) = (before.local_time(now), after.local_time(now))
+  after.handovers.count_under(was.date) == 0
+    or (becomes.date == was.date and (becomes.time <= was.time or becomes.time.hour < evening_hour))
 }
 
 fn guard_households(before: State, after: State, is_office: Bool, edit tx: saved_state.Tx) {

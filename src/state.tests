@@ -163,6 +163,41 @@ test "a child is released at most once a day" {
   expect not is_allowed("tess", :office, gone_home, db => db.handovers.clear())
 }
 
+fn set_zone(edit db: State, time_zone: Str) { db.school = School { name: "Elm Row", time_zone } }
+
+// It's midnight in UTC, 09:00 in Tokyo, 14:00 in Kiritimati, and still Monday in Honolulu.
+test "a new time zone doesn't start the afternoon over" {
+  rule = "a new time zone doesn't start the afternoon over"
+  var gone_home = sample_state()
+  force_handover(edit gone_home, 1, "Ana Diaz")
+  expect is_allowed("tess", :office, db => set_zone(edit db, "Pacific/Honolulu"))
+  expect is_allowed("tess", :office, copy gone_home, db => set_zone(edit db, "Asia/Tokyo"))
+  expect broken_rule("tess", :office, gone_home, db => set_zone(edit db, "Pacific/Honolulu"))
+    == rule
+  expect broken_rule("tess", :office, db => {
+    force_handover(edit db, 1, "Ana Diaz")
+    set_zone(edit db, "Pacific/Honolulu")
+  }) == rule
+}
+
+// It's Monday, at 14:00 in Honolulu, 17:00 in Denver, 18:00 in Chicago and 19:00 in New York.
+test "once a child has gone home, the clock isn't put forward into the evening" {
+  (from, to, is_refused) = each(
+    ("Pacific/Honolulu", "America/Denver", false),
+    ("Pacific/Honolulu", "America/Chicago", true),
+    ("America/Chicago", "America/New_York", true),
+    ("America/New_York", "America/Chicago", false),
+    ("America/New_York", "America/Toronto", false),
+  )
+
+  var gone_home = sample_state()
+  set_zone(edit gone_home, from)
+  force_handover(edit gone_home, 1, "Ana Diaz", "2027-03-01")
+  expect is_allowed("tess", :office, copy gone_home, db => set_zone(edit db, to)) != is_refused
+  expect broken_rule("tess", :office, gone_home, db => { db.school = none })
+    == "a new time zone doesn't start the afternoon over"
+}
+
 fn force_absence(edit db: State) {
   clock = time.time_of_day(Moment.epoch())
   absence = Absence { child_name: "Mia", time: clock, staff_id: "tess" }
