@@ -64,6 +64,13 @@ pub data Home {
 }
 
 pub fn home(db: State, user: User) -> Home {
+  claim if succeeds { db.saved_household(result.id) == result.household }
+  claim if succeeds {
+    any adult in result.household.adults {
+      adult.id == result.guardian_id and adult.is_guardian and adult.account_id == user.id
+    }
+  }
+
   who = viewer(db, user)
   id = who.household_id else fail calls.forbidden(not_a_guardian)
   stored = db.households.get(id) else fail calls.forbidden(not_a_guardian)

@@ -26,14 +26,11 @@ NewGuardian is backend.Change {
   fn save(self, staff: Staff, edit db: State, edit tx: Tx) {
     var household = access.household(db, access.office(db, staff), @household_id)
     adult_id = contacts.add(edit household, @contact, is_guardian: true)
-    db.put_household(@household_id, household)
     if @email is some(email) {
-      give_account(staff, edit db, edit tx, Invitation {
-        household_id: @household_id,
-        adult_id,
-        email,
-      })
+      give_account(staff, edit db, edit tx, edit household, adult_id, email)
     }
+
+    db.put_household(@household_id, household)
   }
 }
 
@@ -51,14 +48,14 @@ data Invitation { household_id: Text, adult_id: Int, email: Text }
 
 Invitation is backend.Change {
   fn save(self, staff: Staff, edit db: State, edit tx: Tx) {
-    give_account(staff, edit db, edit tx, self)
+    var household = access.household(db, access.office(db, staff), @household_id)
+    give_account(staff, edit db, edit tx, edit household, @adult_id, @email)
+    db.put_household(@household_id, household)
   }
 }
 
 // An address that has an account keeps it, as a teacher's does. Any other is mailed an invitation.
-fn give_account(staff: Staff, edit db: State, edit tx: Tx, invitation: Invitation) {
-  Invitation { household_id, adult_id, email } = invitation
-  var household = access.household(db, access.office(db, staff), household_id)
+fn give_account(staff: Staff, edit db: State, edit tx: Tx, edit household: Household, adult_id: Int, email: Str) {
   at = position(household, adult_id)
   edit guardian = household.adults[at]
   if guardian.account_id is not none {
@@ -73,17 +70,13 @@ fn give_account(staff: Staff, edit db: State, edit tx: Tx, invitation: Invitatio
 
   if not db.account_names.has(member.id) { db.account_names.put(member.id, guardian.name) }
   guardian.account_id = member.id
-  db.put_household(household_id, household)
 }
 
 // For an account that's being deleted. Its guardian stays, and can be invited at another address.
 pub fn forget_account(staff: Staff, edit db: State, account_id: Str) {
   household_id = db.household_of_account(account_id) else return
   var household = access.household(db, access.office(db, staff), household_id)
-  for edit adult in household.adults {
-    if adult.account_id == account_id { adult.account_id = none }
-  }
-
+  household.forget_account(account_id)
   db.put_household(household_id, household)
 }
 

@@ -21,7 +21,16 @@ export mutation give_weekly(
     fail calls.invalid("Choose at least one day.", field: "weekdays")
   }
 
-  for weekday in Set.of(weekdays) { give(edit home, helper_id, child_ids, :weekly(weekday)) }
+  spec found = home
+  for weekday in Set.of(weekdays) {
+    invariant identical(home, Home { ..found, household: home.household })
+    invariant home.household.only_passes_differ(found.household, home.guardian_id)
+
+    give(edit home, helper_id, child_ids, :weekly(weekday))
+  }
+
+  prove home.household.has_same_guardians(found.household)
+  prove home.household.new_passes_are_from(found.household, user.id)
   db.put_household(home.id, home.household)
 }
 
@@ -34,17 +43,24 @@ export mutation give_once(
   day: Date,
 ) {
   var home = access.home(db, user)
+  spec found = home
   today = db.local_time(now).date
   days.check_can_be_planned(day, today)
   give(edit home, helper_id, child_ids, :once(day))
 
   // This keeps old passes from piling up.
   home.household.remove_passes(pass => pass.days.are_over(today))
+  prove home.household.only_passes_differ(found.household, home.guardian_id)
+  prove home.household.has_same_guardians(found.household)
+  prove home.household.new_passes_are_from(found.household, user.id)
   db.put_household(home.id, home.household)
 }
 
 // If the helper has this pass already, it becomes this guardian's.
 fn give(edit home: Home, helper_id: Int, child_ids: [Text], pass_days: PassDays) {
+  claim identical(home, Home { ..old home, household: home.household })
+  claim home.household.only_passes_differ((old home).household, home.guardian_id)
+
   if child_ids.is_empty() {
     fail calls.invalid("Choose at least one child.", field: "child_ids")
   }

@@ -60,15 +60,50 @@ pub fn Household.adult(self, id: Int) -> Adult? {
 pub fn Household.guardians(self) -> List<Adult> { @adults.filter(adult => adult.is_guardian) }
 
 pub fn Household.remove_passes(edit self, is_over: fn(Pass) -> Bool) {
-  for edit adult in @adults { adult.passes.retain(pass => not is_over(pass)) }
+  claim @only_passes_differ(old self, none)
+
+  for edit adult in @adults {
+    if not adult.is_guardian { adult.passes.retain(pass => not is_over(pass)) }
+  }
 }
 
-// Whether each pass that's new since `before` is in the name of the guardian who has this account.
-pub fn Household.new_passes_are_from(self, before: Household?, account_id: Str) -> Bool {
-  @adults.all(adult => {
-    old_passes = before?.adult(adult.id)?.passes else []
-    adult.passes.all(
-      pass => old_passes.has(pass) or @adult(pass.given_by)?.account_id == account_id
-    )
-  })
+pub fn Household.forget_account(edit self, account_id: Str) {
+  claim self == Household { ..old self, adults: @adults } and @adults.size == (old @adults).size
+  claim every i, was in old @adults {
+    @adults[i] == if was.account_id == account_id { Adult { ..was, account_id: none } } else { was }
+  }
+
+  for edit adult in @adults {
+    if adult.account_id == account_id { adult.account_id = none }
+  }
+}
+
+// Whether only helpers' passes have changed since `before`, and any new ones are from this giver.
+pub spec fn Household.only_passes_differ(self, before: Household, giver_id: Int?) -> Bool {
+  self == Household { ..before, adults: @adults }
+    and @adults.size == before.adults.size
+    and every i, adult in @adults {
+      adult == Adult { ..before.adults[i], passes: adult.passes }
+        and (not adult.is_guardian or adult == before.adults[i])
+        and every pass in adult.passes { before.adults[i].passes.has(pass) or pass.given_by == giver_id }
+    }
+}
+
+// ## What the store's rules ask of a change to a household
+
+pub fn Household.has_guardian(self, account_id: Str) -> Bool {
+  @adults.any(it => it.is_guardian and it.account_id == account_id)
+}
+
+pub fn Household.has_same_guardians(self, before: Household) -> Bool {
+  @adults.all(adult => not adult.is_guardian or before.adults.has(adult))
+    and before.adults.all(adult => not adult.is_guardian or @adults.has(adult))
+}
+
+// The giver has to have been a guardian already, so nobody can make themselves one to give a pass.
+pub fn Household.new_passes_are_from(self, before: Household, account_id: Str) -> Bool {
+  @adults.all(holder => holder.passes.all(pass => {
+    before.adults.any(it => it.id == holder.id and it.passes.has(pass))
+      or before.adults.any(it => it.id == pass.given_by and it.is_guardian and it.account_id == account_id)
+  }))
 }

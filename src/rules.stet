@@ -65,7 +65,19 @@ pub State is saved_state.Stored {
     only_own_name = account_names.all_changes(before.account_names, (id, _, _) => id == tx.user_id)
     tx.guard_rule("only the office names someone else's account", is_office or only_own_name)
 
-    guard_households(before, after, is_office, edit tx)
+    is_own = is_office or all_households(before, after, (was, _) => was.has_guardian(tx.user_id))
+    kept_own = tx.keeps_rule("only the office and its own guardians change a household", is_own)
+    proved require kept_own
+
+    same_guardians =
+      is_office or all_households(before, after, (was, now) => now.has_same_guardians(was))
+    kept_guardians = tx.keeps_rule("only the office changes who is a guardian", same_guardians)
+    proved require kept_guardians
+
+    in_own_name =
+      all_households(before, after, (was, now) => now.new_passes_are_from(was, tx.user_id))
+    kept_passes = tx.keeps_rule("only a guardian gives a pass, in their own name", in_own_name)
+    proved require kept_passes
   }
 
   // These are also tested on the rows that a new release starts with.
@@ -113,25 +125,15 @@ fn keeps_the_afternoon(before: State, after: State, now: Moment) -> Bool {
     or (becomes.date == was.date and (becomes.time <= was.time or becomes.time.hour < evening_hour))
 }
 
-fn guard_households(before: State, after: State, is_office: Bool, edit tx: saved_state.Tx) {
-  is_own = after.households.all_changes(before.households, (id, _, _) => {
-    before.household_of_account(tx.user_id) == id
+// Whether `rule` holds of each household that has changed. One that isn't there counts as empty.
+fn all_households(before: State, after: State, rule: fn(Household, Household) -> Bool) -> Bool {
+  after.households.all_changes(before.households, (_, old_row, new_row) => {
+    rule(or_empty(old_row), or_empty(new_row))
   })
+}
 
-  tx.guard_rule("only the office and its own guardians change a household", is_office or is_own)
-
-  same_guardians = after.households.all_changes(before.households, (_, old_row, new_row) => {
-    old_row.map(row => inside(row).guardians()) == new_row.map(row => inside(row).guardians())
-  })
-
-  tx.guard_rule("only the office changes who is a guardian", is_office or same_guardians)
-
-  in_own_name = after.households.all_changes(before.households, (_, old_row, new_row) => {
-    row = new_row else return true
-    inside(row).new_passes_are_from(old_row.map(it => copy inside(it)), tx.user_id)
-  })
-
-  tx.guard_rule("only a guardian gives a pass, in their own name", in_own_name)
+fn or_empty(row: Private<Household>?) -> Household {
+  if row is some(stored) { inside(stored) } else { Household { name: "Nobody" } }
 }
 
 // Only the rules may call this, as main.stet claims.

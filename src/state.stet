@@ -21,7 +21,9 @@ pub data HouseholdIndexes { account: store.Index<Text> }
 pub HouseholdIndexes is store.Indexes<Text, Private<Household>> {
   fn add_keys(edit self, _id: Text, stored: Private<Household>) {
     for adult in stored.read_for_index(@account).adults {
-      if adult.account_id is some(account_id) { @account.add_unique(account_id) }
+      if adult.is_guardian and adult.account_id is some(account_id) {
+        @account.add_unique(account_id)
+      }
     }
   }
 }
@@ -66,6 +68,9 @@ pub fn State.household_of_account(self, account_id: Str) -> Text? {
 pub fn State.children_of(self, household_id: Str) -> Map<Text, Child> {
   @children.all_with_key(it => it.household, household_id).to_map()
 }
+
+// For claims, which may look inside any row since they never run.
+pub spec fn State.saved_household(self, id: Text) -> Household? { inside(try @households.row(id)) }
 
 pub fn State.put_household(edit self, id: Str, take household: Household) {
   @households.put(id, Private(id, household))

@@ -65,11 +65,23 @@ test "only the office and its own guardians change a household" {
 }
 
 test "only the office changes who is a guardian" {
+  rule = "only the office changes who is a guardian"
   expect is_allowed("olive", :office, db => remove_adult(edit db, 1))
-  expect not is_allowed("ana", :guardian, db => remove_adult(edit db, 1))
-  expect not is_allowed("ana", :guardian, db => {
-    edit_mums(edit db, household => { household.adults[1].is_guardian = true })
-  })
+  expect broken_rule("ana", :guardian, db => remove_adult(edit db, 1)) == rule
+  expect broken_rule("ana", :guardian, db => db.households.remove("mum")) == rule
+  expect broken_by_ana(household => { household.adults[1].is_guardian = true }) == rule
+  expect broken_by_ana(household => { household.adults[0].account_id = "rick" }) == rule
+}
+
+fn broken_by_ana(change: fn(edit Household)) -> Text? {
+  broken_rule("ana", :guardian, db => edit_mums(edit db, change))
+}
+
+test "an account that's put on a helper doesn't make a guardian" {
+  var db = sample_state()
+  edit_mums(edit db, household => { household.adults[1].account_id = "rosa" })
+  expect db.household_of_account("rosa") is none and db.household_of_account("ana") == "mum"
+  expect not is_allowed("rosa", :guardian, db, changed => remove_adult(edit changed, 2))
 }
 
 fn give_anas_pass(edit db: State) {
@@ -79,7 +91,19 @@ fn give_anas_pass(edit db: State) {
 
 test "only a guardian gives a pass, in their own name" {
   expect is_allowed("ana", :guardian, give_anas_pass)
-  expect not is_allowed("olive", :office, give_anas_pass)
+  rule = "only a guardian gives a pass, in their own name"
+  expect broken_rule("olive", :office, give_anas_pass) == rule
+  expect broken_by_ana(household => { household.adults[1].passes[0].given_by = 2 }) == rule
+
+  // The office hands Rosa's pass to Sam, and then makes itself the guardian to give one.
+  expect broken_rule("olive", :office, db => edit_mums(edit db, household => {
+    household.adults[2].passes = household.adults[1].passes
+  })) == rule
+
+  expect broken_rule("olive", :office, db => edit_mums(edit db, household => {
+    household.adults[0].account_id = "olive"
+    household.adults[1].passes[0].days = :weekly(5)
+  })) == rule
 }
 
 test "only the office changes a child's record" {
