@@ -20,8 +20,21 @@ pub check Viewer {
   pub readonly family: List<Text>,   // that household, and each one that shares a child with it
 }
 
-pub fn viewer(db: State, user: User) -> Viewer { viewer_with(db, user.id, user.role) }
-pub fn office(db: State, staff: Staff) -> Viewer { viewer_with(db, staff.id, staff.role) }
+spec fn Viewer.is_true_to(self, db: State, id: Text, rank: Int) -> Bool {
+  @id == id and @rank == rank and @household_id == db.household_of_account(id) and @family == db.family_of(id)
+}
+
+pub fn viewer(db: State, user: User) -> Viewer {
+  claim result.is_true_to(db, user.id, user.role)
+
+  viewer_with(db, user.id, user.role)
+}
+
+pub fn office(db: State, staff: Staff) -> Viewer {
+  claim result.is_true_to(db, staff.id, staff.role)
+
+  viewer_with(db, staff.id, staff.role)
+}
 
 pub fn at_gate(db: State, user: User) -> Viewer {
   who = viewer(db, user)
@@ -30,10 +43,7 @@ pub fn at_gate(db: State, user: User) -> Viewer {
 }
 
 fn viewer_with(db: State, id: Str, rank: Int) -> Viewer {
-  own = db.household_of_account(id) else return Viewer { id, rank, household_id: none, family: [] }
-  var family = db.children_of(own).values().flat_map(it => it.custody.households())
-  family.push(own)
-  Viewer { id, rank, household_id: own, family }
+  Viewer { id, rank, household_id: db.household_of_account(id), family: db.family_of(id) }
 }
 
 // This is a query's only way to look inside a private row, as main.stet claims.
@@ -99,6 +109,10 @@ const not_a_guardian = "The office hasn't listed you as a guardian."
 // ## For staff
 // A job at the school gives nobody a view of their own family, or power over it.
 
+spec fn Viewer.may_look_after(self, household_id: Text) -> Bool {
+  @rank >= Role.teacher.rank() and not @family.has(household_id)
+}
+
 fn check_is_staff(who: Viewer) {
   if not works_at_gate(who.rank) { fail calls.forbidden("Only the school's staff can do that.") }
 }
@@ -114,6 +128,8 @@ fn check_is_unrelated(who: Viewer, household_ids: [Text]) {
 }
 
 pub fn household(db: State, who: Viewer, id: Text) -> Household {
+  claim if succeeds { who.may_look_after(id) and db.saved_household(id) == result }
+
   check_is_staff(who)
   check_is_unrelated(who, [id])
   stored = db.households.get(id) else fail calls.not_found("That household has been removed.")
@@ -131,6 +147,9 @@ pub fn households(db: State, who: Viewer) -> Map<Text, Household> {
 }
 
 pub fn child(db: State, who: Viewer, id: Str) -> Child {
+  claim if succeeds { db.children.row(id) is some(saved) and identical(saved, result) }
+  claim if succeeds { every home_id: Text { if result.custody.includes(home_id) { who.may_look_after(home_id) } } }
+
   check_is_staff(who)
   found = db.children.get(id) else fail calls.not_found("That child is no longer on the register.")
   check_is_unrelated(who, found.custody.households())

@@ -48,6 +48,8 @@ pub fn Custody.household_on(self, day: Date) -> Text {
 }
 
 pub fn Custody.households(self) -> List<Text> {
+  claim every id: Text { result.has(id) == @includes(id) }
+
   if @second is some(second) { [@first, second] } else { [@first] }
 }
 

@@ -68,14 +68,17 @@ pub fn Household.remove_passes(edit self, is_over: fn(Pass) -> Bool) {
 }
 
 pub fn Household.forget_account(edit self, account_id: Str) {
-  claim self == Household { ..old self, adults: @adults } and @adults.size == (old @adults).size
-  claim every i, was in old @adults {
-    @adults[i] == if was.account_id == account_id { Adult { ..was, account_id: none } } else { was }
-  }
+  claim @only_accounts_differ(old self)
 
   for edit adult in @adults {
     if adult.account_id == account_id { adult.account_id = none }
   }
+}
+
+pub spec fn Household.only_accounts_differ(self, before: Household) -> Bool {
+  self == Household { ..before, adults: @adults }
+    and @adults.size == before.adults.size
+    and every i, adult in @adults { adult == Adult { ..before.adults[i], account_id: adult.account_id } }
 }
 
 // Whether only helpers' passes have changed since `before`, and any new ones are from this giver.

@@ -65,19 +65,42 @@ pub State is saved_state.Stored {
     only_own_name = account_names.all_changes(before.account_names, (id, _, _) => id == tx.user_id)
     tx.guard_rule("only the office names someone else's account", is_office or only_own_name)
 
-    is_own = is_office or all_households(before, after, (was, _) => was.has_guardian(tx.user_id))
+    is_own = is_office or all_households(before, after, (_, was, _) => was.has_guardian(tx.user_id))
     kept_own = tx.keeps_rule("only the office and its own guardians change a household", is_own)
     proved require kept_own
 
     same_guardians =
-      is_office or all_households(before, after, (was, now) => now.has_same_guardians(was))
+      is_office or all_households(before, after, (_, was, now) => now.has_same_guardians(was))
     kept_guardians = tx.keeps_rule("only the office changes who is a guardian", same_guardians)
     proved require kept_guardians
 
     in_own_name =
-      all_households(before, after, (was, now) => now.new_passes_are_from(was, tx.user_id))
+      all_households(before, after, (_, was, now) => now.new_passes_are_from(was, tx.user_id))
     kept_passes = tx.keeps_rule("only a guardian gives a pass, in their own name", in_own_name)
     proved require kept_passes
+
+    // A job at the school gives nobody power over their own family.
+    family = before.family_of(tx.user_id)
+    is_impartial = handovers.all_changes(
+      before.handovers,
+      (key, _, _) => not lives_in(before.children.get(key.1), family),
+    )
+      and absences.all_changes(
+        before.absences,
+        (key, _, _) => not lives_in(before.children.get(key.1), family),
+      )
+      and notes.all_changes(
+        before.notes,
+        (key, _, _) => not lives_in(before.children.get(key.1), family),
+      )
+    kept_impartial = tx.keeps_rule("staff don't work the gate for their own family", is_impartial)
+    proved require kept_impartial
+
+    // This isn't proved, since a proof doesn't know that a `Staff`'s id is `tx.user_id`.
+    tx.guard_rule(
+      "the office doesn't keep its own family's records",
+      leaves_alone(before, after, family, tx.user_id),
+    )
   }
 
   // These are also tested on the rows that a new release starts with.
@@ -125,10 +148,29 @@ fn keeps_the_afternoon(before: State, after: State, now: Moment) -> Bool {
     or (becomes.date == was.date and (becomes.time <= was.time or becomes.time.hour < evening_hour))
 }
 
+// In their own household, they can still do what any guardian can.
+fn leaves_alone(before: State, after: State, family: [Text], account_id: Str) -> Bool {
+  after.children.all_changes(
+    before.children,
+    (_, was, now) => not lives_in(was, family) and not lives_in(now, family),
+  )
+    and all_households(before, after, (id, was, now) => {
+      not family.has(id) or (was.has_guardian(account_id) and now.has_same_guardians(was))
+    })
+}
+
+fn lives_in(child: Child?, household_ids: [Text]) -> Bool {
+  child is some(it) and household_ids.any(id => it.custody.includes(id))
+}
+
 // Whether `rule` holds of each household that has changed. One that isn't there counts as empty.
-fn all_households(before: State, after: State, rule: fn(Household, Household) -> Bool) -> Bool {
-  after.households.all_changes(before.households, (_, old_row, new_row) => {
-    rule(or_empty(old_row), or_empty(new_row))
+fn all_households(
+  before: State,
+  after: State,
+  rule: fn(Text, Household, Household) -> Bool,
+) -> Bool {
+  after.households.all_changes(before.households, (id, old_row, new_row) => {
+    rule(id, or_empty(old_row), or_empty(new_row))
   })
 }
 

@@ -20,7 +20,19 @@ pub data HouseholdIndexes { account: store.Index<Text> }
 
 pub HouseholdIndexes is store.Indexes<Text, Private<Household>> {
   fn add_keys(edit self, _id: Text, stored: Private<Household>) {
-    for adult in stored.read_for_index(@account).adults {
+    claim every account_id: Text {
+      @account.has(account_id)
+        == ((old @account).has(account_id) or inside(stored).has_guardian(account_id))
+    }
+
+    adults = stored.read_for_index(@account).adults
+    for at, adult in adults {
+      invariant every account_id: Text {
+        @account.has(account_id)
+          == ((old @account).has(account_id)
+            or adults[..at].any(it => it.is_guardian and it.account_id == account_id))
+      }
+
       if adult.is_guardian and adult.account_id is some(account_id) {
         @account.add_unique(account_id)
       }
@@ -61,11 +73,55 @@ pub fn State.local_time(self, now: Moment) -> LocalTime {
 
 // The id of the household in which this account is a guardian.
 pub fn State.household_of_account(self, account_id: Str) -> Text? {
+  claim every id: Text {
+    (result == id) == (@saved_household(id)?.has_guardian(account_id) == true)
+  }
+
   @households.find(it => it.account, account_id).map(found => found.0)
+}
+
+// The household in which this account is a guardian, and each one that shares a child with it.
+pub fn State.family_of(self, account_id: Str) -> List<Text> {
+  claim every id: Text {
+    result.has(id)
+      == (@household_of_account(account_id) is some(own) and (id == own or @share_a_child(own, id)))
+  }
+
+  own = @household_of_account(account_id) else return []
+  var family: List<Text> = [own]
+  children = @children_of(own)
+  for _, child in children {
+    invariant family.has(own) and every id in family { id == own or @share_a_child(own, id) }
+    invariant every child_id, seen in children {
+      _rest.has(child_id) or every id: Text {
+        if seen.custody.includes(id) { family.has(id) }
+      }
+    }
+
+    family.append(child.custody.households())
+  }
+
+  family
+}
+
+pub spec fn State.share_a_child(self, one: Text, other: Text) -> Bool {
+  any id: Text {
+    @children.row(id) is some(child)
+      and child.custody.includes(one)
+      and child.custody.includes(other)
+  }
 }
 
 // By id.
 pub fn State.children_of(self, household_id: Str) -> Map<Text, Child> {
+  claim every id: Text {
+    if @children.row(id) is some(child) and child.custody.includes(household_id) {
+      result.get(id) is some(found) and identical(found, child)
+    } else {
+      not result.has(id)
+    }
+  }
+
   @children.all_with_key(it => it.household, household_id).to_map()
 }
 

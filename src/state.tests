@@ -1,9 +1,9 @@
 // These tests break each rule on purpose. The mutations never do, so nothing else would notice if a
 // rule were weakened or removed.
-import ./custody { date }
+import ./custody { Custody, date }
 import ./gate_records { Collector }
 import ./pickup { mia, mums_household }
-import ./records { Pass }
+import ./records { Adult, Pass }
 
 fn sample_state() -> State {
   var db = State {}
@@ -260,4 +260,48 @@ test "only staff write a note, and nobody changes one" {
   var noted = sample_state()
   force_note(edit noted, "Late again.")
   expect not is_allowed("tess", :office, noted, db => force_note(edit db, "On time."))
+}
+
+// Tess is a guardian in Mia's other household. Leo only lives with Mia's mum.
+fn with_tess_as_a_parent() -> State {
+  var db = sample_state()
+  tess = Adult {
+    id: 1,
+    name: "Tess Stone",
+    relation: "",
+    phone: "",
+    is_guardian: true,
+    account_id: "tess",
+  }
+
+  db.put_household("dad", Household { name: "Stone", adults: [tess], next_adult_id: 2 })
+  db.put_household("park", Household { name: "Park" })
+  db.children.put("leo", leo_in("mum"))
+  db
+}
+
+fn leo_in(household_id: Str) -> Child {
+  Child { name: "Leo", class_name: "Wrens", custody: Custody { first: household_id } }
+}
+
+fn broken_by_tess(make_edit: fn(edit State)) -> Text? {
+  broken_rule("tess", :office, with_tess_as_a_parent(), make_edit)
+}
+
+test "staff don't work the gate for their own family" {
+  rule = "staff don't work the gate for their own family"
+  expect broken_by_tess(db => force_handover(edit db, 1, "Ana Diaz")) == rule
+  expect broken_by_tess(force_absence) == rule
+  expect broken_by_tess(db => force_note(edit db, "Late again.")) == rule
+}
+
+test "the office doesn't keep its own family's records" {
+  rule = "the office doesn't keep its own family's records"
+  expect broken_by_tess(db => db.children.put("new", leo_in("park"))) is none
+  expect broken_by_tess(db => db.children.put("new", leo_in("mum"))) == rule
+  expect broken_by_tess(db => db.children.put("leo", leo_in("park"))) == rule
+  expect broken_by_tess(db => db.children.remove("mia")) == rule
+  expect broken_by_tess(db => remove_adult(edit db, 2)) == rule
+  expect broken_rule("ana", :office, db => remove_adult(edit db, 1)) == rule
+  expect is_allowed("ana", :office, db => remove_adult(edit db, 2))
 }
