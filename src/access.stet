@@ -21,7 +21,10 @@ pub check Viewer {
 }
 
 spec fn Viewer.is_true_to(self, db: State, id: Text, rank: Int) -> Bool {
-  @id == id and @rank == rank and @household_id == db.household_of_account(id) and @family == db.family_of(id)
+  @id == id
+    and @rank == rank
+    and @household_id == db.household_of_account(id)
+    and @family == db.family_of(id)
 }
 
 pub fn viewer(db: State, user: User) -> Viewer {
@@ -147,8 +150,15 @@ pub fn households(db: State, who: Viewer) -> Map<Text, Household> {
 }
 
 pub fn child(db: State, who: Viewer, id: Str) -> Child {
-  claim if succeeds { db.children.row(id) is some(saved) and identical(saved, result) }
-  claim if succeeds { every home_id: Text { if result.custody.includes(home_id) { who.may_look_after(home_id) } } }
+  claim if succeeds {
+    db.children.row(id) is some(saved) and identical(saved, result)
+  }
+
+  claim if succeeds {
+    every home_id: Text {
+      if result.custody.includes(home_id) { who.may_look_after(home_id) }
+    }
+  }
 
   check_is_staff(who)
   found = db.children.get(id) else fail calls.not_found("That child is no longer on the register.")

@@ -134,6 +134,7 @@ fn end_passes(edit db: State, who: Viewer, child_id: Str, household_ids: [Text])
 
   for id in household_ids {
     invariant only_passes_have_ended(old db, db)
+
     var household = access.household(db, who, id)
     household.remove_passes(pass => pass.child_id == child_id)
     db.put_household(id, household)
@@ -142,6 +143,10 @@ fn end_passes(edit db: State, who: Viewer, child_id: Str, household_ids: [Text])
 
 spec fn only_passes_have_ended(before: State, after: State) -> Bool {
   identical(after, State { ..before, households: after.households })
+    and every id: Text {
+      after.households.row(id)?.owner == id
+        or identical(after.households.row(id), before.households.row(id))
+    }
     and every id: Text {
       match (before.saved_household(id), after.saved_household(id)) {
         (some(was), some(now)) => now.only_passes_differ(was, none)

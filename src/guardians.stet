@@ -55,7 +55,14 @@ Invitation is backend.Change {
 }
 
 // An address that has an account keeps it, as a teacher's does. Any other is mailed an invitation.
-fn give_account(staff: Staff, edit db: State, edit tx: Tx, edit household: Household, adult_id: Int, email: Str) {
+fn give_account(
+  staff: Staff,
+  edit db: State,
+  edit tx: Tx,
+  edit household: Household,
+  adult_id: Int,
+  email: Str,
+) {
   claim household.only_accounts_differ(old household)
 
   at = position(household, adult_id)

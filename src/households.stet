@@ -2,6 +2,7 @@
 import calls { Edit, Seen }
 import fields
 import server/backend { Now, Staff, Tx }
+import server/private_rows { Private }
 import ./access { Viewer }
 import ./contacts { Contact }
 import ./helpers { Helper }
@@ -54,7 +55,7 @@ export query helpers_of(staff: Staff, db: State, now: Now, id: Text) -> List<Hel
 export mutation add(staff: Staff, edit db: State, edit tx: Tx, name: Name) -> Text {
   id = tx.new_id()
   check_name_is_free(db, access.office(db, staff), id, name)
-  db.put_household(id, Household { name })
+  db.households.insert(id, Private(id, Household { name }))
   id
 }
 

@@ -78,7 +78,9 @@ pub fn Household.forget_account(edit self, account_id: Str) {
 pub spec fn Household.only_accounts_differ(self, before: Household) -> Bool {
   self == Household { ..before, adults: @adults }
     and @adults.size == before.adults.size
-    and every i, adult in @adults { adult == Adult { ..before.adults[i], account_id: adult.account_id } }
+    and every i, adult in @adults {
+      adult == Adult { ..before.adults[i], account_id: adult.account_id }
+    }
 }
 
 // Whether only helpers' passes have changed since `before`, and any new ones are from this giver.
@@ -88,7 +90,9 @@ pub spec fn Household.only_passes_differ(self, before: Household, giver_id: Int?
     and every i, adult in @adults {
       adult == Adult { ..before.adults[i], passes: adult.passes }
         and (not adult.is_guardian or adult == before.adults[i])
-        and every pass in adult.passes { before.adults[i].passes.has(pass) or pass.given_by == giver_id }
+        and every pass in adult.passes {
+          before.adults[i].passes.has(pass) or pass.given_by == giver_id
+        }
     }
 }
 
@@ -107,6 +111,15 @@ pub fn Household.has_same_guardians(self, before: Household) -> Bool {
 pub fn Household.new_passes_are_from(self, before: Household, account_id: Str) -> Bool {
   @adults.all(holder => holder.passes.all(pass => {
     before.adults.any(it => it.id == holder.id and it.passes.has(pass))
-      or before.adults.any(it => it.id == pass.given_by and it.is_guardian and it.account_id == account_id)
+      or before.adults.any(
+        it => it.id == pass.given_by and it.is_guardian and it.account_id == account_id
+      )
   }))
+}
+
+pub fn Household.keeps_identities(self, before: Household) -> Bool {
+  @next_adult_id >= before.next_adult_id and @adults.all(adult => {
+    before.adults.any(it => it.id == adult.id and it.name == adult.name)
+      or before.next_adult_id <= adult.id < @next_adult_id
+  })
 }

@@ -79,6 +79,15 @@ pub State is saved_state.Stored {
     kept_passes = tx.keeps_rule("only a guardian gives a pass, in their own name", in_own_name)
     proved require kept_passes
 
+    // A handover, a pass and a teacher's screen all refer to an adult by id, and a bar by name.
+    same_people = all_households(
+      before,
+      after,
+      (id, was, now) => not after.households.has(id) or now.keeps_identities(was),
+    )
+    kept_people = tx.keeps_rule("an adult keeps their name, and their id isn't reused", same_people)
+    proved require kept_people
+
     // A job at the school gives nobody power over their own family.
     family = before.family_of(tx.user_id)
     is_impartial = handovers.all_changes(
@@ -105,7 +114,20 @@ pub State is saved_state.Stored {
 
   // These are also tested on the rows that a new release starts with.
   fn invariants(before: State, after: State, edit checks: saved_state.Checks) {
-    State { households, children, handovers, absences, .. } = after
+    State { households, children, handovers, absences, notes, .. } = after
+
+    // Who may open a private row goes by its owner.
+    are_owned = households.all_changes(
+      before.households,
+      (id, _, row) => row is none or row?.owner == id,
+    )
+      and notes.all_new_values(
+        before.notes,
+        row => row.owner,
+        owner => owner == gate_records.staff_owner,
+      )
+    kept_owners = checks.keeps_rule("a household owns its row, and the staff own notes", are_owned)
+    proved require kept_owners
 
     homes_exist = children.all_new_values(
       before.children,

@@ -106,6 +106,33 @@ test "only a guardian gives a pass, in their own name" {
   })) == rule
 }
 
+test "an adult keeps their name, and their id isn't reused" {
+  rule = "an adult keeps their name, and their id isn't reused"
+  expect broken_by_ana(household => { household.adults[1].name = "Rick Vane" }) == rule
+  expect broken_by_ana(household => { household.next_adult_id = 3 }) == rule
+  expect broken_by_ana(household => {
+    newcomer = rick(household.new_adult_id())
+    household.adults.push(newcomer)
+  }) is none
+
+  expect broken_by_ana(household => household.adults.push(rick(each(3, 4)))) == rule
+}
+
+fn rick(id: Int) -> Adult {
+  Adult { id, name: "Rick Vane", relation: "", phone: "", is_guardian: false }
+}
+
+test "a household owns its row, and the staff own notes" {
+  rule = "a household owns its row, and the staff own notes"
+  expect broken_rule(
+    "olive",
+    :office,
+    db => db.households.put("mum", Private("dad", mums_household())),
+  ) == rule
+  expect broken_rule("tess", :teacher, db => force_note(edit db, "Late again.", owner: "dad"))
+    == rule
+}
+
 test "only the office changes a child's record" {
   expect is_allowed("olive", :office, db => db.children.put("mia", mia(barred: ["Ben Stone"])))
   role = each(Role.guardian, Role.teacher)
@@ -239,7 +266,7 @@ test "only staff say who is absent, and an absent child isn't handed over" {
   expect not is_allowed("tess", :teacher, gone_home, db => force_absence(edit db))
 }
 
-fn force_note(edit db: State, text: Str) {
+fn force_note(edit db: State, text: Str, owner: Str = gate_records.staff_owner) {
   clock = time.time_of_day(Moment.epoch())
   note = Note {
     child_name: "Mia",
@@ -250,7 +277,7 @@ fn force_note(edit db: State, text: Str) {
     text,
   }
 
-  db.notes.put((date("2027-03-02"), "mia", "1"), Private(gate_records.staff_owner, note))
+  db.notes.put((date("2027-03-02"), "mia", "1"), Private(owner, note))
 }
 
 test "only staff write a note, and nobody changes one" {
