@@ -29,12 +29,37 @@ pub fn are_same(name: Str, other: Str) -> Bool {
 // A bar goes by this, so it errs toward a match: the words may come in any order, and either name
 // may have more of them. A wrong match costs a call to the office, and a missed one far more.
 pub fn may_be_same_person(name: Str, other: Str) -> Bool {
-  claim if name == other { result }
+  claim if name == other or are_same(name, other) { result }
 
   (words, other_words) = (words_of(name), words_of(other))
-  are_same(name, other) or is_within(words, other_words) or is_within(other_words, words)
+  words.join("") == other_words.join("")
+    or is_within(words, other_words)
+    or is_within(other_words, words)
 }
 
+const titles: List<Text> = [
+  "mr", "mrs", "ms", "miss", "mx", "dr", "prof", "rev", "sir", "aunt", "auntie", "uncle", "cousin",
+  "grandma", "granny", "nana", "grandpa", "grandad",
+]
+
+// A title is overlooked, unless that leaves one word: "Grandma Diaz" isn't every Diaz.
 fn is_within(words: [Text], others: [Text]) -> Bool {
-  not words.is_empty() and words.all(word => others.has(word))
+  untitled = words.filter(word => not titles.has(word))
+  can_be_spelled(words.join(""), others)
+    or (2 <= untitled.size < words.size and can_be_spelled(untitled.join(""), others))
+}
+
+// Whether whole words, in any order, make up just these letters. Going by letters lets "O Neill"
+// stand for "O'Neill" wherever it comes in a name.
+fn can_be_spelled(letters: [u8], words: [Text]) -> Bool {
+  var is_reached = List.filled(letters.size + 1, false)
+  is_reached[0] = true
+  for at in 0..letters.size {
+    if not is_reached[at] { continue }
+    for word in words {
+      if letters[at..].starts_with(word) { is_reached[at + word.size] = true }
+    }
+  }
+
+  not letters.is_empty() and is_reached[letters.size]
 }

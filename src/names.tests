@@ -14,14 +14,153 @@ test "a name is recognized however it's written" {
   expect may_be_same_person("Seán O'Neill", written) and may_be_same_person(written, "Seán O'Neill")
 }
 
+test "differences that are each ignored are ignored together" {
+  (barred, listed) = each(
+    ("Sean O'Neill", "O Neill, Sean"),
+    ("Sean O'Neill", "Mr Sean O´Neill"),
+    ("Mary-Jane O'Neill", "O Neill, Maryjane"),
+    ("Sean Patrick O'Neill", "Uncle Sean O'Neill"),
+    ("Mr Sean O'Neill", "Dr Sean O'Neill"),
+  )
+  expect may_be_same_person(barred, listed) and may_be_same_person(listed, barred)
+}
+
 test "relatives and lookalikes aren't taken for each other" {
   expect not may_be_same_person(
     "Sean O'Neill",
     each("Mary O'Neill", "Sean Baker", "Seana O'Neill", "?"),
   )
+  expect not may_be_same_person("Rick Diaz", "Grandma Diaz")
+  expect not may_be_same_person("Jose Garcia Lopez", "Mrs Maria Garcia Lopez")
   expect not may_be_same_person("王伟", "王芳")
 }
 
 test "names are only the same if their letters are" {
   expect are_same("Rosa Díaz", "rosa  diaz") and not are_same("Rosa Diaz", "Rosa M. Diaz")
+}
+
+// ## Drawn spellings
+// Each part of a word is given with its accents and without.
+type Part = (Text, Text)
+type GivenName = sean | mary_jane | lukasz | ipek | jr
+type Surname = o_neill | garcia_lopez | weiss | d_arcy | dang
+
+fn GivenName.parts(self) -> List<Part> {
+  match self {
+    :sean => [("Seán", "Sean")]
+    :mary_jane => [("Máry", "Mary"), ("Jane", "Jane")]
+    :lukasz => [("Łukasz", "Lukasz")]
+    :ipek => [("İpek", "Ipek")]
+    :jr => [("J", "J"), ("Ř", "R")]
+  }
+}
+
+fn Surname.parts(self) -> List<Part> {
+  match self {
+    :o_neill => [("Ó", "O"), ("Néill", "Neill")]
+    :garcia_lopez => [("García", "Garcia"), ("López", "Lopez")]
+    :weiss => [("Weiß", "Weiss")]
+    :d_arcy => [("D", "D"), ("Ärcy", "Arcy")]
+    :dang => [("Đặng", "Dang")]
+  }
+}
+
+// What stands between the parts of a word.
+table Joint        | text: Str {
+  nothing          | ""
+  space            | " "
+  hyphen           | "-"
+  dash             | " – "
+  dot              | ". "
+  apostrophe       | "'"
+  curly_apostrophe | "’"
+  acute            | "´"
+  backtick         | "`"
+  invisible        | "\u{200b}"
+}
+
+// What stands between words.
+table Gap    | text: Str {
+  space      | " "
+  comma      | ", "
+  hyphen     | "-"
+  no_break   | "\u{a0}"
+  underscore | "_"
+}
+
+type Case = usual | upper | lower
+type Accents = composed | decomposed | dropped
+data Style { case: Case, accents: Accents, joint: Joint }
+
+table Title | text: Str {
+  untitled  | ""
+  mr        | "Mr. "
+  doctor    | "DR "
+  aunt      | "(aunt) "
+}
+
+data Spelling {
+  given: Style,
+  surname: Style,
+  gap: Gap,
+  title: Title,
+  has_middle_name: Bool,
+  is_surname_first: Bool,
+}
+
+fn Style.write(self, parts: [Part]) -> Text {
+  word = parts
+    .map(((accented, plain)) => match @accents {
+      :composed => accented
+      :decomposed => unicode.nfd(accented)
+      :dropped => plain
+    })
+    .join(@joint.text)
+
+  match @case {
+    :usual => word
+    :upper => unicode.upper(word)
+    :lower => unicode.lower(word)
+  }
+}
+
+fn Spelling.write(self, given: GivenName, surname: Surname) -> Text {
+  var words: List<Text> = [@given.write(given.parts())]
+  if @has_middle_name { words.push("Kim") }
+  words.insert(if @is_surname_first { 0 } else { words.size }, @surname.write(surname.parts()))
+  "{@title.text}{words.join(@gap.text)}"
+}
+
+test "a bar holds across any mix of the differences that it ignores" (
+  given: GivenName,
+  surname: Surname,
+  in_bar: Spelling,
+  in_list: Spelling,
+) {
+  (barred, listed) = (in_bar.write(given, surname), in_list.write(given, surname))
+  expect may_be_same_person(barred, listed)
+}
+
+test "no mix of them makes a bar stop a relative or a namesake" (
+  given: [GivenName; 2],
+  surnames: [Surname; 2],
+  in_bar: Spelling,
+  in_list: Spelling,
+) {
+  barred = in_bar.write(given[0], surnames[0])
+  expect may_be_same_person(barred, in_list.write(given[1], surnames[0])) == (given[0] == given[1])
+  expect may_be_same_person(barred, in_list.write(given[0], surnames[1]))
+    == (surnames[0] == surnames[1])
+}
+
+test "a bar holds if any word is added to a name, on either side" (
+  given: GivenName,
+  surname: Surname,
+  spelling: Spelling,
+  before: Text,
+  after: Text,
+) {
+  name = spelling.write(given, surname)
+  longer = "{before} {name} {after}"
+  expect may_be_same_person(name, longer) and may_be_same_person(longer, name)
 }
