@@ -32,7 +32,7 @@
 - A bar is for one child, and lasts until the office lifts it. It ignores case, accents, punctuation and the order of words, in any mix, and also catches a name with words added or left out. If each name has a word that the other lacks, they're taken for relatives, unless one of those words is a common English title, such as Mr or Uncle, beside two or more others. Each other name that the person goes by needs a bar of its own.
 - An account is a guardian in at most one household. A guardian needs no account to collect, and disabling one doesn't stop them: that takes a bar, or removing them.
 - An adult's name can't be edited. A household can't take the name of another that the person naming it can see, or list one name twice. Guardians can add helpers until it lists 30 adults.
-- A child has one household or two. Changing which they are clears the child's moved days, and ends the passes of a household that the child has left. A household can't be removed while a child lives there.
+- A child has one household or two. Changing which they are, and not just which is listed first, clears the child's moved days, and ends the passes of a household that the child has left. A household can't be removed while a child lives there.
 - Days can be moved, and one-day passes given, from today up to 366 days ahead.
 - A household's guardians share its helpers, and any of them can end a pass. Removing a guardian ends the passes that they gave. Giving a pass again makes it the new giver's.
 - A weekly pass is for Monday to Friday. A pass is refused for a barred helper, and a one-day pass for a day that's the other household's. One that stops counting later stays listed, with the reason.

@@ -89,10 +89,7 @@ export mutation update(staff: Staff, edit db: State, id: Text, change: Edit<Deta
   who = access.office(db, staff)
   saved = access.child(db, who, id)
   var child = Child { ..checked_child(db, who, change.over(Details(saved))), bars: saved.bars }
-  if child.custody.households() == saved.custody.households() {
-    child.custody.moved_days = saved.custody.moved_days
-  }
-
+  child.custody.keep_moved_days(saved.custody)
   end_passes(
     edit db,
     who,

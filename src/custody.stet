@@ -71,3 +71,14 @@ pub fn Custody.move_day(edit self, day: Date, side: Side) {
     @moved_days[day] = side
   }
 }
+
+// Moved days last while a child has the same two households, whichever of them is listed first.
+pub fn Custody.keep_moved_days(edit self, earlier: Custody) {
+  if @first == earlier.first and @second == earlier.second {
+    @moved_days = earlier.moved_days
+  } else if @first == earlier.second and @second == earlier.first {
+    for day, side in earlier.moved_days {
+      @moved_days[day] = if side == :first { :second } else { :first }
+    }
+  }
+}

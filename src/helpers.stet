@@ -119,10 +119,13 @@ export mutation update(
 }
 
 // This ends their passes, which a guardian can't do for a child whom they're barred from.
-export mutation remove(user: User, edit db: State, helper_id: Int) {
+export mutation remove(user: User, edit db: State, now: Now, helper_id: Int) {
   var home = access.home(db, user)
+  today = db.local_time(now).date
   removed = home.household.adults.remove(position(home.household, helper_id))
-  if removed.passes.any(pass => not home.children.has(pass.child_id)) {
+  if removed.passes.any(
+    pass => not pass.days.are_over(today) and not home.children.has(pass.child_id)
+  ) {
     fail calls.forbidden("Another guardian has to remove {removed.name}.")
   }
 

@@ -1,0 +1,321 @@
+// Takes the real server and the model in plain_school.tests through the same history. After each
+// step, they have to agree on whether it was refused, and on what each screen says.
+import calls { Edit, Seen }
+import time { Date }
+import server/scenarios { Reply, TestClient, move_clock }
+import ./account { signed_in }
+import ./bars { BarDetails }
+import ./children { Details }
+import ./contacts { NewContact }
+import ./custody { date }
+import ./elm_row { ElmRow, add_helper, at_school }
+import ./family { FamilyDay }
+import ./gate
+import ./guardians
+import ./handovers { AdultRef, ChildDay }
+import ./helpers { Occasion }
+import ./households { add_guardian }
+import ./passes
+import ./plain_school { Home, Kid, Model, Person, Plan, Step }
+import ./rota
+
+test "the gate and the calendars agree with a plain model" (steps: [Step; 50]) with scenarios {
+  set_time_limit(5m)
+  replay(steps)
+}
+
+test "a moved day stays moved if the same households are listed the other way round"
+    with scenarios {
+  replay([
+    :move_day(:mia, :tomorrow, :stone),
+    :rehome(:mia, Plan { first: :stone, second: :diaz, pattern: :odd }),
+  ])
+}
+
+test "a pass that's over doesn't stop a barred guardian from removing its holder" with scenarios {
+  replay([
+    :give_once(:ana, :rosa, :mia, :today),
+    :bar_or_lift(:mia, :ana),
+    :add_or_remove_helper(:ana, :rosa),
+    :let_days_pass(:tomorrow),
+    :add_or_remove_helper(:ana, :rosa),
+  ])
+}
+
+fn replay(steps: [Step]) {
+  at_school(elm => {
+    var model = Model {}
+    var real = set_up(elm, edit model)
+    for step in steps {
+      status = real.send(step, model)
+      is_accepted = model.apply(step)
+      expect if is_accepted { status == 200 } else { status is 400 | 403 | 404 }
+      real.compare_gate(model)
+      for parent, client in real.parents { real.compare_family(model, parent, client) }
+    }
+  })
+}
+
+// `adult_ids` keeps the ids of those who have been removed, as an old screen would.
+data Real {
+  office: TestClient,
+  teacher: TestClient,
+  parents: Map<Person, TestClient> = Map(),
+  home_ids: List<Text>,
+  kid_ids: List<Text>,
+  adult_ids: Map<(Home, Person), Int> = Map(),
+}
+
+fn set_up(elm: ElmRow, edit model: Model) -> Real {
+  var real = Real {
+    office: elm.office,
+    teacher: elm.tess,
+    home_ids: [elm.diaz, elm.stone, elm.office.send(Server.households.add("Park home"))],
+    kid_ids: [elm.mia, elm.leo],
+  }
+
+  luis = add_guardian(elm.office, elm.diaz, NewContact { name: "Luis Diaz" })
+  for (parent, client, home, id) in [
+    (Person.ana, elm.ana, Home.diaz, 1),
+    (Person.luis, luis, Home.diaz, 2),
+    (Person.ben, elm.ben, Home.stone, 1),
+  ] {
+    real.parents[parent] = client
+    real.adult_ids[(home, parent)] = id
+    model.guardians[parent] = home
+    for sitter in [Person.rosa, Person.sam] {
+      if model.helpers.has((home, sitter)) { continue }
+      real.adult_ids[(home, sitter)] = add_helper(client, sitter.full_name)
+      _ = model.helpers.add((home, sitter))
+    }
+  }
+
+  model.plans[:mia] = Plan { first: :diaz, second: :stone, pattern: :even }
+  model.plans[:leo] = Plan { first: :diaz, second: none, pattern: :always }
+  real
+}
+
+fn day(number: Int) -> Date { date("2027-03-01").plus_days(number) else panic("it's near") }
+
+fn Real.home(self, home: Home) -> Text { @home_ids[Int(home)] }
+fn Real.kid(self, kid: Kid) -> Text { @kid_ids[Int(kid)] }
+fn Real.parent(self, person: Person) -> TestClient { @parents.get(person) else panic("a parent") }
+
+// Someone who was never listed gets an id that nobody has.
+fn Real.adult(self, home: Home?, person: Person) -> Int {
+  @adult_ids.get((home else return 999, person)) else 999
+}
+
+// ## The steps
+
+// Returns the reply's status. `model` hasn't taken the step yet.
+fn Real.send(edit self, step: Step, model: Model) -> Int {
+  reply = match step {
+    :give_weekly(parent, holder, kid, soon) => {
+      id = @adult(model.guardians.get(parent), holder)
+      @parent(parent)
+        .post_call(Server.passes.give_weekly(id, [@kid(kid)], [model.weekday(soon) + 1]))
+    }
+    :give_once(parent, holder, kid, soon) => {
+      id = @adult(model.guardians.get(parent), holder)
+      @parent(parent)
+        .post_call(Server.passes.give_once(id, [@kid(kid)], day(model.today + soon.days)))
+    }
+    :end_pass(parent, holder, kid, soon, is_weekly) => {
+      id = @adult(model.guardians.get(parent), holder)
+      occasion: Occasion = if is_weekly {
+        :weekly(model.weekday(soon) + 1)
+      } else {
+        :once(day(model.today + soon.days))
+      }
+
+      @parent(parent).post_call(Server.passes.end(id, @kid(kid), occasion))
+    }
+    :add_or_remove_helper(parent, helper) => {
+      home = model.guardians.get(parent)
+      if home is some(own) and not model.lists(own, helper) {
+        @adult_ids[(own, helper)] = add_helper(@parent(parent), helper.full_name)
+        return 200
+      }
+
+      @parent(parent).post_call(Server.helpers.remove(@adult(home, helper)))
+    }
+    :bar_or_lift(kid, person) => {
+      bar = BarDetails { name: person.in_a_bar }
+      if model.bars.has((kid, person)) {
+        @office.post_call(Server.bars.lift(@kid(kid), Seen.of(bar)))
+      } else {
+        @office.post_call(Server.bars.add(@kid(kid), bar))
+      }
+    }
+    :move_day(kid, soon, home) => {
+      @office.post_call(
+        Server.rota.move_days(@kid(kid), [day(model.today + soon.days)], @home(home))
+      )
+    }
+    :rehome(kid, plan) => @rehome(kid, plan)
+    :move_guardian(parent, home) => {
+      @move_guardian(parent, model.guardians.get(parent), home)
+      return 200
+    }
+    :release(kid, home, person) => @teacher.post_call(
+      Server.handovers.release(
+        ChildDay { child_id: @kid(kid), day: day(model.today) },
+        AdultRef { household_id: @home(home), adult_id: @adult(home, person) },
+      )
+    )
+    :absent_or_present(kid) => {
+      shown = ChildDay { child_id: @kid(kid), day: day(model.today) }
+      if model.outcomes.get(kid) == :absent {
+        @teacher.post_call(Server.handovers.mark_present(shown))
+      } else {
+        @teacher.post_call(Server.handovers.mark_absent(shown))
+      }
+    }
+    :let_days_pass(soon) => {
+      @let_days_pass(soon.days)
+      return 200
+    }
+  }
+
+  reply.status()
+}
+
+fn Real.rehome(self, kid: Kid, plan: Plan) -> Reply {
+  seen = @office.send(Server.children.one(@kid(kid))).details
+  weeks: custody.Weeks = match plan.pattern {
+    :even => custody.alternating(:first, day(0))
+    :odd => custody.alternating(:first, day(7))
+    :always => :every_week
+  }
+
+  details = Details {
+    ..seen,
+    first: @home(plan.first),
+    second: plan.second.map(it => @home(it)),
+    weeks,
+  }
+
+  @office.post_call(Server.children.update(@kid(kid), Edit.of(seen, details)))
+}
+
+fn Real.move_guardian(edit self, parent: Person, from: Home?, to: Home?) {
+  if from is some(home) {
+    @office.send(Server.guardians.remove(@home(home), @adult(home, parent)))
+  }
+
+  home = to else return
+  contact = NewContact { name: parent.full_name }
+  @office.send(Server.guardians.add(@home(home), contact, "{parent.name}@example.com"))
+  listed = @office.send(Server.households.one(@home(home))).guardians
+  @adult_ids[(home, parent)] = listed[listed.size - 1].contact.id
+}
+
+// Everyone signs in again, since a history can outlast a session.
+fn Real.let_days_pass(edit self, count: Int) {
+  if count == 0 { return }
+  move_clock(24h * count)
+  @office = signed_in("admin")
+  @teacher = signed_in("tess")
+  for parent in @parents.keys() { @parents[parent] = signed_in(parent.name) }
+}
+
+// ## The screens
+
+fn names(people: [Person]) -> List<Text> { people.map(it => Text(it.full_name)).sorted() }
+
+fn Real.compare_gate(self, model: Model) {
+  list = @teacher.send(Server.gate.list())
+  expect list.today == day(model.today) and list.children.map(it => it.id) == @kid_ids
+  for kid in Kid.all {
+    (tile, card) = (list.children[Int(kid)], @teacher.send(Server.gate.card(@kid(kid))))
+    allowed = model.collectors(kid, model.today)
+    expect tile.allowed.sorted() == names(allowed)
+    expect card.allowed.map(it => it.contact.name).sorted() == names(allowed)
+
+    var reasons = List<(Text, Text)>()
+    for home in Home.all.filter(it => model.plan(kid).has(it)) {
+      for person in Person.all.filter(it => model.lists(home, it) and not allowed.has(it)) {
+        reasons.push((person.full_name, model.refusal(kid, model.today, home, person) else ""))
+      }
+    }
+
+    barred = Person.all.filter(it => model.bars.has((kid, it))).map(it => Text(it.in_a_bar))
+    expect card.refused.map(it => (it.contact.name, it.reason)).sorted() == reasons.sorted()
+    expect card.bars.map(it => Text(it.name)).sorted() == barred.sorted()
+    expect Set.of(tile.refused) == Set.of(reasons.map(it => it.0) + barred)
+    expect tile.has_bars == not barred.is_empty()
+    expect card.status == tile.status and match model.outcomes.get(kid) {
+      none => tile.status is :waiting
+      some(:absent) => tile.status is :absent
+      some(:left_with(_, person)) =>
+        tile.status is :collected(it) and it.collector == person.full_name
+    }
+  }
+}
+
+fn Real.compare_family(self, model: Model, parent: Person, client: TestClient) {
+  home = model.guardians.get(parent) else {
+    expect client.post_call(Server.family.overview(none)).status() == 403
+    return
+  }
+
+  overview = client.send(Server.family.overview(none))
+  kids = Kid.all.filter(kid => model.may_arrange(parent, kid))
+  expect overview.children.map(it => it.id) == kids.map(kid => @kid(kid))
+  expect overview.barred_from.map(it => it.lower_ascii())
+    == Kid.all
+      .filter(kid => model.plan(kid).has(home) and not kids.has(kid))
+      .map(kid => Text(kid.name))
+
+  monday = model.today - model.today % 7
+  for at, kid in kids {
+    shown = overview.children[at]
+    compare_day(shown.today, model, home, kid, model.today)
+    expect shown.days.size == 15
+    for i, shown_day in shown.days {
+      number = monday + i / 5 * 7 + i % 5
+      if number >= model.today { compare_day(shown_day, model, home, kid, number) }
+    }
+
+    expect match model.outcomes.get(kid) {
+      none => shown.whereabouts is :not_collected
+      some(:absent) => shown.whereabouts is :absent
+      some(:left_with(with_home, person)) => shown.whereabouts is :left(it)
+        and it.collector == if with_home == home { some(Text(person.full_name)) } else { none }
+    }
+  }
+
+  var listed = List<Text>(), expected = List<Text>()
+  for helper in client.send(Server.helpers.list()).helpers {
+    for pass in helper.passes {
+      when = match pass.occasion {
+        :weekly(weekday) => "{weekday}"
+        :once(on) => "{on}"
+      }
+
+      listed.push(
+        "{helper.contact.name} {pass.child_id} {when} {pass.giver} {pass.problem is none}"
+      )
+    }
+  }
+
+  for pass, giver in model.givers {
+    if pass.home != home or not kids.has(pass.kid) { continue }
+    when = if pass.is_weekly { "{pass.day + 1}" } else { "{day(pass.day)}" }
+    counts = not model.bars.has((pass.kid, pass.holder))
+      and not model.bars.has((pass.kid, giver))
+      and (pass.is_weekly or model.home_on(pass.kid, pass.day) == home)
+    expected.push("{pass.holder.full_name} {@kid(pass.kid)} {when} {giver.full_name} {counts}")
+  }
+
+  expect listed.sorted() == expected.sorted()
+}
+
+fn compare_day(shown: FamilyDay, model: Model, home: Home, kid: Kid, number: Int) {
+  is_ours = model.home_on(kid, number) == home
+  allowed = model.collectors(kid, number).filter(_ => is_ours)
+  expect (shown.date, shown.is_ours) == (day(number), is_ours)
+  expect shown.guardians.sorted() == names(allowed.filter(it => model.guardians.has(it)))
+  expect shown.helpers.sorted() == names(allowed.filter(it => not model.guardians.has(it)))
+}

@@ -1,0 +1,204 @@
+// A plain model of a small school, written from NOTES.md. It shares no code with the app, and
+// should stay that way. histories.tests compares the two. Days count from Monday 2027-03-01.
+
+pub type Home = diaz | stone | park
+pub type Kid = mia | leo
+
+// The office doesn't write a name as the household did.
+pub table Person | full_name: Str | in_a_bar: Str {
+  ana            | "Ana Diaz"     | "DÍAZ, Ana"
+  luis           | "Luis Diaz"    | "Mr Luis Diaz"
+  ben            | "Ben Stone"    | "ben stone"
+  rosa           | "Rosa Diaz"    | "Rosa M. Diaz"
+  sam            | "Sam O'Lee"    | "O Lee, Sam"
+}
+
+pub type Parent = Person where it is :ana | :luis | :ben
+pub type Sitter = Person where it is :rosa | :sam
+
+// The weeks that the first household has, where the week of day 0 is an even one.
+pub type Pattern = even | odd | always
+pub data Plan { first: Home, second: Home?, pattern: Pattern }
+
+// Days are drawn close to today, so that steps often concern the same one.
+pub table Soon | days: Int {
+  today        | 0
+  tomorrow     | 1
+  next_week    | 7
+}
+
+pub type Step =
+  | give_weekly(Parent, Sitter, Kid, Soon)
+  | give_once(Parent, Sitter, Kid, Soon)
+  | end_pass(Parent, Sitter, Kid, Soon, is_weekly: Bool)
+  | add_or_remove_helper(Parent, Sitter)
+  | bar_or_lift(Kid, Person)
+  | move_day(Kid, Soon, Home)
+  | rehome(Kid, Plan)
+  | move_guardian(Parent, Home?)
+  | release(Kid, Home, Person)
+  | absent_or_present(Kid)
+  | let_days_pass(Soon)
+
+// With `is_weekly`, `day` is from 0 for Monday to 6 for Sunday.
+pub data Permission { home: Home, holder: Person, kid: Kid, is_weekly: Bool, day: Int }
+pub type Outcome = absent | left_with(Home, Person)
+
+pub data Model {
+  today: Int = 0,
+  guardians: Map<Person, Home> = Map(),
+  helpers: Set<(Home, Person)> = Set(),
+  givers: Map<Permission, Person> = Map(),
+  bars: Set<(Kid, Person)> = Set(),
+  plans: Map<Kid, Plan> = Map(),
+  moved: Map<(Kid, Int), Home> = Map(),
+  outcomes: Map<Kid, Outcome> = Map(),  // today's
+}
+
+// ## Who may collect
+
+pub fn Model.plan(self, kid: Kid) -> Plan { @plans.get(kid) else panic("every child has a plan") }
+
+pub fn Plan.has(self, home: Home) -> Bool { @first == home or @second == home }
+
+fn Plan.usual_home(self, day: Int) -> Home {
+  second = @second else return @first
+  if @pattern == :always or (day / 7 % 2 == 0) == (@pattern == :even) { @first } else { second }
+}
+
+pub fn Model.home_on(self, kid: Kid, day: Int) -> Home {
+  @moved.get((kid, day)) else @plan(kid).usual_home(day)
+}
+
+pub fn Model.lists(self, home: Home, person: Person) -> Bool {
+  @guardians.get(person) == home or @helpers.has((home, person))
+}
+
+// Returns none if they may collect.
+pub fn Model.refusal(self, kid: Kid, day: Int, home: Home, person: Person) -> Text? {
+  if not @lists(home, person) { return "They aren't on this child's list." }
+  if @bars.has((kid, person)) { return "The office has barred them." }
+  if @home_on(kid, day) != home { return "Today belongs to the other household." }
+  if @guardians.has(person) { return none }
+
+  once = Permission { home, holder: person, kid, is_weekly: false, day }
+  givers =
+    [once, Permission { ..once, is_weekly: true, day: day % 7 }].filter_map(it => @givers.get(it))
+  if givers.is_empty() { return "They have no pass for today." }
+  if givers.all(giver => @bars.has((kid, giver))) {
+    return "The guardian who gave their pass is barred."
+  }
+
+  none
+}
+
+pub fn Model.collectors(self, kid: Kid, day: Int) -> List<Person> {
+  Person.all.filter(person => @refusal(kid, day, @home_on(kid, day), person) is none)
+}
+
+pub fn Model.may_arrange(self, parent: Person, kid: Kid) -> Bool {
+  @guardians.get(parent) is some(home) and @plan(kid).has(home) and not @bars.has((kid, parent))
+}
+
+// ## What each step does
+
+// Returns false if the step is refused, and then changes nothing.
+pub fn Model.apply(edit self, step: Step) -> Bool {
+  match step {
+    :give_weekly(parent, holder, kid, soon) => {
+      return @give(parent, @permission(parent, holder, kid, soon, true) else return false)
+    }
+    :give_once(parent, holder, kid, soon) => {
+      return @give(parent, @permission(parent, holder, kid, soon, false) else return false)
+    }
+    :end_pass(parent, holder, kid, soon, is_weekly) => {
+      ended = @permission(parent, holder, kid, soon, is_weekly) else return false
+      _ = @givers.swap_remove(ended)
+    }
+    :add_or_remove_helper(parent, helper) => return @add_or_remove_helper(parent, helper)
+    :bar_or_lift(kid, person) => if @bars.has((kid, person)) {
+      _ = @bars.swap_remove((kid, person))
+    } else {
+      _ = @bars.add((kid, person))
+    }
+    :move_day(kid, soon, home) => {
+      day = @today + soon.days
+      if not @plan(kid).has(home) { return false }
+      _ = @moved.swap_remove((kid, day))
+      if home != @plan(kid).usual_home(day) { @moved[(kid, day)] = home }
+    }
+    :rehome(kid, plan) => {
+      if plan.second == plan.first { return false }
+      if Home.all.any(home => plan.has(home) != @plan(kid).has(home)) {
+        @moved.retain((key, _) => key.0 != kid)
+      }
+
+      @givers.retain((pass, _) => pass.kid != kid or plan.has(pass.home))
+      @plans[kid] = plan
+    }
+    :move_guardian(parent, new_home) => {
+      _ = @guardians.swap_remove(parent)
+      @givers.retain((_, giver) => giver != parent)
+      if new_home is some(home) { @guardians[parent] = home }
+    }
+    :release(kid, home, person) => {
+      if @outcomes.has(kid) or @refusal(kid, @today, home, person) is not none { return false }
+      @outcomes[kid] = :left_with(home, person)
+    }
+    :absent_or_present(kid) => match @outcomes.get(kid) {
+      none => @outcomes[kid] = :absent
+      some(:absent) => _ = @outcomes.swap_remove(kid)
+      some(:left_with(_, _)) => return false
+    }
+    :let_days_pass(soon) => {
+      today = @today + soon.days
+      if today != @today { @outcomes = Map() }
+      @givers.retain((pass, _) => pass.is_weekly or pass.day >= today)
+      @today = today
+    }
+  }
+
+  true
+}
+
+// A weekly pass can't be for a weekend, so Monday stands in for one.
+pub fn Model.weekday(self, soon: Soon) -> Int {
+  weekday = (@today + soon.days) % 7
+  if weekday < 5 { weekday } else { 0 }
+}
+
+// Returns none unless this parent may give or end it.
+fn Model.permission(
+  self,
+  parent: Person,
+  holder: Person,
+  kid: Kid,
+  soon: Soon,
+  is_weekly: Bool,
+) -> Permission? {
+  home = try @guardians.get(parent)
+  if not @may_arrange(parent, kid) or not @helpers.has((home, holder)) { return none }
+  day = if is_weekly { @weekday(soon) } else { @today + soon.days }
+  Permission { home, holder, kid, is_weekly, day }
+}
+
+fn Model.give(edit self, parent: Person, pass: Permission) -> Bool {
+  if @bars.has((pass.kid, pass.holder)) { return false }
+  if not pass.is_weekly and @home_on(pass.kid, pass.day) != pass.home { return false }
+  @givers[pass] = parent
+  true
+}
+
+fn Model.add_or_remove_helper(edit self, parent: Person, helper: Person) -> Bool {
+  home = @guardians.get(parent) else return false
+  if not @helpers.has((home, helper)) {
+    _ = @helpers.add((home, helper))
+    return true
+  }
+
+  held = @givers.keys().filter(pass => pass.home == home and pass.holder == helper)
+  if held.any(pass => not @may_arrange(parent, pass.kid)) { return false }
+  @givers.retain((pass, _) => not held.has(pass))
+  _ = @helpers.swap_remove((home, helper))
+  true
+}
