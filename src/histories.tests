@@ -42,6 +42,16 @@ test "a pass that's over doesn't stop a barred guardian from removing its holder
   ])
 }
 
+// Drawn histories seldom give one helper two passes for a day, from different guardians.
+test "a pass that's on hold doesn't hide another that counts" with scenarios {
+  replay([
+    :give_weekly(:luis, :rosa, :mia, :today),
+    :give_once(:ana, :rosa, :mia, :today),
+    :bar_or_lift(:mia, each(:luis, :ana)),
+    :release(:mia, :diaz, :rosa),
+  ])
+}
+
 fn replay(steps: [Step]) {
   at_school(elm => {
     var model = Model {}
