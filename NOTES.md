@@ -4,7 +4,7 @@
 - **Can a handover that was recorded by mistake be taken back?** The brief says "at most once a day", so it can't. The teacher confirms first, and can add a note that the office reads in the log.
 - **How is a barred adult recognized?** By name, since most have no account. A guardian could list one under a false name, so the gate always shows a child's bars, and the teacher still has to check who is there.
 - **Do a barred guardian's passes still count?** The brief doesn't say. They don't, or that guardian could send someone in their place.
-- **What if a teacher or someone in the office is a parent?** Their job would show them the other household's contacts, so they get no staff powers over their own family: their household, any that shares a child with it, and those households' children and accounts. A colleague has to act.
+- **What if a teacher or someone in the office is a parent?** Their job would show them the other household's contacts, so they get no staff powers over their own family: their household, any that shares a child with it, and those households' children and accounts. A colleague has to act. Three things still show: an invitation tells the office whether an address that it guesses has an account, a colleague's name is shown on what they record for other children, and a household that stops sharing a child with theirs becomes like any other. Nothing stops someone in the office from inviting a second account of their own, either.
 
 ## Rules that always hold
 ### Who may see and do what

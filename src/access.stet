@@ -174,6 +174,19 @@ pub fn children(db: State, who: Viewer) -> Map<Text, Child> {
   found
 }
 
+// Those of a household's children who don't also live in the viewer's family, by id.
+pub fn children_of(db: State, who: Viewer, household_id: Str) -> Map<Text, Child> {
+  var found = db.children_of(household_id)
+  found.retain((_, it) => not who.is_related_to(it.custody.households()))
+  found
+}
+
+// The log leaves out a child who was in the viewer's family at the time, or is now.
+pub fn may_see_in_log(db: State, who: Viewer, child_id: Str, households_then: [Text]) -> Bool {
+  households_now = db.children.get(child_id)?.custody.households() else []
+  not who.is_related_to(households_then) and not who.is_related_to(households_now)
+}
+
 pub fn notes(who: Viewer, stored: [Private<Note>]) -> List<Note> {
   stored
     .filter_map(row => copy open(who, row))

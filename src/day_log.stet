@@ -23,7 +23,7 @@ pub data DayLog { day: Date, today: Date, entries: List<Entry> }
 export query show(staff: Staff, db: State, now: Now, chosen_day: Date?) -> DayLog {
   (who, today) = (access.office(db, staff), db.local_time(now).date)
   day = chosen_day else today
-  entries = handovers(db, who, day) + absences(db, day) + notes(db, who, day)
+  entries = handovers(db, who, day) + absences(db, who, day) + notes(db, who, day)
   DayLog {
     day,
     today,
@@ -33,6 +33,7 @@ export query show(staff: Staff, db: State, now: Now, chosen_day: Date?) -> DayLo
 
 fn handovers(db: State, who: Viewer, day: Date) -> List<Entry> {
   db.handovers.all().under(day).to_list().filter_map(((key, handover)) => {
+    if not access.may_see_in_log(db, who, key.1, handover.household_ids) { return none }
     collector = try access.open(who, handover.collector)
     Entry {
       id: "handover {key.1}",
@@ -45,20 +46,27 @@ fn handovers(db: State, who: Viewer, day: Date) -> List<Entry> {
   })
 }
 
-fn absences(db: State, day: Date) -> List<Entry> {
-  db.absences.all().under(day).to_list().map(((key, absence)) => Entry {
-    id: "absence {key.1}",
-    time: absence.time,
-    child: absence.child_name,
-    event: :absent,
-    details: "",
-    staff: account.name_of(db, absence.staff_id),
-  })
+fn absences(db: State, who: Viewer, day: Date) -> List<Entry> {
+  rows = db.absences.all().under(day).to_list()
+  rows
+    .filter(((key, absence)) => access.may_see_in_log(db, who, key.1, absence.household_ids))
+    .map(((key, absence)) => Entry {
+      id: "absence {key.1}",
+      time: absence.time,
+      child: absence.child_name,
+      event: :absent,
+      details: "",
+      staff: account.name_of(db, absence.staff_id),
+    })
 }
 
 fn notes(db: State, who: Viewer, day: Date) -> List<Entry> {
   var entries = List<Entry>()
-  for i, note in access.notes(who, db.notes.all().under(day).values()) {
+  rows = db.notes.all()
+    .under(day)
+    .to_list()
+    .filter(((key, _)) => access.may_see_in_log(db, who, key.1, []))
+  for i, note in access.notes(who, rows.map(row => row.1)) {
     entries.push(Entry {
       id: "note {i}",
       time: note.time,

@@ -1,5 +1,6 @@
 // What happens at the gate, as it's saved. These rows keep copies of names, so that the log still
-// makes sense after a child or an adult has been removed. Times are the school's.
+// makes sense after a child or an adult has been removed. For the same reason, `household_ids` has
+// the child's households at the time. Times are the school's.
 import time { TimeOfDay }
 import server/private_rows { Private }
 import ./pickup { Verdict }
@@ -13,9 +14,15 @@ pub data Handover {
   time: TimeOfDay,
   staff_id: Text,
   collector: Private<Collector>,
+  household_ids: List<Text> = [],
 }
 
-pub data Absence { child_name: Text, time: TimeOfDay, staff_id: Text }
+pub data Absence {
+  child_name: Text,
+  time: TimeOfDay,
+  staff_id: Text,
+  household_ids: List<Text> = [],
+}
 
 pub type NoteKind = turned_away | remark
 

@@ -40,6 +40,7 @@ export mutation release(user: User, edit db: State, edit tx: Tx, shown: ChildDay
     time: db.local_time(tx.now).time,
     staff_id: tx.user_id,
     collector: Private(to.household_id, collector),
+    household_ids: trip.child.custody.households(),
   })
 }
 
@@ -50,6 +51,7 @@ export mutation mark_absent(user: User, edit db: State, edit tx: Tx, shown: Chil
     child_name: trip.child.name,
     time: db.local_time(tx.now).time,
     staff_id: tx.user_id,
+    household_ids: trip.child.custody.households(),
   })
 }
 

@@ -15,11 +15,12 @@ pub data HouseholdRow { id: Text, name: Text, guardians: Text, children: Text }
 pub HouseholdRow is fields.Fields
 
 export query list(staff: Staff, db: State) -> List<HouseholdRow> {
-  access.households(db, access.office(db, staff)).map((id, household) => HouseholdRow {
+  who = access.office(db, staff)
+  access.households(db, who).map((id, household) => HouseholdRow {
     id,
     name: household.name,
     guardians: household.guardians().map(guardian => guardian.name).join(", "),
-    children: db.children_of(id).map((_, child) => child.name).join(", "),
+    children: access.children_of(db, who, id).map((_, child) => child.name).join(", "),
   })
 }
 
@@ -34,13 +35,14 @@ pub data HouseholdRecord {
 }
 
 export query one(staff: Staff, db: State, id: Text) -> HouseholdRecord {
-  household = access.household(db, access.office(db, staff), id)
+  who = access.office(db, staff)
+  household = access.household(db, who, id)
   guardians = household.guardians().map(adult => Guardian {
     contact: contacts.shown(adult),
     has_account: adult.account_id is not none,
   })
 
-  children = db.children_of(id).map((child_id, child) => {
+  children = access.children_of(db, who, id).map((child_id, child) => {
     Resident { id: child_id, name: child.name, class_name: child.class_name }
   })
 
@@ -48,8 +50,9 @@ export query one(staff: Staff, db: State, id: Text) -> HouseholdRecord {
 }
 
 export query helpers_of(staff: Staff, db: State, now: Now, id: Text) -> List<Helper> {
-  household = access.household(db, access.office(db, staff), id)
-  helpers.shown(id, household, db.children_of(id), db.local_time(now).date)
+  who = access.office(db, staff)
+  household = access.household(db, who, id)
+  helpers.shown(id, household, access.children_of(db, who, id), db.local_time(now).date)
 }
 
 export mutation add(staff: Staff, edit db: State, edit tx: Tx, name: Name) -> Text {
@@ -78,7 +81,7 @@ fn check_name_is_free(db: State, who: Viewer, id: Str, name: Str) {
 
 export mutation remove(staff: Staff, edit db: State, seen: Seen<HouseholdRecord>) {
   record = one(staff, db, seen.value.id)
-  if not record.children.is_empty() {
+  if not db.children_of(record.id).is_empty() {
     fail calls.invalid("A child still lives in this household. Change their record first.")
   }
 

@@ -1,0 +1,201 @@
+// One household never sees the other's people, even if some of its guardians work at the school.
+import calls { Edit, Seen }
+import server/scenarios { Reply, TestClient, anonymous, checkpoint }
+import server/two_worlds
+import ./account { mailed_code, signed_in }
+import ./bars { BarDetails }
+import ./children { Details }
+import ./contacts { NewContact }
+import ./custody { date }
+import ./elm_row { add_helper, child_details }
+import ./gate_notes
+import ./guardians
+import ./handovers { ChildDay, releasing }
+import ./households { add_guardian }
+import ./main { play }
+import ./passes
+import ./people { id_of, invited }
+import ./roles { Role }
+import ./helpers
+import ./day_log
+import ./reset
+
+// Mia lives in `theirs` this week, and in `ours` the next. Their son lives only with them, and
+// their daughter also in `third`, where Jin lives.
+data Street {
+  office: TestClient,
+  ours: Text,
+  theirs: Text,
+  third: Text,
+  mia: Text,
+  son: Text,
+  daughter: Text,
+  jin: Text,
+}
+
+fn set_up_street() -> Street {
+  office = signed_in("admin")
+  [ours, theirs, third] = ["Ours", "Theirs", "Third"].map(
+    name => office.send(Server.households.add(name))
+  ) else panic("three")
+  office.send(Server.guardians.add(third, NewContact { name: "Pia Park" }, none))
+  Street {
+    mia: office.send(Server.children.add(child_details("Mia", "Robins", theirs, ours))),
+    son: office.send(Server.children.add(child_details("Son", "Robins", theirs))),
+    daughter: office.send(Server.children.add(child_details("Daughter", "Robins", third, theirs))),
+    jin: office.send(Server.children.add(child_details("Jin", "Robins", third))),
+    office,
+    ours,
+    theirs,
+    third,
+  }
+}
+
+fn Street.our_guardian(self, name: Str, job: Role) -> TestClient {
+  _ = invited(name, job)
+  @office.send(Server.guardians.add(@ours, NewContact { name }, "{name}@example.com"))
+  signed_in(name)
+}
+
+fn today_of(child_id: Str) -> ChildDay { ChildDay { child_id, day: date("2027-03-01") } }
+
+fn Street.rename_child(self, id: Str, name: Str) {
+  seen = @office.send(Server.children.one(id)).details
+  _ = @office.send(Server.children.update(id, Edit.of(seen, Details { ..seen, name })))
+}
+
+// Returns the guardian. Their address is the same in both lives, since an address has only one
+// account, and so the office can tell whether a guess at it is taken. NOTES.md says so.
+fn Street.move_in(self, surname: Str, guardian: NewContact, son: Str, daughter: Str) -> TestClient {
+  _ = @office.send(Server.households.rename(@theirs, Edit.of("Theirs", surname)))
+  @rename_child(@son, son)
+  @rename_child(@daughter, daughter)
+  since = checkpoint()
+  @office.send(Server.guardians.add(@theirs, guardian, "them@example.com"))
+  anonymous().send(Server.reset.set_password(mailed_code("them", since), "a-password"))
+  signed_in("them")
+}
+
+// In both lives, Mia leaves at the same time, which our household may know.
+fn Street.one_life(self) -> Reply {
+  ana = @move_in(
+    "Diaz",
+    NewContact { name: "Ana Diaz", relation: "Mother", phone: "555 0101" },
+    "Leo",
+    "Zoe",
+  )
+  rosa = ana.send(Server.helpers.add(NewContact { name: "Rosa Diaz", phone: "555 0103" }))
+  ana.send(Server.passes.give_weekly(rosa, [@mia, @son, @daughter], [1, 2]))
+  @office.send(releasing(@mia, @theirs, rosa))
+  @office.send(Server.handovers.mark_absent(today_of(@son)))
+  @office.send(releasing(@daughter, @third))
+  @office.send(Server.bars.add(@son, BarDetails { name: "Rick Vane", instruction: "Tell Ana." }))
+  @office.post_call(Server.gate_notes.add(today_of(@mia), "Rosa was late."))
+}
+
+fn Street.another_life(self) -> Reply {
+  eva = @move_in(
+    "Kerr",
+    NewContact { name: "Eva Kerr", relation: "Aunt", phone: "555 0909" },
+    "Max",
+    "Ivy",
+  )
+  @office.send(Server.guardians.add(@theirs, NewContact { name: "Carl Kerr" }, none))
+  _ = add_helper(eva, "Nina Kerr")
+  @office.send(releasing(@mia, @theirs))
+  eva.send(Server.passes.give_once(add_helper(eva, "Sam Lee"), [@mia], date("2027-03-02")))
+  @office.send(releasing(@son, @theirs))
+  @office.send(Server.handovers.mark_absent(today_of(@daughter)))
+  @office.post_call(Server.gate_notes.turn_away(today_of(@son), "Nina Kerr"))
+}
+
+test "the log keeps a family's children from a parent in the office, before and after they're in it"
+    with scenarios {
+  play(() => {
+    street = set_up_street()
+    olive = street.our_guardian("olive", :office)
+    _ = street.one_life()
+    street.office.send(Server.handovers.mark_absent(today_of(street.jin)))
+    street.office.send(Server.gate_notes.add(today_of(street.jin), "Has a cold."))
+    for id in [street.son, street.daughter] {
+      street.office.send(
+        Server.children.remove(Seen.of(street.office.send(Server.children.one(id))))
+      )
+    }
+
+    expect olive.send(Server.day_log.show(none)).entries.map(it => it.child) == ["Jin", "Jin"]
+
+    seen = street.office.send(Server.children.one(street.jin)).details
+    _ = street.office.send(Server.children.update(street.jin, Edit.of(seen, Details {
+      ..seen,
+      first: street.theirs,
+    })))
+
+    expect olive.send(Server.day_log.show(none)).entries.is_empty()
+    expect street.office.send(Server.day_log.show(none)).entries.size == 6
+  })
+}
+
+test "a parent in the office isn't shown their family's child in a third household" with scenarios {
+  play(() => {
+    street = set_up_street()
+    (olive, pat) = (
+      street.our_guardian("olive", :office),
+      add_guardian(street.office, street.third, NewContact { name: "Pat Park" }),
+    )
+    pat.send(
+      Server.passes.give_weekly(add_helper(pat, "Sam Lee"), [street.daughter, street.jin], [1])
+    )
+    expect olive.send(Server.households.list()).map(it => it.children) == ["Jin"]
+    expect olive.send(Server.households.helpers_of(street.third))[0].passes.map(it => it.child_name)
+      == ["Jin"]
+
+    olive.send(Server.children.remove(Seen.of(olive.send(Server.children.one(street.jin)))))
+    record = olive.send(Server.households.one(street.third))
+    expect record.children.is_empty()
+    expect olive.send(Server.households.remove(Seen.of(record))) fails e
+      and e.message.contains("still lives")
+  })
+}
+
+// The scene is played once with each life. Our guardians then make every call that the server has,
+// both as guardians and as staff, and the test fails if any of their replies differ.
+test "no call tells a guardian about the other household, whatever their job" with scenarios {
+  set_time_limit(15m)
+  two_worlds.run(play, worlds => {
+    street = set_up_street()
+    (tom, olive) = (street.our_guardian("tom", :teacher), street.our_guardian("olive", :office))
+    street.office.send(Server.people.invite("Newcomer", "new@example.com", :teacher))
+    _ = worlds.secretly_either(
+      owner: street.office,
+      outsiders: [tom, olive],
+      () => street.one_life(),
+      () => street.another_life(),
+    )
+
+    olive.send(Server.people.withdraw(id_of(olive, "new")))
+    for outsider in [tom, olive] { street.make_good_guesses(outsider) }
+  })
+}
+
+// These need several arguments to be right together, which the test wouldn't find by itself.
+fn Street.make_good_guesses(self, outsider: TestClient) {
+  for child_id in [@mia, @son, @daughter, @jin] {
+    for name in ["Ana Diaz", "Rosa Diaz", "Rick Vane"] {
+      _ = outsider.post_call(Server.gate_notes.check_name(today_of(child_id), name))
+    }
+
+    for adult_id in 1..=3 {
+      _ = outsider.post_call(releasing(child_id, @theirs, adult_id))
+    }
+  }
+
+  _ = outsider.post_call(Server.children.add(child_details("Leo", "Robins", @third, @theirs)))
+  _ = outsider.post_call(Server.households.add("Diaz"))
+  _ = outsider.post_call(
+    Server.guardians.add(@third, NewContact { name: "Ana Diaz" }, "them@example.com")
+  )
+  _ = outsider.post_call(Server.people.invite("Ana Diaz", "them@example.com", :teacher))
+  _ = outsider.post_call(Server.people.withdraw(id_of(@office, "them")))
+  expect not outsider.post_call(Server.people.list()).contains("them@example.com")
+}
