@@ -5,7 +5,7 @@ import server/backend { Staff, User }
 import server/private_rows { Private }
 import ./gate_records { Note }
 import ./pickup
-import ./records { Child, Household }
+import ./records { Adult, Child, Household }
 import ./roles { Role }
 import ./state { State }
 
@@ -91,8 +91,17 @@ pub fn home(db: State, user: User) -> Home {
   guardian = own.adults.first_where(adult => adult.is_guardian and adult.account_id == user.id)
     else fail calls.forbidden(not_a_guardian)
 
+  Home(id, own, guardian, db.children_of(id))
+}
+
+fn Home.new(id: Text, own: Household, guardian: Adult, own_children: Map<Text, Child>) -> Home {
+  claim result.id == id and identical(result.household, own) and result.guardian_id == guardian.id
+  claim every child_id, child in result.children {
+    own_children.has(child_id) and not pickup.is_barred(child, guardian.name)
+  }
+
   var found = Home { id, household: own, guardian_id: guardian.id }
-  for child_id, own_child in db.children_of(id) {
+  for child_id, own_child in own_children {
     if pickup.is_barred(own_child, guardian.name) {
       found.barred_from.push(own_child.name)
     } else {
@@ -105,6 +114,28 @@ pub fn home(db: State, user: User) -> Home {
 
 pub fn Home.child(self, id: Str) -> Child {
   @children.get(id) else fail calls.not_found("You can't arrange that child's pickups.")
+}
+
+// Each of a guardian's mutations proves here that it keeps the store's rules about households.
+pub fn Home.save(self, edit db: State, user: User) {
+  proved require @is_fair_change(db, user)
+  claim identical(db, State { ..old db, households: db.households })
+  claim db.households.differs_only_at((old db).households, @id)
+  claim db.households.row(@id)?.owner == @id
+  claim db.saved_household(@id) is some(now)
+    and (old db).saved_household(@id) is some(was)
+    and now.has_same_guardians(was)
+    and now.new_passes_are_from(was, user.id)
+    and now.keeps_identities(was)
+
+  db.put_household(@id, @household)
+}
+
+spec fn Home.is_fair_change(self, db: State, user: User) -> Bool {
+  db.saved_household(@id) is some(was)
+    and @household.has_same_guardians(was)
+    and @household.new_passes_are_from(was, user.id)
+    and @household.keeps_identities(was)
 }
 
 const not_a_guardian = "The office hasn't listed you as a guardian."

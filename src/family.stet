@@ -38,13 +38,19 @@ pub data Family {
 
 export query overview(user: User, db: State, now: Now, start: Date?) -> Family {
   (who, home, today) = (access.viewer(db, user), access.home(db, user), db.local_time(now).date)
+  places = home.children.keys().map(id => (id, whereabouts(db, who, id, today)))
+  shown(home, Map.of(places, it => it), today, start)
+}
+
+// This isn't given the store, so privacy.stet needn't look inside it.
+fn shown(home: Home, places: Map<Text, Whereabouts>, today: Date, start: Date?) -> Family {
   page = days.week_page(start, today, week_count: 3)
   dates = page.mondays.flat_map(days.school_days)
   children = home.children.map((id, child) => FamilyChild {
     id,
     name: child.name,
     class_name: child.class_name,
-    whereabouts: whereabouts(db, who, id, today),
+    whereabouts: places.get(id) else panic("each child was looked up"),
     today: family_day(home, Pickup { child_id: id, child, day: today }, today),
     days: dates.map(
       day => family_day(home, Pickup { child_id: id, child: copy child, day }, today)

@@ -101,7 +101,7 @@ export query list(user: User, db: State, now: Now) -> HelperList {
 export mutation add(user: User, edit db: State, contact: NewContact) -> Int {
   var home = access.home(db, user)
   helper_id = contacts.add(edit home.household, contact, is_guardian: false)
-  db.put_household(home.id, home.household)
+  home.save(edit db, user)
   helper_id
 }
 
@@ -114,7 +114,7 @@ export mutation update(
   var home = access.home(db, user)
   at = position(home.household, helper_id)
   details = contacts.update(edit home.household.adults[at], change)
-  db.put_household(home.id, home.household)
+  home.save(edit db, user)
   details
 }
 
@@ -129,7 +129,7 @@ export mutation remove(user: User, edit db: State, now: Now, helper_id: Int) {
     fail calls.forbidden("Another guardian has to remove {removed.name}.")
   }
 
-  db.put_household(home.id, home.household)
+  home.save(edit db, user)
 }
 
 pub fn position(household: Household, helper_id: Int) -> Size {

@@ -21,17 +21,8 @@ export mutation give_weekly(
     fail calls.invalid("Choose at least one day.", field: "weekdays")
   }
 
-  spec found = home
-  for weekday in Set.of(weekdays) {
-    invariant identical(home, Home { ..found, household: home.household })
-    invariant home.household.only_passes_differ(found.household, home.guardian_id)
-
-    give(edit home, helper_id, child_ids, :weekly(weekday))
-  }
-
-  prove home.household.has_same_guardians(found.household)
-  prove home.household.new_passes_are_from(found.household, user.id)
-  db.put_household(home.id, home.household)
+  give_each(edit home, helper_id, child_ids, weekdays)
+  home.save(edit db, user)
 }
 
 export mutation give_once(
@@ -43,23 +34,34 @@ export mutation give_once(
   day: Date,
 ) {
   var home = access.home(db, user)
-  spec found = home
   today = db.local_time(now).date
   days.check_can_be_planned(day, today)
+  give_for_a_day(edit home, helper_id, child_ids, day, today)
+  home.save(edit db, user)
+}
+
+fn give_each(edit home: Home, helper_id: Int, child_ids: [Text], weekdays: [Weekday]) {
+  claim only_gave_passes(old home, home)
+
+  for weekday in Set.of(weekdays) {
+    invariant only_gave_passes(old home, home)
+
+    give(edit home, helper_id, child_ids, :weekly(weekday))
+  }
+}
+
+fn give_for_a_day(edit home: Home, helper_id: Int, child_ids: [Text], day: Date, today: Date) {
+  claim only_gave_passes(old home, home)
+
   give(edit home, helper_id, child_ids, :once(day))
 
   // This keeps old passes from piling up.
   home.household.remove_passes(pass => pass.days.are_over(today))
-  prove home.household.only_passes_differ(found.household, home.guardian_id)
-  prove home.household.has_same_guardians(found.household)
-  prove home.household.new_passes_are_from(found.household, user.id)
-  db.put_household(home.id, home.household)
 }
 
 // If the helper has this pass already, it becomes this guardian's.
 fn give(edit home: Home, helper_id: Int, child_ids: [Text], pass_days: PassDays) {
-  claim identical(home, Home { ..old home, household: home.household })
-  claim home.household.only_passes_differ((old home).household, home.guardian_id)
+  claim only_gave_passes(old home, home)
 
   if child_ids.is_empty() {
     fail calls.invalid("Choose at least one child.", field: "child_ids")
@@ -99,5 +101,10 @@ export mutation end(
   home.household.adults[at].passes.retain(
     pass => pass.child_id != child_id or Occasion.of(pass.days) != occasion
   )
-  db.put_household(home.id, home.household)
+  home.save(edit db, user)
+}
+
+spec fn only_gave_passes(before: Home, after: Home) -> Bool {
+  identical(after, Home { ..before, household: after.household })
+    and after.household.only_passes_differ(before.household, before.guardian_id)
 }

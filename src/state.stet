@@ -49,13 +49,15 @@ pub ChildIndexes is store.Indexes<Text, Child> {
   }
 }
 
+pub type Children = store.Table<Text, Child, store.InMemory, ChildIndexes>
+
 // A private row's owner is a household, or else the staff.
 pub type State {
   pub school: School? = none,  // It's none until the office has set it up.
   pub account_names: store.Table<Text, Name> = store.Table(),  // by account id
   pub households: store.Table<Text, Private<Household>, store.InMemory, HouseholdIndexes> =
     store.Table(),
-  pub children: store.Table<Text, Child, store.InMemory, ChildIndexes> = store.Table(),
+  pub children: Children = store.Table(),
   pub handovers: store.Table<(Date, Text), Handover> = store.Table(),  // by day and child
   pub absences: store.Table<(Date, Text), Absence> = store.Table(),    // by day and child
 
@@ -82,17 +84,26 @@ pub fn State.household_of_account(self, account_id: Str) -> Text? {
 
 // The household in which this account is a guardian, and each one that shares a child with it.
 pub fn State.family_of(self, account_id: Str) -> List<Text> {
+  family_around(@children, @household_of_account(account_id) else return [])
+}
+
+// By id.
+pub fn State.children_of(self, household_id: Str) -> Map<Text, Child> {
+  living_in(@children, household_id)
+}
+
+// These take just the one table, so that privacy.stet knows that no other makes a difference.
+fn family_around(children: Children, own: Text) -> List<Text> {
   claim every id: Text {
-    result.has(id)
-      == (@household_of_account(account_id) is some(own) and (id == own or @share_a_child(own, id)))
+    result.has(id) == (id == own or share_a_child(children, own, id))
   }
 
-  own = @household_of_account(account_id) else return []
   var family: List<Text> = [own]
-  children = @children_of(own)
-  for _, child in children {
-    invariant family.has(own) and every id in family { id == own or @share_a_child(own, id) }
-    invariant every child_id, seen in children {
+  own_children = living_in(children, own)
+  for _, child in own_children {
+    invariant family.has(own)
+      and every id in family { id == own or share_a_child(children, own, id) }
+    invariant every child_id, seen in own_children {
       _rest.has(child_id) or every id: Text {
         if seen.custody.includes(id) { family.has(id) }
       }
@@ -104,25 +115,24 @@ pub fn State.family_of(self, account_id: Str) -> List<Text> {
   family
 }
 
-pub spec fn State.share_a_child(self, one: Text, other: Text) -> Bool {
+spec fn share_a_child(children: Children, one: Text, other: Text) -> Bool {
   any id: Text {
-    @children.row(id) is some(child)
+    children.row(id) is some(child)
       and child.custody.includes(one)
       and child.custody.includes(other)
   }
 }
 
-// By id.
-pub fn State.children_of(self, household_id: Str) -> Map<Text, Child> {
+fn living_in(children: Children, household_id: Str) -> Map<Text, Child> {
   claim every id: Text {
-    if @children.row(id) is some(child) and child.custody.includes(household_id) {
+    if children.row(id) is some(child) and child.custody.includes(household_id) {
       result.get(id) is some(found) and identical(found, child)
     } else {
       not result.has(id)
     }
   }
 
-  @children.all_with_key(it => it.household, household_id).to_map()
+  children.all_with_key(it => it.household, household_id).to_map()
 }
 
 // For claims, which may look inside any row since they never run.
