@@ -147,6 +147,10 @@ spec fn Viewer.may_look_after(self, household_id: Text) -> Bool {
   @rank >= Role.teacher.rank() and not @family.has(household_id)
 }
 
+spec fn Viewer.may_look_after_child(self, it: Child) -> Bool {
+  @may_look_after(it.custody.first) and (it.custody.second is not some(second) or @may_look_after(second))
+}
+
 fn check_is_staff(who: Viewer) {
   if not works_at_gate(who.rank) { fail calls.forbidden("Only the school's staff can do that.") }
 }
@@ -172,6 +176,8 @@ pub fn household(db: State, who: Viewer, id: Text) -> Household {
 
 // By id.
 pub fn households(db: State, who: Viewer) -> Map<Text, Household> {
+  claim every id, _ in result { not who.family.has(id) }
+
   var found = Map<Text, Household>()
   for (id, stored) in db.households.all().to_list() {
     if not who.family.has(id) and open(who, stored) is some(opened) { found[id] = opened }
@@ -185,11 +191,7 @@ pub fn child(db: State, who: Viewer, id: Str) -> Child {
     db.children.row(id) is some(saved) and identical(saved, result)
   }
 
-  claim if succeeds {
-    every home_id: Text {
-      if result.custody.includes(home_id) { who.may_look_after(home_id) }
-    }
-  }
+  claim if succeeds { who.may_look_after_child(result) }
 
   check_is_staff(who)
   found = db.children.get(id) else fail calls.not_found("That child is no longer on the register.")
@@ -199,6 +201,11 @@ pub fn child(db: State, who: Viewer, id: Str) -> Child {
 
 // By id.
 pub fn children(db: State, who: Viewer) -> Map<Text, Child> {
+  // Nobody else is left off the gate's list.
+  claim if succeeds {
+    every id: Text { result.has(id) == (db.children.row(id) is some(it) and who.may_look_after_child(it)) }
+  }
+
   check_is_staff(who)
   var found = db.children.all().to_map()
   found.retain((_, it) => not who.is_related_to(it.custody.households()))

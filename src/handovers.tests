@@ -1,12 +1,19 @@
 import calls { Edit, ExportCall, Seen }
 import tasks
 import server/scenarios { anonymous, kill, start, wait }
+import ./account { signed_in }
+import ./contacts { NewContact }
+import ./main { play }
 import ./bars { BarDetails }
 import ./custody { date }
-import ./elm_row { add_helper, at_school }
+import ./elm_row { add_helper, at_school, child_details }
 import ./passes
 import ./people { invited }
 import ./school { Details }
+import ./households
+import ./guardians
+import ./children
+import ./day_log
 
 // Each household's first guardian has the id 1.
 pub fn releasing(
@@ -28,6 +35,28 @@ test "of three teachers who press together, exactly one releases the child" with
       replies = tasks.map_index(3, i => teachers[i].post_call(releasing(elm.mia, elm.diaz)))
       expect replies.count(reply => reply.status() == 200) == 1
       expect replies.count(reply => reply.contains("Mia has already been handed over today")) == 2
+    })
+  })
+}
+
+test "two handovers and an absence that arrive together leave exactly one of them" with scenarios {
+  set_time_limit(2m)
+  play(() => {
+    office = signed_in("admin")
+    diaz = office.send(Server.households.add("Diaz home"))
+    for name in ["Ana Diaz", "Luis Diaz"] {
+      office.send(Server.guardians.add(diaz, NewContact { name }, none))
+    }
+
+    leo = office.send(Server.children.add(child_details("Leo", "Wrens", diaz)))
+    absent = Server.handovers.mark_absent(ChildDay { child_id: leo, day: date("2027-03-01") })
+    presses = [releasing(leo, diaz, 1), releasing(leo, diaz, 2), absent]
+    simulate(only: [], () => {
+      statuses = tasks.map_index(3, i => office.post_call(presses[i]).status())
+      expect statuses.sorted() == [200, 400, 400]
+      winner = statuses.find(200) else panic("one was accepted")
+      expect office.send(Server.day_log.show(none)).entries.map(it => it.details)
+        == [["Ana Diaz (guardian)", "Luis Diaz (guardian)", ""][winner]]
     })
   })
 }
