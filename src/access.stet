@@ -148,7 +148,8 @@ spec fn Viewer.may_look_after(self, household_id: Text) -> Bool {
 }
 
 spec fn Viewer.may_look_after_child(self, it: Child) -> Bool {
-  @may_look_after(it.custody.first) and (it.custody.second is not some(second) or @may_look_after(second))
+  @may_look_after(it.custody.first)
+    and (it.custody.second is not some(second) or @may_look_after(second))
 }
 
 fn check_is_staff(who: Viewer) {
@@ -203,7 +204,9 @@ pub fn child(db: State, who: Viewer, id: Str) -> Child {
 pub fn children(db: State, who: Viewer) -> Map<Text, Child> {
   // Nobody else is left off the gate's list.
   claim if succeeds {
-    every id: Text { result.has(id) == (db.children.row(id) is some(it) and who.may_look_after_child(it)) }
+    every id: Text {
+      result.has(id) == (db.children.row(id) is some(it) and who.may_look_after_child(it))
+    }
   }
 
   check_is_staff(who)

@@ -126,6 +126,8 @@ pub fn mutations_hide_other_households(
   still_home = outcome(() => access.home(db, user))
   prove identical(still_home, home)
   after = outcome(() => try_out(mutation, user, db, now, own))
+
+  // All six at once are too much for one search.
   prove if mutation is :add_helper(_) { identical(before, after) }
   prove if mutation is :update_helper(_, _) { identical(before, after) }
   prove if mutation is :remove_helper(_) { identical(before, after) }

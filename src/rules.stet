@@ -90,25 +90,14 @@ pub State is saved_state.Stored {
 
     // A job at the school gives nobody power over their own family.
     family = before.family_of(tx.user_id)
-    is_impartial = handovers.all_changes(
-      before.handovers,
-      (key, _, _) => not lives_in(before.children.get(key.1), family),
-    )
-      and absences.all_changes(
-        before.absences,
-        (key, _, _) => not lives_in(before.children.get(key.1), family),
-      )
-      and notes.all_changes(
-        before.notes,
-        (key, _, _) => not lives_in(before.children.get(key.1), family),
-      )
+    is_impartial = leaves_gate_alone(before, after, family)
     kept_impartial = tx.keeps_rule("staff don't work the gate for their own family", is_impartial)
     proved require kept_impartial
 
     // This isn't proved, since a proof doesn't know that a `Staff`'s id is `tx.user_id`.
     tx.guard_rule(
       "the office doesn't keep its own family's records",
-      leaves_alone(before, after, family, tx.user_id),
+      leaves_records_alone(before, after, family, tx.user_id),
     )
   }
 
@@ -117,15 +106,15 @@ pub State is saved_state.Stored {
     State { households, children, handovers, absences, notes, .. } = after
 
     // Who may open a private row goes by its owner.
-    are_owned = households.all_changes(
-      before.households,
-      (id, _, row) => row is none or row?.owner == id,
+    own_their_rows =
+      households.all_changes(before.households, (id, _, row) => { row is none or row?.owner == id })
+
+    staff_own_notes = notes.all_new_values(
+      before.notes,
+      row => row.owner,
+      owner => owner == gate_records.staff_owner,
     )
-      and notes.all_new_values(
-        before.notes,
-        row => row.owner,
-        owner => owner == gate_records.staff_owner,
-      )
+    are_owned = own_their_rows and staff_own_notes
     kept_owners = checks.keeps_rule("a household owns its row, and the staff own notes", are_owned)
     proved require kept_owners
 
@@ -170,8 +159,19 @@ fn keeps_the_afternoon(before: State, after: State, now: Moment) -> Bool {
     or (becomes.date == was.date and (becomes.time <= was.time or becomes.time.hour < evening_hour))
 }
 
+fn leaves_gate_alone(before: State, after: State, family: [Text]) -> Bool {
+  State { handovers, absences, notes, .. } = after
+  handovers.all_changes(before.handovers, (key, _, _) => not before.is_in(key.1, family))
+    and absences.all_changes(before.absences, (key, _, _) => not before.is_in(key.1, family))
+    and notes.all_changes(before.notes, (key, _, _) => not before.is_in(key.1, family))
+}
+
+fn State.is_in(self, child_id: Str, household_ids: [Text]) -> Bool {
+  lives_in(@children.get(child_id), household_ids)
+}
+
 // In their own household, they can still do what any guardian can.
-fn leaves_alone(before: State, after: State, family: [Text], account_id: Str) -> Bool {
+fn leaves_records_alone(before: State, after: State, family: [Text], account_id: Str) -> Bool {
   after.children.all_changes(
     before.children,
     (_, was, now) => not lives_in(was, family) and not lives_in(now, family),

@@ -84,6 +84,12 @@ pub fn State.household_of_account(self, account_id: Str) -> Text? {
 
 // The household in which this account is a guardian, and each one that shares a child with it.
 pub fn State.family_of(self, account_id: Str) -> List<Text> {
+  claim every id: Text {
+    result.has(id)
+      == (@household_of_account(account_id) is some(own)
+        and (id == own or share_a_child(@children, own, id)))
+  }
+
   family_around(@children, @household_of_account(account_id) else return [])
 }
 
