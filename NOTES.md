@@ -3,6 +3,7 @@
 ## Open questions
 - **Can a handover that was recorded by mistake be taken back?** The brief says "at most once a day", so it can't. The teacher confirms first, and can add a note that the office reads in the log.
 - **How is a barred adult recognized?** By name, since most have no account. A guardian could list one under a false name, so the gate always shows a child's bars, and the teacher still has to check who is there.
+- **How far may a new time zone move the clock?** Once a child has gone home, an early midnight would let them be released again. The cut-off of 6 pm, below, is our choice.
 - **Do a barred guardian's passes still count?** The brief doesn't say. They don't, or that guardian could send someone in their place.
 - **What if a teacher or someone in the office is a parent?** Their job would show them the other household's contacts, so they get no staff powers over their own family: their household, any that shares a child with it, and those households' children and accounts. A colleague has to act. Three things still show: an invitation tells the office whether an address that it guesses has an account, a colleague's name is shown on what they record for other children, and a household that stops sharing a child with theirs becomes like any other. Nothing stops someone in the office from inviting a second account of their own, either.
 
@@ -18,16 +19,17 @@
 2. A child only goes home with a guardian of that day's household, or with one of its helpers who has a pass for that child and that day.
 3. A child never goes home with someone whom the office has barred, whatever else allows it.
 4. A pass counts only while the guardian who gave it is in the household, and isn't barred from that child.
-5. A child is released at most once a day, even if two teachers press together. A handover is never changed or removed.
+5. A child is released at most once a day, even if two teachers press together. A handover is saved with the reason that allowed it, and is never changed or removed.
 6. Only staff record a handover, only for today, and never for a child who is marked absent.
 
 ### Between households
 7. One household never sees the other's name, people, phone numbers or passes, or who collected on its days.
 8. Only the office changes children, their days, their bars, and who is a guardian.
 9. A pass is only ever given by a guardian of that household, in their own name.
+10. Staff change nothing about their own family, beyond what any guardian can.
 
 ## Other rules that a user would notice
-- "Today" is the date in the school's time zone, which the office sets. Once a child has gone home, the zone can't be changed to one where it's another date, or that would put the clock forward to 6 pm or later, since midnight would then start the afternoon over.
+- "Today" is the date in the school's time zone, which the office sets. Once a child has gone home, the zone can't be changed to one where it's another date, or that would put the clock forward to 6 pm or later.
 - Weeks run from Monday to Sunday, and keep alternating over New Year. A new pattern applies at once, including to the current week. The office can move a day or a week to the other household.
 - A bar is for one child, and lasts until the office lifts it. It ignores case, accents, punctuation and the order of words, in any mix, and also catches a name with words added or left out. If each name has a word that the other lacks, they're taken for relatives, unless one of those words is a common English title, such as Mr or Uncle, beside two or more others. Each other name that the person goes by needs a bar of its own.
 - An account is a guardian in at most one household. A guardian needs no account to collect, and disabling one doesn't stop them: that takes a bar, or removing them.
@@ -36,6 +38,6 @@
 - Days can be moved, and one-day passes given, from today up to 366 days ahead.
 - A household's guardians share its helpers, and any of them can end a pass. Removing a guardian ends the passes that they gave. Giving a pass again makes it the new giver's.
 - A weekly pass is for Monday to Friday. A pass is refused for a barred helper, and a one-day pass for a day that's the other household's. One that stops counting later stays listed, with the reason.
-- A guardian learns that a bar stops them or someone on their own list, and nothing else about bars. One who is barred from a child can't see or change that child's days, passes or handovers.
+- A guardian learns that a bar stops them or someone on their own list, and nothing else about bars. One who is barred from a child can't see or change that child's days, passes or handovers, or remove a helper who still has a pass for that child.
 - The gate's list works on every day, including weekends and holidays. An absence lasts for one day, and can be taken back.
 - Both households see which days are theirs, and whether their child is absent today or when they left.
