@@ -100,6 +100,9 @@ pub fn queries_hide_other_households(
   prove if still_own is some(own_id) { own == own_id }
   prove still_own == own
   after = outcome(() => ask(query, user, db, now))
+  prove if query is :me { identical(before, after) }
+  prove if query is :overview(_) { identical(before, after) }
+  prove if query is :list_helpers { identical(before, after) }
   proof_only(identical(before, after))
 }
 
