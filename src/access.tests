@@ -1,9 +1,9 @@
-import calls { Edit }
+import calls { Edit, Seen }
 import server/access_test { Customer }
 import server/scenarios
 import ./account { signed_in }
 import ./bars { BarDetails }
-import ./children
+import ./children { Details }
 import ./contacts { ContactDetails, NewContact }
 import ./custody { date }
 import ./day_log
@@ -111,5 +111,32 @@ test "a parent who works in the office can't read or change their own family's r
     ] {
       expect reply.status() == 403 and reply.contains("your own family")
     }
+  })
+}
+
+// ## Staff who are barred
+
+test "a barred parent in the office gains nothing when the child leaves their household"
+    with scenarios {
+  at_school(elm => {
+    elm.office.send(Server.people.set_role(id_of(elm.office, "ben"), :office))
+    bar = BarDetails { name: "Ben Stone" }
+    elm.office.send(Server.bars.add(elm.mia, bar))
+    shared = elm.office.send(Server.children.one(elm.mia)).details
+    with_ana = Details { ..shared, second: none }
+    _ = elm.office.send(Server.children.update(elm.mia, Edit.of(shared, with_ana)))
+
+    ben = signed_in("ben")
+    for reply in [
+      ben.post_call(Server.bars.lift(elm.mia, Seen.of(bar))),
+      ben.post_call(Server.gate.card(elm.mia)),
+      ben.post_call(Server.households.one(elm.diaz)),
+      ben.post_call(Server.guardians.add(elm.diaz, NewContact { name: "A Friend" }, none)),
+      ben.post_call(Server.people.set_disabled(id_of(elm.office, "ana"), true)),
+    ] {
+      expect reply.status() == 403 and reply.contains("a colleague has to look after it")
+    }
+
+    expect not ben.post_call(Server.people.list()).contains("ana@example.com")
   })
 }
