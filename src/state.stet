@@ -84,6 +84,17 @@ pub fn State.household_of_account(self, account_id: Str) -> Text? {
 
 // The household in which this account is a guardian, and each one that shares a child with it.
 pub fn State.family_of(self, account_id: Str) -> List<Text> {
+  // Whoever a bar names has no say over that child's households, whether or not they're a guardian.
+  claim every child_id: Text {
+    if @children.row(child_id) is some(child)
+        and @account_names.row(account_id) is some(name)
+        and pickup.is_barred(child, name) {
+      every id: Text {
+        if child.custody.includes(id) { result.has(id) }
+      }
+    }
+  }
+
   claim every id: Text {
     result.has(id)
       == (@household_of_account(account_id) is some(own)
