@@ -5,7 +5,7 @@
 - **How is a barred adult recognized?** By name, since most have no account. A guardian could list one under a false name, so the gate always shows a child's bars, and the teacher still has to check who is there.
 - **How far may a new time zone move the clock?** Once a child has gone home, an early midnight would let them be released again. The cut-off of 6 pm, below, is our choice.
 - **Do a barred guardian's passes still count?** The brief doesn't say. They don't, or that guardian could send someone in their place.
-- **What if a teacher or someone in the office is a parent?** Their job would show them the other household's contacts, so they get no staff powers over their own family: their household, any that shares a child with it, and those households' children and accounts. A colleague has to act. Three things still show: an invitation tells the office whether an address that it guesses has an account, a colleague's name is shown on what they record for other children, and a household that stops sharing a child with theirs becomes like any other. Nothing stops someone in the office from inviting a second account of their own, either.
+- **What if a teacher or someone in the office is a parent?** Their job would show them the other household's contacts, so they get no staff powers over their own family: their household, any that shares a child with it, and those households' children and accounts. A colleague has to act. Three things still show: an invitation tells the office whether an address that it guesses has an account, a colleague's name is shown on what they record for other children, and a household that stops sharing a child with theirs becomes like any other, unless they're barred from a child in it. Nothing stops someone in the office from inviting a second account of their own, either.
 
 ## Rules that always hold
 ### Who may see and do what
@@ -26,12 +26,13 @@
 7. One household never sees the other's name, people, phone numbers or passes, or who collected on its days.
 8. Only the office changes children, their days, their bars, and who is a guardian.
 9. A pass is only ever given by a guardian of that household, in their own name.
-10. Staff change nothing about their own family, beyond what any guardian can.
+10. Staff change nothing about their own family, beyond what any guardian can. The households of a child whom they're barred from count as their family.
 
 ## Other rules that a user would notice
 - "Today" is the date in the school's time zone, which the office sets. Once a child has gone home, the zone can't be changed to one where it's another date, or that would put the clock forward to 6 pm or later.
 - Weeks run from Monday to Sunday, and keep alternating over New Year. A new pattern applies at once, including to the current week. The office can move a day or a week to the other household.
 - A bar is for one child, and lasts until the office lifts it. It ignores case, accents, punctuation and the order of words, in any mix, and also catches a name with words added or left out. If each name has a word that the other lacks, they're taken for relatives, unless one of those words is a common English title, such as Mr or Uncle, beside two or more others. Each other name that the person goes by needs a bar of its own.
+- A bar also stops any member of staff whose account's name it matches, even a namesake. A colleague has to look after that child's households, or lift the bar, and the gate tells them that their list leaves children out.
 - An account is a guardian in at most one household. A guardian needs no account to collect, and disabling one doesn't stop them: that takes a bar, or removing them.
 - An adult's name can't be edited. A household can't take the name of another that the person naming it can see, or list one name twice. Guardians can add helpers until it lists 30 adults.
 - A child has one household or two. Changing which they are, and not just which is listed first, clears the child's moved days, and ends the passes of a household that the child has left. A household can't be removed while a child lives there.

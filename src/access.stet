@@ -17,7 +17,7 @@ pub check Viewer {
   pub readonly id: Text,
   pub readonly rank: Int,
   pub readonly household_id: Text?,  // the household in which they're a guardian
-  pub readonly family: List<Text>,   // that household, and each one that shares a child with it
+  pub readonly family: List<Text>,   // as `State.family_of` finds them
 }
 
 spec fn Viewer.is_true_to(self, db: State, id: Text, rank: Int) -> Bool {
@@ -141,7 +141,8 @@ spec fn Home.is_fair_change(self, db: State, user: User) -> Bool {
 const not_a_guardian = "The office hasn't listed you as a guardian."
 
 // ## For staff
-// A job at the school gives nobody a view of their own family, or power over it.
+// A job at the school gives nobody a view of their own family, or power over it. The households of
+// a child whom they're barred from count as their family.
 
 spec fn Viewer.may_look_after(self, household_id: Text) -> Bool {
   @rank >= Role.teacher.rank() and not @family.has(household_id)
@@ -162,7 +163,9 @@ fn Viewer.is_related_to(self, household_ids: [Text]) -> Bool {
 
 fn check_is_unrelated(who: Viewer, household_ids: [Text]) {
   if who.is_related_to(household_ids) {
-    fail calls.forbidden("This concerns your own family, so a colleague has to look after it.")
+    fail calls.forbidden(
+      "This concerns your own family, or a bar in your name, so a colleague has to look after it."
+    )
   }
 }
 

@@ -1,6 +1,7 @@
 import calls { Edit, Seen }
+import test_tabs { css }
 import server/access_test { Customer }
-import server/scenarios
+import server/scenarios { becomes_true }
 import ./account { signed_in }
 import ./bars { BarDetails }
 import ./children { Details }
@@ -138,5 +139,21 @@ test "a barred parent in the office gains nothing when the child leaves their ho
     }
 
     expect not ben.post_call(Server.people.list()).contains("ana@example.com")
+  })
+}
+
+test "a teacher whom a bar names is told that their list is short, until it's lifted"
+    with scenarios, test_tabs {
+  at_school(elm => {
+    _ = elm.office.send(Server.children.add(child_details("Zoe", "Owls", elm.stone)))
+    (tab, bar) = (elm.tess.open_tab("/gate"), BarDetails { name: "Tess Vane" })
+    elm.office.send(Server.bars.add(elm.leo, bar))
+    expect becomes_true(3s, () => tab.texts(css(".tile h2")) == ["Zoe"])
+    expect tab.screen().contains("A bar matches your name")
+    expect elm.tess.send(releasing(elm.leo, elm.diaz)) fails e and e.kind is :forbidden
+
+    elm.office.send(Server.bars.lift(elm.leo, Seen.of(bar)))
+    expect becomes_true(3s, () => tab.texts(css(".tile h2")) == ["Leo", "Mia", "Zoe"])
+    expect not tab.screen().contains("A bar matches your name")
   })
 }

@@ -65,7 +65,8 @@ pub data GateChild {
   has_bars: Bool,
 }
 
-pub data GateList { today: Date, children: List<GateChild> }
+// `is_named_in_a_bar` is about the teacher, who has to know that their list leaves children out.
+pub data GateList { today: Date, children: List<GateChild>, is_named_in_a_bar: Bool }
 
 export query list(user: User, db: State, now: Now) -> GateList {
   (who, today) = (access.at_gate(db, user), db.local_time(now).date)
@@ -84,7 +85,7 @@ export query list(user: User, db: State, now: Now) -> GateList {
     }
   })
 
-  GateList { today, children }
+  GateList { today, children, is_named_in_a_bar: not db.homes_barred_to(who.id).is_empty() }
 }
 
 pub data GateCard {

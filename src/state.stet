@@ -82,7 +82,8 @@ pub fn State.household_of_account(self, account_id: Str) -> Text? {
   @households.find(it => it.account, account_id).map(found => found.0)
 }
 
-// The household in which this account is a guardian, and each one that shares a child with it.
+// The households over which a job gives this account no power: the one in which it's a guardian,
+// each one that shares a child with that, and those of any child whom it's barred from.
 pub fn State.family_of(self, account_id: Str) -> List<Text> {
   // Whoever a bar names has no say over that child's households, whether or not they're a guardian.
   claim every child_id: Text {
@@ -97,11 +98,19 @@ pub fn State.family_of(self, account_id: Str) -> List<Text> {
 
   claim every id: Text {
     result.has(id)
-      == (@household_of_account(account_id) is some(own)
-        and (id == own or share_a_child(@children, own, id)))
+      == (@homes_barred_to(account_id).has(id)
+        or (@household_of_account(account_id) is some(own)
+          and (id == own or share_a_child(@children, own, id))))
   }
 
-  family_around(@children, @household_of_account(account_id) else return [])
+  var family = @homes_barred_to(account_id)
+  if @household_of_account(account_id) is some(own) { family.append(family_around(@children, own)) }
+  family
+}
+
+// The households of each child who has a bar that matches this account's name.
+pub fn State.homes_barred_to(self, account_id: Str) -> List<Text> {
+  homes_barring(@children, @account_names.get(account_id) else return [])
 }
 
 // By id.
@@ -130,6 +139,33 @@ fn family_around(children: Children, own: Text) -> List<Text> {
   }
 
   family
+}
+
+fn homes_barring(children: Children, name: Text) -> List<Text> {
+  claim every id: Text { result.has(id) == houses_a_child_barring(children, id, name) }
+
+  var homes = List<Text>()
+  everyone = children.all().to_map()
+  for _, child in everyone {
+    invariant every id in homes { houses_a_child_barring(children, id, name) }
+    invariant every child_id, seen in everyone {
+      _rest.has(child_id) or not pickup.is_barred(seen, name) or every id: Text {
+        if seen.custody.includes(id) { homes.has(id) }
+      }
+    }
+
+    if pickup.is_barred(child, name) { homes.append(child.custody.households()) }
+  }
+
+  homes
+}
+
+spec fn houses_a_child_barring(children: Children, household_id: Text, name: Text) -> Bool {
+  any id: Text {
+    children.row(id) is some(child)
+      and child.custody.includes(household_id)
+      and pickup.is_barred(child, name)
+  }
 }
 
 spec fn share_a_child(children: Children, one: Text, other: Text) -> Bool {
