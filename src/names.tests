@@ -164,3 +164,23 @@ test "a bar holds if any word is added to a name, on either side" (
   longer = "{before} {name} {after}"
   expect may_be_same_person(name, longer) and may_be_same_person(longer, name)
 }
+
+test "a bar holds if a word is cut down to its initial" {
+  (barred, listed) = each(
+    ("Sean Patrick O'Neill", "Sean P. O'Neill"),
+    ("Sean Patrick O'Neill", "O Neill, Sean P"),
+    ("Sean O'Neill", "Mr S. O'Neill"),
+    ("Иван Петров", "И. Петров"),
+  )
+  expect may_be_same_person(barred, listed) and may_be_same_person(listed, barred)
+}
+
+test "a bar holds across rarer apostrophes and accents" {
+  (barred, listed) = each(
+    ("Sa'id Ali Hassan", "Sa\u{2bf}id \u{2bf}Ali Hassan"),
+    ("Igor Petrov", "Igor\u{2b9} Petrov"),
+    ("Ya'ax Canul", "Ya\u{a78c}ax Canul"),
+    ("Tatiana Orlova", "Tati\u{fe20}a\u{fe21}na Orlova"),
+  )
+  expect may_be_same_person(barred, listed) and may_be_same_person(listed, barred)
+}
