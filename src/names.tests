@@ -33,6 +33,9 @@ test "relatives and lookalikes aren't taken for each other" {
   expect not may_be_same_person("Rick Diaz", "Grandma Diaz")
   expect not may_be_same_person("Jose Garcia Lopez", "Mrs Maria Garcia Lopez")
   expect not may_be_same_person("王伟", "王芳")
+  expect not may_be_same_person("राम शर्मा", "रमा शर्मा")
+  expect not may_be_same_person("S. Smith", "John Smith")
+  expect not may_be_same_person("John A. Smith", "John B. Smith")
 }
 
 test "names are only the same if their letters are" {
@@ -99,12 +102,18 @@ table Title | text: Str {
   aunt      | "(aunt) "
 }
 
+table MiddleName | words: List<Text> {
+  left_out       | []
+  whole          | ["Kim"]
+  initial        | ["K."]
+}
+
 data Spelling {
   given: Style,
   surname: Style,
   gap: Gap,
   title: Title,
-  has_middle_name: Bool,
+  middle_name: MiddleName,
   is_surname_first: Bool,
 }
 
@@ -126,7 +135,7 @@ fn Style.write(self, parts: [Part]) -> Text {
 
 fn Spelling.write(self, given: GivenName, surname: Surname) -> Text {
   var words: List<Text> = [@given.write(given.parts())]
-  if @has_middle_name { words.push("Kim") }
+  words.extend(@middle_name.words)
   words.insert(if @is_surname_first { 0 } else { words.size }, @surname.write(surname.parts()))
   "{@title.text}{words.join(@gap.text)}"
 }
@@ -183,4 +192,31 @@ test "a bar holds across rarer apostrophes and accents" {
     ("Tatiana Orlova", "Tati\u{fe20}a\u{fe21}na Orlova"),
   )
   expect may_be_same_person(barred, listed) and may_be_same_person(listed, barred)
+}
+
+test "an initial stands for a given name that begins with it, and for no other" (
+  given: [GivenName; 2],
+  surname: Surname,
+  in_bar: Spelling,
+  style: Style,
+) {
+  initial = given[1].parts()[0].1[..1]
+  listed = "{initial}. {style.write(surname.parts())}"
+  fits = given[0].parts()[0].1.starts_with(initial)
+
+  // A J could be the Jane of Mary-Jane, if that's written as two words.
+  if given[0] == :mary_jane and initial == "J" { return }
+  expect may_be_same_person(in_bar.write(given[0], surname), listed) == fits
+}
+
+test "no accent or punctuation mark in Unicode gets a name past a bar" {
+  for code in 0..0x20000 {
+    char = Char.of(code) else continue
+    (category, script) = (unicode.category(char).label, unicode.script(char))
+    is_mark = category.starts_with("P")
+      or category == "Sk"
+      or script == :inherited
+      or (category == "Lm" and script == :common)
+    if is_mark { expect may_be_same_person("Rick Vane", "Ri{char}ck Vane") }
+  }
 }
