@@ -12,11 +12,21 @@ pub fn trimmed(name: Name) -> Name { Name.of(unicode.trim(name)) else name }
 fn words_of(name: Str) -> List<Text> {
   var visible = ""
   for char in text_search.fold(unicode.nfkc(name)).chars {
-    if not unicode.is_default_ignorable(char) and char is not '\'' | '’' { visible.push_char(char) }
+    if not is_overlooked(char) { visible.push_char(char) }
   }
 
   pieces = unicode.split_where(visible, char => char == '_' or not unicode.is_word_char(char))
   pieces.filter(piece => not piece.is_empty()).map(piece => Text(piece))
+}
+
+// Unicode counts some apostrophes as letters, and `fold` only knows the usual accents. A mark that
+// belongs to one script, such as a Hindi vowel, is part of the name.
+fn is_overlooked(char: Char) -> Bool {
+  if Int(char) < 128 { return char == '\'' }
+  char is '’' | '\u{a78b}' | '\u{a78c}'
+    or unicode.is_default_ignorable(char)
+    or unicode.script(char) == :inherited
+    or (unicode.script(char) == :common and unicode.category(char) == :modifier_letter)
 }
 
 // Whether they differ only in case, accents, punctuation or spacing.
@@ -27,7 +37,8 @@ pub fn are_same(name: Str, other: Str) -> Bool {
 }
 
 // A bar goes by this, so it errs toward a match: the words may come in any order, and either name
-// may have more of them. A wrong match costs a call to the office, and a missed one far more.
+// may have more of them, or cut some to their initials. A wrong match costs a call to the office,
+// and a missed one far more.
 pub fn may_be_same_person(name: Str, other: Str) -> Bool {
   claim if name == other or are_same(name, other) { result }
 
@@ -45,8 +56,16 @@ const titles: List<Text> = [
 // A title is overlooked, unless that leaves one word: "Grandma Diaz" isn't every Diaz.
 fn is_within(words: [Text], others: [Text]) -> Bool {
   untitled = words.filter(word => not titles.has(word))
-  can_be_spelled(words.join(""), others)
-    or (2 <= untitled.size < words.size and can_be_spelled(untitled.join(""), others))
+  pieces = others + words.filter(word => is_initial(word, words, others))
+  can_be_spelled(words.join(""), pieces)
+    or (2 <= untitled.size < words.size and can_be_spelled(untitled.join(""), pieces))
+}
+
+// Whether it can stand for one of `others` that `words` lacks: "S. Smith" isn't every Smith.
+fn is_initial(word: Str, words: [Text], others: [Text]) -> Bool {
+  word.char_count() == 1
+    and unicode.upper(word) != word
+    and others.any(it => it.starts_with(word) and not words.has(it) and not titles.has(it))
 }
 
 // Whether whole words, in any order, make up just these letters. Going by letters lets "O Neill"

@@ -194,7 +194,7 @@ test "a bar holds across rarer apostrophes and accents" {
   expect may_be_same_person(barred, listed) and may_be_same_person(listed, barred)
 }
 
-test "an initial stands for a given name that begins with it, and for no other" (
+test "an initial stands for a given name that begins with it, and not for a relative's" (
   given: [GivenName; 2],
   surname: Surname,
   in_bar: Spelling,
@@ -204,8 +204,9 @@ test "an initial stands for a given name that begins with it, and for no other" 
   listed = "{initial}. {style.write(surname.parts())}"
   fits = given[0].parts()[0].1.starts_with(initial)
 
-  // A J could be the Jane of Mary-Jane, if that's written as two words.
-  if given[0] == :mary_jane and initial == "J" { return }
+  // It may be taken for the Jane of Mary-Jane, or the Lopez of Garcia-Lopez, if that stands apart.
+  later_parts = given[0].parts()[1..] + surname.parts()[1..]
+  if not fits and later_parts.any(part => part.1.starts_with(initial)) { return }
   expect may_be_same_person(in_bar.write(given[0], surname), listed) == fits
 }
 
