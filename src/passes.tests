@@ -126,3 +126,17 @@ test "a pass is on hold for just the child whom its helper is barred from" with 
     expect listed.helpers[0].passes.map(pass => pass.problem) == [none, some(:helper_barred)]
   })
 }
+
+// Changes are saved one at a time, so every handover waits for these. Each list nearly fills a
+// request, and the name is the one that takes longest to compare with a bar.
+test "a list that repeats itself doesn't hold up the gate" with scenarios {
+  at_school(school => {
+    (sam, today) = (add_helper(school.ana, "\u{fdfa}".repeat(100)), date("2027-03-01"))
+    school.office.send(Server.bars.add(school.mia, BarDetails { name: "Rick Vane" }))
+    mias = List.filled(40_000, copy school.mia)
+    school.ana.send(Server.passes.give_weekly(sam, mias, List.filled_by(40_000, i => i % 5 + 1)))
+    school.ana.send(Server.passes.give_once(sam, mias, today))
+    school.office.send(Server.rota.move_days(school.mia, List.filled(40_000, today), school.diaz))
+    expect pass_count(school.ana) == 6
+  })
+}
