@@ -21,7 +21,7 @@ export mutation give_weekly(
     fail calls.invalid("Choose at least one day.", field: "weekdays")
   }
 
-  give_each(edit home, helper_id, child_ids, weekdays)
+  give_each(edit home, helper_id, Set.of(child_ids), Set.of(weekdays))
   home.save(edit db, user)
 }
 
@@ -36,21 +36,21 @@ export mutation give_once(
   var home = access.home(db, user)
   today = db.local_time(now).date
   days.check_can_be_planned(day, today)
-  give_for_a_day(edit home, helper_id, child_ids, day, today)
+  give_for_a_day(edit home, helper_id, Set.of(child_ids), day, today)
   home.save(edit db, user)
 }
 
-fn give_each(edit home: Home, helper_id: Int, child_ids: [Text], weekdays: [Weekday]) {
+fn give_each(edit home: Home, helper_id: Int, child_ids: Set<Text>, weekdays: Set<Weekday>) {
   claim only_gave_passes(old home, home)
 
-  for weekday in Set.of(weekdays) {
+  for weekday in weekdays {
     invariant only_gave_passes(old home, home)
 
     give(edit home, helper_id, child_ids, :weekly(weekday))
   }
 }
 
-fn give_for_a_day(edit home: Home, helper_id: Int, child_ids: [Text], day: Date, today: Date) {
+fn give_for_a_day(edit home: Home, helper_id: Int, child_ids: Set<Text>, day: Date, today: Date) {
   claim only_gave_passes(old home, home)
 
   give(edit home, helper_id, child_ids, :once(day))
@@ -59,8 +59,9 @@ fn give_for_a_day(edit home: Home, helper_id: Int, child_ids: [Text], day: Date,
   home.household.remove_passes(pass => pass.days.are_over(today))
 }
 
-// If the helper has this pass already, it becomes this guardian's.
-fn give(edit home: Home, helper_id: Int, child_ids: [Text], pass_days: PassDays) {
+// If the helper has this pass already, it becomes this guardian's. Every handover waits for this,
+// and a Set keeps its work to the household's own children, however long a list was sent.
+fn give(edit home: Home, helper_id: Int, child_ids: Set<Text>, pass_days: PassDays) {
   claim only_gave_passes(old home, home)
 
   if child_ids.is_empty() {
