@@ -1,9 +1,10 @@
+import calls { Edit }
 import test_tabs { BrowserTab, css }
 import server/scenarios { becomes_true, wait }
 import ./custody { date }
-import ./elm_row { add_helper, at_school, child_details }
+import ./elm_row { ElmRow, add_helper, at_school, child_details }
 import ./handovers { releasing }
-import ./children
+import ./children { Details }
 import ./passes
 
 pub fn open_card(tab: BrowserTab, child_name: Str) { tab.click(css(".tile h2", text: child_name)) }
@@ -166,5 +167,37 @@ test "a search finds a barred adult whom no household lists" with scenarios, tes
     tab = elm.tess.open_tab("/gate")
     tab.type("Search", "vane")
     expect tab.texts(css(".tile h2")) == ["Leo"] and tab.is_visible("Rick Vane may not collect")
+  })
+}
+
+// ## The choice of class
+
+fn move_to_class(elm: ElmRow, child_id: Str, class_name: Str) {
+  seen = elm.office.send(Server.children.one(child_id)).details
+  _ = elm.office.send(Server.children.update(child_id, Edit.of(seen, Details {
+    ..seen,
+    class_name,
+  })))
+
+  wait(3s)
+}
+
+test "if the chosen class is renamed, the gate shows everyone" with scenarios, test_tabs {
+  at_school(elm => {
+    tab = elm.tess.open_tab("/gate")
+    tab.type("Class", "Robins")
+    move_to_class(elm, elm.mia, "Red Robins")
+    expect tab.texts(css(".tile h2")) == ["Leo", "Mia"]
+  })
+}
+
+test "a class is one class, however the office capitalized it" with scenarios, test_tabs {
+  at_school(elm => {
+    move_to_class(elm, elm.leo, "robins")
+    tab = elm.tess.open_tab("/gate")
+    tab.type("Class", "Robins")
+    elm.tess.send(releasing(elm.mia, elm.diaz))
+    wait(3s)
+    expect tab.texts(css(".tile h2")) == ["Leo"]
   })
 }
