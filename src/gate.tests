@@ -201,3 +201,44 @@ test "a class is one class, however the office capitalized it" with scenarios, t
     expect tab.texts(css(".tile h2")) == ["Leo"]
   })
 }
+
+table ClassSpelling | text: Str | class_number: Int {
+  robins            | "Robins"  | 1
+  lower_case        | "robins"  | 1
+  year_two          | "Year 2"  | 2
+  run_together      | "YEAR2"   | 2
+  wrens             | "Wrens"   | 3
+}
+
+type ClassStep = move_leo(ClassSpelling) | move_mia(ClassSpelling) | choose(option: u8)
+
+test "the gate lists everyone in the class that it says is chosen" (steps: [ClassStep; 12])
+    with scenarios, test_tabs {
+  set_time_limit(2m)
+  at_school(elm => {
+    tab = elm.tess.open_tab("/gate")
+    var leos = ClassSpelling.wrens, mias = ClassSpelling.robins
+    for step in steps {
+      match step {
+        :move_leo(spelling) => {
+          move_to_class(elm, elm.leo, spelling.text)
+          leos = spelling
+        }
+        :move_mia(spelling) => {
+          move_to_class(elm, elm.mia, spelling.text)
+          mias = spelling
+        }
+        :choose(option) => {
+          options = tab.texts(css("option"))
+          tab.type("Class", options[Int(option) % options.size])
+        }
+      }
+
+      chosen = ClassSpelling.all.first_where(it => it.text == tab.value("Class"))
+      in_class = [("Leo", leos), ("Mia", mias)].filter(
+        ((_, it)) => chosen is none or chosen?.class_number == it.class_number
+      )
+      expect tab.texts(css(".tile h2")) == in_class.map(((name, _)) => Text(name))
+    }
+  })
+}
