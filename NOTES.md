@@ -41,4 +41,5 @@
 - A weekly pass is for Monday to Friday. A pass is refused for a barred helper, and a one-day pass for a day that's the other household's. One that stops counting later stays listed, with the reason.
 - A guardian learns that a bar stops them or someone on their own list, and nothing else about bars. One who is barred from a child can't see or change that child's days, passes or handovers, or remove a helper who still has a pass for that child.
 - The gate's list works on every day, including weekends and holidays. An absence lasts for one day, and can be taken back.
+- At the gate, classes whose names differ only in case, accents or spaces are one class. If the chosen class no longer has a child, the list shows everyone.
 - Both households see which days are theirs, and whether their child is absent today or when they left.

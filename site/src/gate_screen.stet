@@ -23,11 +23,14 @@ table group_of(status: Status) -> Group {
 pub view GateLayout(children: view()) in Shell {
   live list = await Server.gate.list()
   live me = await Server.account.me()
-  var class_name = ""
+  var chosen_class = ""
   var search = ""
-  live class_names = Set.of(@list.children.map(child => child.class_name)).keys().sorted()
+  live class_names = classes_of(@list.children)
+
+  // If the chosen class has gone, the list shows everyone.
+  live class_name = @class_names.first_where(name => is_same_class(name, @chosen_class)) else ""
   live in_class =
-    by_name(@list.children.filter(child => @class_name == "" or child.class_name == @class_name))
+    by_name(@list.children.filter(child => @class_name == "" or is_same_class(child.class_name, @class_name)))
 
   <title>"At the gate"</title>
   <header>
@@ -47,7 +50,7 @@ pub view GateLayout(children: view()) in Shell {
         data-never-store=""
         value={edit @search}
       />
-      <select aria-label="Class" value={edit @class_name}>
+      <select aria-label="Class" value={@class_name} on.change={@chosen_class = value}>
         <option value="">"All classes"</option>
         for name in @class_names { <option value={name}>{name}</option> }
       </select>
@@ -77,6 +80,20 @@ pub view GateLayout(children: view()) in Shell {
 }
 
 view GateScreen() at "/gate" in GateLayout {}
+
+// The office types each child's class by hand.
+fn is_same_class(name: Str, other: Str) -> Bool {
+  text_search.fold(name).replace(" ", "") == text_search.fold(other).replace(" ", "")
+}
+
+fn classes_of(everyone: [GateChild]) -> List<Text> {
+  var classes = List<Text>()
+  for name in Set.of(everyone.map(child => child.class_name)).keys().sorted() {
+    if not classes.any(other => is_same_class(other, name)) { classes.push(name) }
+  }
+
+  classes
+}
 
 fn by_name(take everyone: List<GateChild>) -> List<GateChild> {
   locale.sort_by(edit everyone, child => child.name)
