@@ -1,5 +1,5 @@
 import test_tabs { css }
-import server/scenarios { TestClient, anonymous, checkpoint }
+import server/scenarios { TestClient, anonymous, checkpoint, wait }
 import ./account { mailed_code, signed_in }
 import ./contacts { NewContact }
 import ./guardians
@@ -75,5 +75,34 @@ test "an invitation to a mistyped address can be withdrawn and sent again" with 
     office.send(Server.people.withdraw(id_of(office, "anna")))
     office.send(inviting)
     expect office.send(Server.households.one(diaz)).guardians[0].has_account
+  })
+}
+
+// ## An address that has been used before
+
+test "an address that was put on the wrong guardian doesn't keep that guardian's name"
+    with scenarios {
+  play(() => {
+    office = signed_in("admin")
+    (diaz, stone) =
+      (office.send(Server.households.add("Diaz")), office.send(Server.households.add("Stone")))
+    since = checkpoint()
+    office.send(Server.guardians.add(diaz, NewContact { name: "Luis Vega" }, "ben@example.com"))
+    anonymous().send(Server.reset.set_password(mailed_code("ben", since), "a-password"))
+    office.send(Server.guardians.remove(diaz, 1))
+    office.send(Server.guardians.add(stone, NewContact { name: "Ben Stone" }, "ben@example.com"))
+    expect signed_in("ben").send(Server.account.me()).name == "Ben Stone"
+  })
+}
+
+test "a guardian who is added again after their invitation ran out gets a new one" with scenarios {
+  play(() => {
+    office = signed_in("admin")
+    diaz = office.send(Server.households.add("Diaz"))
+    office.send(Server.guardians.add(diaz, NewContact { name: "Ana Dias" }, "ana@example.com"))
+    wait(200h)
+    office.send(Server.guardians.remove(diaz, 1))
+    ana = add_guardian(office, diaz, NewContact { name: "Ana Diaz" })
+    expect ana.send(Server.account.me()).is_guardian
   })
 }
