@@ -6,6 +6,7 @@ import ./guardians
 import ./main { play }
 import ./people { id_of }
 import ./reset
+import ./roles { Role }
 
 // Returns the new guardian, who signs in by their first name.
 pub fn add_guardian(office: TestClient, household_id: Str, contact: NewContact) -> TestClient {
@@ -104,5 +105,44 @@ test "a guardian who is added again after their invitation ran out gets a new on
     office.send(Server.guardians.remove(diaz, 1))
     ana = add_guardian(office, diaz, NewContact { name: "Ana Diaz" })
     expect ana.send(Server.account.me()).is_guardian
+  })
+}
+
+type EarlierInvitation = waiting | expired | accepted
+
+test "a guardian can sign in under their own name, whatever their address was used for"
+    with scenarios {
+  set_time_limit(2m)
+  earlier = each(EarlierInvitation.all)
+  role = each(Role.all)
+  is_invited_later = each(false, true)
+  play(() => {
+    office = signed_in("admin")
+    diaz = office.send(Server.households.add("Diaz"))
+    at_first = checkpoint()
+    office.send(Server.people.invite("Earlier Name", "ana@example.com", role))
+    first_code = mailed_code("ana", at_first)
+    match earlier {
+      :waiting => {}
+      :expired => wait(200h)
+      :accepted => anonymous().send(Server.reset.set_password(first_code, "a-password"))
+    }
+
+    (ana, since) = (NewContact { name: "Ana Diaz" }, checkpoint())
+    if is_invited_later {
+      office.send(Server.guardians.add(diaz, ana, none))
+      office.send(Server.guardians.invite(diaz, 1, "ana@example.com"))
+    } else {
+      office.send(Server.guardians.add(diaz, ana, "ana@example.com"))
+    }
+
+    if earlier != :accepted {
+      anonymous().send(Server.reset.set_password(mailed_code("ana", since), "a-password"))
+    }
+
+    // Staff keep their job, and the name that the log and any bar know them by.
+    me = signed_in("ana").send(Server.account.me())
+    expect me.is_guardian and me.works_at_gate == (role != :guardian)
+    expect me.name == if role == :guardian { "Ana Diaz" } else { "Earlier Name" }
   })
 }
