@@ -54,7 +54,8 @@ Invitation is backend.Change {
   }
 }
 
-// An address that has an account keeps it, as a teacher's does. Any other is mailed an invitation.
+// An address that has an account keeps it, as a teacher's does. Whoever has no password yet is
+// mailed an invitation, since an earlier one may have run out.
 fn give_account(
   staff: Staff,
   edit db: State,
@@ -71,13 +72,17 @@ fn give_account(
     fail calls.invalid("{guardian.name} already has an account.")
   }
 
-  member = tx.members.by_name(email)
-    else password_reset.invite(edit tx, email, members.as_staff(staff), database)
+  member = match tx.members.by_name(email) {
+    some(known) if not known.invited or known.disabled => known
+    else => password_reset.invite(edit tx, email, members.as_staff(staff), database)
+  }
+
   if db.household_of_account(member.id) is not none {
     fail calls.invalid("A guardian already signs in with that address.", field: "email")
   }
 
-  if not db.account_names.has(member.id) { db.account_names.put(member.id, guardian.name) }
+  // Staff keep their name, or one who is barred could shed the bar by becoming a guardian.
+  if not access.works_at_gate(member.role) { db.account_names.put(member.id, guardian.name) }
   guardian.account_id = member.id
 }
 
