@@ -29,8 +29,11 @@ pub view GateLayout(children: view()) in Shell {
 
   // If the chosen class has gone, the list shows everyone.
   live class_name = @class_names.first_where(name => is_same_class(name, @chosen_class)) else ""
-  live in_class =
-    by_name(@list.children.filter(child => @class_name == "" or is_same_class(child.class_name, @class_name)))
+  live in_class = by_name(
+    @list.children.filter(
+      child => @class_name == "" or is_same_class(child.class_name, @class_name)
+    )
+  )
 
   <title>"At the gate"</title>
   <header>
