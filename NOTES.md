@@ -2,10 +2,15 @@
 
 ## Open questions
 - **Can a handover that was recorded by mistake be taken back?** The brief says "at most once a day", so it can't. The teacher confirms first, and can add a note that the office reads in the log.
-- **How is a barred adult recognized?** By name, since most have no account. A guardian could list one under a false name, so the gate always shows a child's bars, and the teacher still has to check who is there.
+- **How is a barred adult recognized?** By name, since most have no account. A guardian could list one under a false name, a blank-looking one, "Uncle Sean", or letters that only look the same, such as a Cyrillic "а". So the gate always shows a child's bars, and the teacher still has to check who is there. A bar can also stop the wrong person, as "Li Wang" stops "Lili Wang", and nobody can make an exception. The alternative is for the office to approve each helper.
+- **Should the gate work before the school has a time zone?** It does, in UTC. Where pickup comes after midnight in UTC, as in Hawaii, it then goes by tomorrow's passes and saves under tomorrow's date. Once the zone is put right, those children show as gone home for that whole day, and can't be handed over. Refusing handovers until a zone is set would prevent that.
+- **Should the same child be refused a second record?** They aren't, since two children can share a name. The second record has none of the first one's bars, and can be released again that day.
+- **Should a barred guardian keep their household's list of helpers?** They do, even if they're barred from every child. They can read it, add to it, and change the phone number and relation that the gate shows for a helper. Only removing them from the household stops that.
+- **May a guardian find out who is barred?** They're told when a helper's name matches a bar, so they can test guesses, many in one name. The alternative is a pass that fails at the gate with no warning.
 - **How far may a new time zone move the clock?** Once a child has gone home, an early midnight would let them be released again. The cut-off of 6 pm, below, is our choice.
 - **Do a barred guardian's passes still count?** The brief doesn't say. They don't, or that guardian could send someone in their place.
-- **What if a teacher or someone in the office is a parent?** Their job would show them the other household's contacts, so they get no staff powers over their own family: their household, any that shares a child with it, and those households' children and accounts. A colleague has to act. Three things still show: an invitation tells the office whether an address that it guesses has an account, a colleague's name is shown on what they record for other children, and a household that stops sharing a child with theirs becomes like any other, unless they're barred from a child in it. Nothing stops someone in the office from inviting a second account of their own, either.
+- **What if a teacher or someone in the office is a parent?** Their job would show them the other household's contacts, so they get no staff powers over their own family: their household, any that shares a child with it, and those households' children and accounts. A colleague has to act. Three things still show: an invitation tells the office whether an address that it guesses has an account, a colleague's name is shown on what they record for other children, and a household that stops sharing a child with theirs becomes like any other, unless they're barred from a child in it. Someone in the office can get round all of this, and round a bar, by inviting a second account of their own, and can disable their colleagues. Stopping that would take a second person's approval.
+- **How does the app know that a member of staff is involved?** Only by their account: it's a guardian's, or a bar matches its name. So it misses a teacher who is listed as a guardian with no email address, one whose account is "Mr Stone" when the bar says "Ben Stone", and one who is a helper, who can hand a child to themselves.
 
 ## Rules that always hold
 ### Who may see and do what
