@@ -1,15 +1,10 @@
 # Notes
 
 ## Open questions
-- **Can a handover that was recorded by mistake be taken back?** The brief says "at most once a day", so it can't. The teacher confirms first, and can add a note that the office reads in the log.
-- **How is a barred adult recognized?** By name, since most have no account. A guardian could list one under a false name, a blank-looking one, "Uncle Sean", or letters that only look the same, such as a Cyrillic "а". So the gate always shows a child's bars, and the teacher still has to check who is there. A bar can also stop the wrong person, as "Li Wang" stops "Lili Wang", and nobody can make an exception. The alternative is for the office to approve each helper.
+- **What if a bar stops the wrong person?** "Li Wang" stops "Lili Wang", and nobody can make an exception.
 - **Should the gate work before the school has a time zone?** It does, in UTC. Where pickup comes after midnight in UTC, as in Hawaii, it then goes by tomorrow's passes and saves under tomorrow's date. Once the zone is put right, those children show as gone home for that whole day, and can't be handed over. Refusing handovers until a zone is set would prevent that.
 - **Should the same child be refused a second record?** They aren't, since two children can share a name. The second record has none of the first one's bars, and can be released again that day.
 - **Should a barred guardian keep their household's list of helpers?** They do, even if they're barred from every child. They can read it, add to it, and change the phone number and relation that the gate shows for a helper. Only removing them from the household stops that.
-- **May a guardian find out who is barred?** They're told when a helper's name matches a bar, so they can test guesses, many in one name. The alternative is a pass that fails at the gate with no warning.
-- **How far may a new time zone move the clock?** Once a child has gone home, an early midnight would let them be released again. The cut-off of 6 pm, below, is our choice.
-- **Do a barred guardian's passes still count?** The brief doesn't say. They don't, or that guardian could send someone in their place.
-- **What if a teacher or someone in the office is a parent?** Their job would show them the other household's contacts, so they get no staff powers over their own family: their household, any that shares a child with it, and those households' children and accounts. A colleague has to act. Three things still show: an invitation tells the office whether an address that it guesses has an account, a colleague's name is shown on what they record for other children, and a household that stops sharing a child with theirs becomes like any other, unless they're barred from a child in it. Someone in the office can get round all of this, and round a bar, by inviting a second account of their own, and can disable their colleagues. Stopping that would take a second person's approval.
 - **How does the app know that a member of staff is involved?** Only by their account: it's a guardian's, or a bar matches its name. So it misses a teacher who is listed as a guardian with no email address, one whose account is "Mr Stone" when the bar says "Ben Stone", and one who is a helper, who can hand a child to themselves.
 
 ## Rules that always hold
@@ -24,19 +19,19 @@
 2. A child only goes home with a guardian of that day's household, or with one of its helpers who has a pass for that child and that day.
 3. A child never goes home with someone whom the office has barred, whatever else allows it.
 4. A pass counts only while the guardian who gave it is in the household, and isn't barred from that child.
-5. A child is released at most once a day, even if two teachers press together. A handover is saved with the reason that allowed it, and is never changed or removed.
+5. A child is released at most once a day, even if two teachers press together. A handover is saved with the reason that allowed it, and is never changed or removed, even if it was a mistake.
 6. Only staff record a handover, only for today, and never for a child who is marked absent.
 
 ### Between households
 7. One household never sees the other's name, people, phone numbers or passes, or who collected on its days.
 8. Only the office changes children, their days, their bars, and who is a guardian.
 9. A pass is only ever given by a guardian of that household, in their own name.
-10. Staff change nothing about their own family, beyond what any guardian can. The households of a child whom they're barred from count as their family.
+10. Staff have no powers over their own family, beyond any guardian's, so a colleague has to act. Their family is their household, any that shares a child with it, and those households' children and accounts. The households of a child whom they're barred from count too.
 
 ## Other rules that a user would notice
 - "Today" is the date in the school's time zone, which the office sets. Once a child has gone home, the zone can't be changed to one where it's another date, or that would put the clock forward to 6 pm or later.
 - Weeks run from Monday to Sunday, and keep alternating over New Year. A new pattern applies at once, including to the current week. The office can move a day or a week to the other household.
-- A bar is for one child, and lasts until the office lifts it. It ignores case, accents, punctuation and the order of words, in any mix, and also catches a name with words added, left out, repeated or cut to their initials. Otherwise, if each name has a word that the other lacks, they're taken for relatives, unless one of those words is a common English title, such as Mr or Uncle, beside two or more others. Each other name that the person goes by needs a bar of its own.
+- A bar is for one child, and lasts until the office lifts it. It goes by name, since most barred adults have no account, and the gate always shows a child's bars. It ignores case, accents, punctuation and the order of words, in any mix, and also catches a name with words added, left out, repeated or cut to their initials. Otherwise, if each name has a word that the other lacks, they're taken for relatives, unless one of those words is a common English title, such as Mr or Uncle, beside two or more others. Each other name that the person goes by needs a bar of its own.
 - A bar also stops any member of staff whose account's name it matches, even a namesake. A colleague has to look after that child's households, or lift the bar, and the gate tells them that their list leaves children out.
 - An account is a guardian in at most one household. It takes the guardian's name unless it has a job at the school, and gets a new invitation if it has no password yet and isn't disabled. A guardian needs no account to collect, and disabling one doesn't stop them: that takes a bar, or removing them.
 - An adult's name can't be edited. A household can't take the name of another that the person naming it can see, or list one name twice. Guardians can add helpers until it lists 30 adults.
@@ -45,6 +40,7 @@
 - A household's guardians share its helpers, and any of them can end a pass. Removing a guardian ends the passes that they gave. Giving a pass again makes it the new giver's.
 - A weekly pass is for Monday to Friday. A pass is refused for a barred helper, and a one-day pass for a day that's the other household's. One that stops counting later stays listed, with the reason.
 - A guardian learns that a bar stops them or someone on their own list, and nothing else about bars. One who is barred from a child can't see or change that child's days, passes or handovers, or remove a helper who still has a pass for that child.
+- A teacher confirms each handover first. After a mistake, they can add a note, which the office reads in the log.
 - The gate's list works on every day, including weekends and holidays. An absence lasts for one day, and can be taken back.
 - At the gate, classes whose names differ only in case, accents or spaces are one class. If the chosen class no longer has a child, the list shows everyone.
 - Both households see which days are theirs, and whether their child is absent today or when they left.

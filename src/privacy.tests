@@ -65,7 +65,7 @@ fn Street.rename_child(self, id: Str, name: Str) {
 }
 
 // Returns the guardian. Their address is the same in both lives, since an address has only one
-// account, and so the office can tell whether a guess at it is taken. NOTES.md says so.
+// account, and so the office can tell whether a guess at it is taken. README.md says so.
 fn Street.move_in(self, surname: Str, guardian: NewContact, son: Str, daughter: Str) -> TestClient {
   _ = @office.send(Server.households.rename(@theirs, Edit.of("Theirs", surname)))
   @rename_child(@son, son)
