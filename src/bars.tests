@@ -1,6 +1,13 @@
 import test_tabs { css }
 import server/scenarios
-import ./elm_row { at_school }
+import ./contacts { NewContact }
+import ./elm_row { at_school, child_details }
+import ./handovers { releasing }
+import ./households
+import ./guardians
+import ./children
+import ./gate
+import ./gate_notes
 
 test "the office bars people, sees whom that stops, and lifts a bar" with scenarios, test_tabs {
   at_school(school => {
@@ -35,5 +42,24 @@ test "a bar that has been replaced isn't lifted from an old screen" with scenari
     expect office.send(Server.bars.lift(school.mia, Seen.of(first))) fails e
       and e.code == "changed_elsewhere"
     expect office.send(Server.bars.list(school.mia)).bars.size == 1
+  })
+}
+
+test "a bar on Li Wang doesn't stop the mother, Lili Wang" with scenarios {
+  (barred, mother, reordered) =
+    each(("Li Wang", "Lili Wang", "Wang Li"), ("Jo Smith", "Jojo Smith", "Smith Jo"))
+  at_school(school => {
+    home = school.office.send(Server.households.add("Bo's home"))
+    school.office.send(Server.guardians.add(home, NewContact { name: mother }, none))
+    bo = school.office.send(Server.children.add(child_details("Bo", "Owls", home)))
+    school.office.send(Server.bars.add(bo, BarDetails { name: barred }))
+
+    shown = school.tess.send(Server.gate.card(bo)).shown
+    for typed in [Text(reordered), "Mr {barred}"] {
+      expect school.tess.send(Server.gate_notes.check_name(shown, typed)).reason
+        == "The office has barred them."
+    }
+
+    school.tess.send(releasing(bo, home))
   })
 }
