@@ -221,3 +221,31 @@ test "no accent or punctuation mark in Unicode gets a name past a bar" {
     if is_mark { expect may_be_same_person("Rick Vane", "Ri{char}ck Vane") }
   }
 }
+
+type Syllable = li | jo | an
+type Syllables = List<Syllable> where 1 <= it.size <= 4
+
+test "a name is only taken for one whose words have enough of each of its syllables" (
+  apart: Syllables,
+  joined: Syllables,
+  title: Title,
+) {
+  name = "{apart.map(it => it.name).join(" ")} Smith"
+  other = "{title.text}Smith, {joined.map(it => it.name).join("")}"
+  has_enough = Syllable.all.all(s => joined.count(it => it == s) <= apart.count(it => it == s))
+  expect may_be_same_person(name, other) == has_enough
+  expect may_be_same_person(other, name) == has_enough
+}
+
+test "a bar holds if a whole word is repeated, however it's written" (
+  given: GivenName,
+  surname: Surname,
+  in_bar: Spelling,
+  in_list: Spelling,
+  style: Style,
+) {
+  barred = in_bar.write(given, surname)
+  for parts in [given.parts(), surname.parts()] {
+    expect may_be_same_person(barred, "{in_list.write(given, surname)} {style.write(parts)}")
+  }
+}
