@@ -57,8 +57,8 @@ const titles: List<Text> = [
 fn is_within(words: [Text], others: [Text]) -> Bool {
   untitled = words.filter(word => not titles.has(word))
   pieces = others + words.filter(word => is_initial(word, words, others))
-  can_be_spelled(words.join(""), pieces)
-    or (2 <= untitled.size < words.size and can_be_spelled(untitled.join(""), pieces))
+  can_be_spelled(words, pieces)
+    or (2 <= untitled.size < words.size and can_be_spelled(untitled, pieces))
 }
 
 // Whether it can stand for one of `others` that `words` lacks: "S. Smith" isn't every Smith.
@@ -68,17 +68,40 @@ fn is_initial(word: Str, words: [Text], others: [Text]) -> Bool {
     and others.any(it => it.starts_with(word) and not words.has(it) and not titles.has(it))
 }
 
-// Whether whole words, in any order, make up just these letters. Going by letters lets "O Neill"
-// stand for "O'Neill" wherever it comes in a name.
-fn can_be_spelled(letters: [u8], words: [Text]) -> Bool {
-  var is_reached = List.filled(letters.size + 1, false)
-  is_reached[0] = true
-  for at in 0..letters.size {
-    if not is_reached[at] { continue }
-    for word in words {
-      if letters[at..].starts_with(word) { is_reached[at + word.size] = true }
-    }
+// Whether whole pieces, in any order, make up just the letters of `words`. Going by letters lets
+// "O Neill" stand for "O'Neill" wherever it comes in a name.
+fn can_be_spelled(words: [Text], pieces: [Text]) -> Bool {
+  letters = words.join("")
+  var supply = Map<Text, Int>()
+  for piece in pieces {
+    if letters.contains(piece) { supply.get_or_insert(piece, 0) += 1 }
   }
 
-  not letters.is_empty() and is_reached[letters.size]
+  // Rationing them all at once could take exponential time. One at a time errs toward a match.
+  supply.size > 0 and supply.all((piece, _) => has_enough_of(piece, supply, words, letters))
+}
+
+// Whether there's a spelling that doesn't run out of this piece: one "Li" doesn't make a "Lili".
+// A whole word may be repeated, so the supply is renewed between words.
+fn has_enough_of(rationed: Str, supply: Map<Text, Int>, words: [Text], letters: [u8]) -> Bool {
+  // The fewest uses of it that reach each letter, or none if nothing does.
+  var uses = List<Int?>.filled(letters.size + 1, none)
+  uses[0] = 0
+  var start = 0
+  for word in words {
+    if uses[start] is not none { uses[start] = 0 }
+    for at in start..start + word.size {
+      so_far = uses[at] else continue
+      for piece, count in supply {
+        if not letters[at..].starts_with(piece) { continue }
+        if piece == rationed and so_far == count { continue }
+        (end, used) = (at + piece.size, if piece == rationed { so_far + 1 } else { so_far })
+        uses[end] = min(used, uses[end] else used)
+      }
+    }
+
+    start += word.size
+  }
+
+  uses[letters.size] is not none
 }

@@ -34,6 +34,7 @@ test "relatives and lookalikes aren't taken for each other" {
   expect not may_be_same_person("Jose Garcia Lopez", "Mrs Maria Garcia Lopez")
   expect not may_be_same_person("王伟", "王芳")
   expect not may_be_same_person("राम शर्मा", "रमा शर्मा")
+  expect not may_be_same_person("H. Anna Lee", "Hannah Lee")
   expect not may_be_same_person("S. Smith", "John Smith")
   expect not may_be_same_person("John A. Smith", "John B. Smith")
 }
