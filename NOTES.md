@@ -1,7 +1,6 @@
 # Notes
 
 ## Open questions
-- **What if a bar stops the wrong person?** "Mr De Souza" stops Maria De Souza, and nobody can make an exception.
 - **Should the gate work before the school has a time zone?** It does, in UTC. Where pickup comes after midnight in UTC, as in Hawaii, it then goes by tomorrow's passes and saves under tomorrow's date. Once the zone is put right, those children show as gone home for that whole day, and can't be handed over. Refusing handovers until a zone is set would prevent that.
 - **Should the same child be refused a second record?** They aren't, since two children can share a name. The second record has none of the first one's bars, and can be released again that day.
 - **Should a barred guardian keep their household's list of helpers?** They do, even if they're barred from every child. They can read it, add to it, and change the phone number and relation that the gate shows for a helper. Only removing them from the household stops that.
@@ -17,14 +16,14 @@
 ### At the gate
 1. Each of a child's days belongs to exactly one household.
 2. A child only goes home with a guardian of that day's household, or with one of its helpers who has a pass for that child and that day.
-3. A child never goes home with someone whom the office has barred, whatever else allows it.
+3. A bar beats every permission, for each name that it matches and the office hasn't cleared.
 4. A pass counts only while the guardian who gave it is in the household, and isn't barred from that child.
 5. A child is released at most once a day, even if two teachers press together. A handover is saved with the reason that allowed it, and is never changed or removed, even if it was a mistake.
 6. Only staff record a handover, only for today, and never for a child who is marked absent.
 
 ### Between households
 7. One household never sees the other's name, people, phone numbers or passes, or who collected on its days.
-8. Only the office changes children, their days, their bars, and who is a guardian.
+8. Only the office changes children, their days, their bars, and who is a guardian. Only the office clears a name from a bar, and nobody clears their own.
 9. A pass is only ever given by a guardian of that household, in their own name.
 10. Staff have no powers over their own family, beyond any guardian's, so a colleague has to act. Their family is their household, any that shares a child with it, and those households' children and accounts. The households of a child whom they're barred from count too.
 
@@ -32,7 +31,9 @@
 - "Today" is the date in the school's time zone, which the office sets. Once a child has gone home, the zone can't be changed to one where it's another date, or that would put the clock forward to 6 pm or later.
 - Weeks run from Monday to Sunday, and keep alternating over New Year. A new pattern applies at once, including to the current week. The office can move a day or a week to the other household.
 - A bar is for one child, and lasts until the office lifts it. It goes by name, since most barred adults have no account, and the gate always shows a child's bars. It ignores case, accents, punctuation and the order of words, in any mix, and also catches a name with words added, left out, repeated or cut to their initials. Otherwise, if each name has a word that the other lacks, as "Li Wang" and "Lili Wang" do, they're taken for relatives, unless one of those words is a common English title, such as Mr or Uncle, beside two or more others. Each other name that the person goes by needs a bar of its own.
-- A bar also stops any member of staff whose account's name it matches, even a namesake. A colleague has to look after that child's households, or lift the bar, and the gate tells them that their list leaves children out.
+- Two names are *the same* if they differ only in case, accents, punctuation or spacing.
+- The office can clear a name from one bar, and take that back. That bar then doesn't apply to the same name anywhere, and other names and bars are unaffected, so "De Souza, Maria" isn't cleared along with "Maria De Souza". The bar's own name can't be cleared. Lifting a bar forgets its cleared names.
+- A bar also stops any member of staff whose account's name it matches, even a namesake. A colleague has to look after that child's households, clear the name or lift the bar, and the gate tells them that their list leaves children out.
 - An account is a guardian in at most one household. It takes the guardian's name unless it has a job at the school, and gets a new invitation if it has no password yet and isn't disabled. A guardian needs no account to collect, and disabling one doesn't stop them: that takes a bar, or removing them.
 - An adult's name can't be edited. A household can't take the name of another that the person naming it can see, or list one name twice. Guardians can add helpers until it lists 30 adults.
 - A child has one household or two. Changing which they are, and not just which is listed first, clears the child's moved days, and ends the passes of a household that the child has left. A household can't be removed while a child lives there.

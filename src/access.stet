@@ -225,6 +225,13 @@ pub fn children_of(db: State, who: Viewer, household_id: Str) -> Map<Text, Child
   found
 }
 
+// A bar that misses their account's name may still match another spacing of it.
+pub fn check_may_clear(db: State, account_id: Str, name: Str) {
+  if db.is_own_name(account_id, name) {
+    fail calls.forbidden("That's your own name, so a colleague has to clear it.")
+  }
+}
+
 // The log leaves out a child who was in the viewer's family at the time, or is now.
 pub fn may_see_in_log(db: State, who: Viewer, child_id: Str, households_then: [Text]) -> Bool {
   households_now = db.children.get(child_id)?.custody.households() else []

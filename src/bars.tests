@@ -1,13 +1,19 @@
+import calls { ExportCall }
+import tasks
 import test_tabs { css }
 import server/scenarios
 import ./contacts { NewContact }
-import ./elm_row { at_school, child_details }
+import ./custody { date }
+import ./elm_row { ElmRow, add_helper, at_school, child_details }
+import ./people { invited }
 import ./handovers { releasing }
-import ./households
+import ./households { add_guardian }
 import ./guardians
 import ./children
 import ./gate
 import ./gate_notes
+import ./passes
+import ./family
 
 test "the office bars people, sees whom that stops, and lifts a bar" with scenarios, test_tabs {
   at_school(school => {
@@ -61,5 +67,99 @@ test "a bar on Li Wang doesn't stop the mother, Lili Wang" with scenarios {
     }
 
     school.tess.send(releasing(bo, home))
+  })
+}
+
+// ## Clearing a name
+
+fn clearing(child_id: Str, bar: Name, name: Name) -> ExportCall<()> {
+  Server.bars.clear_name(child_id, Seen.of(BarDetails { name: bar }), name)
+}
+
+test "a cleared mother and her helper may collect, until another bar stops her" with scenarios {
+  at_school(school => {
+    office = school.office
+    home = office.send(Server.households.add("De Souza home"))
+    maria = add_guardian(office, home, NewContact { name: "Maria De Souza" })
+    rui = office.send(Server.children.add(child_details("Rui", "Owls", home)))
+    (rosa, paulo) = (add_helper(maria, "Rosa Diaz"), add_helper(maria, "Paulo De Souza"))
+    maria.send(Server.passes.give_once(rosa, [rui], date("2027-03-01")))
+    office.send(Server.bars.add(rui, BarDetails { name: "Mr De Souza" }))
+    expect allowed_to_take(school, rui).is_empty()
+    expect maria.send(Server.family.overview(none)).barred_from == ["Rui"]
+
+    office.send(clearing(rui, "Mr De Souza", "maria de souza"))
+    expect allowed_to_take(school, rui) == ["Maria De Souza", "Rosa Diaz"]
+    expect maria.send(Server.family.overview(none)).children.map(it => it.days.size) == [15]
+    expect maria.send(Server.passes.give_once(paulo, [rui], date("2027-03-01"))) fails e
+      and e.message == "The office doesn't allow Paulo De Souza to collect Rui."
+    expect office.send(clearing(rui, "Mr De Souza", "MR DE SOUZA")) fails e
+      and e.message == "That's the bar's own name, so it can't be cleared."
+
+    office.send(Server.bars.add(rui, BarDetails { name: "Maria De Souza" }))
+    expect allowed_to_take(school, rui).is_empty()
+  })
+}
+
+fn allowed_to_take(school: ElmRow, child_id: Str) -> List<Text> {
+  school.tess.send(Server.gate.card(child_id)).allowed.map(it => it.contact.name)
+}
+
+test "only a colleague in the office clears the secretary, and lifting the bar forgets it"
+    with scenarios {
+  at_school(school => {
+    (jane, bar) = (invited("Jane Smith", :office).0, BarDetails { name: "J. Smith" })
+    school.office.send(Server.bars.add(school.leo, bar))
+    clearing_jane = clearing(school.leo, "J. Smith", "Jane Smith")
+    for caller in [jane, school.tess, school.ana] {
+      expect caller.send(clearing_jane) fails e and e.kind is :forbidden
+    }
+
+    school.office.send(clearing_jane)
+    expect jane.send(Server.children.one(school.leo)).details.name == "Leo"
+    expect not jane.send(Server.gate.list()).is_named_in_a_bar
+
+    school.office.send(Server.bars.lift(school.leo, Seen.of(bar)))
+    expect school.office.send(clearing_jane) fails e and e.message == "That bar has been lifted."
+    school.office.send(Server.bars.add(school.leo, bar))
+    expect jane.send(Server.children.one(school.leo)) fails e and e.kind is :forbidden
+  })
+}
+
+test "someone whom a bar doesn't stop can't clear another spacing of their name" with scenarios {
+  at_school(school => {
+    mary = invited("Maryjane Smith", :office).0
+    mary.send(Server.bars.add(school.leo, BarDetails { name: "Mary Smith" }))
+    expect mary.send(clearing(school.leo, "Mary Smith", "Mary Jane Smith")) fails e
+      and e.message == "That's your own name, so a colleague has to clear it."
+  })
+}
+
+test "a name isn't cleared from a bar that has been replaced" with scenarios {
+  at_school(school => {
+    bar = BarDetails { name: "A. Diaz", instruction: "This is Ana." }
+    school.office.send(Server.bars.add(school.leo, bar))
+    expect school.office.send(clearing(school.leo, "A. Diaz", "Ana Diaz")) fails e
+      and e.code == "changed_elsewhere"
+  })
+}
+
+test "a handover that races a taking back is saved only if it came first" with scenarios {
+  set_time_limit(2m)
+  at_school(school => {
+    school.office.send(Server.bars.add(school.leo, BarDetails { name: "A. Diaz" }))
+    school.office.send(clearing(school.leo, "A. Diaz", "Ana Diaz"))
+    presses = [
+      releasing(school.leo, school.diaz),
+      Server.bars.take_back(school.leo, "A. Diaz", "ANA DÍAZ"),
+      Server.bars.add(school.leo, BarDetails { name: "Rick Vane" }),
+    ]
+
+    simulate(only: [], () => {
+      statuses = tasks.map_index(3, i => school.office.post_call(presses[i]).status())
+      card = school.tess.send(Server.gate.card(school.leo))
+      expect statuses == [if card.status is :waiting { 403 } else { 200 }, 200, 200]
+      expect card.allowed.is_empty() and card.bars.size == 2
+    })
   })
 }

@@ -7,12 +7,13 @@ import ./people
 import ./reset
 import ./roles { Role }
 
-// Returns someone whom the office has invited, and their account's id.
+// Returns someone whom the office has invited, and their account's id. They sign in by their first
+// name.
 pub fn invited(name: Str, role: Role = :guardian) -> (TestClient, Text) {
-  (admin, since) = (signed_in("admin"), checkpoint())
-  admin.send(Server.people.invite(name, "{name}@example.com", role))
-  anonymous().send(Server.reset.set_password(mailed_code(name, since), "a-password"))
-  (signed_in(name), id_of(admin, name))
+  (admin, login, since) = (signed_in("admin"), name.cut(' ').0.lower_ascii(), checkpoint())
+  admin.send(Server.people.invite(name, "{login}@example.com", role))
+  anonymous().send(Server.reset.set_password(mailed_code(login, since), "a-password"))
+  (signed_in(login), id_of(admin, login))
 }
 
 pub fn id_of(staff: TestClient, name: Str) -> Text {

@@ -2,7 +2,7 @@
 // screen shows this answer, and State.rules holds every handover to it.
 import time { Date }
 import ./names
-import ./records { Adult, Child, Household, Pass }
+import ./records { Adult, Bar, Child, Household, Pass }
 
 pub table Verdict      | allows: Bool | reason: Str {
   guardian             | true         | "Guardian"
@@ -18,19 +18,30 @@ pub table Verdict      | allows: Bool | reason: Str {
 // One child's trip home on one day.
 pub data Pickup { child_id: Text, child: Child, day: Date }
 
-pub fn is_barred(child: Child, name: Str) -> Bool {
-  claim result == (any bar in child.bars { names.may_be_same_person(bar.name, name) })
+// Clearing never frees the bar's own name, whatever has been saved.
+pub fn stops(bar: Bar, name: Str) -> Bool {
+  names.may_be_same_person(bar.name, name)
+    and (not bar.has_cleared(name) or names.are_same(bar.name, name))
+}
 
-  child.bars.any(bar => names.may_be_same_person(bar.name, name))
+pub fn is_barred(child: Child, name: Str) -> Bool {
+  claim result == any bar in child.bars {
+    names.are_same(bar.name, name)
+      or (names.may_be_same_person(bar.name, name)
+        and every cleared in bar.cleared { not names.are_same(cleared, name) })
+  }
+
+  child.bars.any(bar => stops(bar, name))
 }
 
 pub fn Pickup.household_id(self) -> Text { @child.custody.household_on(@day) }
 
 // `adult` is one of `household`'s.
 pub fn Pickup.verdict(self, household_id: Str, household: Household, adult: Adult) -> Verdict {
-  // A bar beats every permission.
+  // A bar beats every permission, for each name that it matches and the office hasn't cleared.
   claim every bar in @child.bars {
-    if bar.name == adult.name or names.may_be_same_person(bar.name, adult.name) {
+    if bar.name == adult.name
+        or (names.may_be_same_person(bar.name, adult.name) and not bar.has_cleared(adult.name)) {
       not result.allows
     }
   }

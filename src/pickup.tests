@@ -55,3 +55,15 @@ test "a bar beats a pass, and is the reason that's given on any day" {
 test "a barred guardian can't come, or send someone in their place" {
   expect verdicts("2027-03-02", barred: ["Ana Diaz"]) == [:barred, :pass_suspended, :no_pass_today]
 }
+
+test "a cleared name is free of that bar alone, and a bar's own name never is" {
+  var child = mia(barred: ["Mr De Souza"])
+  child.bars[0].cleared = ["maria de souza", "Mr De Souza"]
+  expect not is_barred(child, each("Maria De Souza", "MARÍA DE-SOUZA", "Mar ia De Souza"))
+  expect is_barred(
+    child,
+    each("Paulo De Souza", "Maria P. De Souza", "De Souza, Maria", "mr desouza"),
+  )
+  child.bars.push(Bar { name: "M. De Souza", instruction: "" })
+  expect is_barred(child, "Maria De Souza")
+}

@@ -10,8 +10,11 @@ pub type Phone = Text where it.char_count() <= 30, "Keep the number to 30 charac
 // Monday is 1.
 pub type Weekday = Int where 1 <= it <= 5, "Choose a day from Monday to Friday."
 
-// `instruction` tells the teacher what to do if this person comes.
-pub data Bar { name: Name, instruction: Remark }
+// `instruction` tells the teacher what to do if this person comes. `cleared` has the names that the
+// office has said are other people's.
+pub data Bar { name: Name, instruction: Remark, cleared: List<Name> = [] }
+
+pub fn Bar.has_cleared(self, name: Str) -> Bool { @cleared.any(it => names.are_same(it, name)) }
 
 pub data Child { name: Name, class_name: Name, custody: Custody, bars: List<Bar> = [] }
 

@@ -53,6 +53,13 @@ pub State is saved_state.Stored {
     kept_children = tx.keeps_rule("only the office changes a child's record", may_edit)
     proved require kept_children
 
+    clears_others = children.all_changes(before.children, (_, was, now) => {
+      all_newly_cleared(was, now, name => not before.is_own_name(tx.user_id, name))
+    })
+
+    kept_cleared = tx.keeps_rule("nobody clears their own name from a bar", clears_others)
+    proved require kept_cleared
+
     may_set_up = is_office or school == before.school
     kept_school = tx.keeps_rule("only the office sets up the school", may_set_up)
     proved require kept_school
@@ -148,6 +155,16 @@ fn State.verdict_on(self, day: Date, child_id: Str, handover: Handover) -> Verdi
   adult = inside(stored).adult(collector.adult_id) else return :not_listed
   if adult.name != collector.name { return :not_listed }
   Pickup { child_id, child, day }.verdict(household_id, inside(stored), adult)
+}
+
+// Whether `rule` holds of each name that a change to a child clears from one of their bars.
+fn all_newly_cleared(was: Child?, now: Child?, rule: fn(Text) -> Bool) -> Bool {
+  child = now else return true
+  child.bars.all(bar => bar.cleared.all(name => {
+    rule(name)
+      or (was is some(earlier)
+        and earlier.bars.any(it => it.name == bar.name and it.cleared.has(name)))
+  }))
 }
 
 // Once a child has gone home, the clock isn't put forward to this hour or later.

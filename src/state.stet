@@ -73,6 +73,10 @@ pub fn State.local_time(self, now: Moment) -> LocalTime {
   time_zone.to_local(now)
 }
 
+pub fn State.is_own_name(self, account_id: Str, name: Str) -> Bool {
+  @account_names.get(account_id) is some(own) and names.are_same(own, name)
+}
+
 // The id of the household in which this account is a guardian.
 pub fn State.household_of_account(self, account_id: Str) -> Text? {
   claim every id: Text {
@@ -108,7 +112,7 @@ pub fn State.family_of(self, account_id: Str) -> List<Text> {
   family
 }
 
-// The households of each child who has a bar that matches this account's name.
+// The households of each child who has a bar that stops this account's name.
 pub fn State.homes_barred_to(self, account_id: Str) -> List<Text> {
   homes_barring(@children, @account_names.get(account_id) else return [])
 }

@@ -140,6 +140,29 @@ test "only the office changes a child's record" {
   expect not is_allowed("ana", role, db => db.children.remove("mia"))
 }
 
+fn clear(edit db: State, names_by_bar: [List<Name>]) {
+  var child = mia(barred: ["Mary Smith", "Mr Jane Smith"])
+  for at, cleared in names_by_bar { child.bars[at].cleared = cleared }
+  db.children.put("mia", child)
+}
+
+// Neither bar matches her account's name, so nothing else keeps her from Mia's record.
+test "nobody clears their own name from a bar, and only the office clears one" {
+  rule = "nobody clears their own name from a bar"
+  var start = sample_state()
+  start.account_names.put("mj", "Maryjane Smith")
+  expect broken_rule("mj", :office, copy start, db => clear(edit db, [["MARY-JANE SMITH"]])) == rule
+  expect not is_allowed("tess", :teacher, copy start, db => clear(edit db, [["Mary Jane Smith"]]))
+  expect is_allowed("olive", :office, copy start, db => clear(edit db, [["Mary Jane Smith"]]))
+
+  clear(edit start, [["Mary Jane Smith"]])
+  expect is_allowed("mj", :office, copy start, db => clear(edit db, [
+    ["Mary Jane Smith", "Mary A Smith"],
+  ]))
+  expect broken_rule("mj", :office, copy start, db => clear(edit db, [[], ["Mary Jane Smith"]]))
+    == rule
+}
+
 test "a child's households exist" {
   expect not is_allowed("olive", :office, db => db.households.remove(each("mum", "dad")))
   var stray = mia()
