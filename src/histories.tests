@@ -52,6 +52,22 @@ test "a pass that's on hold doesn't hide another that counts" with scenarios {
   ])
 }
 
+test "a name is cleared for one child, and stays so until it's taken back or the bar is lifted"
+    with scenarios {
+  person = each(Person.ana, Person.rosa, Person.ben)
+  replay([
+    :give_weekly(:ana, :rosa, :mia, :today),
+    :bar_or_lift(:mia, person),
+    :bar_or_lift(:leo, person),
+    :clear_or_take_back(:mia, person),
+    :rehome(:mia, Plan { first: :stone, second: :diaz, pattern: :odd }),
+    :clear_or_take_back(:mia, person),
+    :clear_or_take_back(:mia, person),
+    :bar_or_lift(:mia, person),
+    :bar_or_lift(:mia, person),
+  ])
+}
+
 fn replay(steps: [Step]) {
   at_school(elm => {
     var model = Model {}
@@ -156,6 +172,16 @@ fn Real.send(edit self, step: Step, model: Model) -> Int {
         @office.post_call(Server.bars.lift(@kid(kid), Seen.of(bar)))
       } else {
         @office.post_call(Server.bars.add(@kid(kid), bar))
+      }
+    }
+    :clear_or_take_back(kid, person) => {
+      bar = BarDetails { name: person.in_a_bar }
+      if model.cleared.has((kid, person)) {
+        @office.post_call(Server.bars.take_back(@kid(kid), bar.name, person.full_name))
+      } else {
+        @office.post_call(
+          Server.bars.clear_name(@kid(kid), Seen.of(bar), person.full_name.upper_ascii())
+        )
       }
     }
     :move_day(kid, soon, home) => {
@@ -313,8 +339,8 @@ fn Real.compare_family(self, model: Model, parent: Person, client: TestClient) {
   for pass, giver in model.givers {
     if pass.home != home or not kids.has(pass.kid) { continue }
     when = if pass.is_weekly { "{pass.day + 1}" } else { "{day(pass.day)}" }
-    counts = not model.bars.has((pass.kid, pass.holder))
-      and not model.bars.has((pass.kid, giver))
+    counts = not model.is_barred(pass.kid, pass.holder)
+      and not model.is_barred(pass.kid, giver)
       and (pass.is_weekly or model.home_on(pass.kid, pass.day) == home)
     expected.push("{pass.holder.full_name} {@kid(pass.kid)} {when} {giver.full_name} {counts}")
   }

@@ -33,6 +33,7 @@ pub type Step =
   | end_pass(Parent, Sitter, Kid, Soon, is_weekly: Bool)
   | add_or_remove_helper(Parent, Sitter)
   | bar_or_lift(Kid, Person)
+  | clear_or_take_back(Kid, Person)
   | move_day(Kid, Soon, Home)
   | rehome(Kid, Plan)
   | move_guardian(Parent, Home?)
@@ -50,6 +51,7 @@ pub data Model {
   helpers: Set<(Home, Person)> = Set(),
   givers: Map<Permission, Person> = Map(),
   bars: Set<(Kid, Person)> = Set(),
+  cleared: Set<(Kid, Person)> = Set(),  // Each is cleared from the bar that matches them.
   plans: Map<Kid, Plan> = Map(),
   moved: Map<(Kid, Int), Home> = Map(),
   outcomes: Map<Kid, Outcome> = Map(),  // today's
@@ -74,10 +76,14 @@ pub fn Model.lists(self, home: Home, person: Person) -> Bool {
   @guardians.get(person) == home or @helpers.has((home, person))
 }
 
+pub fn Model.is_barred(self, kid: Kid, person: Person) -> Bool {
+  @bars.has((kid, person)) and not @cleared.has((kid, person))
+}
+
 // Returns none if they may collect.
 pub fn Model.refusal(self, kid: Kid, day: Int, home: Home, person: Person) -> Text? {
   if not @lists(home, person) { return "They aren't on this child's list." }
-  if @bars.has((kid, person)) { return "The office has barred them." }
+  if @is_barred(kid, person) { return "The office has barred them." }
   if @home_on(kid, day) != home { return "Today belongs to the other household." }
   if @guardians.has(person) { return none }
 
@@ -85,7 +91,7 @@ pub fn Model.refusal(self, kid: Kid, day: Int, home: Home, person: Person) -> Te
   givers =
     [once, Permission { ..once, is_weekly: true, day: day % 7 }].filter_map(it => @givers.get(it))
   if givers.is_empty() { return "They have no pass for today." }
-  if givers.all(giver => @bars.has((kid, giver))) {
+  if givers.all(giver => @is_barred(kid, giver)) {
     return "The guardian who gave their pass is barred."
   }
 
@@ -97,7 +103,7 @@ pub fn Model.collectors(self, kid: Kid, day: Int) -> List<Person> {
 }
 
 pub fn Model.may_arrange(self, parent: Person, kid: Kid) -> Bool {
-  @guardians.get(parent) is some(home) and @plan(kid).has(home) and not @bars.has((kid, parent))
+  @guardians.get(parent) is some(home) and @plan(kid).has(home) and not @is_barred(kid, parent)
 }
 
 // ## What each step does
@@ -118,8 +124,16 @@ pub fn Model.apply(edit self, step: Step) -> Bool {
     :add_or_remove_helper(parent, helper) => return @add_or_remove_helper(parent, helper)
     :bar_or_lift(kid, person) => if @bars.has((kid, person)) {
       _ = @bars.swap_remove((kid, person))
+      _ = @cleared.swap_remove((kid, person))
     } else {
       _ = @bars.add((kid, person))
+    }
+    :clear_or_take_back(kid, person) => if @cleared.has((kid, person)) {
+      _ = @cleared.swap_remove((kid, person))
+    } else {
+      // Ben's is the one bar that's in just his own name.
+      if not @bars.has((kid, person)) or person == :ben { return false }
+      _ = @cleared.add((kid, person))
     }
     :move_day(kid, soon, home) => {
       day = @today + soon.days
@@ -183,7 +197,7 @@ fn Model.permission(
 }
 
 fn Model.give(edit self, parent: Person, pass: Permission) -> Bool {
-  if @bars.has((pass.kid, pass.holder)) { return false }
+  if @is_barred(pass.kid, pass.holder) { return false }
   if not pass.is_weekly and @home_on(pass.kid, pass.day) != pass.home { return false }
   @givers[pass] = parent
   true
