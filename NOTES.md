@@ -32,7 +32,7 @@
 - Weeks run from Monday to Sunday, and keep alternating over New Year. A new pattern applies at once, including to the current week. The office can move a day or a week to the other household.
 - A bar is for one child, and lasts until the office lifts it. It goes by name, since most barred adults have no account, and the gate always shows a child's bars. It ignores case, accents, punctuation and the order of words, in any mix, and also catches a name with words added, left out, repeated or cut to their initials. Otherwise, if each name has a word that the other lacks, as "Li Wang" and "Lili Wang" do, they're taken for relatives, unless one of those words is a common English title, such as Mr or Uncle, beside two or more others. Each other name that the person goes by needs a bar of its own.
 - Two names are *the same* if they differ only in case, accents, punctuation or spacing.
-- The office can clear a name from one bar, and take that back. That bar then doesn't apply to the same name anywhere, and other names and bars are unaffected, so "De Souza, Maria" isn't cleared along with "Maria De Souza". The bar's own name can't be cleared. Lifting a bar forgets its cleared names.
+- The office can clear a name from one bar, after confirming, and take that back. The office and the gate see cleared names beside the bar, and guardians never do. That bar then doesn't apply to the same name anywhere, and other names and bars are unaffected, so "De Souza, Maria" isn't cleared along with "Maria De Souza". The bar's own name can't be cleared. Lifting a bar forgets its cleared names.
 - A bar also stops any member of staff whose account's name it matches, even a namesake. A colleague has to look after that child's households, clear the name or lift the bar, and the gate tells them that their list leaves children out.
 - An account is a guardian in at most one household. It takes the guardian's name unless it has a job at the school, and gets a new invitation if it has no password yet and isn't disabled. A guardian needs no account to collect, and disabling one doesn't stop them: that takes a bar, or removing them.
 - An adult's name can't be edited. A household can't take the name of another that the person naming it can see, or list one name twice. Guardians can add helpers until it lists 30 adults.

@@ -61,6 +61,16 @@ main > .alert:first-child { margin-bottom: 1.5rem }
 .passes small { color: var(--muted-foreground) }
 .passes .void strong { text-decoration: line-through }
 
+.bars > li { align-items: start }
+.bars .cleared {
+  display: grid;
+  justify-items: start;
+  margin-block: 0.4rem;
+  padding: 0.4rem 0.6rem;
+  border-radius: 0.6rem;
+  background: var(--muted);
+}
+
 /* The gate is used on a phone, outdoors and in a hurry, so its targets are large. */
 .gate-progress { min-width: 12rem }
 .gate-progress progress { width: 100% }
@@ -103,6 +113,7 @@ main > .alert:first-child { margin-bottom: 1.5rem }
   color: white;
 }
 .bar-warning svg { flex: none; width: 1.4rem; height: 1.4rem }
+.bar-warning .cleared { margin-top: 0.4rem; padding-top: 0.4rem; border-top: 1px solid #ffffff66 }
 .candidates { display: grid; gap: 0.5rem; margin: 0; padding: 0; list-style: none }
 .candidates li {
   display: flex;

@@ -9,10 +9,10 @@ import ./state { State }
 
 pub data BarDetails { key name: Name, instruction: Remark = "" }
 
-pub fn shown(bar: Bar) -> BarDetails { BarDetails { name: bar.name, instruction: bar.instruction } }
+fn shown(bar: Bar) -> BarDetails { BarDetails { name: bar.name, instruction: bar.instruction } }
 
 // `matches` has the listed adults whom the bar stops, so that the office notices a misspelling.
-pub data ListedBar { bar: BarDetails, matches: List<Text> }
+pub data ListedBar { bar: BarDetails, cleared: List<Name>, matches: List<Text> }
 pub data BarList { bars: List<ListedBar>, listed_names: List<Text> }
 
 export query list(staff: Staff, db: State, child_id: Text) -> BarList {
@@ -27,6 +27,7 @@ export query list(staff: Staff, db: State, child_id: Text) -> BarList {
 
   bars = child.bars.map(bar => ListedBar {
     bar: shown(bar),
+    cleared: bar.cleared,
     matches: listed_names.filter(name => pickup.stops(bar, name)),
   })
 

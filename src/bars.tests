@@ -101,6 +101,41 @@ test "a cleared mother and her helper may collect, until another bar stops her" 
   })
 }
 
+test "the office confirms a cleared name, which only it and the gate see, and takes it back"
+    with scenarios, test_tabs {
+  at_school(school => {
+    school.office.send(Server.bars.add(school.leo, BarDetails { name: "A. Diaz" }))
+    tab = school.office.open_tab("/children/{school.leo}")
+    tab.click("Clear a name from the bar on A. Diaz")
+    tab.type("Name to clear", "a diaz")
+    tab.click("Clear")
+    tab.click("Yes, clear the name")
+    expect tab.is_visible("That's the bar's own name, so it can't be cleared.")
+
+    tab.type("Name to clear", "ANA DÍAZ")
+    tab.click("Clear")
+    expect tab.is_visible("Is ANA DÍAZ someone other than A. Diaz?")
+    tab.press("escape")
+    expect allowed_to_take(school, school.leo).is_empty()
+    tab.click("Clear")
+    tab.click("Yes, clear the name")
+    expect tab.texts(css(".bars .cleared span")) == ["Cleared: ANA DÍAZ"]
+    expect tab.texts(css(".bars small")) == ["Stops nobody on this child's lists"]
+
+    gate_tab = school.tess.open_tab("/gate/{school.leo}")
+    expect gate_tab.texts(css(".bar-warning strong, .bar-warning .cleared"))
+      == ["Never release to A. Diaz", "The office says this bar doesn't apply to ANA DÍAZ."]
+    expect gate_tab.is_visible("Hand over to Ana Diaz")
+    for address in ["/family", "/helpers"] {
+      expect not school.ana.open_tab(address).received_text().contains("ANA DÍAZ")
+    }
+
+    tab.click("Take back clearing ANA DÍAZ from the bar on A. Diaz")
+    expect tab.texts(css(".bars small")) == ["Stops Ana Diaz"] and tab.count(css(".cleared")) == 0
+    expect allowed_to_take(school, school.leo).is_empty()
+  })
+}
+
 fn allowed_to_take(school: ElmRow, child_id: Str) -> List<Text> {
   school.tess.send(Server.gate.card(child_id)).allowed.map(it => it.contact.name)
 }

@@ -1,3 +1,4 @@
+import calls { Seen }
 import test_tabs { BrowserTab, css }
 import server/scenarios { Reply, anonymous, wait }
 import server/two_worlds
@@ -100,7 +101,8 @@ test "nothing that one household reads or does tells it who the other's people a
   })
 }
 
-// Ana's helper is turned away, gets a pass, collects Mia, and is then mentioned in two bars.
+// Ana's helper is turned away, gets a pass, collects Mia, and is then mentioned in two bars and
+// a cleared name.
 fn busy_afternoon(elm: ElmRow, name: Str, phone: Str) -> Reply {
   helper_id = elm.ana.send(Server.helpers.add(NewContact { name, phone }))
   elm.tess.send(
@@ -108,10 +110,8 @@ fn busy_afternoon(elm: ElmRow, name: Str, phone: Str) -> Reply {
   )
   elm.ana.send(Server.passes.give_weekly(helper_id, [elm.mia], [1]))
   elm.tess.send(releasing(elm.mia, elm.diaz, helper_id))
-  elm.office.send(Server.bars.add(elm.mia, BarDetails {
-    name: "Caller {phone}",
-    instruction: "Tell {name}.",
-  }))
-
+  bar = BarDetails { name: "Caller {phone}", instruction: "Tell {name}." }
+  elm.office.send(Server.bars.add(elm.mia, bar))
+  elm.office.send(Server.bars.clear_name(elm.mia, Seen.of(bar), "Neighbor {phone}"))
   elm.office.post_call(Server.bars.add(elm.leo, BarDetails { name }))
 }

@@ -3,7 +3,6 @@ import time { Date, TimeOfDay }
 import server/backend { Now, User }
 import ./access { Viewer }
 import ./account
-import ./bars { BarDetails }
 import ./contacts { Contact }
 import ./handovers { AdultRef, ChildDay }
 import ./names
@@ -88,6 +87,8 @@ export query list(user: User, db: State, now: Now) -> GateList {
   GateList { today, children, is_named_in_a_bar: not db.homes_barred_to(who.id).is_empty() }
 }
 
+pub data GateBar { key name: Text, instruction: Text, cleared: List<Text> }
+
 pub data GateCard {
   shown: ChildDay,
   name: Text,
@@ -96,7 +97,7 @@ pub data GateCard {
   status: Status,
   allowed: List<Candidate>,
   refused: List<Candidate>,
-  bars: List<BarDetails>,
+  bars: List<GateBar>,
 }
 
 export query card(user: User, db: State, now: Now, child_id: Text) -> GateCard {
@@ -111,6 +112,10 @@ export query card(user: User, db: State, now: Now, child_id: Text) -> GateCard {
     status: status(db, who, trip),
     allowed: listed.filter(it => it.is_allowed),
     refused: refused_among(listed),
-    bars: trip.child.bars.map(bars.shown),
+    bars: trip.child.bars.map(bar => GateBar {
+      name: bar.name,
+      instruction: bar.instruction,
+      cleared: bar.cleared.map(name => Text(name)),
+    }),
   }
 }

@@ -6,6 +6,7 @@ import ./elm_row { ElmRow, add_helper, at_school, child_details }
 import ./handovers { releasing }
 import ./children { Details }
 import ./passes
+import ./bars { BarDetails }
 
 pub fn open_card(tab: BrowserTab, child_name: Str) { tab.click(css(".tile h2", text: child_name)) }
 

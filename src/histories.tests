@@ -279,6 +279,9 @@ fn Real.compare_gate(self, model: Model) {
     barred = Person.all.filter(it => model.bars.has((kid, it))).map(it => Text(it.in_a_bar))
     expect card.refused.map(it => (it.contact.name, it.reason)).sorted() == reasons.sorted()
     expect card.bars.map(it => Text(it.name)).sorted() == barred.sorted()
+    cleared = Person.all.filter(it => model.cleared.has((kid, it)))
+    expect Set.of(card.bars.flat_map(bar => bar.cleared.map(name => (bar.name, name))))
+      == Set.of(cleared.map(it => (Text(it.in_a_bar), it.full_name.upper_ascii())))
     expect Set.of(tile.refused) == Set.of(reasons.map(it => it.0) + barred)
     expect tile.has_bars == not barred.is_empty()
     expect card.status == tile.status and match model.outcomes.get(kid) {

@@ -4,8 +4,7 @@ import locale
 import router
 import widgets/dialog
 import widgets/toasts
-import ../../src/bars { BarDetails }
-import ../../src/gate { Candidate, GateCard }
+import ../../src/gate { Candidate, GateBar, GateCard }
 import ../../src/gate_notes
 import ../../src/handovers
 import ./contact_forms { ContactLine }
@@ -60,10 +59,18 @@ view GateCardScreen(id: Text) at "/gate/{id}" in GateLayout {
 
 fn close() { router.return_to("/gate") }
 
-view BarWarning(bar: BarDetails) {
+view BarWarning(bar: GateBar) {
   <div class="bar-warning">
     <Icon name={icons.shield_alert}/>
-    <div><strong>"Never release to {bar.name}"</strong><p>{bar.instruction}</p></div>
+    <div>
+      <strong>"Never release to {bar.name}"</strong>
+      <p>{bar.instruction}</p>
+      if not bar.cleared.is_empty() {
+        <p class="cleared">
+          "The office says this bar doesn't apply to {locale.list(bar.cleared, :disjunction)}."
+        </p>
+      }
+    </div>
   </div>
 }
 
