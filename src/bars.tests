@@ -37,6 +37,14 @@ test "the office bars people, sees whom that stops, and lifts a bar" with scenar
   })
 }
 
+test "the line that says whom a bar stops is shown whole" with scenarios, test_tabs {
+  at_school(school => {
+    school.office.send(Server.bars.add(school.mia, BarDetails { name: "Rick Vane" }))
+    tab = school.office.open_tab("/children/{school.mia}")
+    expect not tab.overflows_horizontally(css(".bars small"))
+  })
+}
+
 test "a bar that has been replaced isn't lifted from an old screen" with scenarios {
   at_school(school => {
     (office, first) = (school.office, BarDetails { name: "Rick Vane" })
