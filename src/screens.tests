@@ -1,0 +1,34 @@
+// The look keeps a list's small print to one line, so a test that only reads text can pass while
+// the person sees half of it.
+import test_tabs { css }
+import server/scenarios
+import ./bars { BarDetails }
+import ./contacts { NewContact }
+import ./custody { date }
+import ./elm_row { at_school, child_details }
+import ./handovers { ChildDay }
+import ./people { invited }
+import ./guardians
+import ./children
+import ./gate_notes
+
+test "no list cuts off what it says, however long the names are" with scenarios, test_tabs {
+  set_time_limit(2m)
+  at_school(elm => {
+    long = "Maria Fernanda de los Santos Albuquerque Cavalcanti de Vasconcelos e Souza"
+    elm.office.send(Server.guardians.add(elm.diaz, NewContact { name: long }, none))
+    elm.office.send(Server.bars.add(elm.mia, BarDetails { name: "Maria Souza", instruction: long }))
+    _ = elm.office.send(Server.children.add(child_details(long, long, elm.diaz)))
+    mia = ChildDay { child_id: elm.mia, day: date("2027-03-01") }
+    invited("Tom {long.replace("Maria", "")}", :teacher).0.send(Server.gate_notes.add(mia, long))
+
+    tab = elm.office.open_tab("/")
+    for address in ["/children/{elm.mia}", "/households/{elm.diaz}", "/gate/{elm.mia}"] {
+      tab.visit(address)
+      for width in [1280, 390] {
+        tab.resize(width, 800)
+        expect not tab.overflows_horizontally(css(".list *"))
+      }
+    }
+  })
+}
