@@ -18,6 +18,10 @@
 
 .alert { max-width: none }
 main > .alert:first-child { margin-bottom: 1.5rem }
+
+/* The look would cut these off after one line. */
+.list small { white-space: normal }
+
 .steps { display: grid; gap: 0.6rem }
 .stats { margin-bottom: 1.5rem }
 
