@@ -8,7 +8,7 @@ import ./children { Details }
 import ./contacts { ContactDetails, NewContact }
 import ./custody { date }
 import ./day_log
-import ./elm_row { add_helper, at_school, child_details }
+import ./elm_row { ElmRow, add_helper, at_school, child_details }
 import ./family
 import ./gate
 import ./gate_notes
@@ -112,6 +112,45 @@ test "a parent who works in the office can't read or change their own family's r
     ] {
       expect reply.status() == 403 and reply.contains("your own family")
     }
+  })
+}
+
+// Quinn alternates between the Reed household, which lists "tom reed", and the Cole household.
+fn add_quinn(elm: ElmRow, toms_address: Text?) -> (Text, Text) {
+  reed = elm.office.send(Server.households.add("Reed home"))
+  cole = elm.office.send(Server.households.add("Cole home"))
+  elm.office.send(Server.guardians.add(reed, NewContact { name: "tom reed" }, toms_address))
+  elm.office.send(Server.guardians.add(cole, NewContact { name: "Kim Cole" }, none))
+  (elm.office.send(Server.children.add(child_details("Quinn", "Owls", reed, cole))), reed)
+}
+
+test "a teacher with a guardian's name is kept out of that family, and gets none of its powers"
+    with scenarios, test_tabs {
+  toms_address: Text? = each(none, some("tom.at.home@example.com"))
+  at_school(elm => {
+    tom = invited("Tom Reed", :teacher).0
+    (quinn, reed) = add_quinn(elm, toms_address)
+    tab = tom.open_tab("/gate")
+    expect tab.texts(css(".tile h2")) == ["Leo", "Mia"]
+    expect tab.screen().contains("A guardian has your name, so some children aren't listed")
+    for reply in [
+      tom.post_call(Server.gate.card(quinn)),
+      tom.post_call(releasing(quinn, reed)),
+      tom.post_call(Server.passes.give_weekly(2, [quinn], [1])),
+      tom.post_call(Server.family.overview(none)),
+    ] {
+      expect reply.status() == 403
+    }
+  })
+}
+
+test "a teacher whose name is only like a guardian's sees that family" with scenarios, test_tabs {
+  at_school(elm => {
+    tom = invited("Tom Reeds", :teacher).0
+    (quinn, reed) = add_quinn(elm, none)
+    tab = tom.open_tab("/gate")
+    expect tab.texts(css(".tile h2")) == ["Leo", "Mia", "Quinn"] and tab.count(css(".alert")) == 0
+    tom.send(releasing(quinn, reed))
   })
 }
 
