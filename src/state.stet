@@ -100,6 +100,17 @@ pub fn State.family_of(self, account_id: Str) -> List<Text> {
     }
   }
 
+  // Nor has whoever has a guardian's name over that guardian's family, whatever their address.
+  claim every home_id: Text {
+    if @saved_household(home_id) is some(home) and any adult in home.adults {
+      adult.is_guardian and @is_own_name(account_id, adult.name)
+    } {
+      every id: Text {
+        if id == home_id or share_a_child(@children, home_id, id) { result.has(id) }
+      }
+    }
+  }
+
   claim every id: Text {
     result.has(id)
       == (@homes_barred_to(account_id).has(id)
