@@ -4,7 +4,6 @@
 - **Should the gate work before the school has a time zone?** It does, in UTC. Where pickup comes after midnight in UTC, as in Hawaii, it then goes by tomorrow's passes and saves under tomorrow's date. Once the zone is put right, those children show as gone home for that whole day, and can't be handed over. Refusing handovers until a zone is set would prevent that.
 - **Should the same child be refused a second record?** They aren't, since two children can share a name. The second record has none of the first one's bars, and can be released again that day.
 - **Should a barred guardian keep their household's list of helpers?** They do, even if they're barred from every child. They can read it, add to it, and change the phone number and relation that the gate shows for a helper. Only removing them from the household stops that.
-- **How does the app know that a member of staff is involved?** Only by their account: it's a guardian's, or a bar matches its name. So it misses a teacher who is listed as a guardian with no email address, one whose account is "Mr Stone" when the bar says "Ben Stone", and one who is a helper, who can hand a child to themselves.
 
 ## Rules that always hold
 ### Who may see and do what
@@ -25,7 +24,7 @@
 7. One household never sees the other's name, people, phone numbers or passes, or who collected on its days.
 8. Only the office changes children, their days, their bars, and who is a guardian. Only the office clears a name from a bar, and nobody clears their own.
 9. A pass is only ever given by a guardian of that household, in their own name.
-10. Staff have no powers over their own family, beyond any guardian's, so a colleague has to act. Their family is their household, any that shares a child with it, and those households' children and accounts. The households of a child whom they're barred from count too.
+10. Staff have no powers over their own family, beyond any guardian's, so a colleague has to act. Their family is their household, any that shares a child with it, and those households' children and accounts. The family of any guardian who has the same name as their account counts too, and so do the households of a child whom they're barred from.
 
 ## Other rules that a user would notice
 - "Today" is the date in the school's time zone, which the office sets. Once a child has gone home, the zone can't be changed to one where it's another date, or that would put the clock forward to 6 pm or later.
@@ -34,6 +33,7 @@
 - Two names are *the same* if they differ only in case, accents, punctuation or spacing.
 - The office can clear a name from one bar, after confirming, and take that back. The office and the gate see cleared names beside the bar, and guardians never do. That bar then doesn't apply to the same name anywhere, and other names and bars are unaffected, so "De Souza, Maria" isn't cleared along with "Maria De Souza". The bar's own name can't be cleared. Lifting a bar forgets its cleared names.
 - A bar also stops any member of staff whose account's name it matches, even a namesake. A colleague has to look after that child's households, clear the name or lift the bar, and the gate tells them that their list leaves children out.
+- A member of staff who has the same name as a guardian is kept out of that guardian's family, even if they're only a namesake, and gets none of a guardian's powers. The gate tells them that their list leaves children out.
 - An account is a guardian in at most one household. It takes the guardian's name unless it has a job at the school, and gets a new invitation if it has no password yet and isn't disabled. A guardian needs no account to collect, and disabling one doesn't stop them: that takes a bar, or removing them.
 - An adult's name can't be edited. A household can't take the name of another that the person naming it can see, or list one name twice. Guardians can add helpers until it lists 30 adults.
 - A child has one household or two. Changing which they are, and not just which is listed first, clears the child's moved days, and ends the passes of a household that the child has left. A household can't be removed while a child lives there.

@@ -66,6 +66,14 @@ pub fn open<T>(who: Viewer, stored: Private<T>) -> read T? {
 // ## For guardians
 // A guardian never names a household, so there's no id for them to tamper with.
 
+// What a job would let them open depends on other households' guardians, so this ignores their job.
+pub fn open_own<T>(who: Viewer, stored: Private<T>) -> read T? {
+  from stored
+
+  if who.household_id != stored.owner { return none }
+  open(who, stored)
+}
+
 // `children` is by id. It leaves out those whom this guardian is barred from collecting, whose
 // names are in `barred_from`.
 pub data Home {
@@ -87,7 +95,7 @@ pub fn home(db: State, user: User) -> Home {
   who = viewer(db, user)
   id = who.household_id else fail calls.forbidden(not_a_guardian)
   stored = db.households.get(id) else fail calls.forbidden(not_a_guardian)
-  own = open(who, stored) else fail calls.forbidden(not_a_guardian)
+  own = open_own(who, stored) else fail calls.forbidden(not_a_guardian)
   guardian = own.adults.first_where(adult => adult.is_guardian and adult.account_id == user.id)
     else fail calls.forbidden(not_a_guardian)
 
@@ -141,8 +149,9 @@ spec fn Home.is_fair_change(self, db: State, user: User) -> Bool {
 const not_a_guardian = "The office hasn't listed you as a guardian."
 
 // ## For staff
-// A job at the school gives nobody a view of their own family, or power over it. The households of
-// a child whom they're barred from count as their family.
+// A job at the school gives nobody a view of their own family, or power over it. The family of a
+// guardian who has their name counts as theirs, and so do the households of a child whom they're
+// barred from.
 
 spec fn Viewer.may_look_after(self, household_id: Text) -> Bool {
   @rank >= Role.teacher.rank() and not @family.has(household_id)
@@ -164,7 +173,7 @@ fn Viewer.is_related_to(self, household_ids: [Text]) -> Bool {
 fn check_is_unrelated(who: Viewer, household_ids: [Text]) {
   if who.is_related_to(household_ids) {
     fail calls.forbidden(
-      "This concerns your own family, or a bar in your name, so a colleague has to look after it."
+      "This concerns your own family, or a guardian or a bar in your name, so a colleague has to look after it."
     )
   }
 }

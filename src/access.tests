@@ -154,6 +154,40 @@ test "a teacher whose name is only like a guardian's sees that family" with scen
   })
 }
 
+test "a namesake in the office can't reach that family's records or accounts, until they've left"
+    with scenarios {
+  at_school(elm => {
+    _ = elm.office.send(Server.children.add(child_details("Zoe", "Owls", elm.stone)))
+    namesake = invited("BenSt one", :office).0
+    expect namesake.send(Server.households.list()).is_empty()
+    expect namesake.send(Server.children.list()).is_empty()
+    for reply in [
+      namesake.post_call(Server.households.one(elm.diaz)),
+      namesake.post_call(Server.guardians.remove(elm.stone, 1)),
+      namesake.post_call(Server.people.set_disabled(id_of(elm.office, "ana"), true)),
+    ] {
+      expect reply.status() == 403 and reply.contains("a colleague has to look after it")
+    }
+
+    elm.office.send(Server.guardians.remove(elm.stone, 1))
+    expect namesake.send(Server.children.list()).size == 3
+  })
+}
+
+test "the gate doesn't speak of a namesake who is the teacher, a helper, or has no children"
+    with scenarios {
+  at_school(elm => {
+    park = elm.office.send(Server.households.add("Park home"))
+    elm.office.send(Server.guardians.add(park, NewContact { name: "Tess" }, none))
+    _ = add_helper(elm.ana, "Tess")
+    list = elm.tess.send(Server.gate.list())
+    expect list.children.size == 2 and not list.has_a_guardians_name
+
+    elm.office.send(Server.people.set_role(id_of(elm.office, "ben"), :teacher))
+    expect not signed_in("ben").send(Server.gate.list()).has_a_guardians_name
+  })
+}
+
 // ## Staff who are barred
 
 test "a barred parent in the office gains nothing when the child leaves their household"

@@ -75,5 +75,8 @@ fn family_day(home: Home, trip: Pickup, today: Date) -> FamilyDay {
 fn whereabouts(db: State, who: Viewer, child_id: Str, today: Date) -> Whereabouts {
   if db.absences.has((today, child_id)) { return :absent }
   handover = db.handovers.get((today, child_id)) else return :not_collected
-  :left(Departure { time: handover.time, collector: access.open(who, handover.collector)?.name })
+  :left(Departure {
+    time: handover.time,
+    collector: access.open_own(who, handover.collector)?.name,
+  })
 }

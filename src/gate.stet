@@ -64,8 +64,13 @@ pub data GateChild {
   has_bars: Bool,
 }
 
-// `is_named_in_a_bar` is about the teacher, who has to know that their list leaves children out.
-pub data GateList { today: Date, children: List<GateChild>, is_named_in_a_bar: Bool }
+// The last two are about the teacher, who has to know that their list leaves children out.
+pub data GateList {
+  today: Date,
+  children: List<GateChild>,
+  is_named_in_a_bar: Bool,
+  has_a_guardians_name: Bool,
+}
 
 export query list(user: User, db: State, now: Now) -> GateList {
   (who, today) = (access.at_gate(db, user), db.local_time(now).date)
@@ -84,7 +89,12 @@ export query list(user: User, db: State, now: Now) -> GateList {
     }
   })
 
-  GateList { today, children, is_named_in_a_bar: not db.homes_barred_to(who.id).is_empty() }
+  GateList {
+    today,
+    children,
+    is_named_in_a_bar: not db.homes_barred_to(who.id).is_empty(),
+    has_a_guardians_name: db.has_namesake_guardian(who.id),
+  }
 }
 
 pub data GateBar { key name: Text, instruction: Text, cleared: List<Text> }

@@ -29,11 +29,14 @@ fn is_overlooked(char: Char) -> Bool {
     or (unicode.script(char) == :common and unicode.category(char) == :modifier_letter)
 }
 
+// Names that are the same have the same letters, so an index can find them by this.
+pub fn letters_of(name: Str) -> Text { words_of(name).join("") }
+
 // Whether they differ only in case, accents, punctuation or spacing.
 pub fn are_same(name: Str, other: Str) -> Bool {
   claim if name == other { result }
 
-  name == other or words_of(name).join("") == words_of(other).join("")
+  name == other or letters_of(name) == letters_of(other)
 }
 
 // A bar goes by this, so it errs toward a match: the words may come in any order, and either name

@@ -12,7 +12,6 @@ import ./gate_records { Collector, Handover }
 import ./helpers { HelperList, Occasion }
 import ./passes
 import ./records { Household, Weekday }
-import ./roles { Role }
 import ./state { State }
 
 // Every export that a guardian can use and that reads the school's data. Add a case for a new one.
@@ -140,7 +139,6 @@ pub fn mutations_hide_other_households(
   proof_only(identical(before, after))
 }
 
-// Staff may know who collected for a household that's outside their family.
 pub fn queries_hide_other_collectors(
   edit db: State,
   user: User,
@@ -153,8 +151,7 @@ pub fn queries_hide_other_collectors(
 
   handover = db.handovers.get(key) else return proof_only(true)
   owner = handover.collector.owner
-  is_their_job = user.role >= Role.teacher.rank() and not db.family_of(user.id).has(owner)
-  if db.household_of_account(user.id) == owner or is_their_job { return proof_only(true) }
+  if db.household_of_account(user.id) == owner { return proof_only(true) }
 
   before = outcome(() => ask(query, user, db, now))
   db.handovers.put(key, Handover { ..handover, collector: Private(owner, other) })

@@ -11,18 +11,25 @@ import server/store
 import ./gate_records { Absence, Handover, Note }
 import ./names { Name }
 import ./pickup { Pickup, Verdict }
-import ./records { Child, Household }
+import ./records { Adult, Child, Household }
 import ./roles { Role }
 
 pub data School { name: Name, time_zone: Text }
 
-pub data HouseholdIndexes { account: store.Index<Text> }
+// `guardian_name` has the letters of each guardian's name.
+pub data HouseholdIndexes { account: store.Index<Text>, guardian_name: store.Index<Text> }
 
 pub HouseholdIndexes is store.Indexes<Text, Private<Household>> {
   fn add_keys(edit self, _id: Text, stored: Private<Household>) {
     claim every account_id: Text {
       @account.has(account_id)
         == ((old @account).has(account_id) or inside(stored).has_guardian(account_id))
+    }
+
+    claim every letters: Text {
+      @guardian_name.has(letters)
+        == ((old @guardian_name).has(letters)
+          or has_guardian_spelled(inside(stored).adults, letters))
     }
 
     adults = stored.read_for_index(@account).adults
@@ -33,11 +40,20 @@ pub HouseholdIndexes is store.Indexes<Text, Private<Household>> {
             or adults[..at].any(it => it.is_guardian and it.account_id == account_id))
       }
 
-      if adult.is_guardian and adult.account_id is some(account_id) {
-        @account.add_unique(account_id)
+      invariant every letters: Text {
+        @guardian_name.has(letters)
+          == ((old @guardian_name).has(letters) or has_guardian_spelled(adults[..at], letters))
       }
+
+      if not adult.is_guardian { continue }
+      if adult.account_id is some(account_id) { @account.add_unique(account_id) }
+      @guardian_name.add(names.letters_of(adult.name))
     }
   }
+}
+
+spec fn has_guardian_spelled(adults: [Adult], letters: Text) -> Bool {
+  adults.any(it => it.is_guardian and names.letters_of(it.name) == letters)
 }
 
 pub data ChildIndexes { household: store.Index<Text> }
@@ -86,8 +102,9 @@ pub fn State.household_of_account(self, account_id: Str) -> Text? {
   @households.find(it => it.account, account_id).map(found => found.0)
 }
 
-// The households over which a job gives this account no power: the one in which it's a guardian,
-// each one that shares a child with that, and those of any child whom it's barred from.
+// The households over which a job gives this account no power: those in which it's a guardian or
+// has a guardian's name, each one that shares a child with those, and those of any child whom it's
+// barred from.
 pub fn State.family_of(self, account_id: Str) -> List<Text> {
   // Whoever a bar names has no say over that child's households, whether or not they're a guardian.
   claim every child_id: Text {
@@ -115,12 +132,38 @@ pub fn State.family_of(self, account_id: Str) -> List<Text> {
     result.has(id)
       == (@homes_barred_to(account_id).has(id)
         or (@household_of_account(account_id) is some(own)
-          and (id == own or share_a_child(@children, own, id))))
+          and (id == own or share_a_child(@children, own, id)))
+        or any home_id in @homes_of_namesakes(account_id) {
+          id == home_id or share_a_child(@children, home_id, id)
+        })
   }
 
-  var family = @homes_barred_to(account_id)
-  if @household_of_account(account_id) is some(own) { family.append(family_around(@children, own)) }
-  family
+  @homes_barred_to(account_id)
+    + @own_family(account_id)
+    + families_around(@children, @homes_of_namesakes(account_id))
+}
+
+fn State.own_family(self, account_id: Str) -> List<Text> {
+  family_around(@children, @household_of_account(account_id) else return [])
+}
+
+// The households that have a guardian with this account's name, who may be the same person.
+fn State.homes_of_namesakes(self, account_id: Str) -> List<Text> {
+  claim every id: Text {
+    result.has(id)
+      == (@saved_household(id) is some(home)
+        and @account_names.row(account_id) is some(own)
+        and has_guardian_spelled(home.adults, names.letters_of(own)))
+  }
+
+  name = @account_names.get(account_id) else return []
+  @households.all_with_key(it => it.guardian_name, names.letters_of(name)).keys()
+}
+
+// Whether a child outside this account's own family has a guardian with its name.
+pub fn State.has_namesake_guardian(self, account_id: Str) -> Bool {
+  own = @own_family(account_id)
+  @homes_of_namesakes(account_id).any(id => not own.has(id) and not @children_of(id).is_empty())
 }
 
 // The households of each child who has a bar that stops this account's name.
@@ -154,6 +197,24 @@ fn family_around(children: Children, own: Text) -> List<Text> {
   }
 
   family
+}
+
+fn families_around(children: Children, homes: [Text]) -> List<Text> {
+  claim every id: Text {
+    result.has(id) == any home in homes { id == home or share_a_child(children, home, id) }
+  }
+
+  var families = List<Text>()
+  for at, next in homes {
+    invariant every id: Text {
+      families.has(id)
+        == any home in homes[..at] { id == home or share_a_child(children, home, id) }
+    }
+
+    families.append(family_around(children, next))
+  }
+
+  families
 }
 
 fn homes_barring(children: Children, name: Text) -> List<Text> {

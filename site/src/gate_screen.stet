@@ -74,6 +74,11 @@ pub view GateLayout(children: view()) in Shell {
       "Children in your own family aren't listed or counted here. A colleague hands them over."
     </p>
   }
+  if @list.has_a_guardians_name {
+    <p class="alert warning">
+      "A guardian has your name, so some children aren't listed or counted here. A colleague hands them over."
+    </p>
+  }
   if @list.is_named_in_a_bar {
     <p class="alert warning">
       "A bar matches your name, so some children aren't listed or counted here. A colleague hands them over."
