@@ -1,6 +1,7 @@
 import test_tabs { css }
-import server/scenarios { wait }
+import server/scenarios { Reply, TestClient, wait }
 import ./elm_row { at_school, child_details }
+import ./households
 
 test "the office enrolls a child whose weeks alternate" with scenarios, test_tabs {
   at_school(school => {
@@ -81,5 +82,39 @@ test "a form that's out of date can't undo a colleague's change of household" wi
     late = Edit.of(seen, Details { ..seen, class_name: "Owls" })
     expect school.office.send(Server.children.update(school.leo, late)) fails e
       and e.code == "changed_elsewhere"
+  })
+}
+
+// ## A child who is entered twice
+
+fn change_child(office: TestClient, id: Str, change: fn(edit Details)) -> Reply {
+  seen = office.send(Server.children.one(id)).details
+  var details = copy seen
+  change(edit details)
+  office.post_call(Server.children.update(id, Edit.of(seen, details)))
+}
+
+test "a child can't get a second record, which would have no bars" with scenarios, test_tabs {
+  at_school(school => {
+    (office, cole) = (school.office, school.office.send(Server.households.add("Cole home")))
+    expect change_child(office, school.mia, it => { it.name = "Mia Diaz" }).status() == 200
+    expect office.send(Server.children.add(child_details("MIA DÍAZ", "Owls", school.stone))) fails e
+      and e.field == "name"
+
+    tab = office.open_tab("/children/{school.leo}")
+    tab.click("Edit")
+    tab.type("Child's name", "Mia Diaz")
+    tab.click("Save")
+    expect tab.texts(css(".field-pair .field-error")) == [
+      "Mia Diaz already lives in Diaz home. A second record wouldn't have the first one's bars. If this is another child, add a middle name.",
+    ]
+
+    namesake = office.send(Server.children.add(child_details("Mia Diaz", "Owls", cole)))
+    moving_in = change_child(office, namesake, it => {
+      it.second = school.stone
+      it.weeks = :even_weeks
+    })
+
+    expect moving_in.status() == 400 and moving_in.contains("already lives in Stone home")
   })
 }
