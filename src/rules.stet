@@ -60,6 +60,15 @@ pub State is saved_state.Stored {
     kept_cleared = tx.keeps_rule("nobody clears their own name from a bar", clears_others)
     proved require kept_cleared
 
+    // Bars and handovers go by the record, and two with the same name and a household in common are
+    // taken for one child's. Those that an earlier release saved can stay.
+    none_doubled = children.all_changes(before.children, (id, _, now) => {
+      now is not some(child) or has_no_new_double(before, after, id, child)
+    })
+
+    kept_single = tx.keeps_rule("a child doesn't get a second record", none_doubled)
+    proved require kept_single
+
     may_set_up = is_office or school == before.school
     kept_school = tx.keeps_rule("only the office sets up the school", may_set_up)
     proved require kept_school
@@ -164,6 +173,17 @@ fn all_newly_cleared(was: Child?, now: Child?, rule: fn(Text) -> Bool) -> Bool {
     rule(name)
       or (was is some(earlier)
         and earlier.bars.any(it => it.name == bar.name and it.cleared.has(name)))
+  }))
+}
+
+fn has_no_new_double(before: State, after: State, id: Text, child: Child) -> Bool {
+  child.custody.households().all(home => after.children_of(home).all((other_id, other) => {
+    other_id == id
+      or not names.are_same(other.name, child.name)
+      or (before.children.get(id) is some(was)
+        and before.children.get(other_id) is some(other_was)
+        and was.lives_with(other_was)
+        and names.are_same(other_was.name, was.name))
   }))
 }
 

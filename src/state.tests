@@ -163,6 +163,23 @@ test "nobody clears their own name from a bar, and only the office clears one" {
     == rule
 }
 
+test "a child doesn't get a second record, and one that has two can keep them" {
+  rule = "a child doesn't get a second record"
+  twin = Child { ..leo_in(each("mum", "dad")), name: "MÍA" }
+  expect broken_rule("olive", :office, db => db.children.put("new", twin)) == rule
+
+  var start = sample_state()
+  start.put_household("park", Household { name: "Park" })
+  start.children.put("new", Child { ..twin, custody: Custody { first: "park" } })
+  expect broken_rule("olive", :office, copy start, db => db.children.put("new", twin)) == rule
+
+  start.children.put("new", twin)
+  in_owls = Child { ..twin, class_name: "Owls" }
+  expect is_allowed("olive", :office, copy start, db => db.children.put("new", in_owls))
+  expect is_allowed("olive", :office, copy start, db => db.children.remove("new"))
+  expect broken_rule("olive", :office, start, db => db.children.put("third", twin)) == rule
+}
+
 test "a child's households exist" {
   expect not is_allowed("olive", :office, db => db.households.remove(each("mum", "dad")))
   var stray = mia()
@@ -348,7 +365,8 @@ test "staff don't work the gate for their own family" {
 test "the office doesn't keep its own family's records" {
   rule = "the office doesn't keep its own family's records"
   expect broken_by_tess(db => db.children.put("new", leo_in("park"))) is none
-  expect broken_by_tess(db => db.children.put("new", leo_in("mum"))) == rule
+  expect broken_by_tess(db => db.children.put("new", Child { ..leo_in("mum"), name: "Zoe" }))
+    == rule
   expect broken_by_tess(db => db.children.put("leo", leo_in("park"))) == rule
   expect broken_by_tess(db => db.children.remove("mia")) == rule
   expect broken_by_tess(db => remove_adult(edit db, 2)) == rule
