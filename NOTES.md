@@ -2,7 +2,6 @@
 
 ## Open questions
 - **Should the gate work before the school has a time zone?** It does, in UTC. Where pickup comes after midnight in UTC, as in Hawaii, it then goes by tomorrow's passes and saves under tomorrow's date. Once the zone is put right, those children show as gone home for that whole day, and can't be handed over. Refusing handovers until a zone is set would prevent that.
-- **Should the same child be refused a second record?** They aren't, since two children can share a name. The second record has none of the first one's bars, and can be released again that day.
 - **Should a barred guardian keep their household's list of helpers?** They do, even if they're barred from every child. They can read it, add to it, and change the phone number and relation that the gate shows for a helper. Only removing them from the household stops that.
 
 ## Rules that always hold
@@ -36,6 +35,7 @@
 - A member of staff who has the same name as a guardian is kept out of that guardian's family, even if they're only a namesake, and gets none of a guardian's powers. The gate tells them that their list leaves children out.
 - An account is a guardian in at most one household. It takes the guardian's name unless it has a job at the school, and gets a new invitation if it has no password yet and isn't disabled. A guardian needs no account to collect, and disabling one doesn't stop them: that takes a bar, or removing them.
 - An adult's name can't be edited. A household can't take the name of another that the person naming it can see, or list one name twice. Guardians can add helpers until it lists 30 adults.
+- A child can't be added or changed so that they newly have the same name as another child in either of their households. Doubles from before can still be edited and removed. If a household has a child of someone's own family, they can't add a child to it or rename one there, since the answer would give that child's name away.
 - A child has one household or two. Changing which they are, and not just which is listed first, clears the child's moved days, and ends the passes of a household that the child has left. A household can't be removed while a child lives there.
 - Days can be moved, and one-day passes given, from today up to 366 days ahead.
 - A household's guardians share its helpers, and any of them can end a pass. Removing a guardian ends the passes that they gave. Giving a pass again makes it the new giver's.

@@ -64,6 +64,9 @@ fn set_up_users(name: Str) -> Customer {
   }
 }
 
+// For tests of rows that no mutation would save any more.
+pub fn office_viewer(db: State) -> Viewer { viewer_with(db, "olive", Role.office.rank()) }
+
 // ## Staff who are parents
 
 test "a teacher can't use the gate to see their own child's other household" with scenarios {

@@ -79,8 +79,9 @@ export query choices(staff: Staff, db: State, now: Now) -> Choices {
 }
 
 export mutation add(staff: Staff, edit db: State, edit tx: Tx, details: Details) -> Text {
-  child = checked_child(db, access.office(db, staff), details)
-  id = tx.new_id()
+  (who, id) = (access.office(db, staff), tx.new_id())
+  child = checked_child(db, who, details)
+  check_is_no_new_double(db, who, id, child)
   db.children.put(id, child)
   id
 }
@@ -90,6 +91,7 @@ export mutation update(staff: Staff, edit db: State, id: Text, change: Edit<Deta
   saved = access.child(db, who, id)
   var child = Child { ..checked_child(db, who, change.over(Details(saved))), bars: saved.bars }
   child.custody.keep_moved_days(saved.custody)
+  check_is_no_new_double(db, who, id, child)
   end_passes(
     edit db,
     who,
@@ -124,6 +126,44 @@ fn checked_child(db: State, who: Viewer, details: Details) -> Child {
 
   for id in days.households() { _ = access.household(db, who, id) }
   Child { name: details.name, class_name: names.trimmed(details.class_name), custody: days }
+}
+
+fn check_is_no_new_double(db: State, who: Viewer, id: Text, child: Child) {
+  claim if succeeds {
+    every home in child.custody.households() { has_no_new_double_in(db, home, id, child) }
+  }
+
+  saved = db.children.get(id)
+  for household_id in child.custody.households() {
+    for other_id, other in db.children_of(household_id) {
+      is_nothing_new =
+        saved is some(was) and was.lives_with(other) and names.are_same(was.name, child.name)
+      if other_id == id or is_nothing_new { continue }
+
+      // If the other child is in the caller's own family, an answer would give their name away.
+      _ = access.child(db, who, other_id)
+      if names.are_same(other.name, child.name) {
+        household = access.household(db, who, household_id)
+        fail calls.invalid(
+          "{other.name} already lives in {household.name}. A second record wouldn't have the first one's bars. If this is another child, add a middle name.",
+          field: "name",
+        )
+      }
+    }
+  }
+}
+
+spec fn has_no_new_double_in(db: State, home: Text, id: Text, child: Child) -> Bool {
+  every other_id: Text {
+    if db.children.row(other_id) is some(other)
+        and other.custody.includes(home)
+        and other_id != id
+        and names.are_same(other.name, child.name) {
+      db.children.row(id) is some(was)
+        and was.lives_with(other)
+        and names.are_same(other.name, was.name)
+    }
+  }
 }
 
 fn end_passes(edit db: State, who: Viewer, child_id: Str, household_ids: [Text]) {

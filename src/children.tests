@@ -1,6 +1,7 @@
 import test_tabs { css }
 import server/scenarios { Reply, TestClient, wait }
 import ./elm_row { at_school, child_details }
+import ./records { Household }
 import ./households
 
 test "the office enrolls a child whose weeks alternate" with scenarios, test_tabs {
@@ -117,4 +118,25 @@ test "a child can't get a second record, which would have no bars" with scenario
 
     expect moving_in.status() == 400 and moving_in.contains("already lives in Stone home")
   })
+}
+
+test "a double from before can be edited, but not made anyone else's double" {
+  var db = State {}
+  for id in ["diaz", "stone", "cole"] { db.put_household(id, Household { name: id }) }
+  mia = Child { name: "Mia", class_name: "Owls", custody: Custody { first: "diaz" } }
+  db.children.put("first", Child { ..mia, custody: Custody { first: "diaz", second: "stone" } })
+  db.children.put("again", mia)
+  db.children.put("coles", Child { ..mia, custody: Custody { first: "cole" } })
+
+  who = access.office_viewer(db)
+  for edited in [
+    Child { ..mia, name: "MÍA", class_name: "Wrens" },
+    Child { ..mia, name: "Mia Rose" },
+    Child { ..mia, custody: Custody { first: "stone" } },
+  ] {
+    expect check_is_no_new_double(db, who, "again", edited) succeeds
+  }
+
+  with_coles = Child { ..mia, custody: Custody { first: "diaz", second: "cole" } }
+  expect check_is_no_new_double(db, who, "again", with_coles) fails e and e.field == "name"
 }

@@ -35,6 +35,7 @@ pub fn letters_of(name: Str) -> Text { words_of(name).join("") }
 // Whether they differ only in case, accents, punctuation or spacing.
 pub fn are_same(name: Str, other: Str) -> Bool {
   claim if name == other { result }
+  claim result == (letters_of(name) == letters_of(other))
 
   name == other or letters_of(name) == letters_of(other)
 }

@@ -158,6 +158,26 @@ test "a parent in the office isn't shown their family's child in a third househo
   })
 }
 
+test "a parent in the office can't double their family's child, or find its name by trying"
+    with scenarios {
+  play(() => {
+    street = set_up_street()
+    olive = street.our_guardian("olive", :office)
+    jin = olive.send(Server.children.one(street.jin)).details
+    for name in [Text("Daughter"), "Zoe"] {
+      for reply in [
+        olive.post_call(Server.children.add(child_details(name, "Robins", street.third))),
+        olive.post_call(Server.children.update(street.jin, Edit.of(jin, Details { ..jin, name }))),
+      ] {
+        expect reply.status() == 403 and reply.contains("your own family")
+      }
+    }
+
+    in_owls = Details { ..jin, class_name: "Owls" }
+    _ = olive.send(Server.children.update(street.jin, Edit.of(jin, in_owls)))
+  })
+}
+
 // The scene is played once with each life. Our guardians then make every call that the server has,
 // both as guardians and as staff, and the test fails if any of their replies differ.
 test "no call tells a guardian about the other household, whatever their job" with scenarios {
@@ -191,6 +211,7 @@ fn Street.make_good_guesses(self, outsider: TestClient) {
   }
 
   _ = outsider.post_call(Server.children.add(child_details("Leo", "Robins", @third, @theirs)))
+  _ = outsider.post_call(Server.children.add(child_details("Zoe", "Robins", @third)))
   _ = outsider.post_call(Server.households.add("Diaz"))
   _ = outsider.post_call(
     Server.guardians.add(@third, NewContact { name: "Ana Diaz" }, "them@example.com")
