@@ -1,7 +1,11 @@
+import calls { ExportCall }
 import test_tabs { css }
-import server/scenarios
+import server/scenarios { TestClient }
 import ./bars { BarDetails }
-import ./elm_row { at_school }
+import ./elm_row { ElmRow, at_school }
+import ./households { add_guardian }
+import ./passes
+import ./gate
 
 test "a guardian adds, edits and removes a helper" with scenarios, test_tabs {
   at_school(school => {
@@ -56,5 +60,69 @@ test "a household lists up to 30 adults" with scenarios {
 
     expect school.ana.send(Server.helpers.add(NewContact { name: "Sam Lee" })) fails e
       and e.message.contains("can list 30 people")
+  })
+}
+
+// ## A guardian who is barred
+
+// Cara is a guardian beside Ana, who has given Rosa a weekly pass for Mia. Otto has no pass.
+data DiazPeople { cara: TestClient, rosa: Int, otto: Int }
+
+fn add_diaz_people(school: ElmRow) -> DiazPeople {
+  cara = add_guardian(school.office, school.diaz, NewContact { name: "Cara Diaz" })
+  rosa = school.ana.send(Server.helpers.add(NewContact { name: "Rosa Diaz", phone: "555 0103" }))
+  otto = school.ana.send(Server.helpers.add(NewContact { name: "Otto Berg", phone: "555 0104" }))
+  school.ana.send(Server.passes.give_weekly(rosa, [school.mia], [1]))
+  DiazPeople { cara, rosa, otto }
+}
+
+fn changing_phone(helper_id: Int, from: Str, to: Str) -> ExportCall<ContactDetails> {
+  seen = ContactDetails { relation: "", phone: from }
+  Server.helpers.update(helper_id, Edit.of(seen, ContactDetails { ..seen, phone: to }))
+}
+
+test "a guardian who is barred from a child can't change a helper who has a pass for that child"
+    with scenarios {
+  at_school(school => {
+    DiazPeople { cara, rosa, otto } = add_diaz_people(school)
+    school.office.send(Server.bars.add(school.mia, BarDetails { name: "Cara Diaz" }))
+    _ = cara.send(changing_phone(otto, "555 0104", "555 0666"))
+    expect cara.send(changing_phone(rosa, "555 0103", "555 0666")) fails e
+      and e.message == "Another guardian has to change Rosa Diaz."
+    expect school.tess.send(Server.gate.card(school.mia)).allowed
+        .map(it => it.contact.details.phone)
+      == ["555 0101", "555 0103"]
+  })
+}
+
+test "a guardian who is barred from every child can't see or change the helpers"
+    with scenarios, test_tabs {
+  at_school(school => {
+    DiazPeople { cara, rosa, otto } = add_diaz_people(school)
+    for child_id in [school.mia, school.leo] {
+      school.office.send(Server.bars.add(child_id, BarDetails { name: "Cara Diaz" }))
+    }
+
+    tab = cara.open_tab("/family")
+    tab.click("Helpers")
+    expect not ["Rosa", "Otto", "555 010"].any(secret => tab.received_text().contains(secret))
+    expect tab.texts(css(".alert"))
+      == ["You can't see or change your household's helpers. Please contact the school office."]
+    expect not tab.is_visible("Add a helper") and tab.count(css(".empty")) == 0
+
+    for reply in [
+      cara.post_call(Server.helpers.add(NewContact { name: "Rosa Diaz" })),
+      cara.post_call(Server.helpers.add(NewContact { name: "Sam Lee" })),
+      cara.post_call(changing_phone(otto, "555 0104", "555 0666")),
+      cara.post_call(changing_phone(rosa, "a guess", "555 0666")),
+      cara.post_call(Server.helpers.remove(rosa)),
+      cara.post_call(Server.helpers.remove(otto)),
+      cara.post_call(Server.passes.give_weekly(rosa, [school.mia], [2])),
+    ] {
+      expect reply.status() == 403 and reply.contains("Please contact the school office.")
+    }
+
+    _ = school.ana.send(changing_phone(rosa, "555 0103", "555 0113"))
+    _ = school.ana.send(changing_phone(otto, "555 0104", "555 0114"))
   })
 }
