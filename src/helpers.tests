@@ -1,8 +1,11 @@
 import calls { ExportCall }
 import test_tabs { css }
-import server/scenarios { TestClient }
+import server/scenarios { Reply, TestClient }
+import server/two_worlds
 import ./bars { BarDetails }
-import ./elm_row { ElmRow, at_school }
+import ./elm_row { ElmRow, at_school, set_up_school }
+import ./handovers { releasing }
+import ./main { play }
 import ./households { add_guardian }
 import ./passes
 import ./gate
@@ -125,4 +128,30 @@ test "a guardian who is barred from every child can't see or change the helpers"
     _ = school.ana.send(changing_phone(rosa, "555 0103", "555 0113"))
     _ = school.ana.send(changing_phone(otto, "555 0104", "555 0114"))
   })
+}
+
+// The scene is played twice, with a different helper. Cara then makes every call that the server
+// has, and the test fails if any of her replies differ.
+test "no call tells a guardian who is barred from every child who the helpers are" with scenarios {
+  set_time_limit(10m)
+  two_worlds.run(play, worlds => {
+    school = set_up_school()
+    cara = add_guardian(school.office, school.diaz, NewContact { name: "Cara Diaz" })
+    for child_id in [school.mia, school.leo] {
+      school.office.send(Server.bars.add(child_id, BarDetails { name: "Cara Diaz" }))
+    }
+
+    _ = worlds.secretly_either(
+      owner: school.ana,
+      outsiders: [cara],
+      () => send_to_collect(school, NewContact { name: "Rosa Diaz", phone: "555 0103" }),
+      () => send_to_collect(school, NewContact { name: "Otto Berg", phone: "555 0104" }),
+    )
+  })
+}
+
+fn send_to_collect(school: ElmRow, helper: NewContact) -> Reply {
+  helper_id = school.ana.send(Server.helpers.add(helper))
+  school.ana.send(Server.passes.give_weekly(helper_id, [school.mia], [1]))
+  school.tess.post_call(releasing(school.mia, school.diaz, helper_id))
 }

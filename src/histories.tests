@@ -6,7 +6,7 @@ import server/scenarios { Reply, TestClient, move_clock }
 import ./account { signed_in }
 import ./bars { BarDetails }
 import ./children { Details }
-import ./contacts { NewContact }
+import ./contacts { ContactDetails, NewContact }
 import ./custody { date }
 import ./elm_row { ElmRow, add_helper, at_school }
 import ./family { FamilyDay }
@@ -32,13 +32,28 @@ test "a moved day stays moved if the same households are listed the other way ro
   ])
 }
 
-test "a pass that's over doesn't stop a barred guardian from removing its holder" with scenarios {
+test "a pass that's over doesn't stop a barred guardian from changing or removing its holder"
+    with scenarios {
   replay([
     :give_once(:ana, :rosa, :mia, :today),
     :bar_or_lift(:mia, :ana),
+    :change_phone(:ana, :rosa, :mobile),
     :add_or_remove_helper(:ana, :rosa),
     :let_days_pass(:tomorrow),
+    :change_phone(:ana, :rosa, :mobile),
     :add_or_remove_helper(:ana, :rosa),
+  ])
+}
+
+test "a barred guardian has the helpers back once they're cleared, or no child lives there"
+    with scenarios {
+  away = Step.rehome(:mia, Plan { first: :park, second: none, pattern: :always })
+  replay([
+    :rehome(:leo, Plan { first: :stone, second: none, pattern: :always }),
+    :bar_or_lift(:mia, :ana),
+    :change_phone(:ana, :sam, :work),
+    each(Step.clear_or_take_back(:mia, :ana), away),
+    :change_phone(:ana, :sam, :work),
   ])
 }
 
@@ -132,6 +147,10 @@ fn Real.adult(self, home: Home?, person: Person) -> Int {
   @adult_ids.get((home else return 999, person)) else 999
 }
 
+fn phone_of(model: Model, home: Home?, helper: Person) -> Text {
+  model.phones.get((home else return "", helper))?.name else ""
+}
+
 // ## The steps
 
 // Returns the reply's status. `model` hasn't taken the step yet.
@@ -160,11 +179,18 @@ fn Real.send(edit self, step: Step, model: Model) -> Int {
     :add_or_remove_helper(parent, helper) => {
       home = model.guardians.get(parent)
       if home is some(own) and not model.lists(own, helper) {
-        @adult_ids[(own, helper)] = add_helper(@parent(parent), helper.full_name)
-        return 200
+        added = @parent(parent).post_call(Server.helpers.add(NewContact { name: helper.full_name }))
+        if added.status() == 200 { @adult_ids[(own, helper)] = added.int_at("") }
+        return added.status()
       }
 
       @parent(parent).post_call(Server.helpers.remove(@adult(home, helper)))
+    }
+    :change_phone(parent, helper, phone) => {
+      home = model.guardians.get(parent)
+      seen = ContactDetails { relation: "", phone: phone_of(model, home, helper) }
+      change = Edit.of(seen, ContactDetails { ..seen, phone: phone.name })
+      @parent(parent).post_call(Server.helpers.update(@adult(home, helper), change))
     }
     :bar_or_lift(kid, person) => {
       bar = BarDetails { name: person.in_a_bar }
@@ -325,8 +351,14 @@ fn Real.compare_family(self, model: Model, parent: Person, client: TestClient) {
     }
   }
 
+  shown_helpers = client.send(Server.helpers.list()).helpers
+  sitters =
+    Person.all.filter(it => model.helpers.has((home, it)) and not model.is_barred_from_all(parent))
+  expect Set.of(shown_helpers.map(it => (it.contact.name, Text(it.contact.details.phone))))
+    == Set.of(sitters.map(it => (Text(it.full_name), phone_of(model, home, it))))
+
   var listed = List<Text>(), expected = List<Text>()
-  for helper in client.send(Server.helpers.list()).helpers {
+  for helper in shown_helpers {
     for pass in helper.passes {
       when = match pass.occasion {
         :weekly(weekday) => "{weekday}"

@@ -20,6 +20,8 @@ pub type Sitter = Person where it is :rosa | :sam
 pub type Pattern = even | odd | always
 pub data Plan { first: Home, second: Home?, pattern: Pattern }
 
+pub type Phone = mobile | work
+
 // Days are drawn close to today, so that steps often concern the same one.
 pub table Soon | days: Int {
   today        | 0
@@ -32,6 +34,7 @@ pub type Step =
   | give_once(Parent, Sitter, Kid, Soon)
   | end_pass(Parent, Sitter, Kid, Soon, is_weekly: Bool)
   | add_or_remove_helper(Parent, Sitter)
+  | change_phone(Parent, Sitter, Phone)
   | bar_or_lift(Kid, Person)
   | clear_or_take_back(Kid, Person)
   | move_day(Kid, Soon, Home)
@@ -49,6 +52,7 @@ pub data Model {
   today: Int = 0,
   guardians: Map<Person, Home> = Map(),
   helpers: Set<(Home, Person)> = Set(),
+  phones: Map<(Home, Person), Phone> = Map(),  // helpers'
   givers: Map<Permission, Person> = Map(),
   bars: Set<(Kid, Person)> = Set(),
   cleared: Set<(Kid, Person)> = Set(),  // Each is cleared from the bar that matches them.
@@ -106,6 +110,17 @@ pub fn Model.may_arrange(self, parent: Person, kid: Kid) -> Bool {
   @guardians.get(parent) is some(home) and @plan(kid).has(home) and not @is_barred(kid, parent)
 }
 
+pub fn Model.is_barred_from_all(self, parent: Person) -> Bool {
+  home = @guardians.get(parent) else return false
+  kids = Kid.all.filter(kid => @plan(kid).has(home))
+  not kids.is_empty() and kids.all(kid => @is_barred(kid, parent))
+}
+
+fn Model.may_change(self, parent: Person, home: Home, helper: Person) -> Bool {
+  held = @givers.keys().filter(pass => pass.home == home and pass.holder == helper)
+  not @is_barred_from_all(parent) and held.all(pass => @may_arrange(parent, pass.kid))
+}
+
 // ## What each step does
 
 // Returns false if the step is refused, and then changes nothing.
@@ -122,6 +137,11 @@ pub fn Model.apply(edit self, step: Step) -> Bool {
       _ = @givers.swap_remove(ended)
     }
     :add_or_remove_helper(parent, helper) => return @add_or_remove_helper(parent, helper)
+    :change_phone(parent, helper, phone) => {
+      home = @guardians.get(parent) else return false
+      if not @helpers.has((home, helper)) or not @may_change(parent, home, helper) { return false }
+      @phones[(home, helper)] = phone
+    }
     :bar_or_lift(kid, person) => if @bars.has((kid, person)) {
       _ = @bars.swap_remove((kid, person))
       _ = @cleared.swap_remove((kid, person))
@@ -205,14 +225,14 @@ fn Model.give(edit self, parent: Person, pass: Permission) -> Bool {
 
 fn Model.add_or_remove_helper(edit self, parent: Person, helper: Person) -> Bool {
   home = @guardians.get(parent) else return false
+  if not @may_change(parent, home, helper) { return false }
   if not @helpers.has((home, helper)) {
     _ = @helpers.add((home, helper))
     return true
   }
 
-  held = @givers.keys().filter(pass => pass.home == home and pass.holder == helper)
-  if held.any(pass => not @may_arrange(parent, pass.kid)) { return false }
-  @givers.retain((pass, _) => not held.has(pass))
+  @givers.retain((pass, _) => pass.home != home or pass.holder != helper)
+  _ = @phones.swap_remove((home, helper))
   _ = @helpers.swap_remove((home, helper))
   true
 }

@@ -66,6 +66,10 @@ pub fn Household.adult(self, id: Int) -> Adult? {
 
 pub fn Household.guardians(self) -> List<Adult> { @adults.filter(adult => adult.is_guardian) }
 
+pub fn Household.guardian_with(self, account_id: Str) -> Adult? {
+  @adults.first_where(adult => adult.is_guardian and adult.account_id == account_id)
+}
+
 pub fn Household.remove_passes(edit self, is_over: fn(Pass) -> Bool) {
   claim @only_passes_differ(old self, none)
 

@@ -95,6 +95,20 @@ pub State is saved_state.Stored {
     kept_passes = tx.keeps_rule("only a guardian gives a pass, in their own name", in_own_name)
     proved require kept_passes
 
+    heeds_bars = all_households(before, after, (id, was, now) => {
+      guardian = was.guardian_with(tx.user_id) else return true
+      leaves_helpers_alone(
+        guardian,
+        before.children_of(id),
+        was,
+        now,
+        before.local_time(tx.now).date,
+      )
+    })
+
+    // This binds a guardian who is in the office too, so like the last rule, it isn't proved.
+    tx.guard_rule("a barred guardian doesn't change what the gate shows", heeds_bars)
+
     // A handover, a pass and a teacher's screen all refer to an adult by id, and a bar by name.
     same_people = all_households(
       before,
@@ -185,6 +199,31 @@ fn has_no_new_double(before: State, after: State, id: Text, child: Child) -> Boo
         and was.lives_with(other_was)
         and names.are_same(other_was.name, was.name))
   }))
+}
+
+// One who is barred from every child changes nothing. One who is barred from some keeps each helper
+// who still has a pass for such a child as they were.
+fn leaves_helpers_alone(
+  guardian: Adult,
+  children: Map<Text, Child>,
+  was: Household,
+  now: Household,
+  today: Date,
+) -> Bool {
+  if not children.is_empty()
+      and children.all((_, child) => pickup.is_barred(child, guardian.name)) {
+    return now == was
+  }
+
+  was.adults.all(helper => {
+    now.adults.any(
+      it => it.id == helper.id and it.relation == helper.relation and it.phone == helper.phone
+    )
+      or helper.passes.all(pass => {
+        child = children.get(pass.child_id) else return true
+        pass.days.are_over(today) or not pickup.is_barred(child, guardian.name)
+      })
+  })
 }
 
 // Once a child has gone home, the clock isn't put forward to this hour or later.

@@ -77,6 +77,28 @@ fn broken_by_ana(change: fn(edit Household)) -> Text? {
   broken_rule("ana", :guardian, db => edit_mums(edit db, change))
 }
 
+// Rosa has a pass for Mia, and Sam has none. Ana is barred from Mia, but not from Leo.
+test "a barred guardian doesn't change what the gate shows" {
+  (rule, role) = ("a barred guardian doesn't change what the gate shows", each(Role.all))
+  var start = sample_state(), household = mums_household()
+  household.adults[2].passes = []
+  start.put_household("mum", household)
+  start.children.put("mia", mia(barred: ["Ana Diaz"]))
+  start.children.put("leo", leo_in("mum"))
+  var sam_changed = copy household, rosa_changed = copy household, rosa_removed = copy household
+  sam_changed.adults[2].phone = "555 0666"
+  rosa_changed.adults[1].relation = "Do not release"
+  _ = rosa_removed.adults.remove(1)
+
+  expect is_allowed("ana", role, copy start, db => db.put_household("mum", copy sam_changed))
+  for changed in [rosa_changed, rosa_removed] {
+    expect broken_rule("ana", role, copy start, db => db.put_household("mum", copy changed)) == rule
+  }
+
+  _ = start.children.remove("leo")
+  expect broken_rule("ana", role, start, db => db.put_household("mum", copy sam_changed)) == rule
+}
+
 test "an account that's put on a helper doesn't make a guardian" {
   var db = sample_state()
   edit_mums(edit db, household => { household.adults[1].account_id = "rosa" })
