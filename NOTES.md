@@ -2,7 +2,6 @@
 
 ## Open questions
 - **Should the gate work before the school has a time zone?** It does, in UTC. Where pickup comes after midnight in UTC, as in Hawaii, it then goes by tomorrow's passes and saves under tomorrow's date. Once the zone is put right, those children show as gone home for that whole day, and can't be handed over. Refusing handovers until a zone is set would prevent that.
-- **Should a barred guardian keep their household's list of helpers?** They do, even if they're barred from every child. They can read it, add to it, and change the phone number and relation that the gate shows for a helper. Only removing them from the household stops that.
 
 ## Rules that always hold
 ### Who may see and do what
@@ -40,7 +39,7 @@
 - Days can be moved, and one-day passes given, from today up to 366 days ahead.
 - A household's guardians share its helpers, and any of them can end a pass. Removing a guardian ends the passes that they gave. Giving a pass again makes it the new giver's.
 - A weekly pass is for Monday to Friday. A pass is refused for a barred helper, and a one-day pass for a day that's the other household's. One that stops counting later stays listed, with the reason.
-- A guardian learns that a bar stops them or someone on their own list, and nothing else about bars. One who is barred from a child can't see or change that child's days, passes or handovers, or remove a helper who still has a pass for that child.
+- A guardian learns that a bar stops them or someone on their own list, and nothing else about bars. One who is barred from a child can't see or change that child's days, passes or handovers, or change or remove a helper who still has a pass for that child. One who is barred from all of the household's children, when it has any, can't see, add, change or remove helpers, and is told to contact the office.
 - A teacher confirms each handover first. After a mistake, they can add a note, which the office reads in the log.
 - The gate's list works on every day, including weekends and holidays. An absence lasts for one day, and can be taken back.
 - At the gate, classes whose names differ only in case, accents or spaces are one class. If the chosen class no longer has a child, the list shows everyone.

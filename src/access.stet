@@ -1,6 +1,7 @@
 // Who may see and do what. Queries and mutations get their rows from these functions, and don't
 // test the caller themselves.
 import calls
+import time { Date }
 import server/backend { Staff, User }
 import server/private_rows { Private }
 import ./gate_records { Note }
@@ -84,7 +85,20 @@ pub data Home {
   barred_from: List<Text> = [],
 }
 
+pub fn Home.is_barred_from_all(self) -> Bool { @children.is_empty() and not @barred_from.is_empty() }
+
+// A guardian who is barred from every child has nothing to arrange, and mustn't see the helpers.
 pub fn home(db: State, user: User) -> Home {
+  found = home_even_if_barred(db, user)
+  if found.is_barred_from_all() {
+    fail calls.forbidden("You can't change your household's helpers. Please contact the school office.")
+  }
+
+  found
+}
+
+// For the screens that tell them so.
+pub fn home_even_if_barred(db: State, user: User) -> Home {
   claim if succeeds { db.saved_household(result.id) == result.household }
   claim if succeeds {
     any adult in result.household.adults {
@@ -96,8 +110,7 @@ pub fn home(db: State, user: User) -> Home {
   id = who.household_id else fail calls.forbidden(not_a_guardian)
   stored = db.households.get(id) else fail calls.forbidden(not_a_guardian)
   own = open_own(who, stored) else fail calls.forbidden(not_a_guardian)
-  guardian = own.adults.first_where(adult => adult.is_guardian and adult.account_id == user.id)
-    else fail calls.forbidden(not_a_guardian)
+  guardian = own.guardian_with(user.id) else fail calls.forbidden(not_a_guardian)
 
   Home(id, own, guardian, db.children_of(id))
 }
@@ -122,6 +135,11 @@ fn Home.new(id: Text, own: Household, guardian: Adult, own_children: Map<Text, C
 
 pub fn Home.child(self, id: Str) -> Child {
   @children.get(id) else fail calls.not_found("You can't arrange that child's pickups.")
+}
+
+// Whether they still have a pass for a child whom this guardian is barred from.
+pub fn Home.is_out_of_reach(self, helper: Adult, today: Date) -> Bool {
+  helper.passes.any(pass => not pass.days.are_over(today) and not @children.has(pass.child_id))
 }
 
 // Each of a guardian's mutations proves here that it keeps the store's rules about households.

@@ -37,7 +37,8 @@ pub data Family {
 }
 
 export query overview(user: User, db: State, now: Now, start: Date?) -> Family {
-  (who, home, today) = (access.viewer(db, user), access.home(db, user), db.local_time(now).date)
+  (who, home) = (access.viewer(db, user), access.home_even_if_barred(db, user))
+  today = db.local_time(now).date
   places = home.children.keys().map(id => (id, whereabouts(db, who, id, today)))
   shown(home, Map.of(places, it => it), today, start)
 }

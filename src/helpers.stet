@@ -87,10 +87,20 @@ fn problem_with(
 }
 
 pub data ChildName { key id: Text, name: Text }
-pub data HelperList { today: Date, children: List<ChildName>, helpers: List<Helper> }
+
+pub data HelperList {
+  today: Date,
+  children: List<ChildName>,
+  helpers: List<Helper>,
+  is_barred_from_all: Bool = false,
+}
 
 export query list(user: User, db: State, now: Now) -> HelperList {
-  (home, today) = (access.home(db, user), db.local_time(now).date)
+  (home, today) = (access.home_even_if_barred(db, user), db.local_time(now).date)
+  if home.is_barred_from_all() {
+    return HelperList { today, children: [], helpers: [], is_barred_from_all: true }
+  }
+
   HelperList {
     today,
     children: home.children.map((id, child) => ChildName { id, name: child.name }),
@@ -108,11 +118,16 @@ export mutation add(user: User, edit db: State, contact: NewContact) -> Int {
 export mutation update(
   user: User,
   edit db: State,
+  now: Now,
   helper_id: Int,
   change: Edit<ContactDetails>,
 ) -> ContactDetails {
   var home = access.home(db, user)
   at = position(home.household, helper_id)
+  if home.is_out_of_reach(home.household.adults[at], db.local_time(now).date) {
+    fail calls.forbidden("Another guardian has to change {home.household.adults[at].name}.")
+  }
+
   details = contacts.update(edit home.household.adults[at], change)
   home.save(edit db, user)
   details
@@ -121,11 +136,8 @@ export mutation update(
 // This ends their passes, which a guardian can't do for a child whom they're barred from.
 export mutation remove(user: User, edit db: State, now: Now, helper_id: Int) {
   var home = access.home(db, user)
-  today = db.local_time(now).date
   removed = home.household.adults.remove(position(home.household, helper_id))
-  if removed.passes.any(
-    pass => not pass.days.are_over(today) and not home.children.has(pass.child_id)
-  ) {
+  if home.is_out_of_reach(removed, db.local_time(now).date) {
     fail calls.forbidden("Another guardian has to remove {removed.name}.")
   }
 

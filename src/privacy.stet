@@ -44,7 +44,7 @@ fn ask(query: Query, user: User, db: State, now: Now) -> Reply {
 fn send(mutation: Mutation, user: User, edit db: State, now: Now) -> Reply {
   match mutation {
     :add_helper(contact) => return :id(helpers.add(user, edit db, contact))
-    :update_helper(id, change) => return :details(helpers.update(user, edit db, id, change))
+    :update_helper(id, change) => return :details(helpers.update(user, edit db, now, id, change))
     :remove_helper(id) => helpers.remove(user, edit db, now, id)
     :give_weekly(id, child_ids, weekdays) =>
       passes.give_weekly(user, edit db, id, child_ids, weekdays)

@@ -22,9 +22,15 @@ view HelpersScreen() at "/helpers" in Shell {
       <h1>"Helpers and passes"</h1>
       <p>"Only your household and the school can see this list."</p>
     </hgroup>
-    <button class="primary" on.click={@is_adding = true}>"Add a helper"</button>
+    if not @shown.is_barred_from_all {
+      <button class="primary" on.click={@is_adding = true}>"Add a helper"</button>
+    }
   </header>
-  if @shown.helpers.is_empty() {
+  if @shown.is_barred_from_all {
+    <p class="alert danger">
+      "You can't see or change your household's helpers. Please contact the school office."
+    </p>
+  } else if @shown.helpers.is_empty() {
     <div class="empty">
       <Icon name={icons.heart_handshake}/>
       <p>
