@@ -85,13 +85,17 @@ pub data Home {
   barred_from: List<Text> = [],
 }
 
-pub fn Home.is_barred_from_all(self) -> Bool { @children.is_empty() and not @barred_from.is_empty() }
+pub fn Home.is_barred_from_all(self) -> Bool {
+  @children.is_empty() and not @barred_from.is_empty()
+}
 
 // A guardian who is barred from every child has nothing to arrange, and mustn't see the helpers.
 pub fn home(db: State, user: User) -> Home {
   found = home_even_if_barred(db, user)
   if found.is_barred_from_all() {
-    fail calls.forbidden("You can't change your household's helpers. Please contact the school office.")
+    fail calls.forbidden(
+      "You can't change your household's helpers. Please contact the school office."
+    )
   }
 
   found

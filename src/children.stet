@@ -7,7 +7,7 @@ import ./access { Viewer }
 import ./custody { Custody, Weeks }
 import ./names { Name }
 import ./records { Child }
-import ./state { State }
+import ./state { Children, State }
 
 pub data ChildRow {
   id: Text,
@@ -129,9 +129,7 @@ fn checked_child(db: State, who: Viewer, details: Details) -> Child {
 }
 
 fn check_is_no_new_double(db: State, who: Viewer, id: Text, child: Child) {
-  claim if succeeds {
-    every home in child.custody.households() { has_no_new_double_in(db, home, id, child) }
-  }
+  claim if succeeds { adds_no_double(db.children, id, child) }
 
   saved = db.children.get(id)
   for household_id in child.custody.households() {
@@ -153,13 +151,13 @@ fn check_is_no_new_double(db: State, who: Viewer, id: Text, child: Child) {
   }
 }
 
-spec fn has_no_new_double_in(db: State, home: Text, id: Text, child: Child) -> Bool {
+spec fn adds_no_double(children: Children, id: Text, child: Child) -> Bool {
   every other_id: Text {
-    if db.children.row(other_id) is some(other)
-        and other.custody.includes(home)
+    if children.row(other_id) is some(other)
         and other_id != id
+        and child.lives_with(other)
         and names.are_same(other.name, child.name) {
-      db.children.row(id) is some(was)
+      children.row(id) is some(was)
         and was.lives_with(other)
         and names.are_same(other.name, was.name)
     }

@@ -19,7 +19,8 @@ pub fn Bar.has_cleared(self, name: Str) -> Bool { @cleared.any(it => names.are_s
 pub data Child { name: Name, class_name: Name, custody: Custody, bars: List<Bar> = [] }
 
 pub fn Child.lives_with(self, other: Child) -> Bool {
-  other.custody.includes(@custody.first) or (@custody.second is some(second) and other.custody.includes(second))
+  other.custody.includes(@custody.first)
+    or (@custody.second is some(second) and other.custody.includes(second))
 }
 
 pub type PassDays = weekly(Weekday) | once(Date)

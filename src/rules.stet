@@ -191,14 +191,27 @@ fn all_newly_cleared(was: Child?, now: Child?, rule: fn(Text) -> Bool) -> Bool {
 }
 
 fn has_no_new_double(before: State, after: State, id: Text, child: Child) -> Bool {
+  claim result == every other_id: Text {
+    if after.children.row(other_id) is some(other)
+        and other_id != id
+        and child.lives_with(other)
+        and names.are_same(other.name, child.name) {
+      were_doubles(before.children.row(id), before.children.row(other_id))
+    }
+  }
+
   child.custody.households().all(home => after.children_of(home).all((other_id, other) => {
     other_id == id
       or not names.are_same(other.name, child.name)
-      or (before.children.get(id) is some(was)
-        and before.children.get(other_id) is some(other_was)
-        and was.lives_with(other_was)
-        and names.are_same(other_was.name, was.name))
+      or were_doubles(before.children.get(id), before.children.get(other_id))
   }))
+}
+
+fn were_doubles(one: Child?, another: Child?) -> Bool {
+  one is some(child)
+    and another is some(other)
+    and child.lives_with(other)
+    and names.are_same(other.name, child.name)
 }
 
 // One who is barred from every child changes nothing. One who is barred from some keeps each helper
