@@ -20,12 +20,21 @@ import ./main { play }
 import ./passes
 import ./people { id_of, invited }
 import ./rota
+import ./school { setting_zone }
 
 // This fails if a user can see or change what's another's, or use what's only for staff. It finds
 // each export by itself.
 test "each route keeps users apart" with scenarios {
   set_time_limit(5m)
-  access_test.run(play, set_up_users, [:shared("/_calls/reset/*")])
+  access_test.run(play_with_a_zone, set_up_users, [:shared("/_calls/reset/*")])
+}
+
+fn play_with_a_zone(scene: fn()) {
+  play(() => {
+    office = signed_in("admin")
+    _ = office.send(setting_zone(office, "UTC"))
+    scene()
+  })
 }
 
 // What a teacher may use follows `except`, so that a route that's added later is refused too.
@@ -51,6 +60,12 @@ fn set_up_users(name: Str) -> Customer {
   expect signed_out.post("/_calls/sign_out", "").status() == 204
   ((teacher, _), (leaver, leaver_id)) =
     (invited("teacher-{name}", :teacher), invited("left-{name}", :office))
+
+  // The test doesn't find a way to make these two work by itself.
+  gone_home = office.send(Server.children.add(child_details("Big {name}", "Owls", household_id)))
+  office.send(releasing(gone_home, household_id))
+  unused_id = office.send(Server.households.add("The empty {name} home"))
+  office.send(Server.households.remove(Seen.of(office.send(Server.households.one(unused_id)))))
   Customer {
     people: [guardian],
     staff: [copy office, copy teacher],

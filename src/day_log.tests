@@ -1,4 +1,4 @@
-import calls { Edit, Seen }
+import calls { Seen }
 import test_tabs { css }
 import server/scenarios { wait }
 import ./children
@@ -6,13 +6,12 @@ import ./custody { date }
 import ./elm_row { at_school }
 import ./gate_notes
 import ./handovers { ChildDay, releasing }
-import ./school { Details }
+import ./school { setting_zone }
 
 test "the log has a day's events in school time, even after a child has left"
     with scenarios, test_tabs {
   at_school(elm => {
-    paris = Details { name: "Elm Row", time_zone: "Europe/Paris" }
-    _ = elm.office.send(Server.school.save(Edit.of(none, some(paris))))
+    _ = elm.office.send(setting_zone(elm.office, "Europe/Paris"))
     mia = ChildDay { child_id: elm.mia, day: date("2027-03-01") }
     elm.office.send(Server.handovers.mark_absent(ChildDay { ..mia, child_id: elm.leo }))
     wait(5h)

@@ -8,6 +8,7 @@ import ./helpers
 import ./households { add_guardian }
 import ./main { play }
 import ./people { invited }
+import ./school { setting_zone }
 
 // Mia is with Ana's household, `diaz`, this week, and with Ben's, `stone`, next week. Leo only
 // lives with Ana. Tess is a teacher.
@@ -26,6 +27,7 @@ pub fn at_school(scene: fn(ElmRow)) { play(() => scene(set_up_school())) }
 
 pub fn set_up_school() -> ElmRow {
   office = signed_in("admin")
+  _ = office.send(setting_zone(office, "UTC"))
   diaz = office.send(Server.households.add("Diaz home"))
   stone = office.send(Server.households.add("Stone home"))
   ElmRow {

@@ -1,4 +1,4 @@
-import calls { Edit, ExportCall, Seen }
+import calls { ExportCall, Seen }
 import tasks
 import server/scenarios { anonymous, kill, start, wait }
 import ./account { signed_in }
@@ -9,7 +9,7 @@ import ./custody { date }
 import ./elm_row { add_helper, at_school, child_details }
 import ./passes
 import ./people { invited }
-import ./school { Details }
+import ./school { setting_zone }
 import ./households
 import ./guardians
 import ./children
@@ -43,6 +43,7 @@ test "two handovers and an absence that arrive together leave exactly one of the
   set_time_limit(2m)
   play(() => {
     office = signed_in("admin")
+    _ = office.send(setting_zone(office, "UTC"))
     diaz = office.send(Server.households.add("Diaz home"))
     for name in ["Ana Diaz", "Luis Diaz"] {
       office.send(Server.guardians.add(diaz, NewContact { name }, none))
@@ -125,8 +126,7 @@ test "a guardian or a stranger can't record a handover" with scenarios {
 test "a new time zone can't bring midnight into the afternoon" with scenarios {
   at_school(elm => {
     elm.tess.send(releasing(elm.mia, elm.diaz))
-    kiritimati = Details { name: "Elm Row", time_zone: "Pacific/Kiritimati" }
-    moving = Server.school.save(Edit.of(none, some(kiritimati)))
+    moving = setting_zone(elm.office, "Pacific/Kiritimati")
     expect elm.office.send(moving) fails e and e.message.contains("already evening")
     wait(90m)
     expect elm.tess.send(releasing(elm.mia, elm.diaz, day: "2027-03-02")) fails e
@@ -140,12 +140,8 @@ test "a new time zone can't bring midnight into the afternoon" with scenarios {
 test "a new time zone can't start the afternoon over" with scenarios {
   at_school(elm => {
     elm.tess.send(releasing(elm.mia, elm.diaz))
-    hawaii = Details { name: "Elm Row", time_zone: "Pacific/Honolulu" }
-    expect elm.office.send(Server.school.save(Edit.of(none, some(hawaii)))) fails e
+    expect elm.office.send(setting_zone(elm.office, "Pacific/Honolulu")) fails e
       and e.message.contains("a different date")
-    _ = elm.office.send(Server.school.save(Edit.of(none, some(Details {
-      ..hawaii,
-      time_zone: "Europe/Paris",
-    }))))
+    _ = elm.office.send(setting_zone(elm.office, "Europe/Paris"))
   })
 }

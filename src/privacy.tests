@@ -16,6 +16,7 @@ import ./main { play }
 import ./passes
 import ./people { id_of, invited }
 import ./roles { Role }
+import ./school { setting_zone }
 import ./helpers
 import ./day_log
 import ./reset
@@ -35,6 +36,7 @@ data Street {
 
 fn set_up_street() -> Street {
   office = signed_in("admin")
+  _ = office.send(setting_zone(office, "UTC"))
   [ours, theirs, third] = ["Ours", "Theirs", "Third"].map(
     name => office.send(Server.households.add(name))
   ) else panic("three")

@@ -1,7 +1,13 @@
+import calls { ExportCall }
 import test_tabs { css }
-import server/scenarios
+import server/scenarios { TestClient }
 import ./account { signed_in }
 import ./main { play }
+
+pub fn setting_zone(office: TestClient, time_zone: Str) -> ExportCall<Details?> {
+  seen = office.send(Server.school.details())
+  Server.school.save(Edit.of(seen, some(Details { name: "Elm Row", time_zone })))
+}
 
 test "the office names the school, and its time zone decides what today is"
     with scenarios, test_tabs {

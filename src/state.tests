@@ -7,6 +7,7 @@ import ./records { Adult, Pass }
 
 fn sample_state() -> State {
   var db = State {}
+  set_zone(edit db, "UTC")
   db.put_household("mum", mums_household())
   db.put_household("dad", Household { name: "Stone" })
   db.children.put("mia", mia())
@@ -50,7 +51,7 @@ test "only the office names someone else's account" {
 }
 
 test "only the office sets up the school" {
-  school = School { name: "Elm Row", time_zone: "UTC" }
+  school = School { name: "Oak Lane", time_zone: "UTC" }
   expect is_allowed("bo", :office, db => { db.school = school })
   expect not is_allowed("bo", :teacher, db => { db.school = school })
 }
