@@ -1,8 +1,19 @@
 import calls { ExportCall }
 import test_tabs { css }
-import server/scenarios { TestClient }
+import server/scenarios { TestClient, becomes_true, wait }
 import ./account { signed_in }
+import ./contacts { NewContact }
+import ./custody { date }
+import ./elm_row { child_details }
+import ./handovers { ChildDay, releasing }
 import ./main { play }
+import ./people { invited }
+import ./households
+import ./guardians
+import ./children
+import ./gate_notes
+import ./day_log
+import ./gate
 
 pub fn setting_zone(office: TestClient, time_zone: Str) -> ExportCall<Details?> {
   seen = office.send(Server.school.details())
@@ -32,5 +43,55 @@ test "a time zone that doesn't exist is refused" with scenarios {
     change = Edit.of(none, some(Details { name: "Elm Row", time_zone: "Mars/Olympus" }))
     expect signed_in("admin").send(Server.school.save(change)) fails e
       and e.message == "Choose a time zone from the list."
+  })
+}
+
+// ## Before there's a zone
+
+test "nothing is recorded at the gate until the school has a time zone" with scenarios, test_tabs {
+  play(() => {
+    (office, tess) = (signed_in("admin"), invited("tess", :teacher).0)
+    diaz = office.send(Server.households.add("Diaz home"))
+    office.send(Server.guardians.add(diaz, NewContact { name: "Ana Diaz" }, none))
+    leo = office.send(Server.children.add(child_details("Leo", "Wrens", diaz)))
+
+    // It's now 15:00 on Monday in Honolulu, and Tuesday in UTC.
+    wait(16h)
+    for day in ["2027-03-02", "2027-03-01"] {
+      shown = ChildDay { child_id: leo, day: date(day) }
+      for pressing in [
+        releasing(leo, diaz, day: day),
+        Server.handovers.mark_absent(shown),
+        Server.gate_notes.turn_away(shown, "Pat Doe"),
+        Server.gate_notes.add(shown, "Has a cold."),
+      ] {
+        expect tess.send(pressing) fails e and e.message.contains("has a time zone")
+      }
+
+      expect office.send(Server.day_log.show(shown.day)).entries.is_empty()
+    }
+
+    expect tess.send(Server.gate.card(leo)) fails e and e.message.contains("has a time zone")
+    (teachers, tab) = (tess.open_tab("/gate"), office.open_tab("/gate"))
+    closed = "The gate is closed until the school has a time zone, which decides what today is."
+    expect teachers.texts(css(".alert")) == ["{closed} Ask the office to set it."]
+    expect teachers.count(css(".tile, .empty")) == 0 and not teachers.screen().contains("March")
+    expect tab.texts(css(".alert")) == ["{closed} Set the time zone"]
+    tab.click("Set the time zone")
+    tab.type("School name", "Kailua Elementary")
+    tab.type("Time zone", "Pacific/Honolulu")
+    tab.click("Save")
+    expect becomes_true(3s, () => teachers.texts(css(".tile h2")) == ["Leo"])
+
+    tess.send(releasing(leo, diaz, day: "2027-03-01"))
+    expect office.send(Server.day_log.show(date("2027-03-01"))).entries
+        .map(it => (it.time.hour, it.details))
+      == [(15, "Ana Diaz (guardian)")]
+
+    teachers.close()
+    tab.close()
+    wait(24h)
+    expect tess.send(Server.gate.card(leo)).status is :waiting
+    tess.send(releasing(leo, diaz, day: "2027-03-02"))
   })
 }
