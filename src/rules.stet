@@ -41,6 +41,14 @@ pub State is saved_state.Stored {
     kept_today = tx.keeps_rule("only staff record a handover, and only for today", by_staff_today)
     proved require kept_today
 
+    // Without a zone, "today" is the date in UTC, which may be the school's tomorrow.
+    knows_the_date = before.school is not none
+      or (handovers.all_changes(before.handovers, (_, _, _) => false)
+        and absences.all_changes(before.absences, (_, _, _) => false)
+        and notes.all_changes(before.notes, (_, _, _) => false))
+    kept_zone = tx.keeps_rule("nothing is recorded at the gate without a time zone", knows_the_date)
+    proved require kept_zone
+
     may_mark = absences.all_changes(before.absences, (_, _, _) => is_staff)
     kept_absences = tx.keeps_rule("only staff say who is absent", may_mark)
     proved require kept_absences

@@ -396,3 +396,14 @@ test "the office doesn't keep its own family's records" {
   expect broken_rule("ana", :office, db => remove_adult(edit db, 1)) == rule
   expect is_allowed("ana", :office, db => remove_adult(edit db, 2))
 }
+
+test "nothing is recorded at the gate without a time zone" {
+  rule = "nothing is recorded at the gate without a time zone"
+  var new = sample_state()
+  new.school = none
+  expect broken_rule("tess", :teacher, copy new, db => force_handover(edit db, 1, "Ana Diaz"))
+    == rule
+  expect broken_rule("tess", :teacher, copy new, force_absence) == rule
+  expect broken_rule("tess", :teacher, copy new, db => force_note(edit db, "Late again.")) == rule
+  expect is_allowed("olive", :office, new, db => set_zone(edit db, "Pacific/Honolulu"))
+}
