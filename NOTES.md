@@ -1,7 +1,7 @@
 # Notes
 
 ## Open questions
-- **Should the gate work before the school has a time zone?** It does, in UTC. Where pickup comes after midnight in UTC, as in Hawaii, it then goes by tomorrow's passes and saves under tomorrow's date. Once the zone is put right, those children show as gone home for that whole day, and can't be handed over. Refusing handovers until a zone is set would prevent that.
+None. README.md lists the limits that the owner has accepted.
 
 ## Rules that always hold
 ### Who may see and do what
@@ -16,7 +16,7 @@
 3. A bar beats every permission, for each name that it matches and the office hasn't cleared.
 4. A pass counts only while the guardian who gave it is in the household, and isn't barred from that child.
 5. A child is released at most once a day, even if two teachers press together. A handover is saved with the reason that allowed it, and is never changed or removed, even if it was a mistake.
-6. Only staff record a handover, only for today, and never for a child who is marked absent.
+6. Only staff record a handover, only for today, and never for a child who is marked absent. No handover, absence, refusal or note is recorded before the school has a time zone.
 
 ### Between households
 7. One household never sees the other's name, people, phone numbers or passes, or who collected on its days.
@@ -25,7 +25,7 @@
 10. Staff have no powers over their own family, beyond any guardian's, so a colleague has to act. Their family is their household, any that shares a child with it, and those households' children and accounts. The family of any guardian who has the same name as their account counts too, and so do the households of a child whom they're barred from.
 
 ## Other rules that a user would notice
-- "Today" is the date in the school's time zone, which the office sets. Once a child has gone home, the zone can't be changed to one where it's another date, or that would put the clock forward to 6 pm or later.
+- "Today" is the date in the school's time zone, which the office sets. Until it has, the gate says so in place of its list, and calendars go by UTC. Once a child has gone home, the zone can't be changed to one where it's another date, or that would put the clock forward to 6 pm or later.
 - Weeks run from Monday to Sunday, and keep alternating over New Year. A new pattern applies at once, including to the current week. The office can move a day or a week to the other household.
 - A bar is for one child, and lasts until the office lifts it. It goes by name, since most barred adults have no account, and the gate always shows a child's bars. It ignores case, accents, punctuation and the order of words, in any mix, and also catches a name with words added, left out, repeated or cut to their initials. Otherwise, if each name has a word that the other lacks, as "Li Wang" and "Lili Wang" do, they're taken for relatives, unless one of those words is a common English title, such as Mr or Uncle, beside two or more others. Each other name that the person goes by needs a bar of its own.
 - Two names are *the same* if they differ only in case, accents, punctuation or spacing.

@@ -66,14 +66,17 @@ pub data GateChild {
 
 // The last two are about the teacher, who has to know that their list leaves children out.
 pub data GateList {
-  today: Date,
-  children: List<GateChild>,
-  is_named_in_a_bar: Bool,
-  has_a_guardians_name: Bool,
+  today: Date?,  // It's none, and the list is empty, until the school has a time zone.
+  children: List<GateChild> = [],
+  is_named_in_a_bar: Bool = false,
+  has_a_guardians_name: Bool = false,
 }
 
 export query list(user: User, db: State, now: Now) -> GateList {
-  (who, today) = (access.at_gate(db, user), db.local_time(now).date)
+  who = access.at_gate(db, user)
+  if db.school is none { return GateList { today: none } }
+
+  today = handovers.today(db, now)
   children = access.children(db, who).map((id, child) => {
     trip = Pickup { child_id: id, child, day: today }
     listed = candidates(db, who, trip)
@@ -112,7 +115,7 @@ pub data GateCard {
 
 export query card(user: User, db: State, now: Now, child_id: Text) -> GateCard {
   who = access.at_gate(db, user)
-  trip = Pickup { child_id, child: access.child(db, who, child_id), day: db.local_time(now).date }
+  trip = Pickup { child_id, child: access.child(db, who, child_id), day: handovers.today(db, now) }
   listed = candidates(db, who, trip)
   GateCard {
     shown: ChildDay { child_id, day: trip.day },

@@ -72,7 +72,7 @@ pub data ShownNote { time: TimeOfDay, staff: Text, text: Text }
 export query today(user: User, db: State, now: Now, child_id: Text) -> List<ShownNote> {
   who = access.at_gate(db, user)
   _ = access.child(db, who, child_id)
-  stored = db.notes.all().under((db.local_time(now).date, child_id)).values()
+  stored = db.notes.all().under((handovers.today(db, now), child_id)).values()
   access.notes(who, stored).map(note => {
     ShownNote { time: note.time, staff: account.name_of(db, note.staff_id), text: note.text }
   })

@@ -60,9 +60,15 @@ export mutation mark_present(user: User, edit db: State, edit tx: Tx, shown: Chi
   db.absences.remove((trip.day, trip.child_id))
 }
 
+// The gate doesn't fall back on UTC, where it may already be tomorrow at pickup time.
+pub fn today(db: State, now: Moment) -> Date {
+  if db.school is none { fail calls.invalid("The gate is closed until the school has a time zone.") }
+  db.local_time(now).date
+}
+
 pub fn todays_pickup(db: State, who: Viewer, now: Moment, shown: ChildDay) -> Pickup {
   child = access.child(db, who, shown.child_id)
-  if shown.day != db.local_time(now).date {
+  if shown.day != today(db, now) {
     fail calls.invalid("That list was for another day. Check today's, and try again.")
   }
 

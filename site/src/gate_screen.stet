@@ -37,10 +37,15 @@ pub view GateLayout(children: view()) in Shell {
 
   <title>"At the gate"</title>
   <header>
-    <hgroup><h1>"At the gate"</h1><p>{locale.date(@list.today, :full)}</p></hgroup>
+    <hgroup>
+      <h1>"At the gate"</h1>
+      if @list.today is some(today) { <p>{locale.date(today, :full)}</p> }
+    </hgroup>
     <Progress everyone={@in_class}/>
   </header>
-  if @list.children.is_empty() and @me.works_in_office {
+  if @list.today is none {
+    <NoTimeZone works_in_office={@me.works_in_office}/>
+  } else if @list.children.is_empty() and @me.works_in_office {
     <GettingStarted/>
   } else if @list.children.is_empty() {
     <p class="empty">"Children are listed here once the office has added them."</p>
@@ -69,7 +74,7 @@ pub view GateLayout(children: view()) in Shell {
       />
     }
   }
-  if @me.is_guardian {
+  if @me.is_guardian and @list.today is not none {
     <p class="alert">
       "Children in your own family aren't listed or counted here. A colleague hands them over."
     </p>
@@ -88,6 +93,16 @@ pub view GateLayout(children: view()) in Shell {
 }
 
 view GateScreen() at "/gate" in GateLayout {}
+
+view NoTimeZone(works_in_office: Bool) {
+  <p class="alert warning">
+    <span>
+      "The gate is closed until the school has a time zone, which decides what today is. "
+      if works_in_office { <a href="/school">"Set the time zone"</a> } else { "Ask the office to set it." }
+    </span>
+  </p>
+  if works_in_office { <GettingStarted/> }
+}
 
 // The office types each child's class by hand.
 fn is_same_class(name: Str, other: Str) -> Bool {

@@ -22,7 +22,7 @@ view Home() at "/" in Shell {
   }
 }
 
-// What the gate shows until the school has a child.
+// What the gate shows until the school has a time zone and a child.
 pub view GettingStarted() {
   <section class="card stack short-form">
     <h2>"Getting started"</h2>

@@ -46,10 +46,10 @@ pub view Shell(children: view()) in Layout {
       <div class="row"><AccountMenu name={@me.name}/></div>
     </header>
     <main class="flow">
-      if @me.works_in_office and @me.school is none and not is_at("school") {
+      if @me.works_in_office and @me.school is none and not is_at("school") and not is_at("gate") {
         <p class="alert warning">
           <span>
-            "Until the school has a time zone, days and times are in UTC. "
+            "Until the school has a time zone, the gate is closed, and calendars go by UTC. "
             <a href="/school">"Set up the school"</a>
           </span>
         </p>
