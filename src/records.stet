@@ -14,7 +14,10 @@ pub type Weekday = Int where 1 <= it <= 5, "Choose a day from Monday to Friday."
 // office has said are other people's.
 pub data Bar { name: Name, instruction: Remark, cleared: List<Name> = [] }
 
-pub fn Bar.has_cleared(self, name: Str) -> Bool { @cleared.any(it => names.are_same(it, name)) }
+pub fn Bar.has_cleared(self, name: Str) -> Bool {
+  letters = names.letters_of(name)  // A guardian chooses this name, and can make it slow to read.
+  @cleared.any(it => names.letters_of(it) == letters)
+}
 
 pub data Child { name: Name, class_name: Name, custody: Custody, bars: List<Bar> = [] }
 
