@@ -91,6 +91,13 @@ pub fn Home.is_barred_from_all(self) -> Bool {
 
 // A guardian who is barred from every child has nothing to arrange, and mustn't see the helpers.
 pub fn home(db: State, user: User) -> Home {
+  claim if succeeds { db.saved_household(result.id) == result.household }
+  claim if succeeds {
+    any adult in result.household.adults {
+      adult.id == result.guardian_id and adult.is_guardian and adult.account_id == user.id
+    }
+  }
+
   found = home_even_if_barred(db, user)
   if found.is_barred_from_all() {
     fail calls.forbidden(
@@ -103,13 +110,6 @@ pub fn home(db: State, user: User) -> Home {
 
 // For the screens that tell them so.
 pub fn home_even_if_barred(db: State, user: User) -> Home {
-  claim if succeeds { db.saved_household(result.id) == result.household }
-  claim if succeeds {
-    any adult in result.household.adults {
-      adult.id == result.guardian_id and adult.is_guardian and adult.account_id == user.id
-    }
-  }
-
   who = viewer(db, user)
   id = who.household_id else fail calls.forbidden(not_a_guardian)
   stored = db.households.get(id) else fail calls.forbidden(not_a_guardian)

@@ -62,7 +62,10 @@ export mutation mark_present(user: User, edit db: State, edit tx: Tx, shown: Chi
 
 // The gate doesn't fall back on UTC, where it may already be tomorrow at pickup time.
 pub fn today(db: State, now: Moment) -> Date {
-  if db.school is none { fail calls.invalid("The gate is closed until the school has a time zone.") }
+  if db.school is none {
+    fail calls.invalid("The gate is closed until the school has a time zone.")
+  }
+
   db.local_time(now).date
 }
 

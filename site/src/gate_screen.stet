@@ -98,7 +98,11 @@ view NoTimeZone(works_in_office: Bool) {
   <p class="alert warning">
     <span>
       "The gate is closed until the school has a time zone, which decides what today is. "
-      if works_in_office { <a href="/school">"Set the time zone"</a> } else { "Ask the office to set it." }
+      if works_in_office {
+        <a href="/school">"Set the time zone"</a>
+      } else {
+        "Ask the office to set it."
+      }
     </span>
   </p>
   if works_in_office { <GettingStarted/> }
