@@ -124,6 +124,13 @@ pub fn Household.has_same_guardians(self, before: Household) -> Bool {
 
 // The giver has to have been a guardian already, so nobody can make themselves one to give a pass.
 pub fn Household.new_passes_are_from(self, before: Household, account_id: Str) -> Bool {
+  // Anyone may make a change that leaves every pass as it was.
+  claim if @adults.size == before.adults.size and every i, adult in @adults {
+    adult.id == before.adults[i].id and adult.passes == before.adults[i].passes
+  } {
+    result
+  }
+
   @adults.all(holder => holder.passes.all(pass => {
     before.adults.any(it => it.id == holder.id and it.passes.has(pass))
       or before.adults.any(
