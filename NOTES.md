@@ -1,7 +1,10 @@
 # Notes
 
 ## Open questions
-None. README.md lists the limits that the owner has accepted.
+- **Who has the first weekend of a schedule that starts on a Saturday or Sunday?** For now, whoever has Friday in its week one, though the real Friday was under the schedule before. Following the real Friday would let that schedule change days after this one's start.
+- **Should a pass that's given after a preview stop the save?** For now it doesn't, or a guardian could hold up a court order. An open preview adds the pass to its list.
+
+README.md lists the limits that the owner has accepted.
 
 ## Rules that always hold
 ### Who may see and do what
@@ -11,7 +14,7 @@ None. README.md lists the limits that the owner has accepted.
 - **Anyone else** sees only the sign-in form. Nobody joins without an invitation from the office.
 
 ### At the gate
-1. Each of a child's days belongs to exactly one household.
+1. Each of a child's days belongs to exactly one household. Saving or cancelling a schedule changes no day before its start, none from the next schedule's start on, and no moved day.
 2. A child only goes home with a guardian of that day's household, or with one of its helpers who has a pass for that child and that day.
 3. A bar beats every permission, for each name that it matches and the office hasn't cleared.
 4. A pass counts only while the guardian who gave it is in the household, and isn't barred from that child.
@@ -19,14 +22,18 @@ None. README.md lists the limits that the owner has accepted.
 6. Only staff record a handover, only for today, and never for a child who is marked absent. No handover, absence, refusal or note is recorded before the school has a time zone.
 
 ### Between households
-7. One household never sees the other's name, people, phone numbers or passes, or who collected on its days.
-8. Only the office changes children, their days, their bars, and who is a guardian. Only the office clears a name from a bar, and nobody clears their own.
+7. One household never sees the other's name, people, phone numbers or passes, or who collected on its days. That includes schedules, previews and warnings.
+8. Only the office changes children, their days and schedules, their bars, and who is a guardian. Only the office clears a name from a bar, and nobody clears their own.
 9. A pass is only ever given by a guardian of that household, in their own name.
 10. Staff have no powers over their own family, beyond any guardian's, so a colleague has to act. Their family is their household, any that shares a child with it, and those households' children and accounts. The family of any guardian who has the same name as their account counts too, and so do the households of a child whom they're barred from.
 
 ## Other rules that a user would notice
 - "Today" is the date in the school's time zone, which the office sets. Until it has, the gate says so in place of its list, and calendars go by UTC. Once a child has gone home, the zone can't be changed to one where it's another date, or that would put the clock forward to 6 pm or later.
-- Weeks run from Monday to Sunday, and keep alternating over New Year. A new pattern applies at once, including to the current week. The office can move a day or a week to the other household.
+- Weeks run from Monday to Sunday, and keep their rhythm over New Year. The office says whose weeks are whose only for a new child or new households. That applies at once, including to the current week, and holds until a schedule starts.
+- A child with two households can have *schedules*. Each has a start date and a cycle of one to four weeks, which gives each of Monday to Friday to a household. Saturday and Sunday go with the cycle's Friday. Week one is the week of the start date, and the cycle repeats until the next schedule starts. The form offers alternate weeks, 2-2-3 and 2-2-5-5, with either household first.
+- A child can have ten schedules to come, and one that starts today isn't among them. Saving one on another's start date replaces it, after confirming. One can be cancelled up to and on its start date, and the one before then carries on in its own rhythm.
+- Before saving or cancelling, the office sees six weeks, beginning with that of the start date, and each one-day pass that counts now and then wouldn't, however far ahead. If the child's households, their order, the schedules or the moved days are no longer as they were previewed, it's refused and previewed afresh.
+- The office can give a day or a week to either household, even the one that has it. It's then marked "Moved", and beats every schedule until the office puts it back on schedule, which it can from today on. A week includes its weekend, but a Friday by itself doesn't.
 - A bar is for one child, and lasts until the office lifts it. It goes by name, since most barred adults have no account, and the gate always shows a child's bars. It ignores case, accents, punctuation and the order of words, in any mix, and also catches a name with words added, left out, repeated or cut to their initials. Otherwise, if each name has a word that the other lacks, as "Li Wang" and "Lili Wang" do, they're taken for relatives, unless one of those words is a common English title, such as Mr or Uncle, beside two or more others. Each other name that the person goes by needs a bar of its own.
 - Two names are *the same* if they differ only in case, accents, punctuation or spacing.
 - The office can clear a name from one bar, after confirming, and take that back. The office and the gate see cleared names beside the bar, and guardians never do. That bar then doesn't apply to the same name anywhere, and other names and bars are unaffected, so "De Souza, Maria" isn't cleared along with "Maria De Souza". The bar's own name can't be cleared. Lifting a bar forgets its cleared names.
@@ -35,12 +42,12 @@ None. README.md lists the limits that the owner has accepted.
 - An account is a guardian in at most one household. It takes the guardian's name unless it has a job at the school, and gets a new invitation if it has no password yet and isn't disabled. A guardian needs no account to collect, and disabling one doesn't stop them: that takes a bar, or removing them.
 - An adult's name can't be edited. A household can't take the name of another that the person naming it can see, or list one name twice. Guardians can add helpers until it lists 30 adults.
 - A child can't be added or changed so that they newly have the same name as another child in either of their households. Doubles from before can still be edited and removed. If a household has a child of someone's own family, they can't add a child to it or rename one there, since the answer would give that child's name away.
-- A child has one household or two. Changing which they are, and not just which is listed first, clears the child's moved days, and ends the passes of a household that the child has left. A household can't be removed while a child lives there.
-- Days can be moved, and one-day passes given, from today up to 366 days ahead.
+- A child has one household or two. Changing which they are clears the child's schedules and moved days, and ends the passes of a household that the child has left, and the form warns of that. No other edit changes a day, even listing the other household first. A household can't be removed while a child lives there.
+- Days can be moved, schedules started, and one-day passes given, from today up to 366 days ahead.
 - A household's guardians share its helpers, and any of them can end a pass. Removing a guardian ends the passes that they gave. Giving a pass again makes it the new giver's.
-- A weekly pass is for Monday to Friday. A pass is refused for a barred helper, and a one-day pass for a day that's the other household's. One that stops counting later stays listed, with the reason.
+- A weekly pass is for Monday to Friday. A pass is refused for a barred helper, and a one-day pass for a day that's the other household's. One that stops counting later stays listed, with the reason, and counts again if its day comes back. A weekly pass that falls on none of the household's days, from today to 366 days ahead, can be given, and its listing says so.
 - A guardian learns that a bar stops them or someone on their own list, and nothing else about bars. One who is barred from a child can't see or change that child's days, passes or handovers, or change or remove a helper who still has a pass for that child. One who is barred from all of the household's children, when it has any, can't see, add, change or remove helpers, and is told to contact the office.
 - A teacher confirms each handover first. After a mistake, they can add a note, which the office reads in the log.
 - The gate's list works on every day, including weekends and holidays. An absence lasts for one day, and can be taken back.
 - At the gate, classes whose names differ only in case, accents or spaces are one class. If the chosen class no longer has a child, the list shows everyone.
-- Both households see which days are theirs, and whether their child is absent today or when they left.
+- Both households see which days are theirs, the date on which the next schedule starts, and whether their child is absent today or when they left.
