@@ -169,6 +169,7 @@ main > .alert:first-child { margin-bottom: 1.5rem }
 .day[aria-current] { border-color: currentColor }
 .day:disabled { opacity: 0.45 }
 button.day:enabled:hover { filter: brightness(0.96) }
+.day-choices > button { height: auto; white-space: normal; overflow-wrap: anywhere }
 
 @media (width < 40rem) {
   .calendar { gap: 0.2rem; margin-inline: -0.6rem }

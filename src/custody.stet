@@ -6,7 +6,7 @@ pub type Side = first | second
 // The weeks that belong to the first household. The rest are the second's.
 pub type Weeks = every_week | even_weeks | odd_weeks
 
-// `first` and `second` are the households' ids. `moved_days` has the exceptions to `weeks`.
+// `first` and `second` are the households' ids. `moved_days` beat `weeks`.
 pub data Custody {
   first: Text,
   second: Text? = none,
@@ -57,19 +57,26 @@ pub fn Custody.includes(self, household_id: Str) -> Bool {
   @first == household_id or @second == household_id
 }
 
-pub fn Custody.is_moved(self, day: Date) -> Bool { @side_on(day) != @weeks.side_on(day) }
+pub fn Custody.is_moved(self, day: Date) -> Bool { @moved_days.has(day) }
 
+// The day stays with `side`, even if it was theirs already.
 pub fn Custody.move_day(edit self, day: Date, side: Side) {
   claim if @second is not none { @side_on(day) == side }
+  claim @is_moved(day)
   claim every other: Date {
     other == day or @household_on(other) == (old self).household_on(other)
   }
 
-  if side == @weeks.side_on(day) {
-    _ = @moved_days.swap_remove(day)
-  } else {
-    @moved_days[day] = side
+  @moved_days[day] = side
+}
+
+pub fn Custody.put_back(edit self, day: Date) {
+  claim not @is_moved(day)
+  claim every other: Date {
+    other == day or @household_on(other) == (old self).household_on(other)
   }
+
+  _ = @moved_days.swap_remove(day)
 }
 
 // Moved days last while a child has the same two households, whichever of them is listed first.

@@ -23,11 +23,13 @@ test "weeks keep alternating from week 53 into week 1" {
   expect households_on(shared_from("2026-12-21"), days) == ["mum", "dad", "dad", "mum"]
 }
 
-test "a moved day leaves its neighbors alone, and can be moved back" {
+test "a moved day leaves its neighbors alone, and stays moved until it's put back" {
   var custody = shared_from("2027-03-01")
   custody.move_day(date("2027-03-02"), :second)
   expect households_on(custody, ["2027-03-01", "2027-03-02", "2027-03-03"]) == ["mum", "dad", "mum"]
   expect custody.is_moved(date("2027-03-02")) and not custody.is_moved(date("2027-03-09"))
   custody.move_day(date("2027-03-02"), :first)
+  expect custody.household_on(date("2027-03-02")) == "mum" and custody.is_moved(date("2027-03-02"))
+  custody.put_back(date("2027-03-02"))
   expect custody == shared_from("2027-03-01")
 }

@@ -8,8 +8,12 @@ pub fn can_be_planned(day: Date, today: Date) -> Bool {
   0 <= time.days_between(today, day) <= max_days_ahead
 }
 
-pub fn check_can_be_planned(day: Date, today: Date) {
+pub fn check_has_not_passed(day: Date, today: Date) {
   if day < today { fail calls.invalid("That day has already passed.") }
+}
+
+pub fn check_can_be_planned(day: Date, today: Date) {
+  check_has_not_passed(day, today)
   if not can_be_planned(day, today) { fail calls.invalid("Choose a day within the next year.") }
 }
 

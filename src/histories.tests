@@ -215,6 +215,9 @@ fn Real.send(edit self, step: Step, model: Model) -> Int {
         Server.rota.move_days(@kid(kid), [day(model.today + soon.days)], @home(home))
       )
     }
+    :put_back(kid, soon) => {
+      @office.post_call(Server.rota.put_back(@kid(kid), [day(model.today + soon.days)]))
+    }
     :rehome(kid, plan) => @rehome(kid, plan)
     :move_guardian(parent, home) => {
       @move_guardian(parent, model.guardians.get(parent), home)

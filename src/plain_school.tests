@@ -38,6 +38,7 @@ pub type Step =
   | bar_or_lift(Kid, Person)
   | clear_or_take_back(Kid, Person)
   | move_day(Kid, Soon, Home)
+  | put_back(Kid, Soon)
   | rehome(Kid, Plan)
   | move_guardian(Parent, Home?)
   | release(Kid, Home, Person)
@@ -156,11 +157,10 @@ pub fn Model.apply(edit self, step: Step) -> Bool {
       _ = @cleared.add((kid, person))
     }
     :move_day(kid, soon, home) => {
-      day = @today + soon.days
       if not @plan(kid).has(home) { return false }
-      _ = @moved.swap_remove((kid, day))
-      if home != @plan(kid).usual_home(day) { @moved[(kid, day)] = home }
+      @moved[(kid, @today + soon.days)] = home
     }
+    :put_back(kid, soon) => _ = @moved.swap_remove((kid, @today + soon.days))
     :rehome(kid, plan) => {
       if plan.second == plan.first { return false }
       if Home.all.any(home => plan.has(home) != @plan(kid).has(home)) {

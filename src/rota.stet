@@ -9,8 +9,9 @@ import ./state { State }
 
 pub data RotaDay { key date: Date, side: Side, is_moved: Bool, can_move: Bool }
 
-// `movable` has the days that go along when the whole week is moved, including its weekend.
-pub data RotaWeek { key monday: Date, days: List<RotaDay>, movable: List<Date> }
+// `movable` has the days that go along when the whole week is moved, including its weekend, and
+// `moved` has those of them that can be put back.
+pub data RotaWeek { key monday: Date, days: List<RotaDay>, movable: List<Date>, moved: List<Date> }
 pub data Rota { today: Date, page: WeekPage, weeks: List<RotaWeek> }
 
 export query show(staff: Staff, db: State, now: Now, child_id: Text, start: Date?) -> Rota {
@@ -26,6 +27,7 @@ export query show(staff: Staff, db: State, now: Now, child_id: Text, start: Date
       can_move: days.can_be_planned(date, today),
     }),
     movable: days.whole_week(monday).filter(date => days.can_be_planned(date, today)),
+    moved: days.whole_week(monday).filter(date => date >= today and child.custody.is_moved(date)),
   })
 
   Rota { today, page, weeks }
@@ -50,6 +52,23 @@ export mutation move_days(
   for date in dates {
     days.check_can_be_planned(date, today)
     child.custody.move_day(date, side)
+  }
+
+  db.children.put(child_id, child)
+}
+
+export mutation put_back(
+  staff: Staff,
+  edit db: State,
+  now: Now,
+  child_id: Text,
+  dates: List<Date>,
+) {
+  var child = access.child(db, access.office(db, staff), child_id)
+  today = db.local_time(now).date
+  for date in dates {
+    days.check_has_not_passed(date, today)
+    child.custody.put_back(date)
   }
 
   db.children.put(child_id, child)

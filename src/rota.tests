@@ -67,3 +67,41 @@ test "moving the current week moves just what's left of it" with scenarios, test
     expect initials(tab) == "DDSSSSSSSSDDDDD"
   })
 }
+
+test "a day that's given to the household that has it stays moved, until it's put back"
+    with scenarios, test_tabs {
+  at_school(school => {
+    tab = school.office.open_tab("/children/{school.mia}")
+    tab.click("Mar 3: Diaz home")
+    tab.click("Keep it with Diaz home")
+    expect initials(tab) == "DDDDDSSSSSDDDDD" and tab.texts(css(".moved time")) == ["Wed Mar 3"]
+
+    tab.click("Move the week of Mar 8")
+    tab.click("Give the week to Diaz home")
+    tab.click("Move")
+    tab.click("Mar 9: Diaz home")
+    tab.click("Put back on schedule")
+    expect initials(tab) == "DDDDDDSDDDDDDDD" and tab.count(css(".day.moved")) == 5
+
+    tab.click("Move the week of Mar 8")
+    tab.click("Put the week back on schedule")
+    tab.click("Put back")
+    expect initials(tab) == "DDDDDSSSSSDDDDD" and tab.texts(css(".moved time")) == ["Wed Mar 3"]
+
+    // The calendar doesn't draw the weekend, which went back too.
+    expect school.office.send(Server.rota.show(school.mia, none)).weeks[1].moved.is_empty()
+  })
+}
+
+test "a day can't be put back once it has passed" with scenarios {
+  at_school(school => {
+    (monday, tuesday) = (date("2027-03-01"), date("2027-03-02"))
+    school.office.send(Server.rota.move_days(school.mia, [monday, tuesday], school.stone))
+    wait(24h)
+    expect school.office.send(Server.rota.put_back(school.mia, [tuesday, monday])) fails e
+      and e.message == "That day has already passed."
+
+    week = copy school.office.send(Server.rota.show(school.mia, none)).weeks[0]
+    expect week.days[0].is_moved and week.moved == [tuesday]
+  })
+}
