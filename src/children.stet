@@ -4,7 +4,7 @@ import fields
 import time { Date }
 import server/backend { Now, Staff, Tx }
 import ./access { Viewer }
-import ./custody { Custody, Weeks }
+import ./custody { Custody, Side, Weeks }
 import ./names { Name }
 import ./records { Child }
 import ./state { Children, State }
@@ -36,18 +36,12 @@ export query list(staff: Staff, db: State, now: Now) -> List<ChildRow> {
   })
 }
 
-// `first` and `second` are households' ids.
+// `first` and `second` are households' ids. `weeks` is only read for a new child or new households.
 pub data Details { name: Name, class_name: Name, first: Text?, second: Text?, weeks: Weeks? }
 
 fn Details.new(child: Child) -> Details {
-  Custody { first, second, weeks, .. } = child.custody
-  Details {
-    name: child.name,
-    class_name: child.class_name,
-    first,
-    second,
-    weeks: if second is none { none } else { weeks },
-  }
+  Custody { first, second, .. } = child.custody
+  Details { name: child.name, class_name: child.class_name, first, second, weeks: none }
 }
 
 pub data HouseholdName { key id: Text, name: Text }
@@ -62,9 +56,14 @@ export query one(staff: Staff, db: State, id: Text) -> ChildRecord {
   ChildRecord { id, details: Details(child), households }
 }
 
-// A way to alternate, with the next week that it gives to the first household.
-pub data Alternation { key weeks: Weeks, monday: Date }
-pub data Choices { households: List<HouseholdName>, alternations: List<Alternation> }
+// A way to alternate, with the household that it gives this week to.
+pub data Alternation { key weeks: Weeks, this_week: Side }
+
+pub data Choices {
+  households: List<HouseholdName>,
+  this_monday: Date,
+  alternations: List<Alternation>,
+}
 
 // What the form for a child's details offers.
 export query choices(staff: Staff, db: State, now: Now) -> Choices {
@@ -72,15 +71,17 @@ export query choices(staff: Staff, db: State, now: Now) -> Choices {
   this_monday = db.local_time(now).date.monday()
   Choices {
     households: households.map((id, household) => HouseholdName { id, name: household.name }),
-    alternations: [0, 7]
-      .filter_map(days => this_monday.plus_days(days))
-      .map(monday => Alternation { weeks: custody.alternating(:first, monday), monday }),
+    this_monday,
+    alternations: Side.all.map(side => Alternation {
+      weeks: custody.alternating(side, this_monday),
+      this_week: side,
+    }),
   }
 }
 
 export mutation add(staff: Staff, edit db: State, edit tx: Tx, details: Details) -> Text {
   (who, id) = (access.office(db, staff), tx.new_id())
-  child = checked_child(db, who, details)
+  child = checked_child(db, who, details, none)
   check_is_no_new_double(db, who, id, child)
   db.children.put(id, child)
   id
@@ -89,8 +90,8 @@ export mutation add(staff: Staff, edit db: State, edit tx: Tx, details: Details)
 export mutation update(staff: Staff, edit db: State, id: Text, change: Edit<Details>) -> Details {
   who = access.office(db, staff)
   saved = access.child(db, who, id)
-  var child = Child { ..checked_child(db, who, change.over(Details(saved))), bars: saved.bars }
-  child.custody.keep_moved_days(saved.custody)
+  details = change.over(Details(saved))
+  child = Child { ..checked_child(db, who, details, saved.custody), bars: saved.bars }
   check_is_no_new_double(db, who, id, child)
   end_passes(
     edit db,
@@ -111,21 +112,23 @@ export mutation remove(staff: Staff, edit db: State, seen: Seen<ChildRecord>) {
   db.children.remove(record.id)
 }
 
-fn checked_child(db: State, who: Viewer, details: Details) -> Child {
-  first = details.first else fail calls.invalid("Choose a household.", field: "first")
-  var days = Custody { first }
-  if details.second is some(second) {
-    if second == first {
-      fail calls.invalid("Choose two different households.", field: "second")
-    }
-
-    days.second = second
-    days.weeks =
-      details.weeks else fail calls.invalid("Choose whose weeks are whose.", field: "weeks")
-  }
-
+fn checked_child(db: State, who: Viewer, details: Details, saved: Custody?) -> Child {
+  days = checked_custody(details, saved)
   for id in days.households() { _ = access.household(db, who, id) }
   Child { name: details.name, class_name: names.trimmed(details.class_name), custody: days }
+}
+
+fn checked_custody(details: Details, saved: Custody?) -> Custody {
+  first = details.first else fail calls.invalid("Choose a household.", field: "first")
+  if saved is some(was) and was.listed_as(first, details.second) is some(same) { return same }
+
+  second = details.second else return Custody { first }
+  if second == first {
+    fail calls.invalid("Choose two different households.", field: "second")
+  }
+
+  weeks = details.weeks else fail calls.invalid("Choose whose weeks are whose.", field: "weeks")
+  Custody { first, second, weeks }
 }
 
 fn check_is_no_new_double(db: State, who: Viewer, id: Text, child: Child) {

@@ -12,7 +12,7 @@ test "the office enrolls a child whose weeks alternate" with scenarios, test_tab
     tab.type("Class name", "Owls")
     tab.type("First household", "Diaz home")
     tab.type("Second household", "Stone home")
-    tab.type("The first household has", "Every other week, from Mar 8")
+    tab.type("Whose weeks", "Stone home this week, then alternating")
     tab.click("Add")
     expect tab.texts(css("h1")) == ["Zoe"]
 
@@ -83,6 +83,34 @@ test "a form that's out of date can't undo a colleague's change of household" wi
     late = Edit.of(seen, Details { ..seen, class_name: "Owls" })
     expect school.office.send(Server.children.update(school.leo, late)) fails e
       and e.code == "changed_elsewhere"
+  })
+}
+
+test "the form asks about weeks, and warns, only once the households differ"
+    with scenarios, test_tabs {
+  at_school(school => {
+    _ = school.office.send(Server.households.add("Cole home"))
+    tab = school.office.open_tab("/children/{school.mia}")
+    tab.click("Edit")
+    tab.type("First household", "Stone home")
+    tab.type("Second household", "Diaz home")
+    expect tab.count(css("dialog select, dialog .alert")) == 0
+    tab.click("Save")
+    expect tab.texts(css(".day strong"))[4..6] == ["Diaz home", "Stone home"]
+
+    tab.click("Edit")
+    tab.type("First household", "Cole home")
+    expect tab.has_text(css("dialog .alert"), "clears Mia's schedules and moved days")
+    expect tab.value("Whose weeks") == ""
+      and tab.texts(css("dialog select option"))[1..] == [
+        "Cole home this week, then alternating",
+        "Diaz home this week, then alternating",
+        "Cole home every week",
+      ]
+
+    tab.type("Whose weeks", "Diaz home this week, then alternating")
+    tab.click("Save")
+    expect tab.texts(css(".day strong"))[4..6] == ["Diaz home", "Cole home"]
   })
 }
 

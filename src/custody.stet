@@ -3,8 +3,21 @@ import time { Date }
 
 pub type Side = first | second
 
+pub fn Side.opposite(self) -> Side {
+  if self == :first { :second } else { :first }
+}
+
 // The weeks that belong to the first household. The rest are the second's.
-pub type Weeks = every_week | even_weeks | odd_weeks
+pub type Weeks = every_week | even_weeks | odd_weeks | no_week
+
+fn Weeks.opposite(self) -> Weeks {
+  match self {
+    :every_week => :no_week
+    :even_weeks => :odd_weeks
+    :odd_weeks => :even_weeks
+    :no_week => :every_week
+  }
+}
 
 // `first` and `second` are the households' ids. `moved_days` beat `weeks`.
 pub data Custody {
@@ -22,7 +35,7 @@ fn week_of(day: Date) -> Weeks {
 
 // The alternation in which `side` has the week that `day` is in.
 pub fn alternating(side: Side, day: Date) -> Weeks {
-  claim result != :every_week and result.side_on(day) == side
+  claim (result is :even_weeks | :odd_weeks) and result.side_on(day) == side
 
   if (side == :first) == (week_of(day) == :even_weeks) { :even_weeks } else { :odd_weeks }
 }
@@ -33,7 +46,7 @@ pub fn Weeks.side_on(self, day: Date) -> Side {
 
 // Alternating households change over every Monday, and on no other day.
 pub proof fn weeks_change_on_mondays(weeks: Weeks, day: Date, next_day: Date) {
-  require weeks != :every_week and next_day.day_number() == day.day_number() + 1
+  require (weeks is :even_weeks | :odd_weeks) and next_day.day_number() == day.day_number() + 1
   claim (weeks.side_on(next_day) != weeks.side_on(day)) == (next_day.weekday() == 1)
 }
 
@@ -79,13 +92,20 @@ pub fn Custody.put_back(edit self, day: Date) {
   _ = @moved_days.swap_remove(day)
 }
 
-// Moved days last while a child has the same two households, whichever of them is listed first.
-pub fn Custody.keep_moved_days(edit self, earlier: Custody) {
-  if @first == earlier.first and @second == earlier.second {
-    @moved_days = earlier.moved_days
-  } else if @first == earlier.second and @second == earlier.first {
-    for day, side in earlier.moved_days {
-      @moved_days[day] = if side == :first { :second } else { :first }
+// The same days, with the households in this order. It's none if they aren't the same households.
+pub fn Custody.listed_as(self, first: Text, second: Text?) -> Custody? {
+  claim (result is not none)
+    == ((first == @first and second == @second) or (first == @second and second == @first))
+  claim if result is some(listed) {
+    listed.first == first and listed.second == second and every day: Date {
+      listed.household_on(day) == @household_on(day) and listed.is_moved(day) == @is_moved(day)
     }
   }
+
+  if first == @first and second == @second { return self }
+  if first != @second or second != @first { return none }
+
+  var swapped = Custody { ..self, first, second, weeks: @weeks.opposite() }
+  for day, side in @moved_days { swapped.moved_days[day] = side.opposite() }
+  swapped
 }

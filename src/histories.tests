@@ -32,6 +32,14 @@ test "a moved day stays moved if the same households are listed the other way ro
   ])
 }
 
+test "listing the other household first changes no day, even if one has every week" with scenarios {
+  replay([
+    :rehome(:leo, Plan { first: :diaz, second: :stone, pattern: each(:always, :even, :odd) }),
+    :rehome(:leo, Plan { first: :stone, second: :diaz, pattern: :always }),
+    :rehome(:leo, Plan { first: :diaz, second: :stone, pattern: :odd }),
+  ])
+}
+
 test "a pass that's over doesn't stop a barred guardian from changing or removing its holder"
     with scenarios {
   replay([
@@ -252,6 +260,7 @@ fn Real.rehome(self, kid: Kid, plan: Plan) -> Reply {
     :even => custody.alternating(:first, day(0))
     :odd => custody.alternating(:first, day(7))
     :always => :every_week
+    :not_at_all => :no_week
   }
 
   details = Details {

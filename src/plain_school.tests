@@ -17,7 +17,7 @@ pub type Parent = Person where it is :ana | :luis | :ben
 pub type Sitter = Person where it is :rosa | :sam
 
 // The weeks that the first household has, where the week of day 0 is an even one.
-pub type Pattern = even | odd | always
+pub type Pattern = even | odd | always | not_at_all
 pub data Plan { first: Home, second: Home?, pattern: Pattern }
 
 pub type Phone = mobile | work
@@ -70,6 +70,7 @@ pub fn Plan.has(self, home: Home) -> Bool { @first == home or @second == home }
 
 fn Plan.usual_home(self, day: Int) -> Home {
   second = @second else return @first
+  if @pattern == :not_at_all { return second }
   if @pattern == :always or (day / 7 % 2 == 0) == (@pattern == :even) { @first } else { second }
 }
 
@@ -163,10 +164,9 @@ pub fn Model.apply(edit self, step: Step) -> Bool {
     :put_back(kid, soon) => _ = @moved.swap_remove((kid, @today + soon.days))
     :rehome(kid, plan) => {
       if plan.second == plan.first { return false }
-      if Home.all.any(home => plan.has(home) != @plan(kid).has(home)) {
-        @moved.retain((key, _) => key.0 != kid)
-      }
+      if Home.all.all(home => plan.has(home) == @plan(kid).has(home)) { return true }
 
+      @moved.retain((key, _) => key.0 != kid)
       @givers.retain((pass, _) => pass.kid != kid or plan.has(pass.home))
       @plans[kid] = plan
     }

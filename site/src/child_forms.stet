@@ -1,10 +1,10 @@
 // The forms that add a child and edit their details.
 import editing { Draft }
-import locale
 import router
 import text_search
 import widgets/combobox { Option }
 import ../../src/children { ChildRecord, Choices, Details, HouseholdName }
+import ./calendar_parts { short_date }
 import ./parts { Field, FormButtons, FormDialog }
 
 pub view NewChildDialog(choices: Choices, on.close) {
@@ -20,6 +20,7 @@ pub view NewChildDialog(choices: Choices, on.close) {
       }
     >
       <ChildFields child={edit @draft} choices={choices}/>
+      <WeeksField child={edit @draft} choices={choices}/>
       <FormButtons submit="Add" on.cancel={on.close()}/>
     </form>
   </FormDialog>
@@ -27,6 +28,8 @@ pub view NewChildDialog(choices: Choices, on.close) {
 
 pub view EditChildDialog(child: ChildRecord, choices: Choices, on.close) {
   var draft = Draft.of(child.details)
+  live chosen_ids = [@draft.first.value(), @draft.second.value()].filter_map(id => id)
+  live has_new_households = @chosen_ids.sorted() != child.households.map(it => it.id).sorted()
 
   <FormDialog title="{child.details.name}'s details" on.close={on.close()}>
     <form
@@ -38,9 +41,12 @@ pub view EditChildDialog(child: ChildRecord, choices: Choices, on.close) {
       }
     >
       <ChildFields child={edit @draft} choices={choices}/>
-      <small class="muted">
-        "Changing a household ends its passes, and clears any moved days."
-      </small>
+      if @has_new_households {
+        <WeeksField child={edit @draft} choices={choices}/>
+        <p class="alert warning">
+          "Changing the households clears {child.details.name}'s schedules and moved days, and ends the passes of a household that they leave."
+        </p>
+      }
       <FormButtons submit="Save" on.cancel={on.close()}/>
     </form>
   </FormDialog>
@@ -55,19 +61,29 @@ view ChildFields(edit child: Draft<Details>, choices: Choices) {
   <HouseholdField label="Second household" id={edit @child.second} households={choices.households}>
     <small class="hint">"Leave this blank if the child has one home."</small>
   </HouseholdField>
+}
+
+view WeeksField(edit child: Draft<Details>, choices: Choices) {
   if not @child.second.text().is_empty() {
-    <label>
-      "The first household has"
-      <select value={edit @child.weeks} required>
-        <option value="">"Choose…"</option>
-        for choice in choices.alternations {
-          <option value={choice.weeks.name}>
-            "Every other week, from {locale.date(choice.monday, :month_and_day)}"
-          </option>
-        }
-        <option value="every_week">"Every week, unless a day is moved"</option>
-      </select>
-    </label>
+    first = choices.households.first_where(it => it.id == @child.first.value())?.name else "The first"
+    second = choices.households.first_where(it => it.id == @child.second.value())?.name else "The second"
+    <div>
+      <label>
+        "Whose weeks"
+        <select value={edit @child.weeks} required>
+          <option value="">"Choose…"</option>
+          for choice in choices.alternations {
+            <option value={choice.weeks.name}>
+              "{if choice.this_week == :first { first } else { second }} this week, then alternating"
+            </option>
+          }
+          <option value="every_week">"{first} every week"</option>
+        </select>
+      </label>
+      <small class="hint">
+        "This applies at once, to the week of {short_date(choices.this_monday)}, and holds until a schedule starts."
+      </small>
+    </div>
   }
 }
 
