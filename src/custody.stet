@@ -19,12 +19,20 @@ fn Weeks.opposite(self) -> Weeks {
   }
 }
 
-// `first` and `second` are the households' ids. `moved_days` beat `weeks`.
+pub const max_cycle_weeks = 4
+
+// Monday to Friday.
+pub type SchoolWeek = [Side; 5]
+pub type Cycle = List<SchoolWeek> where 1 <= it.size <= max_cycle_weeks
+
+// `first` and `second` are the households' ids. `weeks` holds until the earliest of `schedules`
+// starts, and `moved_days` beat both.
 pub data Custody {
   first: Text,
   second: Text? = none,
   weeks: Weeks = :every_week,
   moved_days: Map<Date, Side> = Map(),
+  schedules: Map<Date, Cycle> = Map(),  // by start date
 }
 
 // Weeks are counted from Monday 1969-12-29. The calendar's own week numbers won't do, since week 53
@@ -50,8 +58,36 @@ pub proof fn weeks_change_on_mondays(weeks: Weeks, day: Date, next_day: Date) {
   claim (weeks.side_on(next_day) != weeks.side_on(day)) == (next_day.weekday() == 1)
 }
 
+// The cycle's first week is the one that `start` is in, and a weekend goes with its Friday.
+pub fn side_in(cycle: Cycle, start: Date, day: Date) -> Side {
+  week = (time.days_between(start, day) + start.weekday() - 1).floor_div(7)
+  cycle[week.floor_mod(cycle.size)][min(day.weekday(), 5) - 1]
+}
+
+// The start date of the schedule that's in force on `day`.
+pub fn Custody.start_in_force(self, day: Date) -> Date? {
+  claim if result is some(found) { @schedules.has(found) and found <= day }
+  claim every start, _ in @schedules {
+    if start <= day { result is some(found) and start <= found }
+  }
+
+  var latest: Date? = none
+  for start, _ in @schedules {
+    if start <= day and (latest is not some(found) or found < start) { latest = start }
+  }
+
+  latest
+}
+
+pub fn Custody.starts_after(self, day: Date) -> List<Date> {
+  @schedules.keys().filter(start => start > day).sorted()
+}
+
 pub fn Custody.side_on(self, day: Date) -> Side {
-  if @second is none { :first } else { @moved_days.get(day) else @weeks.side_on(day) }
+  if @second is none { return :first }
+  if @moved_days.get(day) is some(side) { return side }
+  start = @start_in_force(day) else return @weeks.side_on(day)
+  side_in(@schedules[start], start, day)
 }
 
 pub fn Custody.household_on(self, day: Date) -> Text {
@@ -92,6 +128,30 @@ pub fn Custody.put_back(edit self, day: Date) {
   _ = @moved_days.swap_remove(day)
 }
 
+// Saves the schedule that begins on `start`, or with no cycle, cancels it.
+pub fn Custody.set_schedule(edit self, start: Date, cycle: Cycle?) {
+  claim identical(self, Custody { ..old self, schedules: @schedules })
+  claim @schedules.get(start) == cycle
+  claim every day: Date {
+    if not (old self).is_open_to(start, day) { @household_on(day) == (old self).household_on(day) }
+  }
+
+  claim if @second is not none and cycle is some(saved) {
+    every day: Date {
+      if (old self).is_open_to(start, day) { @side_on(day) == side_in(saved, start, day) }
+    }
+  }
+
+  if cycle is some(saved) { @schedules[start] = saved } else { _ = @schedules.swap_remove(start) }
+}
+
+// Whether a schedule that begins on `start` has any say over `day`.
+pub spec fn Custody.is_open_to(self, start: Date, day: Date) -> Bool {
+  start <= day
+    and not @moved_days.has(day)
+    and every next, _ in @schedules { next <= start or day < next }
+}
+
 // The same days, with the households in this order. It's none if they aren't the same households.
 pub fn Custody.listed_as(self, first: Text, second: Text?) -> Custody? {
   claim (result is not none)
@@ -107,5 +167,15 @@ pub fn Custody.listed_as(self, first: Text, second: Text?) -> Custody? {
 
   var swapped = Custody { ..self, first, second, weeks: @weeks.opposite() }
   for day, side in @moved_days { swapped.moved_days[day] = side.opposite() }
+  for start, cycle in @schedules { swapped.schedules[start] = opposite_cycle(cycle) }
   swapped
+}
+
+fn opposite_cycle(cycle: Cycle) -> Cycle {
+  var opposite = copy cycle
+  for at, week in cycle {
+    for weekday, side in week { opposite[at][weekday] = side.opposite() }
+  }
+
+  opposite
 }

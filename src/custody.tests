@@ -33,3 +33,62 @@ test "a moved day leaves its neighbors alone, and stays moved until it's put bac
   custody.put_back(date("2027-03-02"))
   expect custody == shared_from("2027-03-01")
 }
+
+// ## Schedules
+
+// Each week is written from Monday to Friday, with M for Mum and D for Dad.
+fn cycle_of(weeks: [Str]) -> Cycle {
+  Cycle.of(weeks.map(week => {
+    var sides = [Side.first; 5]
+    for at in 0..5 {
+      sides[at] = if week[at] == 'M' { :first } else { :second }
+    }
+
+    sides
+  })) else panic("one to four weeks")
+}
+
+fn initials(custody: Custody, first: Str, last: Str) -> Text {
+  date(first)
+    .through(date(last))
+    .map(day => custody.household_on(day).first_bytes(1).upper_ascii())
+    .join("")
+}
+
+test "a schedule starts partway through its first week, and a weekend goes with its Friday" {
+  var custody = shared_from("2027-03-01")
+  custody.set_schedule(date("2027-03-10"), cycle_of(["MMDDM", "DDMMD"]))
+  expect initials(custody, "2027-03-01", "2027-03-28")
+    == "MMMMMMM" + "DDDDMMM" + "DDMMDDD" + "MMDDMMM"
+}
+
+test "a schedule that starts on a Sunday has it as the last day of week one" {
+  var custody = shared_from("2027-03-01")
+  custody.set_schedule(date("2027-03-07"), cycle_of(["MMMMD", "MDMDM", "DDDDD"]))
+  expect initials(custody, "2027-03-01", "2027-03-28")
+    == "MMMMMMD" + "MDMDMMM" + "DDDDDDD" + "MMMMDDD"
+}
+
+test "when a schedule is cancelled, the one before carries on in its own rhythm" {
+  var custody = shared_from("2027-03-01")
+  custody.set_schedule(date("2027-03-15"), cycle_of(["MDMDM"]))
+  custody.set_schedule(date("2027-03-08"), cycle_of(["MMMMM", "DDDDD", "DDDDD"]))
+  expect initials(custody, "2027-03-12", "2027-03-17") == "MMMMDM"
+  custody.set_schedule(date("2027-03-15"), none)
+  expect initials(custody, "2027-03-12", "2027-03-30") == "MMM" + "D".repeat(14) + "MM"
+}
+
+test "listing the other household first changes no day" (
+  weeks: Weeks,
+  cycles: [Cycle; 2],
+  side: Side,
+) {
+  var custody = Custody { first: "mum", second: "dad", weeks }
+  custody.set_schedule(date("2027-04-17"), cycles[0])
+  custody.set_schedule(date("2027-03-17"), cycles[1])
+  custody.move_day(date("2027-03-19"), side)
+  swapped = custody.listed_as("dad", "mum") else panic("they're the same households")
+  expect initials(swapped, "2027-03-01", "2027-05-31")
+    == initials(custody, "2027-03-01", "2027-05-31")
+  expect swapped.listed_as("mum", "dad") == custody and custody.listed_as("mum", none) is none
+}
