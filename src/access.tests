@@ -20,6 +20,7 @@ import ./main { play }
 import ./passes
 import ./people { id_of, invited }
 import ./rota
+import ./schedules { Change }
 import ./school { setting_zone }
 
 // This fails if a user can see or change what's another's, or use what's only for staff. It finds
@@ -61,18 +62,24 @@ fn set_up_users(name: Str) -> Customer {
   ((teacher, _), (leaver, leaver_id)) =
     (invited("teacher-{name}", :teacher), invited("left-{name}", :office))
 
-  // The test doesn't find a way to make these two work by itself.
+  // The test doesn't find a way to make these three work by itself.
   gone_home = office.send(Server.children.add(child_details("Big {name}", "Owls", household_id)))
   office.send(releasing(gone_home, household_id))
   unused_id = office.send(Server.households.add("The empty {name} home"))
   office.send(Server.households.remove(Seen.of(office.send(Server.households.one(unused_id)))))
+  april = date("2027-04-05")
+  for planned in [Change.save(april, [List.filled(5, copy other_id)]), :cancel(april)] {
+    shown = office.send(Server.schedules.preview(child_id, planned))
+    office.send(Server.schedules.confirm(Seen.of(shown.proposal), false))
+  }
+
   Customer {
     people: [guardian],
     staff: [copy office, copy teacher],
     staff_only: [
       "/_calls/bars/*", "/_calls/children/*", "/_calls/day_log/*", "/_calls/gate/*",
       "/_calls/gate_notes/*", "/_calls/guardians/*", "/_calls/handovers/*", "/_calls/households/*",
-      "/_calls/people/*", "/_calls/rota/*", "/_calls/school/*",
+      "/_calls/people/*", "/_calls/rota/*", "/_calls/schedules/*", "/_calls/school/*",
     ],
     refused: [(signed_out, "/_calls/account/me"), (teacher, not_for_teachers)],
     leavers: [(leaver, office.new_call(Server.people.set_disabled(leaver_id, true)))],

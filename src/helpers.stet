@@ -70,6 +70,28 @@ pub fn shown(
   })
 }
 
+// The date and the holder's name of each of a child's one-day passes that counts.
+pub fn one_day_passes(
+  household_id: Str,
+  household: Household,
+  child_id: Str,
+  child: Child,
+  today: Date,
+) -> List<(Date, Text)> {
+  var found = List<(Date, Text)>()
+  for adult in household.adults {
+    for pass in adult.passes {
+      :once(day) = pass.days else continue
+      if pass.child_id != child_id or pass.days.are_over(today) { continue }
+      if problem_with(pass, adult, child, household_id, household) is none {
+        found.push((day, adult.name))
+      }
+    }
+  }
+
+  found
+}
+
 fn problem_with(
   pass: Pass,
   holder: Adult,

@@ -3,7 +3,7 @@ import calls
 import time { Date }
 import server/backend { Now, Staff }
 import ./access
-import ./custody { Side }
+import ./custody { Custody, Side }
 import ./days { WeekPage }
 import ./state { State }
 
@@ -16,18 +16,21 @@ pub data Rota { today: Date, page: WeekPage, weeks: List<RotaWeek> }
 
 export query show(staff: Staff, db: State, now: Now, child_id: Text, start: Date?) -> Rota {
   child = access.child(db, access.office(db, staff), child_id)
-  today = db.local_time(now).date
+  calendar(child.custody, start, db.local_time(now).date)
+}
+
+pub fn calendar(custody: Custody, start: Date?, today: Date) -> Rota {
   page = days.week_page(start, today, week_count: 6)
   weeks = page.mondays.map(monday => RotaWeek {
     monday,
     days: days.school_days(monday).map(date => RotaDay {
       date,
-      side: child.custody.side_on(date),
-      is_moved: child.custody.is_moved(date),
+      side: custody.side_on(date),
+      is_moved: custody.is_moved(date),
       can_move: days.can_be_planned(date, today),
     }),
     movable: days.whole_week(monday).filter(date => days.can_be_planned(date, today)),
-    moved: days.whole_week(monday).filter(date => date >= today and child.custody.is_moved(date)),
+    moved: days.whole_week(monday).filter(date => date >= today and custody.is_moved(date)),
   })
 
   Rota { today, page, weeks }

@@ -17,6 +17,7 @@ import ./passes
 import ./people
 import ./reset
 import ./rota
+import ./schedules
 import ./school
 import ./state { database }
 
@@ -43,6 +44,7 @@ pub fn add(edit router: backend.Router) {
   people.add_routes(edit router)
   reset.add_routes(edit router)
   rota.add_routes(edit router)
+  schedules.add_routes(edit router)
   school.add_routes(edit router)
   backend.add_sign_out(edit router, database)
   router.background(() => account_mail.send_links(database))

@@ -1,0 +1,318 @@
+import calls { Edit }
+import tasks
+import server/scenarios { Reply, TestClient, kill, move_clock, start }
+import ./account { signed_in }
+import ./bars
+import ./children { Details }
+import ./custody { date }
+import ./day_log
+import ./elm_row { ElmRow, add_helper, at_school }
+import ./family
+import ./gate
+import ./handovers { releasing }
+import ./households
+import ./passes
+import ./people { id_of, invited }
+
+// Each week is written from Monday to Friday, with D for Diaz and S for Stone.
+pub fn saving(elm: ElmRow, from: Str, weeks: [Str]) -> Change {
+  :save(
+    date(from),
+    weeks.map(week => week.bytes.map(initial => match initial {
+      'D' => elm.diaz
+      'S' => elm.stone
+      else => ""
+    })),
+  )
+}
+
+fn cancelling(from: Str) -> Change { :cancel(date(from)) }
+
+fn previewed(elm: ElmRow, change: Change) -> Preview {
+  elm.office.send(Server.schedules.preview(elm.mia, change))
+}
+
+fn confirmed(by: TestClient, shown: Preview, may_replace: Bool = false) -> Reply {
+  by.post_call(Server.schedules.confirm(Seen.of(shown.proposal), may_replace))
+}
+
+fn is_out_of_date(reply: Reply) -> Bool {
+  reply.status() == 400 and reply.text_at("code") == "changed_elsewhere"
+}
+
+pub fn make(elm: ElmRow, change: Change) {
+  expect confirmed(elm.office, previewed(elm, change)).status() == 200
+}
+
+fn initials(weeks: [RotaWeek], households: [HouseholdName]) -> List<Text> {
+  weeks.map(week => week.days.map(day => households[Int(day.side)].name.first_bytes(1)).join(""))
+}
+
+// Mia's weeks on the office's calendar, beginning with the one that has `from`.
+fn weeks_from(elm: ElmRow, from: Str, count: Int) -> List<Text> {
+  weeks = elm.office.send(Server.rota.show(elm.mia, date(from))).weeks
+  initials(weeks[..count], elm.office.send(Server.children.one(elm.mia)).households)
+}
+
+// All that's saved about Mia's days.
+fn saved(elm: ElmRow) -> Custody {
+  previewed(elm, :save(date("2027-03-01"), [List.filled(5, copy elm.diaz)])).proposal.custody
+}
+
+// Everyone signs in again, since this can outlast a session.
+fn days_later(elm: ElmRow, count: Int) -> ElmRow {
+  move_clock(24h * count)
+  ElmRow { ..elm, office: signed_in("admin"), tess: signed_in("tess"), ana: signed_in("ana") }
+}
+
+fn problems(guardian: TestClient) -> List<helpers.Problem?> {
+  guardian.send(Server.helpers.list()).helpers.flat_map(it => it.passes.map(pass => pass.problem))
+}
+
+test "2-2-3 starts on a Wednesday, and keeps its rhythm over New Year" with scenarios {
+  at_school(elm => {
+    shown = previewed(elm, saving(elm, "2027-03-10", ["DDSSD", "SSDDS"]))
+    expect initials(shown.weeks, shown.households)
+      == ["SSSSD", "SSDDS", "DDSSD", "SSDDS", "DDSSD", "SSDDS"]
+    expect weeks_from(elm, "2027-03-08", 1) == ["SSSSS"]
+
+    expect confirmed(elm.office, shown).status() == 200
+    expect weeks_from(elm, "2027-03-01", 4) == ["DDDDD", "SSSSD", "SSDDS", "DDSSD"]
+    expect weeks_from(elm, "2027-12-27", 2) == ["DDSSD", "SSDDS"]
+    for count in [12, 1] {
+      expect days_later(elm, count).tess.send(Server.gate.card(elm.mia)).household == "Diaz home"
+    }
+  })
+}
+
+test "cancelling a schedule brings back the days and passes before the next one" with scenarios {
+  at_school(elm => {
+    otto = add_helper(elm.ana, "Otto")
+    elm.ana.send(Server.passes.give_once(otto, [elm.mia], date("2027-03-16")))
+    make(elm, saving(elm, "2027-03-15", ["SSSSS"]))
+    make(elm, saving(elm, "2027-04-05", ["DDDDD"]))
+    expect weeks_from(elm, "2027-03-15", 4) == ["SSSSS", "SSSSS", "SSSSS", "DDDDD"]
+    expect problems(elm.ana) == [some(:day_moved)]
+
+    make(elm, cancelling("2027-03-15"))
+    expect weeks_from(elm, "2027-03-15", 4) == ["DDDDD", "SSSSS", "DDDDD", "DDDDD"]
+    expect problems(elm.ana) == [none]
+
+    on_april_5 = previewed(days_later(elm, 35), cancelling("2027-04-05"))
+    april_6 = days_later(elm, 1)
+    expect confirmed(april_6.office, on_april_5).contains("start date has passed")
+    expect weeks_from(april_6, "2027-04-19", 1) == ["DDDDD"]
+  })
+}
+
+test "a week that was given to the household that had it beats a schedule" with scenarios {
+  at_school(elm => {
+    week = days.whole_week(date("2027-03-15"))
+    elm.office.send(Server.rota.move_days(elm.mia, week, elm.diaz))
+    make(elm, saving(elm, "2027-03-08", ["SSSSS"]))
+    expect weeks_from(elm, "2027-03-15", 3) == ["DDDDD", "SSSSS", "SSSSS"]
+    expect week.all(day => saved(elm).household_on(day) == elm.diaz)
+    expect elm.office.send(Server.rota.show(elm.mia, none)).weeks[2].days.all(it => it.is_moved)
+
+    elm.office.send(Server.rota.put_back(elm.mia, [date("2027-03-16")]))
+    expect weeks_from(elm, "2027-03-15", 1) == ["DSDDD"]
+  })
+}
+
+test "a handover stands when a schedule takes its day" with scenarios {
+  at_school(elm => {
+    elm.tess.send(releasing(elm.mia, elm.diaz))
+    log = elm.office.send(Server.day_log.show(none))
+    make(elm, saving(elm, "2027-03-01", ["SSSSS"]))
+    expect elm.tess.send(Server.gate.card(elm.mia)).status is :collected(it)
+      and it.collector == "Ana Diaz"
+    expect elm.office.send(Server.day_log.show(none)) == log
+    expect elm.tess.post_call(releasing(elm.mia, elm.stone)).contains("already been handed over")
+    expect elm.ben.send(Server.family.overview(none)).children[0].whereabouts is :left(departure)
+      and departure.time.hour == 9
+      and departure.collector is none
+
+    days_later(elm, 1).tess.send(releasing(elm.mia, elm.stone, day: "2027-03-02"))
+  })
+}
+
+fn edit_mia(elm: ElmRow, change: fn(edit Details)) {
+  seen = elm.office.send(Server.children.one(elm.mia)).details
+  var details = copy seen
+  change(edit details)
+  _ = elm.office.send(Server.children.update(elm.mia, Edit.of(seen, details)))
+}
+
+test "schedules outlast every edit but a change of households" with scenarios {
+  at_school(elm => {
+    make(elm, saving(elm, "2027-03-10", ["DDSSD", "SSDDS"]))
+    before = weeks_from(elm, "2027-03-01", 6)
+    edit_mia(elm, it => { it.class_name = "Owls" })
+    expect weeks_from(elm, "2027-03-01", 6) == before
+    edit_mia(elm, it => { it = Details { ..it, first: elm.stone, second: elm.diaz } })
+    expect weeks_from(elm, "2027-03-01", 6) == before
+
+    cole = elm.office.send(Server.households.add("Cole home"))
+    weeks = custody.alternating(:second, date("2027-03-01"))
+    edit_mia(elm, it => { it = Details { ..it, first: cole, weeks } })
+    expect saved(elm).schedules.is_empty()
+    expect weeks_from(elm, "2027-03-01", 3) == ["DDDDD", "CCCCC", "DDDDD"]
+  })
+}
+
+// Tries the preview, and then the save without one.
+fn refusal(by: TestClient, proposal: Proposal) -> (Int, Text) {
+  replies = [
+    by.post_call(Server.schedules.preview(proposal.child_id, proposal.change)),
+    by.post_call(Server.schedules.confirm(Seen.of(proposal), true)),
+  ]
+
+  expect replies[0].status() == replies[1].status()
+  (replies[1].status(), replies[1].text_at("message"))
+}
+
+test "a schedule needs a start within a year, one to four whole weeks, and two households"
+    with scenarios {
+  at_school(elm => {
+    make(elm, saving(elm, "2028-03-01", ["SSSSS"]))
+    before = saved(elm)
+    no_household = "Give each of Monday to Friday to one of Mia's households."
+    for (change, why) in [
+      (saving(elm, "2027-02-28", ["SSSSS"]), "That day has already passed."),
+      (saving(elm, "2028-03-02", ["SSSSS"]), "Choose a day within the next year."),
+      (saving(elm, "2027-03-08", []), "A cycle has one to 4 weeks."),
+      (saving(elm, "2027-03-08", ["SSSSS"; 5]), "A cycle has one to 4 weeks."),
+      (saving(elm, "2027-03-08", ["SSSSS", "SS-SS"]), no_household),
+      (saving(elm, "2027-03-08", ["SSSS"]), no_household),
+      (saving(elm, "2027-03-08", ["SSSSSS"]), no_household),
+      (cancelling("2027-03-08"), "That schedule is no longer there."),
+    ] {
+      expect refusal(elm.office, Proposal { child_id: elm.mia, change, custody: before })
+        == (400, why)
+    }
+
+    change = saving(elm, "2027-03-08", ["DDDDD"])
+    expect refusal(elm.office, Proposal {
+      child_id: elm.leo,
+      change,
+      custody: Custody { first: elm.diaz },
+    }) == (400, "Leo has one household, so every day is theirs.")
+
+    expect saved(elm) == before
+  })
+}
+
+test "with ten schedules to come, one can be replaced or start today, but no more can come"
+    with scenarios {
+  at_school(elm => {
+    for day in 10..20 { make(elm, saving(elm, "2027-03-{day}", ["SSSSS"; 4])) }
+    (change, before) = (saving(elm, "2027-03-02", ["DDDDD"]), saved(elm))
+    expect refusal(elm.office, Proposal { child_id: elm.mia, change, custody: before })
+      == (400, "Mia has 10 schedules to come. Cancel one first.")
+    expect saved(elm) == before
+
+    replacement = previewed(elm, saving(elm, "2027-03-19", ["DDDDD"]))
+    expect confirmed(elm.office, replacement, may_replace: true).status() == 200
+    make(elm, saving(elm, "2027-03-01", ["SSDSS"]))
+    expect weeks_from(elm, "2027-03-01", 4) == ["SSDSS", "SSSSS", "SSSSD", "DDDDD"]
+    make(elm, cancelling("2027-03-01"))
+    expect weeks_from(elm, "2027-03-01", 1) == ["DDDDD"]
+  })
+}
+
+test "only the office previews, saves or cancels, and never for its own family" with scenarios {
+  at_school(elm => {
+    make(elm, saving(elm, "2027-03-15", ["SSSSS"]))
+    elm.office.send(Server.people.set_role(id_of(elm.office, "ben"), :office))
+    before = saved(elm)
+    for caller in [elm.tess, elm.ana, signed_in("ben")] {
+      for change in [saving(elm, "2027-03-08", ["DDDDD"]), cancelling("2027-03-15")] {
+        expect refusal(caller, Proposal { child_id: elm.mia, change, custody: before }).0 == 403
+      }
+    }
+
+    expect saved(elm) == before
+  })
+}
+
+test "the second of two previews is refused, and then replaces the first" with scenarios {
+  at_school(elm => {
+    (olive, change) = (invited("olive", :office).0, saving(elm, "2027-03-15", ["DDSDD"]))
+    stale = olive.send(Server.schedules.preview(elm.mia, change))
+    make(elm, saving(elm, "2027-03-15", ["SSSSS"]))
+    expect confirmed(olive, stale, may_replace: true).contains("changed since that preview")
+
+    fresh = olive.send(Server.schedules.preview(elm.mia, change))
+    expect fresh.is_replacing and confirmed(olive, fresh).contains("Confirm that this replaces")
+    expect weeks_from(elm, "2027-03-15", 1) == ["SSSSS"]
+
+    expect confirmed(olive, fresh, may_replace: true).status() == 200
+    for _ in 0..2 {
+      expect saved(elm).schedules.size == 1
+      expect weeks_from(elm, "2027-03-15", 2) == ["DDSDD", "DDSDD"]
+      kill()
+      start([])
+    }
+  })
+}
+
+test "a preview is out of date once a day moves or a household changes, but not the class"
+    with scenarios {
+  meanwhile = each("move", "household", "class")
+  at_school(elm => {
+    make(elm, saving(elm, "2027-03-15", ["SSSSS"]))
+    shown = previewed(elm, each(cancelling("2027-03-15"), saving(elm, "2027-03-08", ["DDDDD"])))
+    match meanwhile {
+      "move" => elm.office.send(Server.rota.move_days(elm.mia, [date("2028-01-01")], elm.diaz))
+      "household" => edit_mia(elm, it => { it.second = none })
+      else => edit_mia(elm, it => { it.class_name = "Owls" })
+    }
+
+    reply = confirmed(elm.office, shown)
+    expect if meanwhile == "class" { reply.status() == 200 } else { is_out_of_date(reply) }
+  })
+}
+
+test "of three previews that are confirmed together, exactly one is saved" with scenarios {
+  at_school(elm => {
+    weeks: [Str] = ["SSSSS", "DDSDD", "SDSDS"]
+    shown = weeks.map(week => previewed(elm, saving(elm, "2027-03-15", [week])))
+    simulate(only: [], () => {
+      replies = tasks.map_index(3, i => confirmed(elm.office, shown[i], may_replace: true))
+      winner = replies.find_where(reply => reply.status() == 200) else panic("none was saved")
+      expect replies.count(is_out_of_date) == 2
+      expect weeks_from(elm, "2027-03-15", 1) == [weeks[winner]]
+    })
+  })
+}
+
+test "a preview names each one-day pass that would stop counting, however far ahead"
+    with scenarios {
+  at_school(elm => {
+    (otto, rick, june) =
+      (add_helper(elm.ana, "Otto"), add_helper(elm.ana, "Rick Vane"), add_helper(elm.ben, "June"))
+    for day in ["2028-02-28", "2027-03-01", "2027-03-02", "2027-03-06"] {
+      elm.ana.send(Server.passes.give_once(otto, [elm.mia, elm.leo], date(day)))
+    }
+
+    elm.ben.send(Server.passes.give_once(june, [elm.mia], date("2027-03-09")))
+
+    // Rick's doesn't count as it is.
+    elm.ana.send(Server.passes.give_once(rick, [elm.mia], date("2027-03-01")))
+    elm.office.send(Server.bars.add(elm.mia, bars.BarDetails { name: "Rick Vane" }))
+    expect lost(previewed(elm, saving(elm, "2027-03-01", ["SDSSS"]))) == [
+      "Otto, Diaz home, 2027-03-01",
+      "Otto, Diaz home, 2027-03-06",
+      "June, Stone home, 2027-03-09",
+      "Otto, Diaz home, 2028-02-28",
+    ]
+
+    make(elm, saving(elm, "2027-03-01", ["SSSSS"]))
+    elm.ben.send(Server.passes.give_once(june, [elm.mia], date("2027-03-03")))
+    expect lost(previewed(elm, cancelling("2027-03-01"))) == ["June, Stone home, 2027-03-03"]
+  })
+}
+
+fn lost(shown: Preview) -> List<Text> {
+  shown.lost_passes.map(pass => "{pass.helper}, {pass.household}, {pass.date}")
+}
