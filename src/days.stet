@@ -17,6 +17,12 @@ pub fn check_can_be_planned(day: Date, today: Date) {
   if not can_be_planned(day, today) { fail calls.invalid("Choose a day within the next year.") }
 }
 
+// Each date with this weekday that can be planned. Monday is 1.
+pub fn on_weekday(weekday: Int, today: Date) -> List<Date> {
+  first = (weekday - today.weekday()).floor_mod(7)
+  List.filled_by((max_days_ahead - first) / 7 + 1, week => shifted(today, first + 7 * week))
+}
+
 // `earlier` and `later` are where the neighboring pages start, if there are any.
 pub data WeekPage { mondays: List<Date>, earlier: Date?, later: Date? }
 

@@ -27,6 +27,7 @@ pub data FamilyChild {
   whereabouts: Whereabouts,
   today: FamilyDay,
   days: List<FamilyDay>,
+  next_schedule: Date?,  // when it starts
 }
 
 pub data Family {
@@ -56,6 +57,7 @@ fn shown(home: Home, places: Map<Text, Whereabouts>, today: Date, start: Date?) 
     days: dates.map(
       day => family_day(home, Pickup { child_id: id, child: copy child, day }, today)
     ),
+    next_schedule: child.custody.starts_after(today).first(),
   })
 
   Family { today, page, children, barred_from: home.barred_from }

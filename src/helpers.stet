@@ -4,6 +4,7 @@ import time { Date }
 import server/backend { Now, User }
 import ./access
 import ./contacts { Contact, ContactDetails, NewContact }
+import ./days
 import ./pickup
 import ./records { Adult, Child, Household, Pass, PassDays, Weekday }
 import ./state { State }
@@ -26,8 +27,8 @@ fn Occasion.order(self) -> (Int, Int) {
   }
 }
 
-// Why a pass doesn't count any more.
-pub type Problem = helper_barred | giver_barred | day_moved
+// Why a pass doesn't count.
+pub type Problem = helper_barred | giver_barred | day_moved | none_of_their_days
 
 pub data ListedPass {
   child_id: Text,
@@ -57,7 +58,7 @@ pub fn shown(
         child_name: child.name,
         occasion: Occasion.of(pass.days),
         giver: household.adult(pass.given_by)?.name else "",
-        problem: problem_with(pass, adult, child, household_id, household),
+        problem: problem_with(pass, adult, child, household_id, household, today),
       })
     }
 
@@ -83,7 +84,7 @@ pub fn one_day_passes(
     for pass in adult.passes {
       :once(day) = pass.days else continue
       if pass.child_id != child_id or pass.days.are_over(today) { continue }
-      if problem_with(pass, adult, child, household_id, household) is none {
+      if problem_with(pass, adult, child, household_id, household, today) is none {
         found.push((day, adult.name))
       }
     }
@@ -98,11 +99,16 @@ fn problem_with(
   child: Child,
   household_id: Str,
   household: Household,
+  today: Date,
 ) -> Problem? {
   if pickup.is_barred(child, holder.name) { return :helper_barred }
   if not pickup.can_give_passes(child, household, pass.given_by) { return :giver_barred }
-  if pass.days is :once(day) and child.custody.household_on(day) != household_id {
-    return :day_moved
+  match pass.days {
+    :once(day) => if child.custody.household_on(day) != household_id { return :day_moved }
+    :weekly(weekday) => {
+      dates = days.on_weekday(weekday, today)
+      if dates.all(day => child.custody.household_on(day) != household_id) { return :none_of_their_days }
+    }
   }
 
   none

@@ -1,6 +1,7 @@
 import calls { Edit }
 import tasks
-import server/scenarios { Reply, TestClient, kill, move_clock, start }
+import test_tabs { css }
+import server/scenarios { Reply, TestClient, kill, move_clock, start, wait }
 import ./account { signed_in }
 import ./bars
 import ./children { Details }
@@ -315,4 +316,64 @@ test "a preview names each one-day pass that would stop counting, however far ah
 
 fn lost(shown: Preview) -> List<Text> {
   shown.lost_passes.map(pass => "{pass.helper}, {pass.household}, {pass.date}")
+}
+
+// ## What guardians are told
+
+test "each guardian is told when the next schedule starts, unless they're barred"
+    with scenarios, test_tabs {
+  at_school(elm => {
+    make(elm, saving(elm, "2027-04-05", ["SSSSS"]))
+    make(elm, saving(elm, "2027-03-10", ["DDSSD", "SSDDS"]))
+    make(elm, saving(elm, "2027-03-01", ["DDDDD"]))
+    (ana, ben) = (elm.ana.open_tab("/family"), elm.ben.open_tab("/family"))
+    for tab in [ana, ben] {
+      expect tab.texts(css(".next-schedule"))
+        == ["A new schedule starts on Wednesday, March 10, 2027."]
+    }
+
+    elm.office.send(Server.bars.add(elm.mia, bars.BarDetails { name: "Ben Stone" }))
+    wait(3s)
+    expect ana.count(css(".next-schedule")) == 1 and ben.count(css(".next-schedule")) == 0
+    expect not elm.ben.post_call(Server.family.overview(none)).contains("2027-03-10")
+  })
+}
+
+test "a weekly pass says when it falls on none of the household's days" with scenarios, test_tabs {
+  at_school(elm => {
+    (rosa, otto) = (add_helper(elm.ana, "Rosa"), add_helper(elm.ana, "Otto"))
+    elm.ana.send(Server.passes.give_weekly(rosa, [elm.mia], [3]))
+    for day in ["2027-03-03", "2027-03-04"] {
+      elm.ana.send(Server.passes.give_once(otto, [elm.mia], date(day)))
+    }
+
+    shown = previewed(elm, saving(elm, "2027-03-01", ["DDSDD"]))
+    expect lost(shown) == ["Otto, Diaz home, 2027-03-03"]
+    expect confirmed(elm.office, shown).status() == 200
+    tab = elm.ana.open_tab("/helpers")
+    expect tab.texts(css(".passes .badge"))
+      == ["Falls on none of this household's days", "Other household's day"]
+
+    elm.office.send(Server.rota.move_days(elm.mia, [date("2027-03-17")], elm.diaz))
+    wait(3s)
+    expect tab.texts(css(".passes .badge")) == ["Other household's day"]
+    tab.close()
+
+    card = days_later(elm, 2).tess.send(Server.gate.card(elm.mia))
+    expect card.allowed.map(it => it.contact.name) == ["Ben Stone"]
+    expect card.refused.map(it => it.contact.name) == ["Ana Diaz", "Rosa", "Otto"]
+    expect card.refused.all(it => it.reason == "Today belongs to the other household.")
+    days_later(elm, 14).tess.send(releasing(elm.mia, elm.diaz, rosa, day: "2027-03-17"))
+  })
+}
+
+// 2028-03-01, a Wednesday, is 366 days ahead.
+test "such a pass can be given, and the warning looks just 366 days ahead" with scenarios {
+  at_school(elm => {
+    make(elm, saving(elm, "2027-03-01", ["SSSSS"]))
+    make(elm, saving(elm, "2028-03-01", ["DDDDD"]))
+    elm.ana.send(Server.passes.give_weekly(add_helper(elm.ana, "Rosa"), [elm.mia], [3, 4]))
+    expect problems(elm.ana) == [none, some(:none_of_their_days)]
+    expect problems(days_later(elm, 1).ana) == [none, none]
+  })
 }

@@ -36,6 +36,9 @@ view ChildCard(child: FamilyChild) {
       <div><h2>{child.name}</h2><small>{child.class_name}</small></div>
     </header>
     <Today child={child}/>
+    if child.next_schedule is some(start) {
+      <p class="alert next-schedule">"A new schedule starts on {locale.date(start, :full)}."</p>
+    }
     <div class="calendar">
       for day in child.days {
         <Day day={day} is_today={day.date == child.today.date} on.choose={@chosen_day = day.date}/>

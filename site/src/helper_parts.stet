@@ -45,4 +45,5 @@ table problem_text(problem: Problem) -> Str {
   :helper_barred => "On hold: they're barred"
   :giver_barred  => "On hold: its giver is barred"
   :day_moved     => "Other household's day"
+  :none_of_their_days => "Falls on none of this household's days"
 }
