@@ -68,7 +68,10 @@ fn set_up_users(name: Str) -> Customer {
   unused_id = office.send(Server.households.add("The empty {name} home"))
   office.send(Server.households.remove(Seen.of(office.send(Server.households.one(unused_id)))))
   april = date("2027-04-05")
-  for planned in [Change.save(april, [List.filled(5, copy other_id)]), :cancel(april)] {
+  for planned in [
+    Change.save(april, List.filled(2, List.filled(5, copy other_id))),
+    :cancel(april),
+  ] {
     shown = office.send(Server.schedules.preview(child_id, planned))
     office.send(Server.schedules.confirm(Seen.of(shown.proposal), false))
   }

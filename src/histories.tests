@@ -5,7 +5,7 @@ import time { Date }
 import server/scenarios { Reply, TestClient, move_clock }
 import ./account { signed_in }
 import ./bars { BarDetails }
-import ./children { Details }
+import ./children { Details, HouseholdName }
 import ./contacts { ContactDetails, NewContact }
 import ./custody { date }
 import ./elm_row { ElmRow, add_helper, at_school }
@@ -17,7 +17,8 @@ import ./helpers { Occasion }
 import ./households { add_guardian }
 import ./passes
 import ./plain_school { Home, Kid, Model, Person, Plan, Step }
-import ./rota
+import ./rota { RotaWeek }
+import ./schedules { Change }
 
 test "the gate and the calendars agree with a plain model" (steps: [Step; 50]) with scenarios {
   set_time_limit(5m)
@@ -38,6 +39,28 @@ test "listing the other household first changes no day, even if one has every we
     :rehome(:leo, Plan { first: :stone, second: :diaz, pattern: :always }),
     :rehome(:leo, Plan { first: :diaz, second: :stone, pattern: :odd }),
   ])
+}
+
+// Drawn histories seldom have a weekend start, or a pass that a schedule takes and gives back.
+test "schedules agree with the model whichever day they start on" with scenarios {
+  set_time_limit(2m)
+  (all, some_days) = ([true; 5], [true, false, false, true, false])
+  var steps = List.filled(each(0, 4, 5), Step.let_days_pass(:tomorrow))
+  steps.append([
+    :give_once(:ana, :rosa, :mia, :tomorrow),
+    :give_once(:ben, :sam, :mia, :next_week),
+    :give_weekly(:ana, :rosa, :mia, :tomorrow),
+    :save_schedule(:mia, :tomorrow, [some_days, all, some_days]),
+    :move_day(:mia, :tomorrow, :stone),
+    :save_schedule(:mia, :next_week, [[false; 5]]),
+    :rehome(:mia, Plan { first: :stone, second: :diaz, pattern: :odd }),
+    :save_schedule(:mia, :next_week, [all, some_days]),
+    :put_back(:mia, :tomorrow),
+    :let_days_pass(:tomorrow),
+    :cancel_schedule(:mia, :today),
+  ])
+
+  replay(steps)
 }
 
 test "a pass that's over doesn't stop a barred guardian from changing or removing its holder"
@@ -100,6 +123,7 @@ fn replay(steps: [Step]) {
       is_accepted = model.apply(step)
       expect if is_accepted { status == 200 } else { status is 400 | 403 | 404 }
       real.compare_gate(model)
+      for kid in Kid.all { real.compare_rota(model, kid) }
       for parent, client in real.parents { real.compare_family(model, parent, client) }
     }
   })
@@ -226,6 +250,13 @@ fn Real.send(edit self, step: Step, model: Model) -> Int {
     :put_back(kid, soon) => {
       @office.post_call(Server.rota.put_back(@kid(kid), [day(model.today + soon.days)]))
     }
+    :save_schedule(kid, soon, rhythm) => {
+      weeks = model.homes_in(kid, rhythm).map(week => week.map(home => @home(home)))
+      @reschedule(step, model, kid, :save(day(model.today + soon.days), weeks))
+    }
+    :cancel_schedule(kid, soon) => {
+      @reschedule(step, model, kid, :cancel(day(model.today + soon.days)))
+    }
     :rehome(kid, plan) => @rehome(kid, plan)
     :move_guardian(parent, home) => {
       @move_guardian(parent, model.guardians.get(parent), home)
@@ -252,6 +283,24 @@ fn Real.send(edit self, step: Step, model: Model) -> Int {
   }
 
   reply.status()
+}
+
+// The preview has to show what the model will be like after the step.
+fn Real.reschedule(self, step: Step, model: Model, kid: Kid, change: Change) -> Reply {
+  asking = Server.schedules.preview(@kid(kid), change)
+  reply = @office.post_call(asking)
+  if reply.status() != 200 { return reply }
+
+  var after = copy model
+  _ = after.apply(step)
+  (shown, start) = (@office.send(asking), time.days_between(day(0), change.start()))
+  @compare_weeks(shown.weeks, shown.households, after, kid, start)
+  expect shown.is_replacing == (change is :save(_, _) and model.schedules.has((kid, start)))
+  lost =
+    model.givers.keys().filter(it => not it.is_weekly and model.counts(it) and not after.counts(it))
+  expect shown.lost_passes.map(it => (it.date, it.helper)).sorted()
+    == lost.map(it => (day(it.day), Text(it.holder.full_name))).sorted()
+  @office.post_call(Server.schedules.confirm(Seen.of(shown.proposal), shown.is_replacing))
 }
 
 fn Real.rehome(self, kid: Kid, plan: Plan) -> Reply {
@@ -331,6 +380,29 @@ fn Real.compare_gate(self, model: Model) {
   }
 }
 
+fn Real.compare_rota(self, model: Model, kid: Kid) {
+  households = @office.send(Server.children.one(@kid(kid))).households
+  weeks = @office.send(Server.rota.show(@kid(kid), none)).weeks
+  @compare_weeks(weeks, households, model, kid, model.today)
+}
+
+fn Real.compare_weeks(
+  self,
+  weeks: [RotaWeek],
+  households: [HouseholdName],
+  model: Model,
+  kid: Kid,
+  from: Int,
+) {
+  shown = weeks.flat_map(week => week.days)
+  expect shown.size == 30
+  for i, it in shown {
+    number = from - from % 7 + i / 5 * 7 + i % 5
+    expect (it.date, households[Int(it.side)].id, it.is_moved)
+      == (day(number), @home(model.home_on(kid, number)), model.moved.has((kid, number)))
+  }
+}
+
 fn Real.compare_family(self, model: Model, parent: Person, client: TestClient) {
   home = model.guardians.get(parent) else {
     expect client.post_call(Server.family.overview(none)).status() == 403
@@ -349,6 +421,7 @@ fn Real.compare_family(self, model: Model, parent: Person, client: TestClient) {
   for at, kid in kids {
     shown = overview.children[at]
     compare_day(shown.today, model, home, kid, model.today)
+    expect shown.next_schedule == model.starts_to_come(kid).min().map(day)
     expect shown.days.size == 15
     for i, shown_day in shown.days {
       number = monday + i / 5 * 7 + i % 5
@@ -386,9 +459,7 @@ fn Real.compare_family(self, model: Model, parent: Person, client: TestClient) {
   for pass, giver in model.givers {
     if pass.home != home or not kids.has(pass.kid) { continue }
     when = if pass.is_weekly { "{pass.day + 1}" } else { "{day(pass.day)}" }
-    counts = not model.is_barred(pass.kid, pass.holder)
-      and not model.is_barred(pass.kid, giver)
-      and (pass.is_weekly or model.home_on(pass.kid, pass.day) == home)
+    counts = model.counts(pass)
     expected.push("{pass.holder.full_name} {@kid(pass.kid)} {when} {giver.full_name} {counts}")
   }
 

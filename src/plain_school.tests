@@ -20,6 +20,9 @@ pub type Sitter = Person where it is :rosa | :sam
 pub type Pattern = even | odd | always | not_at_all
 pub data Plan { first: Home, second: Home?, pattern: Pattern }
 
+// For each of Monday to Friday in each week, whether the plan's first household has it.
+pub type Rhythm = List<[Bool; 5]> where 1 <= it.size <= 4
+
 pub type Phone = mobile | work
 
 // Days are drawn close to today, so that steps often concern the same one.
@@ -39,6 +42,8 @@ pub type Step =
   | clear_or_take_back(Kid, Person)
   | move_day(Kid, Soon, Home)
   | put_back(Kid, Soon)
+  | save_schedule(Kid, Soon, Rhythm)
+  | cancel_schedule(Kid, Soon)
   | rehome(Kid, Plan)
   | move_guardian(Parent, Home?)
   | release(Kid, Home, Person)
@@ -59,6 +64,7 @@ pub data Model {
   cleared: Set<(Kid, Person)> = Set(),  // Each is cleared from the bar that matches them.
   plans: Map<Kid, Plan> = Map(),
   moved: Map<(Kid, Int), Home> = Map(),
+  schedules: Map<(Kid, Int), List<List<Home>>> = Map(),  // by the day that they start
   outcomes: Map<Kid, Outcome> = Map(),  // today's
 }
 
@@ -75,7 +81,40 @@ fn Plan.usual_home(self, day: Int) -> Home {
 }
 
 pub fn Model.home_on(self, kid: Kid, day: Int) -> Home {
-  @moved.get((kid, day)) else @plan(kid).usual_home(day)
+  if @moved.get((kid, day)) is some(home) { return home }
+
+  // This walks back to the latest start, and counts the Mondays on the way.
+  var mondays = 0
+  for start in reverse 0..=day {
+    if @schedules.get((kid, start)) is some(weeks) {
+      return weeks[mondays % weeks.size][[0, 1, 2, 3, 4, 4, 4][day % 7]]
+    }
+
+    if start % 7 == 0 { mondays += 1 }
+  }
+
+  @plan(kid).usual_home(day)
+}
+
+pub fn Model.starts_to_come(self, kid: Kid) -> List<Int> {
+  @schedules.keys().filter(key => key.0 == kid and key.1 > @today).map(key => key.1)
+}
+
+pub fn Model.homes_in(self, kid: Kid, rhythm: Rhythm) -> List<List<Home>> {
+  Plan { first, second, .. } = @plan(kid)
+  rhythm.map(week => week.map(is_first => if is_first { first } else { second else first }))
+}
+
+// A weekly pass counts if it would on some day, from today to 366 days ahead.
+pub fn Model.counts(self, pass: Permission) -> Bool {
+  giver = @givers.get(pass) else return false
+  if @is_barred(pass.kid, pass.holder) or @is_barred(pass.kid, giver) { return false }
+  if not pass.is_weekly { return @home_on(pass.kid, pass.day) == pass.home }
+  for day in @today..=@today + 366 {
+    if day % 7 == pass.day and @home_on(pass.kid, day) == pass.home { return true }
+  }
+
+  false
 }
 
 pub fn Model.lists(self, home: Home, person: Person) -> Bool {
@@ -162,11 +201,21 @@ pub fn Model.apply(edit self, step: Step) -> Bool {
       @moved[(kid, @today + soon.days)] = home
     }
     :put_back(kid, soon) => _ = @moved.swap_remove((kid, @today + soon.days))
+    :save_schedule(kid, soon, rhythm) => {
+      start = @today + soon.days
+      others = @starts_to_come(kid).count(it => it != start)
+      if @plan(kid).second is none or (start > @today and others >= 10) { return false }
+      @schedules[(kid, start)] = @homes_in(kid, rhythm)
+    }
+    :cancel_schedule(kid, soon) => {
+      return @schedules.swap_remove((kid, @today + soon.days)) is not none
+    }
     :rehome(kid, plan) => {
       if plan.second == plan.first { return false }
       if Home.all.all(home => plan.has(home) == @plan(kid).has(home)) { return true }
 
       @moved.retain((key, _) => key.0 != kid)
+      @schedules.retain((key, _) => key.0 != kid)
       @givers.retain((pass, _) => pass.kid != kid or plan.has(pass.home))
       @plans[kid] = plan
     }

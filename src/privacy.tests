@@ -6,7 +6,7 @@ import ./account { mailed_code, signed_in }
 import ./bars { BarDetails }
 import ./children { Details }
 import ./contacts { NewContact }
-import ./custody { date }
+import ./custody { Custody, date }
 import ./elm_row { add_helper, child_details }
 import ./gate_notes
 import ./guardians
@@ -16,6 +16,7 @@ import ./main { play }
 import ./passes
 import ./people { id_of, invited }
 import ./roles { Role }
+import ./schedules { Change, Proposal }
 import ./school { setting_zone }
 import ./helpers
 import ./day_log
@@ -60,6 +61,10 @@ fn Street.our_guardian(self, name: Str, job: Role) -> TestClient {
 }
 
 fn today_of(child_id: Str) -> ChildDay { ChildDay { child_id, day: date("2027-03-01") } }
+
+fn every_day_with(household_id: Text) -> Change {
+  :save(date("2027-03-02"), [List.filled(5, household_id)])
+}
 
 fn Street.rename_child(self, id: Str, name: Str) {
   seen = @office.send(Server.children.one(id)).details
@@ -108,6 +113,8 @@ fn Street.another_life(self) -> Reply {
   eva.send(Server.passes.give_once(add_helper(eva, "Sam Lee"), [@mia], date("2027-03-02")))
   @office.send(releasing(@son, @theirs))
   @office.send(Server.handovers.mark_absent(today_of(@daughter)))
+  planned = @office.send(Server.schedules.preview(@daughter, every_day_with(@third)))
+  @office.send(Server.schedules.confirm(Seen.of(planned.proposal), false))
   @office.post_call(Server.gate_notes.turn_away(today_of(@son), "Nina Kerr"))
 }
 
@@ -202,6 +209,8 @@ test "no call tells a guardian about the other household, whatever their job" wi
 
 // These need several arguments to be right together, which the test wouldn't find by itself.
 fn Street.make_good_guesses(self, outsider: TestClient) {
+  weeks = custody.alternating(:first, date("2027-03-01"))
+  unscheduled = Custody { first: @third, second: @theirs, weeks }
   for child_id in [@mia, @son, @daughter, @jin] {
     for name in ["Ana Diaz", "Rosa Diaz", "Rick Vane"] {
       _ = outsider.post_call(Server.gate_notes.check_name(today_of(child_id), name))
@@ -209,6 +218,12 @@ fn Street.make_good_guesses(self, outsider: TestClient) {
 
     for adult_id in 1..=3 {
       _ = outsider.post_call(releasing(child_id, @theirs, adult_id))
+    }
+
+    for change in [every_day_with(@ours), every_day_with(@third), :cancel(date("2027-03-02"))] {
+      _ = outsider.post_call(Server.schedules.preview(child_id, change))
+      guess = Proposal { child_id, change, custody: unscheduled }
+      _ = outsider.post_call(Server.schedules.confirm(Seen.of(guess), false))
     }
   }
 
