@@ -179,6 +179,20 @@ button.day:enabled:hover { filter: brightness(0.96) }
   .day time span { display: block; white-space: nowrap }
 }
 
+/* Schedules */
+.schedules > li { align-items: start }
+.schedules > li > div { min-width: 0 }
+.cycle { display: grid; grid-template-columns: auto minmax(0, 1fr); gap: 0.3rem 0.9rem; margin: 0.4rem 0 0 }
+.cycle dd { margin: 0; overflow-wrap: anywhere }
+.cycle dd span { display: block }
+.form-dialog:has(.preview) { width: 40rem }
+.preview h3, .preview ul { margin: 0 }
+.preview p, .preview li { overflow-wrap: anywhere }
+
+/* A household's name is never cut short here, since the office is checking whose day it is. */
+.preview .day { min-height: 0; overflow-wrap: anywhere }
+.preview .day.before { background: none; border: 2px dotted var(--border); color: var(--muted-foreground) }
+
 /* Forms */
 .field-pair { display: grid; grid-template-columns: 1fr 1fr; gap: 1rem }
 .hint { display: block; margin-top: 0.35rem; color: var(--muted-foreground) }

@@ -19,11 +19,9 @@ fn Weeks.opposite(self) -> Weeks {
   }
 }
 
-pub const max_cycle_weeks = 4
-
 // Monday to Friday.
 pub type SchoolWeek = [Side; 5]
-pub type Cycle = List<SchoolWeek> where 1 <= it.size <= max_cycle_weeks
+pub type Cycle = List<SchoolWeek> where 1 <= it.size <= 4
 
 // `first` and `second` are the households' ids. `weeks` holds until the earliest of `schedules`
 // starts, and `moved_days` beat both.
@@ -58,10 +56,20 @@ pub proof fn weeks_change_on_mondays(weeks: Weeks, day: Date, next_day: Date) {
   claim (weeks.side_on(next_day) != weeks.side_on(day)) == (next_day.weekday() == 1)
 }
 
-// The cycle's first week is the one that `start` is in, and a weekend goes with its Friday.
-pub fn side_in(cycle: Cycle, start: Date, day: Date) -> Side {
-  week = (time.days_between(start, day) + start.weekday() - 1).floor_div(7)
-  cycle[week.floor_mod(cycle.size)][min(day.weekday(), 5) - 1]
+// These weeks as a cycle that starts on `day`.
+pub fn Weeks.cycle_from(self, day: Date) -> Cycle {
+  side = @side_on(day)
+  if self is :every_week | :no_week { [[side; 5]] } else { [[side; 5], [side.opposite(); 5]] }
+}
+
+// Which of the cycle's weeks `day` is in. The first, 0, is the one that `start` is in.
+pub fn week_in(cycle: Cycle, start: Date, day: Date) -> Int {
+  (time.days_between(start, day) + start.weekday() - 1).floor_div(7).floor_mod(cycle.size)
+}
+
+// A weekend goes with its Friday.
+fn side_in(cycle: Cycle, start: Date, day: Date) -> Side {
+  cycle[week_in(cycle, start, day)][min(day.weekday(), 5) - 1]
 }
 
 // The start date of the schedule that's in force on `day`.

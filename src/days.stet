@@ -8,6 +8,8 @@ pub fn can_be_planned(day: Date, today: Date) -> Bool {
   0 <= time.days_between(today, day) <= max_days_ahead
 }
 
+pub fn last_to_plan(today: Date) -> Date { shifted(today, max_days_ahead) }
+
 pub fn check_has_not_passed(day: Date, today: Date) {
   if day < today { fail calls.invalid("That day has already passed.") }
 }

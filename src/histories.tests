@@ -293,7 +293,8 @@ fn Real.reschedule(self, step: Step, model: Model, kid: Kid, change: Change) -> 
 
   var after = copy model
   _ = after.apply(step)
-  (shown, start) = (@office.send(asking), time.days_between(day(0), change.start()))
+  shown = @office.send(asking)
+  start = time.days_between(day(0), shown.start)
   @compare_weeks(shown.weeks, shown.households, after, kid, start)
   expect shown.is_replacing == (change is :save(_, _) and model.schedules.has((kid, start)))
   lost =

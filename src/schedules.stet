@@ -1,4 +1,4 @@
-// The office previews a change to a child's schedules, and then confirms it.
+// A child's schedules. The office previews each change to them, and then confirms it.
 import calls { Seen }
 import time { Date }
 import server/backend { Now, Staff }
@@ -13,10 +13,39 @@ import ./state { State }
 
 const max_to_come = 10
 
+// `start` is none for the weeks that the child's form chose. `this_week` is a position in `weeks`,
+// and only the schedule in force has one.
+pub data ListedSchedule { start: Date?, weeks: List<SchoolWeek>, this_week: Int?, can_cancel: Bool }
+pub data ScheduleList { today: Date, last_start: Date, schedules: List<ListedSchedule> }
+
+// The schedule in force, and then those to come.
+export query list(staff: Staff, db: State, now: Now, child_id: Text) -> ScheduleList {
+  saved = access.child(db, access.office(db, staff), child_id).custody
+  today = db.local_time(now).date
+  in_force = if saved.start_in_force(today) is some(start) {
+    listed(start, saved.schedules[start], today)
+  } else {
+    ListedSchedule {
+      start: none,
+      weeks: saved.weeks.cycle_from(today),
+      this_week: 0,
+      can_cancel: false,
+    }
+  }
+
+  to_come = saved.starts_after(today).map(start => listed(start, saved.schedules[start], today))
+  ScheduleList { today, last_start: days.last_to_plan(today), schedules: [in_force] + to_come }
+}
+
+fn listed(start: Date, cycle: Cycle, today: Date) -> ListedSchedule {
+  this_week: Int? = if start <= today { custody.week_in(cycle, start, today) } else { none }
+  ListedSchedule { start, weeks: cycle, this_week, can_cancel: start >= today }
+}
+
 // Each of `weeks` has a household's id for each of Monday to Friday.
 pub type Change = save(start: Date, weeks: List<List<Text>>) | cancel(start: Date)
 
-pub fn Change.start(self) -> Date {
+fn Change.start(self) -> Date {
   match self {
     :save(start, _) | :cancel(start) => start
   }
@@ -28,6 +57,7 @@ pub data LostPass { date: Date, helper: Text, household: Text }
 
 pub data Preview {
   proposal: Proposal,
+  start: Date,
   is_replacing: Bool,
   households: List<HouseholdName>,
   weeks: List<RotaWeek>,
@@ -51,6 +81,7 @@ export query preview(staff: Staff, db: State, now: Now, child_id: Text, change: 
 
   Preview {
     proposal: Proposal { child_id, change, custody: child.custody },
+    start: change.start(),
     is_replacing: replaces(change, child.custody),
     households,
     weeks: rota.calendar(after, change.start(), today).weeks,
@@ -69,7 +100,7 @@ export mutation confirm(
   child = access.child(db, access.office(db, staff), child_id)
   seen.check_unchanged(
     Proposal { child_id, change, custody: child.custody },
-    message: "{child.name}'s households or days have changed since that preview. Check this one, and try again.",
+    message: "{child.name}'s households or days have changed since that preview, so nothing was saved. Please check it again.",
   )
 
   after = changed(child, change, db.local_time(now).date)
@@ -102,7 +133,10 @@ fn changed(child: Child, change: Change, today: Date) -> Custody {
       after.set_schedule(start, checked_cycle(child, weeks))
     }
     :cancel(start) => {
-      if not after.schedules.has(start) { fail calls.invalid("That schedule is no longer there.") }
+      if not after.schedules.has(start) {
+        fail calls.not_found("That schedule is no longer there.")
+      }
+
       if start < today {
         fail calls.invalid("That schedule's start date has passed. Save a new one instead.")
       }
@@ -116,7 +150,7 @@ fn changed(child: Child, change: Change, today: Date) -> Custody {
 
 fn checked_cycle(child: Child, weeks: [List<Text>]) -> Cycle {
   Cycle.of(weeks.map(week => checked_week(child, week)))
-    else fail calls.invalid("A cycle has one to {custody.max_cycle_weeks} weeks.")
+    else fail calls.invalid("A cycle has one to four weeks.")
 }
 
 fn checked_week(child: Child, ids: [Text]) -> SchoolWeek {

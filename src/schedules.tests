@@ -1,6 +1,6 @@
 import calls { Edit }
 import tasks
-import test_tabs { css }
+import test_tabs { BrowserTab, css }
 import server/scenarios { Reply, TestClient, kill, move_clock, start, wait }
 import ./account { signed_in }
 import ./bars
@@ -181,16 +181,18 @@ test "a schedule needs a start within a year, one to four whole weeks, and two h
     for (change, why) in [
       (saving(elm, "2027-02-28", ["SSSSS"]), "That day has already passed."),
       (saving(elm, "2028-03-02", ["SSSSS"]), "Choose a day within the next year."),
-      (saving(elm, "2027-03-08", []), "A cycle has one to 4 weeks."),
-      (saving(elm, "2027-03-08", ["SSSSS"; 5]), "A cycle has one to 4 weeks."),
+      (saving(elm, "2027-03-08", []), "A cycle has one to four weeks."),
+      (saving(elm, "2027-03-08", ["SSSSS"; 5]), "A cycle has one to four weeks."),
       (saving(elm, "2027-03-08", ["SSSSS", "SS-SS"]), no_household),
       (saving(elm, "2027-03-08", ["SSSS"]), no_household),
       (saving(elm, "2027-03-08", ["SSSSSS"]), no_household),
-      (cancelling("2027-03-08"), "That schedule is no longer there."),
     ] {
       expect refusal(elm.office, Proposal { child_id: elm.mia, change, custody: before })
         == (400, why)
     }
+
+    unknown = Proposal { child_id: elm.mia, change: cancelling("2027-03-08"), custody: before }
+    expect refusal(elm.office, unknown) == (404, "That schedule is no longer there.")
 
     change = saving(elm, "2027-03-08", ["DDDDD"])
     expect refusal(elm.office, Proposal {
@@ -375,5 +377,73 @@ test "such a pass can be given, and the warning looks just 366 days ahead" with 
     elm.ana.send(Server.passes.give_weekly(add_helper(elm.ana, "Rosa"), [elm.mia], [3, 4]))
     expect problems(elm.ana) == [none, some(:none_of_their_days)]
     expect problems(days_later(elm, 1).ana) == [none, none]
+  })
+}
+
+// ## The child's screen
+
+fn previewed_weeks(tab: BrowserTab) -> List<Text> {
+  names = tab.texts(css(".preview .day strong"))
+  names.chunks(5).map(week => week.map(name => name.first_bytes(1)).join(""))
+}
+
+test "the child's screen lists the schedule in force, and those to come" with scenarios, test_tabs {
+  at_school(elm => {
+    make(elm, saving(elm, "2027-04-05", ["SSSSS"]))
+    make(elm, saving(elm, "2027-03-10", ["DDSSD", "SSDDS"]))
+    tab = elm.office.open_tab("/children/{elm.mia}")
+    expect tab.texts(css(".schedules strong"))
+      == ["In force", "From Wednesday, March 10, 2027", "From Monday, April 5, 2027"]
+    expect tab.texts(css(".cycle dt"))
+      == ["Week 1 (now)", "Week 2", "Week 1", "Week 2", "Every week"]
+    expect tab.texts(css(".cycle span")) == [
+      "Diaz home: all week", "Stone home: all week",
+      "Diaz home: Mon, Tue, Fri", "Stone home: Wed, Thu",
+      "Diaz home: Wed, Thu", "Stone home: Mon, Tue, Fri",
+      "Stone home: all week",
+    ]
+
+    expect tab.count(css(".schedules button")) == 2
+    tab.visit("/children/{elm.leo}")
+    expect not tab.is_visible("Schedules")
+    tab.close()
+
+    later = days_later(elm, 14).office.open_tab("/children/{elm.mia}")
+    expect later.texts(css(".schedules strong"))
+      == ["In force since Mar 10, 2027", "From Monday, April 5, 2027"]
+    expect later.texts(css(".cycle dt")) == ["Week 1", "Week 2 (now)", "Every week"]
+    expect later.count(css(".schedules button")) == 1
+  })
+}
+
+test "the office sees the days and the passes before it cancels a schedule"
+    with scenarios, test_tabs {
+  at_school(elm => {
+    make(elm, saving(elm, "2027-03-01", ["SSSSS"]))
+    elm.ben.send(
+      Server.passes.give_once(add_helper(elm.ben, "June"), [elm.mia], date("2027-03-16"))
+    )
+    elm.office.send(Server.rota.move_days(elm.mia, [date("2027-03-17")], elm.stone))
+    tab = elm.office.open_tab("/children/{elm.mia}")
+    tab.click("Cancel the schedule from Mar 1, 2027")
+    expect previewed_weeks(tab) == ["DDDDD", "SSSSS", "DDSDD", "SSSSS", "DDDDD", "SSSSS"]
+    expect tab.texts(css(".preview .moved time")) == ["Wed Mar 17"]
+    expect tab.texts(css(".lost-passes li")) == ["June (Stone home), Mar 16, 2027"]
+
+    tab.click("Cancel the schedule")
+    expect tab.count(css("dialog")) == 0 and tab.texts(css(".schedules strong")) == ["In force"]
+  })
+}
+
+test "a preview says so if a colleague cancels the schedule first" with scenarios, test_tabs {
+  at_school(elm => {
+    make(elm, saving(elm, "2027-03-15", ["SSSSS"]))
+    tab = elm.office.open_tab("/children/{elm.mia}")
+    tab.click("Cancel the schedule from Mar 15, 2027")
+    make(elm, cancelling("2027-03-15"))
+    wait(3s)
+    expect tab.texts(css("dialog .alert")) == ["That schedule is no longer there."]
+    tab.click("Back")
+    expect tab.count(css("dialog")) == 0
   })
 }

@@ -6,15 +6,18 @@ import widgets/dialog
 import ../../src/bars
 import ../../src/children
 import ../../src/rota
+import ../../src/schedules
 import ./bar_list { Bars }
 import ./child_forms { EditChildDialog }
 import ./layout { Shell }
 import ./rota_calendar { RotaCalendar }
+import ./schedule_list { Schedules }
 
 view ChildScreen(id: Text, edit start: Date? = none) at "/children/{id}" in Shell {
   live child = await Server.children.one(id)
   live choices = await Server.children.choices()
   live days = await Server.rota.show(id, @start)
+  live planned = await Server.schedules.list(id)
   live barred = await Server.bars.list(id)
   live name = @child.details.name
   live decision = calls.deciding_on(@child)
@@ -45,7 +48,12 @@ view ChildScreen(id: Text, edit start: Date? = none) at "/children/{id}" in Shel
     </div>
   </header>
   <div class="columns">
-    <div class="wide stack"><RotaCalendar child={@child} shown={@days} start={edit @start}/></div>
+    <div class="wide stack">
+      <RotaCalendar child={@child} shown={@days} start={edit @start}/>
+      if @child.households is [first, second] {
+        <Schedules child_id={id} first={first} second={second} shown={@planned}/>
+      }
+    </div>
     <div class="stack"><Bars child_id={id} child_name={@name} shown={@barred}/></div>
   </div>
   if @is_editing {
