@@ -182,16 +182,36 @@ button.day:enabled:hover { filter: brightness(0.96) }
 /* Schedules */
 .schedules > li { align-items: start }
 .schedules > li > div { min-width: 0 }
-.cycle { display: grid; grid-template-columns: auto minmax(0, 1fr); gap: 0.3rem 0.9rem; margin: 0.4rem 0 0 }
+.cycle {
+  display: grid;
+  grid-template-columns: auto minmax(0, 1fr);
+  align-items: baseline;
+  gap: 0.3rem 0.9rem;
+  margin: 0.4rem 0 0;
+}
 .cycle dd { margin: 0; overflow-wrap: anywhere }
 .cycle dd span { display: block }
+.week-fields { display: grid; gap: 0.3rem }
+.week-fields .choices { display: grid; grid-template-columns: 2.2rem repeat(2, minmax(0, 1fr)) }
+.week-fields .choices > span { align-self: center }
+.week-fields label {
+  align-items: center;
+  gap: 0.35rem;
+  min-height: 2.9rem;
+  padding: 0.3rem 0.4rem;
+  font-size: 0.9rem;
+  line-height: 1.2;
+  overflow-wrap: anywhere;
+}
+.week-fields input { margin: 0 }
+.week-fields label:has(:checked) { font-weight: 600 }
 .form-dialog:has(.preview) { width: 40rem }
-.preview h3, .preview ul { margin: 0 }
+.preview h3, .preview ul, .preview p { margin: 0; outline: 0 }
 .preview p, .preview li { overflow-wrap: anywhere }
 
 /* A household's name is never cut short here, since the office is checking whose day it is. */
 .preview .day { min-height: 0; overflow-wrap: anywhere }
-.preview .day.before { background: none; border: 2px dotted var(--border); color: var(--muted-foreground) }
+.preview .day.closed { background: none }
 
 /* Forms */
 .field-pair { display: grid; grid-template-columns: 1fr 1fr; gap: 1rem }

@@ -382,6 +382,21 @@ test "such a pass can be given, and the warning looks just 366 days ahead" with 
 
 // ## The child's screen
 
+fn choose_day(tab: BrowserTab, day: Str, household: Str) {
+  tab.click(css("[aria-label='{day}'] label", text: household))
+}
+
+fn draw_up(by: TestClient, elm: ElmRow, from: Str) -> BrowserTab {
+  tab = by.open_tab("/children/{elm.mia}")
+  tab.click("New schedule")
+  tab.type("Start date", from)
+  tab
+}
+
+fn chosen_days(tab: BrowserTab) -> Text {
+  tab.texts(css(".week-fields label:has(:checked)")).map(name => name.first_bytes(1)).join("")
+}
+
 fn previewed_weeks(tab: BrowserTab) -> List<Text> {
   names = tab.texts(css(".preview .day strong"))
   names.chunks(5).map(week => week.map(name => name.first_bytes(1)).join(""))
@@ -445,5 +460,98 @@ test "a preview says so if a colleague cancels the schedule first" with scenario
     expect tab.texts(css("dialog .alert")) == ["That schedule is no longer there."]
     tab.click("Back")
     expect tab.count(css("dialog")) == 0
+  })
+}
+
+test "the form offers three starting points, with either household first"
+    with scenarios, test_tabs {
+  at_school(elm => {
+    tab = draw_up(elm.office, elm, "2027-03-10")
+    expect tab.texts(css(".week-fields legend"))
+      == ["Week 1 · week of Mar 8", "Week 2 · week of Mar 15"]
+    for (point, expected) in [
+      ("Alternate weeks, Stone home first", "SSSSSDDDDD"),
+      ("Alternate weeks, Diaz home first", "DDDDDSSSSS"),
+      ("2-2-5-5, Diaz home first", "DDSSDDDSSS"),
+      ("2-2-5-5, Stone home first", "SSDDSSSDDD"),
+      ("2-2-3, Stone home first", "SSDDSDDSSD"),
+      ("2-2-3, Diaz home first", "DDSSDSSDDS"),
+    ] {
+      tab.type("Starting point", point)
+      expect chosen_days(tab) == expected
+    }
+
+    tab.click("Preview")
+    expect previewed_weeks(tab) == ["SSSSD", "SSDDS", "DDSSD", "SSDDS", "DDSSD", "SSDDS"]
+    expect tab.is_visible("No one-day pass would stop counting.")
+    expect tab.is_focused(
+      css(".preview p", text: "From Wednesday, March 10, 2027, the days would be:")
+    )
+    tab.click("Save the schedule")
+    expect tab.texts(css(".schedules strong")) == ["In force", "From Wednesday, March 10, 2027"]
+    expect weeks_from(elm, "2027-03-01", 4) == ["DDDDD", "SSSSD", "SSDDS", "DDSSD"]
+  })
+}
+
+test "the office makes its own cycle, and can go back from the preview" with scenarios, test_tabs {
+  at_school(elm => {
+    tab = draw_up(elm.office, elm, "2027-03-01")
+    tab.type("Repeats every", "3 weeks")
+    choose_day(tab, "Wednesday of week 3", "Stone home")
+    expect chosen_days(tab) == "DDDDDSSSSSDDSDD" and tab.value("Starting point") == ""
+    tab.click("Preview")
+    expect previewed_weeks(tab) == ["DDDDD", "SSSSS", "DDSDD", "DDDDD", "SSSSS", "DDSDD"]
+
+    // A pass that's given now is added to the preview, and doesn't hold up the save.
+    elm.ana.send(
+      Server.passes.give_once(add_helper(elm.ana, "Otto"), [elm.mia], date("2027-03-17"))
+    )
+    wait(3s)
+    expect tab.texts(css(".lost-passes li")) == ["Otto (Diaz home), Mar 17, 2027"]
+    tab.click("Back")
+    expect chosen_days(tab) == "DDDDDSSSSSDDSDD" and saved(elm).schedules.is_empty()
+    tab.click("Preview")
+    elm.ana.send(Server.passes.give_once(2, [elm.mia], date("2027-03-29")))
+    wait(3s)
+    tab.click("Save the schedule")
+    expect weeks_from(elm, "2027-03-15", 3) == ["DDSDD", "DDDDD", "SSSSS"]
+  })
+}
+
+test "a save after a colleague's is refused and previewed afresh, whether or not the page had heard"
+    with scenarios, test_tabs {
+  has_heard = each(true, false)
+  at_school(elm => {
+    tab = draw_up(invited("olive", :office).0, elm, "2027-03-15")
+    tab.type("Repeats every", "1 week")
+    choose_day(tab, "Wednesday of week 1", "Stone home")
+    tab.click("Preview")
+    if not has_heard {
+      tab.set_network(:lost_request(1))  // The page sends it again in two seconds.
+      tab.click("Save the schedule")
+    }
+
+    make(elm, saving(elm, "2027-03-15", ["SSSSS"]))
+    wait(3s)
+    if has_heard { tab.click("Save the schedule") }
+    expect tab.has_text(css("dialog"), "changed") and weeks_from(elm, "2027-03-15", 1) == ["SSSSS"]
+    wait(1s)
+    tab.click("Save the schedule")
+    expect tab.is_visible("Confirm that this replaces the other schedule.")
+    tab.click("Replace the schedule that already starts on this date")
+    tab.click("Save the schedule")
+    expect tab.texts(css(".schedules strong")) == ["In force", "From Monday, March 15, 2027"]
+    expect weeks_from(elm, "2027-03-15", 2) == ["DDSDD", "DDSDD"]
+  })
+}
+
+test "the form starts over if a colleague replaces a household" with scenarios, test_tabs {
+  at_school(elm => {
+    tab = draw_up(elm.office, elm, "2027-03-15")
+    tab.click("Preview")
+    cole = elm.office.send(Server.households.add("Cole home"))
+    edit_mia(elm, it => { it = Details { ..it, second: cole, weeks: :every_week } })
+    wait(3s)
+    expect chosen_days(tab) == "DDDDDCCCCC"
   })
 }

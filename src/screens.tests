@@ -1,16 +1,20 @@
 // The look keeps a list's small print to one line, so a test that only reads text can pass while
 // the person sees half of it.
+import calls { Edit }
 import test_tabs { css }
 import server/scenarios
 import ./bars { BarDetails }
 import ./contacts { NewContact }
 import ./custody { date }
-import ./elm_row { at_school, child_details }
+import ./elm_row { add_helper, at_school, child_details }
 import ./handovers { ChildDay }
 import ./people { invited }
 import ./guardians
 import ./children
 import ./gate_notes
+import ./households
+import ./passes
+import ./schedules { make, saving }
 
 test "no list cuts off what it says, however long the names are" with scenarios, test_tabs {
   set_time_limit(2m)
@@ -30,5 +34,28 @@ test "no list cuts off what it says, however long the names are" with scenarios,
         expect not tab.overflows_horizontally(css(".list *"))
       }
     }
+  })
+}
+
+test "the schedule form and its preview fit a phone, with the households' whole names"
+    with scenarios, test_tabs {
+  set_time_limit(2m)
+  at_school(elm => {
+    long = "Featherstonehaugh-Cholmondeley and Vasconcelos, Elm Row"
+    _ = elm.office.send(Server.households.rename(elm.diaz, Edit.of("Diaz home", long)))
+    make(elm, saving(elm, "2027-03-01", ["DDSSS"]))
+    elm.ana.send(Server.passes.give_weekly(add_helper(elm.ana, "Rosa"), [elm.mia], [3]))
+
+    tab = elm.office.open_tab("/households/{elm.diaz}")
+    tab.resize(360, 800)
+    expect tab.count(css(".passes .badge")) == 1
+      and not tab.overflows_horizontally(css(".passes li, .passes li *"))
+    tab.visit("/children/{elm.mia}")
+    expect not tab.overflows_horizontally(css(".schedules, .schedules *"))
+    tab.click("New schedule")
+    tab.type("Start date", "2027-03-10")
+    expect not tab.overflows_horizontally(css("dialog, .week-fields *"))
+    tab.click("Preview")
+    expect not tab.overflows_horizontally(css("dialog, .preview .day, .preview .day *"))
   })
 }

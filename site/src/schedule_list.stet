@@ -5,14 +5,17 @@ import ../../src/children { HouseholdName }
 import ../../src/custody { SchoolWeek, Side }
 import ../../src/schedules { ListedSchedule, ScheduleList }
 import ./parts { FormDialog }
+import ./schedule_form { NewScheduleDialog }
 import ./schedule_preview { SchedulePreview }
 
 pub view Schedules(child_id: Text, first: HouseholdName, second: HouseholdName, shown: ScheduleList) {
+  var is_adding = false
   var cancelling: Date? = none
 
   <section class="card stack">
     <header class="row">
       <h2>"Schedules"</h2>
+      <button class="end" on.click={@is_adding = true}>"New schedule"</button>
     </header>
     <ul class="list schedules">
       for listed in shown.schedules key listed.start {
@@ -34,6 +37,17 @@ pub view Schedules(child_id: Text, first: HouseholdName, second: HouseholdName, 
       }
     </ul>
   </section>
+  if @is_adding {
+    // The form starts over if a colleague changes which households there are.
+    <NewScheduleDialog
+      key={[first.id, second.id].sorted().join(" ")}
+      child_id={child_id}
+      first={first}
+      second={second}
+      shown={shown}
+      on.close={@is_adding = false}
+    />
+  }
   if @cancelling is some(start) {
     <FormDialog title="Cancel the schedule from {locale.date(start)}?" on.close={@cancelling = none}>
       <SchedulePreview
