@@ -63,6 +63,7 @@ main > .alert:first-child { margin-bottom: 1.5rem }
 .passes li > div { display: grid; flex: 1; justify-items: start }
 .passes li > svg { color: var(--primary-text) }
 .passes small { color: var(--muted-foreground) }
+.passes .badge { height: auto; white-space: normal }
 .passes .void strong { text-decoration: line-through }
 
 .bars > li { align-items: start }
@@ -169,7 +170,7 @@ main > .alert:first-child { margin-bottom: 1.5rem }
 .day[aria-current] { border-color: currentColor }
 .day:disabled { opacity: 0.45 }
 button.day:enabled:hover { filter: brightness(0.96) }
-.day-choices > button { height: auto; white-space: normal; overflow-wrap: anywhere }
+.other-choice { height: auto; white-space: normal; overflow-wrap: anywhere }
 
 @media (width < 40rem) {
   .calendar { gap: 0.2rem; margin-inline: -0.6rem }
@@ -195,6 +196,7 @@ button.day:enabled:hover { filter: brightness(0.96) }
 .week-fields .choices { display: grid; grid-template-columns: 2.2rem repeat(2, minmax(0, 1fr)) }
 .week-fields .choices > span { align-self: center }
 .week-fields label {
+  align-content: center;
   align-items: center;
   gap: 0.35rem;
   min-height: 2.9rem;
@@ -204,7 +206,6 @@ button.day:enabled:hover { filter: brightness(0.96) }
   overflow-wrap: anywhere;
 }
 .week-fields input { margin: 0 }
-.week-fields label:has(:checked) { font-weight: 600 }
 .form-dialog:has(.preview) { width: 40rem }
 .preview h3, .preview ul, .preview p { margin: 0; outline: 0 }
 .preview p, .preview li { overflow-wrap: anywhere }

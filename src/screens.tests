@@ -46,10 +46,13 @@ test "the schedule form and its preview fit a phone, with the households' whole 
     make(elm, saving(elm, "2027-03-01", ["DDSSS"]))
     elm.ana.send(Server.passes.give_weekly(add_helper(elm.ana, "Rosa"), [elm.mia], [3]))
 
-    tab = elm.office.open_tab("/households/{elm.diaz}")
-    tab.resize(360, 800)
-    expect tab.count(css(".passes .badge")) == 1
-      and not tab.overflows_horizontally(css(".passes li, .passes li *"))
+    (ana, tab) = (elm.ana.open_tab("/helpers"), elm.office.open_tab("/households/{elm.diaz}"))
+    for listing in [ana, tab] {
+      listing.resize(360, 800)
+      expect listing.count(css(".passes .badge")) == 1
+      expect not listing.overflows_horizontally(css(".passes li, .passes li *"))
+    }
+
     tab.visit("/children/{elm.mia}")
     expect not tab.overflows_horizontally(css(".schedules, .schedules *"))
     tab.click("New schedule")

@@ -6,7 +6,7 @@ import widgets/menus
 import ../../src/children { ChildRecord, HouseholdName }
 import ../../src/rota { Rota, RotaDay }
 import ./calendar_parts { DayLabel, WeekPager, day_and_date, short_date }
-import ./parts { FormDialog }
+import ./parts { FormButtons, FormDialog }
 
 pub view RotaCalendar(child: ChildRecord, shown: Rota, edit start: Date?) {
   <section class="card stack">
@@ -98,17 +98,18 @@ view DayDialog(child_id: Text, day: RotaDay, owner: HouseholdName, other: Househ
   }
 
   <FormDialog title="Give {day_and_date(day.date)} to {other.name}?" on.close={on.close()}>
-    <div class="stack">
+    <form on.submit={await give(other)}>
       <p>{what_moving_does}</p>
-      <div class="row day-choices">
-        if day.is_moved {
-          <button on.click={await put_back()}>"Put back on schedule"</button>
-        } else {
-          <button on.click={await give(owner)}>"Keep it with {owner.name}"</button>
-        }
-        <button class="end" autofocus on.click={on.close()}>"Cancel"</button>
-        <button class="primary" on.click={await give(other)}>"Move"</button>
-      </div>
-    </div>
+      if day.is_moved {
+        <button type="button" class="other-choice" on.click={await put_back()}>
+          "Put back on schedule"
+        </button>
+      } else {
+        <button type="button" class="other-choice" on.click={await give(owner)}>
+          "Keep it with {owner.name}"
+        </button>
+      }
+      <FormButtons submit="Move" on.cancel={on.close()}/>
+    </form>
   </FormDialog>
 }
