@@ -107,7 +107,9 @@ fn problem_with(
     :once(day) => if child.custody.household_on(day) != household_id { return :day_moved }
     :weekly(weekday) => {
       dates = days.on_weekday(weekday, today)
-      if dates.all(day => child.custody.household_on(day) != household_id) { return :none_of_their_days }
+      if dates.all(day => child.custody.household_on(day) != household_id) {
+        return :none_of_their_days
+      }
     }
   }
 

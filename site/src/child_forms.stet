@@ -65,8 +65,10 @@ view ChildFields(edit child: Draft<Details>, choices: Choices) {
 
 view WeeksField(edit child: Draft<Details>, choices: Choices) {
   if not @child.second.text().is_empty() {
-    first = choices.households.first_where(it => it.id == @child.first.value())?.name else "The first"
-    second = choices.households.first_where(it => it.id == @child.second.value())?.name else "The second"
+    first =
+      choices.households.first_where(it => it.id == @child.first.value())?.name else "The first"
+    second =
+      choices.households.first_where(it => it.id == @child.second.value())?.name else "The second"
     <div>
       <label>
         "Whose weeks"

@@ -42,8 +42,8 @@ pub view PassList(passes: List<ListedPass>, buttons: view(ListedPass)) {
 }
 
 table problem_text(problem: Problem) -> Str {
-  :helper_barred => "On hold: they're barred"
-  :giver_barred  => "On hold: its giver is barred"
-  :day_moved     => "Other household's day"
+  :helper_barred      => "On hold: they're barred"
+  :giver_barred       => "On hold: its giver is barred"
+  :day_moved          => "Other household's day"
   :none_of_their_days => "Falls on none of this household's days"
 }

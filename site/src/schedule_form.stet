@@ -21,9 +21,9 @@ fn starting_points(first: HouseholdName, second: HouseholdName) -> List<Starting
   var points = List<StartingPoint>()
   for pattern in Pattern.all {
     for (a, b) in [(first, second), (second, first)] {
-      weeks = pattern.weeks.words().list().map(
-        week => week.bytes.map(letter => if letter == 'A' { a.id } else { b.id })
-      )
+      weeks = pattern.weeks.words()
+        .list()
+        .map(week => week.bytes.map(letter => if letter == 'A' { a.id } else { b.id }))
       points.push(StartingPoint { label: "{pattern.label}, {a.name} first", weeks })
     }
   }
@@ -49,11 +49,18 @@ pub view NewScheduleDialog(
   }
 
   // Weeks that are added repeat the ones that are there.
-  fn set_length(count: Int) { @weeks = List.filled_by(count, at => copy @weeks[at % @weeks.size]) }
+  fn set_length(count: Int) {
+    @weeks = List.filled_by(count, at => copy @weeks[at % @weeks.size])
+  }
 
   <FormDialog title="New schedule" on.close={on.close()}>
     if @previewed is some(change) {
-      <SchedulePreview child_id={child_id} change={change} on.back={@previewed = none} on.done={on.close()}/>
+      <SchedulePreview
+        child_id={child_id}
+        change={change}
+        on.back={@previewed = none}
+        on.done={on.close()}
+      />
     } else {
       <form on.submit={@previewed = @start.map(day => Change.save(day, @weeks))}>
         <Field
@@ -74,11 +81,18 @@ pub view NewScheduleDialog(
         <label>
           "Repeats every"
           <select value={@weeks.size} on.change={set_length(value)}>
-            for count in 1..=4 { <option value="{count}">{count.with_noun("week", "weeks")}</option> }
+            for count in 1..=4 {
+              <option value="{count}">{count.with_noun("week", "weeks")}</option>
+            }
           </select>
         </label>
         for at, _ in @weeks key at {
-          <WeekFields number={at + 1} start={@start} households={[first, second]} ids={edit @weeks[at]}/>
+          <WeekFields
+            number={at + 1}
+            start={@start}
+            households={[first, second]}
+            ids={edit @weeks[at]}
+          />
         }
         <small class="muted">
           "Saturday and Sunday go with Friday. Days before the start date don't change, and nor do moved days."
@@ -98,11 +112,20 @@ view WeekFields(number: Int, start: Date?, households: List<HouseholdName>, edit
       if @monday is some(day) { <span class="muted">" · week of {short_date(day)}"</span> }
     </legend>
     for at in 0..5 {
-      <div class="choices" role="radiogroup" aria-label="{locale.weekday_name(at + 1)} of week {number}">
+      <div
+        class="choices"
+        role="radiogroup"
+        aria-label="{locale.weekday_name(at + 1)} of week {number}"
+      >
         <span>{locale.weekday_name(at + 1, short: true)}</span>
         for household in households {
           <label>
-            <input type="radio" name="day-{number}-{at}" checked={@ids[at] == household.id} on.change={@ids[at] = household.id}/>
+            <input
+              type="radio"
+              name="day-{number}-{at}"
+              checked={@ids[at] == household.id}
+              on.change={@ids[at] = household.id}
+            />
             <span>{household.name}</span>
           </label>
         }

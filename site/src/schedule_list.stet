@@ -8,7 +8,12 @@ import ./parts { FormDialog }
 import ./schedule_form { NewScheduleDialog }
 import ./schedule_preview { SchedulePreview }
 
-pub view Schedules(child_id: Text, first: HouseholdName, second: HouseholdName, shown: ScheduleList) {
+pub view Schedules(
+  child_id: Text,
+  first: HouseholdName,
+  second: HouseholdName,
+  shown: ScheduleList,
+) {
   var is_adding = false
   var cancelling: Date? = none
 
@@ -49,7 +54,10 @@ pub view Schedules(child_id: Text, first: HouseholdName, second: HouseholdName, 
     />
   }
   if @cancelling is some(start) {
-    <FormDialog title="Cancel the schedule from {locale.date(start)}?" on.close={@cancelling = none}>
+    <FormDialog
+      title="Cancel the schedule from {locale.date(start)}?"
+      on.close={@cancelling = none}
+    >
       <SchedulePreview
         child_id={child_id}
         change={:cancel(start)}
@@ -62,7 +70,11 @@ pub view Schedules(child_id: Text, first: HouseholdName, second: HouseholdName, 
 
 fn heading(listed: ListedSchedule) -> Text {
   start = listed.start else return "In force"
-  if listed.this_week is none { "From {locale.date(start, :full)}" } else { "In force since {locale.date(start)}" }
+  if listed.this_week is none {
+    "From {locale.date(start, :full)}"
+  } else {
+    "In force since {locale.date(start)}"
+  }
 }
 
 view CycleWeeks(listed: ListedSchedule, first: HouseholdName, second: HouseholdName) {
@@ -79,7 +91,9 @@ view CycleWeeks(listed: ListedSchedule, first: HouseholdName, second: HouseholdN
       </dt>
       <dd>
         for side in Side.all if week.has(side) {
-          <span>"{if side == :first { first.name } else { second.name }}: {days_of(week, side)}"</span>
+          <span>
+            "{if side == :first { first.name } else { second.name }}: {days_of(week, side)}"
+          </span>
         }
       </dd>
     }

@@ -29,7 +29,11 @@ view Decision(shown: Preview, on.back, on.done) {
     <p tabindex="-1" autofocus>"From {locale.date(shown.start, :full)}, the days would be:"</p>
     <div class="calendar">
       for day in shown.weeks.flat_map(week => week.days) {
-        <div class="day {day.side.name}" class.moved={day.is_moved} class.closed={day.date < shown.start}>
+        <div
+          class="day {day.side.name}"
+          class.moved={day.is_moved}
+          class.closed={day.date < shown.start}
+        >
           <DayLabel day={day.date}/>
           <strong>{shown.households[Int(day.side)].name}</strong>
           if day.is_moved { <small>"Moved"</small> }
