@@ -88,6 +88,16 @@ export mutation add(staff: Staff, edit db: State, edit tx: Tx, details: Details)
 }
 
 export mutation update(staff: Staff, edit db: State, id: Text, change: Edit<Details>) -> Details {
+  // An edit that leaves a child in the same households changes no day.
+  claim if succeeds
+      and (old db).children.row(id) is some(was)
+      and db.children.row(id) is some(edited)
+      and was.custody.has_households(edited.custody.first, edited.custody.second) {
+    every day: Date {
+      edited.custody.household_on(day) == was.custody.household_on(day)
+    }
+  }
+
   who = access.office(db, staff)
   saved = access.child(db, who, id)
   details = change.over(Details(saved))

@@ -67,6 +67,18 @@ pub fn week_in(cycle: Cycle, start: Date, day: Date) -> Int {
   (time.days_between(start, day) + start.weekday() - 1).floor_div(7).floor_mod(cycle.size)
 }
 
+// A cycle begins in its first week, and goes on to the next every Monday, and on no other day.
+pub proof fn cycles_turn_on_mondays(cycle: Cycle, start: Date, day: Date, next_day: Date) {
+  require next_day.day_number() == day.day_number() + 1
+  claim week_in(cycle, start, start) == 0
+  claim week_in(cycle, start, next_day)
+    == if next_day.weekday() == 1 {
+      (week_in(cycle, start, day) + 1) % cycle.size
+    } else {
+      week_in(cycle, start, day)
+    }
+}
+
 // A weekend goes with its Friday.
 fn side_in(cycle: Cycle, start: Date, day: Date) -> Side {
   cycle[week_in(cycle, start, day)][min(day.weekday(), 5) - 1]
@@ -160,10 +172,13 @@ pub spec fn Custody.is_open_to(self, start: Date, day: Date) -> Bool {
     and every next, _ in @schedules { next <= start or day < next }
 }
 
+pub spec fn Custody.has_households(self, one: Text, other: Text?) -> Bool {
+  (one == @first and other == @second) or (one == @second and other == @first)
+}
+
 // The same days, with the households in this order. It's none if they aren't the same households.
 pub fn Custody.listed_as(self, first: Text, second: Text?) -> Custody? {
-  claim (result is not none)
-    == ((first == @first and second == @second) or (first == @second and second == @first))
+  claim (result is not none) == @has_households(first, second)
   claim if result is some(listed) {
     listed.first == first and listed.second == second and every day: Date {
       listed.household_on(day) == @household_on(day) and listed.is_moved(day) == @is_moved(day)
@@ -173,17 +188,48 @@ pub fn Custody.listed_as(self, first: Text, second: Text?) -> Custody? {
   if first == @first and second == @second { return self }
   if first != @second or second != @first { return none }
 
-  var swapped = Custody { ..self, first, second, weeks: @weeks.opposite() }
-  for day, side in @moved_days { swapped.moved_days[day] = side.opposite() }
-  for start, cycle in @schedules { swapped.schedules[start] = opposite_cycle(cycle) }
-  swapped
+  Custody {
+    first,
+    second,
+    weeks: @weeks.opposite(),
+    moved_days: opposite_days(@moved_days),
+    schedules: opposite_schedules(@schedules),
+  }
+}
+
+fn opposite_days(moved_days: Map<Date, Side>) -> Map<Date, Side> {
+  claim every day: Date { result.get(day) == moved_days.get(day)?.opposite() }
+
+  var opposite = copy moved_days
+  for _, edit side in opposite { side = side.opposite() }
+  opposite
+}
+
+fn opposite_schedules(schedules: Map<Date, Cycle>) -> Map<Date, Cycle> {
+  claim every start: Date { result.has(start) == schedules.has(start) }
+  claim every start, cycle in schedules { are_opposite(result[start], cycle) }
+
+  var opposite = copy schedules
+  for _, edit cycle in opposite { cycle = opposite_cycle(cycle) }
+  opposite
 }
 
 fn opposite_cycle(cycle: Cycle) -> Cycle {
-  var opposite = copy cycle
-  for at, week in cycle {
-    for weekday, side in week { opposite[at][weekday] = side.opposite() }
-  }
+  claim are_opposite(result, cycle)
 
-  opposite
+  cycle.map(week => {
+    [
+      week[0].opposite(),
+      week[1].opposite(),
+      week[2].opposite(),
+      week[3].opposite(),
+      week[4].opposite(),
+    ]
+  })
+}
+
+spec fn are_opposite(one: Cycle, other: Cycle) -> Bool {
+  one.size == other.size and every at, week in one {
+    every weekday in 0..5 { week[weekday] != other[at][weekday] }
+  }
 }

@@ -65,7 +65,7 @@ pub data Model {
   plans: Map<Kid, Plan> = Map(),
   moved: Map<(Kid, Int), Home> = Map(),
   schedules: Map<(Kid, Int), List<List<Home>>> = Map(),  // by the day that they start
-  outcomes: Map<Kid, Outcome> = Map(),  // today's
+  outcomes: Map<Kid, Outcome> = Map(),                   // today's
 }
 
 // ## Who may collect

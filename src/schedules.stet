@@ -96,6 +96,22 @@ export mutation confirm(
   seen: Seen<Proposal>,
   may_replace: Bool,
 ) {
+  // No pass, handover or other child is touched.
+  claim identical(db, State { ..old db, children: db.children })
+  claim db.children.differs_only_at((old db).children, seen.value.child_id)
+
+  claim if succeeds {
+    (old db).children.row(seen.value.child_id) is some(was)
+      and db.children.row(seen.value.child_id) is some(saved)
+      and was.custody == seen.value.custody
+      and keeps_other_days(
+        was.custody,
+        saved.custody,
+        seen.value.change.start(),
+        (old db).local_time(now).date,
+      )
+  }
+
   Proposal { child_id, change, .. } = seen.value
   child = access.child(db, access.office(db, staff), child_id)
   seen.check_unchanged(
@@ -111,12 +127,26 @@ export mutation confirm(
   db.children.put(child_id, Child { ..child, custody: after })
 }
 
+// The past isn't rewritten, and nor is a day that the schedule has no say over.
+spec fn keeps_other_days(before: Custody, after: Custody, start: Date, today: Date) -> Bool {
+  every day: Date {
+    if day < today or not before.is_open_to(start, day) {
+      after.household_on(day) == before.household_on(day)
+    }
+  }
+}
+
 fn replaces(change: Change, before: Custody) -> Bool {
   change is :save(start, _) and before.schedules.has(start)
 }
 
 // A preview and its confirmation both come through here, so they can't disagree.
 fn changed(child: Child, change: Change, today: Date) -> Custody {
+  claim if succeeds {
+    identical(result, Custody { ..child.custody, schedules: result.schedules })
+      and keeps_other_days(child.custody, result, change.start(), today)
+  }
+
   var after = copy child.custody
   match change {
     :save(start, weeks) => {
