@@ -246,6 +246,7 @@ pub fn children(db: State, who: Viewer) -> Map<Text, Child> {
   check_is_staff(who)
   var found = db.children.all().to_map()
   found.retain((_, it) => not who.is_related_to(it.custody.households()))
+  prove every _, it in found { who.may_look_after_child(it) }
   found
 }
 
