@@ -1,8 +1,8 @@
 # Notes
 
 ## Open questions
-- **Who has the first weekend of a schedule that starts on a Saturday or Sunday?** For now, whoever has Friday in its week one, though the real Friday was under the schedule before. Following the real Friday would let that schedule change days after this one's start.
-- **Should a pass that's given after a preview stop the save?** For now it doesn't, or a guardian could hold up a court order. An open preview adds the pass to its list.
+- **May a guardian be told the name of someone who was turned away, if they aren't on the guardian's own list?** The ticket asks who it was, and rule 7 hides the other household's people. For a child with two households, for now they aren't told. An unlisted name may be the other household's sitter, misspelled, just removed or about to be added, and naming only true strangers would show whom that household lists.
+- **Should a guardian learn of a bar on someone they don't list?** Until now they didn't. For now they do when that person is turned away and is named to them, since the ticket asks for the teacher's reason.
 
 README.md lists the limits that the owner has accepted.
 
@@ -22,17 +22,21 @@ README.md lists the limits that the owner has accepted.
 6. Only staff record a handover, only for today, and never for a child who is marked absent. No handover, absence, refusal or note is recorded before the school has a time zone.
 
 ### Between households
-7. One household never sees the other's name, people, phone numbers or passes, or who collected on its days. That includes schedules, previews and warnings.
+7. One household never sees the other's name, people, phone numbers or passes, or who collected on its days. That includes schedules, previews, warnings and refusals.
 8. Only the office changes children, their days and schedules, their bars, and who is a guardian. Only the office clears a name from a bar, and nobody clears their own.
 9. A pass is only ever given by a guardian of that household, in their own name.
 10. Staff have no powers over their own family, beyond any guardian's, so a colleague has to act. Their family is their household, any that shares a child with it, and those households' children and accounts. The family of any guardian who has the same name as their account counts too, and so do the households of a child whom they're barred from.
 
+### What guardians hear from the gate
+11. A guardian is only shown refusals that were recorded today for one of their own children.
+12. A teacher's note for the office is never shown to a guardian.
+
 ## Other rules that a user would notice
 - "Today" is the date in the school's time zone, which the office sets. Until it has, the gate says so in place of its list, and calendars go by UTC. Once a child has gone home, the zone can't be changed to one where it's another date, or that would put the clock forward to 6 pm or later.
 - Weeks run from Monday to Sunday, and keep their rhythm over New Year. The office says whose weeks are whose only for a new child or new households. That applies at once, including to the current week, and holds until a schedule starts.
-- A child with two households can have *schedules*. Each has a start date and a cycle of one to four weeks, which gives each of Monday to Friday to a household. Saturday and Sunday go with the cycle's Friday. Week one is the week of the start date, and the cycle repeats until the next schedule starts. The form offers alternate weeks, 2-2-3 and 2-2-5-5, with either household first.
+- A child with two households can have *schedules*. Each has a start date and a cycle of one to four weeks, which gives each of Monday to Friday to a household. Saturday and Sunday go with the cycle's Friday, so one that starts on a weekend gives that weekend to its own week-one Friday. Week one is the week of the start date, and the cycle repeats until the next schedule starts. The form offers alternate weeks, 2-2-3 and 2-2-5-5, with either household first.
 - A child can have ten schedules to come, and one that starts today isn't among them. Saving one on another's start date replaces it, after confirming. One can be cancelled up to and on its start date, and the one before then carries on in its own rhythm.
-- Before saving or cancelling, the office sees six weeks, beginning with that of the start date, and each one-day pass that counts now and then wouldn't, however far ahead. If the child's households, their order, the schedules or the moved days are no longer as they were previewed, it's refused and previewed afresh.
+- Before saving or cancelling, the office sees six weeks, beginning with that of the start date, and each one-day pass that counts now and then wouldn't, however far ahead. If the child's households, their order, the schedules or the moved days are no longer as they were previewed, it's refused and previewed afresh. A pass that's given after the preview is added to it, and doesn't stop the save.
 - The office can give a day or a week to either household, even the one that has it. It's then marked "Moved", and beats every schedule until the office puts it back on schedule, which it can from today on. A week includes its weekend, but a Friday by itself doesn't.
 - A bar is for one child, and lasts until the office lifts it. It goes by name, since most barred adults have no account, and the gate always shows a child's bars. It ignores case, accents, punctuation and the order of words, in any mix, and also catches a name with words added, left out, repeated or cut to their initials. Otherwise, if each name has a word that the other lacks, as "Li Wang" and "Lili Wang" do, they're taken for relatives, unless one of those words is a common English title, such as Mr or Uncle, beside two or more others. Each other name that the person goes by needs a bar of its own.
 - Two names are *the same* if they differ only in case, accents, punctuation or spacing.
@@ -46,8 +50,11 @@ README.md lists the limits that the owner has accepted.
 - Days can be moved, schedules started, and one-day passes given, from today up to 366 days ahead.
 - A household's guardians share its helpers, and any of them can end a pass. Removing a guardian ends the passes that they gave. Giving a pass again makes it the new giver's.
 - A weekly pass is for Monday to Friday. A pass is refused for a barred helper, and a one-day pass for a day that's the other household's. One that stops counting later stays listed, with the reason, and counts again if its day comes back. A weekly pass that falls on none of the household's days, from today to 366 days ahead, can be given, and its listing says so.
-- A guardian learns that a bar stops them or someone on their own list, and nothing else about bars. One who is barred from a child can't see or change that child's days, passes or handovers, or change or remove a helper who still has a pass for that child. One who is barred from all of the household's children, when it has any, can't see, add, change or remove helpers, and is told to contact the office.
+- A guardian learns that a bar stops them or someone on their own list, or someone whom a refusal names to them, and nothing else about bars. One who is barred from a child can't see that child's refusals, see or change their days, passes or handovers, or change or remove a helper who still has a pass for that child. One who is barred from all of the household's children, when it has any, can't see, add, change or remove helpers, and is told to contact the office.
 - A teacher confirms each handover first. After a mistake, they can add a note, which the office reads in the log.
 - The gate's list works on every day, including weekends and holidays. An absence lasts for one day, and can be taken back.
 - At the gate, classes whose names differ only in case, accents or spaces are one class. If the chosen class no longer has a child, the list shows everyone.
 - Both households see which days are theirs, the date on which the next schedule starts, and whether their child is absent today or when they left.
+- A guardian's first screen shows today's refusals under each child, whoever's day it is, oldest first, with the school's time. They appear without reloading, and no mail is sent. Each stays as it was recorded until the school's day ends, and someone who is turned away twice is shown twice. Checking a name shows nothing, and nor does a refusal that an earlier release saved.
+- A refusal gives the name and the teacher's reason if that name was on the household's own list. If both households list it, each gets the reason for its own entry.
+- Anyone else is just "Someone", with no reason, for a child with two households. For a child with one, they're named, unless a brother or sister has another household, and it lists someone whom the name may stand for, as a bar would match them, or is closed to that teacher. A household that the child joins later that day is also told just "Someone".
