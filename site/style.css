@@ -109,7 +109,7 @@ main > .alert:first-child { margin-bottom: 1.5rem }
 .gate-card header { display: flex; align-items: start; justify-content: space-between }
 .gate-card header h2 { font-size: 1.5rem }
 .gate-card h3 { margin: 0.5rem 0 -0.4rem }
-.bar-warning {
+.bar-warning, .refusal {
   display: flex;
   gap: 0.75rem;
   padding: 0.8rem 1rem;
@@ -117,8 +117,9 @@ main > .alert:first-child { margin-bottom: 1.5rem }
   background: #b42318;
   color: white;
 }
-.bar-warning svg { flex: none; width: 1.4rem; height: 1.4rem }
+.bar-warning svg, .refusal svg { flex: none; width: 1.4rem; height: 1.4rem }
 .bar-warning .cleared { margin-top: 0.4rem; padding-top: 0.4rem; border-top: 1px solid #ffffff66 }
+.refusal p { min-width: 0; margin: 0; overflow-wrap: anywhere }
 .candidates { display: grid; gap: 0.5rem; margin: 0; padding: 0; list-style: none }
 .candidates li {
   display: flex;

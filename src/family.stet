@@ -11,6 +11,8 @@ import ./state { State }
 pub data Departure { time: TimeOfDay, collector: Text? }
 pub type Whereabouts = not_collected | absent | left(Departure)
 
+pub data ShownRefusal { time: TimeOfDay }
+
 // `guardians` and `helpers` have the names of those who may collect.
 pub data FamilyDay {
   key date: Date,
@@ -25,6 +27,7 @@ pub data FamilyChild {
   name: Text,
   class_name: Text,
   whereabouts: Whereabouts,
+  refusals: List<ShownRefusal>,  // today's, oldest first
   today: FamilyDay,
   days: List<FamilyDay>,
   next_schedule: Date?,  // when it starts
@@ -41,11 +44,12 @@ export query overview(user: User, db: State, now: Now, start: Date?) -> Family {
   (who, home) = (access.viewer(db, user), access.home_even_if_barred(db, user))
   today = db.local_time(now).date
   places = home.children.keys().map(id => (id, whereabouts(db, who, id, today)))
-  shown(home, Map.of(places, it => it), today, start)
+  refused = home.children.keys().map(id => (id, refusals(db, id, today)))
+  shown(home, Map.of(places, it => it), Map.of(refused, it => it), today, start)
 }
 
 // This isn't given the store, so privacy.stet needn't look inside it.
-fn shown(home: Home, places: Map<Text, Whereabouts>, today: Date, start: Date?) -> Family {
+fn shown(home: Home, places: Map<Text, Whereabouts>, refused: Map<Text, List<ShownRefusal>>, today: Date, start: Date?) -> Family {
   page = days.week_page(start, today, week_count: 3)
   dates = page.mondays.flat_map(days.school_days)
   children = home.children.map((id, child) => FamilyChild {
@@ -53,6 +57,7 @@ fn shown(home: Home, places: Map<Text, Whereabouts>, today: Date, start: Date?) 
     name: child.name,
     class_name: child.class_name,
     whereabouts: places.get(id) else panic("each child was looked up"),
+    refusals: refused.get(id) else panic("each child was looked up"),
     today: family_day(home, Pickup { child_id: id, child, day: today }, today),
     days: dates.map(
       day => family_day(home, Pickup { child_id: id, child: copy child, day }, today)
@@ -82,4 +87,9 @@ fn whereabouts(db: State, who: Viewer, child_id: Str, today: Date) -> Whereabout
     time: handover.time,
     collector: access.open_own(who, handover.collector)?.name,
   })
+}
+
+// Their ids keep them in order, even if the school's clock has been put back.
+fn refusals(db: State, child_id: Str, today: Date) -> List<ShownRefusal> {
+  db.refusals.all().under((today, child_id)).values().map(refusal => ShownRefusal { time: refusal.time })
 }

@@ -6,7 +6,7 @@ import server/private_rows { Private }
 import ./access { Viewer }
 import ./account
 import ./gate
-import ./gate_records { Note, NoteKind }
+import ./gate_records { Note, NoteKind, Refusal }
 import ./handovers { ChildDay }
 import ./names { Name }
 import ./pickup { Pickup, Verdict }
@@ -46,6 +46,9 @@ export mutation turn_away(user: User, edit db: State, edit tx: Tx, shown: ChildD
     :turned_away,
     "{names.trimmed(name)} was turned away. {answer.reason}",
   )
+
+  refusal = Refusal { time: db.local_time(tx.now).time }
+  db.refusals.insert((trip.day, trip.child_id, tx.new_id()), refusal)
 }
 
 export mutation add(user: User, edit db: State, edit tx: Tx, shown: ChildDay, text: Remark) {

@@ -36,5 +36,8 @@ pub data Note {
   text: Text,
 }
 
+// What guardians hear of a refusal. The staff's copy is a Note.
+pub data Refusal { time: TimeOfDay }
+
 // The owner of the private rows that no household may read.
 pub const staff_owner = "staff"

@@ -8,7 +8,8 @@ pub State is saved_state.Stored {
   staff_role = Role.office.rank()  // The lowest rank for an export that takes `Staff`.
 
   fn rules(before: State, after: State, edit tx: saved_state.Tx) {
-    State { school, account_names, households: _, children, handovers, absences, notes } = after
+    State { school, account_names, households: _, children, handovers, absences, notes, refusals } =
+      after
     is_office = tx.role >= Role.office.rank()
     is_staff = tx.role >= Role.teacher.rank()
 
@@ -45,7 +46,8 @@ pub State is saved_state.Stored {
     knows_the_date = before.school is not none
       or (handovers.all_changes(before.handovers, (_, _, _) => false)
         and absences.all_changes(before.absences, (_, _, _) => false)
-        and notes.all_changes(before.notes, (_, _, _) => false))
+        and notes.all_changes(before.notes, (_, _, _) => false)
+        and refusals.all_changes(before.refusals, (_, _, _) => false))
     kept_zone = tx.keeps_rule("nothing is recorded at the gate without a time zone", knows_the_date)
     proved require kept_zone
 
@@ -56,6 +58,14 @@ pub State is saved_state.Stored {
     only_added = notes.all_changes(before.notes, (_, old_note, _) => is_staff and old_note is none)
     kept_notes = tx.keeps_rule("only staff write a note, and nobody changes one", only_added)
     proved require kept_notes
+
+    added_now = refusals.all_changes(before.refusals, (key, was, now) => {
+      local = before.local_time(tx.now)
+      is_staff and was is none and key.0 == local.date and now?.time == local.time
+    })
+
+    kept_refusals = tx.keeps_rule("staff record a refusal as it happens, and it stays", added_now)
+    proved require kept_refusals
 
     may_edit = children.all_changes(before.children, (_, _, _) => is_office)
     kept_children = tx.keeps_rule("only the office changes a child's record", may_edit)
@@ -257,10 +267,11 @@ fn keeps_the_afternoon(before: State, after: State, now: Moment) -> Bool {
 }
 
 fn leaves_gate_alone(before: State, after: State, family: [Text]) -> Bool {
-  State { handovers, absences, notes, .. } = after
+  State { handovers, absences, notes, refusals, .. } = after
   handovers.all_changes(before.handovers, (key, _, _) => not before.is_in(key.1, family))
     and absences.all_changes(before.absences, (key, _, _) => not before.is_in(key.1, family))
     and notes.all_changes(before.notes, (key, _, _) => not before.is_in(key.1, family))
+    and refusals.all_changes(before.refusals, (key, _, _) => not before.is_in(key.1, family))
 }
 
 fn State.is_in(self, child_id: Str, household_ids: [Text]) -> Bool {

@@ -8,7 +8,7 @@ import server/members
 import server/private_rows { Private }
 import server/saved_state
 import server/store
-import ./gate_records { Absence, Handover, Note }
+import ./gate_records { Absence, Handover, Note, Refusal }
 import ./names { Name }
 import ./pickup { Pickup, Verdict }
 import ./records { Adult, Child, Household }
@@ -77,8 +77,9 @@ pub type State {
   pub handovers: store.Table<(Date, Text), Handover> = store.Table(),  // by day and child
   pub absences: store.Table<(Date, Text), Absence> = store.Table(),    // by day and child
 
-  // By day, child and id.
+  // These two are by day, child and id.
   pub notes: store.Table<(Date, Text, Text), Private<Note>> = store.Table(),
+  pub refusals: store.Table<(Date, Text, Text), Refusal> = store.Table(),
 }
 
 pub State is store.Tables

@@ -352,6 +352,24 @@ test "only staff write a note, and nobody changes one" {
   expect not is_allowed("tess", :office, noted, db => force_note(edit db, "On time."))
 }
 
+fn force_refusal(edit db: State, day: Str = "2027-03-02", after: Duration = 0s) {
+  refusal = Refusal { time: time.time_of_day(Moment.epoch() + after) }
+  db.refusals.put((date(day), "mia", "1"), refusal)
+}
+
+test "staff record a refusal as it happens, and it stays" {
+  rule = "staff record a refusal as it happens, and it stays"
+  expect is_allowed("tess", :teacher, db => force_refusal(edit db))
+  expect broken_rule("ana", :guardian, db => force_refusal(edit db)) == rule
+  expect broken_rule("tess", :teacher, db => force_refusal(edit db, day: "2027-03-03")) == rule
+  expect broken_rule("tess", :teacher, db => force_refusal(edit db, after: 1m)) == rule
+
+  var refused = sample_state()
+  force_refusal(edit refused, after: 1m)
+  expect broken_rule("tess", :office, copy refused, db => force_refusal(edit db)) == rule
+  expect broken_rule("tess", :office, refused, db => db.refusals.clear()) == rule
+}
+
 // Tess is a guardian in Mia's other household. Leo only lives with Mia's mum.
 fn with_tess_as_a_parent() -> State {
   var db = sample_state()
@@ -382,6 +400,7 @@ test "staff don't work the gate for their own family" {
   rule = "staff don't work the gate for their own family"
   expect broken_by_tess(db => force_handover(edit db, 1, "Ana Diaz")) == rule
   expect broken_by_tess(force_absence) == rule
+  expect broken_by_tess(db => force_refusal(edit db)) == rule
   expect broken_by_tess(db => force_note(edit db, "Late again.")) == rule
 }
 
@@ -404,6 +423,7 @@ test "nothing is recorded at the gate without a time zone" {
   expect broken_rule("tess", :teacher, copy new, db => force_handover(edit db, 1, "Ana Diaz"))
     == rule
   expect broken_rule("tess", :teacher, copy new, force_absence) == rule
+  expect broken_rule("tess", :teacher, copy new, db => force_refusal(edit db)) == rule
   expect broken_rule("tess", :teacher, copy new, db => force_note(edit db, "Late again.")) == rule
   expect is_allowed("olive", :office, new, db => set_zone(edit db, "Pacific/Honolulu"))
 }

@@ -1,8 +1,9 @@
 // A guardian's first screen: who collects each child today, and in the weeks ahead.
 import avatar { Avatar }
+import icons { Icon }
 import locale
 import time { Date }
-import ../../src/family { FamilyChild, FamilyDay }
+import ../../src/family { FamilyChild, FamilyDay, ShownRefusal }
 import ./calendar_parts { DayLabel, WeekPager }
 import ./layout { Shell }
 import ./pass_dialog { DayPassDialog }
@@ -35,6 +36,7 @@ view ChildCard(child: FamilyChild) {
       <Avatar name={child.name}/>
       <div><h2>{child.name}</h2><small>{child.class_name}</small></div>
     </header>
+    for i, refusal in child.refusals key i { <Refusal refusal={refusal}/> }
     <Today child={child}/>
     if child.next_schedule is some(start) {
       <p class="alert next-schedule">"A new schedule starts on {locale.date(start, :full)}."</p>
@@ -54,6 +56,13 @@ view ChildCard(child: FamilyChild) {
       on.close={@chosen_day = none}
     />
   }
+}
+
+view Refusal(refusal: ShownRefusal) {
+  <div class="refusal" role="alert">
+    <Icon name={icons.triangle_alert}/>
+    <p><strong>"{locale.time(refusal.time)}: Someone was turned away."</strong></p>
+  </div>
 }
 
 view Today(child: FamilyChild) {
