@@ -25,7 +25,7 @@ pub fn position(household: Household, adult_id: Int) -> Size {
 // Returns the new adult's id.
 pub fn add(edit household: Household, contact: NewContact, is_guardian: Bool) -> Int {
   (name, relation, phone) = (names.trimmed(contact.name), contact.relation, contact.phone)
-  if household.adults.any(adult => names.are_same(adult.name, name)) {
+  if household.lists(name) {
     fail calls.invalid("{name} is already on the list.", field: "name")
   }
 

@@ -11,7 +11,8 @@ import ./state { State }
 pub data Departure { time: TimeOfDay, collector: Text? }
 pub type Whereabouts = not_collected | absent | left(Departure)
 
-pub data ShownRefusal { time: TimeOfDay }
+// `name` and `reason` are none if it may have been one of the other household's people.
+pub data ShownRefusal { time: TimeOfDay, name: Text?, reason: Text? }
 
 // `guardians` and `helpers` have the names of those who may collect.
 pub data FamilyDay {
@@ -44,7 +45,7 @@ export query overview(user: User, db: State, now: Now, start: Date?) -> Family {
   (who, home) = (access.viewer(db, user), access.home_even_if_barred(db, user))
   today = db.local_time(now).date
   places = home.children.keys().map(id => (id, whereabouts(db, who, id, today)))
-  refused = home.children.keys().map(id => (id, refusals(db, id, today)))
+  refused = home.children.keys().map(id => (id, refusals(db, who, id, today)))
   shown(home, Map.of(places, it => it), Map.of(refused, it => it), today, start)
 }
 
@@ -90,6 +91,9 @@ fn whereabouts(db: State, who: Viewer, child_id: Str, today: Date) -> Whereabout
 }
 
 // Their ids keep them in order, even if the school's clock has been put back.
-fn refusals(db: State, child_id: Str, today: Date) -> List<ShownRefusal> {
-  db.refusals.all().under((today, child_id)).values().map(refusal => ShownRefusal { time: refusal.time })
+fn refusals(db: State, who: Viewer, child_id: Str, today: Date) -> List<ShownRefusal> {
+  db.refusals.all().under((today, child_id)).values().map(refusal => {
+    attempt = refusal.told.filter_map(row => copy access.open_own(who, row)).first()
+    ShownRefusal { time: refusal.time, name: attempt?.name, reason: attempt?.reason }
+  })
 }

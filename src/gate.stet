@@ -7,6 +7,7 @@ import ./contacts { Contact }
 import ./handovers { AdultRef, ChildDay }
 import ./names
 import ./pickup { Pickup }
+import ./records { Household }
 import ./state { State }
 
 pub data Collection { time: TimeOfDay, collector: Text, staff: Text }
@@ -28,19 +29,22 @@ pub data Candidate { adult: AdultRef, contact: Contact, is_allowed: Bool, reason
 pub fn candidates(db: State, who: Viewer, trip: Pickup) -> List<Candidate> {
   var found = List<Candidate>()
   for household_id in trip.child.custody.households() {
-    household = access.household(db, who, household_id)
-    for adult in household.adults {
-      verdict = trip.verdict(household_id, household, adult)
-      found.push(Candidate {
-        adult: AdultRef { household_id, adult_id: adult.id },
-        contact: contacts.shown(adult),
-        is_allowed: verdict.allows,
-        reason: verdict.reason,
-      })
-    }
+    found.append(candidates_in(trip, household_id, access.household(db, who, household_id)))
   }
 
   found
+}
+
+pub fn candidates_in(trip: Pickup, household_id: Str, household: Household) -> List<Candidate> {
+  household.adults.map(adult => {
+    verdict = trip.verdict(household_id, household, adult)
+    Candidate {
+      adult: AdultRef { household_id, adult_id: adult.id },
+      contact: contacts.shown(adult),
+      is_allowed: verdict.allows,
+      reason: verdict.reason,
+    }
+  })
 }
 
 // This goes by name, or a sitter whom both households list would be both allowed and refused.

@@ -5,8 +5,8 @@ import server/backend { Now, Tx, User }
 import server/private_rows { Private }
 import ./access { Viewer }
 import ./account
-import ./gate
-import ./gate_records { Note, NoteKind, Refusal }
+import ./gate { Candidate }
+import ./gate_records { Attempt, Note, NoteKind, Refusal }
 import ./handovers { ChildDay }
 import ./names { Name }
 import ./pickup { Pickup, Verdict }
@@ -21,11 +21,15 @@ export query check_name(user: User, db: State, now: Now, shown: ChildDay, name: 
 }
 
 fn answer_for(db: State, who: Viewer, trip: Pickup, name: Str) -> Answer {
+  answer_among(gate.candidates(db, who, trip), trip, name)
+}
+
+fn answer_among(candidates: [Candidate], trip: Pickup, name: Str) -> Answer {
   if pickup.is_barred(trip.child, name) {
     return Answer { is_allowed: false, reason: Verdict.barred.reason }
   }
 
-  namesakes = gate.candidates(db, who, trip).filter(it => names.are_same(it.contact.name, name))
+  namesakes = candidates.filter(it => names.are_same(it.contact.name, name))
   listed = namesakes.max_by(it => it.is_allowed)
     else return Answer { is_allowed: false, reason: Verdict.not_listed.reason }
   Answer { is_allowed: listed.is_allowed, reason: listed.reason }
@@ -47,8 +51,25 @@ export mutation turn_away(user: User, edit db: State, edit tx: Tx, shown: ChildD
     "{names.trimmed(name)} was turned away. {answer.reason}",
   )
 
-  refusal = Refusal { time: db.local_time(tx.now).time }
+  told = trip.child.custody.households()
+    .filter_map(id => told_to(db, who, trip, id, names.trimmed(name)))
+  refusal = Refusal { time: db.local_time(tx.now).time, told }
   db.refusals.insert((trip.day, trip.child_id, tx.new_id()), refusal)
+}
+
+// What one of the child's households may learn, besides the time. The reason goes by its own list,
+// since another's would give away that they list this person too.
+pub fn told_to(
+  db: State,
+  who: Viewer,
+  trip: Pickup,
+  household_id: Text,
+  name: Str,
+) -> Private<Attempt>? {
+  household = access.household(db, who, household_id)
+  if not household.lists(name) { return none }
+  answer = answer_among(gate.candidates_in(trip, household_id, household), trip, name)
+  Private(household_id, Attempt { name, reason: answer.reason })
 }
 
 export mutation add(user: User, edit db: State, edit tx: Tx, shown: ChildDay, text: Remark) {

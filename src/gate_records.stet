@@ -36,8 +36,12 @@ pub data Note {
   text: Text,
 }
 
-// What guardians hear of a refusal. The staff's copy is a Note.
-pub data Refusal { time: TimeOfDay }
+// Who was turned away, and why.
+pub data Attempt { name: Text, reason: Text }
+
+// What guardians hear of a refusal. The staff's copy is a Note. Any of the child's households may
+// learn the time, but only one that owns a row in `told` learns more.
+pub data Refusal { time: TimeOfDay, told: List<Private<Attempt>> = [] }
 
 // The owner of the private rows that no household may read.
 pub const staff_owner = "staff"

@@ -68,6 +68,8 @@ pub fn Household.adult(self, id: Int) -> Adult? {
   @adults.first_where(adult => adult.id == id)
 }
 
+pub fn Household.lists(self, name: Str) -> Bool { @adults.any(it => names.are_same(it.name, name)) }
+
 pub fn Household.guardians(self) -> List<Adult> { @adults.filter(adult => adult.is_guardian) }
 
 pub fn Household.guardian_with(self, account_id: Str) -> Adult? {

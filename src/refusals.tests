@@ -1,14 +1,19 @@
 // What guardians are told when someone is turned away.
+import calls { Edit, Seen }
 import test_tabs { BrowserTab, css }
-import server/scenarios { becomes_true, wait }
+import server/scenarios { TestClient, becomes_true, checkpoint, kill, move_clock, start, wait }
 import ./bars { BarDetails }
+import ./children
 import ./contacts { NewContact }
 import ./custody { date }
 import ./day_log
 import ./elm_row { ElmRow, add_helper, at_school }
 import ./gate_notes
-import ./handovers { ChildDay }
+import ./handovers { ChildDay, releasing }
+import ./helpers
 import ./households { add_guardian }
+import ./passes
+import ./school { setting_zone }
 
 fn turn_away(elm: ElmRow, child_id: Str, name: Str, day: Str = "2027-03-01") {
   elm.tess.send(Server.gate_notes.turn_away(ChildDay { child_id, day: date(day) }, name))
@@ -17,6 +22,117 @@ fn turn_away(elm: ElmRow, child_id: Str, name: Str, day: Str = "2027-03-01") {
 // Mia's card is the first, and Leo's the second.
 fn under_mia(tab: BrowserTab) -> List<Text> { tab.texts(css(".cards > :nth-child(1) .refusal")) }
 fn under_leo(tab: BrowserTab) -> List<Text> { tab.texts(css(".cards > :nth-child(2) .refusal")) }
+
+// The tab is closed, since one that's open is slow to wait with.
+fn heard_by(guardian: TestClient) -> List<Text> {
+  tab = guardian.open_tab("/")
+  heard = tab.texts(css(".refusal"))
+  tab.close()
+  heard
+}
+
+const otto_at_305 = "3:05 PM: Otto was turned away. They have no pass for today."
+
+test "a refusal appears under that child on an open screen, and no mail is sent"
+    with scenarios, test_tabs {
+  at_school(elm => {
+    cara = add_guardian(elm.office, elm.diaz, NewContact { name: "Cara" })
+    _ = add_helper(elm.ana, "Otto")
+    wait(6h + 5m)
+    (ana, since) = (elm.ana.open_tab("/"), checkpoint())
+    turn_away(elm, elm.leo, "Otto")
+    expect becomes_true(3s, () => under_leo(ana) == [otto_at_305])
+    expect under_mia(ana).is_empty()
+    expect under_leo(cara.open_tab("/")) == [otto_at_305]
+    expect heard_by(elm.ben).is_empty()
+    wait(1m)
+    expect since.outgoing_calls("MAIL ana@example.com").is_empty()
+  })
+}
+
+test "refusals stay as they were recorded, oldest first, whatever happens next"
+    with scenarios, test_tabs {
+  at_school(elm => {
+    (rosa, otto) = (add_helper(elm.ana, "Rosa"), add_helper(elm.ana, "Otto"))
+    for (pause, name) in [(6h + 5m, "Otto"), (5m, "Rosa"), (2m, "Otto")] {
+      wait(pause)
+      turn_away(elm, elm.leo, name)
+    }
+
+    all_three: List<Text> = [
+      otto_at_305,
+      "3:10 PM: Rosa was turned away. They have no pass for today.",
+      "3:12 PM: Otto was turned away. They have no pass for today.",
+    ]
+
+    ana = elm.ana.open_tab("/")
+    expect under_leo(ana) == all_three
+    elm.ana.send(Server.passes.give_once(rosa, [elm.leo], date("2027-03-01")))
+    elm.ana.send(Server.helpers.remove(otto))
+    elm.tess.send(releasing(elm.leo, elm.diaz, rosa))
+    expect becomes_true(3s, () => ana.is_visible("Left school at 3:12 PM with Rosa."))
+    expect under_leo(ana) == all_three
+
+    kill()
+    start([])
+    expect heard_by(elm.ana) == all_three
+  })
+}
+
+test "a guardian is told who of their own came on the other household's day"
+    with scenarios, test_tabs {
+  at_school(elm => {
+    _ = add_helper(elm.ana, "Rosa")
+    wait(168h)
+    turn_away(elm, elm.mia, "Rosa", day: "2027-03-08")
+    expect under_mia(elm.ana.open_tab("/"))
+      == ["9:00 AM: Rosa was turned away. Today belongs to the other household."]
+    expect heard_by(elm.ben) == ["9:00 AM: Someone was turned away."]
+  })
+}
+
+test "a refusal for a bar reads the same once the bar is lifted" with scenarios, test_tabs {
+  at_school(elm => {
+    _ = add_helper(elm.ana, "Otto")
+    bar = BarDetails { name: "Otto", instruction: "Call the police." }
+    elm.office.send(Server.bars.add(elm.leo, bar))
+    turn_away(elm, elm.leo, "Otto")
+    barred: List<Text> = ["9:00 AM: Otto was turned away. The office has barred them."]
+    expect under_leo(elm.ana.open_tab("/")) == barred
+    elm.office.send(Server.bars.lift(elm.leo, Seen.of(bar)))
+    expect under_leo(elm.ana.open_tab("/")) == barred
+  })
+}
+
+// It's 23:00 on Sunday in Honolulu as the scene begins.
+test "a refusal has the school's time, and goes at the school's midnight"
+    with scenarios, test_tabs {
+  at_school(elm => {
+    _ = elm.office.send(setting_zone(elm.office, "Pacific/Honolulu"))
+    _ = add_helper(elm.ana, "Otto")
+    wait(16h + 5m)
+    turn_away(elm, elm.leo, "Otto")
+    expect heard_by(elm.ana) == [otto_at_305]
+
+    wait(8h + 54m)
+    ana = elm.ana.open_tab("/")
+    expect under_leo(ana) == [otto_at_305]
+    wait(1m)
+    expect becomes_true(3s, () => under_leo(ana).is_empty())
+    expect elm.office.send(Server.day_log.show(date("2027-03-01"))).entries.map(it => it.details)
+      == ["Otto was turned away. They have no pass for today."]
+  })
+}
+
+test "refusals keep their order when the school's clock is put back" with scenarios, test_tabs {
+  at_school(elm => {
+    turn_away(elm, elm.mia, "Pat Doe")
+    _ = elm.office.send(setting_zone(elm.office, "America/New_York"))
+    turn_away(elm, elm.mia, "Pat Doe")
+    expect heard_by(elm.ana)
+      == ["9:00 AM: Someone was turned away.", "4:00 AM: Someone was turned away."]
+  })
+}
 
 test "both households hear of a refusal at once, until the day ends" with scenarios, test_tabs {
   at_school(elm => {
@@ -57,5 +173,48 @@ test "a guardian who is barred from a child doesn't hear of their refusals"
     turn_away(elm, elm.mia, "Pat Doe")
     expect elm.ana.open_tab("/").count(css(".refusal")) == 0
     expect under_mia(elm.ben.open_tab("/")).size == 1
+  })
+}
+
+// ## Between households
+
+const someone = "9:00 AM: Someone was turned away."
+
+test "the other household's people aren't named, even once they've changed lists"
+    with scenarios, test_tabs {
+  at_school(elm => {
+    june = add_helper(elm.ben, "June Stone")
+    for name in ["Ben Stone", " june STONE ", "Joon Stone"] { turn_away(elm, elm.mia, name) }
+    elm.ben.send(Server.helpers.remove(june))
+    _ = add_helper(elm.ana, "June Stone")
+    expect heard_by(elm.ana) == [someone, someone, someone]
+    expect heard_by(elm.ben) == [
+      "9:00 AM: Ben Stone was turned away. Today belongs to the other household.",
+      "9:00 AM: june STONE was turned away. Today belongs to the other household.",
+      someone,
+    ]
+  })
+}
+
+test "if both households list someone, each gets the reason for its own entry"
+    with scenarios, test_tabs {
+  at_school(elm => {
+    for guardian in [elm.ana, elm.ben] { _ = add_helper(guardian, "Sam Lee") }
+    turn_away(elm, elm.mia, "Sam Lee")
+    expect heard_by(elm.ana) == ["9:00 AM: Sam Lee was turned away. They have no pass for today."]
+    expect heard_by(elm.ben)
+      == ["9:00 AM: Sam Lee was turned away. Today belongs to the other household."]
+  })
+}
+
+test "a child's new household hears of an earlier refusal but not who, and the old one no longer does"
+    with scenarios, test_tabs {
+  at_school(elm => {
+    _ = add_helper(elm.ana, "Otto")
+    turn_away(elm, elm.leo, "Otto")
+    seen = elm.office.send(Server.children.one(elm.leo)).details
+    moved = children.Details { ..seen, first: elm.stone }
+    _ = elm.office.send(Server.children.update(elm.leo, Edit.of(seen, moved)))
+    expect heard_by(elm.ben) == [someone] and heard_by(elm.ana).is_empty()
   })
 }

@@ -61,7 +61,10 @@ view ChildCard(child: FamilyChild) {
 view Refusal(refusal: ShownRefusal) {
   <div class="refusal" role="alert">
     <Icon name={icons.triangle_alert}/>
-    <p><strong>"{locale.time(refusal.time)}: Someone was turned away."</strong></p>
+    <p>
+      <strong>"{locale.time(refusal.time)}: {refusal.name else "Someone"} was turned away."</strong>
+      if refusal.reason is some(reason) { " {reason}" }
+    </p>
   </div>
 }
 
