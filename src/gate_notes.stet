@@ -67,7 +67,7 @@ pub fn told_to(
   name: Str,
 ) -> Private<Attempt>? {
   household = access.household(db, who, household_id)
-  if not household.lists(name) { return none }
+  if not household.lists(name) and not access.may_name_stranger(db, who, trip.child, name) { return none }
   answer = answer_among(gate.candidates_in(trip, household_id, household), trip, name)
   Private(household_id, Attempt { name, reason: answer.reason })
 }

@@ -2,17 +2,20 @@
 import calls { Edit, Seen }
 import test_tabs { BrowserTab, css }
 import server/scenarios { TestClient, becomes_true, checkpoint, kill, move_clock, start, wait }
+import ./account { signed_in }
 import ./bars { BarDetails }
 import ./children
 import ./contacts { NewContact }
 import ./custody { date }
 import ./day_log
-import ./elm_row { ElmRow, add_helper, at_school }
+import ./elm_row { ElmRow, add_helper, at_school, child_details }
 import ./gate_notes
+import ./guardians
 import ./handovers { ChildDay, releasing }
 import ./helpers
 import ./households { add_guardian }
 import ./passes
+import ./people { id_of }
 import ./school { setting_zone }
 
 fn turn_away(elm: ElmRow, child_id: Str, name: Str, day: Str = "2027-03-01") {
@@ -193,6 +196,57 @@ test "the other household's people aren't named, even once they've changed lists
       "9:00 AM: june STONE was turned away. Today belongs to the other household.",
       someone,
     ]
+  })
+}
+
+test "a stranger who comes for a child with one household is named" with scenarios, test_tabs {
+  at_school(elm => {
+    elm.office.send(Server.bars.add(elm.leo, BarDetails { name: "Rick Vane" }))
+    for name in ["Pat Stone", "Mr Rick Vane"] { turn_away(elm, elm.leo, name) }
+    expect heard_by(elm.ana) == [
+      "9:00 AM: Pat Stone was turned away. They aren't on this child's list.",
+      "9:00 AM: Mr Rick Vane was turned away. The office has barred them.",
+    ]
+  })
+}
+
+test "someone from a sister's other household isn't named, unless this one lists them too"
+    with scenarios, test_tabs {
+  at_school(elm => {
+    _ = add_helper(elm.ben, "June Stone")
+    for guardian in [elm.ana, elm.ben] { _ = add_helper(guardian, "Sam Lee") }
+    for name in ["Ben Stone", "June", "Mrs Stone, June", "Sam Lee"] {
+      turn_away(elm, elm.leo, name)
+    }
+
+    expect heard_by(elm.ana) == [
+      someone,
+      someone,
+      someone,
+      "9:00 AM: Sam Lee was turned away. They have no pass for today.",
+    ]
+    expect heard_by(elm.ben).is_empty()
+  })
+}
+
+// Tess's own child also lives with Ben, so she can look after Leo but can't open Ben's household.
+test "a teacher who can't see a sister's other household still records a refusal"
+    with scenarios, test_tabs {
+  at_school(elm => {
+    park = elm.office.send(Server.households.add("Park home"))
+    _ = elm.office.send(Server.children.add(child_details("Jin", "Owls", park, elm.stone)))
+    elm.office.send(Server.guardians.add(park, NewContact { name: "Tess" }, "tess@example.com"))
+    turn_away(elm, elm.leo, "Ben Stone")
+    expect heard_by(elm.ana) == [someone]
+  })
+}
+
+test "a job at the school shows a guardian no more of a refusal" with scenarios, test_tabs {
+  at_school(elm => {
+    elm.office.send(Server.people.set_role(id_of(elm.office, "ben"), :office))
+    _ = add_helper(elm.ana, "Rosa")
+    turn_away(elm, elm.mia, "Rosa")
+    expect signed_in("ben").open_tab("/family").texts(css(".refusal")) == [someone]
   })
 }
 

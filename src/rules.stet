@@ -67,6 +67,15 @@ pub State is saved_state.Stored {
     kept_refusals = tx.keeps_rule("staff record a refusal as it happens, and it stays", added_now)
     proved require kept_refusals
 
+    are_discreet = refusals.all_changes(before.refusals, (key, _, now) => {
+      refusal = now else return true
+      refusal.told.all(row => before.may_hear_of(key.1, row.owner, inside(row).name))
+    })
+
+    kept_discreet =
+      tx.keeps_rule("a shared child's household only hears its own names", are_discreet)
+    proved require kept_discreet
+
     may_edit = children.all_changes(before.children, (_, _, _) => is_office)
     kept_children = tx.keeps_rule("only the office changes a child's record", may_edit)
     proved require kept_children
@@ -196,6 +205,14 @@ fn State.verdict_on(self, day: Date, child_id: Str, handover: Handover) -> Verdi
   adult = inside(stored).adult(collector.adult_id) else return :not_listed
   if adult.name != collector.name { return :not_listed }
   Pickup { child_id, child, day }.verdict(household_id, inside(stored), adult)
+}
+
+fn State.may_hear_of(self, child_id: Str, household_id: Str, name: Str) -> Bool {
+  child = @children.get(child_id) else return false
+  stored = @households.get(household_id) else return false
+  child.custody.includes(household_id)
+    and (child.custody.second is none
+      or inside(stored).adults.any(it => names.are_same(it.name, name)))
 }
 
 // Whether `rule` holds of each name that a change to a child clears from one of their bars.

@@ -1,7 +1,7 @@
 // These tests break each rule on purpose. The mutations never do, so nothing else would notice if a
 // rule were weakened or removed.
 import ./custody { Custody, date }
-import ./gate_records { Collector }
+import ./gate_records { Attempt, Collector }
 import ./pickup { mia, mums_household }
 import ./records { Adult, Pass }
 
@@ -368,6 +368,28 @@ test "staff record a refusal as it happens, and it stays" {
   force_refusal(edit refused, after: 1m)
   expect broken_rule("tess", :office, copy refused, db => force_refusal(edit db)) == rule
   expect broken_rule("tess", :office, refused, db => db.refusals.clear()) == rule
+}
+
+fn broken_by_telling(household_id: Str, child_id: Str, name: Str) -> Text? {
+  var start = sample_state()
+  start.children.put("leo", leo_in("mum"))
+  told = Private(household_id, Attempt { name, reason: "" })
+  refusal = Refusal { time: time.time_of_day(Moment.epoch()), told: [told] }
+  broken_rule(
+    "tess",
+    :teacher,
+    start,
+    db => db.refusals.put((date("2027-03-02"), child_id, "1"), refusal),
+  )
+}
+
+test "a shared child's household only hears its own names" {
+  rule = "a shared child's household only hears its own names"
+  expect broken_by_telling("mum", "mia", "ROSA DIAZ") is none
+  expect broken_by_telling("dad", "mia", "Rosa Diaz") == rule
+  expect broken_by_telling("mum", "mia", "Pat Doe") == rule
+  expect broken_by_telling("mum", "leo", "Pat Doe") is none
+  expect broken_by_telling("dad", "leo", "Pat Doe") == rule
 }
 
 // Tess is a guardian in Mia's other household. Leo only lives with Mia's mum.
