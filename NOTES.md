@@ -55,6 +55,6 @@ README.md lists the limits that the owner has accepted.
 - The gate's list works on every day, including weekends and holidays. An absence lasts for one day, and can be taken back.
 - At the gate, classes whose names differ only in case, accents or spaces are one class. If the chosen class no longer has a child, the list shows everyone.
 - Both households see which days are theirs, the date on which the next schedule starts, and whether their child is absent today or when they left.
-- A guardian's first screen shows today's refusals under each child, whoever's day it is, oldest first, with the school's time. They appear without reloading, and no mail is sent. Each stays as it was recorded until the school's day ends, and someone who is turned away twice is shown twice. Checking a name shows nothing, and nor does a refusal that an earlier release saved.
+- A guardian's first screen shows today's refusals under each child, whoever's day it is, oldest first, with the school's time. On a phone, a child who has any comes first. They appear without reloading, and no mail is sent. Each stays as it was recorded until the school's day ends, and someone who is turned away twice is shown twice. Checking a name shows nothing, and nor does a refusal that an earlier release saved.
 - A refusal gives the name and the teacher's reason if that name was on the household's own list. If both households list it, each gets the reason for its own entry.
 - Anyone else is just "Someone", with no reason, for a child with two households. For a child with one, they're named, unless a brother or sister has another household, and it lists someone whom the name may stand for, as a bar would match them, or is closed to that teacher. A household that the child joins later that day is also told just "Someone".

@@ -119,7 +119,6 @@ main > .alert:first-child { margin-bottom: 1.5rem }
 }
 .bar-warning svg, .refusal svg { flex: none; width: 1.4rem; height: 1.4rem }
 .bar-warning .cleared { margin-top: 0.4rem; padding-top: 0.4rem; border-top: 1px solid #ffffff66 }
-.refusal p { min-width: 0; margin: 0; overflow-wrap: anywhere }
 .candidates { display: grid; gap: 0.5rem; margin: 0; padding: 0; list-style: none }
 .candidates li {
   display: flex;
@@ -134,6 +133,12 @@ main > .alert:first-child { margin-bottom: 1.5rem }
 .allowed .reason { color: light-dark(#166534, #86efac) }
 .refused li { background: var(--muted) }
 .refused .reason { color: light-dark(#b42318, #fda29b) }
+
+/* A phone shows one child at a time, so one with a refusal comes first. */
+.refusal p { min-width: 0; margin: 0; overflow-wrap: anywhere }
+@media (width < 40rem) {
+  .card:has(> .refusal) { order: -1 }
+}
 
 /* Calendars have a row for each week, from Monday to Friday. */
 .calendar { display: grid; grid-template-columns: repeat(5, minmax(0, 1fr)); gap: 0.4rem }

@@ -62,3 +62,17 @@ test "the schedule form and its preview fit a phone, with the households' whole 
     expect not tab.overflows_horizontally(css("dialog, .preview .day, .preview .day *"))
   })
 }
+
+test "a second child's refusal is on a phone's first screenful, with the whole name"
+    with scenarios, test_tabs {
+  set_time_limit(2m)
+  at_school(elm => {
+    leo = ChildDay { child_id: elm.leo, day: date("2027-03-01") }
+    elm.tess.send(Server.gate_notes.turn_away(leo, "Featherstonehaugh".repeat(5)))
+    tab = elm.ana.open_tab("/")
+    tab.resize(360, 640)
+    shown = tab.bounding_box(css(".refusal"))
+    expect shown.y + shown.height < tab.bounding_box(css("nav")).y
+    expect not tab.overflows_horizontally(css(".refusal, .refusal *"))
+  })
+}
