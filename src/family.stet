@@ -50,7 +50,13 @@ export query overview(user: User, db: State, now: Now, start: Date?) -> Family {
 }
 
 // This isn't given the store, so privacy.stet needn't look inside it.
-fn shown(home: Home, places: Map<Text, Whereabouts>, refused: Map<Text, List<ShownRefusal>>, today: Date, start: Date?) -> Family {
+fn shown(
+  home: Home,
+  places: Map<Text, Whereabouts>,
+  refused: Map<Text, List<ShownRefusal>>,
+  today: Date,
+  start: Date?,
+) -> Family {
   page = days.week_page(start, today, week_count: 3)
   dates = page.mondays.flat_map(days.school_days)
   children = home.children.map((id, child) => FamilyChild {

@@ -102,12 +102,15 @@ test "nothing that one household reads or does tells it who the other's people a
 }
 
 // Ana's helper is turned away, gets a pass, collects Mia, and is then mentioned in two bars and
-// a cleared name.
+// a cleared name. Rosa, and Ben's helper June, are turned away whether or not Ana lists them.
 fn busy_afternoon(elm: ElmRow, name: Str, phone: Str) -> Reply {
   helper_id = elm.ana.send(Server.helpers.add(NewContact { name, phone }))
-  elm.tess.send(
-    Server.gate_notes.turn_away(ChildDay { child_id: elm.mia, day: date("2027-03-01") }, name)
-  )
+  _ = add_helper(elm.ana, if name == "Rosa Diaz" { "June Stone" } else { "Jane Kerr" })
+  mia = ChildDay { child_id: elm.mia, day: date("2027-03-01") }
+  for asking in [name, "Rosa Diaz", "June Stone"] {
+    elm.tess.send(Server.gate_notes.turn_away(mia, asking))
+  }
+
   elm.ana.send(Server.passes.give_weekly(helper_id, [elm.mia], [1]))
   elm.tess.send(releasing(elm.mia, elm.diaz, helper_id))
   bar = BarDetails { name: "Caller {phone}", instruction: "Tell {name}." }

@@ -11,6 +11,7 @@ import ./custody { date }
 import ./elm_row { ElmRow, add_helper, at_school }
 import ./family { FamilyDay }
 import ./gate
+import ./gate_notes
 import ./guardians
 import ./handovers { AdultRef, ChildDay }
 import ./helpers { Occasion }
@@ -111,6 +112,24 @@ test "a name is cleared for one child, and stays so until it's taken back or the
     :clear_or_take_back(:mia, person),
     :bar_or_lift(:mia, person),
     :bar_or_lift(:mia, person),
+  ])
+}
+
+// Drawn histories seldom turn away someone whose pass is on hold, or move a child afterward.
+test "guardians hear of refusals as the model says, whoever comes" with scenarios {
+  set_time_limit(2m)
+  (kid, person) = (each(Kid.all), each(Person.rosa, Person.sam, Person.ben))
+  replay([
+    :add_or_remove_helper(:ana, :sam),
+    :turn_away(kid, person),
+    :give_once(:luis, :rosa, kid, :today),
+    :bar_or_lift(kid, :luis),
+    :turn_away(kid, person),
+    :rehome(:mia, Plan { first: :diaz, second: :park, pattern: :even }),
+    :bar_or_lift(kid, person),
+    :turn_away(kid, person),
+    :move_guardian(:ben, :park),
+    :let_days_pass(:tomorrow),
   ])
 }
 
@@ -266,6 +285,12 @@ fn Real.send(edit self, step: Step, model: Model) -> Int {
       Server.handovers.release(
         ChildDay { child_id: @kid(kid), day: day(model.today) },
         AdultRef { household_id: @home(home), adult_id: @adult(home, person) },
+      )
+    )
+    :turn_away(kid, person) => @teacher.post_call(
+      Server.gate_notes.turn_away(
+        ChildDay { child_id: @kid(kid), day: day(model.today) },
+        person.full_name,
       )
     )
     :absent_or_present(kid) => {
@@ -428,6 +453,12 @@ fn Real.compare_family(self, model: Model, parent: Person, client: TestClient) {
       number = monday + i / 5 * 7 + i % 5
       if number >= model.today { compare_day(shown_day, model, home, kid, number) }
     }
+
+    expect shown.refusals.map(it => (it.name, it.reason))
+      == model.turned_away.filter(it => it.kid == kid).map(it => {
+        reason = it.reasons.get(home)
+        (reason.map(_ => Text(it.person.full_name)), copy reason)
+      })
 
     expect match model.outcomes.get(kid) {
       none => shown.whereabouts is :not_collected

@@ -47,12 +47,16 @@ pub type Step =
   | rehome(Kid, Plan)
   | move_guardian(Parent, Home?)
   | release(Kid, Home, Person)
+  | turn_away(Kid, Person)
   | absent_or_present(Kid)
   | let_days_pass(Soon)
 
 // With `is_weekly`, `day` is from 0 for Monday to 6 for Sunday.
 pub data Permission { home: Home, holder: Person, kid: Kid, is_weekly: Bool, day: Int }
 pub type Outcome = absent | left_with(Home, Person)
+
+// `reasons` has the households that are told who it was.
+pub data TurnedAway { kid: Kid, person: Person, reasons: Map<Home, Text> }
 
 pub data Model {
   today: Int = 0,
@@ -66,6 +70,7 @@ pub data Model {
   moved: Map<(Kid, Int), Home> = Map(),
   schedules: Map<(Kid, Int), List<List<Home>>> = Map(),  // by the day that they start
   outcomes: Map<Kid, Outcome> = Map(),                   // today's
+  turned_away: List<TurnedAway> = [],  // today's
 }
 
 // ## Who may collect
@@ -162,6 +167,14 @@ fn Model.may_change(self, parent: Person, home: Home, helper: Person) -> Bool {
   not @is_barred_from_all(parent) and held.all(pass => @may_arrange(parent, pass.kid))
 }
 
+fn Model.is_told_who(self, home: Home, kid: Kid, person: Person) -> Bool {
+  if not @plan(kid).has(home) { return false }
+  if @lists(home, person) { return true }
+  @plan(kid).second is none and not Home.all.any(other => {
+    @lists(other, person) and Kid.all.any(it => @plan(it).has(home) and @plan(it).has(other))
+  })
+}
+
 // ## What each step does
 
 // Returns false if the step is refused, and then changes nothing.
@@ -228,6 +241,19 @@ pub fn Model.apply(edit self, step: Step) -> Bool {
       if @outcomes.has(kid) or @refusal(kid, @today, home, person) is not none { return false }
       @outcomes[kid] = :left_with(home, person)
     }
+    :turn_away(kid, person) => {
+      if @collectors(kid, @today).has(person) { return false }
+      var reasons = Map<Home, Text>()
+      for home in Home.all.filter(it => @is_told_who(it, kid, person)) {
+        reasons[home] = if @is_barred(kid, person) {
+          "The office has barred them."
+        } else {
+          @refusal(kid, @today, home, person) else panic("they may not collect")
+        }
+      }
+
+      @turned_away.push(TurnedAway { kid, person, reasons })
+    }
     :absent_or_present(kid) => match @outcomes.get(kid) {
       none => @outcomes[kid] = :absent
       some(:absent) => _ = @outcomes.swap_remove(kid)
@@ -235,7 +261,11 @@ pub fn Model.apply(edit self, step: Step) -> Bool {
     }
     :let_days_pass(soon) => {
       today = @today + soon.days
-      if today != @today { @outcomes = Map() }
+      if today != @today {
+        @outcomes = Map()
+        @turned_away = []
+      }
+
       @givers.retain((pass, _) => pass.is_weekly or pass.day >= today)
       @today = today
     }

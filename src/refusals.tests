@@ -1,5 +1,6 @@
 // What guardians are told when someone is turned away.
 import calls { Edit, Seen }
+import tasks
 import test_tabs { BrowserTab, css }
 import server/scenarios { TestClient, becomes_true, checkpoint, kill, move_clock, start, wait }
 import ./account { signed_in }
@@ -9,6 +10,7 @@ import ./contacts { NewContact }
 import ./custody { date }
 import ./day_log
 import ./elm_row { ElmRow, add_helper, at_school, child_details }
+import ./family
 import ./gate_notes
 import ./guardians
 import ./handovers { ChildDay, releasing }
@@ -176,6 +178,25 @@ test "a guardian who is barred from a child doesn't hear of their refusals"
     turn_away(elm, elm.mia, "Pat Doe")
     expect elm.ana.open_tab("/").count(css(".refusal")) == 0
     expect under_mia(elm.ben.open_tab("/")).size == 1
+  })
+}
+
+test "refusals that arrive together are all shown, in the same order as at the gate"
+    with scenarios {
+  at_school(elm => {
+    leo = ChildDay { child_id: elm.leo, day: date("2027-03-01") }
+    presses = [(elm.tess, "Pat Doe"), (elm.office, "Pat Doe"), (elm.office, "Kit Roe")]
+    simulate(only: [], () => {
+      statuses = tasks.map_index(
+        3,
+        i => presses[i].0.post_call(Server.gate_notes.turn_away(leo, presses[i].1)).status(),
+      )
+      expect statuses == [200, 200, 200]
+      shown = elm.ana.send(Server.family.overview(none)).children[1].refusals
+      expect shown.map(it => "{it.name else ""} was turned away. {it.reason else ""}")
+        == elm.tess.send(Server.gate_notes.today(elm.leo)).map(it => it.text)
+      expect shown.size == 3
+    })
   })
 }
 
