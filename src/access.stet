@@ -76,6 +76,24 @@ pub fn open_own<T>(who: Viewer, stored: Private<T>) -> read T? {
   open(who, stored)
 }
 
+// The caller without any job, so that privacy.stet knows that no other household comes into it.
+pub fn off_duty(db: State, user: User) -> Viewer {
+  claim result.household_id == db.household_of_account(user.id) and result.rank < Role.teacher.rank()
+
+  Viewer {
+    id: user.id,
+    rank: Role.guardian.rank(),
+    household_id: db.household_of_account(user.id),
+    family: [],
+  }
+}
+
+// Of rows that are kept for each household, their own household's.
+pub fn own_among<T: Copy>(who: Viewer, rows: [Private<T>]) -> T? {
+  row = try rows.first_where(it => who.household_id == it.owner)
+  copy open_own(who, row)
+}
+
 // `children` is by id. It leaves out those whom this guardian is barred from collecting, whose
 // names are in `barred_from`.
 pub data Home {
@@ -111,6 +129,11 @@ pub fn home(db: State, user: User) -> Home {
 
 // For the screens that tell them so.
 pub fn home_even_if_barred(db: State, user: User) -> Home {
+  claim if succeeds { db.household_of_account(user.id) == result.id }
+  claim if succeeds {
+    every id, _ in result.children { db.children.row(id)?.custody.includes(result.id) == true }
+  }
+
   who = viewer(db, user)
   id = who.household_id else fail calls.forbidden(not_a_guardian)
   stored = db.households.get(id) else fail calls.forbidden(not_a_guardian)

@@ -2,10 +2,12 @@
 // household's people are ever looked at.
 import time { Date, TimeOfDay }
 import server/backend { Now, User }
+import server/private_rows
 import ./access { Home, Viewer }
 import ./days { WeekPage }
+import ./gate_records { Refusal }
 import ./pickup { Pickup }
-import ./state { State }
+import ./state { Refusals, State }
 
 // `collector` is none on the other household's day.
 pub data Departure { time: TimeOfDay, collector: Text? }
@@ -42,21 +44,35 @@ pub data Family {
 }
 
 export query overview(user: User, db: State, now: Now, start: Date?) -> Family {
-  (who, home) = (access.viewer(db, user), access.home_even_if_barred(db, user))
+  // A guardian is shown only their own children, each with all of today's refusals and no others.
+  claim if succeeds {
+    every child in result.children {
+      db.household_of_account(user.id) is some(own)
+        and db.children.row(child.id)?.custody.includes(own) == true
+        and child.refusals == all_told_to(own, db.refusals, db.local_time(now).date, child.id)
+    }
+  }
+
+  (who, home) = (access.off_duty(db, user), access.home_even_if_barred(db, user))
   today = db.local_time(now).date
   places = home.children.keys().map(id => (id, whereabouts(db, who, id, today)))
-  refused = home.children.keys().map(id => (id, refusals(db, who, id, today)))
-  shown(home, Map.of(places, it => it), Map.of(refused, it => it), today, start)
+  shown(who, home, Map.of(places, it => it), db.refusals, today, start)
 }
 
-// This isn't given the store, so privacy.stet needn't look inside it.
+// This isn't given the households, so privacy.stet needn't look inside it.
 fn shown(
+  who: Viewer,
   home: Home,
   places: Map<Text, Whereabouts>,
-  refused: Map<Text, List<ShownRefusal>>,
+  saved: Refusals,
   today: Date,
   start: Date?,
 ) -> Family {
+  claim every child in result.children {
+    home.children.has(child.id)
+      and child.refusals == all_told_to(who.household_id, saved, today, child.id)
+  }
+
   page = days.week_page(start, today, week_count: 3)
   dates = page.mondays.flat_map(days.school_days)
   children = home.children.map((id, child) => FamilyChild {
@@ -64,7 +80,7 @@ fn shown(
     name: child.name,
     class_name: child.class_name,
     whereabouts: places.get(id) else panic("each child was looked up"),
-    refusals: refused.get(id) else panic("each child was looked up"),
+    refusals: recorded(saved, today, id).map(row => heard(who, row.1)),
     today: family_day(home, Pickup { child_id: id, child, day: today }, today),
     days: dates.map(
       day => family_day(home, Pickup { child_id: id, child: copy child, day }, today)
@@ -97,9 +113,31 @@ fn whereabouts(db: State, who: Viewer, child_id: Str, today: Date) -> Whereabout
 }
 
 // Their ids keep them in order, even if the school's clock has been put back.
-fn refusals(db: State, who: Viewer, child_id: Str, today: Date) -> List<ShownRefusal> {
-  db.refusals.all().under((today, child_id)).values().map(refusal => {
-    attempt = refusal.told.filter_map(row => copy access.open_own(who, row)).first()
-    ShownRefusal { time: refusal.time, name: attempt?.name, reason: attempt?.reason }
-  })
+fn recorded(saved: Refusals, day: Date, child_id: Text) -> List<((Date, Text, Text), Refusal)> {
+  claim every row in result { saved.row(row.0) == row.1 }
+  claim every row in result { row.0.0 == day }
+  claim every row in result { row.0.1 == child_id }
+  claim every id: Text {
+    if saved.row((day, child_id, id)) is some(it) { result.has(((day, child_id, id), it)) }
+  }
+
+  saved.all().under((day, child_id)).to_list()
+}
+
+fn heard(who: Viewer, refusal: Refusal) -> ShownRefusal {
+  claim identical(result, as_told_to(who.household_id, refusal))
+
+  attempt = access.own_among(who, refusal.told)
+  ShownRefusal { time: refusal.time, name: attempt?.name, reason: attempt?.reason }
+}
+
+spec fn as_told_to(own: Text?, refusal: Refusal) -> ShownRefusal {
+  row = refusal.told.first_where(it => own == it.owner)
+    else return ShownRefusal { time: refusal.time, name: none, reason: none }
+  attempt = row.read(private_rows.read_as(row.owner))
+  ShownRefusal { time: refusal.time, name: attempt?.name, reason: attempt?.reason }
+}
+
+spec fn all_told_to(own: Text?, saved: Refusals, day: Date, child_id: Text) -> [ShownRefusal] {
+  recorded(saved, day, child_id).map(row => as_told_to(own, row.1))
 }

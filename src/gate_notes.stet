@@ -36,6 +36,14 @@ fn answer_among(candidates: [Candidate], trip: Pickup, name: Str) -> Answer {
 }
 
 export mutation turn_away(user: User, edit db: State, edit tx: Tx, shown: ChildDay, name: Name) {
+  // Guardians hear of it, whoever it was.
+  claim if succeeds {
+    any id: Text {
+      db.refusals.row((shown.day, shown.child_id, id)) is not none
+        and (old db).refusals.row((shown.day, shown.child_id, id)) is none
+    }
+  }
+
   who = access.at_gate(db, user)
   trip = handovers.todays_pickup(db, who, tx.now, shown)
   answer = answer_for(db, who, trip, name)
@@ -66,13 +74,26 @@ pub fn told_to(
   household_id: Text,
   name: Str,
 ) -> Private<Attempt>? {
+  claim if succeeds and result is some(row) {
+    row.owner == household_id
+      and row.read(private_rows.read_as(household_id))?.name == name
+      and db.saved_household(household_id) is some(own)
+      and (trip.child.custody.second is none or own.lists(name))
+  }
+
   household = access.household(db, who, household_id)
-  if not household.lists(name) and not access.may_name_stranger(db, who, trip.child, name) { return none }
+  if not household.lists(name) and not access.may_name_stranger(db, who, trip.child, name) {
+    return none
+  }
+
   answer = answer_among(gate.candidates_in(trip, household_id, household), trip, name)
   Private(household_id, Attempt { name, reason: answer.reason })
 }
 
 export mutation add(user: User, edit db: State, edit tx: Tx, shown: ChildDay, text: Remark) {
+  // Guardians' queries don't read the notes, as privacy.stet proves.
+  claim identical(db, State { ..old db, notes: db.notes })
+
   trip = handovers.todays_pickup(db, access.at_gate(db, user), tx.now, shown)
   if text.is_blank() { fail calls.invalid("Write the note first.", field: "text") }
   save(edit db, edit tx, trip, :remark, text)

@@ -70,7 +70,7 @@ pub data Model {
   moved: Map<(Kid, Int), Home> = Map(),
   schedules: Map<(Kid, Int), List<List<Home>>> = Map(),  // by the day that they start
   outcomes: Map<Kid, Outcome> = Map(),                   // today's
-  turned_away: List<TurnedAway> = [],  // today's
+  turned_away: List<TurnedAway> = [],                    // today's
 }
 
 // ## Who may collect

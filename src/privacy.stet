@@ -4,13 +4,16 @@ import calls { CallError, Edit }
 import time { Date }
 import server/backend { Now, User }
 import server/private_rows { Private }
-import ./access
+import server/store
+import ./access { Viewer }
 import ./account { Me }
 import ./contacts { ContactDetails, NewContact }
 import ./family { Family }
-import ./gate_records { Collector, Handover }
+import ./gate_notes
+import ./gate_records { Collector, Handover, Note }
 import ./helpers { HelperList, Occasion }
 import ./passes
+import ./pickup { Pickup }
 import ./records { Household, Weekday }
 import ./state { State }
 
@@ -92,12 +95,18 @@ pub fn queries_hide_other_households(
   own = db.household_of_account(user.id)
   if own == id or other.has_guardian(user.id) { return proof_only(true) }
 
+  home = outcome(() => access.home_even_if_barred(db, user))
+  who = access.off_duty(db, user)
   before = outcome(() => ask(query, user, db, now))
   db.put_household(id, other)
   still_own = db.household_of_account(user.id)
   prove if own is some(own_id) { still_own == own_id }
   prove if still_own is some(own_id) { own == own_id }
   prove still_own == own
+  still_home = outcome(() => access.home_even_if_barred(db, user))
+  prove identical(still_home, home)
+  still_who = access.off_duty(db, user)
+  prove identical(still_who, who)
   after = outcome(() => ask(query, user, db, now))
   prove if query is :me { identical(before, after) }
   prove if query is :overview(_) { identical(before, after) }
@@ -156,5 +165,42 @@ pub fn queries_hide_other_collectors(
   before = outcome(() => ask(query, user, db, now))
   db.handovers.put(key, Handover { ..handover, collector: Private(owner, other) })
   after = outcome(() => ask(query, user, db, now))
+  proof_only(identical(before, after))
+}
+
+// ## What guardians hear from the gate
+
+pub fn queries_hide_notes(
+  edit db: State,
+  user: User,
+  now: Now,
+  query: Query,
+  take other: store.Table<(Date, Text, Text), Private<Note>>,
+) -> ProofOnly<Bool> fails nothing {
+  claim result
+
+  before = outcome(() => ask(query, user, db, now))
+  db.notes = other
+  after = outcome(() => ask(query, user, db, now))
+  proof_only(identical(before, after))
+}
+
+// What's saved for one household of a shared child doesn't depend on whom the other lists.
+pub fn refusals_hide_other_households(
+  edit db: State,
+  who: Viewer,
+  trip: Pickup,
+  name: Text,
+  own: Text,
+  id: Text,
+  other: Household,
+) -> ProofOnly<Bool> fails nothing {
+  claim result
+
+  if own == id or trip.child.custody.second is none { return proof_only(true) }
+
+  before = outcome(() => gate_notes.told_to(db, who, trip, own, name))
+  db.put_household(id, other)
+  after = outcome(() => gate_notes.told_to(db, who, trip, own, name))
   proof_only(identical(before, after))
 }

@@ -66,6 +66,7 @@ pub ChildIndexes is store.Indexes<Text, Child> {
 }
 
 pub type Children = store.Table<Text, Child, store.InMemory, ChildIndexes>
+pub type Refusals = store.Table<(Date, Text, Text), Refusal>
 
 // A private row's owner is a household, or else the staff.
 pub type State {
@@ -79,7 +80,7 @@ pub type State {
 
   // These two are by day, child and id.
   pub notes: store.Table<(Date, Text, Text), Private<Note>> = store.Table(),
-  pub refusals: store.Table<(Date, Text, Text), Refusal> = store.Table(),
+  pub refusals: Refusals = store.Table(),
 }
 
 pub State is store.Tables
