@@ -1,7 +1,7 @@
 # Notes
 
 ## Open questions
-- **May a guardian be told the name of someone who was turned away, if they aren't on the guardian's own list?** The ticket asks who it was, and rule 7 hides the other household's people. For a child with two households, for now they aren't told. An unlisted name may be the other household's sitter, misspelled, just removed or about to be added, and naming only true strangers would show whom that household lists.
+- **May a guardian be told the name of someone who was turned away, if they aren't on the guardian's own list?** The ticket asks who it was, and rule 7 hides the other household's people. For a child with two households, for now they aren't told. An unlisted name may be the other household's sitter, misspelled, just removed or about to be added, and naming only true strangers would show whom that household lists. For a child with one household they're told, which leaves the small gap that README.md's limits describe, if a brother or sister has two. Saying "Someone" there too would close it.
 - **Should a guardian learn of a bar on someone they don't list?** Until now they didn't. For now they do when that person is turned away and is named to them, since the ticket asks for the teacher's reason.
 
 README.md lists the limits that the owner has accepted.
