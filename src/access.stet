@@ -78,7 +78,8 @@ pub fn open_own<T>(who: Viewer, stored: Private<T>) -> read T? {
 
 // The caller without any job, so that privacy.stet knows that no other household comes into it.
 pub fn off_duty(db: State, user: User) -> Viewer {
-  claim result.household_id == db.household_of_account(user.id) and result.rank < Role.teacher.rank()
+  claim result.household_id == db.household_of_account(user.id)
+    and result.rank < Role.teacher.rank()
 
   Viewer {
     id: user.id,
