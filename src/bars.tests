@@ -78,6 +78,29 @@ test "a bar on Li Wang doesn't stop the mother, Lili Wang" with scenarios {
   })
 }
 
+test "a bar on Rick James Vane stops RJ Vane, who has a pass" with scenarios {
+  at_school(school => {
+    rj = add_helper(school.ana, "RJ Vane")
+    school.ana.send(Server.passes.give_once(rj, [school.leo], date("2027-03-01")))
+    school.office.send(Server.bars.add(school.leo, BarDetails { name: "Rick James Vane" }))
+    expect school.tess.send(releasing(school.leo, school.diaz, rj)) fails e
+      and e.message == "RJ Vane may not take Leo. The office has barred them."
+
+    card = school.tess.send(Server.gate.card(school.leo))
+    expect card.refused.map(it => (it.contact.name, it.reason))
+      == [("RJ Vane", "The office has barred them.")]
+    for typed in [Text("rj vane"), "Vane, RJ", "Mr RJ Vane"] {
+      expect school.tess.send(Server.gate_notes.check_name(card.shown, typed)).reason
+        == "The office has barred them."
+    }
+
+    for typed in [Text("RK Vane"), "Ray Vane", "Rosa Vane"] {
+      expect school.tess.send(Server.gate_notes.check_name(card.shown, typed)).reason
+        == "They aren't on this child's list."
+    }
+  })
+}
+
 // ## Clearing a name
 
 fn clearing(child_id: Str, bar: Name, name: Name) -> ExportCall<()> {
@@ -141,6 +164,17 @@ test "the office confirms a cleared name, which only it and the gate see, and ta
     tab.click("Take back clearing ANA DÍAZ from the bar on A. Diaz")
     expect tab.texts(css(".bars small")) == ["Stops Ana Diaz"] and tab.count(css(".cleared")) == 0
     expect allowed_to_take(school, school.leo).is_empty()
+  })
+}
+
+test "a bar on Adam Lee Vane stops Al Vane, until the office clears him" with scenarios {
+  at_school(school => {
+    al = add_helper(school.ana, "Al Vane")
+    school.ana.send(Server.passes.give_once(al, [school.leo], date("2027-03-01")))
+    school.office.send(Server.bars.add(school.leo, BarDetails { name: "Adam Lee Vane" }))
+    expect allowed_to_take(school, school.leo) == ["Ana Diaz"]
+    school.office.send(clearing(school.leo, "Adam Lee Vane", "Al Vane"))
+    school.tess.send(releasing(school.leo, school.diaz, al))
   })
 }
 
