@@ -250,3 +250,64 @@ test "a bar holds if a whole word is repeated, however it's written" (
     expect may_be_same_person(barred, "{in_list.write(given, surname)} {style.write(parts)}")
   }
 }
+
+// ## Initials that have no dots
+
+// Many of these begin with the letters of another, and "Mr" and "Dr" may be titles or initials.
+type Word = rick | james | david | moss | r | j | rj | jr | rr | jd | rjm | mr | dr
+type Words = List<Word> where 1 <= it.size <= 4
+
+fn each_letter_begins_another(word: Str, others: [Text]) -> Bool {
+  var unused = others.map(it => it[0])
+  for letter in word.bytes { _ = unused.remove(unused.find(letter) else return false) }
+  true
+}
+
+// The name with dots in every choice of the words that may be initials, including none.
+fn with_dots(words: [Text], others: [Text]) -> List<Text> {
+  var ways: List<Text> = [""]
+  for word in words {
+    var spellings: List<Text> = [word]
+    if each_letter_begins_another(word, others) {
+      spellings.push(word.bytes.map(letter => "{Char(letter)}.").join(""))
+    }
+
+    ways = ways.flat_map(way => spellings.map(spelling => "{way} {spelling}"))
+  }
+
+  ways
+}
+
+fn match_as_written(name: Str, other: Str) -> Bool {
+  is_within(words_of(name), words_of(other)) or is_within(words_of(other), words_of(name))
+}
+
+test "words that may be initials count as they would with dots, and nothing else changes" (
+  pairs: [(Words, Words); 20],
+  is_in_capitals: Bool,
+) {
+  for (in_bar, in_list) in pairs {
+    (words, others) = (in_bar.map(it => Text(it.name)), in_list.map(it => Text(it.name)))
+    (barred, listed) = (words.join(" "), others.join(" "))
+    expect may_be_same_person(if is_in_capitals { barred.upper_ascii() } else { barred }, listed)
+      == with_dots(words, others)
+        .any(name => with_dots(others, words).any(other => match_as_written(name, other)))
+  }
+}
+
+// The letters of "Mr" begin "Moss" and "Rick", and the initials "DR" look like a title.
+test "a bar holds if given names are cut to their initials and run together" (
+  title: Title,
+  gap: Gap,
+  style: Style,
+  is_surname_first: Bool,
+) {
+  (given, letters) =
+    each(("Rick James", "RJ"), ("David Rick", "DR"), ("Éva Émile Rose", "EER"), ("Иван Пётр", "ИП"))
+  initials = style.write(letters.chars.map(letter => ("{letter}", "{letter}")))
+  for surname in ["Vane", "Moss", "Diaz"] {
+    short = if is_surname_first { [surname, initials] } else { [initials, surname] }
+    (barred, listed) = ("{given} {surname}", "{title.text}{short.join(gap.text)}")
+    expect may_be_same_person(barred, listed) and may_be_same_person(listed, barred)
+  }
+}
