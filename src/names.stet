@@ -41,16 +41,50 @@ pub fn are_same(name: Str, other: Str) -> Bool {
 }
 
 // A bar goes by this, so it errs toward a match: the words may come in any order, and either name
-// may have more of them, or cut some to their initials. A wrong match costs a call to the office,
-// and a missed one far more.
+// may have more of them, or cut some to their initials, with or without dots. A wrong match costs a
+// call to the office, and a missed one far more.
 pub fn may_be_same_person(name: Str, other: Str) -> Bool {
   claim if name == other or are_same(name, other) { result }
 
   (words, other_words) = (words_of(name), words_of(other))
-  words.join("") == other_words.join("")
-    or is_within(words, other_words)
-    or is_within(other_words, words)
+  if words.join("") == other_words.join("") { return true }
+
+  other_readings = readings(other_words, words)
+  readings(words, other_words)
+    .any(one => other_readings.any(another => is_within(one, another) or is_within(another, one)))
 }
+
+// Each word that's read both ways doubles the work, so after four, the rest are read as initials.
+const max_readings = 16
+
+// A name as it's written, and with words such as "RJ" taken apart into initials. Each is read both
+// ways, since in "Mr RJ Moss" the title's letters may begin "Moss" and "Rick".
+fn readings(words: [Text], others: [Text]) -> List<List<Text>> {
+  var ways: List<List<Text>> = [[]]
+  for word in words {
+    if not may_be_initials(word, others) {
+      for edit way in ways { way.push(word) }
+      continue
+    }
+
+    apart = ways.map(way => way + letter_by_letter(word))
+    ways = if ways.size < max_readings { ways.map(way => way + [word]) + apart } else { apart }
+  }
+
+  if not ways.has(words) { ways.push(words) }
+  ways
+}
+
+// Whether each of its letters begins a different one of `others`.
+fn may_be_initials(word: Str, others: [Text]) -> Bool {
+  if not 1 < word.char_count() <= others.size { return false }
+  letters = letter_by_letter(word)
+  letters.all(letter => {
+    letters.count(it => it == letter) <= others.count(it => it.starts_with(letter))
+  })
+}
+
+fn letter_by_letter(word: Str) -> List<Text> { word.chars.map(letter => "{letter}") }
 
 const titles: List<Text> = [
   "mr", "mrs", "ms", "miss", "mx", "dr", "prof", "rev", "sir", "aunt", "auntie", "uncle", "cousin",

@@ -311,3 +311,48 @@ test "a bar holds if given names are cut to their initials and run together" (
     expect may_be_same_person(barred, listed) and may_be_same_person(listed, barred)
   }
 }
+
+test "a short word is only taken for initials if each letter has a word of its own" {
+  (barred, listed, is_stopped) = each(
+    ("MJ Smith", "Mary Jane Smith", true),
+    ("Adam Lee Vane", "Al Vane", true),
+    ("Rick James Vane", "RJV", true),
+    ("RJ Vane Senior", "J. R. Vane", true),
+    ("Li Wang", "Lili Wang", false),
+    ("Alan Nunez Diaz", "Ana Diaz", false),
+    ("Rick James Vane", "RK Vane", false),
+    ("Rick James Vane", "RR Vane", false),
+  )
+  expect may_be_same_person(barred, listed) == is_stopped
+  expect may_be_same_person(listed, barred) == is_stopped
+}
+
+test "a word may be initials in one place and not in another" {
+  expect may_be_same_person("Mrs Rev", "Mr S Mr")
+  expect may_be_same_person("M Ms D RJM", "S RR J Mr")
+}
+
+test "a name that's full of possible initials is still told from a relative's" {
+  many = "RJ JR ".repeat(15)
+  expect may_be_same_person("Rick James Moss", "Mr {many}Moss")
+  expect not may_be_same_person("Rick James Moss", "Mr {many}Diaz")
+}
+
+// If a change catches one of these, take it out of README.md too.
+test "the forms that README.md says get past a bar do" {
+  (barred, listed) = each(
+    ("Rick Vane", "RJ Vane"),
+    ("Rick Vane", "R. J. Vane"),
+    ("Rick Vane", "R. Vane Jr"),
+    ("Rick James Vane", "Rick Vane Jr"),
+    ("Rick James Vane", "Uncle Rick"),
+    ("Rick James Vane", "RJVane"),
+    ("Rick James Vane", "RickJ Vane"),
+    ("Rick J. Vane", "R. James Vane"),
+    ("RJ Vane", "JR Vane"),
+    ("Rick James Vane", "Ricky Vane"),
+    ("Rick James Vane", "Rick Vain"),
+    ("Rick James Vane", "Rick V\u{430}ne"),
+  )
+  expect not may_be_same_person(barred, listed)
+}
