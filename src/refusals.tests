@@ -220,6 +220,36 @@ test "the other household's people aren't named, even once they've changed lists
   })
 }
 
+test "for a child with one household, only the names on its own list are given"
+    with scenarios, test_tabs {
+  has_a_sister = each(true, false)
+  at_school(elm => {
+    if not has_a_sister {
+      elm.office.send(
+        Server.children.remove(Seen.of(elm.office.send(Server.children.one(elm.mia))))
+      )
+    }
+
+    _ = add_helper(elm.ben, "Grandma June")
+    elm.ben.send(Server.helpers.remove(add_helper(elm.ben, "Kit Roe")))
+    _ = add_helper(elm.ana, "Otto")
+    elm.office.send(Server.bars.add(elm.leo, BarDetails { name: "Karl Voss" }))
+    for name in ["June Stone", "Kit Roe", "Benjamin Stone", "Karl Voss", "Otto"] {
+      turn_away(elm, elm.leo, name)
+    }
+
+    otto = "Otto was turned away. They have no pass for today."
+    expect heard_by(elm.ana) == [someone, someone, someone, someone, "9:00 AM: {otto}"]
+    expect elm.office.send(Server.day_log.show(none)).entries.map(it => it.details).reversed() == [
+      "June Stone was turned away. They aren't on this child's list.",
+      "Kit Roe was turned away. They aren't on this child's list.",
+      "Benjamin Stone was turned away. They aren't on this child's list.",
+      "Karl Voss was turned away. The office has barred them.",
+      otto,
+    ]
+  })
+}
+
 test "a stranger who comes for a child with one household is named" with scenarios, test_tabs {
   at_school(elm => {
     elm.office.send(Server.bars.add(elm.leo, BarDetails { name: "Rick Vane" }))
