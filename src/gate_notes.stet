@@ -75,10 +75,12 @@ pub fn told_to(
   name: Str,
 ) -> Private<Attempt>? {
   claim if succeeds and result is some(row) {
-    row.owner == household_id
-      and row.read(private_rows.read_as(household_id))?.name == name
-      and db.saved_household(household_id) is some(own)
-      and (trip.child.custody.second is none or own.lists(name))
+    row.owner == household_id and row.read(private_rows.read_as(household_id))?.name == name
+  }
+
+  // It's told who came if it lists that name, and only then.
+  claim if succeeds {
+    db.saved_household(household_id) is some(own) and (result is not none) == own.lists(name)
   }
 
   household = access.household(db, who, household_id)

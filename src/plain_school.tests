@@ -167,14 +167,6 @@ fn Model.may_change(self, parent: Person, home: Home, helper: Person) -> Bool {
   not @is_barred_from_all(parent) and held.all(pass => @may_arrange(parent, pass.kid))
 }
 
-fn Model.is_told_who(self, home: Home, kid: Kid, person: Person) -> Bool {
-  if not @plan(kid).has(home) { return false }
-  if @lists(home, person) { return true }
-  @plan(kid).second is none and not Home.all.any(other => {
-    @lists(other, person) and Kid.all.any(it => @plan(it).has(home) and @plan(it).has(other))
-  })
-}
-
 // ## What each step does
 
 // Returns false if the step is refused, and then changes nothing.
@@ -244,7 +236,7 @@ pub fn Model.apply(edit self, step: Step) -> Bool {
     :turn_away(kid, person) => {
       if @collectors(kid, @today).has(person) { return false }
       var reasons = Map<Home, Text>()
-      for home in Home.all.filter(it => @is_told_who(it, kid, person)) {
+      for home in Home.all.filter(it => @plan(kid).has(it) and @lists(it, person)) {
         reasons[home] = if @is_barred(kid, person) {
           "The office has barred them."
         } else {

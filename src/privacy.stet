@@ -185,7 +185,7 @@ pub fn queries_hide_notes(
   proof_only(identical(before, after))
 }
 
-// What's saved for one household of a shared child doesn't depend on whom the other lists.
+// What's saved for one household doesn't depend on whom any other lists.
 pub fn refusals_hide_other_households(
   edit db: State,
   who: Viewer,
@@ -197,7 +197,7 @@ pub fn refusals_hide_other_households(
 ) -> ProofOnly<Bool> fails nothing {
   claim result
 
-  if own == id or trip.child.custody.second is none { return proof_only(true) }
+  if own == id { return proof_only(true) }
 
   before = outcome(() => gate_notes.told_to(db, who, trip, own, name))
   db.put_household(id, other)

@@ -72,8 +72,7 @@ pub State is saved_state.Stored {
       refusal.told.all(row => before.may_hear_of(key.1, row.owner, inside(row).name))
     })
 
-    kept_discreet =
-      tx.keeps_rule("a shared child's household only hears its own names", are_discreet)
+    kept_discreet = tx.keeps_rule("a household only hears the names on its list", are_discreet)
     proved require kept_discreet
 
     may_edit = children.all_changes(before.children, (_, _, _) => is_office)
@@ -211,8 +210,7 @@ fn State.may_hear_of(self, child_id: Str, household_id: Str, name: Str) -> Bool 
   child = @children.get(child_id) else return false
   stored = @households.get(household_id) else return false
   child.custody.includes(household_id)
-    and (child.custody.second is none
-      or inside(stored).adults.any(it => names.are_same(it.name, name)))
+    and inside(stored).adults.any(it => names.are_same(it.name, name))
 }
 
 // Whether `rule` holds of each name that a change to a child clears from one of their bars.

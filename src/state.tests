@@ -383,12 +383,13 @@ fn broken_by_telling(household_id: Str, child_id: Str, name: Str) -> Text? {
   )
 }
 
-test "a shared child's household only hears its own names" {
-  rule = "a shared child's household only hears its own names"
+test "a household only hears the names on its list" {
+  rule = "a household only hears the names on its list"
   expect broken_by_telling("mum", "mia", "ROSA DIAZ") is none
   expect broken_by_telling("dad", "mia", "Rosa Diaz") == rule
   expect broken_by_telling("mum", "mia", "Pat Doe") == rule
-  expect broken_by_telling("mum", "leo", "Pat Doe") is none
+  expect broken_by_telling("mum", "leo", "Rosa Diaz") is none
+  expect broken_by_telling("mum", "leo", "Pat Doe") == rule
   expect broken_by_telling("dad", "leo", "Pat Doe") == rule
 }
 
