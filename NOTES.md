@@ -1,8 +1,7 @@
 # Notes
 
 ## Open questions
-- **May a guardian be told the name of someone who was turned away, if they aren't on the guardian's own list?** The ticket asks who it was, and rule 7 hides the other household's people. For a child with two households, for now they aren't told. An unlisted name may be the other household's sitter, misspelled, just removed or about to be added, and naming only true strangers would show whom that household lists. For a child with one household they're told, which leaves the small gap that README.md's limits describe, if a brother or sister has two. Saying "Someone" there too would close it.
-- **Should a guardian learn of a bar on someone they don't list?** Until now they didn't. For now they do when that person is turned away and is named to them, since the ticket asks for the teacher's reason.
+There are none.
 
 README.md lists the limits that the owner has accepted.
 
@@ -30,6 +29,7 @@ README.md lists the limits that the owner has accepted.
 ### What guardians hear from the gate
 11. A guardian is only shown refusals that were recorded today for one of their own children.
 12. A teacher's note for the office is never shown to a guardian.
+13. A refusal only gives a guardian a name, or a reason, if that name was on their own household's list at the time.
 
 ## Other rules that a user would notice
 - "Today" is the date in the school's time zone, which the office sets. Until it has, the gate says so in place of its list, and calendars go by UTC. Once a child has gone home, the zone can't be changed to one where it's another date, or that would put the clock forward to 6 pm or later.
@@ -50,11 +50,11 @@ README.md lists the limits that the owner has accepted.
 - Days can be moved, schedules started, and one-day passes given, from today up to 366 days ahead.
 - A household's guardians share its helpers, and any of them can end a pass. Removing a guardian ends the passes that they gave. Giving a pass again makes it the new giver's.
 - A weekly pass is for Monday to Friday. A pass is refused for a barred helper, and a one-day pass for a day that's the other household's. One that stops counting later stays listed, with the reason, and counts again if its day comes back. A weekly pass that falls on none of the household's days, from today to 366 days ahead, can be given, and its listing says so.
-- A guardian learns that a bar stops them or someone on their own list, or someone whom a refusal names to them, and nothing else about bars. One who is barred from a child can't see that child's refusals, see or change their days, passes or handovers, or change or remove a helper who still has a pass for that child. One who is barred from all of the household's children, when it has any, can't see, add, change or remove helpers, and is told to contact the office.
+- A guardian learns that a bar stops them or someone on their own list, and nothing else about bars. One who is barred from a child can't see that child's refusals, see or change their days, passes or handovers, or change or remove a helper who still has a pass for that child. One who is barred from all of the household's children, when it has any, can't see, add, change or remove helpers, and is told to contact the office.
 - A teacher confirms each handover first. After a mistake, they can add a note, which the office reads in the log.
 - The gate's list works on every day, including weekends and holidays. An absence lasts for one day, and can be taken back.
 - At the gate, classes whose names differ only in case, accents or spaces are one class. If the chosen class no longer has a child, the list shows everyone.
 - Both households see which days are theirs, the date on which the next schedule starts, and whether their child is absent today or when they left.
 - A guardian's first screen shows today's refusals under each child, whoever's day it is, oldest first, with the school's time. On a phone, a child who has any comes first. They appear without reloading, and no mail is sent. Each stays as it was recorded until the school's day ends, and someone who is turned away twice is shown twice. Checking a name shows nothing, and nor does a refusal that an earlier release saved.
 - A refusal gives the name and the teacher's reason if that name was on the household's own list. If both households list it, each gets the reason for its own entry.
-- Anyone else is just "Someone", with no reason, for a child with two households. For a child with one, they're named, unless a brother or sister has another household, and it lists someone whom the name may stand for, as a bar would match them, or is closed to that teacher. A household that the child joins later that day is also told just "Someone".
+- Anyone else is just "Someone", with the time and no reason, whether the child has one household or two. A household that the child joins later that day is also told just "Someone". The office's log keeps every name and reason.

@@ -5,7 +5,6 @@ import time { Date }
 import server/backend { Staff, User }
 import server/private_rows { Private }
 import ./gate_records { Note }
-import ./names
 import ./pickup
 import ./records { Adult, Child, Household }
 import ./roles { Role }
@@ -299,23 +298,6 @@ pub fn notes(who: Viewer, stored: [Private<Note>]) -> List<Note> {
   stored
     .filter_map(row => copy open(who, row))
     .filter(note => not who.is_related_to(note.household_ids))
-}
-
-// Whether a household of this child's may be told a name that it doesn't list. If the child has
-// two, that name may well be the other's sitter, however it's spelled, and naming only strangers
-// would show whom the other lists. A brother's or sister's other household is kept back by name.
-pub fn may_name_stranger(db: State, who: Viewer, collected: Child, name: Str) -> Bool {
-  if collected.custody.second is not none { return false }
-  own = collected.custody.first
-  homes = db.children_of(own).values().flat_map(sibling => sibling.custody.households())
-  Set.of(homes).keys().all(id => id == own or lists_nobody_like(db, who, id, name))
-}
-
-// It's false of a household that the viewer can't open.
-fn lists_nobody_like(db: State, who: Viewer, household_id: Str, name: Str) -> Bool {
-  stored = db.households.get(household_id) else panic("a child's households exist")
-  other = open(who, stored) else return false
-  other.adults.all(adult => not names.may_be_same_person(adult.name, name))
 }
 
 // An account has a guardian's name and email address.

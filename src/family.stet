@@ -13,7 +13,7 @@ import ./state { Refusals, State }
 pub data Departure { time: TimeOfDay, collector: Text? }
 pub type Whereabouts = not_collected | absent | left(Departure)
 
-// `name` and `reason` are none if it may have been one of the other household's people.
+// `name` and `reason` are none unless the household listed that name.
 pub data ShownRefusal { time: TimeOfDay, name: Text?, reason: Text? }
 
 // `guardians` and `helpers` have the names of those who may collect.

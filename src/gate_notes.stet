@@ -65,8 +65,9 @@ export mutation turn_away(user: User, edit db: State, edit tx: Tx, shown: ChildD
   db.refusals.insert((trip.day, trip.child_id, tx.new_id()), refusal)
 }
 
-// What one of the child's households may learn, besides the time. The reason goes by its own list,
-// since another's would give away that they list this person too.
+// What one of the child's households may learn, besides the time. A name that it doesn't list may
+// be another household's sitter, however it's spelled. The reason goes by its own list too, since
+// another's would give away that they list this person.
 pub fn told_to(
   db: State,
   who: Viewer,
@@ -84,9 +85,7 @@ pub fn told_to(
   }
 
   household = access.household(db, who, household_id)
-  if not household.lists(name) and not access.may_name_stranger(db, who, trip.child, name) {
-    return none
-  }
+  if not household.lists(name) { return none }
 
   answer = answer_among(gate.candidates_in(trip, household_id, household), trip, name)
   Private(household_id, Attempt { name, reason: answer.reason })

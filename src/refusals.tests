@@ -185,6 +185,7 @@ test "refusals that arrive together are all shown, in the same order as at the g
     with scenarios {
   at_school(elm => {
     leo = ChildDay { child_id: elm.leo, day: date("2027-03-01") }
+    for name in ["Pat Doe", "Kit Roe"] { _ = add_helper(elm.ana, name) }
     presses = [(elm.tess, "Pat Doe"), (elm.office, "Pat Doe"), (elm.office, "Kit Roe")]
     simulate(only: [], () => {
       statuses = tasks.map_index(
@@ -246,17 +247,6 @@ test "for a child with one household, only the names on its own list are given"
       "Benjamin Stone was turned away. They aren't on this child's list.",
       "Karl Voss was turned away. The office has barred them.",
       otto,
-    ]
-  })
-}
-
-test "a stranger who comes for a child with one household is named" with scenarios, test_tabs {
-  at_school(elm => {
-    elm.office.send(Server.bars.add(elm.leo, BarDetails { name: "Rick Vane" }))
-    for name in ["Pat Stone", "Mr Rick Vane"] { turn_away(elm, elm.leo, name) }
-    expect heard_by(elm.ana) == [
-      "9:00 AM: Pat Stone was turned away. They aren't on this child's list.",
-      "9:00 AM: Mr Rick Vane was turned away. The office has barred them.",
     ]
   })
 }

@@ -68,7 +68,9 @@ test "a second child's refusal is on a phone's first screenful, with the whole n
   set_time_limit(2m)
   at_school(elm => {
     leo = ChildDay { child_id: elm.leo, day: date("2027-03-01") }
-    elm.tess.send(Server.gate_notes.turn_away(leo, "Featherstonehaugh".repeat(5)))
+    long = "Featherstonehaugh".repeat(5)
+    _ = add_helper(elm.ana, long)
+    elm.tess.send(Server.gate_notes.turn_away(leo, long))
     tab = elm.ana.open_tab("/")
     tab.resize(360, 640)
     shown = tab.bounding_box(css(".refusal"))
