@@ -4,7 +4,7 @@ import server/scenarios { TestClient, becomes_true, wait }
 import ./account { signed_in }
 import ./contacts { NewContact }
 import ./custody { date }
-import ./elm_row { child_details }
+import ./elm_row { ElmRow, at_school, child_details }
 import ./handovers { ChildDay, releasing }
 import ./main { play }
 import ./people { invited }
@@ -43,6 +43,65 @@ test "a time zone that doesn't exist is refused" with scenarios {
     change = Edit.of(none, some(Details { name: "Elm Row", time_zone: "Mars/Olympus" }))
     expect signed_in("admin").send(Server.school.save(change)) fails e
       and e.message == "Choose a time zone from the list."
+  })
+}
+
+// ## Changing the zone
+
+type Record = handover | absence | refusal | note
+
+fn record(elm: ElmRow, kind: Record, day: Str) {
+  leo = ChildDay { child_id: elm.leo, day: date(day) }
+  elm.tess.send(match kind {
+    :handover => releasing(elm.leo, elm.diaz, day: day)
+    :absence => Server.handovers.mark_absent(leo)
+    :refusal => Server.gate_notes.turn_away(leo, "Pat Doe")
+    :note => Server.gate_notes.add(leo, "Has a cold.")
+  })
+}
+
+test "a wrong zone isn't put right until yesterday's record can't count as today's" with scenarios {
+  kind = each(Record.all)
+  at_school(elm => {
+    wait(16h + 5m)  // It's 01:05 on March 2, and 3:05 PM on March 1 in Honolulu.
+    record(elm, kind, "2027-03-02")
+    for at, pause in [0h, 17h, 7h] {
+      wait(pause)
+      expect elm.office.send(setting_zone(elm.office, "Pacific/Honolulu")) fails e
+        and e.kind is :invalid
+
+      renamed = some(Details { name: "School {at}", time_zone: "UTC" })
+      _ = elm.office.send(
+        Server.school.save(Edit.of(elm.office.send(Server.school.details()), renamed))
+      )
+      expect elm.office.send(Server.school.details()) == renamed
+    }
+
+    wait(17h)
+    _ = elm.office.send(setting_zone(elm.office, "Pacific/Honolulu"))
+    expect elm.tess.send(Server.gate.card(elm.leo)).status is :waiting
+    expect elm.office.send(Server.day_log.show(none)).entries.is_empty()
+  })
+}
+
+test "the zone can be changed until something is recorded, and again the next morning"
+    with scenarios, test_tabs {
+  at_school(elm => {
+    for time_zone in ["Europe/Paris", "UTC"] {
+      _ = elm.office.send(setting_zone(elm.office, time_zone))
+    }
+
+    record(elm, :handover, "2027-03-01")
+    tab = elm.office.open_tab("/school")
+    tab.type("Time zone", "Europe/Paris")
+    tab.click("Save")
+    expect tab.screen()
+      .contains("Try on a day before anything is recorded, or after a day with no pickups.")
+    expect elm.office.send(Server.school.details())?.time_zone == "UTC"
+    tab.close()
+
+    wait(22h)
+    _ = elm.office.send(setting_zone(elm.office, "Europe/Paris"))
   })
 }
 
