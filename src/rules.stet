@@ -99,9 +99,12 @@ pub State is saved_state.Stored {
     kept_school = tx.keeps_rule("only the office sets up the school", may_set_up)
     proved require kept_school
 
-    // "Once a day" is about a date, so nothing may bring on another while it's still the afternoon.
-    is_same_day = school == before.school or keeps_the_afternoon(before, after, tx.now)
-    kept_day = tx.keeps_rule("a new time zone doesn't start the afternoon over", is_same_day)
+    // A record keeps its date, so under another zone it could count for the wrong day.
+    is_between_days = after.time_zone() == before.time_zone()
+      or (not after.has_records_from(before.local_time(tx.now).date)
+        and not after.has_records_from(after.local_time(tx.now).date))
+    kept_day =
+      tx.keeps_rule("the time zone only changes once every record is past", is_between_days)
     proved require kept_day
 
     only_own_name = account_names.all_changes(before.account_names, (id, _, _) => id == tx.user_id)
@@ -274,12 +277,6 @@ fn leaves_helpers_alone(
 
 // Once a child has gone home, the clock isn't put forward to this hour or later.
 pub const evening_hour = 18
-
-fn keeps_the_afternoon(before: State, after: State, now: Moment) -> Bool {
-  (was, becomes) = (before.local_time(now), after.local_time(now))
-  after.handovers.count_under(was.date) == 0
-    or (becomes.date == was.date and (becomes.time <= was.time or becomes.time.hour < evening_hour))
-}
 
 fn leaves_gate_alone(before: State, after: State, family: [Text]) -> Bool {
   State { handovers, absences, notes, refusals, .. } = after

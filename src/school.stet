@@ -1,5 +1,6 @@
 // The school's name, and the time zone that decides when its day changes.
 import calls { Edit }
+import time { Date }
 import tzdata
 import zone { LocalTime }
 import server/backend { Staff, Tx }
@@ -17,6 +18,11 @@ export query details(_: Staff, db: State) -> Details? { saved_details(db) }
 export query time_zones(_: Staff) -> List<Text> { tzdata.names() }
 
 export mutation save(_: Staff, edit db: State, edit tx: Tx, change: Edit<Details?>) -> Details? {
+  // After a change of zone, nothing that was recorded earlier counts as today's, or a later day's.
+  claim if succeeds and db.time_zone() != (old db).time_zone() {
+    every day: Date { if (old db).has_record_on(day) { day < db.local_time(tx.now).date } }
+  }
+
   school =
     change.over(saved_details(db)) else fail calls.invalid("Enter the school's name and time zone.")
   if tzdata.load(school.time_zone) is none {

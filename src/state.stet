@@ -85,10 +85,33 @@ pub type State {
 
 pub State is store.Tables
 
+pub fn State.time_zone(self) -> Text { @school?.time_zone else "UTC" }
+
 // What the calendar and the clock on the school's wall show.
 pub fn State.local_time(self, now: Moment) -> LocalTime {
-  time_zone = tzdata.load(@school?.time_zone else "UTC") else panic("only a known zone is saved")
+  time_zone = tzdata.load(@time_zone()) else panic("only a known zone is saved")
   time_zone.to_local(now)
+}
+
+// Whether anything that the gate has recorded is dated this day or later.
+pub fn State.has_records_from(self, first: Date) -> Bool {
+  claim result == any day: Date { day >= first and @has_record_on(day) }
+
+  not @handovers.all().from(first).keys().is_empty()
+    or not @absences.all().from(first).keys().is_empty()
+    or not @refusals.all().from(first).keys().is_empty()
+    or not @notes.all().from(first).keys().is_empty()
+}
+
+pub spec fn State.has_record_on(self, day: Date) -> Bool {
+  any child_id: Text {
+    @handovers.row((day, child_id)) is not none
+      or @absences.row((day, child_id)) is not none
+      or any id: Text {
+        @refusals.row((day, child_id, id)) is not none
+          or @notes.row((day, child_id, id)) is not none
+      }
+  }
 }
 
 pub fn State.is_own_name(self, account_id: Str, name: Str) -> Bool {

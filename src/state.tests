@@ -279,43 +279,50 @@ test "a child is released at most once a day" {
 
 fn set_zone(edit db: State, time_zone: Str) { db.school = School { name: "Elm Row", time_zone } }
 
-// It's midnight in UTC, 09:00 in Tokyo, 14:00 in Kiritimati, and still Monday in Honolulu.
-test "a new time zone doesn't start the afternoon over" {
-  rule = "a new time zone doesn't start the afternoon over"
-  var gone_home = sample_state()
-  force_handover(edit gone_home, 1, "Ana Diaz")
-  expect is_allowed("tess", :office, db => set_zone(edit db, "Pacific/Honolulu"))
-  expect is_allowed("tess", :office, copy gone_home, db => set_zone(edit db, "Asia/Tokyo"))
-  expect broken_rule("tess", :office, gone_home, db => set_zone(edit db, "Pacific/Honolulu"))
-    == rule
+// It's midnight in UTC, so it's Tuesday there and in Tokyo, and still Monday in Honolulu.
+test "the time zone only changes once every record is past" {
+  rule = "the time zone only changes once every record is past"
+  (from, to, day, is_refused) = each(
+    ("UTC", "Asia/Tokyo", "2027-03-01", false),
+    ("UTC", "Asia/Tokyo", "2027-03-02", true),
+    ("UTC", "Asia/Tokyo", "2027-03-03", true),
+    ("UTC", "Pacific/Honolulu", "2027-02-28", false),
+    ("UTC", "Pacific/Honolulu", "2027-03-01", true),
+    ("Pacific/Honolulu", "UTC", "2027-02-28", false),
+    ("Pacific/Honolulu", "UTC", "2027-03-01", true),
+    ("Pacific/Honolulu", "Pacific/Honolulu", "2027-03-01", false),
+  )
+
+  var start = sample_state()
+  set_zone(edit start, from)
+  match each(0..4) {
+    0 => force_handover(edit start, 1, "Ana Diaz", day)
+    1 => force_absence(edit start, day)
+    2 => force_refusal(edit start, day)
+    else => force_note(edit start, "Late again.", day: day)
+  }
+
+  expect broken_rule("tess", :office, start, db => set_zone(edit db, to))
+    == if is_refused { some(rule) } else { none }
+}
+
+test "nor does it change along with a handover, or by being taken away" {
+  rule = "the time zone only changes once every record is past"
   expect broken_rule("tess", :office, db => {
     force_handover(edit db, 1, "Ana Diaz")
     set_zone(edit db, "Pacific/Honolulu")
   }) == rule
-}
-
-// It's Monday, at 14:00 in Honolulu, 17:00 in Denver, 18:00 in Chicago and 19:00 in New York.
-test "once a child has gone home, the clock isn't put forward into the evening" {
-  (from, to, is_refused) = each(
-    ("Pacific/Honolulu", "America/Denver", false),
-    ("Pacific/Honolulu", "America/Chicago", true),
-    ("America/Chicago", "America/New_York", true),
-    ("America/New_York", "America/Chicago", false),
-    ("America/New_York", "America/Toronto", false),
-  )
 
   var gone_home = sample_state()
-  set_zone(edit gone_home, from)
+  set_zone(edit gone_home, "Pacific/Honolulu")
   force_handover(edit gone_home, 1, "Ana Diaz", "2027-03-01")
-  expect is_allowed("tess", :office, copy gone_home, db => set_zone(edit db, to)) != is_refused
-  expect broken_rule("tess", :office, gone_home, db => { db.school = none })
-    == "a new time zone doesn't start the afternoon over"
+  expect broken_rule("tess", :office, gone_home, db => { db.school = none }) == rule
 }
 
-fn force_absence(edit db: State) {
+fn force_absence(edit db: State, day: Str = "2027-03-02") {
   clock = time.time_of_day(Moment.epoch())
   absence = Absence { child_name: "Mia", time: clock, staff_id: "tess" }
-  db.absences.put((date("2027-03-02"), "mia"), absence)
+  db.absences.put((date(day), "mia"), absence)
 }
 
 test "only staff say who is absent, and an absent child isn't handed over" {
@@ -329,7 +336,12 @@ test "only staff say who is absent, and an absent child isn't handed over" {
   expect not is_allowed("tess", :teacher, gone_home, db => force_absence(edit db))
 }
 
-fn force_note(edit db: State, text: Str, owner: Str = gate_records.staff_owner) {
+fn force_note(
+  edit db: State,
+  text: Str,
+  owner: Str = gate_records.staff_owner,
+  day: Str = "2027-03-02",
+) {
   clock = time.time_of_day(Moment.epoch())
   note = Note {
     child_name: "Mia",
@@ -340,7 +352,7 @@ fn force_note(edit db: State, text: Str, owner: Str = gate_records.staff_owner) 
     text,
   }
 
-  db.notes.put((date("2027-03-02"), "mia", "1"), Private(owner, note))
+  db.notes.put((date(day), "mia", "1"), Private(owner, note))
 }
 
 test "only staff write a note, and nobody changes one" {
@@ -422,7 +434,7 @@ fn broken_by_tess(make_edit: fn(edit State)) -> Text? {
 test "staff don't work the gate for their own family" {
   rule = "staff don't work the gate for their own family"
   expect broken_by_tess(db => force_handover(edit db, 1, "Ana Diaz")) == rule
-  expect broken_by_tess(force_absence) == rule
+  expect broken_by_tess(db => force_absence(edit db)) == rule
   expect broken_by_tess(db => force_refusal(edit db)) == rule
   expect broken_by_tess(db => force_note(edit db, "Late again.")) == rule
 }
@@ -445,7 +457,7 @@ test "nothing is recorded at the gate without a time zone" {
   new.school = none
   expect broken_rule("tess", :teacher, copy new, db => force_handover(edit db, 1, "Ana Diaz"))
     == rule
-  expect broken_rule("tess", :teacher, copy new, force_absence) == rule
+  expect broken_rule("tess", :teacher, copy new, db => force_absence(edit db)) == rule
   expect broken_rule("tess", :teacher, copy new, db => force_refusal(edit db)) == rule
   expect broken_rule("tess", :teacher, copy new, db => force_note(edit db, "Late again.")) == rule
   expect is_allowed("olive", :office, new, db => set_zone(edit db, "Pacific/Honolulu"))
