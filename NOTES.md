@@ -18,7 +18,7 @@ README.md lists the limits that the owner has accepted.
 3. A bar beats every permission, for each name that it matches and the office hasn't cleared, also when initials have no dots.
 4. A pass counts only while the guardian who gave it is in the household, and isn't barred from that child.
 5. A child is released at most once a day, even if two teachers press together. A handover is saved with the reason that allowed it, and is never changed or removed, even if it was a mistake.
-6. Only staff record a handover, only for today, and never for a child who is marked absent. No handover, absence, refusal or note is recorded before the school has a time zone.
+6. Only staff record a handover, only for today, and never for a child who is marked absent. No handover, absence, refusal or note is recorded before the school has a time zone, and no change of zone makes an earlier day's record count as today's.
 
 ### Between households
 7. One household never sees the other's name, people, phone numbers or passes, or who collected on its days. That includes schedules, previews, warnings and refusals.
@@ -32,7 +32,8 @@ README.md lists the limits that the owner has accepted.
 13. A refusal only gives a guardian a name, or a reason, if that name was on their own household's list at the time.
 
 ## Other rules that a user would notice
-- "Today" is the date in the school's time zone, which the office sets. Until it has, the gate says so in place of its list, and calendars go by UTC. Once a child has gone home, the zone can't be changed to one where it's another date, or that would put the clock forward to 6 pm or later.
+- "Today" is the date in the school's time zone, which the office sets. Until it has, the gate says so in place of its list, and calendars go by UTC.
+- The zone can't be changed while any handover, absence, refusal or note is dated today or later, by the old zone or the new one. The office is told to try on a day before anything is recorded, or after a day with no pickups. An absence that was taken back doesn't count, and a school with no zone counts as being in UTC. The school's name can always be changed, though not in the same save as a zone that's refused.
 - Weeks run from Monday to Sunday, and keep their rhythm over New Year. The office says whose weeks are whose only for a new child or new households. That applies at once, including to the current week, and holds until a schedule starts.
 - A child with two households can have *schedules*. Each has a start date and a cycle of one to four weeks, which gives each of Monday to Friday to a household. Saturday and Sunday go with the cycle's Friday, so one that starts on a weekend gives that weekend to its own week-one Friday. Week one is the week of the start date, and the cycle repeats until the next schedule starts. The form offers alternate weeks, 2-2-3 and 2-2-5-5, with either household first.
 - A child can have ten schedules to come, and one that starts today isn't among them. Saving one on another's start date replaces it, after confirming. One can be cancelled up to and on its start date, and the one before then carries on in its own rhythm.

@@ -127,7 +127,7 @@ test "a new time zone can't bring midnight into the afternoon" with scenarios {
   at_school(elm => {
     elm.tess.send(releasing(elm.mia, elm.diaz))
     moving = setting_zone(elm.office, "Pacific/Kiritimati")
-    expect elm.office.send(moving) fails e and e.message.contains("already evening")
+    expect elm.office.send(moving) fails e and e.message.contains("can't be changed")
     wait(90m)
     expect elm.tess.send(releasing(elm.mia, elm.diaz, day: "2027-03-02")) fails e
       and e.message.contains("for another day")
@@ -140,8 +140,9 @@ test "a new time zone can't bring midnight into the afternoon" with scenarios {
 test "a new time zone can't start the afternoon over" with scenarios {
   at_school(elm => {
     elm.tess.send(releasing(elm.mia, elm.diaz))
-    expect elm.office.send(setting_zone(elm.office, "Pacific/Honolulu")) fails e
-      and e.message.contains("a different date")
-    _ = elm.office.send(setting_zone(elm.office, "Europe/Paris"))
+    for time_zone in ["Pacific/Honolulu", "Europe/Paris"] {
+      expect elm.office.send(setting_zone(elm.office, time_zone)) fails e
+        and e.message.contains("can't be changed")
+    }
   })
 }

@@ -129,13 +129,18 @@ test "a refusal has the school's time, and goes at the school's midnight"
   })
 }
 
+// Sydney's summer time ends at 16:00 UTC on April 3.
 test "refusals keep their order when the school's clock is put back" with scenarios, test_tabs {
   at_school(elm => {
-    turn_away(elm, elm.mia, "Pat Doe")
-    _ = elm.office.send(setting_zone(elm.office, "America/New_York"))
-    turn_away(elm, elm.mia, "Pat Doe")
-    expect heard_by(elm.ana)
-      == ["9:00 AM: Someone was turned away.", "4:00 AM: Someone was turned away."]
+    _ = elm.office.send(setting_zone(elm.office, "Australia/Sydney"))
+    for pause in [24h * 33 + 6h + 50m, 20m] {
+      move_clock(pause)
+      mia = ChildDay { child_id: elm.mia, day: date("2027-04-04") }
+      signed_in("tess").send(Server.gate_notes.turn_away(mia, "Pat Doe"))
+    }
+
+    expect heard_by(signed_in("ana"))
+      == ["2:50 AM: Someone was turned away.", "2:10 AM: Someone was turned away."]
   })
 }
 

@@ -275,9 +275,6 @@ fn leaves_helpers_alone(
   })
 }
 
-// Once a child has gone home, the clock isn't put forward to this hour or later.
-pub const evening_hour = 18
-
 fn leaves_gate_alone(before: State, after: State, family: [Text]) -> Bool {
   State { handovers, absences, notes, refusals, .. } = after
   handovers.all_changes(before.handovers, (key, _, _) => not before.is_in(key.1, family))

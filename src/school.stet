@@ -1,8 +1,6 @@
 // The school's name, and the time zone that decides when its day changes.
 import calls { Edit }
-import time { Date }
 import tzdata
-import zone { LocalTime }
 import server/backend { Staff, Tx }
 import ./names { Name }
 import ./state { School, State }
@@ -20,7 +18,7 @@ export query time_zones(_: Staff) -> List<Text> { tzdata.names() }
 export mutation save(_: Staff, edit db: State, edit tx: Tx, change: Edit<Details?>) -> Details? {
   // After a change of zone, nothing that was recorded earlier counts as today's, or a later day's.
   claim if succeeds and db.time_zone() != (old db).time_zone() {
-    every day: Date { if (old db).has_record_on(day) { day < db.local_time(tx.now).date } }
+    (old db).has_only_records_before(db.local_time(tx.now).date)
   }
 
   school =
@@ -29,24 +27,17 @@ export mutation save(_: Staff, edit db: State, edit tx: Tx, change: Edit<Details
     fail calls.invalid("Choose a time zone from the list.", field: "time_zone")
   }
 
-  was = db.local_time(tx.now)
+  (old_zone, old_today) = (db.time_zone(), db.local_time(tx.now).date)
   db.school = School { name: school.name, time_zone: school.time_zone }
 
-  if db.handovers.count_under(was.date) > 0 { check_is_same_day(was, db.local_time(tx.now)) }
+  // Records keep their dates, so yesterday's could become today's, or today's be forgotten.
+  if db.time_zone() != old_zone
+      and (db.has_records_from(old_today) or db.has_records_from(db.local_time(tx.now).date)) {
+    fail calls.invalid(
+      "The time zone can't be changed while the gate has a record for today or later, in either zone. Try on a day before anything is recorded, or after a day with no pickups.",
+      field: "time_zone",
+    )
+  }
+
   school
-}
-
-// With a new date, now or soon, the children who have gone home could be released again.
-fn check_is_same_day(was: LocalTime, becomes: LocalTime) {
-  if becomes.date != was.date {
-    fail calls.invalid(
-      "Children have gone home today, and it's a different date in that zone. Try again later."
-    )
-  }
-
-  if becomes.time > was.time and becomes.time.hour >= state.evening_hour {
-    fail calls.invalid(
-      "Children have gone home today, and it's already evening in that zone. Try again tomorrow."
-    )
-  }
 }

@@ -1,4 +1,5 @@
 import calls { ExportCall }
+import tasks
 import test_tabs { css }
 import server/scenarios { TestClient, becomes_true, wait }
 import ./account { signed_in }
@@ -102,6 +103,26 @@ test "the zone can be changed until something is recorded, and again the next mo
 
     wait(22h)
     _ = elm.office.send(setting_zone(elm.office, "Europe/Paris"))
+  })
+}
+
+// In Honolulu it's still Sunday, so Monday's handover can only be saved before the change.
+test "of a handover and a change of zone that arrive together, only one is saved" with scenarios {
+  at_school(elm => {
+    moving = setting_zone(elm.office, "Pacific/Honolulu")
+    simulate(only: [], () => {
+      statuses = tasks.map_index(2, i => {
+        reply = if i == 0 {
+          elm.office.post_call(moving)
+        } else {
+          elm.tess.post_call(releasing(elm.leo, elm.diaz))
+        }
+
+        reply.status()
+      })
+
+      expect statuses.sorted() == [200, 400]
+    })
   })
 }
 

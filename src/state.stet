@@ -95,23 +95,27 @@ pub fn State.local_time(self, now: Moment) -> LocalTime {
 
 // Whether anything that the gate has recorded is dated this day or later.
 pub fn State.has_records_from(self, first: Date) -> Bool {
-  claim result == any day: Date { day >= first and @has_record_on(day) }
+  claim result == not @has_only_records_before(first)
 
-  not @handovers.all().from(first).keys().is_empty()
-    or not @absences.all().from(first).keys().is_empty()
-    or not @refusals.all().from(first).keys().is_empty()
-    or not @notes.all().from(first).keys().is_empty()
+  @handovers.all().reversed().limit(1).keys().any(last => last.0 >= first)
+    or @absences.all().reversed().limit(1).keys().any(last => last.0 >= first)
+    or @refusals.all().reversed().limit(1).keys().any(last => last.0 >= first)
+    or @notes.all().reversed().limit(1).keys().any(last => last.0 >= first)
 }
 
-pub spec fn State.has_record_on(self, day: Date) -> Bool {
-  any child_id: Text {
-    @handovers.row((day, child_id)) is not none
-      or @absences.row((day, child_id)) is not none
-      or any id: Text {
-        @refusals.row((day, child_id, id)) is not none
-          or @notes.row((day, child_id, id)) is not none
-      }
+pub spec fn State.has_only_records_before(self, day: Date) -> Bool {
+  every key: (Date, Text) {
+    if @handovers.row(key) is not none { key.0 < day }
   }
+    and every key: (Date, Text) {
+      if @absences.row(key) is not none { key.0 < day }
+    }
+    and every key: (Date, Text, Text) {
+      if @refusals.row(key) is not none { key.0 < day }
+    }
+    and every key: (Date, Text, Text) {
+      if @notes.row(key) is not none { key.0 < day }
+    }
 }
 
 pub fn State.is_own_name(self, account_id: Str, name: Str) -> Bool {
