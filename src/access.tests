@@ -1,7 +1,7 @@
 import calls { Edit, Seen }
 import test_tabs { css }
 import server/access_test { Customer }
-import server/scenarios { becomes_true }
+import server/scenarios { becomes_true, kill, start }
 import ./account { signed_in }
 import ./bars { BarDetails }
 import ./children { Details }
@@ -213,6 +213,62 @@ test "the gate doesn't speak of a namesake who is the teacher, a helper, or has 
 
     elm.office.send(Server.people.set_role(id_of(elm.office, "ben"), :teacher))
     expect not signed_in("ben").send(Server.gate.list()).has_a_guardians_name
+  })
+}
+
+// ## Guardians who have been removed
+
+test "a guardian's change of address shows a parent in the office nothing"
+    with scenarios, test_tabs {
+  at_school(elm => {
+    elm.office.send(Server.people.set_role(id_of(elm.office, "ana"), :office))
+    sue = NewContact { name: "Sue Hart" }
+    _ = add_guardian(elm.office, elm.stone, sue)
+    ana = signed_in("ana")
+    at_first = ana.send(Server.people.list())
+
+    elm.office.send(Server.guardians.remove(elm.stone, 2))
+    expect ana.send(Server.people.list()) == at_first
+    elm.office.send(Server.guardians.add(elm.stone, sue, "sue.hart@example.com"))
+    expect ana.send(Server.people.list()) == at_first
+    kill()
+    start([])
+    expect ana.open_tab("/school/accounts").texts(css("tbody td:nth-child(2)"))
+      == ["ana@example.com", "admin@example.com", "tess@example.com"]
+
+    elm.office.send(Server.people.set_disabled(id_of(elm.office, "sue"), true))
+    sues = elm.office.send(Server.people.list()).filter(it => it.name == "Sue Hart")
+    expect sues.map(it => (it.email, it.is_disabled)).sorted()
+      == [("sue.hart@example.com", false), ("sue@example.com", true)]
+  })
+}
+
+test "a parent in the office can't touch the account of a guardian whose name is being put right"
+    with scenarios {
+  at_school(elm => {
+    elm.office.send(Server.people.set_role(id_of(elm.office, "ana"), :office))
+    (ana, ben_id) = (signed_in("ana"), id_of(elm.office, "ben"))
+    park = elm.office.send(Server.households.add("Park home"))
+    elm.office.send(Server.guardians.remove(elm.stone, 1))
+    for reply in [
+      elm.ben.post_call(Server.family.overview(none)),
+      elm.ben.post_call(Server.helpers.list()),
+      ana.post_call(Server.people.set_disabled(ben_id, true)),
+      ana.post_call(Server.people.set_role(ben_id, :teacher)),
+    ] {
+      expect reply.status() == 403
+    }
+
+    expect not ana.post_call(Server.people.list()).contains("ben@example.com")
+    expect ana.send(
+      Server.guardians.add(park, NewContact { name: "Pia Park" }, "ben@example.com")
+    ) fails e and e.message == "A guardian already signs in with that address."
+
+    elm.office.send(
+      Server.guardians.add(elm.stone, NewContact { name: "Benjamin Stone" }, "ben@example.com")
+    )
+    expect signed_in("ben").send(Server.family.overview(none)).children.map(it => it.name)
+      == ["Mia"]
   })
 }
 
