@@ -2,6 +2,10 @@ import test_tabs { open_tab }
 import server/scenarios { TestClient, anonymous, checkpoint }
 import server/two_worlds
 import ./account { mailed_code, signed_in }
+import ./contacts { NewContact }
+import ./elm_row { at_school }
+import ./guardians
+import ./households
 import ./main { play }
 import ./people
 import ./reset
@@ -76,5 +80,81 @@ test "only the office can tell what someone's email address is" with scenarios {
       () => admin.post_call(Server.people.invite("Ann", "ann@example.com", :guardian)),
       () => admin.post_call(Server.people.invite("Ann", "amy@example.com", :guardian)),
     )
+  })
+}
+
+// ## Drawn histories of accounts
+// Ana works in the office, and her family is Diaz home and Stone home. Ben and Tess have passwords,
+// and Sue has no account at first.
+
+type Login = ben | tess | sue
+type Place = diaz | stone | park
+
+type Act =
+  | add_guardian(Place)
+  | remove_guardian
+  | invite
+  | withdraw
+  | disable
+  | enable
+  | make_teacher
+
+data Turn { act: Act, login: Login, is_anas: Bool }
+
+test "an account stays with the household that last had it, out of sight and reach of that family" (
+  turns: [Turn; 30],
+) with scenarios {
+  set_time_limit(5m)
+  at_school(elm => {
+    elm.office.send(Server.people.set_role(id_of(elm.office, "ana"), :office))
+    ana = signed_in("ana")
+    place_ids = [elm.diaz, elm.stone, elm.office.send(Server.households.add("Park home"))]
+
+    // `listed` has each current guardian's household and number.
+    var last_home = Map<Login, Place>(), listed = Map<Login, (Text, Int)>()
+    last_home[:ben] = :stone
+    listed[:ben] = (elm.stone, 1)
+    for at, turn in turns {
+      (login, email) = (turn.login, "{turn.login.name}@example.com")
+      before = elm.office.send(Server.people.list())
+      id = before.first_where(it => it.email == email)?.id else "nobody"
+      caller = if turn.is_anas { ana } else { elm.office }
+      reply = caller.post_call(match turn.act {
+        :add_guardian(place) =>
+          Server.guardians.add(place_ids[Int(place)], NewContact { name: "Guardian {at}" }, email)
+        :remove_guardian => {
+          (household_id, adult_id) = listed.get(login) else continue
+          Server.guardians.remove(household_id, adult_id)
+        }
+        :invite => Server.people.invite("Colleague {at}", email, :teacher)
+        :withdraw => Server.people.withdraw(id)
+        :disable => Server.people.set_disabled(id, true)
+        :enable => Server.people.set_disabled(id, false)
+        :make_teacher => Server.people.set_role(id, :teacher)
+      })
+
+      (is_done, after) = (reply.status() == 200, elm.office.send(Server.people.list()))
+      if turn.is_anas and last_home.get(login) is some(:diaz | :stone) {
+        expect not is_done and after == before
+      } else if turn.act is :add_guardian(place) {
+        expect is_done == (not listed.has(login) and (place == :park or not turn.is_anas))
+      } else if turn.act is :disable | :enable | :make_teacher {
+        expect is_done == (id != "nobody")
+      }
+
+      if is_done and turn.act is :add_guardian(place) {
+        everyone = elm.office.send(Server.households.one(place_ids[Int(place)])).guardians
+        last_home[login] = place
+        listed[login] = (place_ids[Int(place)], everyone[everyone.size - 1].contact.id)
+      }
+
+      if is_done and turn.act is :remove_guardian | :withdraw { _ = listed.swap_remove(login) }
+      if is_done and turn.act is :withdraw { _ = last_home.swap_remove(login) }
+
+      hidden = Login.all.filter(it => last_home.get(it) is some(:diaz | :stone))
+      expect ana.send(Server.people.list()).map(it => it.email) == after
+        .map(it => it.email)
+        .filter(it => not hidden.any(one => it == "{one.name}@example.com"))
+    }
   })
 }
