@@ -1,7 +1,7 @@
 # Notes
 
 ## Open questions
-There are none.
+- **Should a member of staff who is removed as a guardian stay shut out of that family?** A removed guardian's account loses a guardian's access. For now, if it has a job at the school, it can then do that job for the family, as before. So a parent in the office who is removed to correct their name can see the other household until they're added again. Keeping them out would be permanent for a teacher whose address was put on the wrong guardian.
 
 README.md lists the limits that the owner has accepted.
 
@@ -24,7 +24,7 @@ README.md lists the limits that the owner has accepted.
 7. One household never sees the other's name, people, phone numbers or passes, or who collected on its days. That includes schedules, previews, warnings and refusals.
 8. Only the office changes children, their days and schedules, their bars, and who is a guardian. Only the office clears a name from a bar, and nobody clears their own.
 9. A pass is only ever given by a guardian of that household, in their own name.
-10. Staff have no powers over their own family, beyond any guardian's, so a colleague has to act. Their family is their household, any that shares a child with it, and those households' children and accounts. The family of any guardian who has the same name as their account counts too, and so do the households of a child whom they're barred from.
+10. Staff have no powers over their own family, beyond any guardian's, so a colleague has to act. Their family is their household, any that shares a child with it, and those households' children and accounts. A removed guardian's account stays among those, until a colleague gives it to a guardian again. The family of any guardian who has the same name as their account counts too, and so do the households of a child whom they're barred from.
 
 ### What guardians hear from the gate
 11. A guardian is only shown refusals that were recorded today for one of their own children.
@@ -45,6 +45,7 @@ README.md lists the limits that the owner has accepted.
 - A bar also stops any member of staff whose account's name it matches, even a namesake. A colleague has to look after that child's households, clear the name or lift the bar, and the gate tells them that their list leaves children out.
 - A member of staff who has the same name as a guardian is kept out of that guardian's family, even if they're only a namesake, and gets none of a guardian's powers. The gate tells them that their list leaves children out.
 - An account is a guardian in at most one household. It takes the guardian's name unless it has a job at the school, and gets a new invitation if it has no password yet and isn't disabled. A guardian needs no account to collect, and disabling one doesn't stop them: that takes a bar, or removing them.
+- A removed guardian's account still signs in, and sees nothing of the household. Staff in that household's family can't see or change it, and if they try to give it to a guardian, they're told that a guardian already signs in with that address. That doesn't apply to an account whose guardian was removed under an earlier release.
 - An adult's name can't be edited. A household can't take the name of another that the person naming it can see, or list one name twice. Guardians can add helpers until it lists 30 adults.
 - A child can't be added or changed so that they newly have the same name as another child in either of their households. Doubles from before can still be edited and removed. If a household has a child of someone's own family, they can't add a child to it or rename one there, since the answer would give that child's name away.
 - A child has one household or two. Changing which they are clears the child's schedules and moved days, and ends the passes of a household that the child has left, and the form warns of that. No other edit changes a day, even listing the other household first. A household can't be removed while a child lives there.

@@ -300,13 +300,24 @@ pub fn notes(who: Viewer, stored: [Private<Note>]) -> List<Note> {
     .filter(note => not who.is_related_to(note.household_ids))
 }
 
-// An account has a guardian's name and email address.
+// An account has a guardian's name and email address, and keeps them when that guardian is removed.
 pub fn may_see_account(db: State, who: Viewer, account_id: Str) -> Bool {
-  household_id = db.household_of_account(account_id) else return true
-  account_id == who.id or not who.family.has(household_id)
+  account_id == who.id or not is_familys_account(db, who, account_id)
 }
 
 pub fn check_may_change_account(db: State, staff: Staff, account_id: Str) {
-  household_id = db.household_of_account(account_id) else return
+  household_id = db.last_household_of(account_id) else return
   check_is_unrelated(office(db, staff), [household_id])
+}
+
+// The answer is the same for one of their family who has been removed, so it doesn't show that.
+pub fn check_may_give_account(db: State, staff: Staff, account_id: Str) {
+  if db.household_of_account(account_id) is not none
+      or is_familys_account(db, office(db, staff), account_id) {
+    fail calls.invalid("A guardian already signs in with that address.", field: "email")
+  }
+}
+
+fn is_familys_account(db: State, who: Viewer, account_id: Str) -> Bool {
+  db.last_household_of(account_id) is some(household_id) and who.family.has(household_id)
 }

@@ -6,7 +6,7 @@ import server/password_reset
 import ./access
 import ./account_mail
 import ./contacts { ContactDetails, NewContact }
-import ./records { Household }
+import ./records { Adult, Household }
 import ./state { database, State }
 
 // A guardian who has no email address may still collect, but can't sign in to give passes.
@@ -65,6 +65,9 @@ fn give_account(
   email: Str,
 ) {
   claim household.only_accounts_differ(old household)
+  claim every i, was in (old household).adults {
+    was.account_id is none or household.adults[i] == was
+  }
 
   at = position(household, adult_id)
   edit guardian = household.adults[at]
@@ -77,9 +80,8 @@ fn give_account(
     else => password_reset.invite(edit tx, email, members.as_staff(staff), database)
   }
 
-  if db.household_of_account(member.id) is not none {
-    fail calls.invalid("A guardian already signs in with that address.", field: "email")
-  }
+  access.check_may_give_account(db, staff, member.id)
+  db.former_homes.remove(member.id)
 
   // Staff keep their name, or one who is barred could shed the bar by becoming a guardian.
   if not access.works_at_gate(member.role) { db.account_names.put(member.id, guardian.name) }
@@ -88,6 +90,7 @@ fn give_account(
 
 // For an account that's being deleted. Its guardian stays, and can be invited at another address.
 pub fn forget_account(staff: Staff, edit db: State, account_id: Str) {
+  db.former_homes.remove(account_id)
   household_id = db.household_of_account(account_id) else return
   var household = access.household(db, access.office(db, staff), household_id)
   household.forget_account(account_id)
@@ -108,12 +111,28 @@ export mutation update(
   details
 }
 
-// The passes that they gave go with them.
+// Their account stays hidden from staff in that household's family.
 export mutation remove(staff: Staff, edit db: State, household_id: Text, adult_id: Int) {
   var household = access.household(db, access.office(db, staff), household_id)
-  _ = household.adults.remove(position(household, adult_id))
-  household.remove_passes(pass => pass.given_by == adult_id)
+  removed = take_off_list(edit household, adult_id)
+  if removed.account_id is some(account_id) { db.former_homes.put(account_id, household_id) }
   db.put_household(household_id, household)
+}
+
+// The passes that they gave go with them.
+fn take_off_list(edit household: Household, adult_id: Int) -> Adult {
+  claim if succeeds {
+    every id: Text {
+      if (old household).has_guardian(id) { household.has_guardian(id) or result.account_id == id }
+    }
+  }
+
+  claim household.keeps_identities(old household)
+  claim every id: Text { household.new_passes_are_from(old household, id) }
+
+  removed = household.adults.remove(position(household, adult_id))
+  household.remove_passes(pass => pass.given_by == adult_id)
+  removed
 }
 
 fn position(household: Household, adult_id: Int) -> Size {

@@ -86,6 +86,7 @@ pub fn Household.remove_passes(edit self, is_over: fn(Pass) -> Bool) {
 
 pub fn Household.forget_account(edit self, account_id: Str) {
   claim @only_accounts_differ(old self)
+  claim every i, was in old @adults { was.account_id == account_id or @adults[i] == was }
 
   for edit adult in @adults {
     if adult.account_id == account_id { adult.account_id = none }

@@ -8,8 +8,18 @@ pub State is saved_state.Stored {
   staff_role = Role.office.rank()  // The lowest rank for an export that takes `Staff`.
 
   fn rules(before: State, after: State, edit tx: saved_state.Tx) {
-    State { school, account_names, households: _, children, handovers, absences, notes, refusals } =
-      after
+    State {
+      school,
+      account_names,
+      households: _,
+      children,
+      handovers,
+      absences,
+      notes,
+      refusals,
+      former_homes,
+    } = after
+
     is_office = tx.role >= Role.office.rank()
     is_staff = tx.role >= Role.teacher.rank()
 
@@ -118,6 +128,20 @@ pub State is saved_state.Stored {
       is_office or all_households(before, after, (_, was, now) => now.has_same_guardians(was))
     kept_guardians = tx.keeps_rule("only the office changes who is a guardian", same_guardians)
     proved require kept_guardians
+
+    // Staff in a household's family are kept from its accounts, which a removal mustn't undo.
+    stay_tied = all_households(before, after, (id, was, now) => {
+      not after.households.has(id) or was.adults.all(adult => {
+        account_id = adult.account_id else return true
+        not adult.is_guardian
+          or now.has_guardian(account_id)
+          or former_homes.get(account_id) == id
+          or not account_names.has(account_id)
+      })
+    })
+
+    kept_tied = tx.keeps_rule("a removed guardian's account stays with their household", stay_tied)
+    proved require kept_tied
 
     in_own_name =
       all_households(before, after, (_, was, now) => now.new_passes_are_from(was, tx.user_id))

@@ -81,6 +81,9 @@ pub type State {
   // These two are by day, child and id.
   pub notes: store.Table<(Date, Text, Text), Private<Note>> = store.Table(),
   pub refusals: Refusals = store.Table(),
+
+  // By account id, the household that a guardian was removed from, until they're one again.
+  pub former_homes: store.Table<Text, Text> = store.Table(),
 }
 
 pub State is store.Tables
@@ -129,6 +132,11 @@ pub fn State.household_of_account(self, account_id: Str) -> Text? {
   }
 
   @households.find(it => it.account, account_id).map(found => found.0)
+}
+
+// The id of the household in which this account is a guardian, or else last was.
+pub fn State.last_household_of(self, account_id: Str) -> Text? {
+  @household_of_account(account_id) else @former_homes.get(account_id)
 }
 
 // The households over which a job gives this account no power: those in which it's a guardian or

@@ -74,6 +74,25 @@ test "only the office changes who is a guardian" {
   expect broken_by_ana(household => { household.adults[0].account_id = "rick" }) == rule
 }
 
+test "a removed guardian's account stays with their household" {
+  rule = "a removed guardian's account stays with their household"
+  var start = sample_state()
+  start.account_names.put("ana", "Ana Diaz")
+  expect broken_rule("olive", :office, copy start, db => remove_adult(edit db, 1)) == rule
+  for household_id in ["mum", "dad"] {
+    expect broken_rule("olive", :office, copy start, db => {
+      remove_adult(edit db, 1)
+      db.former_homes.put("ana", household_id)
+    }) == if household_id == "mum" { none } else { some(rule) }
+  }
+
+  // A withdrawn invitation leaves no account to hide.
+  expect is_allowed("olive", :office, start, db => {
+    edit_mums(edit db, household => household.forget_account("ana"))
+    db.account_names.remove("ana")
+  })
+}
+
 fn broken_by_ana(change: fn(edit Household)) -> Text? {
   broken_rule("ana", :guardian, db => edit_mums(edit db, change))
 }
