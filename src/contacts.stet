@@ -24,6 +24,29 @@ pub fn position(household: Household, adult_id: Int) -> Size {
 
 // Returns the new adult's id.
 pub fn add(edit household: Household, contact: NewContact, is_guardian: Bool) -> Int {
+  // The office says who is a guardian, so nothing that a household lists can stand in the way.
+  claim if is_guardian {
+    fails == any adult in (old household).adults {
+      adult.is_guardian and names.are_same(adult.name, names.trimmed(contact.name))
+    }
+  }
+
+  // The name is then listed once, with no passes, and nobody else is lost.
+  claim if succeeds {
+    every adult in household.adults {
+      if names.are_same(adult.name, names.trimmed(contact.name)) {
+        adult.id == result and adult.is_guardian == is_guardian and adult.passes.is_empty()
+      }
+    }
+  }
+
+  claim every adult in (old household).adults {
+    household.adults.has(adult)
+      or (is_guardian
+        and not adult.is_guardian
+        and names.are_same(adult.name, names.trimmed(contact.name)))
+  }
+
   (name, relation, phone) = (names.trimmed(contact.name), contact.relation, contact.phone)
   if household.lists(name) {
     fail calls.invalid("{name} is already on the list.", field: "name")
