@@ -22,7 +22,7 @@ pub fn position(household: Household, adult_id: Int) -> Size {
     else fail calls.not_found(no_longer_listed)
 }
 
-// Returns the new adult's id.
+// Returns the new adult's id. A guardian takes the place of a helper who has their name.
 pub fn add(edit household: Household, contact: NewContact, is_guardian: Bool) -> Int {
   // The office says who is a guardian, so nothing that a household lists can stand in the way.
   claim if is_guardian {
@@ -48,6 +48,10 @@ pub fn add(edit household: Household, contact: NewContact, is_guardian: Bool) ->
   }
 
   (name, relation, phone) = (names.trimmed(contact.name), contact.relation, contact.phone)
+  if is_guardian {
+    household.adults.retain(adult => adult.is_guardian or not names.are_same(adult.name, name))
+  }
+
   if household.lists(name) {
     fail calls.invalid("{name} is already on the list.", field: "name")
   }

@@ -6,6 +6,7 @@ import server/password_reset
 import ./access
 import ./account_mail
 import ./contacts { ContactDetails, NewContact }
+import ./names
 import ./records { Adult, Household }
 import ./state { database, State }
 
@@ -15,23 +16,43 @@ export mutation add(
   household_id: Text,
   contact: NewContact,
   email: Text?,
+  may_replace_helper: Bool = false,
 ) -> After<NewGuardian, ()> {
   if email is not none { account_mail.check_can_send() }
-  After(NewGuardian { household_id, contact, email })
+  After(NewGuardian { household_id, contact, email, may_replace_helper })
 }
 
-data NewGuardian { household_id: Text, contact: NewContact, email: Text? }
+data NewGuardian { household_id: Text, contact: NewContact, email: Text?, may_replace_helper: Bool }
 
 NewGuardian is backend.Change {
   fn save(self, staff: Staff, edit db: State, edit tx: Tx) {
     var household = access.household(db, access.office(db, staff), @household_id)
-    adult_id = contacts.add(edit household, @contact, is_guardian: true)
-    if @email is some(email) {
-      give_account(staff, edit db, edit tx, edit household, adult_id, email)
-    }
-
+    @add_to(staff, edit db, edit tx, edit household)
     db.put_household(@household_id, household)
   }
+}
+
+fn NewGuardian.add_to(self, staff: Staff, edit db: State, edit tx: Tx, edit household: Household) {
+  // The store's rules need these.
+  claim if succeeds { household.keeps_accounts(old household) }
+  claim if succeeds { household.keeps_identities(old household) }
+  claim if succeeds {
+    every id: Text { household.new_passes_are_from(old household, id) }
+  }
+
+  if not @may_replace_helper { check_no_helper_is_called(household, @contact.name) }
+  adult_id = contacts.add(edit household, @contact, is_guardian: true)
+  if @email is some(email) {
+    give_account(staff, edit db, edit tx, edit household, adult_id, email)
+  }
+}
+
+// The page knows this refusal by its code, and asks whether to replace them.
+fn check_no_helper_is_called(household: Household, name: Str) {
+  helper = household.adults.first_where(it => not it.is_guardian and names.are_same(it.name, name))
+    else return
+  fail calls.invalid("A helper in this household is called {helper.name}.", field: "name")
+    .with_code("helper_has_name")
 }
 
 export mutation invite(
@@ -65,9 +86,7 @@ fn give_account(
   email: Str,
 ) {
   claim household.only_accounts_differ(old household)
-  claim every i, was in (old household).adults {
-    was.account_id is none or household.adults[i] == was
-  }
+  claim household.keeps_accounts(old household)
 
   at = position(household, adult_id)
   edit guardian = household.adults[at]

@@ -1,11 +1,17 @@
 // A helper becomes a guardian.
+import tasks
 import test_tabs { css }
 import server/scenarios { anonymous, checkpoint, wait }
 import ./account { mailed_code, signed_in }
 import ./bars { BarDetails }
+import ./contacts { NewContact }
+import ./custody { date }
+import ./day_log
 import ./elm_row { add_helper, at_school }
+import ./family
 import ./gate
-import ./handovers { releasing }
+import ./gate_notes
+import ./handovers { ChildDay, releasing }
 import ./helpers
 import ./households
 import ./passes
@@ -58,5 +64,64 @@ test "the office makes a helper a guardian, once it has confirmed" with scenario
     tab.type("Full name", "rosa diaz")
     tab.click("Add")
     expect tab.is_visible("rosa diaz is already on the list.")
+  })
+}
+
+test "replacing a helper changes no handover or refusal, and no other household's list"
+    with scenarios {
+  at_school(elm => {
+    (rosa, _) = (add_helper(elm.ana, "Rosa Diaz"), add_helper(elm.ben, "Rosa Diaz"))
+    today = date("2027-03-01")
+    elm.tess.send(
+      Server.gate_notes.turn_away(ChildDay { child_id: elm.leo, day: today }, "Rosa Diaz")
+    )
+    elm.ana.send(Server.passes.give_once(rosa, [elm.leo], today))
+    elm.tess.send(releasing(elm.leo, elm.diaz, rosa))
+    log = elm.office.send(Server.day_log.show(none))
+    leo = copy elm.ana.send(Server.family.overview(none)).children[1]
+    bens = elm.ben.send(Server.helpers.list())
+
+    elm.office.send(Server.guardians.add(elm.diaz, NewContact { name: "ROSA DÍAZ" }, none, true))
+    expect elm.office.send(Server.day_log.show(none)) == log
+    expect log.entries.map(it => it.details)
+      == ["Rosa Diaz (one-day pass)", "Rosa Diaz was turned away. They have no pass for today."]
+    shown = elm.ana.send(Server.family.overview(none)).children[1]
+    expect (shown.whereabouts, shown.refusals) == (leo.whereabouts, leo.refusals)
+    expect elm.ben.send(Server.helpers.list()) == bens
+  })
+}
+
+test "a helper stays if the new guardian's address is refused" with scenarios, test_tabs {
+  at_school(elm => {
+    _ = add_helper(elm.ana, "Rosa Diaz")
+    tab = elm.office.open_tab("/households/{elm.diaz}")
+    tab.click("Add a guardian")
+    tab.type("Full name", "Rosa Diaz")
+    tab.type("Email", "ben@example.com")
+    tab.click("Add")
+    tab.click("Replace the helper")
+    expect tab.texts(css(".field-error")) == ["A guardian already signs in with that address."]
+    expect elm.ana.send(Server.helpers.list()).helpers.size == 1
+  })
+}
+
+test "two confirmations and a pass that arrive together leave one guardian, and no pass"
+    with scenarios {
+  at_school(elm => {
+    rosa = add_helper(elm.ana, "Rosa Diaz")
+    replacing = Server.guardians.add(elm.diaz, NewContact { name: "Rosa Diaz" }, none, true)
+    presses = [
+      (elm.office, replacing),
+      (elm.office, replacing),
+      (elm.ana, Server.passes.give_weekly(rosa, [elm.leo], [1])),
+    ]
+    simulate(only: [], () => {
+      statuses = tasks.map_index(3, i => presses[i].0.post_call(presses[i].1).status())
+      expect statuses[..2].sorted() == [200, 400] and statuses[2] is 200 | 404
+      expect elm.tess.send(Server.gate.card(elm.leo)).allowed
+          .map(it => (it.contact.name, it.reason))
+        == [("Ana Diaz", "Guardian"), ("Rosa Diaz", "Guardian")]
+      expect elm.ana.send(Server.helpers.list()).helpers.is_empty()
+    })
   })
 }

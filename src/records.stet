@@ -101,6 +101,12 @@ pub spec fn Household.only_accounts_differ(self, before: Household) -> Bool {
     }
 }
 
+pub spec fn Household.keeps_accounts(self, before: Household) -> Bool {
+  every adult in before.adults {
+    if adult.is_guardian and adult.account_id is some(id) { @has_guardian(id) }
+  }
+}
+
 // Whether only helpers' passes have changed since `before`, and any new ones are from this giver.
 pub spec fn Household.only_passes_differ(self, before: Household, giver_id: Int?) -> Bool {
   self == Household { ..before, adults: @adults }

@@ -1,7 +1,7 @@
 // A household's guardians, as the office keeps them.
 import editing { Draft }
 import widgets/dialog
-import ../../src/contacts { Contact }
+import ../../src/contacts { Contact, NewContact }
 import ../../src/guardians
 import ../../src/households { Guardian, HouseholdRecord }
 import ./contact_forms { ContactLine, DetailsFields, NewContactFields }
@@ -9,6 +9,26 @@ import ./parts { EditButton, Field, FormButtons, FormDialog, RemoveButton }
 
 pub view GuardianList(household: HouseholdRecord) {
   var is_adding = false
+
+  fn add(contact: NewContact, email: Text?) {
+    await Server.guardians.add(household.id, contact, email) catch refusal {
+      if refusal.code != "helper_has_name" { fail refusal }
+      detail = "If this is the same person, the new guardian replaces the helper, whose passes end."
+      if not await dialog.confirm(
+        refusal.message,
+        detail,
+        accept: "Replace the helper",
+        decline: "Keep the helper",
+        is_destructive: true,
+      ) {
+        return
+      }
+
+      await Server.guardians.add(household.id, contact, email, true)
+    }
+
+    @is_adding = false
+  }
 
   <section class="card stack">
     <header class="row">
@@ -27,12 +47,7 @@ pub view GuardianList(household: HouseholdRecord) {
   </section>
   if @is_adding {
     <FormDialog title="New guardian" on.close={@is_adding = false}>
-      <form
-        on.submit={
-          await Server.guardians.add(household.id, form)
-          @is_adding = false
-        }
-      >
+      <form on.submit={await add(form)}>
         <NewContactFields example_relation="Mother"/>
         <Field
           label="Email"
