@@ -133,6 +133,21 @@ test "guardians hear of refusals as the model says, whoever comes" with scenario
   ])
 }
 
+test "a sitter who is made a guardian loses their passes, and they don't come back" with scenarios {
+  replay([
+    :give_weekly(:ana, :rosa, :leo, :today),
+    :give_once(:ben, :rosa, :mia, :next_week),
+    :add_or_remove_guardian(:rosa, :diaz, false),
+    :add_or_remove_guardian(:rosa, :diaz, true),
+    :add_or_remove_helper(:ana, :rosa),
+    :give_weekly(:ana, :rosa, :leo, :today),
+    :release(:mia, :diaz, :rosa),
+    :add_or_remove_guardian(:rosa, :diaz, false),
+    :add_or_remove_helper(:ana, :rosa),
+    :turn_away(:leo, :rosa),
+  ])
+}
+
 fn replay(steps: [Step]) {
   at_school(elm => {
     var model = Model {}
@@ -281,6 +296,15 @@ fn Real.send(edit self, step: Step, model: Model) -> Int {
       @move_guardian(parent, model.guardians.get(parent), home)
       return 200
     }
+    :add_or_remove_guardian(person, home, _) if model.is_guardian(home, person) => {
+      @office.post_call(Server.guardians.remove(@home(home), @adult(home, person)))
+    }
+    :add_or_remove_guardian(person, home, is_confirmed) => {
+      contact = NewContact { name: person.full_name }
+      added = @office.post_call(Server.guardians.add(@home(home), contact, none, is_confirmed))
+      if added.status() == 200 { @adult_ids[(home, person)] = @newest_guardian(home) }
+      return added.status()
+    }
     :release(kid, home, person) => @teacher.post_call(
       Server.handovers.release(
         ChildDay { child_id: @kid(kid), day: day(model.today) },
@@ -356,8 +380,12 @@ fn Real.move_guardian(edit self, parent: Person, from: Home?, to: Home?) {
   home = to else return
   contact = NewContact { name: parent.full_name }
   @office.send(Server.guardians.add(@home(home), contact, "{parent.name}@example.com"))
+  @adult_ids[(home, parent)] = @newest_guardian(home)
+}
+
+fn Real.newest_guardian(self, home: Home) -> Int {
   listed = @office.send(Server.households.one(@home(home))).guardians
-  @adult_ids[(home, parent)] = listed[listed.size - 1].contact.id
+  listed[listed.size - 1].contact.id
 }
 
 // Everyone signs in again, since a history can outlast a session.
@@ -502,6 +530,6 @@ fn compare_day(shown: FamilyDay, model: Model, home: Home, kid: Kid, number: Int
   is_ours = model.home_on(kid, number) == home
   allowed = model.collectors(kid, number).filter(_ => is_ours)
   expect (shown.date, shown.is_ours) == (day(number), is_ours)
-  expect shown.guardians.sorted() == names(allowed.filter(it => model.guardians.has(it)))
-  expect shown.helpers.sorted() == names(allowed.filter(it => not model.guardians.has(it)))
+  expect shown.guardians.sorted() == names(allowed.filter(it => model.is_guardian(home, it)))
+  expect shown.helpers.sorted() == names(allowed.filter(it => not model.is_guardian(home, it)))
 }

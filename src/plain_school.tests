@@ -46,6 +46,7 @@ pub type Step =
   | cancel_schedule(Kid, Soon)
   | rehome(Kid, Plan)
   | move_guardian(Parent, Home?)
+  | add_or_remove_guardian(Sitter, Home, is_confirmed: Bool)
   | release(Kid, Home, Person)
   | turn_away(Kid, Person)
   | absent_or_present(Kid)
@@ -61,6 +62,7 @@ pub data TurnedAway { kid: Kid, person: Person, reasons: Map<Home, Text> }
 pub data Model {
   today: Int = 0,
   guardians: Map<Person, Home> = Map(),
+  promoted: Set<(Home, Person)> = Set(),  // sitters who are guardians, with no account
   helpers: Set<(Home, Person)> = Set(),
   phones: Map<(Home, Person), Phone> = Map(),  // helpers'
   givers: Map<Permission, Person> = Map(),
@@ -122,8 +124,12 @@ pub fn Model.counts(self, pass: Permission) -> Bool {
   false
 }
 
+pub fn Model.is_guardian(self, home: Home, person: Person) -> Bool {
+  @guardians.get(person) == home or @promoted.has((home, person))
+}
+
 pub fn Model.lists(self, home: Home, person: Person) -> Bool {
-  @guardians.get(person) == home or @helpers.has((home, person))
+  @is_guardian(home, person) or @helpers.has((home, person))
 }
 
 pub fn Model.is_barred(self, kid: Kid, person: Person) -> Bool {
@@ -135,7 +141,7 @@ pub fn Model.refusal(self, kid: Kid, day: Int, home: Home, person: Person) -> Te
   if not @lists(home, person) { return "They aren't on this child's list." }
   if @is_barred(kid, person) { return "The office has barred them." }
   if @home_on(kid, day) != home { return "Today belongs to the other household." }
-  if @guardians.has(person) { return none }
+  if @is_guardian(home, person) { return none }
 
   once = Permission { home, holder: person, kid, is_weekly: false, day }
   givers =
@@ -229,6 +235,13 @@ pub fn Model.apply(edit self, step: Step) -> Bool {
       @givers.retain((_, giver) => giver != parent)
       if new_home is some(home) { @guardians[parent] = home }
     }
+    :add_or_remove_guardian(person, home, is_confirmed) => if @promoted.has((home, person)) {
+      _ = @promoted.swap_remove((home, person))
+    } else {
+      if @helpers.has((home, person)) and not is_confirmed { return false }
+      @remove_helper(home, person)
+      _ = @promoted.add((home, person))
+    }
     :release(kid, home, person) => {
       if @outcomes.has(kid) or @refusal(kid, @today, home, person) is not none { return false }
       @outcomes[kid] = :left_with(home, person)
@@ -296,14 +309,18 @@ fn Model.give(edit self, parent: Person, pass: Permission) -> Bool {
 
 fn Model.add_or_remove_helper(edit self, parent: Person, helper: Person) -> Bool {
   home = @guardians.get(parent) else return false
-  if not @may_change(parent, home, helper) { return false }
+  if @is_guardian(home, helper) or not @may_change(parent, home, helper) { return false }
   if not @helpers.has((home, helper)) {
     _ = @helpers.add((home, helper))
     return true
   }
 
+  @remove_helper(home, helper)
+  true
+}
+
+fn Model.remove_helper(edit self, home: Home, helper: Person) {
   @givers.retain((pass, _) => pass.home != home or pass.holder != helper)
   _ = @phones.swap_remove((home, helper))
   _ = @helpers.swap_remove((home, helper))
-  true
 }
