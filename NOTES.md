@@ -39,7 +39,7 @@ README.md lists the limits that the owner has accepted.
 - A child can have ten schedules to come, and one that starts today isn't among them. Saving one on another's start date replaces it, after confirming. One can be cancelled up to and on its start date, and the one before then carries on in its own rhythm.
 - Before saving or cancelling, the office sees six weeks, beginning with that of the start date, and each one-day pass that counts now and then wouldn't, however far ahead. If the child's households, their order, the schedules or the moved days are no longer as they were previewed, it's refused and previewed afresh. A pass that's given after the preview is added to it, and doesn't stop the save.
 - The office can give a day or a week to either household, even the one that has it. It's then marked "Moved", and beats every schedule until the office puts it back on schedule, which it can from today on. A week includes its weekend, but a Friday by itself doesn't.
-- A bar is for one child, and lasts until the office lifts it. It goes by name, since most barred adults have no account, and the gate always shows a child's bars. It ignores case, accents, punctuation and the order of words, in any mix, and also catches a name with words added, left out, repeated or cut to their initials. In either name, a word whose letters each begin a different word of the other also counts as it would with dots between them, in capitals or not, so a bar on "Adam Lee Vane" stops "Al Vane". In a name with more than four such words, those after the fourth are read together, all as initials or with the whole name as it's written. Otherwise, if each name has a word that the other lacks, as "Li Wang" and "Lili Wang" do, they're taken for relatives, unless one of those words is a common English title, such as Mr or Uncle, beside two or more others. Each other name that the person goes by needs a bar of its own.
+- A bar is for one child, and lasts until the office lifts it. It goes by name, since most barred adults have no account, and the gate always shows a child's bars. It ignores case, accents, punctuation and the order of words, in any mix, and also catches a name with words added, left out, repeated or cut to their initials. In either name, a word whose letters each begin a different word of the other also counts as it would with dots between them, in capitals or not, so a bar on "Adam Lee Vane" stops "Al Vane". A name's first four such words are each tried both ways, and any others as initials, and the whole name is always tried as it's written. Otherwise, if each name has a word that the other lacks, as "Li Wang" and "Lili Wang" do, they're taken for relatives, unless one of those words is a common English title, such as Mr or Uncle, beside two or more others. Each other name that the person goes by needs a bar of its own.
 - Two names are *the same* if they differ only in case, accents, punctuation or spacing.
 - The office can clear a name from one bar, after confirming, and take that back. The office and the gate see cleared names beside the bar, and guardians never do. That bar then doesn't apply to the same name anywhere, and other names and bars are unaffected, so "De Souza, Maria" isn't cleared along with "Maria De Souza". The bar's own name can't be cleared. Lifting a bar forgets its cleared names.
 - A bar also stops any member of staff whose account's name it matches, even a namesake. A colleague has to look after that child's households, clear the name or lift the bar, and the gate tells them that their list leaves children out.
