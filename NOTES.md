@@ -45,7 +45,7 @@ README.md lists the limits that the owner has accepted.
 - A bar also stops any member of staff whose account's name it matches, even a namesake. A colleague has to look after that child's households, clear the name or lift the bar, and the gate tells them that their list leaves children out.
 - A member of staff who has the same name as a guardian is kept out of that guardian's family, even if they're only a namesake, and gets none of a guardian's powers. The gate tells them that their list leaves children out.
 - An account is a guardian in at most one household. It takes the guardian's name unless it has a job at the school, and gets a new invitation if it has no password yet and isn't disabled. A guardian needs no account to collect, and disabling one doesn't stop them: that takes a bar, or removing them.
-- A removed guardian's account still signs in, and sees nothing of the household. Staff in that household's family can't see or change it, and if they try to give it to a guardian, they're told that a guardian already signs in with that address. That doesn't apply to an account whose guardian was removed under an earlier release.
+- A removed guardian's account still signs in, and sees nothing of the household unless it has a job at the school. Staff in that household's family can't see or change it, and if they try to give it to a guardian, they're told that a guardian already signs in with that address. That doesn't apply to an account whose guardian was removed under an earlier release.
 - An adult's name can't be edited. A household can't take the name of another that the person naming it can see, or list one name twice. Guardians can add helpers until it lists 30 adults.
 - If the office adds a guardian who has the same name as one of that household's helpers, it's told so, and nothing is saved or mailed until it confirms. The guardian then replaces the helper, whose passes end, and has the details that the office entered. Past handovers and refusals stay as they were.
 - A child can't be added or changed so that they newly have the same name as another child in either of their households. Doubles from before can still be edited and removed. If a household has a child of someone's own family, they can't add a child to it or rename one there, since the answer would give that child's name away.

@@ -158,7 +158,13 @@ test "no mix of them makes a bar stop a relative or a namesake" (
   in_list: Spelling,
 ) {
   barred = in_bar.write(given[0], surnames[0])
-  expect may_be_same_person(barred, in_list.write(given[1], surnames[0])) == (given[0] == given[1])
+  relative = in_list.write(given[1], surnames[0])
+
+  // "DR Mary Jane Dang" may be "D.R. Mary Jane Dang", who has the initials of "J R Dang".
+  is_by_title = given.has(:mary_jane) and given.has(:jr) and match_with_dots(barred, relative)
+  expect may_be_same_person(barred, relative) == (given[0] == given[1] or is_by_title)
+  expect not is_by_title
+    or [in_bar, in_list][if given[0] == :jr { 1 } else { 0 }].title is :mr | :doctor
   expect may_be_same_person(barred, in_list.write(given[0], surnames[1]))
     == (surnames[0] == surnames[1])
 }
@@ -282,16 +288,19 @@ fn match_as_written(name: Str, other: Str) -> Bool {
   is_within(words_of(name), words_of(other)) or is_within(words_of(other), words_of(name))
 }
 
+fn match_with_dots(name: Str, other: Str) -> Bool {
+  (words, others) = (words_of(name), words_of(other))
+  with_dots(words, others).any(one => with_dots(others, words).any(it => match_as_written(one, it)))
+}
+
 test "words that may be initials count as they would with dots, and nothing else changes" (
   pairs: [(Words, Words); 20],
   is_in_capitals: Bool,
 ) {
   for (in_bar, in_list) in pairs {
-    (words, others) = (in_bar.map(it => Text(it.name)), in_list.map(it => Text(it.name)))
-    (barred, listed) = (words.join(" "), others.join(" "))
+    (barred, listed) = (in_bar.map(it => it.name).join(" "), in_list.map(it => it.name).join(" "))
     expect may_be_same_person(if is_in_capitals { barred.upper_ascii() } else { barred }, listed)
-      == with_dots(words, others)
-        .any(name => with_dots(others, words).any(other => match_as_written(name, other)))
+      == match_with_dots(barred, listed)
   }
 }
 
@@ -318,6 +327,9 @@ test "a short word is only taken for initials if each letter has a word of its o
     ("Adam Lee Vane", "Al Vane", true),
     ("Rick James Vane", "RJV", true),
     ("RJ Vane Senior", "J. R. Vane", true),
+    ("DR Mary Jane Dang", "J R Dang", true),
+    ("Mr R. Vane", "Mr Sam Vane", true),
+    ("Mr Rick Vane", "Mr Sam Vane", false),
     ("Li Wang", "Lili Wang", false),
     ("Alan Nunez Diaz", "Ana Diaz", false),
     ("Rick James Vane", "RK Vane", false),
