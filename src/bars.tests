@@ -16,8 +16,8 @@ import ./passes
 import ./family
 
 test "the office bars people, sees whom that stops, and lifts a bar" with scenarios, test_tabs {
-  at_school(school => {
-    tab = school.office.open_tab("/children/{school.mia}")
+  at_school(elm => {
+    tab = elm.office.open_tab("/children/{elm.mia}")
     expect tab.is_visible("Nobody is barred from collecting Mia.")
     for name in ["Stone, Ben", "Rick Vane"] {
       tab.click("Bar someone")
@@ -38,64 +38,64 @@ test "the office bars people, sees whom that stops, and lifts a bar" with scenar
 }
 
 test "the line that says whom a bar stops is shown whole" with scenarios, test_tabs {
-  at_school(school => {
-    school.office.send(Server.bars.add(school.mia, BarDetails { name: "Rick Vane" }))
-    tab = school.office.open_tab("/children/{school.mia}")
+  at_school(elm => {
+    elm.office.send(Server.bars.add(elm.mia, BarDetails { name: "Rick Vane" }))
+    tab = elm.office.open_tab("/children/{elm.mia}")
     expect not tab.overflows_horizontally(css(".bars small"))
   })
 }
 
 test "a bar that has been replaced isn't lifted from an old screen" with scenarios {
-  at_school(school => {
-    (office, first) = (school.office, BarDetails { name: "Rick Vane" })
-    office.send(Server.bars.add(school.mia, first))
-    expect office.send(Server.bars.add(school.mia, first)) fails e
+  at_school(elm => {
+    (office, first) = (elm.office, BarDetails { name: "Rick Vane" })
+    office.send(Server.bars.add(elm.mia, first))
+    expect office.send(Server.bars.add(elm.mia, first)) fails e
       and e.message == "Rick Vane is already barred."
-    office.send(Server.bars.lift(school.mia, Seen.of(first)))
-    office.send(Server.bars.add(school.mia, BarDetails { ..first, instruction: "New order." }))
-    expect office.send(Server.bars.lift(school.mia, Seen.of(first))) fails e
+    office.send(Server.bars.lift(elm.mia, Seen.of(first)))
+    office.send(Server.bars.add(elm.mia, BarDetails { ..first, instruction: "New order." }))
+    expect office.send(Server.bars.lift(elm.mia, Seen.of(first))) fails e
       and e.code == "changed_elsewhere"
-    expect office.send(Server.bars.list(school.mia)).bars.size == 1
+    expect office.send(Server.bars.list(elm.mia)).bars.size == 1
   })
 }
 
 test "a bar on Li Wang doesn't stop the mother, Lili Wang" with scenarios {
   (barred, mother, reordered) =
     each(("Li Wang", "Lili Wang", "Wang Li"), ("Jo Smith", "Jojo Smith", "Smith Jo"))
-  at_school(school => {
-    home = school.office.send(Server.households.add("Bo's home"))
-    school.office.send(Server.guardians.add(home, NewContact { name: mother }, none))
-    bo = school.office.send(Server.children.add(child_details("Bo", "Owls", home)))
-    school.office.send(Server.bars.add(bo, BarDetails { name: barred }))
+  at_school(elm => {
+    home = elm.office.send(Server.households.add("Bo's home"))
+    elm.office.send(Server.guardians.add(home, NewContact { name: mother }, none))
+    bo = elm.office.send(Server.children.add(child_details("Bo", "Owls", home)))
+    elm.office.send(Server.bars.add(bo, BarDetails { name: barred }))
 
-    shown = school.tess.send(Server.gate.card(bo)).shown
+    shown = elm.tess.send(Server.gate.card(bo)).shown
     for typed in [Text(reordered), "Mr {barred}"] {
-      expect school.tess.send(Server.gate_notes.check_name(shown, typed)).reason
+      expect elm.tess.send(Server.gate_notes.check_name(shown, typed)).reason
         == "The office has barred them."
     }
 
-    school.tess.send(releasing(bo, home))
+    elm.tess.send(releasing(bo, home))
   })
 }
 
 test "a bar on Rick James Vane stops RJ Vane, who has a pass" with scenarios {
-  at_school(school => {
-    rj = add_helper(school.ana, "RJ Vane")
-    school.ana.send(Server.passes.give_once(rj, [school.leo], date("2027-03-01")))
-    school.office.send(Server.bars.add(school.leo, BarDetails { name: "Rick James Vane" }))
-    expect school.tess.send(releasing(school.leo, school.diaz, rj)) fails e
+  at_school(elm => {
+    rj = add_helper(elm.ana, "RJ Vane")
+    elm.ana.send(Server.passes.give_once(rj, [elm.leo], date("2027-03-01")))
+    elm.office.send(Server.bars.add(elm.leo, BarDetails { name: "Rick James Vane" }))
+    expect elm.tess.send(releasing(elm.leo, elm.diaz, rj)) fails e
       and e.message == "RJ Vane may not take Leo. The office has barred them."
 
-    card = school.tess.send(Server.gate.card(school.leo))
+    card = elm.tess.send(Server.gate.card(elm.leo))
     expect card.refused.map(it => (it.contact.name, it.reason))
       == [("RJ Vane", "The office has barred them.")]
     for typed in [Text("rj vane"), "Vane, RJ", "Mr RJ Vane"] {
-      expect school.tess.send(Server.gate_notes.check_name(card.shown, typed)).reason
+      expect elm.tess.send(Server.gate_notes.check_name(card.shown, typed)).reason
         == "The office has barred them."
     }
 
     for typed in [Text("RK Vane"), "Ray Vane", "Rosa Vane"] {
-      expect school.tess.send(Server.gate_notes.check_name(card.shown, typed)).reason
+      expect elm.tess.send(Server.gate_notes.check_name(card.shown, typed)).reason
         == "They aren't on this child's list."
     }
   })
@@ -108,19 +108,19 @@ fn clearing(child_id: Str, bar: Name, name: Name) -> ExportCall<()> {
 }
 
 test "a cleared mother and her helper may collect, until another bar stops her" with scenarios {
-  at_school(school => {
-    office = school.office
+  at_school(elm => {
+    office = elm.office
     home = office.send(Server.households.add("De Souza home"))
     maria = add_guardian(office, home, NewContact { name: "Maria De Souza" })
     rui = office.send(Server.children.add(child_details("Rui", "Owls", home)))
     (rosa, paulo) = (add_helper(maria, "Rosa Diaz"), add_helper(maria, "Paulo De Souza"))
     maria.send(Server.passes.give_once(rosa, [rui], date("2027-03-01")))
     office.send(Server.bars.add(rui, BarDetails { name: "Mr De Souza" }))
-    expect allowed_to_take(school, rui).is_empty()
+    expect allowed_to_take(elm, rui).is_empty()
     expect maria.send(Server.family.overview(none)).barred_from == ["Rui"]
 
     office.send(clearing(rui, "Mr De Souza", "maria de souza"))
-    expect allowed_to_take(school, rui) == ["Maria De Souza", "Rosa Diaz"]
+    expect allowed_to_take(elm, rui) == ["Maria De Souza", "Rosa Diaz"]
     expect maria.send(Server.family.overview(none)).children.map(it => it.days.size) == [15]
     expect maria.send(Server.passes.give_once(paulo, [rui], date("2027-03-01"))) fails e
       and e.message == "The office doesn't allow Paulo De Souza to collect Rui."
@@ -128,15 +128,15 @@ test "a cleared mother and her helper may collect, until another bar stops her" 
       and e.message == "That's the bar's own name, so it can't be cleared."
 
     office.send(Server.bars.add(rui, BarDetails { name: "Maria De Souza" }))
-    expect allowed_to_take(school, rui).is_empty()
+    expect allowed_to_take(elm, rui).is_empty()
   })
 }
 
 test "the office confirms a cleared name, which only it and the gate see, and takes it back"
     with scenarios, test_tabs {
-  at_school(school => {
-    school.office.send(Server.bars.add(school.leo, BarDetails { name: "A. Diaz" }))
-    tab = school.office.open_tab("/children/{school.leo}")
+  at_school(elm => {
+    elm.office.send(Server.bars.add(elm.leo, BarDetails { name: "A. Diaz" }))
+    tab = elm.office.open_tab("/children/{elm.leo}")
     tab.click("Clear a name from the bar on A. Diaz")
     tab.type("Name to clear", "a diaz")
     tab.click("Clear")
@@ -147,94 +147,94 @@ test "the office confirms a cleared name, which only it and the gate see, and ta
     tab.click("Clear")
     expect tab.is_visible("Is ANA DÍAZ someone other than A. Diaz?")
     tab.press("escape")
-    expect allowed_to_take(school, school.leo).is_empty()
+    expect allowed_to_take(elm, elm.leo).is_empty()
     tab.click("Clear")
     tab.click("Yes, clear the name")
     expect tab.texts(css(".bars .cleared span")) == ["Cleared: ANA DÍAZ"]
     expect tab.texts(css(".bars small")) == ["Stops nobody on this child's lists"]
 
-    gate_tab = school.tess.open_tab("/gate/{school.leo}")
+    gate_tab = elm.tess.open_tab("/gate/{elm.leo}")
     expect gate_tab.texts(css(".bar-warning strong, .bar-warning .cleared"))
       == ["Never release to A. Diaz", "The office says this bar doesn't apply to ANA DÍAZ."]
     expect gate_tab.is_visible("Hand over to Ana Diaz")
     for address in ["/family", "/helpers"] {
-      expect not school.ana.open_tab(address).received_text().contains("ANA DÍAZ")
+      expect not elm.ana.open_tab(address).received_text().contains("ANA DÍAZ")
     }
 
     tab.click("Take back clearing ANA DÍAZ from the bar on A. Diaz")
     expect tab.texts(css(".bars small")) == ["Stops Ana Diaz"] and tab.count(css(".cleared")) == 0
-    expect allowed_to_take(school, school.leo).is_empty()
+    expect allowed_to_take(elm, elm.leo).is_empty()
   })
 }
 
 test "a bar on Adam Lee Vane stops Al Vane, until the office clears him" with scenarios {
-  at_school(school => {
-    al = add_helper(school.ana, "Al Vane")
-    school.ana.send(Server.passes.give_once(al, [school.leo], date("2027-03-01")))
-    school.office.send(Server.bars.add(school.leo, BarDetails { name: "Adam Lee Vane" }))
-    expect allowed_to_take(school, school.leo) == ["Ana Diaz"]
-    school.office.send(clearing(school.leo, "Adam Lee Vane", "Al Vane"))
-    school.tess.send(releasing(school.leo, school.diaz, al))
+  at_school(elm => {
+    al = add_helper(elm.ana, "Al Vane")
+    elm.ana.send(Server.passes.give_once(al, [elm.leo], date("2027-03-01")))
+    elm.office.send(Server.bars.add(elm.leo, BarDetails { name: "Adam Lee Vane" }))
+    expect allowed_to_take(elm, elm.leo) == ["Ana Diaz"]
+    elm.office.send(clearing(elm.leo, "Adam Lee Vane", "Al Vane"))
+    elm.tess.send(releasing(elm.leo, elm.diaz, al))
   })
 }
 
-fn allowed_to_take(school: ElmRow, child_id: Str) -> List<Text> {
-  school.tess.send(Server.gate.card(child_id)).allowed.map(it => it.contact.name)
+fn allowed_to_take(elm: ElmRow, child_id: Str) -> List<Text> {
+  elm.tess.send(Server.gate.card(child_id)).allowed.map(it => it.contact.name)
 }
 
 test "only a colleague in the office clears the secretary, and lifting the bar forgets it"
     with scenarios {
-  at_school(school => {
+  at_school(elm => {
     (jane, bar) = (invited("Jane Smith", :office).0, BarDetails { name: "J. Smith" })
-    school.office.send(Server.bars.add(school.leo, bar))
-    clearing_jane = clearing(school.leo, "J. Smith", "Jane Smith")
-    for caller in [jane, school.tess, school.ana] {
+    elm.office.send(Server.bars.add(elm.leo, bar))
+    clearing_jane = clearing(elm.leo, "J. Smith", "Jane Smith")
+    for caller in [jane, elm.tess, elm.ana] {
       expect caller.send(clearing_jane) fails e and e.kind is :forbidden
     }
 
-    school.office.send(clearing_jane)
-    expect jane.send(Server.children.one(school.leo)).details.name == "Leo"
+    elm.office.send(clearing_jane)
+    expect jane.send(Server.children.one(elm.leo)).details.name == "Leo"
     expect not jane.send(Server.gate.list()).is_named_in_a_bar
 
-    school.office.send(Server.bars.lift(school.leo, Seen.of(bar)))
-    expect school.office.send(clearing_jane) fails e and e.message == "That bar has been lifted."
-    school.office.send(Server.bars.add(school.leo, bar))
-    expect jane.send(Server.children.one(school.leo)) fails e and e.kind is :forbidden
+    elm.office.send(Server.bars.lift(elm.leo, Seen.of(bar)))
+    expect elm.office.send(clearing_jane) fails e and e.message == "That bar has been lifted."
+    elm.office.send(Server.bars.add(elm.leo, bar))
+    expect jane.send(Server.children.one(elm.leo)) fails e and e.kind is :forbidden
   })
 }
 
 test "someone whom a bar doesn't stop can't clear another spacing of their name" with scenarios {
-  at_school(school => {
+  at_school(elm => {
     mary = invited("Maryjane Smith", :office).0
-    mary.send(Server.bars.add(school.leo, BarDetails { name: "Mary Smith" }))
-    expect mary.send(clearing(school.leo, "Mary Smith", "Mary Jane Smith")) fails e
+    mary.send(Server.bars.add(elm.leo, BarDetails { name: "Mary Smith" }))
+    expect mary.send(clearing(elm.leo, "Mary Smith", "Mary Jane Smith")) fails e
       and e.message == "That's your own name, so a colleague has to clear it."
   })
 }
 
 test "a name isn't cleared from a bar that has been replaced" with scenarios {
-  at_school(school => {
+  at_school(elm => {
     bar = BarDetails { name: "A. Diaz", instruction: "This is Ana." }
-    school.office.send(Server.bars.add(school.leo, bar))
-    expect school.office.send(clearing(school.leo, "A. Diaz", "Ana Diaz")) fails e
+    elm.office.send(Server.bars.add(elm.leo, bar))
+    expect elm.office.send(clearing(elm.leo, "A. Diaz", "Ana Diaz")) fails e
       and e.code == "changed_elsewhere"
   })
 }
 
 test "a handover that races a taking back is saved only if it came first" with scenarios {
   set_time_limit(2m)
-  at_school(school => {
-    school.office.send(Server.bars.add(school.leo, BarDetails { name: "A. Diaz" }))
-    school.office.send(clearing(school.leo, "A. Diaz", "Ana Diaz"))
+  at_school(elm => {
+    elm.office.send(Server.bars.add(elm.leo, BarDetails { name: "A. Diaz" }))
+    elm.office.send(clearing(elm.leo, "A. Diaz", "Ana Diaz"))
     presses = [
-      releasing(school.leo, school.diaz),
-      Server.bars.take_back(school.leo, "A. Diaz", "ANA DÍAZ"),
-      Server.bars.add(school.leo, BarDetails { name: "Rick Vane" }),
+      releasing(elm.leo, elm.diaz),
+      Server.bars.take_back(elm.leo, "A. Diaz", "ANA DÍAZ"),
+      Server.bars.add(elm.leo, BarDetails { name: "Rick Vane" }),
     ]
 
     simulate(only: [], () => {
-      statuses = tasks.map_index(3, i => school.office.post_call(presses[i]).status())
-      card = school.tess.send(Server.gate.card(school.leo))
+      statuses = tasks.map_index(3, i => elm.office.post_call(presses[i]).status())
+      card = elm.tess.send(Server.gate.card(elm.leo))
       expect statuses == [if card.status is :waiting { 403 } else { 200 }, 200, 200]
       expect card.allowed.is_empty() and card.bars.size == 2
     })

@@ -5,8 +5,8 @@ import ./records { Household }
 import ./households
 
 test "the office enrolls a child whose weeks alternate" with scenarios, test_tabs {
-  at_school(school => {
-    tab = school.office.open_tab("/children")
+  at_school(elm => {
+    tab = elm.office.open_tab("/children")
     tab.click("Add a child")
     tab.type("Child's name", "Zoe")
     tab.type("Class name", "Owls")
@@ -26,28 +26,28 @@ test "the office enrolls a child whose weeks alternate" with scenarios, test_tab
 
     tab.close()
     wait(168h)
-    expect school.office.send(Server.children.list()).map(row => row.today_with)
+    expect elm.office.send(Server.children.list()).map(row => row.today_with)
       == ["Stone home", "Diaz home", "Diaz home"]
   })
 }
 
 test "a child needs a household, and with two, different ones and their weeks" with scenarios {
-  at_school(school => {
-    zoe = child_details("Zoe", "Owls", school.diaz, school.stone)
+  at_school(elm => {
+    zoe = child_details("Zoe", "Owls", elm.diaz, elm.stone)
     for (details, refusal) in [
       (Details { ..zoe, first: none }, "Choose a household."),
-      (Details { ..zoe, second: school.diaz }, "Choose two different households."),
+      (Details { ..zoe, second: elm.diaz }, "Choose two different households."),
       (Details { ..zoe, second: "gone" }, "That household has been removed."),
       (Details { ..zoe, weeks: none }, "Choose whose weeks are whose."),
     ] {
-      expect school.office.send(Server.children.add(details)) fails e and e.message == refusal
+      expect elm.office.send(Server.children.add(details)) fails e and e.message == refusal
     }
   })
 }
 
 test "a household can only be removed once no child lives there" with scenarios, test_tabs {
-  at_school(school => {
-    tab = school.office.open_tab("/households/{school.stone}")
+  at_school(elm => {
+    tab = elm.office.open_tab("/households/{elm.stone}")
     tab.click("Remove household")
     tab.click("Remove")
     expect tab.has_text(css("body"), "A child still lives in this household.")
@@ -56,7 +56,7 @@ test "a household can only be removed once no child lives there" with scenarios,
     tab.click("Edit")
     tab.type("Second household", "")
     tab.click("Save")
-    tab.visit("/households/{school.stone}")
+    tab.visit("/households/{elm.stone}")
     tab.click("Remove household")
     tab.click("Remove")
     expect tab.texts(css("tbody td:nth-child(1)")) == ["Diaz home"]
@@ -64,8 +64,8 @@ test "a household can only be removed once no child lives there" with scenarios,
 }
 
 test "a child who has left is taken off the register" with scenarios, test_tabs {
-  at_school(school => {
-    tab = school.office.open_tab("/children/{school.leo}")
+  at_school(elm => {
+    tab = elm.office.open_tab("/children/{elm.leo}")
     tab.click("Remove child")
     tab.click("Remove")
     expect tab.texts(css("tbody td:nth-child(1)")) == ["Mia"]
@@ -73,24 +73,24 @@ test "a child who has left is taken off the register" with scenarios, test_tabs 
 }
 
 test "a form that's out of date can't undo a colleague's change of household" with scenarios {
-  at_school(school => {
-    seen = school.office.send(Server.children.one(school.leo)).details
-    _ = school.office.send(Server.children.update(school.leo, Edit.of(seen, Details {
+  at_school(elm => {
+    seen = elm.office.send(Server.children.one(elm.leo)).details
+    _ = elm.office.send(Server.children.update(elm.leo, Edit.of(seen, Details {
       ..seen,
-      first: school.stone,
+      first: elm.stone,
     })))
 
     late = Edit.of(seen, Details { ..seen, class_name: "Owls" })
-    expect school.office.send(Server.children.update(school.leo, late)) fails e
+    expect elm.office.send(Server.children.update(elm.leo, late)) fails e
       and e.code == "changed_elsewhere"
   })
 }
 
 test "the form asks about weeks, and warns, only once the households differ"
     with scenarios, test_tabs {
-  at_school(school => {
-    _ = school.office.send(Server.households.add("Cole home"))
-    tab = school.office.open_tab("/children/{school.mia}")
+  at_school(elm => {
+    _ = elm.office.send(Server.households.add("Cole home"))
+    tab = elm.office.open_tab("/children/{elm.mia}")
     tab.click("Edit")
     tab.type("First household", "Stone home")
     tab.type("Second household", "Diaz home")
@@ -124,13 +124,13 @@ fn change_child(office: TestClient, id: Str, change: fn(edit Details)) -> Reply 
 }
 
 test "a child can't get a second record, which would have no bars" with scenarios, test_tabs {
-  at_school(school => {
-    (office, cole) = (school.office, school.office.send(Server.households.add("Cole home")))
-    expect change_child(office, school.mia, it => { it.name = "Mia Diaz" }).status() == 200
-    expect office.send(Server.children.add(child_details("MIA DÍAZ", "Owls", school.stone))) fails e
+  at_school(elm => {
+    (office, cole) = (elm.office, elm.office.send(Server.households.add("Cole home")))
+    expect change_child(office, elm.mia, it => { it.name = "Mia Diaz" }).status() == 200
+    expect office.send(Server.children.add(child_details("MIA DÍAZ", "Owls", elm.stone))) fails e
       and e.field == "name"
 
-    tab = office.open_tab("/children/{school.leo}")
+    tab = office.open_tab("/children/{elm.leo}")
     tab.click("Edit")
     tab.type("Child's name", "Mia Diaz")
     tab.click("Save")
@@ -140,7 +140,7 @@ test "a child can't get a second record, which would have no bars" with scenario
 
     namesake = office.send(Server.children.add(child_details("Mia Diaz", "Owls", cole)))
     moving_in = change_child(office, namesake, it => {
-      it.second = school.stone
+      it.second = elm.stone
       it.weeks = :even_weeks
     })
 

@@ -11,8 +11,8 @@ import ./passes
 import ./gate
 
 test "a guardian adds, edits and removes a helper" with scenarios, test_tabs {
-  at_school(school => {
-    tab = school.ana.open_tab("/helpers")
+  at_school(elm => {
+    tab = elm.ana.open_tab("/helpers")
     tab.click("Add a helper")
     tab.type("Full name", "ana díaz")
     tab.click("Add")
@@ -24,8 +24,8 @@ test "a guardian adds, edits and removes a helper" with scenarios, test_tabs {
     tab.type("Phone", "555 0103")
     tab.click("Save")
     expect tab.is_visible("Grandmother · 555 0103")
-    expect school.office.open_tab("/households/{school.diaz}").is_visible("Grandmother · 555 0103")
-    expect school.ben.send(Server.helpers.list()).helpers.is_empty()
+    expect elm.office.open_tab("/households/{elm.diaz}").is_visible("Grandmother · 555 0103")
+    expect elm.ben.send(Server.helpers.list()).helpers.is_empty()
 
     tab.click("Remove Rosa Diaz")
     tab.click("Remove")
@@ -34,21 +34,21 @@ test "a guardian adds, edits and removes a helper" with scenarios, test_tabs {
 }
 
 test "a guardian is told when their helper is barred, but not why" with scenarios, test_tabs {
-  at_school(school => {
+  at_school(elm => {
     bar = BarDetails { name: "Rick Vane", instruction: "Court order." }
-    school.office.send(Server.bars.add(school.mia, bar))
-    _ = school.ana.send(Server.helpers.add(NewContact { name: "Uncle Rick Vane" }))
-    tab = school.ana.open_tab("/helpers")
+    elm.office.send(Server.bars.add(elm.mia, bar))
+    _ = elm.ana.send(Server.helpers.add(NewContact { name: "Uncle Rick Vane" }))
+    tab = elm.ana.open_tab("/helpers")
     expect tab.texts(css(".alert")) == ["The office doesn't allow them to collect Mia."]
     expect not tab.screen().contains("Court")
   })
 }
 
 test "a guardian can't remove a guardian, and staff have no helpers" with scenarios {
-  at_school(school => {
-    expect school.ana.send(Server.helpers.remove(1)) fails e
+  at_school(elm => {
+    expect elm.ana.send(Server.helpers.remove(1)) fails e
       and e.message == "Only the office can change a guardian."
-    for staff in [school.tess, school.office] {
+    for staff in [elm.tess, elm.office] {
       expect staff.send(Server.helpers.add(NewContact { name: "Sam Lee" })) fails e
         and e.kind is :forbidden
     }
@@ -56,12 +56,12 @@ test "a guardian can't remove a guardian, and staff have no helpers" with scenar
 }
 
 test "a household lists up to 30 adults" with scenarios {
-  at_school(school => {
+  at_school(elm => {
     for number in 2..=30 {
-      _ = school.ana.send(Server.helpers.add(NewContact { name: "Sitter {number}" }))
+      _ = elm.ana.send(Server.helpers.add(NewContact { name: "Sitter {number}" }))
     }
 
-    expect school.ana.send(Server.helpers.add(NewContact { name: "Sam Lee" })) fails e
+    expect elm.ana.send(Server.helpers.add(NewContact { name: "Sam Lee" })) fails e
       and e.message.contains("can list 30 people")
   })
 }
@@ -71,11 +71,11 @@ test "a household lists up to 30 adults" with scenarios {
 // Cara is a guardian beside Ana, who has given Rosa a weekly pass for Mia. Otto has no pass.
 data DiazPeople { cara: TestClient, rosa: Int, otto: Int }
 
-fn add_diaz_people(school: ElmRow) -> DiazPeople {
-  cara = add_guardian(school.office, school.diaz, NewContact { name: "Cara Diaz" })
-  rosa = school.ana.send(Server.helpers.add(NewContact { name: "Rosa Diaz", phone: "555 0103" }))
-  otto = school.ana.send(Server.helpers.add(NewContact { name: "Otto Berg", phone: "555 0104" }))
-  school.ana.send(Server.passes.give_weekly(rosa, [school.mia], [1]))
+fn add_diaz_people(elm: ElmRow) -> DiazPeople {
+  cara = add_guardian(elm.office, elm.diaz, NewContact { name: "Cara Diaz" })
+  rosa = elm.ana.send(Server.helpers.add(NewContact { name: "Rosa Diaz", phone: "555 0103" }))
+  otto = elm.ana.send(Server.helpers.add(NewContact { name: "Otto Berg", phone: "555 0104" }))
+  elm.ana.send(Server.passes.give_weekly(rosa, [elm.mia], [1]))
   DiazPeople { cara, rosa, otto }
 }
 
@@ -86,24 +86,23 @@ fn changing_phone(helper_id: Int, from: Str, to: Str) -> ExportCall<ContactDetai
 
 test "a guardian who is barred from a child can't change a helper who has a pass for that child"
     with scenarios {
-  at_school(school => {
-    DiazPeople { cara, rosa, otto } = add_diaz_people(school)
-    school.office.send(Server.bars.add(school.mia, BarDetails { name: "Cara Diaz" }))
+  at_school(elm => {
+    DiazPeople { cara, rosa, otto } = add_diaz_people(elm)
+    elm.office.send(Server.bars.add(elm.mia, BarDetails { name: "Cara Diaz" }))
     _ = cara.send(changing_phone(otto, "555 0104", "555 0666"))
     expect cara.send(changing_phone(rosa, "555 0103", "555 0666")) fails e
       and e.message == "Another guardian has to change Rosa Diaz."
-    expect school.tess.send(Server.gate.card(school.mia)).allowed
-        .map(it => it.contact.details.phone)
+    expect elm.tess.send(Server.gate.card(elm.mia)).allowed.map(it => it.contact.details.phone)
       == ["555 0101", "555 0103"]
   })
 }
 
 test "a guardian who is barred from every child can't see or change the helpers"
     with scenarios, test_tabs {
-  at_school(school => {
-    DiazPeople { cara, rosa, otto } = add_diaz_people(school)
-    for child_id in [school.mia, school.leo] {
-      school.office.send(Server.bars.add(child_id, BarDetails { name: "Cara Diaz" }))
+  at_school(elm => {
+    DiazPeople { cara, rosa, otto } = add_diaz_people(elm)
+    for child_id in [elm.mia, elm.leo] {
+      elm.office.send(Server.bars.add(child_id, BarDetails { name: "Cara Diaz" }))
     }
 
     tab = cara.open_tab("/family")
@@ -120,13 +119,13 @@ test "a guardian who is barred from every child can't see or change the helpers"
       cara.post_call(changing_phone(rosa, "a guess", "555 0666")),
       cara.post_call(Server.helpers.remove(rosa)),
       cara.post_call(Server.helpers.remove(otto)),
-      cara.post_call(Server.passes.give_weekly(rosa, [school.mia], [2])),
+      cara.post_call(Server.passes.give_weekly(rosa, [elm.mia], [2])),
     ] {
       expect reply.status() == 403 and reply.contains("Please contact the school office.")
     }
 
-    _ = school.ana.send(changing_phone(rosa, "555 0103", "555 0113"))
-    _ = school.ana.send(changing_phone(otto, "555 0104", "555 0114"))
+    _ = elm.ana.send(changing_phone(rosa, "555 0103", "555 0113"))
+    _ = elm.ana.send(changing_phone(otto, "555 0104", "555 0114"))
   })
 }
 
@@ -135,23 +134,23 @@ test "a guardian who is barred from every child can't see or change the helpers"
 test "no call tells a guardian who is barred from every child who the helpers are" with scenarios {
   set_time_limit(10m)
   two_worlds.run(play, worlds => {
-    school = set_up_school()
-    cara = add_guardian(school.office, school.diaz, NewContact { name: "Cara Diaz" })
-    for child_id in [school.mia, school.leo] {
-      school.office.send(Server.bars.add(child_id, BarDetails { name: "Cara Diaz" }))
+    elm = set_up_school()
+    cara = add_guardian(elm.office, elm.diaz, NewContact { name: "Cara Diaz" })
+    for child_id in [elm.mia, elm.leo] {
+      elm.office.send(Server.bars.add(child_id, BarDetails { name: "Cara Diaz" }))
     }
 
     _ = worlds.secretly_either(
-      owner: school.ana,
+      owner: elm.ana,
       outsiders: [cara],
-      () => send_to_collect(school, NewContact { name: "Rosa Diaz", phone: "555 0103" }),
-      () => send_to_collect(school, NewContact { name: "Otto Berg", phone: "555 0104" }),
+      () => send_to_collect(elm, NewContact { name: "Rosa Diaz", phone: "555 0103" }),
+      () => send_to_collect(elm, NewContact { name: "Otto Berg", phone: "555 0104" }),
     )
   })
 }
 
-fn send_to_collect(school: ElmRow, helper: NewContact) -> Reply {
-  helper_id = school.ana.send(Server.helpers.add(helper))
-  school.ana.send(Server.passes.give_weekly(helper_id, [school.mia], [1]))
-  school.tess.post_call(releasing(school.mia, school.diaz, helper_id))
+fn send_to_collect(elm: ElmRow, helper: NewContact) -> Reply {
+  helper_id = elm.ana.send(Server.helpers.add(helper))
+  elm.ana.send(Server.passes.give_weekly(helper_id, [elm.mia], [1]))
+  elm.tess.post_call(releasing(elm.mia, elm.diaz, helper_id))
 }

@@ -15,9 +15,9 @@ fn pass_count(guardian: TestClient) -> Int {
 }
 
 test "a guardian gives weekly and one-day passes, and ends one" with scenarios, test_tabs {
-  at_school(school => {
-    _ = add_helper(school.ana, "Rosa Diaz")
-    tab = school.ana.open_tab("/helpers")
+  at_school(elm => {
+    _ = add_helper(elm.ana, "Rosa Diaz")
+    tab = elm.ana.open_tab("/helpers")
     tab.click("Give Rosa Diaz a pass")
     tab.click("Give the pass")
     expect tab.is_visible("Choose at least one day.")
@@ -46,83 +46,80 @@ test "a guardian gives weekly and one-day passes, and ends one" with scenarios, 
 }
 
 test "a pass is refused for the past, someone else's child or a barred helper" with scenarios {
-  at_school(school => {
-    rick = add_helper(school.ben, "Rick Vane")
-    school.office.send(Server.bars.add(school.mia, BarDetails { name: "Rick Vane" }))
+  at_school(elm => {
+    rick = add_helper(elm.ben, "Rick Vane")
+    elm.office.send(Server.bars.add(elm.mia, BarDetails { name: "Rick Vane" }))
     for (helper_id, child_id, day, refusal) in [
-      (rick, school.mia, "2027-02-26", "That day has already passed."),
-      (rick, school.mia, "9999-12-31", "Choose a day within the next year."),
-      (rick, school.leo, "2027-03-08", "You can't arrange that child's pickups."),
-      (rick, school.mia, "2027-03-08", "The office doesn't allow Rick Vane to collect Mia."),
-      (99, school.mia, "2027-03-08", "That person has been taken off the list."),
+      (rick, elm.mia, "2027-02-26", "That day has already passed."),
+      (rick, elm.mia, "9999-12-31", "Choose a day within the next year."),
+      (rick, elm.leo, "2027-03-08", "You can't arrange that child's pickups."),
+      (rick, elm.mia, "2027-03-08", "The office doesn't allow Rick Vane to collect Mia."),
+      (99, elm.mia, "2027-03-08", "That person has been taken off the list."),
     ] {
       giving = Server.passes.give_once(helper_id, [child_id], date(day))
-      expect school.ben.send(giving) fails e and e.message == refusal
+      expect elm.ben.send(giving) fails e and e.message == refusal
     }
   })
 }
 
 test "a one-day pass is flagged if its day moves, and goes once it's over"
     with scenarios, test_tabs {
-  at_school(school => {
-    (sam, today) = (add_helper(school.ana, "Sam Lee"), date("2027-03-01"))
-    for _ in 0..2 {
-      school.ana.send(Server.passes.give_once(sam, [school.mia], today))
-    }
+  at_school(elm => {
+    (sam, today) = (add_helper(elm.ana, "Sam Lee"), date("2027-03-01"))
+    for _ in 0..2 { elm.ana.send(Server.passes.give_once(sam, [elm.mia], today)) }
 
-    school.office.send(Server.rota.move_days(school.mia, [today], school.stone))
-    tab = school.ana.open_tab("/helpers")
+    elm.office.send(Server.rota.move_days(elm.mia, [today], elm.stone))
+    tab = elm.ana.open_tab("/helpers")
     expect tab.texts(css(".passes .badge")) == ["Other household's day"]
     tab.close()
     wait(24h)
-    expect pass_count(school.ana) == 0
+    expect pass_count(elm.ana) == 0
   })
 }
 
 test "a barred guardian's passes are on hold, until another guardian gives them" with scenarios {
-  at_school(school => {
-    luis = add_guardian(school.office, school.diaz, NewContact { name: "Luis Diaz" })
+  at_school(elm => {
+    luis = add_guardian(elm.office, elm.diaz, NewContact { name: "Luis Diaz" })
     sam = add_helper(luis, "Sam Lee")
-    giving = Server.passes.give_weekly(sam, [school.leo], [1])
+    giving = Server.passes.give_weekly(sam, [elm.leo], [1])
     luis.send(giving)
-    school.office.send(Server.bars.add(school.leo, BarDetails { name: "Luis Diaz" }))
-    expect school.ana.send(Server.helpers.list()).helpers[0].passes[0].problem == :giver_barred
+    elm.office.send(Server.bars.add(elm.leo, BarDetails { name: "Luis Diaz" }))
+    expect elm.ana.send(Server.helpers.list()).helpers[0].passes[0].problem == :giver_barred
     expect luis.send(giving) fails e and e.kind is :not_found
 
-    school.ana.send(giving)
-    expect school.ana.send(Server.helpers.list()).helpers[0].passes[0].problem is none
+    elm.ana.send(giving)
+    expect elm.ana.send(Server.helpers.list()).helpers[0].passes[0].problem is none
     expect pass_count(luis) == 0
     expect luis.send(Server.helpers.remove(sam)) fails e
       and e.message == "Another guardian has to remove Sam Lee."
-    expect luis.send(Server.passes.end(sam, school.leo, :weekly(1))) fails e
-      and e.kind is :not_found
+    expect luis.send(Server.passes.end(sam, elm.leo, :weekly(1))) fails e and e.kind is :not_found
   })
 }
 
 test "passes end when their giver, or their child, leaves the household" with scenarios {
-  at_school(school => {
-    luis = add_guardian(school.office, school.diaz, NewContact { name: "Luis Diaz" })
+  at_school(elm => {
+    luis = add_guardian(elm.office, elm.diaz, NewContact { name: "Luis Diaz" })
     sam = add_helper(luis, "Sam Lee")
-    luis.send(Server.passes.give_weekly(sam, [school.leo], [1, 2]))
-    school.ana.send(Server.passes.give_weekly(sam, [school.leo], [3]))
-    school.office.send(Server.guardians.remove(school.diaz, 2))
-    expect pass_count(school.ana) == 1
+    luis.send(Server.passes.give_weekly(sam, [elm.leo], [1, 2]))
+    elm.ana.send(Server.passes.give_weekly(sam, [elm.leo], [3]))
+    elm.office.send(Server.guardians.remove(elm.diaz, 2))
+    expect pass_count(elm.ana) == 1
     expect luis.send(Server.helpers.list()) fails e and e.kind is :forbidden
 
-    at_home = school.office.send(Server.children.one(school.leo)).details
-    away = Details { ..at_home, first: school.stone }
-    _ = school.office.send(Server.children.update(school.leo, Edit.of(at_home, away)))
-    _ = school.office.send(Server.children.update(school.leo, Edit.of(away, at_home)))
-    expect pass_count(school.ana) == 0
+    at_home = elm.office.send(Server.children.one(elm.leo)).details
+    away = Details { ..at_home, first: elm.stone }
+    _ = elm.office.send(Server.children.update(elm.leo, Edit.of(at_home, away)))
+    _ = elm.office.send(Server.children.update(elm.leo, Edit.of(away, at_home)))
+    expect pass_count(elm.ana) == 0
   })
 }
 
 test "a pass is on hold for just the child whom its helper is barred from" with scenarios {
-  at_school(school => {
-    rick = add_helper(school.ana, "Rick Vane")
-    school.ana.send(Server.passes.give_weekly(rick, [school.leo, school.mia], [1]))
-    school.office.send(Server.bars.add(school.mia, BarDetails { name: "Rick Vane" }))
-    listed = school.ana.send(Server.helpers.list())
+  at_school(elm => {
+    rick = add_helper(elm.ana, "Rick Vane")
+    elm.ana.send(Server.passes.give_weekly(rick, [elm.leo, elm.mia], [1]))
+    elm.office.send(Server.bars.add(elm.mia, BarDetails { name: "Rick Vane" }))
+    listed = elm.ana.send(Server.helpers.list())
     expect listed.helpers[0].passes.map(pass => pass.problem) == [none, some(:helper_barred)]
   })
 }
@@ -130,13 +127,13 @@ test "a pass is on hold for just the child whom its helper is barred from" with 
 // Changes are saved one at a time, so every handover waits for these. Each list nearly fills a
 // request, and the name is the one that takes longest to compare with a bar.
 test "a list that repeats itself doesn't hold up the gate" with scenarios {
-  at_school(school => {
-    (sam, today) = (add_helper(school.ana, "\u{fdfa}".repeat(100)), date("2027-03-01"))
-    school.office.send(Server.bars.add(school.mia, BarDetails { name: "Rick Vane" }))
-    mias = List.filled(40_000, copy school.mia)
-    school.ana.send(Server.passes.give_weekly(sam, mias, List.filled_by(40_000, i => i % 5 + 1)))
-    school.ana.send(Server.passes.give_once(sam, mias, today))
-    school.office.send(Server.rota.move_days(school.mia, List.filled(40_000, today), school.diaz))
-    expect pass_count(school.ana) == 6
+  at_school(elm => {
+    (sam, today) = (add_helper(elm.ana, "\u{fdfa}".repeat(100)), date("2027-03-01"))
+    elm.office.send(Server.bars.add(elm.mia, BarDetails { name: "Rick Vane" }))
+    mias = List.filled(40_000, copy elm.mia)
+    elm.ana.send(Server.passes.give_weekly(sam, mias, List.filled_by(40_000, i => i % 5 + 1)))
+    elm.ana.send(Server.passes.give_once(sam, mias, today))
+    elm.office.send(Server.rota.move_days(elm.mia, List.filled(40_000, today), elm.diaz))
+    expect pass_count(elm.ana) == 6
   })
 }

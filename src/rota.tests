@@ -12,8 +12,8 @@ fn initials(tab: BrowserTab) -> Text {
 }
 
 test "the office moves a day, and then a whole week" with scenarios, test_tabs {
-  at_school(school => {
-    tab = school.office.open_tab("/children/{school.mia}")
+  at_school(elm => {
+    tab = elm.office.open_tab("/children/{elm.mia}")
     expect initials(tab) == "DDDDDSSSSSDDDDD"
     tab.click("Mar 3: Diaz home")
     tab.click("Move")
@@ -29,37 +29,37 @@ test "the office moves a day, and then a whole week" with scenarios, test_tabs {
 }
 
 test "a day can't be moved once it has passed, too far ahead, or to strangers" with scenarios {
-  at_school(school => {
+  at_school(elm => {
     for (child_id, day, refusal) in [
-      (school.mia, "2027-02-28", "That day has already passed."),
-      (school.mia, "2028-03-02", "Choose a day within the next year."),
-      (school.leo, "2027-03-01", "Leo no longer lives in that household."),
+      (elm.mia, "2027-02-28", "That day has already passed."),
+      (elm.mia, "2028-03-02", "Choose a day within the next year."),
+      (elm.leo, "2027-03-01", "Leo no longer lives in that household."),
     ] {
-      moving = Server.rota.move_days(child_id, [date(day)], school.stone)
-      expect school.office.send(moving) fails e and e.message == refusal
+      moving = Server.rota.move_days(child_id, [date(day)], elm.stone)
+      expect elm.office.send(moving) fails e and e.message == refusal
     }
   })
 }
 
 test "a moved day and a bar survive a change of class" with scenarios {
-  at_school(school => {
-    school.office.send(Server.rota.move_days(school.mia, [date("2027-03-01")], school.stone))
-    school.office.send(Server.bars.add(school.mia, BarDetails { name: "Rick Vane" }))
-    seen = school.office.send(Server.children.one(school.mia)).details
-    _ = school.office.send(Server.children.update(school.mia, Edit.of(seen, Details {
+  at_school(elm => {
+    elm.office.send(Server.rota.move_days(elm.mia, [date("2027-03-01")], elm.stone))
+    elm.office.send(Server.bars.add(elm.mia, BarDetails { name: "Rick Vane" }))
+    seen = elm.office.send(Server.children.one(elm.mia)).details
+    _ = elm.office.send(Server.children.update(elm.mia, Edit.of(seen, Details {
       ..seen,
       class_name: "Owls",
     })))
 
-    mia = copy school.office.send(Server.children.list())[0]
+    mia = copy elm.office.send(Server.children.list())[0]
     expect (mia.class_name, mia.today_with, mia.barred) == ("Owls", "Stone home", "Rick Vane")
   })
 }
 
 test "moving the current week moves just what's left of it" with scenarios, test_tabs {
-  at_school(school => {
+  at_school(elm => {
     wait(48h)
-    tab = school.office.open_tab("/children/{school.mia}")
+    tab = elm.office.open_tab("/children/{elm.mia}")
     expect tab.is_disabled("Mar 2: Diaz home")
     tab.click("Move the week of Mar 1")
     tab.click("Give the week to Stone home")
@@ -70,8 +70,8 @@ test "moving the current week moves just what's left of it" with scenarios, test
 
 test "a day that's given to the household that has it stays moved, until it's put back"
     with scenarios, test_tabs {
-  at_school(school => {
-    tab = school.office.open_tab("/children/{school.mia}")
+  at_school(elm => {
+    tab = elm.office.open_tab("/children/{elm.mia}")
     tab.click("Mar 3: Diaz home")
     tab.click("Keep it with Diaz home")
     expect initials(tab) == "DDDDDSSSSSDDDDD" and tab.texts(css(".moved time")) == ["Wed Mar 3"]
@@ -89,19 +89,19 @@ test "a day that's given to the household that has it stays moved, until it's pu
     expect initials(tab) == "DDDDDSSSSSDDDDD" and tab.texts(css(".moved time")) == ["Wed Mar 3"]
 
     // The calendar doesn't draw the weekend, which went back too.
-    expect school.office.send(Server.rota.show(school.mia, none)).weeks[1].moved.is_empty()
+    expect elm.office.send(Server.rota.show(elm.mia, none)).weeks[1].moved.is_empty()
   })
 }
 
 test "a day can't be put back once it has passed" with scenarios {
-  at_school(school => {
+  at_school(elm => {
     (monday, tuesday) = (date("2027-03-01"), date("2027-03-02"))
-    school.office.send(Server.rota.move_days(school.mia, [monday, tuesday], school.stone))
+    elm.office.send(Server.rota.move_days(elm.mia, [monday, tuesday], elm.stone))
     wait(24h)
-    expect school.office.send(Server.rota.put_back(school.mia, [tuesday, monday])) fails e
+    expect elm.office.send(Server.rota.put_back(elm.mia, [tuesday, monday])) fails e
       and e.message == "That day has already passed."
 
-    week = copy school.office.send(Server.rota.show(school.mia, none)).weeks[0]
+    week = copy elm.office.send(Server.rota.show(elm.mia, none)).weeks[0]
     expect week.days[0].is_moved and week.moved == [tuesday]
   })
 }
