@@ -2,26 +2,26 @@ import calls { Edit, Seen }
 import test_tabs { css }
 import server/access_test { Customer }
 import server/scenarios { becomes_true, kill, start }
-import ./account { signed_in }
 import ./bars { BarDetails }
 import ./children { Details }
 import ./contacts { ContactDetails, NewContact }
 import ./custody { date }
 import ./day_log
-import ./elm_row { ElmRow, add_helper, at_school, child_details }
+import ./elm_row { ElmRow, at_school }
 import ./family
 import ./gate
 import ./gate_notes
 import ./guardians
-import ./handovers { releasing }
 import ./helpers
-import ./households { add_guardian }
+import ./households
 import ./main { play }
 import ./passes
-import ./people { id_of, invited }
+import ./people
 import ./rota
+import ./scene_steps {
+  add_guardian, add_helper, child_details, id_of, invited, releasing, setting_zone, signed_in,
+}
 import ./schedules { Change }
-import ./school { setting_zone }
 
 // This fails if a user can see or change what's another's, or use what's only for staff. It finds
 // each export by itself.

@@ -2,18 +2,17 @@ import calls { ExportCall }
 import tasks
 import test_tabs { css }
 import server/scenarios
+import ./children
 import ./contacts { NewContact }
 import ./custody { date }
-import ./elm_row { ElmRow, add_helper, at_school, child_details }
-import ./people { invited }
-import ./handovers { releasing }
-import ./households { add_guardian }
-import ./guardians
-import ./children
+import ./elm_row { ElmRow, at_school }
+import ./family
 import ./gate
 import ./gate_notes
+import ./guardians
+import ./households
 import ./passes
-import ./family
+import ./scene_steps { add_guardian, add_helper, child_details, invited, releasing }
 
 test "the office bars people, sees whom that stops, and lifts a bar" with scenarios, test_tabs {
   at_school(elm => {

@@ -1,8 +1,9 @@
 import test_tabs { css }
 import server/scenarios { Reply, TestClient, wait }
-import ./elm_row { at_school, child_details }
-import ./records { Household }
+import ./elm_row { at_school }
 import ./households
+import ./records { Household }
+import ./scene_steps { child_details }
 
 test "the office enrolls a child whose weeks alternate" with scenarios, test_tabs {
   at_school(elm => {

@@ -5,8 +5,8 @@ import ./children
 import ./custody { date }
 import ./elm_row { at_school }
 import ./gate_notes
-import ./handovers { ChildDay, releasing }
-import ./school { setting_zone }
+import ./handovers { ChildDay }
+import ./scene_steps { releasing, setting_zone }
 
 test "the log has a day's events in school time, even after a child has left"
     with scenarios, test_tabs {

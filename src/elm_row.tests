@@ -1,14 +1,10 @@
 // The school that most scenes are played in. They begin on Monday 2027-03-01, just after 09:00.
 import server/scenarios { TestClient }
-import ./account { signed_in }
-import ./children { Details }
+import ./children
 import ./contacts { NewContact }
-import ./custody { date }
-import ./helpers
-import ./households { add_guardian }
+import ./households
 import ./main { play }
-import ./people { invited }
-import ./school { setting_zone }
+import ./scene_steps { add_guardian, child_details, invited, setting_zone, signed_in }
 
 // Mia is with Ana's household, `diaz`, this week, and with Ben's, `stone`, next week. Leo only
 // lives with Ana. Tess is a teacher.
@@ -48,14 +44,4 @@ pub fn set_up_school() -> ElmRow {
     diaz,
     stone,
   }
-}
-
-// With two households, the first has this week.
-pub fn child_details(name: Str, class_name: Str, first: Text, second: Text? = none) -> Details {
-  weeks = second.map(_ => custody.alternating(:first, date("2027-03-01")))
-  Details { name, class_name, first, second, weeks }
-}
-
-pub fn add_helper(guardian: TestClient, name: Str) -> Int {
-  guardian.send(Server.helpers.add(NewContact { name }))
 }

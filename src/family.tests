@@ -5,14 +5,14 @@ import server/two_worlds
 import ./bars { BarDetails }
 import ./contacts { NewContact }
 import ./custody { date }
-import ./elm_row { ElmRow, add_helper, at_school, set_up_school }
+import ./elm_row { ElmRow, at_school, set_up_school }
 import ./gate
 import ./gate_notes
-import ./handovers { ChildDay, releasing }
+import ./handovers { ChildDay }
 import ./helpers
 import ./main { play }
 import ./passes
-import ./people { invited }
+import ./scene_steps { add_helper, invited, releasing }
 
 // The initial of what each day says: Y for "Your day", O for "Other home", or a helper's.
 fn initials(tab: BrowserTab) -> Text {

@@ -1,14 +1,15 @@
 import calls { Edit }
 import test_tabs { BrowserTab, css }
 import server/scenarios { becomes_true, wait }
-import ./custody { date }
-import ./elm_row { ElmRow, add_helper, at_school, child_details }
-import ./handovers { releasing }
-import ./children { Details }
-import ./passes
 import ./bars { BarDetails }
+import ./children { Details }
+import ./custody { date }
+import ./elm_row { ElmRow, at_school }
+import ./handovers
+import ./passes
+import ./scene_steps { add_helper, child_details, releasing }
 
-pub fn open_card(tab: BrowserTab, child_name: Str) { tab.click(css(".tile h2", text: child_name)) }
+fn open_card(tab: BrowserTab, child_name: Str) { tab.click(css(".tile h2", text: child_name)) }
 
 test "the teacher sees who may collect and why others may not, and hands over"
     with scenarios, test_tabs {

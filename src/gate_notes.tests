@@ -2,8 +2,9 @@ import test_tabs { css }
 import server/scenarios
 import ./bars { BarDetails }
 import ./custody { date }
-import ./elm_row { add_helper, at_school }
+import ./elm_row { at_school }
 import ./passes
+import ./scene_steps { add_helper }
 
 test "a teacher turns a stranger away, and leaves a note" with scenarios, test_tabs {
   at_school(elm => {

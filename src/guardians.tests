@@ -2,21 +2,21 @@
 import tasks
 import test_tabs { css }
 import server/scenarios { anonymous, checkpoint, wait }
-import ./account { mailed_code, signed_in }
 import ./bars { BarDetails }
 import ./contacts { NewContact }
 import ./custody { date }
 import ./day_log
-import ./elm_row { add_helper, at_school }
+import ./elm_row { at_school }
 import ./family
 import ./gate
 import ./gate_notes
-import ./handovers { ChildDay, releasing }
+import ./handovers { ChildDay }
 import ./helpers
 import ./households
 import ./passes
-import ./reset
 import ./people
+import ./reset
+import ./scene_steps { add_helper, mailed_code, releasing, signed_in }
 
 type Mother = barred | removed | unchanged
 

@@ -1,32 +1,17 @@
-import calls { ExportCall, Seen }
+import calls { Seen }
 import tasks
 import server/scenarios { anonymous, kill, start, wait }
-import ./account { signed_in }
-import ./contacts { NewContact }
-import ./main { play }
 import ./bars { BarDetails }
-import ./custody { date }
-import ./elm_row { add_helper, at_school, child_details }
-import ./passes
-import ./people { invited }
-import ./school { setting_zone }
-import ./households
-import ./guardians
 import ./children
+import ./contacts { NewContact }
+import ./custody { date }
 import ./day_log
-
-// Each household's first guardian has the id 1.
-pub fn releasing(
-  child_id: Str,
-  household_id: Str,
-  adult_id: Int = 1,
-  day: Str = "2027-03-01",
-) -> ExportCall<()> {
-  Server.handovers.release(
-    ChildDay { child_id, day: date(day) },
-    AdultRef { household_id, adult_id },
-  )
-}
+import ./elm_row { at_school }
+import ./guardians
+import ./households
+import ./main { play }
+import ./passes
+import ./scene_steps { add_helper, child_details, invited, releasing, setting_zone, signed_in }
 
 test "of three teachers who press together, exactly one releases the child" with scenarios {
   at_school(elm => {

@@ -4,11 +4,10 @@ import server/scenarios { Reply, TestClient }
 import server/two_worlds
 import ./bars { BarDetails }
 import ./elm_row { ElmRow, at_school, set_up_school }
-import ./handovers { releasing }
-import ./main { play }
-import ./households { add_guardian }
-import ./passes
 import ./gate
+import ./main { play }
+import ./passes
+import ./scene_steps { add_guardian, releasing }
 
 test "a guardian adds, edits and removes a helper" with scenarios, test_tabs {
   at_school(elm => {

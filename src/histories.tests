@@ -3,22 +3,22 @@
 import calls { Edit, Seen }
 import time { Date }
 import server/scenarios { Reply, TestClient, move_clock }
-import ./account { signed_in }
 import ./bars { BarDetails }
 import ./children { Details, HouseholdName }
 import ./contacts { ContactDetails, NewContact }
 import ./custody { date }
-import ./elm_row { ElmRow, add_helper, at_school }
+import ./elm_row { ElmRow, at_school }
 import ./family { FamilyDay }
 import ./gate
 import ./gate_notes
 import ./guardians
 import ./handovers { AdultRef, ChildDay }
 import ./helpers { Occasion }
-import ./households { add_guardian }
+import ./households
 import ./passes
 import ./plain_school { Home, Kid, Model, Person, Plan, Step }
 import ./rota { RotaWeek }
+import ./scene_steps { add_guardian, add_helper, signed_in }
 import ./schedules { Change }
 
 test "the gate and the calendars agree with a plain model" (steps: [Step; 50]) with scenarios {

@@ -1,20 +1,13 @@
 import test_tabs { css }
-import server/scenarios { TestClient, anonymous, checkpoint, wait }
-import ./account { mailed_code, signed_in }
+import server/scenarios { anonymous, checkpoint, wait }
+import ./account
 import ./contacts { NewContact }
 import ./guardians
 import ./main { play }
-import ./people { id_of }
+import ./people
 import ./reset
 import ./roles { Role }
-
-// Returns the new guardian, who signs in by their first name.
-pub fn add_guardian(office: TestClient, household_id: Str, contact: NewContact) -> TestClient {
-  (login, since) = (contact.name.cut(' ').0.lower_ascii(), checkpoint())
-  office.send(Server.guardians.add(household_id, contact, "{login}@example.com"))
-  anonymous().send(Server.reset.set_password(mailed_code(login, since), "a-password"))
-  signed_in(login)
-}
+import ./scene_steps { add_guardian, id_of, mailed_code, signed_in }
 
 test "the office adds a household and its guardians" with scenarios, test_tabs {
   play(() => {

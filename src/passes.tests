@@ -5,10 +5,10 @@ import ./bars { BarDetails }
 import ./children { Details }
 import ./contacts { NewContact }
 import ./custody { date }
-import ./elm_row { add_helper, at_school }
-import ./households { add_guardian }
-import ./rota
+import ./elm_row { at_school }
 import ./guardians
+import ./rota
+import ./scene_steps { add_guardian, add_helper }
 
 fn pass_count(guardian: TestClient) -> Int {
   guardian.send(Server.helpers.list()).helpers.sum(listed => listed.passes.size)

@@ -1,7 +1,7 @@
-import test_tabs { open_tab }
-import server/scenarios { TestClient, anonymous, checkpoint }
+import test_tabs
+import server/scenarios { anonymous, checkpoint }
 import server/two_worlds
-import ./account { mailed_code, signed_in }
+import ./account
 import ./contacts { NewContact }
 import ./elm_row { at_school }
 import ./guardians
@@ -9,21 +9,7 @@ import ./households
 import ./main { play }
 import ./people
 import ./reset
-import ./roles { Role }
-
-// Returns someone whom the office has invited, and their account's id. They sign in by their first
-// name.
-pub fn invited(name: Str, role: Role = :guardian) -> (TestClient, Text) {
-  (admin, login, since) = (signed_in("admin"), name.cut(' ').0.lower_ascii(), checkpoint())
-  admin.send(Server.people.invite(name, "{login}@example.com", role))
-  anonymous().send(Server.reset.set_password(mailed_code(login, since), "a-password"))
-  (signed_in(login), id_of(admin, login))
-}
-
-pub fn id_of(staff: TestClient, name: Str) -> Text {
-  everyone = staff.send(Server.people.list())
-  copy (everyone.first_where(it => it.email == "{name}@example.com") else panic("not listed")).id
-}
+import ./scene_steps { add_guardian, id_of, invited, mailed_code, signed_in }
 
 test "the office invites a teacher, demotes them, and disables them" with scenarios, test_tabs {
   play(() => {

@@ -2,25 +2,26 @@
 import calls { Edit, Seen }
 import server/scenarios { Reply, TestClient, anonymous, checkpoint }
 import server/two_worlds
-import ./account { mailed_code, signed_in }
 import ./bars { BarDetails }
 import ./children { Details }
 import ./contacts { NewContact }
 import ./custody { Custody, date }
-import ./elm_row { add_helper, child_details }
+import ./day_log
 import ./gate_notes
 import ./guardians
-import ./handovers { ChildDay, releasing }
-import ./households { add_guardian }
+import ./handovers { ChildDay }
+import ./helpers
+import ./households
 import ./main { play }
 import ./passes
-import ./people { id_of, invited }
-import ./roles { Role }
-import ./schedules { Change, Proposal }
-import ./school { setting_zone }
-import ./helpers
-import ./day_log
+import ./people
 import ./reset
+import ./roles { Role }
+import ./scene_steps {
+  add_guardian, add_helper, child_details, id_of, invited, mailed_code, releasing, setting_zone,
+  signed_in,
+}
+import ./schedules { Change, Proposal }
 
 // Mia lives in `theirs` this week, and in `ours` the next. Their son lives only with them, and
 // their daughter also in `third`, where Jin lives.

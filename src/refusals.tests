@@ -3,22 +3,23 @@ import calls { Edit, Seen }
 import tasks
 import test_tabs { BrowserTab, css }
 import server/scenarios { TestClient, becomes_true, checkpoint, kill, move_clock, start, wait }
-import ./account { signed_in }
 import ./bars { BarDetails }
 import ./children
 import ./contacts { NewContact }
 import ./custody { date }
 import ./day_log
-import ./elm_row { ElmRow, add_helper, at_school, child_details }
+import ./elm_row { ElmRow, at_school }
 import ./family
 import ./gate_notes
 import ./guardians
-import ./handovers { ChildDay, releasing }
+import ./handovers { ChildDay }
 import ./helpers
-import ./households { add_guardian }
+import ./households
 import ./passes
-import ./people { id_of }
-import ./school { setting_zone }
+import ./people
+import ./scene_steps {
+  add_guardian, add_helper, child_details, id_of, releasing, setting_zone, signed_in,
+}
 
 fn turn_away(elm: ElmRow, child_id: Str, name: Str, day: Str = "2027-03-01") {
   elm.tess.send(Server.gate_notes.turn_away(ChildDay { child_id, day: date(day) }, name))

@@ -2,18 +2,17 @@ import calls { Edit }
 import tasks
 import test_tabs { BrowserTab, css }
 import server/scenarios { Reply, TestClient, kill, move_clock, start, wait }
-import ./account { signed_in }
 import ./bars
 import ./children { Details }
 import ./custody { date }
 import ./day_log
-import ./elm_row { ElmRow, add_helper, at_school }
+import ./elm_row { ElmRow, at_school }
 import ./family
 import ./gate
-import ./handovers { releasing }
 import ./households
 import ./passes
-import ./people { id_of, invited }
+import ./people
+import ./scene_steps { add_helper, id_of, invited, releasing, signed_in }
 
 // Each week is written from Monday to Friday, with D for Diaz and S for Stone.
 pub fn saving(elm: ElmRow, from: Str, weeks: [Str]) -> Change {

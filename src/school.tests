@@ -1,25 +1,20 @@
-import calls { ExportCall }
+import calls
 import tasks
 import test_tabs { css }
-import server/scenarios { TestClient, becomes_true, wait }
-import ./account { signed_in }
+import server/scenarios { becomes_true, wait }
+import ./account
+import ./children
 import ./contacts { NewContact }
 import ./custody { date }
-import ./elm_row { ElmRow, at_school, child_details }
-import ./handovers { ChildDay, releasing }
-import ./main { play }
-import ./people { invited }
-import ./households
-import ./guardians
-import ./children
-import ./gate_notes
 import ./day_log
+import ./elm_row { ElmRow, at_school }
 import ./gate
-
-pub fn setting_zone(office: TestClient, time_zone: Str) -> ExportCall<Details?> {
-  seen = office.send(Server.school.details())
-  Server.school.save(Edit.of(seen, some(Details { name: "Elm Row", time_zone })))
-}
+import ./gate_notes
+import ./guardians
+import ./handovers { ChildDay }
+import ./households
+import ./main { play }
+import ./scene_steps { child_details, invited, releasing, setting_zone, signed_in }
 
 test "the office names the school, and its time zone decides what today is"
     with scenarios, test_tabs {

@@ -4,16 +4,16 @@ import calls { Edit }
 import test_tabs { css }
 import server/scenarios
 import ./bars { BarDetails }
+import ./children
 import ./contacts { NewContact }
 import ./custody { date }
-import ./elm_row { add_helper, at_school, child_details }
-import ./handovers { ChildDay }
-import ./people { invited }
-import ./guardians
-import ./children
+import ./elm_row { at_school }
 import ./gate_notes
+import ./guardians
+import ./handovers { ChildDay }
 import ./households
 import ./passes
+import ./scene_steps { add_helper, child_details, invited }
 import ./schedules { make, saving }
 
 test "no list cuts off what it says, however long the names are" with scenarios, test_tabs {
