@@ -3,7 +3,7 @@ import test_tabs { css }
 import server/access_test { Customer }
 import server/scenarios { becomes_true, kill, start }
 import ./bars { BarDetails }
-import ./children { Details }
+import ./children
 import ./contacts { ContactDetails, NewContact }
 import ./custody { date }
 import ./day_log
@@ -19,9 +19,9 @@ import ./passes
 import ./people
 import ./rota
 import ./scene_steps {
-  add_guardian, add_helper, child_details, id_of, invited, releasing, setting_zone, signed_in,
+  add_guardian, add_helper, child_details, edit_child, id_of, invited, releasing, reschedule,
+  setting_zone, signed_in,
 }
-import ./schedules { Change }
 
 // This fails if a user can see or change what's another's, or use what's only for staff. It finds
 // each export by itself.
@@ -68,13 +68,8 @@ fn set_up_users(name: Str) -> Customer {
   unused_id = office.send(Server.households.add("The empty {name} home"))
   office.send(Server.households.remove(Seen.of(office.send(Server.households.one(unused_id)))))
   april = date("2027-04-05")
-  for planned in [
-    Change.save(april, List.filled(2, List.filled(5, copy other_id))),
-    :cancel(april),
-  ] {
-    shown = office.send(Server.schedules.preview(child_id, planned))
-    office.send(Server.schedules.confirm(Seen.of(shown.proposal), false))
-  }
+  reschedule(office, child_id, :save(april, List.filled(2, List.filled(5, copy other_id))))
+  reschedule(office, child_id, :cancel(april))
 
   Customer {
     people: [guardian],
@@ -280,9 +275,7 @@ test "a barred parent in the office gains nothing when the child leaves their ho
     elm.office.send(Server.people.set_role(id_of(elm.office, "ben"), :office))
     bar = BarDetails { name: "Ben Stone" }
     elm.office.send(Server.bars.add(elm.mia, bar))
-    shared = elm.office.send(Server.children.one(elm.mia)).details
-    with_ana = Details { ..shared, second: none }
-    _ = elm.office.send(Server.children.update(elm.mia, Edit.of(shared, with_ana)))
+    edit_child(elm.office, elm.mia, it => { it.second = none })
 
     ben = signed_in("ben")
     for reply in [

@@ -1,9 +1,9 @@
 import test_tabs { css }
-import server/scenarios { Reply, TestClient, wait }
+import server/scenarios { wait }
 import ./elm_row { at_school }
 import ./households
 import ./records { Household }
-import ./scene_steps { child_details }
+import ./scene_steps { child_details, edit_child, editing_child }
 
 test "the office enrolls a child whose weeks alternate" with scenarios, test_tabs {
   at_school(elm => {
@@ -76,11 +76,7 @@ test "a child who has left is taken off the register" with scenarios, test_tabs 
 test "a form that's out of date can't undo a colleague's change of household" with scenarios {
   at_school(elm => {
     seen = elm.office.send(Server.children.one(elm.leo)).details
-    _ = elm.office.send(Server.children.update(elm.leo, Edit.of(seen, Details {
-      ..seen,
-      first: elm.stone,
-    })))
-
+    edit_child(elm.office, elm.leo, it => { it.first = elm.stone })
     late = Edit.of(seen, Details { ..seen, class_name: "Owls" })
     expect elm.office.send(Server.children.update(elm.leo, late)) fails e
       and e.code == "changed_elsewhere"
@@ -117,17 +113,10 @@ test "the form asks about weeks, and warns, only once the households differ"
 
 // ## A child who is entered twice
 
-fn change_child(office: TestClient, id: Str, change: fn(edit Details)) -> Reply {
-  seen = office.send(Server.children.one(id)).details
-  var details = copy seen
-  change(edit details)
-  office.post_call(Server.children.update(id, Edit.of(seen, details)))
-}
-
 test "a child can't get a second record, which would have no bars" with scenarios, test_tabs {
   at_school(elm => {
     (office, cole) = (elm.office, elm.office.send(Server.households.add("Cole home")))
-    expect change_child(office, elm.mia, it => { it.name = "Mia Diaz" }).status() == 200
+    edit_child(office, elm.mia, it => { it.name = "Mia Diaz" })
     expect office.send(Server.children.add(child_details("MIA DÍAZ", "Owls", elm.stone))) fails e
       and e.field == "name"
 
@@ -140,10 +129,10 @@ test "a child can't get a second record, which would have no bars" with scenario
     ]
 
     namesake = office.send(Server.children.add(child_details("Mia Diaz", "Owls", cole)))
-    moving_in = change_child(office, namesake, it => {
+    moving_in = office.post_call(editing_child(office, namesake, it => {
       it.second = elm.stone
       it.weeks = :even_weeks
-    })
+    }))
 
     expect moving_in.status() == 400 and moving_in.contains("already lives in Stone home")
   })

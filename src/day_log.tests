@@ -1,12 +1,11 @@
-import calls { Seen }
+import calls
 import test_tabs { css }
 import server/scenarios { wait }
-import ./children
 import ./custody { date }
 import ./elm_row { at_school }
 import ./gate_notes
 import ./handovers { ChildDay }
-import ./scene_steps { releasing, setting_zone }
+import ./scene_steps { releasing, remove_child, setting_zone }
 
 test "the log has a day's events in school time, even after a child has left"
     with scenarios, test_tabs {
@@ -20,7 +19,7 @@ test "the log has a day's events in school time, even after a child has left"
     elm.tess.send(releasing(elm.mia, elm.diaz))
     wait(10m)
     elm.tess.send(Server.gate_notes.turn_away(mia, "Pat Doe"))
-    elm.office.send(Server.children.remove(Seen.of(elm.office.send(Server.children.one(elm.mia)))))
+    remove_child(elm.office, elm.mia)
     wait(24h)
 
     tab = elm.office.open_tab("/log")

@@ -1,13 +1,13 @@
-import calls { Edit }
+import calls
 import test_tabs { BrowserTab, css }
 import server/scenarios { becomes_true, wait }
 import ./bars { BarDetails }
-import ./children { Details }
+import ./children
 import ./custody { date }
-import ./elm_row { ElmRow, at_school }
+import ./elm_row { at_school }
 import ./handovers
 import ./passes
-import ./scene_steps { add_helper, child_details, releasing }
+import ./scene_steps { add_helper, child_details, edit_child, releasing }
 
 fn open_card(tab: BrowserTab, child_name: Str) { tab.click(css(".tile h2", text: child_name)) }
 
@@ -174,28 +174,19 @@ test "a search finds a barred adult whom no household lists" with scenarios, tes
 
 // ## The choice of class
 
-fn move_to_class(elm: ElmRow, child_id: Str, class_name: Str) {
-  seen = elm.office.send(Server.children.one(child_id)).details
-  _ = elm.office.send(Server.children.update(child_id, Edit.of(seen, Details {
-    ..seen,
-    class_name,
-  })))
-
-  wait(3s)
-}
-
 test "if the chosen class is renamed, the gate shows everyone" with scenarios, test_tabs {
   at_school(elm => {
     tab = elm.tess.open_tab("/gate")
     tab.type("Class", "Robins")
-    move_to_class(elm, elm.mia, "Red Robins")
+    edit_child(elm.office, elm.mia, it => { it.class_name = "Red Robins" })
+    wait(3s)
     expect tab.texts(css(".tile h2")) == ["Leo", "Mia"]
   })
 }
 
 test "a class is one class, however the office capitalized it" with scenarios, test_tabs {
   at_school(elm => {
-    move_to_class(elm, elm.leo, "robins")
+    edit_child(elm.office, elm.leo, it => { it.class_name = "robins" })
     tab = elm.tess.open_tab("/gate")
     tab.type("Class", "Robins")
     elm.tess.send(releasing(elm.mia, elm.diaz))
@@ -223,12 +214,14 @@ test "the gate lists everyone in the class that it says is chosen" (steps: [Clas
     for step in steps {
       match step {
         :move_leo(spelling) => {
-          move_to_class(elm, elm.leo, spelling.text)
+          edit_child(elm.office, elm.leo, it => { it.class_name = spelling.text })
           leos = spelling
+          wait(3s)
         }
         :move_mia(spelling) => {
-          move_to_class(elm, elm.mia, spelling.text)
+          edit_child(elm.office, elm.mia, it => { it.class_name = spelling.text })
           mias = spelling
+          wait(3s)
         }
         :choose(option) => {
           options = tab.texts(css("option"))

@@ -18,7 +18,7 @@ import ./households
 import ./passes
 import ./plain_school { Home, Kid, Model, Person, Plan, Step }
 import ./rota { RotaWeek }
-import ./scene_steps { add_guardian, add_helper, signed_in }
+import ./scene_steps { add_guardian, add_helper, editing_child, reschedule, signed_in }
 import ./schedules { Change }
 
 test "the gate and the calendars agree with a plain model" (steps: [Step; 50]) with scenarios {
@@ -354,7 +354,6 @@ fn Real.reschedule(self, step: Step, model: Model, kid: Kid, change: Change) -> 
 }
 
 fn Real.rehome(self, kid: Kid, plan: Plan) -> Reply {
-  seen = @office.send(Server.children.one(@kid(kid))).details
   weeks: custody.Weeks = match plan.pattern {
     :even => custody.alternating(:first, day(0))
     :odd => custody.alternating(:first, day(7))
@@ -362,14 +361,10 @@ fn Real.rehome(self, kid: Kid, plan: Plan) -> Reply {
     :not_at_all => :no_week
   }
 
-  details = Details {
-    ..seen,
-    first: @home(plan.first),
-    second: plan.second.map(it => @home(it)),
-    weeks,
-  }
-
-  @office.post_call(Server.children.update(@kid(kid), Edit.of(seen, details)))
+  (first, second) = (@home(plan.first), plan.second.map(it => @home(it)))
+  @office.post_call(editing_child(@office, @kid(kid), it => {
+    it = Details { ..it, first, second, weeks }
+  }))
 }
 
 fn Real.move_guardian(edit self, parent: Person, from: Home?, to: Home?) {

@@ -1,14 +1,13 @@
-import calls { Edit }
+import calls
 import test_tabs { css }
 import server/scenarios { TestClient, wait }
 import ./bars { BarDetails }
-import ./children { Details }
 import ./contacts { NewContact }
 import ./custody { date }
 import ./elm_row { at_school }
 import ./guardians
 import ./rota
-import ./scene_steps { add_guardian, add_helper }
+import ./scene_steps { add_guardian, add_helper, edit_child }
 
 fn pass_count(guardian: TestClient) -> Int {
   guardian.send(Server.helpers.list()).helpers.sum(listed => listed.passes.size)
@@ -106,10 +105,8 @@ test "passes end when their giver, or their child, leaves the household" with sc
     expect pass_count(elm.ana) == 1
     expect luis.send(Server.helpers.list()) fails e and e.kind is :forbidden
 
-    at_home = elm.office.send(Server.children.one(elm.leo)).details
-    away = Details { ..at_home, first: elm.stone }
-    _ = elm.office.send(Server.children.update(elm.leo, Edit.of(at_home, away)))
-    _ = elm.office.send(Server.children.update(elm.leo, Edit.of(away, at_home)))
+    edit_child(elm.office, elm.leo, it => { it.first = elm.stone })
+    edit_child(elm.office, elm.leo, it => { it.first = elm.diaz })
     expect pass_count(elm.ana) == 0
   })
 }

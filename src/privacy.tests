@@ -3,7 +3,7 @@ import calls { Edit, Seen }
 import server/scenarios { Reply, TestClient, anonymous, checkpoint }
 import server/two_worlds
 import ./bars { BarDetails }
-import ./children { Details }
+import ./children
 import ./contacts { NewContact }
 import ./custody { Custody, date }
 import ./day_log
@@ -18,8 +18,8 @@ import ./people
 import ./reset
 import ./roles { Role }
 import ./scene_steps {
-  add_guardian, add_helper, child_details, id_of, invited, mailed_code, releasing, setting_zone,
-  signed_in,
+  add_guardian, add_helper, child_details, edit_child, editing_child, id_of, invited, mailed_code,
+  releasing, remove_child, reschedule, setting_zone, signed_in,
 }
 import ./schedules { Change, Proposal }
 
@@ -67,17 +67,12 @@ fn every_day_with(household_id: Text) -> Change {
   :save(date("2027-03-02"), [List.filled(5, household_id)])
 }
 
-fn Street.rename_child(self, id: Str, name: Str) {
-  seen = @office.send(Server.children.one(id)).details
-  _ = @office.send(Server.children.update(id, Edit.of(seen, Details { ..seen, name })))
-}
-
 // Returns the guardian. Their address is the same in both lives, since an address has only one
 // account, and so the office can tell whether a guess at it is taken. README.md says so.
 fn Street.move_in(self, surname: Str, guardian: NewContact, son: Str, daughter: Str) -> TestClient {
   _ = @office.send(Server.households.rename(@theirs, Edit.of("Theirs", surname)))
-  @rename_child(@son, son)
-  @rename_child(@daughter, daughter)
+  edit_child(@office, @son, it => { it.name = son })
+  edit_child(@office, @daughter, it => { it.name = daughter })
   since = checkpoint()
   @office.send(Server.guardians.add(@theirs, guardian, "them@example.com"))
   anonymous().send(Server.reset.set_password(mailed_code("them", since), "a-password"))
@@ -114,8 +109,7 @@ fn Street.another_life(self) -> Reply {
   eva.send(Server.passes.give_once(add_helper(eva, "Sam Lee"), [@mia], date("2027-03-02")))
   @office.send(releasing(@son, @theirs))
   @office.send(Server.handovers.mark_absent(today_of(@daughter)))
-  planned = @office.send(Server.schedules.preview(@daughter, every_day_with(@third)))
-  @office.send(Server.schedules.confirm(Seen.of(planned.proposal), false))
+  reschedule(@office, @daughter, every_day_with(@third))
   @office.post_call(Server.gate_notes.turn_away(today_of(@son), "Nina Kerr"))
 }
 
@@ -127,20 +121,10 @@ test "the log keeps a family's children from a parent in the office, before and 
     _ = street.one_life()
     street.office.send(Server.handovers.mark_absent(today_of(street.jin)))
     street.office.send(Server.gate_notes.add(today_of(street.jin), "Has a cold."))
-    for id in [street.son, street.daughter] {
-      street.office.send(
-        Server.children.remove(Seen.of(street.office.send(Server.children.one(id))))
-      )
-    }
-
+    for id in [street.son, street.daughter] { remove_child(street.office, id) }
     expect olive.send(Server.day_log.show(none)).entries.map(it => it.child) == ["Jin", "Jin"]
 
-    seen = street.office.send(Server.children.one(street.jin)).details
-    _ = street.office.send(Server.children.update(street.jin, Edit.of(seen, Details {
-      ..seen,
-      first: street.theirs,
-    })))
-
+    edit_child(street.office, street.jin, it => { it.first = street.theirs })
     expect olive.send(Server.day_log.show(none)).entries.is_empty()
     expect street.office.send(Server.day_log.show(none)).entries.size == 6
   })
@@ -160,7 +144,7 @@ test "a parent in the office isn't shown their family's child in a third househo
     expect olive.send(Server.households.helpers_of(street.third))[0].passes.map(it => it.child_name)
       == ["Jin"]
 
-    olive.send(Server.children.remove(Seen.of(olive.send(Server.children.one(street.jin)))))
+    remove_child(olive, street.jin)
     record = olive.send(Server.households.one(street.third))
     expect record.children.is_empty()
     expect olive.send(Server.households.remove(Seen.of(record))) fails e
@@ -173,18 +157,16 @@ test "a parent in the office can't double their family's child, or find its name
   play(() => {
     street = set_up_street()
     olive = street.our_guardian("olive", :office)
-    jin = olive.send(Server.children.one(street.jin)).details
     for name in [Text("Daughter"), "Zoe"] {
       for reply in [
         olive.post_call(Server.children.add(child_details(name, "Robins", street.third))),
-        olive.post_call(Server.children.update(street.jin, Edit.of(jin, Details { ..jin, name }))),
+        olive.post_call(editing_child(olive, street.jin, it => { it.name = name })),
       ] {
         expect reply.status() == 403 and reply.contains("your own family")
       }
     }
 
-    in_owls = Details { ..jin, class_name: "Owls" }
-    _ = olive.send(Server.children.update(street.jin, Edit.of(jin, in_owls)))
+    edit_child(olive, street.jin, it => { it.class_name = "Owls" })
   })
 }
 

@@ -1,5 +1,5 @@
 // What guardians are told when someone is turned away.
-import calls { Edit, Seen }
+import calls { Seen }
 import tasks
 import test_tabs { BrowserTab, css }
 import server/scenarios { TestClient, becomes_true, checkpoint, kill, move_clock, start, wait }
@@ -18,7 +18,8 @@ import ./households
 import ./passes
 import ./people
 import ./scene_steps {
-  add_guardian, add_helper, child_details, id_of, releasing, setting_zone, signed_in,
+  add_guardian, add_helper, child_details, edit_child, id_of, releasing, remove_child, setting_zone,
+  signed_in,
 }
 
 fn turn_away(elm: ElmRow, child_id: Str, name: Str, day: Str = "2027-03-01") {
@@ -231,12 +232,7 @@ test "for a child with one household, only the names on its own list are given"
     with scenarios, test_tabs {
   has_a_sister = each(true, false)
   at_school(elm => {
-    if not has_a_sister {
-      elm.office.send(
-        Server.children.remove(Seen.of(elm.office.send(Server.children.one(elm.mia))))
-      )
-    }
-
+    if not has_a_sister { remove_child(elm.office, elm.mia) }
     _ = add_helper(elm.ben, "Grandma June")
     elm.ben.send(Server.helpers.remove(add_helper(elm.ben, "Kit Roe")))
     _ = add_helper(elm.ana, "Otto")
@@ -313,9 +309,7 @@ test "a child's new household hears of an earlier refusal but not who, and the o
   at_school(elm => {
     _ = add_helper(elm.ana, "Otto")
     turn_away(elm, elm.leo, "Otto")
-    seen = elm.office.send(Server.children.one(elm.leo)).details
-    moved = children.Details { ..seen, first: elm.stone }
-    _ = elm.office.send(Server.children.update(elm.leo, Edit.of(seen, moved)))
+    edit_child(elm.office, elm.leo, it => { it.first = elm.stone })
     expect heard_by(elm.ben) == [someone] and heard_by(elm.ana).is_empty()
   })
 }

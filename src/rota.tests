@@ -1,10 +1,11 @@
-import calls { Edit }
+import calls
 import test_tabs { BrowserTab, css }
 import server/scenarios { wait }
 import ./bars { BarDetails }
-import ./children { Details }
+import ./children
 import ./custody { date }
 import ./elm_row { at_school }
+import ./scene_steps { edit_child }
 
 // The initial of each day's household, for the first three weeks that are shown.
 fn initials(tab: BrowserTab) -> Text {
@@ -45,11 +46,7 @@ test "a moved day and a bar survive a change of class" with scenarios {
   at_school(elm => {
     elm.office.send(Server.rota.move_days(elm.mia, [date("2027-03-01")], elm.stone))
     elm.office.send(Server.bars.add(elm.mia, BarDetails { name: "Rick Vane" }))
-    seen = elm.office.send(Server.children.one(elm.mia)).details
-    _ = elm.office.send(Server.children.update(elm.mia, Edit.of(seen, Details {
-      ..seen,
-      class_name: "Owls",
-    })))
+    edit_child(elm.office, elm.mia, it => { it.class_name = "Owls" })
 
     mia = copy elm.office.send(Server.children.list())[0]
     expect (mia.class_name, mia.today_with, mia.barred) == ("Owls", "Stone home", "Rick Vane")

@@ -1,6 +1,6 @@
 // The steps that scenes share. One whose name ends in "ing" returns a call, for the scene to send
 // as whoever it likes. elm_row.tests has the school that most scenes are played in.
-import calls { Edit, ExportCall }
+import calls { Edit, ExportCall, Seen }
 import test_tabs { BrowserTab }
 import server/scenarios {
   Checkpoint, TestClient, anonymous, as_user, becomes_true, checkpoint, last_as_reply,
@@ -15,6 +15,7 @@ import ./helpers
 import ./people
 import ./reset
 import ./roles { Role }
+import ./schedules
 import ./school
 
 // ## Accounts
@@ -81,6 +82,32 @@ pub fn child_details(
 ) -> children.Details {
   weeks = second.map(_ => custody.alternating(:first, date("2027-03-01")))
   children.Details { name, class_name, first, second, weeks }
+}
+
+// The edit is made from the details as they are now.
+pub fn editing_child(
+  office: TestClient,
+  id: Str,
+  change: fn(edit children.Details),
+) -> ExportCall<children.Details> {
+  seen = office.send(Server.children.one(id)).details
+  var details = copy seen
+  change(edit details)
+  Server.children.update(id, Edit.of(seen, details))
+}
+
+pub fn edit_child(office: TestClient, id: Str, change: fn(edit children.Details)) {
+  _ = office.send(editing_child(office, id, change))
+}
+
+pub fn remove_child(office: TestClient, id: Str) {
+  office.send(Server.children.remove(Seen.of(office.send(Server.children.one(id)))))
+}
+
+// Previews a change to a child's schedules, and confirms it.
+pub fn reschedule(office: TestClient, child_id: Str, change: schedules.Change) {
+  shown = office.send(Server.schedules.preview(child_id, change))
+  office.send(Server.schedules.confirm(Seen.of(shown.proposal), false))
 }
 
 // ## The gate

@@ -1,4 +1,4 @@
-import calls { Edit }
+import calls
 import tasks
 import test_tabs { BrowserTab, css }
 import server/scenarios { Reply, TestClient, kill, move_clock, start, wait }
@@ -12,10 +12,10 @@ import ./gate
 import ./households
 import ./passes
 import ./people
-import ./scene_steps { add_helper, id_of, invited, releasing, signed_in }
+import ./scene_steps { add_helper, edit_child, id_of, invited, releasing, reschedule, signed_in }
 
 // Each week is written from Monday to Friday, with D for Diaz and S for Stone.
-pub fn saving(elm: ElmRow, from: Str, weeks: [Str]) -> Change {
+fn saving(elm: ElmRow, from: Str, weeks: [Str]) -> Change {
   :save(
     date(from),
     weeks.map(week => week.bytes.map(initial => match initial {
@@ -40,9 +40,7 @@ fn is_out_of_date(reply: Reply) -> Bool {
   reply.status() == 400 and reply.text_at("code") == "changed_elsewhere"
 }
 
-pub fn make(elm: ElmRow, change: Change) {
-  expect confirmed(elm.office, previewed(elm, change)).status() == 200
-}
+fn make(elm: ElmRow, change: Change) { reschedule(elm.office, elm.mia, change) }
 
 fn initials(weeks: [RotaWeek], households: [HouseholdName]) -> List<Text> {
   weeks.map(week => week.days.map(day => households[Int(day.side)].name.first_bytes(1)).join(""))
@@ -136,25 +134,21 @@ test "a handover stands when a schedule takes its day" with scenarios {
   })
 }
 
-fn edit_mia(elm: ElmRow, change: fn(edit Details)) {
-  seen = elm.office.send(Server.children.one(elm.mia)).details
-  var details = copy seen
-  change(edit details)
-  _ = elm.office.send(Server.children.update(elm.mia, Edit.of(seen, details)))
-}
-
 test "schedules outlast every edit but a change of households" with scenarios {
   at_school(elm => {
     make(elm, saving(elm, "2027-03-10", ["DDSSD", "SSDDS"]))
     before = weeks_from(elm, "2027-03-01", 6)
-    edit_mia(elm, it => { it.class_name = "Owls" })
+    edit_child(elm.office, elm.mia, it => { it.class_name = "Owls" })
     expect weeks_from(elm, "2027-03-01", 6) == before
-    edit_mia(elm, it => { it = Details { ..it, first: elm.stone, second: elm.diaz } })
+    edit_child(elm.office, elm.mia, it => {
+      it = Details { ..it, first: elm.stone, second: elm.diaz }
+    })
+
     expect weeks_from(elm, "2027-03-01", 6) == before
 
     cole = elm.office.send(Server.households.add("Cole home"))
     weeks = custody.alternating(:second, date("2027-03-01"))
-    edit_mia(elm, it => { it = Details { ..it, first: cole, weeks } })
+    edit_child(elm.office, elm.mia, it => { it = Details { ..it, first: cole, weeks } })
     expect saved(elm).schedules.is_empty()
     expect weeks_from(elm, "2027-03-01", 3) == ["DDDDD", "CCCCC", "DDDDD"]
   })
@@ -266,8 +260,8 @@ test "a preview is out of date once a day moves or a household changes, but not 
     shown = previewed(elm, each(cancelling("2027-03-15"), saving(elm, "2027-03-08", ["DDDDD"])))
     match meanwhile {
       "move" => elm.office.send(Server.rota.move_days(elm.mia, [date("2028-01-01")], elm.diaz))
-      "household" => edit_mia(elm, it => { it.second = none })
-      else => edit_mia(elm, it => { it.class_name = "Owls" })
+      "household" => edit_child(elm.office, elm.mia, it => { it.second = none })
+      else => edit_child(elm.office, elm.mia, it => { it.class_name = "Owls" })
     }
 
     reply = confirmed(elm.office, shown)
@@ -549,7 +543,10 @@ test "the form starts over if a colleague replaces a household" with scenarios, 
     tab = draw_up(elm.office, elm, "2027-03-15")
     tab.click("Preview")
     cole = elm.office.send(Server.households.add("Cole home"))
-    edit_mia(elm, it => { it = Details { ..it, second: cole, weeks: :every_week } })
+    edit_child(elm.office, elm.mia, it => {
+      it = Details { ..it, second: cole, weeks: :every_week }
+    })
+
     wait(3s)
     expect chosen_days(tab) == "DDDDDCCCCC"
   })

@@ -13,8 +13,7 @@ import ./guardians
 import ./handovers { ChildDay }
 import ./households
 import ./passes
-import ./scene_steps { add_helper, child_details, invited }
-import ./schedules { make, saving }
+import ./scene_steps { add_helper, child_details, invited, reschedule }
 
 test "no list cuts off what it says, however long the names are" with scenarios, test_tabs {
   set_time_limit(2m)
@@ -43,7 +42,8 @@ test "the schedule form and its preview fit a phone, with the households' whole 
   at_school(elm => {
     long = "Featherstonehaugh-Cholmondeley and Vasconcelos, Elm Row"
     _ = elm.office.send(Server.households.rename(elm.diaz, Edit.of("Diaz home", long)))
-    make(elm, saving(elm, "2027-03-01", ["DDSSS"]))
+    week: List<Text> = [elm.diaz, elm.diaz, elm.stone, elm.stone, elm.stone]
+    reschedule(elm.office, elm.mia, :save(date("2027-03-01"), [week]))
     elm.ana.send(Server.passes.give_weekly(add_helper(elm.ana, "Rosa"), [elm.mia], [3]))
 
     (ana, tab) = (elm.ana.open_tab("/helpers"), elm.office.open_tab("/households/{elm.diaz}"))
