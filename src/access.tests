@@ -19,8 +19,8 @@ import ./passes
 import ./people
 import ./rota
 import ./scene_steps {
-  add_guardian, add_helper, child_details, edit_child, id_of, invited, releasing, reschedule,
-  setting_zone, signed_in,
+  add_guardian, add_helper, child_details, edit_child, give_job, id_of, invited, releasing,
+  reschedule, setting_zone, signed_in,
 }
 
 // This fails if a user can see or change what's another's, or use what's only for staff. It finds
@@ -117,9 +117,8 @@ test "a parent who works in the office can't read or change their own family's r
     mia = elm.tess.send(Server.gate.card(elm.mia)).shown
     elm.tess.send(Server.gate_notes.add(mia, "Ana was late."))
     elm.tess.send(releasing(elm.mia, elm.diaz))
-    elm.office.send(Server.people.set_role(id_of(elm.office, "ben"), :office))
 
-    ben = signed_in("ben")
+    ben = give_job(elm.office, "ben", :office)
     expect ben.send(Server.households.list()).is_empty()
       and ben.send(Server.children.list()).is_empty()
     expect ben.send(Server.day_log.show(none)).entries.is_empty()
@@ -206,8 +205,8 @@ test "the gate doesn't speak of a namesake who is the teacher, a helper, or has 
     list = elm.tess.send(Server.gate.list())
     expect list.children.size == 2 and not list.has_a_guardians_name
 
-    elm.office.send(Server.people.set_role(id_of(elm.office, "ben"), :teacher))
-    expect not signed_in("ben").send(Server.gate.list()).has_a_guardians_name
+    ben = give_job(elm.office, "ben", :teacher)
+    expect not ben.send(Server.gate.list()).has_a_guardians_name
   })
 }
 
@@ -216,10 +215,9 @@ test "the gate doesn't speak of a namesake who is the teacher, a helper, or has 
 test "a guardian's change of address shows a parent in the office nothing"
     with scenarios, test_tabs {
   at_school(elm => {
-    elm.office.send(Server.people.set_role(id_of(elm.office, "ana"), :office))
+    ana = give_job(elm.office, "ana", :office)
     sue = NewContact { name: "Sue Hart" }
     _ = add_guardian(elm.office, elm.stone, sue)
-    ana = signed_in("ana")
     at_first = ana.send(Server.people.list())
 
     elm.office.send(Server.guardians.remove(elm.stone, 2))
@@ -241,8 +239,7 @@ test "a guardian's change of address shows a parent in the office nothing"
 test "a parent in the office can't touch the account of a guardian whose name is being put right"
     with scenarios {
   at_school(elm => {
-    elm.office.send(Server.people.set_role(id_of(elm.office, "ana"), :office))
-    (ana, ben_id) = (signed_in("ana"), id_of(elm.office, "ben"))
+    (ana, ben_id) = (give_job(elm.office, "ana", :office), id_of(elm.office, "ben"))
     park = elm.office.send(Server.households.add("Park home"))
     elm.office.send(Server.guardians.remove(elm.stone, 1))
     for reply in [
@@ -272,12 +269,11 @@ test "a parent in the office can't touch the account of a guardian whose name is
 test "a barred parent in the office gains nothing when the child leaves their household"
     with scenarios {
   at_school(elm => {
-    elm.office.send(Server.people.set_role(id_of(elm.office, "ben"), :office))
+    ben = give_job(elm.office, "ben", :office)
     bar = BarDetails { name: "Ben Stone" }
     elm.office.send(Server.bars.add(elm.mia, bar))
     edit_child(elm.office, elm.mia, it => { it.second = none })
 
-    ben = signed_in("ben")
     for reply in [
       ben.post_call(Server.bars.lift(elm.mia, Seen.of(bar))),
       ben.post_call(Server.gate.card(elm.mia)),

@@ -1,18 +1,17 @@
 import calls
 import test_tabs { css }
 import server/scenarios { wait }
-import ./custody { date }
 import ./elm_row { at_school }
 import ./gate_notes
-import ./handovers { ChildDay }
-import ./scene_steps { releasing, remove_child, setting_zone }
+import ./handovers
+import ./scene_steps { child_day, releasing, remove_child, setting_zone }
 
 test "the log has a day's events in school time, even after a child has left"
     with scenarios, test_tabs {
   at_school(elm => {
     _ = elm.office.send(setting_zone(elm.office, "Europe/Paris"))
-    mia = ChildDay { child_id: elm.mia, day: date("2027-03-01") }
-    elm.office.send(Server.handovers.mark_absent(ChildDay { ..mia, child_id: elm.leo }))
+    mia = child_day(elm.mia)
+    elm.office.send(Server.handovers.mark_absent(child_day(elm.leo)))
     wait(5h)
     elm.tess.send(Server.gate_notes.turn_away(mia, "Ben Stone"))
     wait(10m)

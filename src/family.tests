@@ -8,11 +8,11 @@ import ./custody { date }
 import ./elm_row { ElmRow, at_school, set_up_school }
 import ./gate
 import ./gate_notes
-import ./handovers { ChildDay }
+import ./handovers
 import ./helpers
 import ./main { play }
 import ./passes
-import ./scene_steps { add_helper, invited, releasing }
+import ./scene_steps { add_helper, child_day, invited, releasing }
 
 // The initial of what each day says: Y for "Your day", O for "Other home", or a helper's.
 fn initials(tab: BrowserTab) -> Text {
@@ -106,7 +106,7 @@ test "nothing that one household reads or does tells it who the other's people a
 fn busy_afternoon(elm: ElmRow, name: Str, phone: Str) -> Reply {
   helper_id = elm.ana.send(Server.helpers.add(NewContact { name, phone }))
   _ = add_helper(elm.ana, if name == "Rosa Diaz" { "June Stone" } else { "Jane Kerr" })
-  mia = ChildDay { child_id: elm.mia, day: date("2027-03-01") }
+  mia = child_day(elm.mia)
   for asking in [name, "Rosa Diaz", "June Stone"] {
     elm.tess.send(Server.gate_notes.turn_away(mia, asking))
   }

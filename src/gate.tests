@@ -7,7 +7,7 @@ import ./custody { date }
 import ./elm_row { at_school }
 import ./handovers
 import ./passes
-import ./scene_steps { add_helper, child_details, edit_child, releasing }
+import ./scene_steps { add_helper, child_day, child_details, edit_child, releasing }
 
 fn open_card(tab: BrowserTab, child_name: Str) { tab.click(css(".tile h2", text: child_name)) }
 
@@ -143,7 +143,7 @@ test "an absent child isn't waited for or handed over, for that day only"
     tab.click("Hand over to Ana Diaz")
     tab.click("Yes, hand over")
     expect tab.is_visible("1 of 1 gone home") and tab.texts(css(".tile h2")) == ["Leo"]
-    too_late = Server.handovers.mark_absent(ChildDay { child_id: elm.mia, day: date("2027-03-01") })
+    too_late = Server.handovers.mark_absent(child_day(elm.mia))
     expect elm.office.send(too_late) fails e and e.message.contains("already been handed over")
 
     tab.hide()

@@ -1,10 +1,9 @@
 import test_tabs { css }
 import server/scenarios
 import ./bars { BarDetails }
-import ./custody { date }
 import ./elm_row { at_school }
 import ./passes
-import ./scene_steps { add_helper }
+import ./scene_steps { add_helper, child_day }
 
 test "a teacher turns a stranger away, and leaves a note" with scenarios, test_tabs {
   at_school(elm => {
@@ -28,7 +27,7 @@ test "a typed name gets the same answer as the list gives" with scenarios {
     elm.office.send(Server.bars.add(elm.mia, BarDetails { name: "Rick Vane" }))
     elm.ana.send(Server.passes.give_weekly(add_helper(elm.ana, "Sam Lee"), [elm.mia], [1]))
     _ = add_helper(elm.ben, "Sam Lee")
-    shown = ChildDay { child_id: elm.mia, day: date("2027-03-01") }
+    shown = child_day(elm.mia)
     for (name, reason) in [
       ("Mr Rick Vane", "The office has barred them."),
       ("ben stone", "Today belongs to the other household."),

@@ -1,7 +1,7 @@
 // A helper becomes a guardian.
 import tasks
 import test_tabs { css }
-import server/scenarios { anonymous, checkpoint, wait }
+import server/scenarios { checkpoint, wait }
 import ./bars { BarDetails }
 import ./contacts { NewContact }
 import ./custody { date }
@@ -10,13 +10,11 @@ import ./elm_row { at_school }
 import ./family
 import ./gate
 import ./gate_notes
-import ./handovers { ChildDay }
 import ./helpers
 import ./households
 import ./passes
 import ./people
-import ./reset
-import ./scene_steps { add_helper, mailed_code, releasing, signed_in }
+import ./scene_steps { accept_invitation, add_helper, child_day, releasing, signed_in }
 
 type Mother = barred | removed | unchanged
 
@@ -56,7 +54,7 @@ test "the office makes a helper a guardian, once it has confirmed" with scenario
     expect rosas.map(it => it.reason) == ["Guardian"]
     elm.tess.send(releasing(elm.leo, elm.diaz, rosas[0].adult.adult_id))
 
-    anonymous().send(Server.reset.set_password(mailed_code("rosa", since), "a-password"))
+    accept_invitation("rosa", since)
     hers = signed_in("rosa").send(Server.helpers.list())
     expect hers.children.size == 2 and hers.helpers.is_empty()
 
@@ -71,11 +69,8 @@ test "replacing a helper changes no handover or refusal, and no other household'
     with scenarios {
   at_school(elm => {
     (rosa, _) = (add_helper(elm.ana, "Rosa Diaz"), add_helper(elm.ben, "Rosa Diaz"))
-    today = date("2027-03-01")
-    elm.tess.send(
-      Server.gate_notes.turn_away(ChildDay { child_id: elm.leo, day: today }, "Rosa Diaz")
-    )
-    elm.ana.send(Server.passes.give_once(rosa, [elm.leo], today))
+    elm.tess.send(Server.gate_notes.turn_away(child_day(elm.leo), "Rosa Diaz"))
+    elm.ana.send(Server.passes.give_once(rosa, [elm.leo], date("2027-03-01")))
     elm.tess.send(releasing(elm.leo, elm.diaz, rosa))
     log = elm.office.send(Server.day_log.show(none))
     leo = copy elm.ana.send(Server.family.overview(none)).children[1]

@@ -4,14 +4,15 @@ import server/scenarios { anonymous, kill, start, wait }
 import ./bars { BarDetails }
 import ./children
 import ./contacts { NewContact }
-import ./custody { date }
 import ./day_log
 import ./elm_row { at_school }
 import ./guardians
 import ./households
 import ./main { play }
 import ./passes
-import ./scene_steps { add_helper, child_details, invited, releasing, setting_zone, signed_in }
+import ./scene_steps {
+  add_helper, child_day, child_details, invited, releasing, setting_zone, signed_in,
+}
 
 test "of three teachers who press together, exactly one releases the child" with scenarios {
   at_school(elm => {
@@ -35,7 +36,7 @@ test "two handovers and an absence that arrive together leave exactly one of the
     }
 
     leo = office.send(Server.children.add(child_details("Leo", "Wrens", diaz)))
-    absent = Server.handovers.mark_absent(ChildDay { child_id: leo, day: date("2027-03-01") })
+    absent = Server.handovers.mark_absent(child_day(leo))
     presses = [releasing(leo, diaz, 1), releasing(leo, diaz, 2), absent]
     simulate(only: [], () => {
       statuses = tasks.map_index(3, i => office.post_call(presses[i]).status())
@@ -104,30 +105,5 @@ test "a guardian or a stranger can't record a handover" with scenarios {
     expect elm.ana.send(releasing(elm.mia, elm.diaz)) fails e
       and e.message == "Only the school's staff can do that."
     expect anonymous().send(releasing(elm.mia, elm.diaz)) fails e and e.kind is :signed_out
-  })
-}
-
-// At 09:00 in UTC it's 23:00 in Kiritimati, where the next day is only an hour away.
-test "a new time zone can't bring midnight into the afternoon" with scenarios {
-  at_school(elm => {
-    elm.tess.send(releasing(elm.mia, elm.diaz))
-    moving = setting_zone(elm.office, "Pacific/Kiritimati")
-    expect elm.office.send(moving) fails e and e.message.contains("can't be changed")
-    wait(90m)
-    expect elm.tess.send(releasing(elm.mia, elm.diaz, day: "2027-03-02")) fails e
-      and e.message.contains("for another day")
-
-    wait(24h)
-    _ = elm.office.send(moving)
-  })
-}
-
-test "a new time zone can't start the afternoon over" with scenarios {
-  at_school(elm => {
-    elm.tess.send(releasing(elm.mia, elm.diaz))
-    for time_zone in ["Pacific/Honolulu", "Europe/Paris"] {
-      expect elm.office.send(setting_zone(elm.office, time_zone)) fails e
-        and e.message.contains("can't be changed")
-    }
   })
 }

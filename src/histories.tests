@@ -208,6 +208,10 @@ fn Real.home(self, home: Home) -> Text { @home_ids[Int(home)] }
 fn Real.kid(self, kid: Kid) -> Text { @kid_ids[Int(kid)] }
 fn Real.parent(self, person: Person) -> TestClient { @parents.get(person) else panic("a parent") }
 
+fn Real.today_for(self, kid: Kid, model: Model) -> ChildDay {
+  ChildDay { child_id: @kid(kid), day: day(model.today) }
+}
+
 // Someone who was never listed gets an id that nobody has.
 fn Real.adult(self, home: Home?, person: Person) -> Int {
   @adult_ids.get((home else return 999, person)) else 999
@@ -306,19 +310,15 @@ fn Real.send(edit self, step: Step, model: Model) -> Int {
       return added.status()
     }
     :release(kid, home, person) => @teacher.post_call(
-      Server.handovers.release(
-        ChildDay { child_id: @kid(kid), day: day(model.today) },
-        AdultRef { household_id: @home(home), adult_id: @adult(home, person) },
-      )
+      Server.handovers.release(@today_for(kid, model), AdultRef {
+        household_id: @home(home),
+        adult_id: @adult(home, person),
+      })
     )
-    :turn_away(kid, person) => @teacher.post_call(
-      Server.gate_notes.turn_away(
-        ChildDay { child_id: @kid(kid), day: day(model.today) },
-        person.full_name,
-      )
-    )
+    :turn_away(kid, person) =>
+      @teacher.post_call(Server.gate_notes.turn_away(@today_for(kid, model), person.full_name))
     :absent_or_present(kid) => {
-      shown = ChildDay { child_id: @kid(kid), day: day(model.today) }
+      shown = @today_for(kid, model)
       if model.outcomes.get(kid) == :absent {
         @teacher.post_call(Server.handovers.mark_present(shown))
       } else {

@@ -7,7 +7,7 @@ import ./main { play }
 import ./people
 import ./reset
 import ./roles { Role }
-import ./scene_steps { add_guardian, id_of, mailed_code, signed_in }
+import ./scene_steps { accept_invitation, add_guardian, id_of, mailed_code, signed_in }
 
 test "the office adds a household and its guardians" with scenarios, test_tabs {
   play(() => {
@@ -38,7 +38,7 @@ test "the office adds a household and its guardians" with scenarios, test_tabs {
     tab.click("Remove")
     expect tab.texts(css(".person strong")) == ["Ana Diaz"]
 
-    anonymous().send(Server.reset.set_password(mailed_code("ana", since), "a-password"))
+    accept_invitation("ana", since)
     expect signed_in("ana").send(Server.account.me()).name == "Ana Diaz"
   })
 }
@@ -82,7 +82,7 @@ test "an address that was put on the wrong guardian doesn't keep that guardian's
       (office.send(Server.households.add("Diaz")), office.send(Server.households.add("Stone")))
     since = checkpoint()
     office.send(Server.guardians.add(diaz, NewContact { name: "Luis Vega" }, "ben@example.com"))
-    anonymous().send(Server.reset.set_password(mailed_code("ben", since), "a-password"))
+    accept_invitation("ben", since)
     office.send(Server.guardians.remove(diaz, 1))
     office.send(Server.guardians.add(stone, NewContact { name: "Ben Stone" }, "ben@example.com"))
     expect signed_in("ben").send(Server.account.me()).name == "Ben Stone"
@@ -129,9 +129,7 @@ test "a guardian can sign in under their own name, whatever their address was us
       office.send(Server.guardians.add(diaz, ana, "ana@example.com"))
     }
 
-    if earlier != :accepted {
-      anonymous().send(Server.reset.set_password(mailed_code("ana", since), "a-password"))
-    }
+    if earlier != :accepted { accept_invitation("ana", since) }
 
     // Staff keep their job, and the name that the log and any bar know them by.
     me = signed_in("ana").send(Server.account.me())

@@ -8,8 +8,7 @@ import ./guardians
 import ./households
 import ./main { play }
 import ./people
-import ./reset
-import ./scene_steps { add_guardian, id_of, invited, mailed_code, signed_in }
+import ./scene_steps { accept_invitation, add_guardian, give_job, id_of, invited, signed_in }
 
 test "the office invites a teacher, demotes them, and disables them" with scenarios, test_tabs {
   play(() => {
@@ -20,7 +19,7 @@ test "the office invites a teacher, demotes them, and disables them" with scenar
     office.type("Their email", "ann@example.com")
     office.type("Their role", "teacher")
     office.click("Send the invitation")
-    anonymous().send(Server.reset.set_password(mailed_code("ann", since), "a-password"))
+    accept_invitation("ann", since)
 
     ann = signed_in("ann")
     expect ann.send(Server.account.me()).works_at_gate
@@ -92,8 +91,7 @@ test "an account stays with the household that last had it, out of sight and rea
 ) with scenarios {
   set_time_limit(5m)
   at_school(elm => {
-    elm.office.send(Server.people.set_role(id_of(elm.office, "ana"), :office))
-    ana = signed_in("ana")
+    ana = give_job(elm.office, "ana", :office)
     place_ids = [elm.diaz, elm.stone, elm.office.send(Server.households.add("Park home"))]
 
     // `listed` has each current guardian's household and number.

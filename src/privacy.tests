@@ -1,6 +1,6 @@
 // One household never sees the other's people, even if some of its guardians work at the school.
 import calls { Edit, Seen }
-import server/scenarios { Reply, TestClient, anonymous, checkpoint }
+import server/scenarios { Reply, TestClient, checkpoint }
 import server/two_worlds
 import ./bars { BarDetails }
 import ./children
@@ -9,17 +9,16 @@ import ./custody { Custody, date }
 import ./day_log
 import ./gate_notes
 import ./guardians
-import ./handovers { ChildDay }
+import ./handovers
 import ./helpers
 import ./households
 import ./main { play }
 import ./passes
 import ./people
-import ./reset
 import ./roles { Role }
 import ./scene_steps {
-  add_guardian, add_helper, child_details, edit_child, editing_child, id_of, invited, mailed_code,
-  releasing, remove_child, reschedule, setting_zone, signed_in,
+  accept_invitation, add_guardian, add_helper, child_day, child_details, edit_child, editing_child,
+  id_of, invited, releasing, remove_child, reschedule, setting_zone, signed_in,
 }
 import ./schedules { Change, Proposal }
 
@@ -61,8 +60,6 @@ fn Street.our_guardian(self, name: Str, job: Role) -> TestClient {
   signed_in(name)
 }
 
-fn today_of(child_id: Str) -> ChildDay { ChildDay { child_id, day: date("2027-03-01") } }
-
 fn every_day_with(household_id: Text) -> Change {
   :save(date("2027-03-02"), [List.filled(5, household_id)])
 }
@@ -75,7 +72,7 @@ fn Street.move_in(self, surname: Str, guardian: NewContact, son: Str, daughter: 
   edit_child(@office, @daughter, it => { it.name = daughter })
   since = checkpoint()
   @office.send(Server.guardians.add(@theirs, guardian, "them@example.com"))
-  anonymous().send(Server.reset.set_password(mailed_code("them", since), "a-password"))
+  accept_invitation("them", since)
   signed_in("them")
 }
 
@@ -90,10 +87,10 @@ fn Street.one_life(self) -> Reply {
   rosa = ana.send(Server.helpers.add(NewContact { name: "Rosa Diaz", phone: "555 0103" }))
   ana.send(Server.passes.give_weekly(rosa, [@mia, @son, @daughter], [1, 2]))
   @office.send(releasing(@mia, @theirs, rosa))
-  @office.send(Server.handovers.mark_absent(today_of(@son)))
+  @office.send(Server.handovers.mark_absent(child_day(@son)))
   @office.send(releasing(@daughter, @third))
   @office.send(Server.bars.add(@son, BarDetails { name: "Rick Vane", instruction: "Tell Ana." }))
-  @office.post_call(Server.gate_notes.add(today_of(@mia), "Rosa was late."))
+  @office.post_call(Server.gate_notes.add(child_day(@mia), "Rosa was late."))
 }
 
 fn Street.another_life(self) -> Reply {
@@ -108,9 +105,9 @@ fn Street.another_life(self) -> Reply {
   @office.send(releasing(@mia, @theirs))
   eva.send(Server.passes.give_once(add_helper(eva, "Sam Lee"), [@mia], date("2027-03-02")))
   @office.send(releasing(@son, @theirs))
-  @office.send(Server.handovers.mark_absent(today_of(@daughter)))
+  @office.send(Server.handovers.mark_absent(child_day(@daughter)))
   reschedule(@office, @daughter, every_day_with(@third))
-  @office.post_call(Server.gate_notes.turn_away(today_of(@son), "Nina Kerr"))
+  @office.post_call(Server.gate_notes.turn_away(child_day(@son), "Nina Kerr"))
 }
 
 test "the log keeps a family's children from a parent in the office, before and after they're in it"
@@ -119,8 +116,8 @@ test "the log keeps a family's children from a parent in the office, before and 
     street = set_up_street()
     olive = street.our_guardian("olive", :office)
     _ = street.one_life()
-    street.office.send(Server.handovers.mark_absent(today_of(street.jin)))
-    street.office.send(Server.gate_notes.add(today_of(street.jin), "Has a cold."))
+    street.office.send(Server.handovers.mark_absent(child_day(street.jin)))
+    street.office.send(Server.gate_notes.add(child_day(street.jin), "Has a cold."))
     for id in [street.son, street.daughter] { remove_child(street.office, id) }
     expect olive.send(Server.day_log.show(none)).entries.map(it => it.child) == ["Jin", "Jin"]
 
@@ -196,7 +193,7 @@ fn Street.make_good_guesses(self, outsider: TestClient) {
   unscheduled = Custody { first: @third, second: @theirs, weeks }
   for child_id in [@mia, @son, @daughter, @jin] {
     for name in ["Ana Diaz", "Rosa Diaz", "Rick Vane"] {
-      _ = outsider.post_call(Server.gate_notes.check_name(today_of(child_id), name))
+      _ = outsider.post_call(Server.gate_notes.check_name(child_day(child_id), name))
     }
 
     for adult_id in 1..=3 {

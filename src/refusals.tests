@@ -12,18 +12,16 @@ import ./elm_row { ElmRow, at_school }
 import ./family
 import ./gate_notes
 import ./guardians
-import ./handovers { ChildDay }
 import ./helpers
 import ./households
 import ./passes
-import ./people
 import ./scene_steps {
-  add_guardian, add_helper, child_details, edit_child, id_of, releasing, remove_child, setting_zone,
-  signed_in,
+  add_guardian, add_helper, child_day, child_details, edit_child, give_job, releasing, remove_child,
+  setting_zone, signed_in,
 }
 
 fn turn_away(elm: ElmRow, child_id: Str, name: Str, day: Str = "2027-03-01") {
-  elm.tess.send(Server.gate_notes.turn_away(ChildDay { child_id, day: date(day) }, name))
+  elm.tess.send(Server.gate_notes.turn_away(child_day(child_id, day), name))
 }
 
 // Mia's card is the first, and Leo's the second.
@@ -137,7 +135,7 @@ test "refusals keep their order when the school's clock is put back" with scenar
     _ = elm.office.send(setting_zone(elm.office, "Australia/Sydney"))
     for pause in [24h * 33 + 6h + 50m, 20m] {
       move_clock(pause)
-      mia = ChildDay { child_id: elm.mia, day: date("2027-04-04") }
+      mia = child_day(elm.mia, "2027-04-04")
       signed_in("tess").send(Server.gate_notes.turn_away(mia, "Pat Doe"))
     }
 
@@ -191,7 +189,7 @@ test "a guardian who is barred from a child doesn't hear of their refusals"
 test "refusals that arrive together are all shown, in the same order as at the gate"
     with scenarios {
   at_school(elm => {
-    leo = ChildDay { child_id: elm.leo, day: date("2027-03-01") }
+    leo = child_day(elm.leo)
     for name in ["Pat Doe", "Kit Roe"] { _ = add_helper(elm.ana, name) }
     presses = [(elm.tess, "Pat Doe"), (elm.office, "Pat Doe"), (elm.office, "Kit Roe")]
     simulate(only: [], () => {
@@ -286,10 +284,10 @@ test "a teacher who can't see a sister's other household still records a refusal
 
 test "a job at the school shows a guardian no more of a refusal" with scenarios, test_tabs {
   at_school(elm => {
-    elm.office.send(Server.people.set_role(id_of(elm.office, "ben"), :office))
+    ben = give_job(elm.office, "ben", :office)
     _ = add_helper(elm.ana, "Rosa")
     turn_away(elm, elm.mia, "Rosa")
-    expect signed_in("ben").open_tab("/family").texts(css(".refusal")) == [someone]
+    expect ben.open_tab("/family").texts(css(".refusal")) == [someone]
   })
 }
 

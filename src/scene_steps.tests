@@ -18,6 +18,8 @@ import ./roles { Role }
 import ./schedules
 import ./school
 
+const first_day = "2027-03-01"  // Every scene begins on this Monday.
+
 // ## Accounts
 
 // The settings in `play` add an office account, which is `signed_in("admin")`.
@@ -40,18 +42,28 @@ pub fn mailed_code(name: Str, since: Checkpoint) -> Text {
   Text(line.cut('#').1 else line)
 }
 
+pub fn accept_invitation(login: Str, since: Checkpoint) {
+  anonymous().send(Server.reset.set_password(mailed_code(login, since), "a-password"))
+}
+
 // Returns someone whom the office has invited, and their account's id. They sign in by their first
 // name.
 pub fn invited(name: Str, role: Role = :guardian) -> (TestClient, Text) {
   (admin, login, since) = (signed_in("admin"), name.cut(' ').0.lower_ascii(), checkpoint())
   admin.send(Server.people.invite(name, "{login}@example.com", role))
-  anonymous().send(Server.reset.set_password(mailed_code(login, since), "a-password"))
+  accept_invitation(login, since)
   (signed_in(login), id_of(admin, login))
 }
 
 pub fn id_of(staff: TestClient, name: Str) -> Text {
   everyone = staff.send(Server.people.list())
   copy (everyone.first_where(it => it.email == "{name}@example.com") else panic("not listed")).id
+}
+
+// Returns them, signed in with their new role.
+pub fn give_job(office: TestClient, login: Str, role: Role) -> TestClient {
+  office.send(Server.people.set_role(id_of(office, login), role))
+  signed_in(login)
 }
 
 // ## The school's records
@@ -65,7 +77,7 @@ pub fn setting_zone(office: TestClient, time_zone: Str) -> ExportCall<school.Det
 pub fn add_guardian(office: TestClient, household_id: Str, contact: NewContact) -> TestClient {
   (login, since) = (contact.name.cut(' ').0.lower_ascii(), checkpoint())
   office.send(Server.guardians.add(household_id, contact, "{login}@example.com"))
-  anonymous().send(Server.reset.set_password(mailed_code(login, since), "a-password"))
+  accept_invitation(login, since)
   signed_in(login)
 }
 
@@ -80,7 +92,7 @@ pub fn child_details(
   first: Text,
   second: Text? = none,
 ) -> children.Details {
-  weeks = second.map(_ => custody.alternating(:first, date("2027-03-01")))
+  weeks = second.map(_ => custody.alternating(:first, date(first_day)))
   children.Details { name, class_name, first, second, weeks }
 }
 
@@ -112,15 +124,16 @@ pub fn reschedule(office: TestClient, child_id: Str, change: schedules.Change) {
 
 // ## The gate
 
+pub fn child_day(child_id: Str, day: Str = first_day) -> ChildDay {
+  ChildDay { child_id, day: date(day) }
+}
+
 // Each household's first guardian has the id 1.
 pub fn releasing(
   child_id: Str,
   household_id: Str,
   adult_id: Int = 1,
-  day: Str = "2027-03-01",
+  day: Str = first_day,
 ) -> ExportCall<()> {
-  Server.handovers.release(
-    ChildDay { child_id, day: date(day) },
-    AdultRef { household_id, adult_id },
-  )
+  Server.handovers.release(child_day(child_id, day), AdultRef { household_id, adult_id })
 }

@@ -11,8 +11,7 @@ import ./family
 import ./gate
 import ./households
 import ./passes
-import ./people
-import ./scene_steps { add_helper, edit_child, id_of, invited, releasing, reschedule, signed_in }
+import ./scene_steps { add_helper, edit_child, give_job, invited, releasing, reschedule, signed_in }
 
 // Each week is written from Monday to Friday, with D for Diaz and S for Stone.
 fn saving(elm: ElmRow, from: Str, weeks: [Str]) -> Change {
@@ -219,9 +218,9 @@ test "with ten schedules to come, one can be replaced or start today, but no mor
 test "only the office previews, saves or cancels, and never for its own family" with scenarios {
   at_school(elm => {
     make(elm, saving(elm, "2027-03-15", ["SSSSS"]))
-    elm.office.send(Server.people.set_role(id_of(elm.office, "ben"), :office))
+    ben = give_job(elm.office, "ben", :office)
     before = saved(elm)
-    for caller in [elm.tess, elm.ana, signed_in("ben")] {
+    for caller in [elm.tess, elm.ana, ben] {
       for change in [saving(elm, "2027-03-08", ["DDDDD"]), cancelling("2027-03-15")] {
         expect refusal(caller, Proposal { child_id: elm.mia, change, custody: before }).0 == 403
       }

@@ -11,10 +11,10 @@ import ./elm_row { ElmRow, at_school }
 import ./gate
 import ./gate_notes
 import ./guardians
-import ./handovers { ChildDay }
+import ./handovers
 import ./households
 import ./main { play }
-import ./scene_steps { child_details, invited, releasing, setting_zone, signed_in }
+import ./scene_steps { child_day, child_details, invited, releasing, setting_zone, signed_in }
 
 test "the office names the school, and its time zone decides what today is"
     with scenarios, test_tabs {
@@ -47,7 +47,7 @@ test "a time zone that doesn't exist is refused" with scenarios {
 type Record = handover | absence | refusal | note
 
 fn record(elm: ElmRow, kind: Record, day: Str) {
-  leo = ChildDay { child_id: elm.leo, day: date(day) }
+  leo = child_day(elm.leo, day)
   elm.tess.send(match kind {
     :handover => releasing(elm.leo, elm.diaz, day: day)
     :absence => Server.handovers.mark_absent(leo)
@@ -101,6 +101,31 @@ test "the zone can be changed until something is recorded, and again the next mo
   })
 }
 
+// At 09:00 in UTC it's 23:00 in Kiritimati, where the next day is only an hour away.
+test "a new time zone can't bring midnight into the afternoon" with scenarios {
+  at_school(elm => {
+    elm.tess.send(releasing(elm.mia, elm.diaz))
+    moving = setting_zone(elm.office, "Pacific/Kiritimati")
+    expect elm.office.send(moving) fails e and e.message.contains("can't be changed")
+    wait(90m)
+    expect elm.tess.send(releasing(elm.mia, elm.diaz, day: "2027-03-02")) fails e
+      and e.message.contains("for another day")
+
+    wait(24h)
+    _ = elm.office.send(moving)
+  })
+}
+
+test "a new time zone can't start the afternoon over" with scenarios {
+  at_school(elm => {
+    elm.tess.send(releasing(elm.mia, elm.diaz))
+    for time_zone in ["Pacific/Honolulu", "Europe/Paris"] {
+      expect elm.office.send(setting_zone(elm.office, time_zone)) fails e
+        and e.message.contains("can't be changed")
+    }
+  })
+}
+
 // In Honolulu it's still Sunday, so Monday's handover can only be saved before the change.
 test "of a handover and a change of zone that arrive together, only one is saved" with scenarios {
   at_school(elm => {
@@ -133,7 +158,7 @@ test "nothing is recorded at the gate until the school has a time zone" with sce
     // It's now 15:00 on Monday in Honolulu, and Tuesday in UTC.
     wait(16h)
     for day in ["2027-03-02", "2027-03-01"] {
-      shown = ChildDay { child_id: leo, day: date(day) }
+      shown = child_day(leo, day)
       for pressing in [
         releasing(leo, diaz, day: day),
         Server.handovers.mark_absent(shown),

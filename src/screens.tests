@@ -10,10 +10,9 @@ import ./custody { date }
 import ./elm_row { at_school }
 import ./gate_notes
 import ./guardians
-import ./handovers { ChildDay }
 import ./households
 import ./passes
-import ./scene_steps { add_helper, child_details, invited, reschedule }
+import ./scene_steps { add_helper, child_day, child_details, invited, reschedule }
 
 test "no list cuts off what it says, however long the names are" with scenarios, test_tabs {
   set_time_limit(2m)
@@ -22,7 +21,7 @@ test "no list cuts off what it says, however long the names are" with scenarios,
     elm.office.send(Server.guardians.add(elm.diaz, NewContact { name: long }, none))
     elm.office.send(Server.bars.add(elm.mia, BarDetails { name: "Maria Souza", instruction: long }))
     _ = elm.office.send(Server.children.add(child_details(long, long, elm.diaz)))
-    mia = ChildDay { child_id: elm.mia, day: date("2027-03-01") }
+    mia = child_day(elm.mia)
     invited("Tom {long.replace("Maria", "")}", :teacher).0.send(Server.gate_notes.add(mia, long))
 
     tab = elm.office.open_tab("/")
@@ -67,7 +66,7 @@ test "a second child's refusal is on a phone's first screenful, with the whole n
     with scenarios, test_tabs {
   set_time_limit(2m)
   at_school(elm => {
-    leo = ChildDay { child_id: elm.leo, day: date("2027-03-01") }
+    leo = child_day(elm.leo)
     long = "Featherstonehaugh".repeat(5)
     _ = add_helper(elm.ana, long)
     elm.tess.send(Server.gate_notes.turn_away(leo, long))
