@@ -2,6 +2,7 @@ import calls { Edit, Seen }
 import test_tabs { css }
 import server/access_test { Customer }
 import server/scenarios { becomes_true, kill, start }
+import ./account
 import ./bars { BarDetails }
 import ./children
 import ./contacts { ContactDetails, NewContact }
@@ -261,6 +262,20 @@ test "a parent in the office can't touch the account of a guardian whose name is
     )
     expect signed_in("ben").send(Server.family.overview(none)).children.map(it => it.name)
       == ["Mia"]
+  })
+}
+
+test "a parent in the office is out of their family while they aren't a guardian" with scenarios {
+  at_school(elm => {
+    ben = give_job(elm.office, "ben", :office)
+    expect ben.send(Server.children.list()).is_empty()
+    elm.office.send(Server.guardians.remove(elm.stone, 1))
+    expect ben.send(Server.children.list()).map(it => it.name) == ["Mia", "Leo"]
+
+    benjamin = NewContact { name: "Benjamin Stone" }
+    elm.office.send(Server.guardians.add(elm.stone, benjamin, "ben@example.com"))
+    expect ben.send(Server.children.list()).is_empty()
+    expect ben.send(Server.account.me()).name == "Ben Stone"
   })
 }
 

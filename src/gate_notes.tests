@@ -1,7 +1,9 @@
 import test_tabs { css }
 import server/scenarios
 import ./bars { BarDetails }
+import ./day_log
 import ./elm_row { at_school }
+import ./handovers
 import ./passes
 import ./scene_steps { add_helper, child_day }
 
@@ -40,5 +42,29 @@ test "a typed name gets the same answer as the list gives" with scenarios {
 
     expect elm.tess.send(Server.gate_notes.turn_away(shown, "Sam Lee")) fails e
       and e.message.contains("may collect today")
+  })
+}
+
+test "an absent child can have a refusal and a note, of up to 300 characters"
+    with scenarios, test_tabs {
+  at_school(elm => {
+    _ = add_helper(elm.ana, "Otto")
+    leo = child_day(elm.leo)
+    elm.tess.send(Server.handovers.mark_absent(leo))
+    elm.tess.send(Server.gate_notes.turn_away(leo, "Otto"))
+    ana = elm.ana.open_tab("/family")
+    otto = "Otto was turned away. They have no pass for today."
+    expect ana.is_visible("Marked absent today.")
+    expect ana.texts(css(".refusal")) == ["9:00 AM: {otto}"]
+
+    tess = elm.tess.open_tab("/gate/{elm.leo}")
+    for size in [300, 301] {
+      tess.type("Note for the office", "a".repeat(size))
+      tess.click("Add note")
+      expect tess.is_visible("Keep this to 300 characters.") == (size == 301)
+    }
+
+    expect elm.office.send(Server.day_log.show(none)).entries.map(it => (it.event, it.details))
+      == [(:note, "a".repeat(300)), (:turned_away, otto), (:absent, "")]
   })
 }

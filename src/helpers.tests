@@ -5,9 +5,10 @@ import server/two_worlds
 import ./bars { BarDetails }
 import ./elm_row { ElmRow, at_school, set_up_school }
 import ./gate
+import ./guardians
 import ./main { play }
 import ./passes
-import ./scene_steps { add_guardian, releasing }
+import ./scene_steps { add_guardian, add_helper, releasing }
 
 test "a guardian adds, edits and removes a helper" with scenarios, test_tabs {
   at_school(elm => {
@@ -62,6 +63,23 @@ test "a household lists up to 30 adults" with scenarios {
 
     expect elm.ana.send(Server.helpers.add(NewContact { name: "Sam Lee" })) fails e
       and e.message.contains("can list 30 people")
+  })
+}
+
+test "a full list still takes a guardian, who then counts against the helpers" with scenarios {
+  at_school(elm => {
+    sitters = List.filled_by(29, number => add_helper(elm.ana, "Sitter {number}"))
+    expect elm.ana.send(Server.helpers.add(NewContact { name: "Sitter 1" })) fails e
+      and e.message == "Sitter 1 is already on the list."
+    elm.office.send(Server.guardians.add(elm.diaz, NewContact { name: "Luis Diaz" }, none))
+    expect elm.tess.send(Server.gate.card(elm.leo)).allowed.map(it => it.contact.name)
+      == ["Ana Diaz", "Luis Diaz"]
+
+    elm.ana.send(Server.helpers.remove(sitters[0]))
+    expect elm.ana.send(Server.helpers.add(NewContact { name: "Sam Lee" })) fails e
+      and e.message == "A household can list 30 people. Remove someone first."
+    elm.ana.send(Server.helpers.remove(sitters[1]))
+    _ = add_helper(elm.ana, "Sam Lee")
   })
 }
 

@@ -5,9 +5,13 @@ import ./bars { BarDetails }
 import ./contacts { NewContact }
 import ./custody { date }
 import ./elm_row { at_school }
+import ./gate_notes
 import ./guardians
 import ./rota
-import ./scene_steps { add_guardian, add_helper, edit_child }
+import ./scene_steps {
+  add_guardian, add_helper, child_day, child_details, edit_child, remove_child,
+}
+import ./children
 
 fn pass_count(guardian: TestClient) -> Int {
   guardian.send(Server.helpers.list()).helpers.sum(listed => listed.passes.size)
@@ -108,6 +112,18 @@ test "passes end when their giver, or their child, leaves the household" with sc
     edit_child(elm.office, elm.leo, it => { it.first = elm.stone })
     edit_child(elm.office, elm.leo, it => { it.first = elm.diaz })
     expect pass_count(elm.ana) == 0
+  })
+}
+
+test "a child who is removed and added again doesn't get their passes back" with scenarios {
+  at_school(elm => {
+    rosa = add_helper(elm.ana, "Rosa Diaz")
+    elm.ana.send(Server.passes.give_weekly(rosa, [elm.mia, elm.leo], [1]))
+    remove_child(elm.office, elm.leo)
+    leo = elm.office.send(Server.children.add(child_details("Leo", "Wrens", elm.diaz)))
+    expect elm.ana.send(Server.helpers.list()).helpers[0].passes.map(it => it.child_name) == ["Mia"]
+    expect elm.tess.send(Server.gate_notes.check_name(child_day(leo), "Rosa Diaz")).reason
+      == "They have no pass for today."
   })
 }
 

@@ -101,6 +101,23 @@ test "the zone can be changed until something is recorded, and again the next mo
   })
 }
 
+test "a refused zone doesn't rename the school, and an absence that's taken back doesn't count"
+    with scenarios {
+  at_school(elm => {
+    record(elm, :absence, "2027-03-01")
+    at_first = elm.office.send(Server.school.details())
+    in_paris = some(Details { name: "Oak Lane", time_zone: "Europe/Paris" })
+    saving = Server.school.save(Edit.of(at_first, in_paris))
+    expect elm.office.send(saving) fails e and e.message.contains("can't be changed")
+    expect elm.office.send(Server.school.details()) == at_first
+
+    elm.tess.send(Server.handovers.mark_present(child_day(elm.leo)))
+    expect elm.office.send(Server.day_log.show(none)).entries.is_empty()
+    _ = elm.office.send(saving)
+    expect elm.office.send(Server.school.details()) == in_paris
+  })
+}
+
 // At 09:00 in UTC it's 23:00 in Kiritimati, where the next day is only an hour away.
 test "a new time zone can't bring midnight into the afternoon" with scenarios {
   at_school(elm => {

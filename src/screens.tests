@@ -1,5 +1,4 @@
-// The look keeps a list's small print to one line, so a test that only reads text can pass while
-// the person sees half of it.
+// What several screens have in common.
 import calls { Edit }
 import test_tabs { css }
 import server/scenarios
@@ -14,6 +13,8 @@ import ./households
 import ./passes
 import ./scene_steps { add_helper, child_day, child_details, invited, reschedule }
 
+// The look keeps a list's small print to one line, so a test that only reads text can pass while
+// the person sees half of it.
 test "no list cuts off what it says, however long the names are" with scenarios, test_tabs {
   set_time_limit(2m)
   at_school(elm => {
@@ -75,5 +76,51 @@ test "a second child's refusal is on a phone's first screenful, with the whole n
     shown = tab.bounding_box(css(".refusal"))
     expect shown.y + shown.height < tab.bounding_box(css("nav")).y
     expect not tab.overflows_horizontally(css(".refusal, .refusal *"))
+  })
+}
+
+test "each removal asks first, and Cancel leaves everything as it was" with scenarios, test_tabs {
+  at_school(elm => {
+    _ = add_helper(elm.ana, "Rosa Diaz")
+    park = elm.office.send(Server.households.add("Park home"))
+    for (client, address, button, question, detail) in [
+      (
+        elm.ana,
+        "/helpers",
+        "Remove Rosa Diaz",
+        "Remove Rosa Diaz?",
+        "All of their passes end at once.",
+      ),
+      (
+        elm.office,
+        "/households/{elm.diaz}",
+        "Remove Ana Diaz",
+        "Remove Ana Diaz?",
+        "They can no longer collect, and the passes that they gave will end.",
+      ),
+      (
+        elm.office,
+        "/households/{park}",
+        "Remove household",
+        "Remove Park home?",
+        "Its guardians and helpers go with it.",
+      ),
+      (
+        elm.office,
+        "/children/{elm.leo}",
+        "Remove child",
+        "Remove Leo?",
+        "Their bars and passes go with them. The log keeps their past handovers.",
+      ),
+    ] {
+      tab = client.open_tab(address)
+      at_first = tab.screen()
+      tab.click(button)
+      expect tab.is_visible(question) and tab.is_visible(detail)
+      tab.click("Cancel")
+      tab.reload()
+      expect tab.screen() == at_first
+      tab.close()
+    }
   })
 }
