@@ -8,6 +8,7 @@ import ./gate_records { Note }
 import ./pickup
 import ./records { Adult, Child, Household }
 import ./roles { Role }
+import ./staff_family
 import ./state { State }
 
 pub fn works_at_gate(rank: Int) -> Bool { rank >= Role.teacher.rank() }
@@ -18,14 +19,14 @@ pub check Viewer {
   pub readonly id: Text,
   pub readonly rank: Int,
   pub readonly household_id: Text?,  // the household in which they're a guardian
-  pub readonly family: List<Text>,   // as `State.family_of` finds them
+  pub readonly family: List<Text>,   // as staff_family.stet finds them
 }
 
 spec fn Viewer.is_true_to(self, db: State, id: Text, rank: Int) -> Bool {
   @id == id
     and @rank == rank
     and @household_id == db.household_of_account(id)
-    and @family == db.family_of(id)
+    and @family == staff_family.household_ids(db, id)
 }
 
 pub fn viewer(db: State, user: User) -> Viewer {
@@ -47,7 +48,12 @@ pub fn at_gate(db: State, user: User) -> Viewer {
 }
 
 fn viewer_with(db: State, id: Str, rank: Int) -> Viewer {
-  Viewer { id, rank, household_id: db.household_of_account(id), family: db.family_of(id) }
+  Viewer {
+    id,
+    rank,
+    household_id: db.household_of_account(id),
+    family: staff_family.household_ids(db, id),
+  }
 }
 
 // This is a query's only way to look inside a private row, as main.stet claims.

@@ -8,6 +8,7 @@ import ./handovers { AdultRef, ChildDay }
 import ./names
 import ./pickup { Pickup }
 import ./records { Household }
+import ./staff_family
 import ./state { State }
 
 pub data Collection { time: TimeOfDay, collector: Text, staff: Text }
@@ -99,8 +100,8 @@ export query list(user: User, db: State, now: Now) -> GateList {
   GateList {
     today,
     children,
-    is_named_in_a_bar: not db.homes_barred_to(who.id).is_empty(),
-    has_a_guardians_name: db.has_namesake_guardian(who.id),
+    is_named_in_a_bar: staff_family.is_named_in_a_bar(db, who.id),
+    has_a_guardians_name: staff_family.has_a_guardians_name(db, who.id),
   }
 }
 

@@ -172,7 +172,7 @@ pub State is saved_state.Stored {
     proved require kept_people
 
     // A job at the school gives nobody power over their own family.
-    family = before.family_of(tx.user_id)
+    family = staff_family.household_ids(before, tx.user_id)
     is_impartial = leaves_gate_alone(before, after, family)
     kept_impartial = tx.keeps_rule("staff don't work the gate for their own family", is_impartial)
     proved require kept_impartial

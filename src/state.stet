@@ -1,4 +1,4 @@
-// What the server saves. rules.stet says how that may change.
+// What the server saves, and how to look it up. rules.stet says how it may change.
 part rules
 
 import time { Date }
@@ -13,6 +13,7 @@ import ./names { Name }
 import ./pickup { Pickup, Verdict }
 import ./records { Adult, Child, Household }
 import ./roles { Role }
+import ./staff_family
 
 pub data School { name: Name, time_zone: Text }
 
@@ -52,7 +53,7 @@ pub HouseholdIndexes is store.Indexes<Text, Private<Household>> {
   }
 }
 
-spec fn has_guardian_spelled(adults: [Adult], letters: Text) -> Bool {
+pub spec fn has_guardian_spelled(adults: [Adult], letters: Text) -> Bool {
   adults.any(it => it.is_guardian and names.letters_of(it.name) == letters)
 }
 
@@ -82,7 +83,8 @@ pub type State {
   pub notes: store.Table<(Date, Text, Text), Private<Note>> = store.Table(),
   pub refusals: Refusals = store.Table(),
 
-  // By account id, the household that a guardian was removed from, until they're one again.
+  // By account id, the id of the household that a guardian was removed from, until they're one
+  // again.
   pub former_homes: store.Table<Text, Text> = store.Table(),
 }
 
@@ -139,156 +141,12 @@ pub fn State.last_household_of(self, account_id: Str) -> Text? {
   @household_of_account(account_id) else @former_homes.get(account_id)
 }
 
-// The households over which a job gives this account no power: those in which it's a guardian or
-// has a guardian's name, each one that shares a child with those, and those of any child whom it's
-// barred from.
-pub fn State.family_of(self, account_id: Str) -> List<Text> {
-  // Whoever a bar names has no say over that child's households, whether or not they're a guardian.
-  claim every child_id: Text {
-    if @children.row(child_id) is some(child)
-        and @account_names.row(account_id) is some(name)
-        and pickup.is_barred(child, name) {
-      every id: Text {
-        if child.custody.includes(id) { result.has(id) }
-      }
-    }
-  }
-
-  // Nor has whoever has a guardian's name over that guardian's family, whatever their address.
-  claim every home_id: Text {
-    if @saved_household(home_id) is some(home) and any adult in home.adults {
-      adult.is_guardian and @is_own_name(account_id, adult.name)
-    } {
-      every id: Text {
-        if id == home_id or share_a_child(@children, home_id, id) { result.has(id) }
-      }
-    }
-  }
-
-  claim every id: Text {
-    result.has(id)
-      == (@homes_barred_to(account_id).has(id)
-        or (@household_of_account(account_id) is some(own)
-          and (id == own or share_a_child(@children, own, id)))
-        or any home_id in @homes_of_namesakes(account_id) {
-          id == home_id or share_a_child(@children, home_id, id)
-        })
-  }
-
-  @homes_barred_to(account_id)
-    + @own_family(account_id)
-    + families_around(@children, @homes_of_namesakes(account_id))
-}
-
-fn State.own_family(self, account_id: Str) -> List<Text> {
-  family_around(@children, @household_of_account(account_id) else return [])
-}
-
-// The households that have a guardian with this account's name, who may be the same person.
-fn State.homes_of_namesakes(self, account_id: Str) -> List<Text> {
-  claim every id: Text {
-    result.has(id)
-      == (@saved_household(id) is some(home)
-        and @account_names.row(account_id) is some(own)
-        and has_guardian_spelled(home.adults, names.letters_of(own)))
-  }
-
-  name = @account_names.get(account_id) else return []
-  @households.all_with_key(it => it.guardian_name, names.letters_of(name)).keys()
-}
-
-// Whether a child outside this account's own family has a guardian with its name.
-pub fn State.has_namesake_guardian(self, account_id: Str) -> Bool {
-  own = @own_family(account_id)
-  @homes_of_namesakes(account_id).any(id => not own.has(id) and not @children_of(id).is_empty())
-}
-
-// The households of each child who has a bar that stops this account's name.
-pub fn State.homes_barred_to(self, account_id: Str) -> List<Text> {
-  homes_barring(@children, @account_names.get(account_id) else return [])
-}
-
 // By id.
 pub fn State.children_of(self, household_id: Str) -> Map<Text, Child> {
   living_in(@children, household_id)
 }
 
-// These take just the one table, so that privacy.stet knows that no other makes a difference.
-fn family_around(children: Children, own: Text) -> List<Text> {
-  claim every id: Text {
-    result.has(id) == (id == own or share_a_child(children, own, id))
-  }
-
-  var family: List<Text> = [own]
-  own_children = living_in(children, own)
-  for _, child in own_children {
-    invariant family.has(own)
-      and every id in family { id == own or share_a_child(children, own, id) }
-    invariant every child_id, seen in own_children {
-      _rest.has(child_id) or every id: Text {
-        if seen.custody.includes(id) { family.has(id) }
-      }
-    }
-
-    family.append(child.custody.households())
-  }
-
-  family
-}
-
-fn families_around(children: Children, homes: [Text]) -> List<Text> {
-  claim every id: Text {
-    result.has(id) == any home in homes { id == home or share_a_child(children, home, id) }
-  }
-
-  var families = List<Text>()
-  for at, next in homes {
-    invariant every id: Text {
-      families.has(id)
-        == any home in homes[..at] { id == home or share_a_child(children, home, id) }
-    }
-
-    families.append(family_around(children, next))
-  }
-
-  families
-}
-
-fn homes_barring(children: Children, name: Text) -> List<Text> {
-  claim every id: Text { result.has(id) == houses_a_child_barring(children, id, name) }
-
-  var homes = List<Text>()
-  everyone = children.all().to_map()
-  for _, child in everyone {
-    invariant every id in homes { houses_a_child_barring(children, id, name) }
-    invariant every child_id, seen in everyone {
-      _rest.has(child_id) or not pickup.is_barred(seen, name) or every id: Text {
-        if seen.custody.includes(id) { homes.has(id) }
-      }
-    }
-
-    if pickup.is_barred(child, name) { homes.append(child.custody.households()) }
-  }
-
-  homes
-}
-
-spec fn houses_a_child_barring(children: Children, household_id: Text, name: Text) -> Bool {
-  any id: Text {
-    children.row(id) is some(child)
-      and child.custody.includes(household_id)
-      and pickup.is_barred(child, name)
-  }
-}
-
-spec fn share_a_child(children: Children, one: Text, other: Text) -> Bool {
-  any id: Text {
-    children.row(id) is some(child)
-      and child.custody.includes(one)
-      and child.custody.includes(other)
-  }
-}
-
+// This takes just the one table, so that privacy.stet knows that no other makes a difference.
 fn living_in(children: Children, household_id: Str) -> Map<Text, Child> {
   claim every id: Text {
     if children.row(id) is some(child) and child.custody.includes(household_id) {
