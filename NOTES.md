@@ -2,6 +2,8 @@
 There are no open questions about the spec. README.md says where these rules fall short, under Limits.
 
 ## Rules that always hold
+src/rules.stet goes by these numbers, and says what guards each.
+
 ### Who may see and do what
 - **The office** keeps the children, the households and their guardians, whose days are whose, the bars and the accounts. It reads the log, and can work at the gate. It can't give a pass.
 - **A teacher** sees who may take each child today, and who is barred. They record handovers, absences, refusals and notes, and change nothing else.
