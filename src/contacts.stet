@@ -13,8 +13,6 @@ pub fn shown(adult: Adult) -> Contact {
   Contact { id: adult.id, name: adult.name, details }
 }
 
-const max_adults = 30
-
 pub const no_longer_listed = "That person has been taken off the list."
 
 pub fn position(household: Household, adult_id: Int) -> Size {
@@ -22,16 +20,12 @@ pub fn position(household: Household, adult_id: Int) -> Size {
     else fail calls.not_found(no_longer_listed)
 }
 
-// Returns the new adult's id. A guardian takes the place of a helper who has their name.
+// Returns the new adult's id. helpers.stet and guardians.stet each have a further rule of their
+// own.
 pub fn add(edit household: Household, contact: NewContact, is_guardian: Bool) -> Int {
-  // The office says who is a guardian, so nothing that a household lists can stand in the way.
-  claim if is_guardian {
-    fails == any adult in (old household).adults {
-      adult.is_guardian and names.are_same(adult.name, names.trimmed(contact.name))
-    }
-  }
+  claim fails == (old household).lists(names.trimmed(contact.name))
 
-  // The name is then listed once, with no passes, and nobody else is lost.
+  // The name is then listed once, with no passes, and nobody is lost.
   claim if succeeds {
     every adult in household.adults {
       if names.are_same(adult.name, names.trimmed(contact.name)) {
@@ -40,24 +34,11 @@ pub fn add(edit household: Household, contact: NewContact, is_guardian: Bool) ->
     }
   }
 
-  claim every adult in (old household).adults {
-    household.adults.has(adult)
-      or (is_guardian
-        and not adult.is_guardian
-        and names.are_same(adult.name, names.trimmed(contact.name)))
-  }
+  claim every adult in (old household).adults { household.adults.has(adult) }
 
   (name, relation, phone) = (names.trimmed(contact.name), contact.relation, contact.phone)
-  if is_guardian {
-    household.adults.retain(adult => adult.is_guardian or not names.are_same(adult.name, name))
-  }
-
   if household.lists(name) {
     fail calls.invalid("{name} is already on the list.", field: "name")
-  }
-
-  if household.adults.size >= max_adults and not is_guardian {
-    fail calls.invalid("A household can list {max_adults} people. Remove someone first.")
   }
 
   id = household.new_adult_id()

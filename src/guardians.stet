@@ -40,19 +40,45 @@ fn NewGuardian.add_to(self, staff: Staff, edit db: State, edit tx: Tx, edit hous
     every id: Text { household.new_passes_are_from(old household, id) }
   }
 
-  if not @may_replace_helper { check_no_helper_is_called(household, @contact.name) }
-  adult_id = contacts.add(edit household, @contact, is_guardian: true)
+  adult_id = put_on_list(edit household, @contact, @may_replace_helper)
   if @email is some(email) {
     give_account(staff, edit db, edit tx, edit household, adult_id, email)
   }
 }
 
-// The page knows this refusal by its code, and asks whether to replace them.
-fn check_no_helper_is_called(household: Household, name: Str) {
-  helper = household.adults.first_where(it => not it.is_guardian and names.are_same(it.name, name))
-    else return
-  fail calls.invalid("A helper in this household is called {helper.name}.", field: "name")
-    .with_code("helper_has_name")
+// Returns the new guardian's id. They take the place of a helper who has their name, once the
+// office has confirmed that.
+fn put_on_list(edit household: Household, contact: NewContact, may_replace_helper: Bool) -> Int {
+  // The office says who is a guardian, so no helper can stand in the way, nor any number of them.
+  claim fails == any adult in (old household).adults {
+    names.are_same(adult.name, names.trimmed(contact.name))
+      and (adult.is_guardian or not may_replace_helper)
+  }
+
+  // The name is then listed once, with no passes, and nobody else is lost.
+  claim if succeeds {
+    every adult in household.adults {
+      if names.are_same(adult.name, names.trimmed(contact.name)) {
+        adult.id == result and adult.is_guardian and adult.passes.is_empty()
+      }
+    }
+  }
+
+  claim every adult in (old household).adults {
+    household.adults.has(adult)
+      or (not adult.is_guardian and names.are_same(adult.name, names.trimmed(contact.name)))
+  }
+
+  name = names.trimmed(contact.name)
+  replaced = household.adults.filter(it => not it.is_guardian and names.are_same(it.name, name))
+  if replaced.first() is some(helper) and not may_replace_helper {
+    // The page knows this refusal by its code, and asks whether to replace them.
+    fail calls.invalid("A helper in this household is called {helper.name}.", field: "name")
+      .with_code("helper_has_name")
+  }
+
+  household.adults.retain(adult => not replaced.has(adult))
+  contacts.add(edit household, contact, is_guardian: true)
 }
 
 export mutation invite(
@@ -138,7 +164,8 @@ export mutation remove(staff: Staff, edit db: State, household_id: Text, adult_i
   db.put_household(household_id, household)
 }
 
-// The passes that they gave go with them.
+// The passes that they gave go with them. This is apart from `remove` so that it can claim, of the
+// household alone, what the store's rules ask of a removal.
 fn take_off_list(edit household: Household, adult_id: Int) -> Adult {
   claim if succeeds {
     every id: Text {

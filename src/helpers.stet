@@ -138,9 +138,16 @@ export query list(user: User, db: State, now: Now) -> HelperList {
   }
 }
 
+// Guardians count toward this, but only a helper is refused for it.
+const max_adults = 30
+
 export mutation add(user: User, edit db: State, contact: NewContact) -> Int {
   var home = access.home(db, user)
   helper_id = contacts.add(edit home.household, contact, is_guardian: false)
+  if home.household.adults.size > max_adults {
+    fail calls.invalid("A household can list {max_adults} people. Remove someone first.")
+  }
+
   home.save(edit db, user)
   helper_id
 }

@@ -21,7 +21,7 @@ export mutation give_weekly(
     fail calls.invalid("Choose at least one day.", field: "weekdays")
   }
 
-  give_each(edit home, helper_id, Set.of(child_ids), Set.of(weekdays))
+  give_for_weekdays(edit home, helper_id, Set.of(child_ids), Set.of(weekdays))
   home.save(edit db, user)
 }
 
@@ -40,7 +40,14 @@ export mutation give_once(
   home.save(edit db, user)
 }
 
-fn give_each(edit home: Home, helper_id: Int, child_ids: Set<Text>, weekdays: Set<Weekday>) {
+// This and the next are apart from their mutations for the sake of their claims. Those are what
+// `Home.save` requires, and they keep privacy.stet's proof from having to follow the loops.
+fn give_for_weekdays(
+  edit home: Home,
+  helper_id: Int,
+  child_ids: Set<Text>,
+  weekdays: Set<Weekday>,
+) {
   claim only_gave_passes(old home, home)
 
   for weekday in weekdays {
