@@ -6,7 +6,7 @@ import ./account
 import ./contacts { Contact }
 import ./handovers { AdultRef, ChildDay }
 import ./names
-import ./pickup { Pickup }
+import ./pickup { Pickup, Verdict }
 import ./records { Household }
 import ./staff_family
 import ./state { State }
@@ -57,6 +57,25 @@ fn refused_among(listed: [Candidate]) -> List<Candidate> {
   )
 }
 
+pub data Answer { is_allowed: Bool, reason: Text }
+
+// The answer for a name that a teacher has typed.
+pub fn answer_for(db: State, who: Viewer, trip: Pickup, name: Str) -> Answer {
+  answer_among(candidates(db, who, trip), trip, name)
+}
+
+// The same, going only by the bars and by those who are `listed`.
+pub fn answer_among(listed: [Candidate], trip: Pickup, name: Str) -> Answer {
+  if pickup.is_barred(trip.child, name) {
+    return Answer { is_allowed: false, reason: Verdict.barred.reason }
+  }
+
+  namesakes = listed.filter(it => names.are_same(it.contact.name, name))
+  best = namesakes.max_by(it => it.is_allowed)
+    else return Answer { is_allowed: false, reason: Verdict.not_listed.reason }
+  Answer { is_allowed: best.is_allowed, reason: best.reason }
+}
+
 // `allowed` has the names of those who may collect. `refused` has the other listed adults and the
 // barred ones, so that a search for any of them finds the child.
 pub data GateChild {
@@ -81,7 +100,7 @@ export query list(user: User, db: State, now: Now) -> GateList {
   who = access.at_gate(db, user)
   if db.school is none { return GateList { today: none } }
 
-  today = handovers.today(db, now)
+  today = handovers.gate_date(db, now)
   children = access.children(db, who).map((id, child) => {
     trip = Pickup { child_id: id, child, day: today }
     listed = candidates(db, who, trip)
@@ -120,7 +139,12 @@ pub data GateCard {
 
 export query card(user: User, db: State, now: Now, child_id: Text) -> GateCard {
   who = access.at_gate(db, user)
-  trip = Pickup { child_id, child: access.child(db, who, child_id), day: handovers.today(db, now) }
+  trip = Pickup {
+    child_id,
+    child: access.child(db, who, child_id),
+    day: handovers.gate_date(db, now),
+  }
+
   listed = candidates(db, who, trip)
   GateCard {
     shown: ChildDay { child_id, day: trip.day },

@@ -1,38 +1,24 @@
-// A teacher checks a name, records that someone was turned away, or leaves the office a note.
+// The calls for the lower part of a child's card, and the staff's notes. gate.stet works out the
+// answer for a name, and refusals.stet what guardians are told. A call's address is made from its
+// file's name and its own, so moving or renaming one would break the pages that are open.
 import calls
 import time { TimeOfDay }
 import server/backend { Now, Tx, User }
 import server/private_rows { Private }
-import ./access { Viewer }
+import ./access
 import ./account
-import ./gate { Candidate }
-import ./gate_records { Attempt, Note, NoteKind, Refusal }
+import ./gate { Answer }
+import ./gate_records { Note, NoteKind }
 import ./handovers { ChildDay }
 import ./names { Name }
-import ./pickup { Pickup, Verdict }
+import ./pickup { Pickup }
 import ./records { Remark }
+import ./refusals
 import ./state { State }
-
-pub data Answer { is_allowed: Bool, reason: Text }
 
 export query check_name(user: User, db: State, now: Now, shown: ChildDay, name: Name) -> Answer {
   who = access.at_gate(db, user)
-  answer_for(db, who, handovers.todays_pickup(db, who, now, shown), name)
-}
-
-fn answer_for(db: State, who: Viewer, trip: Pickup, name: Str) -> Answer {
-  answer_among(gate.candidates(db, who, trip), trip, name)
-}
-
-fn answer_among(candidates: [Candidate], trip: Pickup, name: Str) -> Answer {
-  if pickup.is_barred(trip.child, name) {
-    return Answer { is_allowed: false, reason: Verdict.barred.reason }
-  }
-
-  namesakes = candidates.filter(it => names.are_same(it.contact.name, name))
-  listed = namesakes.max_by(it => it.is_allowed)
-    else return Answer { is_allowed: false, reason: Verdict.not_listed.reason }
-  Answer { is_allowed: listed.is_allowed, reason: listed.reason }
+  gate.answer_for(db, who, handovers.todays_pickup(db, who, now, shown), name)
 }
 
 export mutation turn_away(user: User, edit db: State, edit tx: Tx, shown: ChildDay, name: Name) {
@@ -46,50 +32,19 @@ export mutation turn_away(user: User, edit db: State, edit tx: Tx, shown: ChildD
 
   who = access.at_gate(db, user)
   trip = handovers.todays_pickup(db, who, tx.now, shown)
-  answer = answer_for(db, who, trip, name)
+  answer = gate.answer_for(db, who, trip, name)
   if answer.is_allowed {
     fail calls.invalid("{name} may collect today. If you have another concern, add a note.")
   }
 
-  save(
-    edit db,
-    edit tx,
-    trip,
-    :turned_away,
-    "{names.trimmed(name)} was turned away. {answer.reason}",
-  )
-
-  told = trip.child.custody.households()
-    .filter_map(id => told_to(db, who, trip, id, names.trimmed(name)))
-  refusal = Refusal { time: db.local_time(tx.now).time, told }
-  db.refusals.insert((trip.day, trip.child_id, tx.new_id()), refusal)
+  // This is saved twice, since staff and guardians may know different things. The staff's note has
+  // the name and the reason in full, and no guardian can ever read it.
+  trimmed = names.trimmed(name)
+  save_note(edit db, edit tx, trip, :turned_away, "{trimmed} was turned away. {answer.reason}")
+  refusals.tell_households(edit db, edit tx, who, trip, trimmed)
 }
 
-// What one of the child's households may learn, besides the time. A name that it doesn't list may
-// be another household's sitter, however it's spelled. The reason goes by its own list too, since
-// another's would give away that they list this person.
-pub fn told_to(
-  db: State,
-  who: Viewer,
-  trip: Pickup,
-  household_id: Text,
-  name: Str,
-) -> Private<Attempt>? {
-  claim if succeeds and result is some(row) {
-    row.owner == household_id and row.read(private_rows.read_as(household_id))?.name == name
-  }
-
-  // It's told who came if it lists that name, and only then.
-  claim if succeeds {
-    db.saved_household(household_id) is some(own) and (result is not none) == own.lists(name)
-  }
-
-  household = access.household(db, who, household_id)
-  if not household.lists(name) { return none }
-
-  answer = answer_among(gate.candidates_in(trip, household_id, household), trip, name)
-  Private(household_id, Attempt { name, reason: answer.reason })
-}
+// ## Notes
 
 export mutation add(user: User, edit db: State, edit tx: Tx, shown: ChildDay, text: Remark) {
   // Guardians' queries don't read the notes, as privacy.stet proves.
@@ -97,10 +52,10 @@ export mutation add(user: User, edit db: State, edit tx: Tx, shown: ChildDay, te
 
   trip = handovers.todays_pickup(db, access.at_gate(db, user), tx.now, shown)
   if text.is_blank() { fail calls.invalid("Write the note first.", field: "text") }
-  save(edit db, edit tx, trip, :remark, text)
+  save_note(edit db, edit tx, trip, :remark, text)
 }
 
-fn save(edit db: State, edit tx: Tx, trip: Pickup, kind: NoteKind, text: Str) {
+fn save_note(edit db: State, edit tx: Tx, trip: Pickup, kind: NoteKind, text: Str) {
   note = Note {
     child_name: trip.child.name,
     household_ids: trip.child.custody.households(),
@@ -115,10 +70,11 @@ fn save(edit db: State, edit tx: Tx, trip: Pickup, kind: NoteKind, text: Str) {
 
 pub data ShownNote { time: TimeOfDay, staff: Text, text: Text }
 
+// Today's notes about a child, including those on who was turned away.
 export query today(user: User, db: State, now: Now, child_id: Text) -> List<ShownNote> {
   who = access.at_gate(db, user)
   _ = access.child(db, who, child_id)
-  stored = db.notes.all().under((handovers.today(db, now), child_id)).values()
+  stored = db.notes.all().under((handovers.gate_date(db, now), child_id)).values()
   access.notes(who, stored).map(note => {
     ShownNote { time: note.time, staff: account.name_of(db, note.staff_id), text: note.text }
   })

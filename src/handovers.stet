@@ -60,8 +60,8 @@ export mutation mark_present(user: User, edit db: State, edit tx: Tx, shown: Chi
   db.absences.remove((trip.day, trip.child_id))
 }
 
-// The gate doesn't fall back on UTC, where it may already be tomorrow at pickup time.
-pub fn today(db: State, now: Moment) -> Date {
+// Today's date. The gate doesn't fall back on UTC, where it may already be tomorrow at pickup time.
+pub fn gate_date(db: State, now: Moment) -> Date {
   if db.school is none {
     fail calls.invalid("The gate is closed until the school has a time zone.")
   }
@@ -71,7 +71,7 @@ pub fn today(db: State, now: Moment) -> Date {
 
 pub fn todays_pickup(db: State, who: Viewer, now: Moment, shown: ChildDay) -> Pickup {
   child = access.child(db, who, shown.child_id)
-  if shown.day != today(db, now) {
+  if shown.day != gate_date(db, now) {
     fail calls.invalid("That list was for another day. Check today's, and try again.")
   }
 

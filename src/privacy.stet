@@ -9,12 +9,12 @@ import ./access { Viewer }
 import ./account { Me }
 import ./contacts { ContactDetails, NewContact }
 import ./family { Family }
-import ./gate_notes
 import ./gate_records { Collector, Handover, Note }
 import ./helpers { HelperList, Occasion }
 import ./passes
 import ./pickup { Pickup }
 import ./records { Household, Weekday }
+import ./refusals
 import ./state { State }
 
 // Every export that a guardian can use and that reads the school's data. Add a case for a new one.
@@ -199,8 +199,8 @@ pub fn refusals_hide_other_households(
 
   if own == id { return proof_only(true) }
 
-  before = outcome(() => gate_notes.told_to(db, who, trip, own, name))
+  before = outcome(() => refusals.told_to(db, who, trip, own, name))
   db.put_household(id, other)
-  after = outcome(() => gate_notes.told_to(db, who, trip, own, name))
+  after = outcome(() => refusals.told_to(db, who, trip, own, name))
   proof_only(identical(before, after))
 }

@@ -1,7 +1,7 @@
 // The lower part of a child's card: checking a name, and the day's notes.
 import locale
 import ../../src/gate { GateCard }
-import ../../src/gate_notes { Answer, ShownNote }
+import ../../src/gate_notes { ShownNote }
 import ../../src/names { Name }
 import ./parts { Field, NameField }
 
