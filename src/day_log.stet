@@ -32,25 +32,28 @@ export query show(staff: Staff, db: State, now: Now, chosen_day: Date?) -> DayLo
 }
 
 fn handovers(db: State, who: Viewer, day: Date) -> List<Entry> {
-  db.handovers.all().under(day).to_list().filter_map(((key, handover)) => {
-    if not access.may_see_in_log(db, who, key.1, handover.household_ids) { return none }
-    collector = try access.open(who, handover.collector)
-    Entry {
+  var entries = List<Entry>()
+  for (key, handover) in db.handovers.all().under(day).to_list() {
+    if not access.may_see_in_log(db, who, key.1, handover.household_ids) { continue }
+    collector = access.open(who, handover.collector) else continue
+    entries.push(Entry {
       id: "handover {key.1}",
       time: handover.time,
       child: handover.child_name,
       event: :collected,
       details: "{collector.name} ({collector.basis.reason.lower_ascii()})",
       staff: account.name_of(db, handover.staff_id),
-    }
-  })
+    })
+  }
+
+  entries
 }
 
 fn absences(db: State, who: Viewer, day: Date) -> List<Entry> {
-  rows = db.absences.all().under(day).to_list()
-  rows
-    .filter(((key, absence)) => access.may_see_in_log(db, who, key.1, absence.household_ids))
-    .map(((key, absence)) => Entry {
+  var entries = List<Entry>()
+  for (key, absence) in db.absences.all().under(day).to_list() {
+    if not access.may_see_in_log(db, who, key.1, absence.household_ids) { continue }
+    entries.push(Entry {
       id: "absence {key.1}",
       time: absence.time,
       child: absence.child_name,
@@ -58,17 +61,18 @@ fn absences(db: State, who: Viewer, day: Date) -> List<Entry> {
       details: "",
       staff: account.name_of(db, absence.staff_id),
     })
+  }
+
+  entries
 }
 
 fn notes(db: State, who: Viewer, day: Date) -> List<Entry> {
   var entries = List<Entry>()
-  rows = db.notes.all()
-    .under(day)
-    .to_list()
-    .filter(((key, _)) => access.may_see_in_log(db, who, key.1, []))
-  for i, note in access.notes(who, rows.map(row => row.1)) {
+  for (key, stored) in db.notes.all().under(day).to_list() {
+    note = access.open(who, stored) else continue
+    if not access.may_see_in_log(db, who, key.1, note.household_ids) { continue }
     entries.push(Entry {
-      id: "note {i}",
+      id: "note {entries.size}",  // This counts only those that are shown, so it gives none away.
       time: note.time,
       child: note.child_name,
       event: if note.kind == :turned_away { :turned_away } else { :note },
