@@ -6,26 +6,8 @@ import ./access
 import ./contacts { Contact, ContactDetails, NewContact }
 import ./days
 import ./pickup
-import ./records { Adult, Child, Household, Pass, PassDays, Weekday }
+import ./records { Adult, Child, Household, Pass, PassDays }
 import ./state { State }
-
-// The page's form of PassDays.
-pub type Occasion = weekly(Weekday) | once(Date)
-
-pub fn Occasion.of(days: PassDays) -> Occasion {
-  match days {
-    :weekly(weekday) => :weekly(weekday)
-    :once(day) => :once(day)
-  }
-}
-
-// Weekly passes come first, and then the others by date.
-fn Occasion.order(self) -> (Int, Int) {
-  match self {
-    :weekly(weekday) => (0, weekday)
-    :once(day) => (1, day.day_number())
-  }
-}
 
 // Why a pass doesn't count.
 pub type Problem = helper_barred | giver_barred | day_moved | none_of_their_days
@@ -33,7 +15,7 @@ pub type Problem = helper_barred | giver_barred | day_moved | none_of_their_days
 pub data ListedPass {
   child_id: Text,
   child_name: Text,
-  occasion: Occasion,
+  occasion: PassDays,
   giver: Text,
   problem: Problem?,
 }
@@ -56,7 +38,7 @@ pub fn shown(
       passes.push(ListedPass {
         child_id: pass.child_id,
         child_name: child.name,
-        occasion: Occasion.of(pass.days),
+        occasion: pass.days,
         giver: household.adult(pass.given_by)?.name else "",
         problem: problem_with(pass, adult, child, household_id, household, today),
       })
@@ -66,9 +48,17 @@ pub fn shown(
     Helper {
       contact: contacts.shown(adult),
       barred_from: barring.map(child => child.name),
-      passes: passes.sorted_by(pass => (pass.occasion.order(), pass.child_name[..])),
+      passes: passes.sorted_by(pass => (order_of(pass.occasion), pass.child_name[..])),
     }
   })
+}
+
+// Weekly passes come first, and then the others by date.
+fn order_of(occasion: PassDays) -> (Int, Int) {
+  match occasion {
+    :weekly(weekday) => (0, weekday)
+    :once(day) => (1, day.day_number())
+  }
 }
 
 // The date and the holder's name of each of a child's one-day passes that counts.

@@ -13,10 +13,11 @@ import ./gate
 import ./gate_notes
 import ./guardians
 import ./handovers { AdultRef, ChildDay }
-import ./helpers { Occasion }
+import ./helpers
 import ./households
 import ./passes
 import ./plain_school { Home, Kid, Model, Person, Plan, Step }
+import ./records { PassDays }
 import ./rota { RotaWeek }
 import ./scene_steps { add_guardian, add_helper, editing_child, reschedule, signed_in }
 import ./schedules { Change }
@@ -238,7 +239,7 @@ fn Real.send(edit self, step: Step, model: Model) -> Int {
     }
     :end_pass(parent, holder, kid, soon, is_weekly) => {
       id = @adult(model.guardians.get(parent), holder)
-      occasion: Occasion = if is_weekly {
+      occasion: PassDays = if is_weekly {
         :weekly(model.weekday(soon) + 1)
       } else {
         :once(day(model.today + soon.days))

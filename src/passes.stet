@@ -4,7 +4,7 @@ import time { Date }
 import server/backend { Now, User }
 import ./access { Home }
 import ./days
-import ./helpers { Occasion }
+import ./helpers
 import ./pickup
 import ./records { Child, Pass, PassDays, Weekday }
 import ./state { State }
@@ -101,13 +101,13 @@ export mutation end(
   edit db: State,
   helper_id: Int,
   child_id: Text,
-  occasion: Occasion,
+  occasion: PassDays,
 ) {
   var home = access.home(db, user)
   _ = home.child(child_id)
   at = helpers.position(home.household, helper_id)
   home.household.adults[at].passes.retain(
-    pass => pass.child_id != child_id or Occasion.of(pass.days) != occasion
+    pass => pass.child_id != child_id or pass.days != occasion
   )
   home.save(edit db, user)
 }

@@ -10,10 +10,10 @@ import ./account { Me }
 import ./contacts { ContactDetails, NewContact }
 import ./family { Family }
 import ./gate_records { Collector, Handover, Note }
-import ./helpers { HelperList, Occasion }
+import ./helpers { HelperList }
 import ./passes
 import ./pickup { Pickup }
-import ./records { Household, Weekday }
+import ./records { Household, PassDays, Weekday }
 import ./refusals
 import ./state { State }
 
@@ -26,7 +26,7 @@ pub type Mutation =
   | remove_helper(Int)
   | give_weekly(Int, List<Text>, List<Weekday>)
   | give_once(Int, List<Text>, Date)
-  | end_pass(Int, Text, Occasion)
+  | end_pass(Int, Text, PassDays)
 
 type Reply =
   | me(Me)

@@ -26,6 +26,7 @@ pub fn Child.lives_with(self, other: Child) -> Bool {
     or (@custody.second is some(second) and other.custody.includes(second))
 }
 
+// The page sends and gets this too, so it mustn't come to hold anything private.
 pub type PassDays = weekly(Weekday) | once(Date)
 
 pub fn PassDays.cover(self, day: Date) -> Bool {

@@ -1,7 +1,8 @@
 // How a helper is shown, both to their household and to the office.
 import icons { Icon }
 import locale
-import ../../src/helpers { Helper, ListedPass, Occasion, Problem }
+import ../../src/helpers { Helper, ListedPass, Problem }
+import ../../src/records { PassDays }
 import ./calendar_parts { day_and_date }
 
 pub view BarNotice(listed: Helper) {
@@ -12,7 +13,7 @@ pub view BarNotice(listed: Helper) {
   }
 }
 
-pub fn occasion_text(occasion: Occasion) -> Text {
+pub fn occasion_text(occasion: PassDays) -> Text {
   match occasion {
     :weekly(weekday) => "{locale.weekday_name(weekday)}s"
     :once(day) => day_and_date(day)
