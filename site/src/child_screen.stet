@@ -2,7 +2,6 @@
 import calls
 import router
 import time { Date }
-import widgets/dialog
 import ../../src/bars
 import ../../src/children
 import ../../src/rota
@@ -10,6 +9,7 @@ import ../../src/schedules
 import ./bar_list { Bars }
 import ./child_forms { EditChildDialog }
 import ./layout { Shell }
+import ./parts { confirm_removal }
 import ./rota_calendar { RotaCalendar }
 import ./schedule_list { Schedules }
 
@@ -25,7 +25,7 @@ view ChildScreen(id: Text, edit start: Date? = none) at "/children/{id}" in Shel
 
   fn remove() {
     detail = "Their bars and passes go with them. The log keeps their past handovers."
-    if await dialog.confirm("Remove {@name}?", detail, accept: "Remove", is_destructive: true) {
+    if await confirm_removal(@name, detail) {
       await Server.children.remove(@decision.seen)
       router.push("/children")
     }

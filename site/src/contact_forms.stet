@@ -1,8 +1,9 @@
 // The views that guardians and helpers have in common.
 import avatar { Avatar }
+import calls { Edit }
 import editing { Draft }
 import ../../src/contacts { Contact, ContactDetails }
-import ./parts { Field }
+import ./parts { Field, FormButtons, FormDialog }
 
 // `children` goes under the name.
 pub view ContactLine(contact: Contact, children: view()) {
@@ -36,9 +37,24 @@ pub view NewContactFields(example_relation: Str) {
   </div>
 }
 
-pub view DetailsFields(edit details: Draft<ContactDetails>) {
-  <div class="field-pair">
-    <Field label="Relation" value={edit @details.relation} autocomplete="off"/>
-    <Field label="Phone" value={edit @details.phone} type="tel" autocomplete="off"/>
-  </div>
+// `on.save` has to await the mutation, so that the form hears if it's refused.
+pub view EditContactDialog(contact: Contact, on.save: Edit<ContactDetails>, on.close) {
+  var draft = Draft.of(contact.details)
+
+  <FormDialog title={contact.name} on.close={on.close()}>
+    <form
+      edits={edit @draft}
+      key={contact.id}
+      on.submit={
+        await on.save(form)
+        on.close()
+      }
+    >
+      <div class="field-pair">
+        <Field label="Relation" value={edit @draft.relation} autocomplete="off"/>
+        <Field label="Phone" value={edit @draft.phone} type="tel" autocomplete="off"/>
+      </div>
+      <FormButtons submit="Save" on.cancel={on.close()}/>
+    </form>
+  </FormDialog>
 }

@@ -1,11 +1,10 @@
 // A household's guardians, as the office keeps them.
-import editing { Draft }
 import widgets/dialog
-import ../../src/contacts { Contact, NewContact }
+import ../../src/contacts { NewContact }
 import ../../src/guardians
 import ../../src/households { Guardian, HouseholdRecord }
-import ./contact_forms { ContactLine, DetailsFields, NewContactFields }
-import ./parts { EditButton, Field, FormButtons, FormDialog, RemoveButton }
+import ./contact_forms { ContactLine, EditContactDialog, NewContactFields }
+import ./parts { EditButton, Field, FormButtons, FormDialog, RemoveButton, confirm_removal }
 
 pub view GuardianList(household: HouseholdRecord) {
   var is_adding = false
@@ -69,12 +68,7 @@ view GuardianRow(household_id: Text, guardian: Guardian) {
 
   fn remove() {
     detail = "They can no longer collect, and the passes that they gave will end."
-    if await dialog.confirm(
-      "Remove {@contact.name}?",
-      detail,
-      accept: "Remove",
-      is_destructive: true,
-    ) {
+    if await confirm_removal(@contact.name, detail) {
       await Server.guardians.remove(household_id, @contact.id)
     }
   }
@@ -90,7 +84,11 @@ view GuardianRow(household_id: Text, guardian: Guardian) {
     <RemoveButton name={@contact.name} on.click={await remove()}/>
   </li>
   if @is_editing {
-    <EditDialog household_id={household_id} contact={@contact} on.close={@is_editing = false}/>
+    <EditContactDialog
+      contact={@contact}
+      on.save={_ = await Server.guardians.update(household_id, @contact.id, value)}
+      on.close={@is_editing = false}
+    />
   }
   if @is_inviting {
     <FormDialog title="An account for {@contact.name}" on.close={@is_inviting = false}>
@@ -105,22 +103,4 @@ view GuardianRow(household_id: Text, guardian: Guardian) {
       </form>
     </FormDialog>
   }
-}
-
-view EditDialog(household_id: Text, contact: Contact, on.close) {
-  var draft = Draft.of(contact.details)
-
-  <FormDialog title={contact.name} on.close={on.close()}>
-    <form
-      edits={edit @draft}
-      key={contact.id}
-      on.submit={
-        await Server.guardians.update(household_id, contact.id, form)
-        on.close()
-      }
-    >
-      <DetailsFields details={edit @draft}/>
-      <FormButtons submit="Save" on.cancel={on.close()}/>
-    </form>
-  </FormDialog>
 }

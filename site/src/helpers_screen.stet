@@ -1,15 +1,12 @@
 // A guardian's list of helpers.
-import editing { Draft }
 import icons { Icon }
 import time { Date }
-import widgets/dialog
-import ../../src/contacts { Contact }
 import ../../src/helpers { ChildName, Helper }
 import ../../src/passes
-import ./contact_forms { ContactLine, DetailsFields, NewContactFields }
+import ./contact_forms { ContactLine, EditContactDialog, NewContactFields }
 import ./helper_parts { BarNotice, PassList, occasion_text }
 import ./layout { Shell }
-import ./parts { EditButton, FormButtons, FormDialog, RemoveButton }
+import ./parts { EditButton, FormButtons, FormDialog, RemoveButton, confirm_removal }
 import ./pass_dialog { PassDialog }
 
 view HelpersScreen() at "/helpers" in Shell {
@@ -65,14 +62,7 @@ view HelperCard(listed: Helper, own_children: List<ChildName>, today: Date) {
 
   fn remove() {
     detail = "All of their passes end at once."
-    if await dialog.confirm(
-      "Remove {@contact.name}?",
-      detail,
-      accept: "Remove",
-      is_destructive: true,
-    ) {
-      await Server.helpers.remove(@contact.id)
-    }
+    if await confirm_removal(@contact.name, detail) { await Server.helpers.remove(@contact.id) }
   }
 
   <section class="card stack">
@@ -112,24 +102,10 @@ view HelperCard(listed: Helper, own_children: List<ChildName>, today: Date) {
     />
   }
   if @is_editing {
-    <EditDialog contact={@contact} on.close={@is_editing = false}/>
+    <EditContactDialog
+      contact={@contact}
+      on.save={_ = await Server.helpers.update(@contact.id, value)}
+      on.close={@is_editing = false}
+    />
   }
-}
-
-view EditDialog(contact: Contact, on.close) {
-  var draft = Draft.of(contact.details)
-
-  <FormDialog title={contact.name} on.close={on.close()}>
-    <form
-      edits={edit @draft}
-      key={contact.id}
-      on.submit={
-        await Server.helpers.update(contact.id, form)
-        on.close()
-      }
-    >
-      <DetailsFields details={edit @draft}/>
-      <FormButtons submit="Save" on.cancel={on.close()}/>
-    </form>
-  </FormDialog>
 }

@@ -2,14 +2,13 @@
 import calls
 import editing { Draft }
 import router
-import widgets/dialog
 import ../../src/helpers { Helper }
 import ../../src/households { HouseholdRecord }
 import ./contact_forms { ContactLine }
 import ./guardian_list { GuardianList }
 import ./helper_parts { BarNotice, PassList }
 import ./layout { Shell }
-import ./parts { Field, FormButtons, FormDialog }
+import ./parts { Field, FormButtons, FormDialog, confirm_removal }
 
 view HouseholdScreen(id: Text) at "/households/{id}" in Shell {
   live household = await Server.households.one(id)
@@ -19,12 +18,7 @@ view HouseholdScreen(id: Text) at "/households/{id}" in Shell {
 
   fn remove() {
     detail = "Its guardians and helpers go with it."
-    if await dialog.confirm(
-      "Remove {@household.name}?",
-      detail,
-      accept: "Remove",
-      is_destructive: true,
-    ) {
+    if await confirm_removal(@household.name, detail) {
       await Server.households.remove(@decision.seen)
       router.push("/households")
     }

@@ -1,4 +1,4 @@
-// Small views that several screens use.
+// Small views and questions that several screens use.
 import icons { Icon }
 import text_search
 import widgets/combobox
@@ -57,4 +57,9 @@ pub view RemoveButton(name: Str, ...button) {
   <button class="ghost icon" aria-label="Remove {name}" data-tip="Remove" ...>
     <Icon name={icons.trash}/>
   </button>
+}
+
+// `detail` says what goes with them.
+pub fn confirm_removal(name: Str, detail: Str) -> Bool {
+  await dialog.confirm("Remove {name}?", detail, accept: "Remove", is_destructive: true)
 }
