@@ -47,6 +47,10 @@ pub fn add(edit household: Household, contact: NewContact, is_guardian: Bool) ->
 }
 
 pub fn update(edit adult: Adult, change: Edit<ContactDetails>) -> ContactDetails {
+  claim if succeeds {
+    identical(adult, Adult { ..old adult, relation: result.relation, phone: result.phone })
+  }
+
   details = change.over(shown(adult).details)
   adult.relation = details.relation
   adult.phone = details.phone

@@ -151,7 +151,9 @@ export mutation update(
 ) -> ContactDetails {
   var household = access.household(db, access.office(db, staff), household_id)
   at = position(household, adult_id)
+  spec was = household
   details = contacts.update(edit household.adults[at], change)
+  prove household.keeps_accounts(was)
   db.put_household(household_id, household)
   details
 }
@@ -159,7 +161,14 @@ export mutation update(
 // Their account stays hidden from staff in that household's family.
 export mutation remove(staff: Staff, edit db: State, household_id: Text, adult_id: Int) {
   var household = access.household(db, access.office(db, staff), household_id)
+  spec was = household
   removed = take_off_list(edit household, adult_id)
+  prove every adult in was.adults {
+    if adult.is_guardian and adult.account_id is some(id) {
+      household.has_guardian(id) or removed.account_id == id
+    }
+  }
+
   if removed.account_id is some(account_id) { db.former_homes.put(account_id, household_id) }
   db.put_household(household_id, household)
 }

@@ -38,6 +38,9 @@ pub State is saved_state.Stored {
 
     // The log names the first rule that's broken, and any of those above says more than this one.
     guard_staff_families(before, after, edit tx)  // Rule 10
+
+    // Only a function that has such a line passes its helpers' on to its callers, the mutations.
+    proved require true
   }
 
   // These are also tested on the rows that a new release starts with.
