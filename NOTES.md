@@ -65,7 +65,7 @@ src/rules.stet goes by these numbers, and says what guards each.
 - A weekly pass is for Monday to Friday. A pass is refused for a barred helper, and a one-day pass for a day that's the other household's. One that stops counting later stays listed, with the reason, and counts again if its day comes back. A weekly pass that falls on none of the household's days, from today to 366 days ahead, can be given, and its listing says so.
 
 ### The gate, and what guardians see of it
-- The gate's list works on every day, including weekends and holidays. An absence lasts for one day, and can be taken back.
+- Until the school has a time zone, the gate says so in place of its list. After that, the list works on every day, including weekends and holidays. An absence lasts for one day, and can be taken back.
 - A teacher confirms each handover first. After a mistake, they can add a note, which the office reads in the log.
 - The gate says when its list leaves children out because a bar or a guardian has the teacher's name.
 - Classes whose names differ only in case, accents or spaces are one class. If the chosen class no longer has a child, the list shows everyone.

@@ -20,8 +20,7 @@ pub fn position(household: Household, adult_id: Int) -> Size {
     else fail calls.not_found(no_longer_listed)
 }
 
-// Returns the new adult's id. helpers.stet and guardians.stet each have a further rule of their
-// own.
+// Returns the new adult's id. helpers.stet and guardians.stet each add a rule of their own.
 pub fn add(edit household: Household, contact: NewContact, is_guardian: Bool) -> Int {
   claim fails == (old household).lists(names.trimmed(contact.name))
 
