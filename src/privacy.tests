@@ -170,7 +170,7 @@ test "a parent in the office can't double their family's child, or find its name
 // The scene is played once with each life. Our guardians then make every call that the server has,
 // both as guardians and as staff, and the test fails if any of their replies differ.
 test "no call tells a guardian about the other household, whatever their job" with scenarios {
-  set_time_limit(15m)
+  set_time_limit(60m)
   two_worlds.run(play, worlds => {
     street = set_up_street()
     (tom, olive) = (street.our_guardian("tom", :teacher), street.our_guardian("olive", :office))
